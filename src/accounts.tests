@@ -1,0 +1,17 @@
+import keys
+import server/scenarios { anonymous }
+import ./scene { add_person, admin, with_server }
+
+with scenarios
+with Keys, keys.KeyChecks = scene.fake_keys()
+
+test "only coordinators hand out tokens, and a new token ends the last one" {
+  with_server(() => {
+    ann = add_person("ann", "inspector")
+    expect ann.client.get("/supplies").status() == 200
+    expect anonymous().get("/supplies").status() == 401
+    expect ann.client.post("/accounts/{ann.id}/token", "").status() == 403
+    expect admin().post("/accounts/{ann.id}/token", "").status() == 201
+    expect ann.client.get("/supplies").status() == 401
+  })
+}
