@@ -63,3 +63,23 @@ pub Supplies is row_ids.Table {
 
 pub fn supplies() -> sql.Rows<Supplies> { Supplies.rows().read_only() }
 pub fn editable_supplies(_: Coordinator) -> sql.Writable<Supplies, sql.Everyone> { Supplies.rows() }
+
+pub type Kits {}
+Kits is tables.Shared { name = "kit" }
+
+pub Kits is row_ids.Table {
+  Key = Int
+  fn column() -> row_ids.Column { Kits.whole().ids_in("id") }
+}
+
+pub fn kits() -> sql.Rows<Kits> { Kits.rows().read_only() }
+pub fn editable_kits(_: Coordinator) -> sql.Writable<Kits, sql.Everyone> { Kits.rows() }
+
+pub type Requirements {}
+Requirements is tables.Shared { name = "requirement" }
+
+pub fn requirements() -> sql.Rows<Requirements> { Requirements.rows().read_only() }
+
+pub fn editable_requirements(_: Coordinator) -> sql.Writable<Requirements, sql.Everyone> {
+  Requirements.rows()
+}

@@ -28,5 +28,20 @@ pub Migrations is db.Schema {
       "create_supply",
       "create table supply (id bigserial primary key, name text not null unique)",
     ),
+    db.step(
+      "create_kit",
+      """
+        create table kit (
+          id bigserial primary key,
+          name text not null unique,
+          keeper_id bigint references account,
+          added_at timestamptz not null default now());
+        create table requirement (
+          kit_id bigint not null references kit on delete cascade,
+          supply_id bigint not null references supply,
+          packs bigint not null check (packs > 0),
+          primary key (kit_id, supply_id))
+        """,
+    ),
   ]
 }

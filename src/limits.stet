@@ -3,3 +3,7 @@
 pub type Name = Text where 1 <= it.char_count() <= 100
 
 pub const max_supplies = 100
+pub const max_kits = 200
+
+// A number of packs in one request.
+pub type Packs = Int where 0 <= it <= 100_000

@@ -34,3 +34,13 @@ pub fn add_person(name: Str, role: Str) -> Person {
 pub fn add_supply(name: Str) -> Int {
   admin().post("/supplies", json.object().put("name", name).finish()).int_at("id")
 }
+
+pub fn add_kit(name: Str, keeper: Person? = none) -> Int {
+  body = json.object().put("name", name).put("keeper_id", keeper?.id).finish()
+  admin().post("/kits", body).int_at("id")
+}
+
+pub fn set_required(kit: Int, supply: Int, packs: Int) {
+  body = "\{\"required\":[\{\"supply_id\":{supply},\"packs\":{packs}}]}"
+  expect admin().put("/kits/{kit}/required", body).status() == 204
+}

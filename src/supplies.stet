@@ -36,3 +36,10 @@ fn add_supply(by: Coordinator, edit tx: Tx, new: NewSupply) -> Created<Supply> {
     else fail error.conflict("Another supply has that name.", code: "name_taken")
   Created(added)
 }
+
+// For an id in a request's body.
+pub fn check_known(edit tx: Tx, id: Int) {
+  if tx.find<Supply>(access.supplies(), id) is none {
+    fail error.bad_request("No supply has that id.", code: "unknown_supply")
+  }
+}

@@ -1,0 +1,102 @@
+// The kits, who keeps each, and what each is required to hold.
+import error
+import json { Json }
+import sql { Row }
+import server/db { Tx }
+import server/http { Created, SignedIn }
+import server/row
+import server/row_ids { Id }
+import server/verbs { Verbs }
+import ./access { Coordinator, Kits }
+import ./limits { Name, Packs }
+import ./supplies
+
+pub fn add_routes(edit router: http.Router<Text>) {
+  router.query("GET /kits", list_kits)
+  router.change("POST /kits", add_kit)
+  router.change("PUT /kits/:id", replace_kit)
+  router.change("DELETE /kits/:id", retire_kit)
+  router.query("GET /kits/:id/required", show_required)
+  router.change("PUT /kits/:id/required", set_required)
+}
+
+data Kit is Row { id: Id<Kits>, name: Text, keeper_id: Int? }
+Kit is Json { writes_null = true }
+
+// For an id in a request's path.
+pub fn check_found(edit tx: Tx, id: Int) { _ = error.found(tx.find<Kit>(access.kits(), id)) }
+
+data KitList is Json { kits: List<Kit> }
+
+fn list_kits(_: SignedIn<Text>, edit tx: Tx) -> KitList {
+  KitList { kits: tx.all<Kit>("select * from {access.kits()} order by id") }
+}
+
+data KitDetails is Json { name: Name, keeper_id: Int? = none }
+
+fn check_details(by: Coordinator, edit tx: Tx, details: KitDetails, kit_id: Int?) {
+  namesake = tx.one<Int>("select id from {access.kits()} where name = {details.name}")
+  if namesake is not none and namesake != kit_id {
+    fail error.conflict("Another kit has that name.", code: "name_taken")
+  }
+
+  keeper_id = details.keeper_id else return
+  if tx.one<Int>("select id from {access.editable_accounts(by)} where id = {keeper_id}") is none {
+    fail error.bad_request("No account has that id.", code: "unknown_keeper")
+  }
+}
+
+fn add_kit(by: Coordinator, edit tx: Tx, new: KitDetails) -> Created<Kit> {
+  if row.required(tx.one<Int>("select count(*) from {access.kits()}")) >= limits.max_kits {
+    fail error.conflict("There's no room for another kit.", code: "too_many_kits")
+  }
+
+  check_details(by, edit tx, new, none)
+  Created(row.required(tx.execute_one<Kit>("""
+    insert into {access.editable_kits(by)} (name, keeper_id) values ({new.name}, {new.keeper_id})
+    returning *
+    """)))
+}
+
+fn replace_kit(by: Coordinator, edit tx: Tx, id: Int, new: KitDetails) -> Kit {
+  check_details(by, edit tx, new, id)
+  error.found(tx.execute_one<Kit>("""
+    update {access.editable_kits(by)} set name = {new.name}, keeper_id = {new.keeper_id}
+    where id = {id} returning *
+    """))
+}
+
+// The rows that refer to the kit go with it.
+fn retire_kit(by: Coordinator, edit tx: Tx, id: Int) {
+  tx.must_change("delete from {access.editable_kits(by)} where id = {id}")
+}
+
+data Requirement is Json, Row { supply_id: Int, packs: Packs }
+data RequiredContents is Json { required: List<Requirement> }
+
+fn show_required(_: SignedIn<Text>, edit tx: Tx, id: Int) -> RequiredContents {
+  check_found(edit tx, id)
+  required = tx.all<Requirement>(
+    "select * from {access.requirements()} where kit_id = {id} order by supply_id"
+  )
+  RequiredContents { required }
+}
+
+// Replaces the whole list.
+fn set_required(by: Coordinator, edit tx: Tx, id: Int, new: RequiredContents) {
+  check_found(edit tx, id)
+  if Set.of(new.required.map(line => line.supply_id)).size < new.required.size {
+    fail error.bad_request("A supply is listed twice.", code: "repeated_supply")
+  }
+
+  requirements = access.editable_requirements(by)
+  tx.execute("delete from {requirements} where kit_id = {id}")
+  for line in new.required {
+    supplies.check_known(edit tx, line.supply_id)
+    if line.packs == 0 { continue }
+    tx.execute("""
+      insert into {requirements} (kit_id, supply_id, packs)
+      values ({id}, {line.supply_id}, {line.packs})
+      """)
+  }
+}
