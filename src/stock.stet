@@ -1,0 +1,85 @@
+// The packs of one supply that a kit or the inspector's bag holds, counted by expiry date.
+import time
+
+pub type Day = time.DayNumber
+
+// A pack with no date on it is good until the calendar's last day.
+pub const undated: Day = 2_932_896
+
+// A pack is in date up to and including its last day.
+pub data Lot { last_day: Day, packs: Size }
+
+pub type Stock { pub readonly lots: List<Lot> = [] }
+  // The earliest date comes first, and each is listed once.
+  claim every i in 0..@lots.size {
+    every j in 0..i { @lots[j].last_day < @lots[i].last_day }
+  }
+
+  claim every lot in @lots { lot.packs > 0 }
+
+// How many packs have this last day.
+pub spec fn Stock.dated(self, day: Int) -> Int {
+  claim result >= 0
+
+  @lots.sum(lot => if lot.last_day == day { lot.packs } else { 0 })
+}
+
+// How many packs haven't expired.
+pub spec fn Stock.in_date(self, today: Int) -> Int {
+  claim result >= 0
+
+  @lots.sum(lot => if lot.last_day >= today { lot.packs } else { 0 })
+}
+
+pub fn Stock.new() -> Stock { Stock {} }
+
+pub fn Stock.of(lots: [Lot]) -> Stock {
+  var stock = Stock()
+  for lot in lots { stock.add(lot) }
+  stock
+}
+
+pub fn Stock.count(self, day: Day) -> Size {
+  claim result == @dated(day)
+
+  @lots.sum(lot => if lot.last_day == day { lot.packs } else { 0 })
+}
+
+// The packs that count toward a kit's required contents.
+pub fn Stock.usable(self, today: Day) -> Size {
+  claim result == @in_date(today)
+
+  @lots.sum(lot => if lot.last_day >= today { lot.packs } else { 0 })
+}
+
+pub fn Stock.expired(self, today: Day) -> List<Lot> { @lots.filter(lot => lot.last_day < today) }
+
+// Replaces the count for the lot's date.
+pub fn Stock.recount(edit self, lot: Lot) {
+  claim every day: Int {
+    @dated(day) == if day == lot.last_day { lot.packs } else { (old self).dated(day) }
+  }
+
+  claim every today: Int {
+    gained = if lot.last_day >= today { lot.packs - (old self).dated(lot.last_day) } else { 0 }
+    @in_date(today) == (old self).in_date(today) + gained
+  }
+
+  at = @lots.find_where(held => held.last_day >= lot.last_day) else @lots.size
+  if at < @lots.size and @lots[at].last_day == lot.last_day { _ = @lots.remove(at) }
+  if lot.packs > 0 { @lots.insert(at, lot) }
+}
+
+pub fn Stock.add(edit self, lot: Lot) {
+  @recount(Lot { ..lot, packs: @count(lot.last_day) + lot.packs })
+}
+
+// Returns false, and changes nothing, if those packs aren't all here.
+pub fn Stock.remove(edit self, lot: Lot) -> Bool {
+  claim result == (lot.packs <= (old self).dated(lot.last_day))
+  claim result or self == old self
+
+  left = Size.of(@count(lot.last_day) - lot.packs) else return false
+  @recount(Lot { ..lot, packs: left })
+  true
+}
