@@ -1,13 +1,16 @@
 // Who is calling, and which rows they may change. There's one organization, and everyone in it may
 // read about its kits. A statement takes each table from a function here.
 
+import error
 import json { Json }
 import keys
 import sql { Row }
 import server/auth
-import server/http { Staff }
+import server/db { Tx }
+import server/http { SignedIn, Staff }
 import server/row_ids
 import server/tables
+import server/verbs
 
 // ## Callers
 
@@ -17,6 +20,7 @@ pub type Role = keeper | inspector | coordinator
 pub Role is Json
 pub Role is Row
 
+pub type Inspector = verbs.HasRole<Text, 1>
 pub type Coordinator = Staff<Text>
 
 // The first migration adds this account, which is a coordinator.
@@ -82,4 +86,32 @@ pub fn requirements() -> sql.Rows<Requirements> { Requirements.rows().read_only(
 
 pub fn editable_requirements(_: Coordinator) -> sql.Writable<Requirements, sql.Everyone> {
   Requirements.rows()
+}
+
+// Permission to change what one kit holds, or the inspector's bag if there's no kit.
+pub check Custody { pub readonly kit_id: Int? }
+
+data Kept is Row { id: Int, keeper_id: Int? }
+
+pub fn custody_of_kit(caller: SignedIn<Text>, edit tx: Tx, kit_id: Int) -> Custody {
+  kit = error.found(tx.find<Kept>(kits(), kit_id))
+  is_keeper = kit.keeper_id is some(keeper_id) and "{keeper_id}" == caller.id
+  if not is_keeper and caller.role < Int(Role.inspector) { fail error.forbidden() }
+  Custody { kit_id }
+}
+
+pub fn custody_of_bag(_: Inspector) -> Custody { Custody { kit_id: none } }
+
+pub type Lots {}
+Lots is tables.Shared { name = "lot" }
+
+pub fn lots() -> sql.Rows<Lots> { Lots.rows().read_only() }
+
+// The condition is spelled as the table's index is.
+pub fn lots_in(kit_id: Int?) -> sql.Rows<Lots> {
+  lots().where("coalesce(kit_id, 0) = {kit_id else 0}")
+}
+
+pub fn editable_lots(custody: Custody) -> sql.Writable<Lots, sql.Everyone> {
+  Lots.rows().restrict_to("coalesce(kit_id, 0) = {custody.kit_id else 0}")
 }

@@ -43,5 +43,17 @@ pub Migrations is db.Schema {
           primary key (kit_id, supply_id))
         """,
     ),
+    db.step(
+      "create_lot",
+      """
+        create table lot (
+          kit_id bigint references kit on delete cascade, -- Null for the inspector's bag.
+          supply_id bigint not null references supply,
+          expires date, -- Null for undated packs.
+          packs bigint not null check (packs > 0));
+        create unique index one_lot_per_date
+          on lot (coalesce(kit_id, 0), supply_id, coalesce(expires, 'infinity'))
+        """,
+    ),
   ]
 }

@@ -76,10 +76,18 @@ data RequiredContents is Json { required: List<Requirement> }
 
 fn show_required(_: SignedIn<Text>, edit tx: Tx, id: Int) -> RequiredContents {
   check_found(edit tx, id)
-  required = tx.all<Requirement>(
+  RequiredContents { required: requirements_of(edit tx, id) }
+}
+
+fn requirements_of(edit tx: Tx, id: Int) -> List<Requirement> {
+  tx.all<Requirement>(
     "select * from {access.requirements()} where kit_id = {id} order by supply_id"
   )
-  RequiredContents { required }
+}
+
+// The packs that a kit requires, by supply. It requires none of a supply that isn't listed.
+pub fn required(edit tx: Tx, id: Int) -> Map<Int, Packs> {
+  Map.of(requirements_of(edit tx, id), line => (line.supply_id, line.packs))
 }
 
 // Replaces the whole list.

@@ -5,5 +5,8 @@ pub type Name = Text where 1 <= it.char_count() <= 100
 pub const max_supplies = 100
 pub const max_kits = 200
 
+// How many expiry dates may be entered for one supply in one kit, or in the bag.
+pub const max_dates = 100
+
 // A number of packs in one request.
 pub type Packs = Int where 0 <= it <= 100_000

@@ -15,7 +15,11 @@ pub fn fake_keys() -> FakeKeys {
   FakeKeys.with_keys([("DATABASE_URL", "".bytes), ("ADMIN_TOKEN", admin_token.bytes)])
 }
 
-pub fn with_server(scene: fn()) { test_db.run(server.main, database.Migrations.steps, scene) }
+pub fn with_server(scene: fn()) { with_server_in("UTC0", scene) }
+
+pub fn with_server_in(time_zone: Str, scene: fn()) {
+  test_db.run(server.main, database.Migrations.steps, settings: ["TZ={time_zone}"], scene)
+}
 
 fn with_token(name: Str, token: Str) -> TestClient {
   as_user(name).with_header("authorization", "Bearer {token}")
@@ -43,4 +47,12 @@ pub fn add_kit(name: Str, keeper: Person? = none) -> Int {
 pub fn set_required(kit: Int, supply: Int, packs: Int) {
   body = "\{\"required\":[\{\"supply_id\":{supply},\"packs\":{packs}}]}"
   expect admin().put("/kits/{kit}/required", body).status() == 204
+}
+
+pub fn lot_json(supply: Int, expires: Str?, packs: Int) -> Text {
+  json.object().put("supply_id", supply).put("expires", expires).put("packs", packs).finish()
+}
+
+pub fn stock_kit(kit: Int, supply: Int, expires: Str?, packs: Int) {
+  expect admin().post("/kits/{kit}/stock", lot_json(supply, expires, packs)).status() == 204
 }

@@ -43,3 +43,9 @@ pub fn check_known(edit tx: Tx, id: Int) {
     fail error.bad_request("No supply has that id.", code: "unknown_supply")
   }
 }
+
+// Each supply's name by its id, in the order of the ids.
+pub fn names(edit tx: Tx) -> Map<Int, Text> {
+  supplies = tx.all<Supply>("select * from {access.supplies()} order by id")
+  Map.of(supplies, supply => (supply.id.value, copy supply.name))
+}

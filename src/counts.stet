@@ -1,0 +1,101 @@
+// The routes that show, add to and recount what a kit or the inspector's bag holds.
+import error
+import json { Json }
+import time { Date }
+import server/db { Tx }
+import server/http { SignedIn }
+import server/verbs { Verbs }
+import ./access { Custody, Inspector }
+import ./calendar
+import ./inventory
+import ./kits
+import ./limits { Packs }
+import ./stock { Lot, Stock }
+import ./supplies
+
+pub fn add_routes(edit router: http.Router<Text>) {
+  router.query("GET /kits/:id/stock", show_kit)
+  router.change("POST /kits/:id/stock", add_to_kit)
+  router.change("PUT /kits/:id/stock", recount_kit)
+  router.query("GET /bag", show_bag)
+  router.change("POST /bag", add_to_bag)
+  router.change("PUT /bag", recount_bag)
+}
+
+data LotView { expires: Date?, packs: Int, is_expired: Bool }
+LotView is Json { writes_null = true }
+
+data Holding is Json {
+  supply_id: Int,
+  supply: Text,
+  required: Int,
+  in_date: Int,
+  missing: Int,
+  lots: List<LotView>,
+}
+
+data Holdings is Json { supplies: List<Holding> }
+
+fn show_kit(_: SignedIn<Text>, edit tx: Tx, id: Int) -> Holdings {
+  kits.check_found(edit tx, id)
+  required = kits.required(edit tx, id)
+  holdings(edit tx, id, required)
+}
+
+fn show_bag(_: SignedIn<Text>, edit tx: Tx) -> Holdings { holdings(edit tx, none, Map()) }
+
+fn holdings(edit tx: Tx, kit_id: Int?, requirements: Map<Int, Packs>) -> Holdings {
+  (today, contents) = (calendar.today(), inventory.contents(edit tx, kit_id))
+  var listed = List<Holding>()
+  for supply_id, supply in supplies.names(edit tx) {
+    held = contents.get(supply_id) else Stock()
+    required = requirements.get(supply_id) else 0
+    if required == 0 and held.lots.is_empty() { continue }
+
+    in_date = held.usable(today)
+    lots = held.lots.map(lot => LotView {
+      expires: calendar.expiry(lot.last_day),
+      packs: lot.packs,
+      is_expired: lot.last_day < today,
+    })
+
+    missing = max(required - in_date, 0)
+    listed.push(Holding { supply_id, supply, required, in_date, missing, lots })
+  }
+
+  Holdings { supplies: listed }
+}
+
+// `expires` has to be sent, as null for undated packs. If it could be left out, a dated pack that
+// was entered carelessly would count forever.
+data SentLot is Json { supply_id: Int, expires: Date??, packs: Packs }
+
+fn add_to_kit(caller: SignedIn<Text>, edit tx: Tx, id: Int, sent: SentLot) {
+  enter(edit tx, access.custody_of_kit(caller, edit tx, id), sent, Stock.add)
+}
+
+fn recount_kit(caller: SignedIn<Text>, edit tx: Tx, id: Int, sent: SentLot) {
+  enter(edit tx, access.custody_of_kit(caller, edit tx, id), sent, Stock.recount)
+}
+
+fn add_to_bag(by: Inspector, edit tx: Tx, sent: SentLot) {
+  enter(edit tx, access.custody_of_bag(by), sent, Stock.add)
+}
+
+fn recount_bag(by: Inspector, edit tx: Tx, sent: SentLot) {
+  enter(edit tx, access.custody_of_bag(by), sent, Stock.recount)
+}
+
+fn enter(edit tx: Tx, custody: Custody, sent: SentLot, change: fn(edit Stock, Lot)) {
+  expires = error.check_field("expires", sent.expires, "is needed, as null for undated packs")
+  supplies.check_known(edit tx, sent.supply_id)
+
+  var held = inventory.load(edit tx, custody.kit_id, sent.supply_id)
+  dates_before = held.lots.size
+  change(edit held, Lot { last_day: calendar.last_day(expires), packs: sent.packs })
+  if held.lots.size > max(dates_before, limits.max_dates) {
+    fail error.conflict("That supply has too many expiry dates here.", code: "too_many_dates")
+  }
+
+  inventory.save(edit tx, custody, sent.supply_id, held)
+}

@@ -1,0 +1,66 @@
+import keys
+import server/scenarios { kill, start, wait }
+import ./scene { add_person, admin, lot_json, with_server }
+
+with scenarios
+with keys.Keys, keys.KeyChecks = scene.fake_keys()
+
+test "packs stop counting when their expiry date ends in the local time zone" {
+  // Midnight comes there at 05:00 UTC, 20 hours into the scene.
+  scene.with_server_in("EST5", () => {
+    (kit, dressing) = (scene.add_kit("Lobby"), scene.add_supply("dressing"))
+    scene.set_required(kit, dressing, 4)
+    scene.stock_kit(kit, dressing, "2027-03-01", 3)
+    scene.stock_kit(kit, dressing, none, 1)
+
+    kill()
+    wait(19h)
+    start([])
+    expect admin().get("/kits/1/stock").int_at("supplies.0.missing") == 0
+
+    wait(1h)
+    held = admin().get("/kits/1/stock")
+    expect held.int_at("supplies.0.in_date") == 1 and held.int_at("supplies.0.missing") == 3
+    expect held.json_at("supplies.0.lots")
+      == `[{"expires":"2027-03-01","packs":3,"is_expired":true},`
+        + `{"expires":null,"packs":1,"is_expired":false}]`
+  })
+}
+
+test "packs are added and recounted, and the bag is kept apart from the kits" {
+  with_server(() => {
+    (_, dressing) = (scene.add_kit("Lobby"), scene.add_supply("dressing"))
+    for path in ["/kits/1/stock", "/bag"] {
+      for _ in 0..2 { _ = admin().post(path, lot_json(dressing, "2028-01-31", 3)) }
+      expect admin().get(path).int_at("supplies.0.in_date") == 6
+      expect admin().put(path, lot_json(dressing, "2028-01-31", 2)).status() == 204
+      expect admin().get(path).int_at("supplies.0.in_date") == 2
+
+      expect admin().post(path, `{"supply_id":1,"packs":1}`).status() == 400
+      expect admin().post(path, lot_json(dressing, "2028-02-30", 1)).status() == 400
+      expect admin().post(path, lot_json(dressing, none, -1)).status() == 400
+      expect admin().post(path, lot_json(9, none, 1)).status() == 400
+    }
+
+    expect admin().put("/bag", lot_json(dressing, "2028-01-31", 0)).status() == 204
+    expect admin().get("/bag").body == `{"supplies":[]}`
+    expect admin().get("/kits/1/stock").int_at("supplies.0.in_date") == 2
+  })
+}
+
+test "a keeper changes only their own kit, and an inspector any kit and the bag" {
+  with_server(() => {
+    (ann, ivy) = (add_person("ann", "keeper"), add_person("ivy", "inspector"))
+    _ = (scene.add_kit("Ann's", ann), scene.add_kit("Bo's", add_person("bo", "keeper")))
+    _ = scene.add_kit("Nobody's")
+    lot = lot_json(scene.add_supply("dressing"), none, 1)
+    for path in ["/kits/1/stock", "/kits/2/stock", "/kits/3/stock", "/bag"] {
+      expected = if path == "/kits/1/stock" { 204 } else { 403 }
+      expect ann.client.post(path, lot).status() == expected
+      expect ann.client.put(path, lot).status() == expected
+      expect ivy.client.put(path, lot).status() == 204
+    }
+
+    expect ivy.client.put("/kits/0/stock", lot).status() == 404
+  })
+}

@@ -1,0 +1,37 @@
+// Loads and saves what the kits and the bag hold.
+import sql { Row }
+import time { Date }
+import server/db { Tx }
+import ./access { Custody }
+import ./calendar
+import ./stock { Lot, Stock }
+
+data LotRow is Row { kit_id: Int?, supply_id: Int, expires: Date?, packs: Size }
+
+fn LotRow.lot(self) -> Lot { Lot { last_day: calendar.last_day(@expires), packs: @packs } }
+
+// What one kit holds, or the bag if there's no kit, by supply.
+pub fn contents(edit tx: Tx, kit_id: Int?) -> Map<Int, Stock> {
+  var by_supply = Map<Int, Stock>()
+  for row in tx.all<LotRow>("select * from {access.lots_in(kit_id)}") {
+    by_supply.get_or_insert(row.supply_id, Stock()).add(row.lot())
+  }
+
+  by_supply
+}
+
+pub fn load(edit tx: Tx, kit_id: Int?, supply_id: Int) -> Stock {
+  rows = tx.all<LotRow>("select * from {access.lots_in(kit_id)} where supply_id = {supply_id}")
+  Stock.of(rows.map(row => row.lot()))
+}
+
+pub fn save(edit tx: Tx, custody: Custody, supply_id: Int, held: Stock) {
+  lots = access.editable_lots(custody)
+  tx.execute("delete from {lots} where supply_id = {supply_id}")
+  _ = tx.insert_all(lots, held.lots.map(lot => LotRow {
+    kit_id: custody.kit_id,
+    supply_id,
+    expires: calendar.expiry(lot.last_day),
+    packs: lot.packs,
+  }))
+}
