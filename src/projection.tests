@@ -1,0 +1,69 @@
+const outlook = Outlook { today: 0, next_round: 30, horizon: 90 }
+
+fn shelf_of(lots: [(Day, Size)], required: Size, used_in_30_days: Size) -> Shelf {
+  held = Stock.of(lots.map(((last_day, packs)) => Lot { last_day, packs }))
+  Shelf { stock: held, required, pace: Pace.of(used_in_30_days, 30) }
+}
+
+test "a kit that nobody uses wastes what expires from today to the horizon" {
+  quiet = shelf_of([(-1, 1), (0, 2), (90, 4), (91, 8), (stock.undated, 16)], 0, 0)
+  expect quiet.waste(outlook) == 6
+  expect quiet.waste(Outlook { ..outlook, horizon: stock.undated }) == 14
+}
+
+test "earlier packs use up the demand that later ones would have had" {
+  shelf = shelf_of([(20, 1), (30, 5), (60, 4)], 0, 3)
+  expect shelf.wasted_lots(outlook)
+    == [Lot { last_day: 30, packs: 3 }, Lot { last_day: 60, packs: 1 }]
+}
+
+test "a full kit is short by what it will use or lose before the next round" {
+  shelf = shelf_of([(-1, 9), (10, 3), (30, 2)], 5, 3)
+  expect shelf.shortfall(outlook, :today) == 0
+  expect shelf.shortfall(outlook, :next_round) == 5
+  expect Shelf { ..shelf, required: 0 }.shortfall(outlook, :next_round) == 0
+}
+
+// Lives through the days up to `last`, a pack at a time. Returns the last days of the packs that
+// were thrown away, the packs that are left, and how often the kit was found empty.
+fn live_through(shelf: Shelf, last: Int) -> (List<Int>, Int, Int) {
+  var packs = shelf.stock.lots.flat_map(lot => List.filled(lot.packs, Int(lot.last_day)))
+  packs.retain(day => day >= 0)
+  var thrown_away = List<Int>(), owed = 0, missed = 0
+  for day in 1..=last {
+    while packs.first() is some(first) and first < day { thrown_away.push(packs.remove(0)) }
+    owed += shelf.pace.packs
+    while owed >= shelf.pace.days {
+      owed -= shelf.pace.days
+      if packs.is_empty() { missed += 1 } else { _ = packs.remove(0) }
+    }
+  }
+
+  (thrown_away, packs.size, missed)
+}
+
+type NearDay = Int where -5 <= it <= 100
+type Few = Int where 0 <= it <= 20
+
+test "waste matches living day by day" (lots: List<(NearDay, Few)>, used: Few) {
+  shelf = shelf_of(lots.map(((day, packs)) => (Day(day), Size(packs))), 0, used)
+  (thrown_away, _, _) = live_through(shelf, outlook.horizon + 1)
+  expect shelf.waste(outlook) == thrown_away.size
+  expect shelf.wasted_lots(outlook).flat_map(lot => List.filled(lot.packs, Int(lot.last_day)))
+    == thrown_away
+}
+
+test "the shortfall is the fewest packs that keep a kit full until the next round" (
+  lots: List<(NearDay, Few)>,
+  required: Few,
+  used: Few,
+) {
+  shelf = shelf_of(lots.map(((day, packs)) => (Day(day), Size(packs))), required + 1, used)
+  short = shelf.shortfall(outlook, :next_round)
+  for extra in max(short - 1, 0)..=short {
+    var filled = copy shelf
+    filled.stock.add(Lot { last_day: 200, packs: extra })
+    (_, left, missed) = live_through(filled, outlook.next_round)
+    expect (left >= shelf.required and missed == 0) == (extra == short)
+  }
+}
