@@ -44,6 +44,10 @@ pub fn sign_in(request: http.SignInRequest, admin_token: keys.Key) -> auth.SignI
   })
 }
 
+pub fn account_id(caller: SignedIn<Text>) -> Int {
+  caller.id.to_int() else panic("sign_in names a caller by their account's number")
+}
+
 // ## Tables
 
 pub type Accounts {}
@@ -95,7 +99,7 @@ data Kept is Row { id: Int, keeper_id: Int? }
 
 pub fn custody_of_kit(caller: SignedIn<Text>, edit tx: Tx, kit_id: Int) -> Custody {
   kit = error.found(tx.find<Kept>(kits(), kit_id))
-  is_keeper = kit.keeper_id is some(keeper_id) and "{keeper_id}" == caller.id
+  is_keeper = kit.keeper_id == account_id(caller)
   if not is_keeper and caller.role < Int(Role.inspector) { fail error.forbidden() }
   Custody { kit_id }
 }
@@ -114,4 +118,13 @@ pub fn lots_in(kit_id: Int?) -> sql.Rows<Lots> {
 
 pub fn editable_lots(custody: Custody) -> sql.Writable<Lots, sql.Everyone> {
   Lots.rows().restrict_to("coalesce(kit_id, 0) = {custody.kit_id else 0}")
+}
+
+pub type Uses {}
+Uses is tables.Shared { name = "usage" }
+
+pub fn usage() -> sql.Rows<Uses> { Uses.rows().read_only() }
+
+pub fn editable_usage(custody: Custody) -> sql.Writable<Uses, sql.Everyone> {
+  Uses.rows().restrict_to("kit_id = {custody.kit_id}")
 }

@@ -55,5 +55,19 @@ pub Migrations is db.Schema {
           on lot (coalesce(kit_id, 0), supply_id, coalesce(expires, 'infinity'))
         """,
     ),
+    db.step(
+      "create_usage",
+      """
+        create table usage (
+          id bigserial primary key,
+          kit_id bigint not null references kit on delete cascade,
+          supply_id bigint not null references supply,
+          packs bigint not null check (packs > 0),
+          used_on date not null,
+          logged_by bigint not null references account);
+        create index usage_by_kit on usage (kit_id, id);
+        create index usage_by_day on usage (used_on)
+        """,
+    ),
   ]
 }

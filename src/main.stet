@@ -15,12 +15,14 @@ import ./counts
 import ./database
 import ./kits
 import ./supplies
+import ./usage
 
 fn add_routes(edit router: http.Router<Text>) {
   accounts.add_routes(edit router)
   supplies.add_routes(edit router)
   kits.add_routes(edit router)
   counts.add_routes(edit router)
+  usage.add_routes(edit router)
   router.health("/healthz", () => true)
 }
 

@@ -3,7 +3,7 @@
 import json
 import keys { FakeKeys }
 import server/db { Schema }
-import server/scenarios { TestClient, as_user }
+import server/scenarios { Reply, TestClient, as_user }
 import server/test_db
 import ./database
 import ./main as server
@@ -55,4 +55,8 @@ pub fn lot_json(supply: Int, expires: Str?, packs: Int) -> Text {
 
 pub fn stock_kit(kit: Int, supply: Int, expires: Str?, packs: Int) {
   expect admin().post("/kits/{kit}/stock", lot_json(supply, expires, packs)).status() == 204
+}
+
+pub fn use_packs(by: TestClient, kit: Int, supply: Int, packs: Int) -> Reply {
+  by.post("/kits/{kit}/uses", json.object().put("supply_id", supply).put("packs", packs).finish())
 }

@@ -83,3 +83,19 @@ pub fn Stock.remove(edit self, lot: Lot) -> Bool {
   @recount(Lot { ..lot, packs: left })
   true
 }
+
+// Removes in-date packs, those that expire first. Returns false, and changes nothing, if there
+// aren't enough.
+pub fn Stock.use_earliest(edit self, today: Day, packs: Size) -> Bool {
+  if @usable(today) < packs { return false }
+
+  var wanted = packs
+  for lot in copy @lots {
+    if lot.last_day < today { continue }
+    used = min(wanted, lot.packs)
+    @recount(Lot { ..lot, packs: lot.packs - used })
+    wanted -= used
+  }
+
+  true
+}

@@ -30,3 +30,11 @@ test "a stock matches a tally for each day" (edits: List<(Edit, FewDays, u8)>) {
   days = [0, 1, 2, 3, 4].filter(day => tally[day] > 0)
   expect stock.lots == days.map(day => Lot { last_day: day, packs: tally[day] })
 }
+
+test "a use takes the earliest packs that are in date, or none at all" {
+  (expired, late) = (Lot { last_day: 4, packs: 9 }, Lot { last_day: 7, packs: 3 })
+  var stock = Stock.of([late, expired, Lot { last_day: 5, packs: 2 }])
+  expect not stock.use_earliest(5, 6) and stock.usable(5) == 5
+  expect stock.use_earliest(5, 3)
+  expect stock.lots == [expired, Lot { ..late, packs: 2 }]
+}
