@@ -128,3 +128,15 @@ pub fn usage() -> sql.Rows<Uses> { Uses.rows().read_only() }
 pub fn editable_usage(custody: Custody) -> sql.Writable<Uses, sql.Everyone> {
   Uses.rows().restrict_to("kit_id = {custody.kit_id}")
 }
+
+pub type Round {}
+Round is tables.Shared { name = "round" }
+
+pub fn round() -> sql.Rows<Round> { Round.rows().read_only() }
+pub fn editable_round(_: Coordinator) -> sql.Writable<Round, sql.Everyone> { Round.rows() }
+
+pub type Stops {}
+Stops is tables.Shared { name = "round_stop" }
+
+pub fn stops() -> sql.Rows<Stops> { Stops.rows().read_only() }
+pub fn editable_stops(_: Coordinator) -> sql.Writable<Stops, sql.Everyone> { Stops.rows() }

@@ -69,5 +69,18 @@ pub Migrations is db.Schema {
         create index usage_by_day on usage (used_on)
         """,
     ),
+    db.step(
+      "create_round",
+      """
+        create table round (
+          is_only boolean primary key default true check (is_only),
+          every_days integer not null check (every_days > 0),
+          horizon_days integer not null check (horizon_days >= every_days));
+        insert into round (every_days, horizon_days) values (30, 180);
+        create table round_stop (
+          position integer primary key,
+          kit_id bigint not null unique references kit on delete cascade)
+        """,
+    ),
   ]
 }

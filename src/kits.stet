@@ -26,6 +26,12 @@ Kit is Json { writes_null = true }
 // For an id in a request's path.
 pub fn check_found(edit tx: Tx, id: Int) { _ = error.found(tx.find<Kit>(access.kits(), id)) }
 
+// Each kit's name by its id, in the order of the ids.
+pub fn names(edit tx: Tx) -> Map<Int, Text> {
+  kits = tx.all<Kit>("select * from {access.kits()} order by id")
+  Map.of(kits, kit => (kit.id.value, copy kit.name))
+}
+
 data KitList is Json { kits: List<Kit> }
 
 fn list_kits(_: SignedIn<Text>, edit tx: Tx) -> KitList {

@@ -10,3 +10,6 @@ pub const max_dates = 100
 
 // A number of packs in one request.
 pub type Packs = Int where 0 <= it <= 100_000
+
+// The time between rounds, or how far ahead waste is projected.
+pub type Days = Int where 1 <= it <= 3650

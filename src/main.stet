@@ -14,6 +14,7 @@ import ./accounts
 import ./counts
 import ./database
 import ./kits
+import ./round
 import ./supplies
 import ./usage
 
@@ -23,6 +24,7 @@ fn add_routes(edit router: http.Router<Text>) {
   kits.add_routes(edit router)
   counts.add_routes(edit router)
   usage.add_routes(edit router)
+  round.add_routes(edit router)
   router.health("/healthz", () => true)
 }
 

@@ -60,3 +60,9 @@ pub fn stock_kit(kit: Int, supply: Int, expires: Str?, packs: Int) {
 pub fn use_packs(by: TestClient, kit: Int, supply: Int, packs: Int) -> Reply {
   by.post("/kits/{kit}/uses", json.object().put("supply_id", supply).put("packs", packs).finish())
 }
+
+// The round is every 30 days, and waste is projected for 180.
+pub fn set_round(stops: [Int]) {
+  body = json.object().put("stops", stops).put("every_days", 30).put("horizon_days", 180).finish()
+  expect admin().put("/round", body).status() == 204
+}
