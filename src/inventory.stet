@@ -20,6 +20,16 @@ pub fn contents(edit tx: Tx, kit_id: Int?) -> Map<Int, Stock> {
   by_supply
 }
 
+// What every kit and the bag hold, by kit and supply.
+pub fn everything(edit tx: Tx) -> Map<(Int?, Int), Stock> {
+  var found = Map<(Int?, Int), Stock>()
+  for row in tx.all<LotRow>("select * from {access.lots()}") {
+    found.get_or_insert((row.kit_id, row.supply_id), Stock()).add(row.lot())
+  }
+
+  found
+}
+
 pub fn load(edit tx: Tx, kit_id: Int?, supply_id: Int) -> Stock {
   rows = tx.all<LotRow>("select * from {access.lots_in(kit_id)} where supply_id = {supply_id}")
   Stock.of(rows.map(row => row.lot()))

@@ -13,6 +13,7 @@ import ./access { Role }
 import ./accounts
 import ./counts
 import ./database
+import ./forecast
 import ./kits
 import ./round
 import ./supplies
@@ -25,6 +26,7 @@ fn add_routes(edit router: http.Router<Text>) {
   counts.add_routes(edit router)
   usage.add_routes(edit router)
   round.add_routes(edit router)
+  forecast.add_routes(edit router)
   router.health("/healthz", () => true)
 }
 

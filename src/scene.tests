@@ -66,3 +66,10 @@ pub fn set_round(stops: [Int]) {
   body = json.object().put("stops", stops).put("every_days", 30).put("horizon_days", 180).finish()
   expect admin().put("/round", body).status() == 204
 }
+
+// Logs a use of packs that are added for the purpose, so the kit's stock ends as it began. In a new
+// kit, that's its pace for 30 days.
+pub fn set_pace(kit: Int, supply: Int, packs: Int) {
+  stock_kit(kit, supply, "2040-01-01", packs)
+  expect admin().post("/kits/{kit}/uses", lot_json(supply, "2040-01-01", packs)).status() == 201
+}

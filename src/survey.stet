@@ -1,0 +1,55 @@
+// Reads all that a forecast or a plan starts from.
+import sql { Row }
+import time { Date }
+import server/db { Tx }
+import ./access
+import ./calendar
+import ./inventory
+import ./projection { Outlook, Pace, Shelf }
+import ./round { Round }
+import ./stock { Day }
+
+pub data Survey {
+  outlook: Outlook,
+  kit_ids: List<Int>,
+  supply_ids: List<Int>,
+  shelves: Map<(Int?, Int), Shelf>,
+}
+
+// The shelf is the bag's if there's no kit.
+pub fn Survey.shelf(self, kit_id: Int?, supply_id: Int) -> Shelf {
+  @shelves.get((kit_id, supply_id)) else Shelf {}
+}
+
+data RequiredRow is Row { kit_id: Int, supply_id: Int, packs: Size }
+data UsedRow is Row { kit_id: Int, supply_id: Int, packs: Size, added_at: Moment }
+
+pub fn load(edit tx: Tx, schedule: Round, today: Day) -> Survey {
+  var shelves = Map<(Int?, Int), Shelf>()
+  for key, held in inventory.everything(edit tx) { shelves[key] = Shelf { stock: held } }
+  for row in tx.all<RequiredRow>("select * from {access.requirements()}") {
+    shelves.get_or_insert((row.kit_id, row.supply_id), Shelf {}).required = row.packs
+  }
+
+  used = tx.all<UsedRow>("""
+    select usage.kit_id, usage.supply_id, sum(usage.packs)::bigint as packs, kit.added_at
+    from {access.usage()} join {access.kits()} on kit.id = usage.kit_id
+    where usage.used_on > {Date.from_day_number(today - projection.longest_history)}
+    group by usage.kit_id, usage.supply_id, kit.added_at
+    """)
+  for row in used {
+    pace = Pace.of(row.packs, today - calendar.day_of(row.added_at) + 1)
+    shelves.get_or_insert((row.kit_id, row.supply_id), Shelf {}).pace = pace
+  }
+
+  Survey {
+    outlook: Outlook {
+      today,
+      next_round: today + schedule.every_days,
+      horizon: today + schedule.horizon_days,
+    },
+    kit_ids: tx.all<Int>("select id from {access.kits()} order by id"),
+    supply_ids: tx.all<Int>("select id from {access.supplies()} order by id"),
+    shelves,
+  }
+}
