@@ -1,0 +1,153 @@
+// One supply's moves along a round. The planner proposes them, and this module only accepts those
+// that keep the rules.
+import ./projection { Outlook, Shelf }
+import ./stock { Day, Lot }
+
+// Shelves are numbered by their stop. The inspector sets out with the bag, so that comes first.
+pub const bag = 0
+
+// Packs only travel forward along the round.
+pub data Move { from: Size, to: Size, lot: Lot } where from < to
+
+// Aging packs go to a kit that will use them. If the kit that gives them can't spare them, it gets
+// a replacement from the bag or from an earlier kit.
+pub data Swap { aging: Move, replacement: Move? = none }
+
+pub data MadeSwap { swap: Swap, packs_saved: Int }
+
+// How many packs with this last day are on the shelves before `stop`.
+pub spec fn dated_before(shelves: [Shelf], stop: Int, day: Int) -> Int {
+  shelves[..stop.clamp(0, shelves.size)].sum(shelf => shelf.stock.dated(day))
+}
+
+// `start` is what each shelf holds before the round, and `end` is what it will hold afterward.
+pub type Rotation {
+  pub readonly outlook: Outlook,
+  pub readonly start: List<Shelf>,
+  pub readonly end: List<Shelf>,
+  pub readonly swaps: List<MadeSwap>,
+}
+  claim @end.size == @start.size
+  claim every at in 0..@end.size {
+    @end[at].required == @start[at].required and @end[at].pace == @start[at].pace
+  }
+
+  // A kit that gives up any pack is left with its required contents, all in date.
+  claim every at in 0..@end.size {
+    every day: Int {
+      if @end[at].stock.dated(day) < @start[at].stock.dated(day) {
+        @end[at].stock.in_date(@outlook.today) >= @start[at].required
+      }
+    }
+  }
+
+  // Expired packs aren't moved.
+  claim every at in 0..@end.size {
+    every day: Int {
+      if day < @outlook.today { @end[at].stock.dated(day) == @start[at].stock.dated(day) }
+    }
+  }
+
+  // No stretch from the start of the round ends up with packs that it didn't have.
+  claim every stop: Int, day: Int {
+    dated_before(@end, stop, day) <= dated_before(@start, stop, day)
+  }
+
+  // No pack is lost or made up.
+  claim every day: Int {
+    dated_before(@end, @end.size, day) == dated_before(@start, @end.size, day)
+  }
+
+  claim every made in @swaps { made.packs_saved > 0 }
+
+pub fn Rotation.new(outlook: Outlook, shelves: [Shelf]) -> Rotation {
+  Rotation { outlook, start: copy shelves, end: copy shelves, swaps: [] }
+}
+
+// The projected waste if the round is walked as it now stands.
+pub fn Rotation.waste(self) -> Int { @end.sum(shelf => shelf.waste(@outlook)) }
+
+fn put(edit shelves: List<Shelf>, at: Size, take shelf: Shelf) {
+  claim shelves == (old shelves).with_item_at(at, shelf)
+  claim every stop: Int, day: Int {
+    gained = if at < stop { shelf.stock.dated(day) - (old shelves)[at].stock.dated(day) } else { 0 }
+    dated_before(shelves, stop, day) == dated_before(old shelves, stop, day) + gained
+  }
+
+  shelves[at] = shelf
+}
+
+// Returns the two shelves once the lot has gone from the first to the second, or none if it has
+// expired, or the first doesn't have it or can't spare it.
+fn hand_over(take giver: Shelf, take taker: Shelf, lot: Lot, today: Day) -> (Shelf, Shelf)? {
+  if lot.last_day < today or not giver.stock.remove(lot) { return none }
+  if giver.stock.usable(today) < giver.required { return none }
+  taker.stock.add(lot)
+  (giver, taker)
+}
+
+// The shelves that a swap would change, as they would then be. The donor gives the replacement.
+pub data Trial { donor: Shelf?, giver: Shelf, taker: Shelf, packs_saved: Int }
+
+// Returns none if the swap would break a rule.
+pub fn Rotation.try_out(self, swap: Swap) -> Trial? {
+  var donor: Shelf? = none, replenished = copy @end[swap.aging.from], packs_saved = 0
+  if swap.replacement is some(move) {
+    if move.to != swap.aging.from { return none }
+    (gave, got) = try hand_over(@end[move.from], replenished, move.lot, @outlook.today)
+    if @falls_behind(move.from, gave) { return none }
+    packs_saved += @saving(move.from, gave)
+    donor = gave
+    replenished = got
+  }
+
+  (giver, taker) = try hand_over(replenished, @end[swap.aging.to], swap.aging.lot, @outlook.today)
+  if @falls_behind(swap.aging.from, giver) { return none }
+  packs_saved += @saving(swap.aging.from, giver) + @saving(swap.aging.to, taker)
+  if packs_saved <= 0 { return none }
+  Trial { donor, giver, taker, packs_saved }
+}
+
+fn Rotation.saving(self, at: Size, changed: Shelf) -> Int {
+  @end[at].waste(@outlook) - changed.waste(@outlook)
+}
+
+// A kit that's full today could still be left to run short before the inspector is back.
+fn Rotation.falls_behind(self, at: Size, changed: Shelf) -> Bool {
+  changed.shortfall(@outlook, :next_round) > @end[at].shortfall(@outlook, :next_round)
+}
+
+// Returns false, and changes nothing, if the swap would break a rule.
+pub fn Rotation.make(edit self, swap: Swap) -> Bool {
+  claim if result { @waste() < (old self).waste() } else { self == old self }
+  claim @start == old @start and @outlook == old @outlook
+
+  // No kit is left to run shorter before the next round by giving packs away.
+  claim if result {
+    giver = swap.aging.from
+    @end[giver].shortfall(@outlook, :next_round)
+      <= (old @end)[giver].shortfall(@outlook, :next_round)
+  }
+
+  trial = @try_out(swap) else return false
+  if swap.replacement is some(move) and trial.donor is some(donor) {
+    put(edit @end, move.from, donor)
+  }
+
+  put(edit @end, swap.aging.from, trial.giver)
+  put(edit @end, swap.aging.to, trial.taker)
+  @swaps.push(MadeSwap { swap, packs_saved: trial.packs_saved })
+  true
+}
+
+// Leaves spares from the bag at a stop. That takes nothing from any kit, so it isn't a swap.
+// Returns false, and changes nothing, if they've expired or the bag doesn't have them.
+pub fn Rotation.restock(edit self, stop: Size, lot: Lot) -> Bool {
+  require stop != bag
+
+  (spares, filled) =
+    hand_over(copy @end[bag], copy @end[stop], lot, @outlook.today) else return false
+  put(edit @end, bag, spares)
+  put(edit @end, stop, filled)
+  true
+}
