@@ -53,6 +53,20 @@ pub fn Shelf.wasted_lots(self, outlook: Outlook) -> List<Lot> {
   wasted
 }
 
+// How many more packs with this last day the shelf could take without wasting any more.
+pub fn Shelf.room(self, outlook: Outlook, last_day: Day) -> Int {
+  require outlook.today <= last_day <= outlook.horizon
+
+  var due = 0, slack = @demand(outlook.today, last_day)
+  for lot in @stock.lots {
+    if lot.last_day < outlook.today or lot.last_day > outlook.horizon { continue }
+    due += lot.packs
+    slack = min(slack, @demand(outlook.today, max(lot.last_day, last_day)) - due)
+  }
+
+  slack + @waste(outlook)
+}
+
 // When a shelf has to hold its required contents.
 pub type Deadline = today | next_round
 

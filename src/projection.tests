@@ -67,3 +67,18 @@ test "the shortfall is the fewest packs that keep a kit full until the next roun
     expect (left >= shelf.required and missed == 0) == (extra == short)
   }
 }
+
+type SoonDay = Int where 0 <= it <= 90
+
+test "a shelf's room is the most that it can take without more waste" (
+  lots: List<(NearDay, Few)>,
+  used: Few,
+  last_day: SoonDay,
+) {
+  var shelf = shelf_of(lots.map(((day, packs)) => (Day(day), Size(packs))), 0, used)
+  waste = shelf.waste(outlook)
+  shelf.stock.add(Lot { last_day, packs: shelf.room(outlook, last_day) })
+  expect shelf.waste(outlook) == waste
+  shelf.stock.add(Lot { last_day, packs: 1 })
+  expect shelf.waste(outlook) == waste + 1
+}

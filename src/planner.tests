@@ -1,0 +1,130 @@
+import ./projection { Pace }
+import ./stock { Stock }
+
+const outlook = Outlook { today: 0, next_round: 30, horizon: 180 }
+
+fn aging(packs: Size) -> Lot { Lot { last_day: 60, packs } }
+fn fresh(packs: Size) -> Lot { Lot { last_day: 900, packs } }
+
+fn kit(lots: [Lot], required: Size = 0, monthly: Size = 0) -> Shelf {
+  Shelf { stock: Stock.of(lots), required, pace: Pace.of(monthly, 30) }
+}
+
+fn ends(shelves: [Shelf]) -> List<List<Lot>> {
+  plan(outlook, shelves).end.map(shelf => copy shelf.stock.lots)
+}
+
+test "a quiet kit's surplus goes to a later busy kit, as far as that will use it" {
+  expect ends([kit([]), kit([aging(9)], 3), kit([], 3, 2)]) == [[], [aging(5)], [aging(4)]]
+  expect ends([kit([]), kit([aging(5)], 3), kit([], 3, 2)]) == [[], [aging(3)], [aging(2)]]
+  expect ends([kit([]), kit([], 3, 2), kit([aging(9)], 3)]) == [[], [], [aging(9)]]
+}
+
+test "spares that were bought for a busy kit go to a quiet one, whose aging packs move on" {
+  expect ends([kit([fresh(5)]), kit([aging(3)], 3), kit([], 3, 2)])
+    == [[], [fresh(3)], [aging(3), fresh(2)]]
+}
+
+test "a quiet kit that's already short is filled as it's rotated" {
+  expect ends([kit([fresh(5)]), kit([aging(2)], 5), kit([], 1, 1)]) == [[], [fresh(5)], [aging(2)]]
+}
+
+test "an earlier kit's fresh surplus replaces aging packs" {
+  expect ends([kit([]), kit([fresh(5)], 3), kit([aging(3)], 3), kit([], 3, 2)])
+    == [[], [fresh(3)], [aging(1), fresh(2)], [aging(2)]]
+}
+
+test "spares aren't spent on a swap while a kit is below its required contents" {
+  expect ends([kit([fresh(3)]), kit([aging(3)], 3), kit([fresh(3)], 3, 9), kit([], 3)])
+    == [[], [aging(3)], [fresh(3)], [fresh(3)]]
+}
+
+test "short kits share a surplus" {
+  expect ends([kit([]), kit([aging(5)]), kit([], 2, 9), kit([], 3, 9)])
+    == [[], [], [aging(2)], [aging(3)]]
+}
+
+test "buying a pack doesn't crowd out the swap that the purchase counted on" {
+  one = Lot { last_day: 30, packs: 1 }
+  kits = [kit([one]), kit([Lot { ..one, packs: 8 }], 1, 9), kit([], 1)]
+  expect shortfall(plan(outlook, [kit([one])] + kits).end, :next_round) == 1
+  expect shortfall(plan(outlook, [kit([one, fresh(1)])] + kits).end, :next_round) == 0
+}
+
+type Few = Int where 0 <= it <= 12
+
+table Age | last_day: Day {
+  expired | -1
+  last    | 0
+  days    | 10
+  month   | 30
+  aging   | 60
+  older   | 180
+  fresh   | 900
+  undated | stock.undated
+}
+
+data Drawn { lots: List<(Age, Few)>, required: Few, monthly: Few, is_quiet: Bool }
+
+fn stock_of(lots: [(Age, Few)]) -> Stock {
+  Stock.of(lots.map(((age, packs)) => Lot { last_day: age.last_day, packs }))
+}
+
+fn shelves_of(spares: [(Age, Few)], kits: [Drawn]) -> List<Shelf> {
+  var shelves: List<Shelf> = [Shelf { stock: stock_of(spares) }]
+  for drawn in kits.first_items(12) {
+    monthly = if drawn.is_quiet { 0 } else { drawn.monthly }
+    shelves.push(kit(stock_of(drawn.lots).lots, drawn.required, monthly))
+  }
+
+  shelves
+}
+
+fn shortfall(shelves: [Shelf], deadline: Deadline) -> Int {
+  shelves.sum(shelf => shelf.shortfall(outlook, deadline))
+}
+
+test "a plan saves what its swaps say, and leaves no kit worse off" (
+  spares: List<(Age, Few)>,
+  kits: List<Drawn>,
+) {
+  shelves = shelves_of(spares, kits)
+  planned = plan(outlook, shelves)
+  saved = planned.swaps.sum(made => made.packs_saved)
+  expect planned.waste() <= Rotation(outlook, shelves).waste() - saved
+  for deadline in Deadline.all {
+    for stop, shelf in planned.end {
+      expect shelf.shortfall(outlook, deadline) <= shelves[stop].shortfall(outlook, deadline)
+    }
+  }
+
+  // The kits end no shorter than if the spares had just been handed out, and none are held back.
+  for (deadline, day) in [
+    (Deadline.today, outlook.today),
+    (Deadline.next_round, outlook.next_round),
+  ] {
+    lacking = max(shortfall(shelves, deadline) - shelves[bag].stock.usable(day), 0)
+    expect shortfall(planned.end, deadline) <= lacking
+    expect shortfall(planned.end, deadline) == 0 or planned.end[bag].stock.usable(day) == 0
+  }
+}
+
+test "no plain swap between kits is left to make" (spares: List<(Age, Few)>, kits: List<Drawn>) {
+  planned = plan(outlook, shelves_of(spares, kits))
+  for to in 0..planned.end.size {
+    for from in 1..to {
+      for age in Age.all {
+        aging_pack = Move { from, to, lot: Lot { last_day: age.last_day, packs: 1 } }
+        expect planned.try_out(Swap { aging: aging_pack }) is none
+      }
+    }
+  }
+}
+
+// If the bag wasn't empty, more spares can lead the greedy search to other swaps, and so to a few
+// packs that are still short.
+test "once the shortfall is bought for an empty bag, nothing more is needed" (kits: List<Drawn>) {
+  var shelves = shelves_of([], kits)
+  shelves[bag].stock.add(fresh(shortfall(plan(outlook, shelves).end, :next_round)))
+  expect shortfall(plan(outlook, shelves).end, :next_round) == 0
+}
