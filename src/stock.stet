@@ -99,3 +99,46 @@ pub fn Stock.use_earliest(edit self, today: Day, packs: Size) -> Bool {
 
   true
 }
+
+// Adds all the packs in `more`.
+pub fn Stock.add_all(edit self, more: Stock) {
+  claim every day: Int { @dated(day) == (old self).dated(day) + more.dated(day) }
+
+  for at, lot in more.lots {
+    invariant every day: Int {
+      added = more.lots[..at].sum(done => if done.last_day == day { done.packs } else { 0 })
+      @dated(day) == (old self).dated(day) + added
+    }
+
+    @add(lot)
+  }
+}
+
+// The packs that are left once those in `other` are taken out, as far as they're here.
+pub fn Stock.without(self, other: Stock) -> Stock {
+  claim every day: Int { result.dated(day) == max(@dated(day) - other.dated(day), 0) }
+
+  var rest = copy self
+  for at, lot in other.lots {
+    invariant every day: Int {
+      removed = other.lots[..at].sum(done => if done.last_day == day { done.packs } else { 0 })
+      rest.dated(day) == max(@dated(day) - removed, 0)
+    }
+
+    rest.recount(Lot { ..lot, packs: max(rest.count(lot.last_day) - lot.packs, 0) })
+  }
+
+  rest
+}
+
+pub fn Stock.has_all(self, other: Stock) -> Bool {
+  claim result == every day: Int { other.dated(day) <= @dated(day) }
+
+  lacking = other.without(self)
+  prove if lacking.lots.size > 0 {
+    day = lacking.lots[0].last_day
+    lacking.dated(day) > 0 and other.dated(day) > @dated(day)
+  }
+
+  lacking.lots.is_empty()
+}
