@@ -5,9 +5,7 @@ import server/db { Tx }
 import server/http { SignedIn }
 import server/verbs { Verbs }
 import ./calendar
-import ./kits
 import ./round
-import ./supplies
 import ./survey
 
 pub fn add_routes(edit router: http.Router<Text>) { router.query("GET /forecast", show_forecast) }
@@ -32,12 +30,11 @@ data Forecast is Json { horizon: Date, waste: Int, at_risk: List<AtRisk> }
 fn show_forecast(_: SignedIn<Text>, edit tx: Tx) -> Forecast {
   schedule = round.load(edit tx)
   found = survey.load(edit tx, schedule, calendar.today())
-  supply_names = supplies.names(edit tx)
 
   var places: List<(Int?, Text?)> = [(none, none)], at_risk = List<AtRisk>()
-  for kit_id, kit in kits.names(edit tx) { places.push((kit_id, kit)) }
+  for kit_id, kit in found.kit_names { places.push((kit_id, kit)) }
   for (kit_id, kit) in places {
-    for supply_id, supply in supply_names {
+    for supply_id, supply in found.supply_names {
       shelf = found.shelf(kit_id, supply_id)
       unused = shelf.wasted_lots(found.outlook)
         .map(lot => Unused { expires: Date.from_day_number(lot.last_day), packs: lot.packs })

@@ -15,6 +15,7 @@ import ./counts
 import ./database
 import ./forecast
 import ./kits
+import ./plans
 import ./round
 import ./supplies
 import ./usage
@@ -27,6 +28,7 @@ fn add_routes(edit router: http.Router<Text>) {
   usage.add_routes(edit router)
   round.add_routes(edit router)
   forecast.add_routes(edit router)
+  plans.add_routes(edit router)
   router.health("/healthz", () => true)
 }
 

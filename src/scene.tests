@@ -73,3 +73,18 @@ pub fn set_pace(kit: Int, supply: Int, packs: Int) {
   stock_kit(kit, supply, "2040-01-01", packs)
   expect admin().post("/kits/{kit}/uses", lot_json(supply, "2040-01-01", packs)).status() == 201
 }
+
+pub fn stock_bag(supply: Int, expires: Str?, packs: Int) {
+  expect admin().post("/bag", lot_json(supply, expires, packs)).status() == 204
+}
+
+// The round visits the Lobby (kit 1) and then the Workshop (kit 2), and each requires 3 dressings
+// (supply 1). The Lobby uses none, and its 3 expire in 60 days. The Workshop uses 2 a month, and
+// has run out.
+pub fn add_quiet_and_busy_kits() {
+  (quiet, busy, dressing) = (add_kit("Lobby"), add_kit("Workshop"), add_supply("dressing"))
+  for kit in [quiet, busy] { set_required(kit, dressing, 3) }
+  stock_kit(quiet, dressing, "2027-04-30", 3)
+  set_pace(busy, dressing, 2)
+  set_round([quiet, busy])
+}

@@ -5,14 +5,16 @@ import server/db { Tx }
 import ./access
 import ./calendar
 import ./inventory
+import ./kits
 import ./projection { Outlook, Pace, Shelf }
 import ./round { Round }
 import ./stock { Day }
+import ./supplies
 
 pub data Survey {
   outlook: Outlook,
-  kit_ids: List<Int>,
-  supply_ids: List<Int>,
+  kit_names: Map<Int, Text>,
+  supply_names: Map<Int, Text>,
   shelves: Map<(Int?, Int), Shelf>,
 }
 
@@ -48,8 +50,8 @@ pub fn load(edit tx: Tx, schedule: Round, today: Day) -> Survey {
       next_round: today + schedule.every_days,
       horizon: today + schedule.horizon_days,
     },
-    kit_ids: tx.all<Int>("select id from {access.kits()} order by id"),
-    supply_ids: tx.all<Int>("select id from {access.supplies()} order by id"),
+    kit_names: kits.names(edit tx),
+    supply_names: supplies.names(edit tx),
     shelves,
   }
 }
