@@ -140,3 +140,8 @@ Stops is tables.Shared { name = "round_stop" }
 
 pub fn stops() -> sql.Rows<Stops> { Stops.rows().read_only() }
 pub fn editable_stops(_: Coordinator) -> sql.Writable<Stops, sql.Everyone> { Stops.rows() }
+
+pub type Plans {}
+Plans is tables.Shared { name = "plan" }
+
+pub fn plans(_: Inspector) -> sql.Writable<Plans, sql.Everyone> { Plans.rows() }

@@ -82,5 +82,14 @@ pub Migrations is db.Schema {
           kit_id bigint not null unique references kit on delete cascade)
         """,
     ),
+    db.step(
+      "create_plan",
+      """
+        create table plan (
+          id bigserial primary key,
+          stops_done integer not null default 0,
+          content jsonb not null)
+        """,
+    ),
   ]
 }

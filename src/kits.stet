@@ -23,8 +23,12 @@ pub fn add_routes(edit router: http.Router<Text>) {
 data Kit is Row { id: Id<Kits>, name: Text, keeper_id: Int? }
 Kit is Json { writes_null = true }
 
+pub fn exists(edit tx: Tx, id: Int) -> Bool { tx.find<Kit>(access.kits(), id) is not none }
+
 // For an id in a request's path.
-pub fn check_found(edit tx: Tx, id: Int) { _ = error.found(tx.find<Kit>(access.kits(), id)) }
+pub fn check_found(edit tx: Tx, id: Int) {
+  if not exists(edit tx, id) { fail error.not_found() }
+}
 
 // Each kit's name by its id, in the order of the ids.
 pub fn names(edit tx: Tx) -> Map<Int, Text> {

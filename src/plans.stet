@@ -1,14 +1,25 @@
-// The routes that plan a round.
+// The routes that plan a round and record its stops. There's one bag, so there's one current plan.
+import error
+import json { Json }
+import sql { Row }
 import server/db { Tx }
-import server/http
+import server/http { Created }
+import server/row
 import server/verbs { Verbs }
 import ./access { Inspector }
 import ./calendar
+import ./kits
 import ./plan { Plan }
 import ./round
 import ./survey
+import ./visit
 
-pub fn add_routes(edit router: http.Router<Text>) { router.query("GET /plans/preview", preview) }
+pub fn add_routes(edit router: http.Router<Text>) {
+  router.query("GET /plans/preview", preview)
+  router.change("POST /plans", start_plan)
+  router.query("GET /plans/current", show_current)
+  router.change("POST /plans/:id/stops/:number/done", finish_stop)
+}
 
 // With no stops, the plan is for the regular round.
 data Wanted is http.Query { stop: List<Int> = [] }
@@ -23,4 +34,77 @@ fn draw_up(edit tx: Tx, chosen_stops: List<Int>?) -> Plan {
   round.check_stops(edit tx, stops)
   found = survey.load(edit tx, schedule, calendar.today())
   plan.make(found, stops)
+}
+
+data NewPlan is Json { stops: List<Int>? = none }
+data Started is Json, Row { id: Int }
+
+// What was done of the last plan stays done, and the new one starts from what's now in the bag.
+fn start_plan(by: Inspector, edit tx: Tx, new: NewPlan) -> Created<Started> {
+  content = json.AsText(draw_up(edit tx, new.stops))
+  tx.execute("delete from {access.plans(by)}")
+  Created(
+    row.required(
+      tx.execute_one<Started>(
+        "insert into {access.plans(by)} (content) values ({content}) returning id"
+      )
+    )
+  )
+}
+
+data Saved is Row { id: Int, stops_done: Size, content: json.AsText<Plan> }
+
+type Status =
+  | open
+  | finished
+  | lapsed  // It was made on another day, so its projection no longer holds.
+  | stale   // The kits or the bag have changed, and a stop that's left would break a rule.
+
+// `kits_left` is what to send as a new plan's stops, to carry on from here.
+data Progress { id: Int, status: Status, stops_done: Int, kits_left: List<Int>, plan: Plan? }
+Progress is Json { writes_null = true }
+
+// The lists are held back unless every stop that's left can still be done.
+fn show_current(by: Inspector, edit tx: Tx) -> Progress {
+  saved = error.found(tx.one<Saved>("select * from {access.plans(by)}"))
+  (current, today) = (saved.content.value, calendar.today())
+  ahead = current.stops[saved.stops_done..]
+  status: Status = if ahead.is_empty() {
+    :finished
+  } else if current.made_on.day_number() != today {
+    :lapsed
+  } else if visit.can_walk(edit tx, ahead, today) {
+    :open
+  } else {
+    :stale
+  }
+
+  existing = kits.names(edit tx)
+  Progress {
+    id: saved.id,
+    status,
+    stops_done: saved.stops_done,
+    kits_left: ahead.map(stop => stop.kit_id).filter(kit_id => existing.has(kit_id)),
+    plan: if status is :open | :finished { current } else { none },
+  }
+}
+
+fn finish_stop(by: Inspector, edit tx: Tx, id: Int, number: Int) {
+  saved = error.found(tx.find<Saved>(access.plans(by), id))
+  (current, today) = (saved.content.value, calendar.today())
+  stop = error.found(current.stops.first_where(listed => listed.number == number))
+  if number <= saved.stops_done { fail error.conflict("That stop is done.", code: "stop_done") }
+  if number > saved.stops_done + 1 {
+    fail error.conflict("An earlier stop isn't done.", code: "out_of_order")
+  }
+
+  if current.made_on.day_number() != today {
+    fail error.conflict("The plan is from another day. Make a new one.", code: "plan_lapsed")
+  }
+
+  if not visit.record(by, edit tx, stop, today) {
+    fail error.conflict("The stop no longer fits the stock. Make a new plan.", code: "plan_stale")
+  }
+
+  tx.must_change("update {access.plans(by)} set stops_done = {number} where id = {id}")
 }

@@ -1,5 +1,6 @@
 import keys
-import server/scenarios
+import tasks
+import server/scenarios { day, kill, start, wait }
 import ./scene { admin, with_server }
 
 with scenarios
@@ -56,5 +57,143 @@ test "expired packs are discarded and bought again, and kits off the round are b
     expect planned.json_at("stops.1.leave") == "[]" and planned.int_at("stops.size") == 2
     expect planned.int_at("purchases.0.packs") == 9
       and planned.text_at("purchases.0.kits.1.kit") == "Van"
+  })
+}
+
+// Plan 1 leaves 3 fresh packs in the Lobby, and takes its 3 aging ones to the Workshop with 2 more.
+fn start_rotation() {
+  scene.add_quiet_and_busy_kits()
+  scene.stock_bag(1, "2030-01-31", 5)
+  expect admin().post("/plans", "\{}").body == `{"id":1}`
+}
+
+fn finish(number: Int, id: Int = 1) -> Int {
+  admin().post("/plans/{id}/stops/{number}/done", "").status()
+}
+
+fn status() -> Text { admin().get("/plans/current").text_at("status") }
+
+// Each lot of the only supply, as in "3 by 2027-04-30".
+fn held(path: Str) -> Text {
+  reply = admin().get(path)
+  if reply.int_at("supplies.size") == 0 { return "" }
+  List
+    .filled_by(reply.int_at("supplies.0.lots.size"), at => {
+      lot = "supplies.0.lots.{at}"
+      "{reply.int_at("{lot}.packs")} by {reply.text_at("{lot}.expires")}"
+    })
+    .join(", ")
+}
+
+test "walking a plan moves its packs, a stop at a time and in order" {
+  with_server(() => {
+    expect admin().get("/plans/current").status() == 404
+    start_rotation()
+    scene.stock_kit(2, 1, "2027-02-28", 7)
+    expect admin().post("/plans", "\{}").int_at("id") == 2 and finish(1, id: 1) == 404
+    expect admin().get("/plans/current").json_at("plan") == admin().get("/plans/preview").body
+
+    expect finish(2, 2) == 409 and finish(3, 2) == 404
+    expect finish(1, 2) == 204 and finish(1, 2) == 409
+    expect held("/bag") == "3 by 2027-04-30, 2 by 2030-01-31" and status() == "open"
+
+    kill()
+    start([])
+    expect finish(2, 2) == 204 and status() == "finished"
+    expect held("/kits/1/stock") == "3 by 2030-01-31" and held("/bag") == ""
+    expect held("/kits/2/stock") == "3 by 2027-04-30, 2 by 2030-01-31"
+    expect admin().get("/forecast").int_at("waste") == 0
+  })
+}
+
+type Upset = pack_used | more_required | spare_lost | kit_retired
+
+test "a plan that would now break a rule is held back, and its stop is refused" {
+  upset = each(Upset.all)
+  with_server(() => {
+    start_rotation()
+    match upset {
+      :pack_used => _ = scene.use_packs(admin(), 1, 1, 1)
+      :more_required => scene.set_required(1, 1, 4)
+      :spare_lost => _ = admin().put("/bag", scene.lot_json(1, "2030-01-31", 2))
+      :kit_retired => _ = admin().delete("/kits/1")
+    }
+
+    spares = held("/bag")
+    expect status() == "stale" and admin().get("/plans/current").json_at("plan") == "null"
+    expect finish(1) == 409 and held("/bag") == spares
+  })
+}
+
+test "a plan is held back if only a later stop would run out" {
+  with_server(() => {
+    start_rotation()
+    _ = admin().put("/bag", scene.lot_json(1, "2030-01-31", 4))
+    expect status() == "stale"
+  })
+}
+
+test "a plan lapses overnight, and a new one delivers what's being carried" {
+  with_server(() => {
+    start_rotation()
+    expect finish(1) == 204
+    kill()
+    wait(day)
+    start([])
+    expect status() == "lapsed" and finish(2) == 409
+    expect admin().get("/plans/current").json_at("kits_left") == "[2]"
+
+    expect admin().post("/plans", `{"stops":[2]}`).status() == 201 and finish(1, id: 2) == 204
+    expect held("/kits/2/stock") == "3 by 2027-04-30, 2 by 2030-01-31"
+  })
+}
+
+test "a stop that's sent twice at once, while a pack is used, happens once or not at all" {
+  head_start = each(0s, 1s)
+  with_server(() => {
+    start_rotation()
+    statuses = tasks.map_index(3, i => {
+      if i < 2 { wait(head_start) }
+      if i == 2 { scene.use_packs(admin(), 1, 1, 1).status() } else { finish(1) }
+    })
+
+    expect statuses[2] == 201
+    if statuses.has(204) {
+      expect statuses.has(409) and held("/kits/1/stock") == "2 by 2030-01-31"
+      expect held("/bag") == "3 by 2027-04-30, 2 by 2030-01-31"
+    } else {
+      expect statuses == [409, 409, 201] and held("/kits/1/stock") == "2 by 2027-04-30"
+      expect held("/bag") == "5 by 2030-01-31"
+    }
+  })
+}
+
+test "of plans that are started at once, one can be walked" {
+  with_server(() => {
+    scene.add_quiet_and_busy_kits()
+    ids = tasks.map_index(2, _ => admin().post("/plans", "\{}").int_at("id"))
+    expect ids.map(id => finish(1, id)).sorted() == [204, 404]
+  })
+}
+
+test "a stop is recorded once, even if a reply is lost" {
+  set_time_limit(5m)
+  with_server(() => {
+    start_rotation()
+    _ = simulate(only: [:lost_reply], () => admin().post("/plans/1/stops/1/done", ""))
+    _ = finish(1)
+    expect held("/kits/1/stock") == "3 by 2030-01-31"
+    expect held("/bag") == "3 by 2027-04-30, 2 by 2030-01-31" and status() == "open"
+  })
+}
+
+test "a keeper can't plan or walk the round" {
+  with_server(() => {
+    start_rotation()
+    ann = scene.add_person("ann", "keeper").client
+    expect ann.post("/plans", "\{}").status() == 403 and ann.get("/plans/preview").status() == 403
+    expect ann.post("/plans/1/stops/1/done", "").status() == 403
+    ivy = scene.add_person("ivy", "inspector").client
+    expect ivy.post("/plans/1/stops/1/done", "").status() == 204
   })
 }
