@@ -15,3 +15,10 @@ test "only coordinators hand out tokens, and a new token ends the last one" {
     expect ann.client.get("/supplies").status() == 401
   })
 }
+
+test "only coordinators list the accounts" {
+  with_server(() => {
+    expect add_person("ann", "inspector").client.get("/accounts").status() == 403
+    expect admin().get("/accounts").json_at("items.1") == `{"id":2,"name":"ann","role":"inspector"}`
+  })
+}
