@@ -149,11 +149,11 @@ test "a plan lapses overnight, and a new one delivers what's being carried" {
 }
 
 test "a stop that's sent twice at once, while a pack is used, happens once or not at all" {
-  head_start = each(0s, 1s)
+  use_delay = each(0s, 1s)
   with_server(() => {
     start_rotation()
     statuses = tasks.map_index(3, i => {
-      if i < 2 { wait(head_start) }
+      if i == 2 { wait(use_delay) }
       if i == 2 { scene.use_packs(admin(), 1, 1, 1).status() } else { finish(1) }
     })
 

@@ -1,0 +1,52 @@
+// These tests find the routes by themselves, so they cover any that are added later.
+import keys
+import server/access_test { Customer }
+import server/request_search
+import server/scenarios
+import server/test_db
+import ./scene { add_person, with_server }
+
+with scenarios
+with keys.Keys, keys.KeyChecks = scene.fake_keys()
+
+// A team with a quiet kit and a busy one, partway through a round.
+fn set_up_team(name: Str) -> Customer {
+  coordinator = add_person("{name} coordinator", "coordinator").client
+  inspector = add_person("{name} inspector", "inspector").client
+  keeper = add_person("{name} keeper", "keeper")
+  (quiet, busy) = (scene.add_kit("{name} lobby"), scene.add_kit("{name} workshop", keeper))
+  dressing = scene.add_supply("{name} dressing")
+  for kit in [quiet, busy] { scene.set_required(kit, dressing, 2) }
+  scene.stock_kit(quiet, dressing, "2027-04-30", 3)
+  scene.stock_kit(busy, dressing, "2028-04-30", 3)
+  scene.stock_bag(dressing, "2030-01-31", 2)
+  for _ in 0..2 { _ = scene.use_packs(keeper.client, busy, dressing, 1) }
+  scene.set_pace(quiet, dressing, 1)
+  scene.set_round([quiet, busy])
+  plan_id = inspector.post("/plans", "\{}").int_at("id")
+  _ = inspector.post("/plans/{plan_id}/stops/1/done", "")
+
+  Customer {
+    people: [coordinator, inspector, keeper.client],
+    never_changes: [
+      ([keeper.client], "select * from lot where kit_id is distinct from {busy}"),
+      ([keeper.client], "select * from usage where kit_id is distinct from {busy}"),
+      ([keeper.client], "select * from plan"),
+      ([keeper.client, inspector], "select * from requirement"),
+      ([keeper.client, inspector], "select * from kit"),
+      ([keeper.client, inspector], "select * from supply"),
+      ([keeper.client, inspector], "select * from round left join round_stop on true"),
+      ([keeper.client, inspector], "select id, name, role, token_hash::text from account"),
+    ],
+  }
+}
+
+test "no route lets a role change what isn't its own" {
+  set_time_limit(5m)
+  access_test.run(with_server, set_up_team, [:shared("/*")], read_rows: test_db.rows)
+}
+
+test "no sequence of requests makes the server fail" (seed: request_search.Seed) {
+  set_time_limit(5m)
+  request_search.run(with_server, seed, set_up_team)
+}
