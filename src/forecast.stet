@@ -5,10 +5,13 @@ import server/db { Tx }
 import server/http { SignedIn }
 import server/verbs { Verbs }
 import ./calendar
+import ./limits
 import ./round
 import ./survey
 
-pub fn add_routes(edit router: http.Router<Text>) { router.query("GET /forecast", show_forecast) }
+pub fn add_routes(edit router: http.Router<Text>) {
+  router.with(limits.survey_limits, group => group.query("GET /forecast", show_forecast))
+}
 
 data Unused is Json { expires: Date, packs: Int }
 

@@ -1,4 +1,5 @@
 // The sizes and quotas of what callers may store. The spec speaks of dozens of kits.
+import server/http
 
 pub type Name = Text where 1 <= it.char_count() <= 100
 
@@ -6,10 +7,13 @@ pub const max_supplies = 100
 pub const max_kits = 200
 
 // How many expiry dates may be entered for one supply in one kit, or in the bag.
-pub const max_dates = 100
+pub const max_dates = 30
 
 // A number of packs in one request.
 pub type Packs = Int where 0 <= it <= 100_000
 
 // The time between rounds, or how far ahead waste is projected.
 pub type Days = Int where 1 <= it <= 3650
+
+// For the routes that read every kit, or a whole plan.
+pub const survey_limits = http.Options { cpu: 10s, time_limit: 5m, memory: 1 << 30 }

@@ -9,47 +9,56 @@ import server/verbs { Verbs }
 import ./access { Inspector }
 import ./calendar
 import ./kits
+import ./limits
 import ./plan { Plan }
 import ./round
 import ./survey
 import ./visit
 
 pub fn add_routes(edit router: http.Router<Text>) {
-  router.query("GET /plans/preview", preview)
-  router.change("POST /plans", start_plan)
-  router.query("GET /plans/current", show_current)
-  router.change("POST /plans/:id/stops/:number/done", finish_stop)
+  router.with(limits.survey_limits, group => {
+    group.read("GET /plans/preview", preview)
+    group.change_after("POST /plans", draw_up_new, start_plan)
+    group.query("GET /plans/current", show_current)
+    group.change("POST /plans/:id/stops/:number/done", finish_stop)
+  })
 }
 
 // With no stops, the plan is for the regular round.
 data Wanted is http.Query { stop: List<Int> = [] }
 
-fn preview(_: Inspector, edit tx: Tx, wanted: Wanted) -> Plan {
-  draw_up(edit tx, if wanted.stop.is_empty() { none } else { wanted.stop })
+fn preview(_: Inspector, request: http.Request, wanted: Wanted) -> Plan {
+  draw_up(request, if wanted.stop.is_empty() { none } else { wanted.stop })
 }
 
-fn draw_up(edit tx: Tx, chosen_stops: List<Int>?) -> Plan {
-  schedule = round.load(edit tx)
-  stops = chosen_stops else schedule.stops
-  round.check_stops(edit tx, stops)
-  found = survey.load(edit tx, schedule, calendar.today())
-  plan.make(found, stops)
+// A large plan takes too long for a transaction. If the stock changes meanwhile, that's noticed as
+// any later change is, when the plan is shown or walked.
+fn draw_up(request: http.Request, chosen_stops: List<Int>?) -> Plan {
+  today = calendar.today()
+  (found, stops) = db.snapshot(tx => {
+    schedule = round.load(edit tx)
+    route = copy chosen_stops else copy schedule.stops
+    round.check_stops(edit tx, route)
+    (survey.load(edit tx, schedule, today), route)
+  })
+
+  request.compute(() => plan.make(found, stops))
 }
 
 data NewPlan is Json { stops: List<Int>? = none }
+
+fn draw_up_new(_: Inspector, take _key: http.CallKey, request: http.Request, new: NewPlan) -> Plan {
+  draw_up(request, new.stops)
+}
+
 data Started is Json, Row { id: Int }
 
 // What was done of the last plan stays done, and the new one starts from what's now in the bag.
-fn start_plan(by: Inspector, edit tx: Tx, new: NewPlan) -> Created<Started> {
-  content = json.AsText(draw_up(edit tx, new.stops))
+fn start_plan(by: Inspector, edit tx: Tx, drawn: Plan) -> Created<Started> {
   tx.execute("delete from {access.plans(by)}")
-  Created(
-    row.required(
-      tx.execute_one<Started>(
-        "insert into {access.plans(by)} (content) values ({content}) returning id"
-      )
-    )
-  )
+  Created(row.required(tx.execute_one<Started>("""
+    insert into {access.plans(by)} (content) values ({json.AsText(drawn)}) returning id
+    """)))
 }
 
 data Saved is Row { id: Int, stops_done: Size, content: json.AsText<Plan> }

@@ -1,0 +1,42 @@
+#!/bin/sh
+# Plans a round of the most kits and supplies that are allowed, and times each large request.
+# DATES is how many expiry dates each kit has of each supply.
+set -e
+export ADMIN_TOKEN=a-token-for-this-script-alone
+export TZ="NOON$(($(date -u +%-H) - 12))"  # It's about noon there, so the day can't end during the run.
+"$PROGRAM" 2> server.log &
+server=$!
+trap 'kill $server' EXIT
+curl -fs --retry 60 --retry-connrefused --retry-delay 1 -o /dev/null "$URL/healthz"
+
+psql -q -v ON_ERROR_STOP=1 -v dates="${DATES:-3}" -o /dev/null "$DATABASE_URL" <<'SQL'
+select setseed(0.5);
+insert into supply (name) select 'supply ' || n from generate_series(1, 100) n;
+insert into kit (name) select 'kit ' || n from generate_series(1, 200) n;
+insert into round_stop select id, id from kit;
+insert into requirement select kit.id, supply.id, 2 * :dates from kit, supply;
+insert into lot
+  select kit_id, supply.id, current_date - 20 + ((n + random()) * 720 / :dates)::int, 1 + (random() * 3)::int
+  from (select id from kit union select null) holder (kit_id), supply, generate_series(0, :dates - 1) n
+  on conflict do nothing;
+insert into usage (kit_id, supply_id, packs, used_on, logged_by)
+  select kit.id, supply.id, 1 + (random() * :dates)::int, current_date - n, 1
+  from kit, supply, generate_series(1, 3) n where kit.id % 4 = 0;
+analyze kit, supply, requirement, lot, usage;
+SQL
+
+call() {
+  path=$1
+  shift
+  curl -fsS -o reply.json -w "$path: %{size_download} bytes in %{time_total} s\n" \
+    -H "Authorization: Bearer $ADMIN_TOKEN" "$@" "$URL$path" || { tail server.log; exit 1; }
+}
+
+call /kits/1/stock
+call /forecast
+call /plans/preview
+call /plans --json '{}'
+call /plans/current
+grep -q '"status":"open"' reply.json
+call /plans/1/stops/1/done -X POST
+grep VmHWM "/proc/$server/status" || true
