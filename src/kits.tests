@@ -53,3 +53,14 @@ test "only a coordinator sets up a kit, even one that the caller keeps" {
     }
   })
 }
+
+test "kits and supplies have quotas" {
+  set_time_limit(2m)
+  with_server(() => {
+    for n in 0..limits.max_kits { _ = scene.add_kit("kit {n}") }
+    for n in 0..limits.max_supplies { _ = scene.add_supply("supply {n}") }
+    for path in ["/kits", "/supplies"] {
+      expect admin().post(path, `{"name":"one more"}`).status() == 409
+    }
+  })
+}

@@ -21,6 +21,8 @@ fn set_up_team(name: Str) -> Customer {
   scene.stock_kit(busy, dressing, "2028-04-30", 3)
   scene.stock_bag(dressing, "2030-01-31", 2)
   for _ in 0..2 { _ = scene.use_packs(keeper.client, busy, dressing, 1) }
+  next_page = keeper.client.get("/kits/{busy}/uses?limit=1").text_at("next")
+  _ = keeper.client.get("/kits/{busy}/uses?after={next_page}")
   scene.set_pace(quiet, dressing, 1)
   scene.set_round([quiet, busy])
   plan_id = inspector.post("/plans", "\{}").int_at("id")

@@ -144,6 +144,9 @@ pub fn Rotation.make(edit self, swap: Swap) -> Bool {
 // Returns false, and changes nothing, if they've expired or the bag doesn't have them.
 pub fn Rotation.restock(edit self, stop: Size, lot: Lot) -> Bool {
   require stop != bag
+  claim every at in bag + 1..@end.size {
+    every day: Int { @end[at].stock.dated(day) >= (old @end)[at].stock.dated(day) }
+  }
 
   (spares, filled) =
     hand_over(copy @end[bag], copy @end[stop], lot, @outlook.today) else return false
