@@ -13,3 +13,21 @@
 5. No pack is lost or made up: what's taken from one kit is in the bag or in another kit, once.
 6. Whatever a kit would still be short of after the round is on the purchase list.
 7. A keeper changes only their own kits, and only a coordinator sets what a kit requires.
+
+## Other rules
+- A pack is in date through its expiry date. One dated 9999-12-31 is shown as undated.
+- A kit's pace is what it used in the last 90 days. In a younger kit, that's spread over its age, or over 30 days at least. Nothing is inferred for days when it was empty.
+- The projection has a kit use whole packs at that pace from tomorrow on, earliest expiry first. The bag uses none. Packs that have already expired aren't projected waste.
+- Until it's set, the round has no stops, comes every 30 days and has a horizon of 180.
+- A kit is short by what it needs to still hold its required contents at the next round, after its projected use and expiries. `missing` is the part that it lacks today. It's never short of a supply that it doesn't require.
+- A swap never leaves a kit shorter by the next round, and only uses spares that short kits on the round need if it makes up as much of their shortfall.
+- A kit that's already below its required contents gives up packs only if the same stop fills it.
+- Spares go first to kits that are missing packs today, and then to those that will be, in the order of the round.
+- The purchase list covers kits that aren't among the plan's stops, even if the bag has spares. It assumes that what's bought lasts until the next round.
+- Buying the list for an empty bag clears it for the kits on the round. If the bag held spares, the next plan may choose other swaps and still ask for a few packs.
+- Waste is projected when a plan is made. A plan lapses when that day ends, and is stale while any stop that's left would break rule 1, 2 or 3, or is at a retired kit. Its lists aren't shown then.
+- To carry on from a stale or lapsed plan, or to skip a kit, start a plan for the kits that are left. What was taken stays in the bag.
+- A stop discards the kit's expired packs. Those in the bag stay listed until it's recounted.
+- A use of packs that the kit isn't known to hold is refused. Striking a use corrects the pace, and doesn't put the packs back.
+- Retiring a kit deletes its stock, its uses and its stop.
+- There may be 200 kits and 100 supplies. A request counts up to 100,000 packs, and can't give a supply a 31st expiry date in one kit or in the bag.
