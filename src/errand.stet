@@ -42,12 +42,16 @@ pub fn at_stop(planned: Rotation, stop: Size) -> Errand {
     }
   }
 
+  // The round up to and including this stop makes up no packs, so what this kit gains was carried
+  // in.
   prove every day: Int {
     dated_before(planned.end, stop + 1, day) <= dated_before(planned.start, stop + 1, day)
   }
 
+  // Split this stop's shelf off each side of that.
   proof one_more_stop(planned.start, stop)
   proof one_more_stop(planned.end, stop)
+
   (before, after) = (planned.start[stop].stock, planned.end[stop].stock)
   Errand { taken: before.without(after), left: after.without(before) }
 }

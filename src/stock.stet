@@ -119,12 +119,7 @@ pub fn Stock.without(self, other: Stock) -> Stock {
   claim every day: Int { result.dated(day) == max(@dated(day) - other.dated(day), 0) }
 
   var rest = copy self
-  for at, lot in other.lots {
-    invariant every day: Int {
-      removed = other.lots[..at].sum(done => if done.last_day == day { done.packs } else { 0 })
-      rest.dated(day) == max(@dated(day) - removed, 0)
-    }
-
+  for lot in other.lots {
     rest.recount(Lot { ..lot, packs: max(rest.count(lot.last_day) - lot.packs, 0) })
   }
 
