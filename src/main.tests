@@ -1,4 +1,5 @@
 // These tests find the routes by themselves, so they cover any that are added later.
+import json
 import keys
 import server/access_test { Customer }
 import server/request_search
@@ -18,13 +19,28 @@ fn set_up_team(name: Str) -> Customer {
   dressing = scene.add_supply("{name} dressing")
   for kit in [quiet, busy] { scene.set_required(kit, dressing, 2) }
   scene.stock_kit(quiet, dressing, "2027-04-30", 3)
-  scene.stock_kit(busy, dressing, "2028-04-30", 3)
+  scene.stock_kit(busy, dressing, "2028-04-30", 4)
   scene.stock_bag(dressing, "2030-01-31", 2)
-  for _ in 0..2 { _ = scene.use_packs(keeper.client, busy, dressing, 1) }
+  uses = List.filled_by(3, _ => scene.use_packs(keeper.client, busy, dressing, 1).int_at("id"))
+  _ = keeper.client.delete("/kits/{busy}/uses/{uses[0]}")
   next_page = keeper.client.get("/kits/{busy}/uses?limit=1").text_at("next")
   _ = keeper.client.get("/kits/{busy}/uses?after={next_page}")
   scene.set_pace(quiet, dressing, 1)
-  scene.set_round([quiet, busy])
+
+  // The searches only copy requests that the team's own people have sent.
+  required = `{"required":[{"packs":2,"supply_id":` + "{dressing}}]}"
+  _ = coordinator.put("/kits/{busy}/required", required)
+  _ = coordinator.post("/supplies", json.object().put("name", "{name} tape").finish())
+  _ = coordinator.post("/kits", json.object().put("name", "{name} van").finish())
+  schedule =
+    json.object().put("stops", [quiet, busy]).put("every_days", 30).put("horizon_days", 180)
+  _ = coordinator.put("/round", schedule.finish())
+  lot = scene.lot_json(dressing, "2029-04-30", 1)
+  for path in ["/kits/{busy}/stock", "/bag"] {
+    _ = (inspector.post(path, lot), inspector.put(path, lot))
+  }
+
+  _ = keeper.client.post("/kits/{busy}/stock", lot)
   plan_id = inspector.post("/plans", "\{}").int_at("id")
   _ = inspector.post("/plans/{plan_id}/stops/1/done", "")
 
@@ -50,5 +66,5 @@ test "no route lets a role change what isn't its own" {
 
 test "no sequence of requests makes the server fail" (seed: request_search.Seed) {
   set_time_limit(5m)
-  request_search.run(with_server, seed, set_up_team)
+  request_search.run(with_server, seed, set_up_team, requests: 150)
 }
