@@ -31,6 +31,17 @@ pub spec fn Stock.in_date(self, today: Int) -> Int {
   @lots.sum(lot => if lot.last_day >= today { lot.packs } else { 0 })
 }
 
+// A lot has all the packs of its date, and there are none between it and the lot before.
+pub proof fn listed_once(stock: Stock, at: Int) {
+  require 0 <= at < stock.lots.size
+  claim stock.dated(stock.lots[at].last_day) == stock.lots[at].packs
+  claim every day: Int {
+    if day < stock.lots[at].last_day and (at == 0 or day > stock.lots[at - 1].last_day) {
+      stock.dated(day) == 0
+    }
+  }
+}
+
 pub fn Stock.new() -> Stock { Stock {} }
 
 pub fn Stock.of(lots: [Lot]) -> Stock {
@@ -87,10 +98,45 @@ pub fn Stock.remove(edit self, lot: Lot) -> Bool {
 // Removes in-date packs, those that expire first. Returns false, and changes nothing, if there
 // aren't enough.
 pub fn Stock.use_earliest(edit self, today: Day, packs: Size) -> Bool {
+  claim result == (packs <= (old self).in_date(today))
+  claim if result { @in_date(today) == (old self).in_date(today) - packs } else { self == old self }
+
+  // No pack is added, and expired ones aren't touched.
+  claim every day: Int { @dated(day) <= (old self).dated(day) }
+  claim every day: Int {
+    if day < today { @dated(day) == (old self).dated(day) }
+  }
+
+  // No pack is used while one that's in date and expires sooner is left.
+  claim every sooner: Int, later: Int {
+    if today <= sooner < later and @dated(later) < (old self).dated(later) { @dated(sooner) == 0 }
+  }
+
   if @usable(today) < packs { return false }
 
   var wanted = packs
-  for lot in copy @lots {
+  lots = copy @lots
+  for at, lot in lots {
+    invariant 0
+      <= wanted
+      <= lots[at..].sum(rest => if rest.last_day >= today { rest.packs } else { 0 })
+    invariant @in_date(today) == (old self).in_date(today) - packs + wanted
+    invariant every day: Int { @dated(day) <= (old self).dated(day) }
+    invariant every day: Int {
+      if day < today or at == 0 or day > lots[at - 1].last_day {
+        @dated(day) == (old self).dated(day)
+      }
+    }
+
+    invariant every day: Int {
+      if wanted > 0 and at > 0 and today <= day <= lots[at - 1].last_day { @dated(day) == 0 }
+    }
+
+    invariant every sooner: Int, later: Int {
+      if today <= sooner < later and @dated(later) < (old self).dated(later) { @dated(sooner) == 0 }
+    }
+
+    proof listed_once(old self, at)
     if lot.last_day < today { continue }
     used = min(wanted, lot.packs)
     @recount(Lot { ..lot, packs: lot.packs - used })
