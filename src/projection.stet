@@ -2,6 +2,8 @@
 // contents. A kit is taken to use a supply steadily from tomorrow on, earliest expiry first.
 import ./stock { Day, Lot, Stock }
 
+part proofs/projection
+
 // The days that a projection looks at. Packs that outlast the horizon aren't waste yet.
 pub data Outlook { today: Day, next_round: Day, horizon: Day } where today < next_round <= horizon
 
@@ -22,34 +24,163 @@ pub fn Pace.of(packs: Size, days_observed: Int) -> Pace {
 // One supply in one kit. The inspector's bag is a shelf that requires and uses nothing.
 pub data Shelf { stock: Stock = Stock(), required: Size = 0, pace: Pace = Pace {} }
 
+// ## What the projection means
+
+// The whole packs that are called for from tomorrow to the end of `day`.
+pub spec fn Pace.calls_for(self, today: Int, day: Int) -> Int { @packs * (day - today) / @days }
+
+// Of the packs with a last day from today to `last`, how many go unused. The packs of each date get
+// whatever demand the earlier ones have left by that date, and the rest are thrown away.
+pub spec fn thrown_away(dated: fn(Int) -> Int, pace: Pace, today: Int, last: Int) -> Int {
+  decreases max(last - today + 1, 0)
+
+  if last < today { return 0 }
+  earlier = thrown_away(dated, pace, today, last - 1)
+  demand_left = pace.calls_for(today, last) - (range_list(today, last).sum(dated) - earlier)
+  earlier + max(dated(last) - demand_left, 0)
+}
+
+// An undated pack is never thrown away.
+pub spec fn Shelf.lost_by(self, today: Int, last: Int) -> Int {
+  thrown_away(day => @stock.dated(day), @pace, today, min(last, stock.undated - 1))
+}
+
+pub spec fn Shelf.wastes(self, outlook: Outlook) -> Int { @lost_by(outlook.today, outlook.horizon) }
+
+// The in-date packs that the shelf holds at the deadline. It's negative if it runs out before then.
+pub spec fn Shelf.holds_at(self, outlook: Outlook, deadline: Deadline) -> Int {
+  (today, then) =
+    (outlook.today, if deadline is :today { outlook.today } else { outlook.next_round })
+  @stock.in_date(today) - @pace.calls_for(today, then) - @lost_by(today, then - 1)
+}
+
+pub spec fn Shelf.lacks(self, outlook: Outlook, deadline: Deadline) -> Int {
+  if @required == 0 { 0 } else { max(@required - @holds_at(outlook, deadline), 0) }
+}
+
+// Expired packs never count. Shelves that differ only in those are as short, and waste as much.
+pub proof fn expired_packs_are_ignored(a: Shelf, b: Shelf, outlook: Outlook, deadline: Deadline) {
+  require a.required == b.required and a.pace == b.pace
+  require every day: Int {
+    day < outlook.today or a.stock.dated(day) == b.stock.dated(day)
+  }
+
+  claim a.lacks(outlook, deadline) == b.lacks(outlook, deadline)
+  claim a.wastes(outlook) == b.wastes(outlook)
+
+  alike(a, b, outlook.today, outlook.today - 1)
+  alike(a, b, outlook.today, outlook.next_round - 1)
+  alike(a, b, outlook.today, outlook.horizon)
+  alike(a, b, outlook.today, stock.undated)
+}
+
+// What's missing today is never left out of what's needed by the next round.
+pub proof fn missing_packs_are_needed(shelf: Shelf, outlook: Outlook) {
+  claim shelf.lacks(outlook, :today) == max(shelf.required - shelf.stock.in_date(outlook.today), 0)
+  claim shelf.lacks(outlook, :today) <= shelf.lacks(outlook, :next_round)
+}
+
+// Each pack that lasts until the next round makes up one of the shortfall, so buying that many is
+// enough, and none of them is spare.
+pub proof fn buying_the_shortfall_fills(
+  before: Shelf,
+  bought: Lot,
+  after: Shelf,
+  outlook: Outlook,
+) {
+  require bought.last_day >= outlook.next_round
+  require after.required == before.required and after.pace == before.pace
+  require every day: Int {
+    after.stock.dated(day) == before.stock.dated(day) + bought.dated(day)
+  }
+
+  claim after.lacks(outlook, :next_round)
+    == max(before.lacks(outlook, :next_round) - bought.packs, 0)
+
+  alike(before, after, outlook.today, outlook.next_round - 1)
+  gains(before.stock, bought, after.stock, outlook.today, stock.undated)
+}
+
+// ## Working it out
+
 // The whole packs that will have been used by the end of `day`.
 fn Shelf.demand(self, today: Day, day: Day) -> Int { @pace.packs * (day - today) / @pace.days }
 
 // The packs that are in date today, but will pass a last day up to `through` without being used.
 // By each expiry date, the packs that have come due beyond the demand are lost.
 fn Shelf.unused(self, today: Day, through: Int) -> Int {
+  claim result == @lost_by(today, through)
+
   var due = 0, lost = 0
-  for lot in @stock.lots {
+  spec last = min(through, stock.undated - 1)
+  spec var reached = min(today - 1, last)
+  for at, lot in @stock.lots {
+    invariant reached <= last
+      and (reached < today or (at > 0 and reached <= @stock.lots[at - 1].last_day))
+    invariant reached >= min(today - 1, last)
+    invariant at == 0 or min(@stock.lots[at - 1].last_day, last) <= reached or every day: Int {
+      if reached < day <= last { @stock.dated(day) == 0 }
+    }
+
+    invariant due == @stock.due(today, reached) and lost == @lost_by(today, reached)
+
+    proof stock.listed_once(@stock, at)
     if lot.last_day < today or lot.last_day > through or lot.last_day == stock.undated { continue }
+    proof quiet_days(self, today, reached, lot.last_day - 1)
+    proof one_more_day(self, today, lot.last_day)
+    spec reached = lot.last_day
     due += lot.packs
     lost = max(lost, due - @demand(today, lot.last_day))
   }
 
+  proof quiet_days(self, today, reached, last)
   lost
 }
 
 // Packs that have already expired are past saving, and aren't counted.
-pub fn Shelf.waste(self, outlook: Outlook) -> Int { @unused(outlook.today, outlook.horizon) }
+pub fn Shelf.waste(self, outlook: Outlook) -> Int {
+  claim result == @wastes(outlook)
+
+  @unused(outlook.today, outlook.horizon)
+}
 
 // The packs that make up `waste`.
 pub fn Shelf.wasted_lots(self, outlook: Outlook) -> List<Lot> {
+  claim result.sum(lot => lot.packs) == @wastes(outlook)
+  claim every lot in result {
+    outlook.today <= lot.last_day <= outlook.horizon
+      and lot.packs
+        == @lost_by(outlook.today, lot.last_day) - @lost_by(outlook.today, lot.last_day - 1)
+  }
+
   var wasted = List<Lot>(), earlier = 0
-  for lot in @stock.lots {
+  spec var reached = outlook.today - 1
+  for at, lot in @stock.lots {
+    invariant reached
+      == if at == 0 {
+        outlook.today - 1
+      } else {
+        max(@stock.lots[at - 1].last_day, outlook.today - 1)
+      }
+
+    invariant earlier == @lost_by(outlook.today, min(reached, outlook.horizon))
+    invariant wasted.sum(each => each.packs) == earlier
+
+    proof stock.listed_once(@stock, at)
+    proof quiet_days(
+      self,
+      outlook.today,
+      min(reached, outlook.horizon),
+      min(max(lot.last_day - 1, reached), outlook.horizon),
+    )
+    proof one_more_day(self, outlook.today, lot.last_day)
+    spec reached = max(lot.last_day, reached)
     so_far = @unused(outlook.today, min(lot.last_day, outlook.horizon))
     if so_far > earlier { wasted.push(Lot { ..lot, packs: so_far - earlier }) }
     earlier = so_far
   }
 
+  proof quiet_days(self, outlook.today, min(reached, outlook.horizon), outlook.horizon)
   wasted
 }
 
@@ -73,6 +204,8 @@ pub type Deadline = today | next_round
 // How many long-lasting packs the shelf needs to hold its required contents at the deadline. It's
 // negative if the shelf has that many to spare.
 pub fn Shelf.gap(self, outlook: Outlook, deadline: Deadline) -> Int {
+  claim result == @required - @holds_at(outlook, deadline)
+
   gap_today = @required - @stock.usable(outlook.today)
   if deadline is :today { return gap_today }
 
@@ -82,5 +215,7 @@ pub fn Shelf.gap(self, outlook: Outlook, deadline: Deadline) -> Int {
 
 // A kit is never short of a supply that it doesn't require, even if it uses it.
 pub fn Shelf.shortfall(self, outlook: Outlook, deadline: Deadline) -> Size {
+  claim result == @lacks(outlook, deadline)
+
   if @required == 0 { 0 } else { max(@gap(outlook, deadline), 0) }
 }

@@ -9,6 +9,10 @@ pub const undated: Day = 2_932_896
 // A pack is in date up to and including its last day.
 pub data Lot { last_day: Day, packs: Size }
 
+pub spec fn Lot.dated(self, day: Int) -> Int {
+  if day == @last_day { @packs } else { 0 }
+}
+
 pub type Stock { pub readonly lots: List<Lot> = [] }
   // The earliest date comes first, and each is listed once.
   claim every i in 0..@lots.size {
@@ -29,6 +33,13 @@ pub spec fn Stock.in_date(self, today: Int) -> Int {
   claim result >= 0
 
   @lots.sum(lot => if lot.last_day >= today { lot.packs } else { 0 })
+}
+
+// How many packs have a last day from `first` to `last`.
+pub spec fn Stock.due(self, first: Int, last: Int) -> Int {
+  claim result >= 0
+
+  @lots.sum(lot => if first <= lot.last_day <= last { lot.packs } else { 0 })
 }
 
 // A lot has all the packs of its date, and there are none between it and the lot before.

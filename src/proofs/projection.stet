@@ -1,0 +1,76 @@
+part of projection
+
+proof fn due_by_days(held: Stock, today: Int, last: Int) {
+  claim held.due(today, last) == range_list(today, last + 1).sum(day => held.dated(day))
+  decreases max(last - today + 1, 0)
+
+  if last >= today {
+    due_by_days(held, today, last - 1)
+    prove held.due(today, last) == held.due(today, last - 1) + held.dated(last)
+  }
+}
+
+proof fn one_more_day(shelf: Shelf, today: Int, day: Int) {
+  claim if today <= day < stock.undated {
+    shelf.stock.due(today, day) == shelf.stock.due(today, day - 1) + shelf.stock.dated(day)
+      and shelf.lost_by(today, day) == max(
+        shelf.lost_by(today, day - 1),
+        shelf.stock.due(today, day) - shelf.pace.calls_for(today, day),
+      )
+  }
+
+  due_by_days(shelf.stock, today, day - 1)
+}
+
+// Nothing is lost on days when nothing expires.
+proof fn quiet_days(shelf: Shelf, today: Int, after: Int, last: Int) {
+  require after <= last
+  require every day: Int {
+    if max(after, today - 1) < day <= last { shelf.stock.dated(day) == 0 }
+  }
+
+  claim shelf.lost_by(today, last) == shelf.lost_by(today, after)
+  claim shelf.stock.due(today, last) == shelf.stock.due(today, after)
+  decreases last - after
+
+  if after < last {
+    quiet_days(shelf, today, after, last - 1)
+    one_more_day(shelf, today, last)
+    one_more_day(shelf, today, last - 1)
+    prove last <= today
+      or shelf.pace.calls_for(today, last - 1) <= shelf.pace.calls_for(today, last)
+  }
+}
+
+// Up to a day, the projection only depends on the packs that are due by then.
+proof fn alike(a: Shelf, b: Shelf, today: Int, last: Int) {
+  require a.pace == b.pace
+  require every day: Int {
+    if today <= day <= last { a.stock.dated(day) == b.stock.dated(day) }
+  }
+
+  claim a.lost_by(today, last) == b.lost_by(today, last)
+  claim a.stock.due(today, last) == b.stock.due(today, last)
+  decreases max(last - today + 1, 0)
+
+  if last >= today {
+    alike(a, b, today, last - 1)
+    one_more_day(a, today, last)
+    one_more_day(b, today, last)
+    prove a.stock.due(today, last) == a.stock.due(today, last - 1) + a.stock.dated(last)
+    prove b.stock.due(today, last) == b.stock.due(today, last - 1) + b.stock.dated(last)
+  }
+}
+
+proof fn gains(before: Stock, lot: Lot, after: Stock, today: Int, last: Int) {
+  require every day: Int { after.dated(day) == before.dated(day) + lot.dated(day) }
+  claim after.due(today, last)
+    == before.due(today, last) + if today <= lot.last_day <= last { lot.packs } else { 0 }
+  decreases max(last - today + 1, 0)
+
+  if last >= today {
+    gains(before, lot, after, today, last - 1)
+    prove before.due(today, last) == before.due(today, last - 1) + before.dated(last)
+    prove after.due(today, last) == after.due(today, last - 1) + after.dated(last)
+  }
+}
