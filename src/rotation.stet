@@ -13,6 +13,15 @@ pub data Move { from: Size, to: Size, lot: Lot } where from < to
 // a replacement from the bag or from an earlier kit.
 pub data Swap { aging: Move, replacement: Move? = none }
 
+// The shelves that it changes.
+pub fn Swap.stops(self) -> List<Size> {
+  if @replacement is some(move) {
+    [move.from, @aging.from, @aging.to]
+  } else {
+    [@aging.from, @aging.to]
+  }
+}
+
 pub data MadeSwap { swap: Swap, packs_saved: Int }
 
 // How many packs with this last day are on the shelves before `stop`.

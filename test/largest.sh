@@ -1,6 +1,8 @@
 #!/bin/sh
 # Plans a round of the most kits and supplies that are allowed, and times each large request.
-# DATES is how many expiry dates each kit has of each supply.
+# DATES is how many expiry dates each kit has of each supply, and DAYS is how long they span.
+# The slowest case that's known takes too long for the gate, so run it after changing the search:
+#   DATES=30 DAYS=365 stet test --scripts --only largest --script-env DATES,DAYS -v
 set -e
 export ADMIN_TOKEN=a-token-for-this-script-alone
 export TZ="NOON$(($(date -u +%-H) - 12))"  # It's about noon there, so the day can't end during the run.
@@ -9,14 +11,14 @@ server=$!
 trap 'kill $server' EXIT
 curl -fs --retry 60 --retry-connrefused --retry-delay 1 -o /dev/null "$URL/healthz"
 
-psql -q -v ON_ERROR_STOP=1 -v dates="${DATES:-3}" -o /dev/null "$DATABASE_URL" <<'SQL'
+psql -q -v ON_ERROR_STOP=1 -v dates="${DATES:-3}" -v days="${DAYS:-720}" -o /dev/null "$DATABASE_URL" <<'SQL'
 select setseed(0.5);
 insert into supply (name) select 'supply ' || n from generate_series(1, 100) n;
 insert into kit (name) select 'kit ' || n from generate_series(1, 200) n;
 insert into round_stop select id, id from kit;
 insert into requirement select kit.id, supply.id, 2 * :dates from kit, supply;
 insert into lot
-  select kit_id, supply.id, current_date - 20 + ((n + random()) * 720 / :dates)::int, 1 + (random() * 3)::int
+  select kit_id, supply.id, current_date - 20 + ((n + random()) * :days / :dates)::int, 1 + (random() * 3)::int
   from (select id from kit union select null) holder (kit_id), supply, generate_series(0, :dates - 1) n
   on conflict do nothing;
 insert into usage (kit_id, supply_id, packs, used_on, logged_by)
