@@ -91,7 +91,8 @@ test "a plan saves what its swaps say, and leaves no kit worse off" (
   shelves = shelves_of(spares, kits)
   planned = plan(outlook, shelves)
   saved = planned.swaps.sum(made => made.packs_saved)
-  expect planned.waste() <= Rotation(outlook, shelves).waste() - saved
+  expect planned.waste() == Rotation(outlook, shelves).waste() - saved - planned.saved_by_restocking
+  expect planned.saved_by_restocking >= 0
   for deadline in Deadline.all {
     for stop, shelf in planned.end {
       expect shelf.shortfall(outlook, deadline) <= shelves[stop].shortfall(outlook, deadline)

@@ -29,12 +29,17 @@ pub spec fn dated_before(shelves: [Shelf], stop: Int, day: Int) -> Int {
   shelves[..stop.clamp(0, shelves.size)].sum(shelf => shelf.stock.dated(day))
 }
 
+pub spec fn total_waste(shelves: [Shelf], outlook: Outlook) -> Int {
+  shelves.sum(shelf => shelf.wastes(outlook))
+}
+
 // `start` is what each shelf holds before the round, and `end` is what it will hold afterward.
 pub type Rotation {
   pub readonly outlook: Outlook,
   pub readonly start: List<Shelf>,
   pub readonly end: List<Shelf>,
   pub readonly swaps: List<MadeSwap>,
+  pub readonly saved_by_restocking: Int,
 }
   claim @end.size == @start.size
   claim every at in 0..@end.size {
@@ -69,18 +74,31 @@ pub type Rotation {
 
   claim every made in @swaps { made.packs_saved > 0 }
 
+  // What's said to be saved is just what the projected waste falls by.
+  claim total_waste(@start, @outlook) - total_waste(@end, @outlook)
+    == @swaps.sum(made => made.packs_saved) + @saved_by_restocking
+
 pub fn Rotation.new(outlook: Outlook, shelves: [Shelf]) -> Rotation {
-  Rotation { outlook, start: copy shelves, end: copy shelves, swaps: [] }
+  Rotation { outlook, start: copy shelves, end: copy shelves, swaps: [], saved_by_restocking: 0 }
 }
 
 // The projected waste if the round is walked as it now stands.
-pub fn Rotation.waste(self) -> Int { @end.sum(shelf => shelf.waste(@outlook)) }
+pub fn Rotation.waste(self) -> Int {
+  claim result == total_waste(@end, @outlook)
+
+  @end.sum(shelf => shelf.waste(@outlook))
+}
 
 fn put(edit shelves: List<Shelf>, at: Size, take shelf: Shelf) {
   claim shelves == (old shelves).with_item_at(at, shelf)
   claim every stop: Int, day: Int {
     gained = if at < stop { shelf.stock.dated(day) - (old shelves)[at].stock.dated(day) } else { 0 }
     dated_before(shelves, stop, day) == dated_before(old shelves, stop, day) + gained
+  }
+
+  claim every outlook: Outlook {
+    added = shelf.wastes(outlook) - (old shelves)[at].wastes(outlook)
+    total_waste(shelves, outlook) == total_waste(old shelves, outlook) + added
   }
 
   shelves[at] = shelf
@@ -128,14 +146,21 @@ fn Rotation.falls_behind(self, at: Size, changed: Shelf) -> Bool {
 
 // Returns false, and changes nothing, if the swap would break a rule.
 pub fn Rotation.make(edit self, swap: Swap) -> Bool {
-  claim if result { @waste() < (old self).waste() } else { self == old self }
+  claim if result {
+    total_waste(@end, @outlook) < total_waste(old @end, @outlook)
+  } else {
+    self == old self
+  }
+
   claim @start == old @start and @outlook == old @outlook
+
+  // So all of the fall in waste is put down to this swap.
+  claim @saved_by_restocking == old @saved_by_restocking
 
   // No kit is left to run shorter before the next round by giving packs away.
   claim if result {
     giver = swap.aging.from
-    @end[giver].shortfall(@outlook, :next_round)
-      <= (old @end)[giver].shortfall(@outlook, :next_round)
+    @end[giver].lacks(@outlook, :next_round) <= (old @end)[giver].lacks(@outlook, :next_round)
   }
 
   trial = @try_out(swap) else return false
@@ -153,12 +178,14 @@ pub fn Rotation.make(edit self, swap: Swap) -> Bool {
 // Returns false, and changes nothing, if they've expired or the bag doesn't have them.
 pub fn Rotation.restock(edit self, stop: Size, lot: Lot) -> Bool {
   require stop != bag
+  claim @start == old @start and @outlook == old @outlook and @swaps == old @swaps
   claim every at in bag + 1..@end.size {
     every day: Int { @end[at].stock.dated(day) >= (old @end)[at].stock.dated(day) }
   }
 
   (spares, filled) =
     hand_over(copy @end[bag], copy @end[stop], lot, @outlook.today) else return false
+  @saved_by_restocking += @saving(bag, spares) + @saving(stop, filled)
   put(edit @end, bag, spares)
   put(edit @end, stop, filled)
   true
