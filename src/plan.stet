@@ -6,9 +6,10 @@ import ./calendar
 import ./errand
 import ./planner
 import ./projection { Outlook, Shelf }
-import ./rotation { Move, Rotation, bag }
+import ./rotation { Rotation, bag }
 import ./stock { Lot }
 import ./survey { Survey }
+import ./swap { Move }
 
 pub data Plan {
   made_on: Date,
@@ -129,37 +130,12 @@ fn leg_of(move: Move) -> Leg {
   Leg { from_stop: move.from, to_stop: move.to, expires, packs: move.lot.packs }
 }
 
-// The planner can come back to the same packs and kits for more. Those are shown as one swap.
 fn swaps_of(planned: Rotation, supply: Supply) -> List<Swap> {
-  var swaps = List<Swap>()
-  for made in planned.swaps {
-    (aging, replacement) =
-      (leg_of(made.swap.aging), made.swap.replacement.map(move => leg_of(move)))
-    if edit swaps.last_where(earlier => earlier.has_legs_like(aging, replacement))
-        is some(earlier) {
-      earlier.aging.packs += aging.packs
-      if edit earlier.replacement is some(leg) and replacement is some(more) {
-        leg.packs += more.packs
-      }
-
-      earlier.packs_saved += made.packs_saved
-    } else {
-      packs_saved = made.packs_saved
-      swaps.push(Swap {
-        supply_id: supply.id,
-        supply: supply.name,
-        aging,
-        replacement,
-        packs_saved,
-      })
-    }
-  }
-
-  swaps
+  planned.swaps.map(made => Swap {
+    supply_id: supply.id,
+    supply: supply.name,
+    aging: leg_of(made.swap.aging),
+    replacement: made.swap.replacement.map(move => leg_of(move)),
+    packs_saved: made.packs_saved,
+  })
 }
-
-fn Swap.has_legs_like(self, aging: Leg, replacement: Leg?) -> Bool {
-  @aging.route() == aging.route() and @replacement?.route() == replacement?.route()
-}
-
-fn Leg.route(self) -> (Int, Int, Date?) { (@from_stop, @to_stop, @expires) }

@@ -1,8 +1,9 @@
 // Searches for one supply's swaps, and then restocks the kits from the bag. The search is greedy.
 // It needn't be trusted, since a Rotation refuses any move that breaks a rule.
 import ./projection { Deadline, Outlook, Shelf }
-import ./rotation { Move, Rotation, Swap, Trial, bag }
+import ./rotation { Rotation, Trial, bag }
 import ./stock { Day, Lot }
+import ./swap { Move, Swap }
 
 // Where a swap's aging packs come from.
 type Source =
@@ -25,15 +26,28 @@ const stages: List<Stage> = [
 
 // The first shelf is the bag's, and the rest are the kits' in the order of the round.
 pub fn plan(outlook: Outlook, shelves: [Shelf]) -> Rotation {
-  var search = Search(Rotation(outlook, shelves))
-  loop {
-    while search.sweep_first_stage() {}  // This ends, since each swap lowers the waste.
+  claim result.outlook == outlook and result.start == shelves
 
-    // A kit that has been restocked may be able to spare what it couldn't before.
-    spares = copy search.planned.end[bag]
-    for deadline in Deadline.all { search.restock(deadline) }
-    if search.planned.end[bag] == spares { return search.planned }
+  var search = Search(Rotation(outlook, shelves))
+  search.make_swaps()
+
+  // Filling a short kit comes before any swap. If a kit's swaps are in the way of that, the plan is
+  // made again without them. This ends, since every try after the second has fewer swaps.
+  var is_first_try = true
+  loop {
+    blocked = search.restock()
+    if blocked.is_empty() { break }
+    search = search.without_swaps_at(blocked)
+
+    // The spares may be of more use in the kits that those swaps went to.
+    if is_first_try { _ = search.sweep(Stage { source: :spares }) }
+    is_first_try = false
   }
+
+  // A kit that has been restocked may be able to spare what it couldn't before. No swap leaves a
+  // kit shorter, so there's no more to restock afterward.
+  search.make_swaps()
+  search.planned
 }
 
 // A shelf's `gap` at each deadline.
@@ -63,6 +77,28 @@ fn Search.shortfall(self, stop: Size, deadline: Deadline) -> Size {
   if @planned.end[stop].required == 0 { 0 } else { max(@gaps[stop].at(deadline), 0) }
 }
 
+// Returns false if the swap is refused.
+fn Search.make(edit self, swap: Swap) -> Bool {
+  if not @planned.make(swap) { return false }
+  @refresh(swap.stops())
+  true
+}
+
+// Starts again with the swaps that don't involve these stops, as far as they can still be made.
+fn Search.without_swaps_at(self, stops: Set<Size>) -> Search {
+  var again = Search(Rotation(@planned.outlook, @planned.start))
+  for made in @planned.swaps {
+    if made.swap.stops().any(stop => stops.has(stop)) { continue }
+    if again.worth(made.swap) is not none { _ = again.make(made.swap) }
+  }
+
+  again
+}
+
+fn Search.make_swaps(edit self) {
+  while @sweep_first_stage() {}  // This ends, since each swap lowers the waste.
+}
+
 // Sweeps with the first stage that has a swap to make. Returns false if none has.
 fn Search.sweep_first_stage(edit self) -> Bool {
   for stage in stages {
@@ -89,15 +125,11 @@ fn Search.sweep(edit self, stage: Stage) -> Bool {
 
   var made_any = false
   for same_day in at_risk.sorted().chunks_by(((last_day, _)) => last_day) {
-    var rooms = @planned.end.map(shelf => room(shelf, @planned.outlook, same_day[0].0))
+    var rooms = List.filled_by(@gaps.size, stop => @room(stop, same_day[0].0))
     for (last_day, giver) in same_day {
       while @best_swap(stage, giver, last_day, rooms) is some(swap) {
-        if not @planned.make(swap) { panic("a swap that was just tried out was refused") }
-        @refresh(swap.stops())
-        for stop in swap.stops() {
-          rooms[stop] = room(@planned.end[stop], @planned.outlook, last_day)
-        }
-
+        if not @make(swap) { panic("a swap that was just tried out was refused") }
+        for stop in swap.stops() { rooms[stop] = @room(stop, last_day) }
         made_any = true
       }
     }
@@ -106,9 +138,11 @@ fn Search.sweep(edit self, stage: Stage) -> Bool {
   made_any
 }
 
-// Most shelves are quiet, and so have no room.
-fn room(shelf: Shelf, outlook: Outlook, last_day: Day) -> Int {
-  if shelf.pace.packs == 0 { 0 } else { shelf.room(outlook, last_day) }
+fn Search.room(self, stop: Size, last_day: Day) -> Int {
+  shelf = @planned.end[stop]
+  if shelf.pace.packs == 0 { return 0 }  // This saves time, as most shelves are quiet.
+  room = shelf.room(@planned.outlook, last_day)
+  if room > 0 and @planned.may_get(stop, last_day) { room } else { 0 }
 }
 
 // Who would take part in a swap, before its size is known.
@@ -168,6 +202,7 @@ fn Search.freshest_donor(self, first: Size, end: Size, packs: Size) -> Donor? {
     // A kit that needs all that will last until the next round has none of those to spare.
     is_lasting = lot.last_day >= @planned.outlook.next_round
     if is_lasting and shelf.required > 0 and @gaps[stop].next_round + packs > 0 { continue }
+    if not @planned.may_give(stop, lot.last_day) { continue }
     if @replacements_needed(stop, Lot { ..lot, packs }) == 0 {
       best = Donor { stop, last_day: lot.last_day }
     }
@@ -255,15 +290,29 @@ fn Search.added_need(self, swap: Swap, trial: Trial, deadline: Deadline) -> Int 
 }
 
 // Gives each short kit the freshest spares. The aging ones that it could use have been swapped in.
-fn Search.restock(edit self, deadline: Deadline) {
-  outlook = @planned.outlook
-  good_until = if deadline is :today { outlook.today } else { outlook.next_round }
-  for stop in bag + 1..@planned.end.size {
-    while @planned.end[bag].stock.lots.last() is some(spares) and spares.last_day >= good_until {
-      packs = min(spares.packs, @shortfall(stop, deadline))
-      if packs == 0 { break }
-      if not @planned.restock(stop, Lot { ..spares, packs }) { panic("the bag has these in date") }
-      @refresh([bag, stop])
+// Returns the stops where that would have undone a swap.
+fn Search.restock(edit self) -> Set<Size> {
+  var blocked = Set<Size>()
+  for deadline in Deadline.all {
+    good_until = if deadline is :today {
+      @planned.outlook.today
+    } else {
+      @planned.outlook.next_round
+    }
+
+    for stop in bag + 1..@planned.end.size {
+      while @planned.end[bag].stock.lots.last() is some(spares) and spares.last_day >= good_until {
+        packs = min(spares.packs, @shortfall(stop, deadline))
+        if packs == 0 { break }
+        if not @planned.restock(stop, Lot { ..spares, packs }) {
+          blocked.add(stop)
+          break
+        }
+
+        @refresh([bag, stop])
+      }
     }
   }
+
+  blocked
 }

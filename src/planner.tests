@@ -1,4 +1,5 @@
 import ./projection { Pace }
+import ./rotation { MadeSwap }
 import ./stock { Stock }
 
 const outlook = Outlook { today: 0, next_round: 30, horizon: 180 }
@@ -49,6 +50,13 @@ test "buying a pack doesn't crowd out the swap that the purchase counted on" {
   kits = [kit([one]), kit([Lot { ..one, packs: 8 }], 1, 9), kit([], 1)]
   expect shortfall(plan(outlook, [kit([one])] + kits).end, :next_round) == 1
   expect shortfall(plan(outlook, [kit([one, fresh(1)])] + kits).end, :next_round) == 0
+}
+
+test "a kit isn't restocked with packs of the date that it was to give away" {
+  kits = [kit([fresh(1)]), kit([aging(3)], 3, 1), kit([aging(1)], 1, 1)]
+  expect ends([kit([aging(1)])] + kits) == [[], [fresh(1)], [aging(3)], [aging(2)]]
+  expect plan(outlook, [kit([aging(1)])] + kits).swaps
+    == [MadeSwap { swap: Swap { aging: Move { from: bag, to: 3, lot: aging(1) } }, packs_saved: 1 }]
 }
 
 type Few = Int where 0 <= it <= 12

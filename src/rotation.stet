@@ -2,25 +2,10 @@
 // that keep the rules.
 import ./projection { Outlook, Shelf }
 import ./stock { Day, Lot }
+import ./swap { Move, Swap }
 
 // Shelves are numbered by their stop. The inspector sets out with the bag, so that comes first.
 pub const bag = 0
-
-// Packs only travel forward along the round.
-pub data Move { from: Size, to: Size, lot: Lot } where from < to
-
-// Aging packs go to a kit that will use them. If the kit that gives them can't spare them, it gets
-// a replacement from the bag or from an earlier kit.
-pub data Swap { aging: Move, replacement: Move? = none }
-
-// The shelves that it changes.
-pub fn Swap.stops(self) -> List<Size> {
-  if @replacement is some(move) {
-    [move.from, @aging.from, @aging.to]
-  } else {
-    [@aging.from, @aging.to]
-  }
-}
 
 pub data MadeSwap { swap: Swap, packs_saved: Int }
 
@@ -72,6 +57,16 @@ pub type Rotation {
     dated_before(@end, @end.size, day) == dated_before(@start, @end.size, day)
   }
 
+  // What a kit ends up without is just what its swaps take, and it ends up with all that they
+  // leave. So no move undoes part of a swap, and no pack leaves a kit except by one.
+  claim every at in bag + 1..@end.size {
+    every day: Int {
+      gained = @end[at].stock.dated(day) - @start[at].stock.dated(day)
+      @swaps.sum(made => made.swap.takes(at, day)) == max(-gained, 0)
+        and @swaps.sum(made => made.swap.leaves(at, day)) <= max(gained, 0)
+    }
+  }
+
   claim every made in @swaps { made.packs_saved > 0 }
 
   // What's said to be saved is just what the projected waste falls by.
@@ -113,14 +108,30 @@ fn hand_over(take giver: Shelf, take taker: Shelf, lot: Lot, today: Day) -> (She
   (giver, taker)
 }
 
+// A stop's lists can't both take and leave packs of one date, since the two would cancel out.
+pub fn Rotation.may_give(self, at: Size, day: Day) -> Bool {
+  @end[at].stock.count(day) <= @start[at].stock.count(day)
+}
+
+pub fn Rotation.may_get(self, at: Size, day: Day) -> Bool {
+  @end[at].stock.count(day) >= @start[at].stock.count(day)
+}
+
+fn Rotation.cancels_out(self, move: Move) -> Bool {
+  not @may_give(move.from, move.lot.last_day) or not @may_get(move.to, move.lot.last_day)
+}
+
 // The shelves that a swap would change, as they would then be. The donor gives the replacement.
 pub data Trial { donor: Shelf?, giver: Shelf, taker: Shelf, packs_saved: Int }
 
 // Returns none if the swap would break a rule.
 pub fn Rotation.try_out(self, swap: Swap) -> Trial? {
+  if @cancels_out(swap.aging) { return none }
+
   var donor: Shelf? = none, replenished = copy @end[swap.aging.from], packs_saved = 0
   if swap.replacement is some(move) {
-    if move.to != swap.aging.from { return none }
+    if move.to != swap.aging.from or move.lot.last_day == swap.aging.lot.last_day { return none }
+    if @cancels_out(move) { return none }
     (gave, got) = try hand_over(@end[move.from], replenished, move.lot, @outlook.today)
     if @falls_behind(move.from, gave) { return none }
     packs_saved += @saving(move.from, gave)
@@ -170,12 +181,37 @@ pub fn Rotation.make(edit self, swap: Swap) -> Bool {
 
   put(edit @end, swap.aging.from, trial.giver)
   put(edit @end, swap.aging.to, trial.taker)
-  @swaps.push(MadeSwap { swap, packs_saved: trial.packs_saved })
+  list(edit @swaps, MadeSwap { swap, packs_saved: trial.packs_saved })
   true
 }
 
+// The planner can come back to the same packs and kits for more. Those are listed as one swap.
+fn list(edit swaps: List<MadeSwap>, new: MadeSwap) {
+  claim swaps.sum(made => made.packs_saved)
+    == (old swaps).sum(made => made.packs_saved) + new.packs_saved
+  claim every at: Int, day: Int {
+    swaps.sum(made => made.swap.takes(at, day))
+      == (old swaps).sum(made => made.swap.takes(at, day)) + new.swap.takes(at, day)
+  }
+
+  claim every at: Int, day: Int {
+    swaps.sum(made => made.swap.leaves(at, day))
+      == (old swaps).sum(made => made.swap.leaves(at, day)) + new.swap.leaves(at, day)
+  }
+
+  if swaps.find_where(made => made.swap.has_route_of(new.swap)) is some(at) {
+    swaps[at] = MadeSwap {
+      swap: swaps[at].swap.joined(new.swap),
+      packs_saved: swaps[at].packs_saved + new.packs_saved,
+    }
+  } else {
+    swaps.push(new)
+  }
+}
+
 // Leaves spares from the bag at a stop. That takes nothing from any kit, so it isn't a swap.
-// Returns false, and changes nothing, if they've expired or the bag doesn't have them.
+// Returns false, and changes nothing, if they've expired, the bag doesn't have them, or they'd
+// undo part of a swap.
 pub fn Rotation.restock(edit self, stop: Size, lot: Lot) -> Bool {
   require stop != bag
   claim @start == old @start and @outlook == old @outlook and @swaps == old @swaps
@@ -183,6 +219,7 @@ pub fn Rotation.restock(edit self, stop: Size, lot: Lot) -> Bool {
     every day: Int { @end[at].stock.dated(day) >= (old @end)[at].stock.dated(day) }
   }
 
+  if not @may_get(stop, lot.last_day) { return false }
   (spares, filled) =
     hand_over(copy @end[bag], copy @end[stop], lot, @outlook.today) else return false
   @saved_by_restocking += @saving(bag, spares) + @saving(stop, filled)

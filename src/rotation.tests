@@ -58,3 +58,25 @@ test "a kit is restocked with what the bag has in date" {
   expect not rotation.restock(2, fresh(3)) and not rotation.restock(2, expired)
   expect rotation.restock(2, fresh(2)) and rotation.end[bag].stock.lots == [expired]
 }
+
+test "no move undoes part of a swap" {
+  var rotation = quiet_then_busy([aging(1), fresh(1)], [aging(4)])
+  expect rotation.make(to_busy(aging(1)))
+  expect not rotation.restock(1, aging(1)) and rotation.restock(1, fresh(1))
+
+  rotation = quiet_then_busy([aging(1)], [aging(3)])
+  expect not rotation.make(to_busy(aging(1), aging(1)))
+  expect rotation.restock(1, aging(1)) and not rotation.make(to_busy(aging(1)))
+}
+
+test "swaps of the same packs between the same kits are listed as one" {
+  var rotation = quiet_then_busy([fresh(2)], [aging(4)])
+  for swap in [to_busy(aging(1)), to_busy(aging(1), fresh(1)), to_busy(aging(1), fresh(1))] {
+    expect rotation.make(swap)
+  }
+
+  expect rotation.swaps == [
+    MadeSwap { swap: to_busy(aging(1)), packs_saved: 1 },
+    MadeSwap { swap: to_busy(aging(2), fresh(2)), packs_saved: 2 },
+  ]
+}
