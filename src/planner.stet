@@ -30,19 +30,7 @@ pub fn plan(outlook: Outlook, shelves: [Shelf]) -> Rotation {
 
   var search = Search(Rotation(outlook, shelves))
   search.make_swaps()
-
-  // Filling a short kit comes before any swap. If a kit's swaps are in the way of that, the plan is
-  // made again without them. This ends, since every try after the second has fewer swaps.
-  var is_first_try = true
-  loop {
-    blocked = search.restock()
-    if blocked.is_empty() { break }
-    search = search.without_swaps_at(blocked)
-
-    // The spares may be of more use in the kits that those swaps went to.
-    if is_first_try { _ = search.sweep(Stage { source: :spares }) }
-    is_first_try = false
-  }
+  search = search.restocked()
 
   // A kit that has been restocked may be able to spare what it couldn't before. No swap leaves a
   // kit shorter, so there's no more to restock afterward.
@@ -128,7 +116,7 @@ fn Search.sweep(edit self, stage: Stage) -> Bool {
     var rooms = List.filled_by(@gaps.size, stop => @room(stop, same_day[0].0))
     for (last_day, giver) in same_day {
       while @best_swap(stage, giver, last_day, rooms) is some(swap) {
-        if not @make(swap) { panic("a swap that was just tried out was refused") }
+        if not @make(swap) { break }  // An earlier swap would have saved less.
         for stop in swap.stops() { rooms[stop] = @room(stop, last_day) }
         made_any = true
       }
@@ -289,22 +277,42 @@ fn Search.added_need(self, swap: Swap, trial: Trial, deadline: Deadline) -> Int 
   })
 }
 
-// Gives each short kit the freshest spares. The aging ones that it could use have been swapped in.
-// Returns the stops where that would have undone a swap.
-fn Search.restock(edit self) -> Set<Size> {
-  var blocked = Set<Size>()
-  for deadline in Deadline.all {
-    good_until = if deadline is :today {
-      @planned.outlook.today
-    } else {
-      @planned.outlook.next_round
+// Which of the spares a short kit gets. The aging ones that it could use have been swapped in.
+type Handout =
+  | freshest
+  | freshest_to_swappers  // Kits that are in no swap get the oldest that will last.
+
+// Filling a short kit comes before any swap. If a kit's swaps are in the way of that, however the
+// spares are handed out, the plan is made again without them.
+fn Search.restocked(self) -> Search {
+  var swapped = copy self, is_first_try = true
+
+  // This ends, since every try after the second has fewer swaps.
+  loop {
+    var blocked = Set<Size>()
+    for handout in Handout.all {
+      var attempt = copy swapped
+      blocked = attempt.restock(handout)
+      if blocked.is_empty() { return attempt }
     }
 
+    swapped = swapped.without_swaps_at(blocked)
+
+    // The spares may be of more use in the kits that those swaps went to.
+    if is_first_try { _ = swapped.sweep(Stage { source: :spares }) }
+    is_first_try = false
+  }
+}
+
+// Hands out spares to the short kits. Returns the stops where that would have undermined a swap.
+fn Search.restock(edit self, handout: Handout) -> Set<Size> {
+  swappers = Set.of(@planned.swaps.flat_map(made => made.swap.stops()))
+  var blocked = Set<Size>()
+  for deadline in Deadline.all {
     for stop in bag + 1..@planned.end.size {
-      while @planned.end[bag].stock.lots.last() is some(spares) and spares.last_day >= good_until {
-        packs = min(spares.packs, @shortfall(stop, deadline))
-        if packs == 0 { break }
-        if not @planned.restock(stop, Lot { ..spares, packs }) {
+      gets_freshest = handout is :freshest or swappers.has(stop)
+      while @spares_for(stop, deadline, gets_freshest) is some(lot) {
+        if not @planned.restock(stop, lot) {
           blocked.add(stop)
           break
         }
@@ -315,4 +323,15 @@ fn Search.restock(edit self) -> Set<Size> {
   }
 
   blocked
+}
+
+// The next spares to leave at a stop. It's none if the kit isn't short, or none would be in date.
+fn Search.spares_for(self, stop: Size, deadline: Deadline, gets_freshest: Bool) -> Lot? {
+  (outlook, lots) = (@planned.outlook, @planned.end[bag].stock.lots)
+  freshest = try lots.last()
+  lasting = lots.first_where(lot => lot.last_day >= outlook.next_round)
+  spares = if gets_freshest { freshest } else { lasting else freshest }
+  good_until = if deadline is :today { outlook.today } else { outlook.next_round }
+  packs = min(spares.packs, @shortfall(stop, deadline))
+  if packs == 0 or spares.last_day < good_until { none } else { Lot { ..spares, packs } }
 }

@@ -59,6 +59,11 @@ test "a kit isn't restocked with packs of the date that it was to give away" {
     == [MadeSwap { swap: Swap { aging: Move { from: bag, to: 3, lot: aging(1) } }, packs_saved: 1 }]
 }
 
+test "a swap is dropped if the spares that fill its taker would leave it saving nothing" {
+  expect ends([kit([aging(1)]), kit([aging(1)]), kit([aging(1)], 3, 1)])
+    == [[], [aging(1)], [aging(2)]]
+}
+
 type Few = Int where 0 <= it <= 12
 
 table Age | last_day: Day {
@@ -115,6 +120,47 @@ test "a plan saves what its swaps say, and leaves no kit worse off" (
     lacking = max(shortfall(shelves, deadline) - shelves[bag].stock.usable(day), 0)
     expect shortfall(planned.end, deadline) <= lacking
     expect shortfall(planned.end, deadline) == 0 or planned.end[bag].stock.usable(day) == 0
+  }
+}
+
+// Puts back the packs of a move, which have to be where it left them.
+fn undo(edit shelves: List<Shelf>, move: Move) {
+  expect shelves[move.to].stock.remove(move.lot)
+  shelves[move.from].stock.add(move.lot)
+}
+
+fn check_swaps(shelves: [Shelf]) {
+  planned = plan(outlook, shelves)
+  for made in planned.swaps {
+    var without = copy planned.end
+    undo(edit without, made.swap.aging)
+    if made.swap.replacement is some(move) { undo(edit without, move) }
+    expect without.sum(shelf => shelf.waste(outlook)) >= planned.waste() + made.packs_saved
+  }
+
+  for deadline in Deadline.all {
+    day = if deadline is :today { outlook.today } else { outlook.next_round }
+    expect shortfall(planned.end, deadline) == 0 or planned.end[bag].stock.usable(day) == 0
+  }
+}
+
+// Generated rounds seldom have spares and swaps that compete for the same use. These often do.
+test "in every small round, each swap is needed, and short kits get the spares" {
+  set_time_limit(2m)
+  var kits = List<Shelf>()
+  soon = Lot { last_day: 30, packs: 2 }
+  contents: List<List<Lot>> = [[], [aging(1)], [aging(3)], [fresh(1)], [soon, fresh(1)]]
+  for lots in contents {
+    for (required, monthly) in [(0, 0), (1, 1), (3, 1)] { kits.push(kit(lots, required, monthly)) }
+  }
+
+  bags: List<List<Lot>> = [[aging(1)], [aging(2), fresh(1)], [soon]]
+  for spares in bags {
+    for a in kits {
+      for b in kits {
+        for c in kits { check_swaps([kit(spares), a, b, c]) }
+      }
+    }
   }
 }
 

@@ -2,7 +2,7 @@
 // that keep the rules.
 import ./projection { Outlook, Shelf }
 import ./stock { Day, Lot }
-import ./swap { Move, Swap }
+import ./swap { Move, Swap, saves_alike_at_start }
 
 // Shelves are numbered by their stop. The inspector sets out with the bag, so that comes first.
 pub const bag = 0
@@ -67,7 +67,9 @@ pub type Rotation {
     }
   }
 
-  claim every made in @swaps { made.packs_saved > 0 }
+  // Every swap reduces waste, whatever was planned after it. Without it, at least that many more
+  // packs would be wasted.
+  claim every made in @swaps { 0 < made.packs_saved <= made.swap.saves(@end, @outlook) }
 
   // What's said to be saved is just what the projected waste falls by.
   claim total_waste(@start, @outlook) - total_waste(@end, @outlook)
@@ -124,8 +126,50 @@ fn Rotation.cancels_out(self, move: Move) -> Bool {
 // The shelves that a swap would change, as they would then be. The donor gives the replacement.
 pub data Trial { donor: Shelf?, giver: Shelf, taker: Shelf, packs_saved: Int }
 
-// Returns none if the swap would break a rule.
+// Whether `after` is what the swap makes of the shelf at a stop, and keeps the rules for one shelf.
+spec fn Rotation.may_become(self, swap: Swap, at: Int, after: Shelf) -> Bool {
+  if not (0 <= at < @end.size and at < @start.size) { return false }
+  (start, before, today) = (@start[at].stock, @end[at], @outlook.today)
+  after.required == before.required
+    and after.pace == before.pace
+    and (at == swap.aging.to or after.stock.in_date(today) >= after.required)
+    and (at != swap.aging.to or after.stock.in_date(today) >= before.stock.in_date(today))
+    and every day: Int {
+      (taken, left) = (swap.takes(at, day), swap.leaves(at, day))
+      after.stock.dated(day) == before.stock.dated(day) - taken + left
+        and (taken == 0
+          or (day >= today and left == 0 and before.stock.dated(day) <= start.dated(day)))
+        and (left == 0 or (day >= today and before.stock.dated(day) >= start.dated(day)))
+    }
+}
+
+// Returns none if the swap would break a rule, except that it doesn't look at the earlier swaps'
+// savings, which takes much longer.
 pub fn Rotation.try_out(self, swap: Swap) -> Trial? {
+  claim if result is some(trial) {
+    swap.fits(@end.size)
+      and @may_become(swap, swap.aging.from, trial.giver)
+      and @may_become(swap, swap.aging.to, trial.taker)
+      and (trial.donor is none) == (swap.replacement is none)
+      and if swap.replacement is some(move) and trial.donor is some(donor) {
+        @may_become(swap, move.from, donor)
+      } else {
+        true
+      }
+  }
+
+  claim if result is some(trial) {
+    at_donor = if swap.replacement is some(move) and trial.donor is some(donor) {
+      @saves(move.from, donor)
+    } else {
+      0
+    }
+
+    trial.packs_saved > 0
+      and trial.packs_saved
+        == at_donor + @saves(swap.aging.from, trial.giver) + @saves(swap.aging.to, trial.taker)
+  }
+
   if @cancels_out(swap.aging) { return none }
 
   var donor: Shelf? = none, replenished = copy @end[swap.aging.from], packs_saved = 0
@@ -144,6 +188,10 @@ pub fn Rotation.try_out(self, swap: Swap) -> Trial? {
   packs_saved += @saving(swap.aging.from, giver) + @saving(swap.aging.to, taker)
   if packs_saved <= 0 { return none }
   Trial { donor, giver, taker, packs_saved }
+}
+
+spec fn Rotation.saves(self, at: Int, changed: Shelf) -> Int {
+  if 0 <= at < @end.size { @end[at].wastes(@outlook) - changed.wastes(@outlook) } else { 0 }
 }
 
 fn Rotation.saving(self, at: Size, changed: Shelf) -> Int {
@@ -175,43 +223,94 @@ pub fn Rotation.make(edit self, swap: Swap) -> Bool {
   }
 
   trial = @try_out(swap) else return false
+
+  // The planner can come back to the same packs and kits for more. Those are listed as one swap.
+  place = @swaps.find_where(made => made.swap.has_route_of(swap))
+  var listed = MadeSwap { swap, packs_saved: trial.packs_saved }
+  if place is some(at) {
+    listed = MadeSwap {
+      swap: @swaps[at].swap.joined(swap),
+      packs_saved: @swaps[at].packs_saved + trial.packs_saved,
+    }
+  }
+
+  var saving = listed.swap.saving_at(trial.giver, swap.aging.from, @outlook)
+    + listed.swap.saving_at(trial.taker, swap.aging.to, @outlook)
+  if swap.replacement is some(move) and trial.donor is some(donor) {
+    if @undermines(move.from, donor) { return false }
+    saving += listed.swap.saving_at(donor, move.from, @outlook)
+  }
+
+  if @undermines(swap.aging.from, trial.giver) or @undermines(swap.aging.to, trial.taker) {
+    return false
+  }
+
+  if saving < listed.packs_saved { return false }
+
+  spec before = @end
+  spec saved = trial.packs_saved
   if swap.replacement is some(move) and trial.donor is some(donor) {
     put(edit @end, move.from, donor)
   }
 
   put(edit @end, swap.aging.from, trial.giver)
   put(edit @end, swap.aging.to, trial.taker)
-  list(edit @swaps, MadeSwap { swap, packs_saved: trial.packs_saved })
+  prove total_waste(@end, @outlook) == total_waste(before, @outlook) - saved
+  prove every at in 0..@end.size {
+    if swap.changes(at) {
+      (old self).may_become(swap, at, @end[at])
+    } else {
+      @end[at] == before[at]
+    }
+  }
+
+  prove every made in @swaps {
+    made.swap.saves(@end, @outlook) >= made.swap.saves(before, @outlook)
+  }
+
+  prove listed.swap.saves(@end, @outlook) == saving
+  if place is some(at) { @swaps[at] = listed } else { @swaps.push(listed) }
+  prove every at: Int, day: Int {
+    @swaps.sum(made => made.swap.takes(at, day))
+      == (old @swaps).sum(made => made.swap.takes(at, day)) + swap.takes(at, day)
+  }
+
+  prove every at: Int, day: Int {
+    @swaps.sum(made => made.swap.leaves(at, day))
+      == (old @swaps).sum(made => made.swap.leaves(at, day)) + swap.leaves(at, day)
+  }
+
   true
 }
 
-// The planner can come back to the same packs and kits for more. Those are listed as one swap.
-fn list(edit swaps: List<MadeSwap>, new: MadeSwap) {
-  claim swaps.sum(made => made.packs_saved)
-    == (old swaps).sum(made => made.packs_saved) + new.packs_saved
-  claim every at: Int, day: Int {
-    swaps.sum(made => made.swap.takes(at, day))
-      == (old swaps).sum(made => made.swap.takes(at, day)) + new.swap.takes(at, day)
-  }
-
-  claim every at: Int, day: Int {
-    swaps.sum(made => made.swap.leaves(at, day))
-      == (old swaps).sum(made => made.swap.leaves(at, day)) + new.swap.leaves(at, day)
-  }
-
-  if swaps.find_where(made => made.swap.has_route_of(new.swap)) is some(at) {
-    swaps[at] = MadeSwap {
-      swap: swaps[at].swap.joined(new.swap),
-      packs_saved: swaps[at].packs_saved + new.packs_saved,
+// Whether an earlier swap would save less if the shelf at this stop were changed.
+fn Rotation.undermines(self, at: Size, changed: Shelf) -> Bool {
+  claim result or every made in @swaps {
+    if made.swap.changes(at) {
+      made.swap.saves_at(changed, at, @outlook) >= made.swap.saves_at(@end[at], at, @outlook)
     }
-  } else {
-    swaps.push(new)
   }
+
+  // The bag can be in thousands of swaps, so it pays not to go through them.
+  if at == bag and changed.pace.packs == 0 and @end[at].pace.packs == 0 {
+    prove every made in @swaps {
+      made.swap.saves_at(changed, at, @outlook) == made.swap.saves_at(@end[at], at, @outlook)
+    } by {
+      saves_alike_at_start(made.swap, changed, @end[at], @outlook)
+    }
+
+    return false
+  }
+
+  @swaps.any(made => {
+    made.swap.changes(at)
+      and made.swap.saving_at(changed, at, @outlook) < made.swap.saving_at(@end[at], at, @outlook)
+  })
 }
 
 // Leaves spares from the bag at a stop. That takes nothing from any kit, so it isn't a swap.
 // Returns false, and changes nothing, if they've expired, the bag doesn't have them, or they'd
-// undo part of a swap.
+// undo part of a swap or of what it saves.
 pub fn Rotation.restock(edit self, stop: Size, lot: Lot) -> Bool {
   require stop != bag
   claim @start == old @start and @outlook == old @outlook and @swaps == old @swaps
@@ -222,6 +321,8 @@ pub fn Rotation.restock(edit self, stop: Size, lot: Lot) -> Bool {
   if not @may_get(stop, lot.last_day) { return false }
   (spares, filled) =
     hand_over(copy @end[bag], copy @end[stop], lot, @outlook.today) else return false
+  if @undermines(bag, spares) or @undermines(stop, filled) { return false }
+
   @saved_by_restocking += @saving(bag, spares) + @saving(stop, filled)
   put(edit @end, bag, spares)
   put(edit @end, stop, filled)

@@ -69,6 +69,12 @@ test "no move undoes part of a swap" {
   expect rotation.restock(1, aging(1)) and not rotation.make(to_busy(aging(1)))
 }
 
+test "no move takes the use that a swap counted on" {
+  var rotation = quiet_then_busy([aging(4)], [aging(4)])
+  expect rotation.make(to_busy(aging(1)))
+  expect not rotation.restock(2, aging(4)) and rotation.restock(2, aging(3))
+}
+
 test "swaps of the same packs between the same kits are listed as one" {
   var rotation = quiet_then_busy([fresh(2)], [aging(4)])
   for swap in [to_busy(aging(1)), to_busy(aging(1), fresh(1)), to_busy(aging(1), fresh(1))] {

@@ -106,6 +106,15 @@ pub fn Stock.remove(edit self, lot: Lot) -> Bool {
   true
 }
 
+// Removes these packs, as far as they're here.
+pub fn Stock.remove_up_to(edit self, lot: Lot) {
+  claim every day: Int {
+    @dated(day) == max((old self).dated(day) - lot.dated(day), 0)
+  }
+
+  @recount(Lot { ..lot, packs: max(@count(lot.last_day) - lot.packs, 0) })
+}
+
 // Removes in-date packs, those that expire first. Returns false, and changes nothing, if there
 // aren't enough.
 pub fn Stock.use_earliest(edit self, today: Day, packs: Size) -> Bool {
@@ -176,10 +185,7 @@ pub fn Stock.without(self, other: Stock) -> Stock {
   claim every day: Int { result.dated(day) == max(@dated(day) - other.dated(day), 0) }
 
   var rest = copy self
-  for lot in other.lots {
-    rest.recount(Lot { ..lot, packs: max(rest.count(lot.last_day) - lot.packs, 0) })
-  }
-
+  for lot in other.lots { rest.remove_up_to(lot) }
   rest
 }
 

@@ -1,4 +1,5 @@
-// A swap of one supply, and what it takes and leaves at each stop.
+// A swap of one supply: what it takes and leaves at each stop, and what it saves.
+import ./projection { Outlook, Shelf }
 import ./stock { Lot }
 
 // Packs only travel forward along the round.
@@ -22,6 +23,64 @@ pub spec fn Swap.leaves(self, stop: Int, day: Int) -> Int {
 
   aging = if @aging.to == stop { @aging.lot.dated(day) } else { 0 }
   aging + if @replacement is some(move) and move.to == stop { move.lot.dated(day) } else { 0 }
+}
+
+// A replacement goes to the kit that gives the aging packs, and every stop is on the round.
+pub spec fn Swap.fits(self, shelf_count: Int) -> Bool {
+  @aging.to < shelf_count and if @replacement is some(move) { move.to == @aging.from } else { true }
+}
+
+// What a shelf would hold if the swap were left out. Packs that have been used since stay used.
+pub spec fn Swap.undone(self, after: Shelf, stop: Int, day: Int) -> Int {
+  max(after.stock.dated(day) - @leaves(stop, day), 0) + @takes(stop, day)
+}
+
+// How many more packs the shelf would then waste. `after` is the shelf at the end of the round.
+pub spec fn Swap.saves_at(self, after: Shelf, stop: Int, outlook: Outlook) -> Int {
+  last = min(outlook.horizon, stock.undated - 1)
+  projection.thrown_away(day => @undone(after, stop, day), after.pace, outlook.today, last)
+    - after.wastes(outlook)
+}
+
+// How many more packs would be wasted if this swap were left out, and all else were done as
+// planned.
+pub spec fn Swap.saves(self, after: [Shelf], outlook: Outlook) -> Int {
+  if not @fits(after.size) { return 0 }
+  donor = if @replacement is some(move) {
+    @saves_at(after[move.from], move.from, outlook)
+  } else {
+    0
+  }
+
+  donor
+    + @saves_at(after[@aging.from], @aging.from, outlook)
+    + @saves_at(after[@aging.to], @aging.to, outlook)
+}
+
+pub fn Swap.saving_at(self, after: Shelf, stop: Size, outlook: Outlook) -> Int {
+  require @replacement is not some(move) or move.to == @aging.from
+  claim result == @saves_at(after, stop, outlook)
+
+  var without = copy after
+  if @aging.to == stop { without.stock.remove_up_to(@aging.lot) }
+  if @replacement is some(move) {
+    if move.to == stop { without.stock.remove_up_to(move.lot) }
+    if move.from == stop { without.stock.add(move.lot) }
+  }
+
+  if @aging.from == stop { without.stock.add(@aging.lot) }
+  proof projection.same_packs(
+    day => @undone(after, stop, day),
+    day => without.stock.dated(day),
+    after.pace,
+    outlook.today,
+    min(outlook.horizon, stock.undated - 1),
+  )
+  without.waste(outlook) - after.waste(outlook)
+}
+
+pub fn Swap.changes(self, stop: Size) -> Bool {
+  @aging.from == stop or @aging.to == stop or @replacement?.from == stop
 }
 
 // The shelves that it changes.
@@ -56,4 +115,24 @@ pub fn Swap.joined(self, other: Swap) -> Swap {
   }
 
   both
+}
+
+// Stop 0 uses nothing and is left nothing, so what a swap saves there doesn't depend on its stock.
+pub proof fn saves_alike_at_start(swap: Swap, a: Shelf, b: Shelf, outlook: Outlook) {
+  require a.pace.packs == 0 and b.pace.packs == 0
+  claim swap.saves_at(a, 0, outlook) == swap.saves_at(b, 0, outlook)
+
+  saves_what_it_takes(swap, a, outlook)
+  saves_what_it_takes(swap, b, outlook)
+}
+
+proof fn saves_what_it_takes(swap: Swap, shelf: Shelf, outlook: Outlook) {
+  require shelf.pace.packs == 0
+
+  spec last = min(outlook.horizon, stock.undated - 1)
+  claim swap.saves_at(shelf, 0, outlook)
+    == range_list(outlook.today, last + 1).sum(day => swap.takes(0, day))
+
+  projection.none_is_used(day => swap.undone(shelf, 0, day), shelf.pace, outlook.today, last)
+  projection.none_is_used(day => shelf.stock.dated(day), shelf.pace, outlook.today, last)
 }

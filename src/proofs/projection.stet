@@ -74,3 +74,26 @@ proof fn gains(before: Stock, lot: Lot, after: Stock, today: Int, last: Int) {
     prove after.due(today, last) == after.due(today, last - 1) + after.dated(last)
   }
 }
+
+// The projection only depends on how many packs there are of each date.
+pub proof fn same_packs(a: fn(Int) -> Int, b: fn(Int) -> Int, pace: Pace, today: Day, last: Int) {
+  require last <= stock.undated
+  require every day: Int { a(day) == b(day) }
+  claim thrown_away(a, pace, today, last) == thrown_away(b, pace, today, last)
+  decreases max(last - today + 1, 0)
+
+  if last >= today {
+    same_packs(a, b, pace, today, last - 1)
+    sum_same(range_list(today, last), a, b)
+  }
+}
+
+// A shelf that uses nothing throws away all that expires.
+pub proof fn none_is_used(dated: fn(Int) -> Int, pace: Pace, today: Day, last: Int) {
+  require pace.packs == 0 and last <= stock.undated
+  require every day: Int { dated(day) >= 0 }
+  claim thrown_away(dated, pace, today, last) == range_list(today, last + 1).sum(dated)
+  decreases max(last - today + 1, 0)
+
+  if last >= today { none_is_used(dated, pace, today, last - 1) }
+}
