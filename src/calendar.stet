@@ -13,5 +13,7 @@ pub fn today() -> Day { day_of(Clock.now()) }
 pub fn last_day(expires: Date?) -> Day { expires?.day_number() else stock.undated }
 
 pub fn expiry(day: Day) -> Date? {
+  claim last_day(result) == day
+
   if day == stock.undated { none } else { Date.from_day_number(day) }
 }

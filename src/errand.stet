@@ -12,7 +12,7 @@ pub spec fn carried_to(planned: Rotation, stop: Int, day: Int) -> Int {
   dated_before(planned.start, stop, day) - in_earlier_kits
 }
 
-proof fn one_more_stop(shelves: [Shelf], stop: Int) {
+pub proof fn one_more_stop(shelves: [Shelf], stop: Int) {
   require 0 <= stop < shelves.size
   claim every day: Int {
     dated_before(shelves, stop + 1, day)
@@ -28,6 +28,8 @@ pub fn at_stop(planned: Rotation, stop: Size) -> Errand {
     planned.start[stop].stock.dated(day) - result.taken.dated(day) + result.left.dated(day)
       == planned.end[stop].stock.dated(day)
   }
+
+  claim every day: Int { result.taken.dated(day) == 0 or result.left.dated(day) == 0 }
 
   // The inspector is never told to leave more than they're carrying, or to leave expired packs.
   claim every day: Int { result.left.dated(day) <= carried_to(planned, stop, day) }

@@ -4,9 +4,11 @@ import json { Json }
 import time { Date }
 import ./calendar
 import ./errand
+import ./lists { Stop, listed }
 import ./planner
 import ./projection { Outlook, Shelf }
-import ./rotation { Rotation, bag }
+import ./rotation { MadeSwap, Rotation, bag, dated_before, total_waste }
+import ./stock { Stock }
 import ./stock { Lot }
 import ./survey { Survey }
 import ./swap { Move }
@@ -27,25 +29,6 @@ pub Plan is Json {
   writes_null = true
 }
 
-// Stops are numbered from 1. What's discarded has expired, and doesn't go in the bag.
-pub data Stop {
-  number: Int,
-  kit_id: Int,
-  kit: Text,
-  to_leave: List<Line> = [],
-  to_take: List<Line> = [],
-  to_discard: List<Line> = [],
-}
-
-pub Stop is Json {
-  to_leave as "leave"
-  to_take as "take"
-  to_discard as "discard"
-}
-
-pub data Line { supply_id: Int, supply: Text, expires: Date?, packs: Size }
-pub Line is Json { writes_null = true }
-
 // Stop 0 is the bag, as it is when the inspector sets out.
 pub data Leg { from_stop: Int, to_stop: Int, expires: Date?, packs: Int }
 pub Leg is Json { writes_null = true }
@@ -57,85 +40,268 @@ pub Swap is Json { writes_null = true }
 pub data Shortage { kit_id: Int, kit: Text, packs: Int, missing: Int }
 pub data Purchase { supply_id: Int, supply: Text, packs: Int, kits: List<Shortage> }
 
+// Whether the rotation starts from what was found of a supply, in the bag and at these kits.
+pub spec fn starts_from(planned: Rotation, found: Survey, stops: [Int], supply_id: Int) -> Bool {
+  planned.outlook == found.outlook
+    and planned.start.size == stops.size + 1
+    and planned.start[bag] == found.shelf(none, supply_id)
+    and every at in 0..stops.size { planned.start[at + 1] == found.shelf(stops[at], supply_id) }
+}
+
+// Whether the stop's lists turn what the kit holds of a supply into what the rotation has it end
+// with, and discard just its expired packs.
+pub spec fn shows_errand(stop: Stop, supply_id: Int, planned: Rotation) -> Bool {
+  if not (bag < stop.number < planned.start.size) { return false }
+  (before, after) = (planned.start[stop.number].stock, planned.end[stop.number].stock)
+  every day: Int {
+    gained = after.dated(day) - before.dated(day)
+    listed(stop.to_leave, supply_id, day) == max(gained, 0)
+      and listed(stop.to_take, supply_id, day) == max(-gained, 0)
+      and listed(stop.to_discard, supply_id, day)
+        == if day < planned.outlook.today { before.dated(day) } else { 0 }
+  }
+}
+
+pub spec fn Leg.shows(self, move: Move) -> Bool {
+  @from_stop == move.from
+    and @to_stop == move.to
+    and @packs == move.lot.packs
+    and calendar.last_day(@expires) == move.lot.last_day
+}
+
+pub spec fn Swap.shows(self, made: MadeSwap) -> Bool {
+  @packs_saved == made.packs_saved and @aging.shows(made.swap.aging) and match @replacement {
+    some(leg) => made.swap.replacement is some(move) and leg.shows(move)
+    none => made.swap.replacement is none
+  }
+}
+
+// Whether the swaps of this supply are the rotation's, no more and no fewer.
+pub spec fn shows_swaps(swaps: [Swap], supply_id: Int, planned: Rotation) -> Bool {
+  shown = swaps.filter(each => each.supply_id == supply_id)
+  shown.size == planned.swaps.size
+    and every at in 0..shown.size { shown[at].shows(planned.swaps[at]) }
+}
+
+pub spec fn Plan.shows(self, supply_id: Int, planned: Rotation) -> Bool {
+  @stops.size + 1 == planned.start.size
+    and shows_swaps(@swaps, supply_id, planned)
+    and every at in 0..@stops.size {
+      @stops[at].number == at + 1 and shows_errand(@stops[at], supply_id, planned)
+    }
+}
+
+// The packs that the inspector arrives with, if they've followed the lists of the earlier stops.
+pub spec fn carried(spares: Stock, earlier: [Stop], supply_id: Int, day: Int) -> Int {
+  spares.dated(day) + earlier.sum(
+    stop => listed(stop.to_take, supply_id, day) - listed(stop.to_leave, supply_id, day)
+  )
+}
+
+// The lists never have the inspector leave more than they're carrying.
+pub proof fn only_carried_packs_are_left(
+  plan: Plan,
+  supply_id: Int,
+  planned: Rotation,
+  at: Int,
+  day: Int,
+) {
+  require plan.shows(supply_id, planned)
+    and 0 <= at < plan.stops.size
+    and Int.min_value() <= day <= Int.max_value()
+  claim listed(plan.stops[at].to_leave, supply_id, day)
+    <= carried(planned.start[bag].stock, plan.stops[..at], supply_id, day)
+
+  carries_the_rest(plan, supply_id, planned, at, day)
+  carries_the_rest(plan, supply_id, planned, at + 1, day)
+  prove dated_before(planned.end, at + 1, day) <= dated_before(planned.start, at + 1, day)
+  prove dated_before(planned.end, at + 2, day) <= dated_before(planned.start, at + 2, day)
+}
+
+proof fn carries_the_rest(plan: Plan, supply_id: Int, planned: Rotation, done: Int, day: Int) {
+  require plan.shows(supply_id, planned)
+    and 0 <= done <= plan.stops.size
+    and Int.min_value() <= day <= Int.max_value()
+  claim carried(planned.start[bag].stock, plan.stops[..done], supply_id, day)
+    == dated_before(planned.start, done + 1, day)
+      - dated_before(planned.end, done + 1, day)
+      + planned.end[bag].stock.dated(day)
+  decreases done
+
+  errand.one_more_stop(planned.start, done)
+  errand.one_more_stop(planned.end, done)
+  if done > 0 { carries_the_rest(plan, supply_id, planned, done - 1, day) }
+}
+
+data Supply { name: Text, planned: Rotation }
+
 // `stops` has the ids of the kits to visit, each once. The waste and the purchases cover the other
 // kits too.
 pub fn make(found: Survey, stops: [Int]) -> Plan {
-  outlook = found.outlook
-  var plan = Plan {
-    made_on: Date.from_day_number(outlook.today),
-    next_round: Date.from_day_number(outlook.next_round),
-    horizon: Date.from_day_number(outlook.horizon),
-    stops: List.filled_by(stops.size, at => Stop {
-      number: at + 1,
-      kit_id: stops[at],
-      kit: found.kit_names.get(stops[at]) else panic("each stop is a kit"),
-    }),
+  // For each supply, the plan shows a rotation of what was found, so it keeps a rotation's rules.
+  claim every supply_id, _ in found.supply_names {
+    any planned: Rotation {
+      starts_from(planned, found, stops, supply_id) and result.shows(supply_id, planned)
+    }
   }
 
-  for supply_id, name in found.supply_names {
-    plan.add_supply(found, Supply { id: supply_id, name })
+  claim result.stops.size == stops.size
+    and every at in 0..stops.size { result.stops[at].kit_id == stops[at] }
+
+  supplies = plan_supplies(found, stops)
+  plan = write_up(found, stops, supplies)
+  prove every supply_id, _ in found.supply_names {
+    supplies.get(supply_id) is some(supply)
+      and starts_from(supply.planned, found, stops, supply_id)
+      and plan.shows(supply_id, supply.planned)
   }
 
   plan
 }
 
-data Supply { id: Int, name: Text }
+fn plan_supplies(found: Survey, stops: [Int]) -> Map<Int, Supply> {
+  claim every supply_id, _ in found.supply_names { result.has(supply_id) }
+  claim every supply_id, supply in result { starts_from(supply.planned, found, stops, supply_id) }
 
-fn Supply.lines(self, lots: [Lot]) -> List<Line> {
-  lots.map(lot => Line {
-    supply_id: @id,
-    supply: @name,
-    expires: calendar.expiry(lot.last_day),
-    packs: lot.packs,
+  var supplies = Map<Int, Supply>()
+  for supply_id, name in found.supply_names {
+    shelves = List.filled_by(stops.size + 1, number => {
+      found.shelf(if number == bag { none } else { stops[number - 1] }, supply_id)
+    })
+
+    supplies[supply_id] = Supply { name, planned: planner.plan(found.outlook, shelves) }
+  }
+
+  supplies
+}
+
+fn write_up(found: Survey, kit_ids: [Int], supplies: Map<Int, Supply>) -> Plan {
+  proved require every _, supply in supplies { supply.planned.start.size == kit_ids.size + 1 }
+  claim every supply_id, supply in supplies { result.shows(supply_id, supply.planned) }
+  claim result.stops.size == kit_ids.size
+    and every at in 0..kit_ids.size { result.stops[at].kit_id == kit_ids[at] }
+
+  claim result.waste_before == found.shelves.values().sum(shelf => shelf.wastes(found.outlook))
+  claim result.waste_before - result.waste_after == supplies.values().sum(supply => {
+    planned = supply.planned
+    total_waste(planned.start, planned.outlook) - total_waste(planned.end, planned.outlook)
   })
-}
 
-fn Plan.add_supply(edit self, found: Survey, supply: Supply) {
   outlook = found.outlook
-  var shelves: List<Shelf> = [found.shelf(none, supply.id)]
-  for stop in @stops { shelves.push(found.shelf(stop.kit_id, supply.id)) }
-  planned = planner.plan(outlook, shelves)
+  var stops = List<Stop>()
+  for at, kit_id in kit_ids {
+    invariant stops.size == at
+    invariant every done in 0..at {
+      stops[done].number == done + 1
+        and stops[done].kit_id == kit_ids[done]
+        and every supply_id, supply in supplies {
+          shows_errand(stops[done], supply_id, supply.planned)
+        }
+    }
 
-  for edit stop in @stops {
-    errand_here = errand.at_stop(planned, stop.number)
-    stop.to_leave.append(supply.lines(errand_here.left.lots))
-    stop.to_take.append(supply.lines(errand_here.taken.lots))
-    stop.to_discard.append(supply.lines(shelves[stop.number].stock.expired(outlook.today)))
+    kit = found.kit_names.get(kit_id) else panic("each stop is a kit")
+    stops.push(write_stop(at + 1, kit_id, kit, supplies))
   }
 
-  @swaps.append(swaps_of(planned, supply))
-  @waste_before += planned.start[bag].waste(outlook)
-  @waste_after += planned.end[bag].waste(outlook)
-
-  stop_numbers = Map.of(@stops, stop => (stop.kit_id, stop.number))
-  var shortages = List<Shortage>()
-  for kit_id, kit in found.kit_names {
-    before = found.shelf(kit_id, supply.id)
-    after = if stop_numbers.get(kit_id) is some(number) { planned.end[number] } else { before }
-    @waste_before += before.waste(outlook)
-    @waste_after += after.waste(outlook)
-
-    packs = after.shortfall(outlook, :next_round)
-    missing = after.shortfall(outlook, :today)
-    if packs > 0 { shortages.push(Shortage { kit_id, kit, packs, missing }) }
+  var waste_before = 0, saved = 0
+  for _, shelf in found.shelves { waste_before += shelf.waste(outlook) }
+  for _, supply in supplies {
+    saved += supply.planned.swaps.sum(made => made.packs_saved) + supply.planned.saved_by_restocking
   }
 
-  if shortages.is_empty() { return }
-  packs = shortages.sum(shortage => shortage.packs)
-  @purchases.push(Purchase { supply_id: supply.id, supply: supply.name, packs, kits: shortages })
+  Plan {
+    made_on: Date.from_day_number(outlook.today),
+    next_round: Date.from_day_number(outlook.next_round),
+    horizon: Date.from_day_number(outlook.horizon),
+    waste_before,
+    waste_after: waste_before - saved,
+    stops,
+    swaps: write_swaps(supplies),
+    purchases: purchases(found, kit_ids, supplies),
+  }
 }
 
-fn leg_of(move: Move) -> Leg {
+fn write_stop(number: Size, kit_id: Int, kit: Str, supplies: Map<Int, Supply>) -> Stop {
+  proved require every _, supply in supplies { bag < number < supply.planned.start.size }
+  claim result.number == number and result.kit_id == kit_id
+  claim every supply_id, supply in supplies { shows_errand(result, supply_id, supply.planned) }
+
+  var stop = Stop { number, kit_id, kit }
+  for supply_id, supply in supplies {
+    invariant stop.number == number and stop.kit_id == kit_id
+    invariant every id, each in supplies { _rest.has(id) or shows_errand(stop, id, each.planned) }
+    invariant every id: Int, day: Int {
+      if _rest.has(id) {
+        listed(stop.to_leave, id, day) == 0
+          and listed(stop.to_take, id, day) == 0
+          and listed(stop.to_discard, id, day) == 0
+      }
+    }
+
+    planned = supply.planned
+    errand_here = errand.at_stop(planned, number)
+    expired = planned.start[number].stock.expired(planned.outlook.today)
+    lists.add_lines(edit stop.to_leave, supply_id, supply.name, errand_here.left.lots)
+    lists.add_lines(edit stop.to_take, supply_id, supply.name, errand_here.taken.lots)
+    lists.add_lines(edit stop.to_discard, supply_id, supply.name, expired)
+  }
+
+  stop
+}
+
+fn Leg.of(move: Move) -> Leg {
   expires = calendar.expiry(move.lot.last_day)
   Leg { from_stop: move.from, to_stop: move.to, expires, packs: move.lot.packs }
 }
 
-fn swaps_of(planned: Rotation, supply: Supply) -> List<Swap> {
-  planned.swaps.map(made => Swap {
-    supply_id: supply.id,
-    supply: supply.name,
-    aging: leg_of(made.swap.aging),
-    replacement: made.swap.replacement.map(move => leg_of(move)),
-    packs_saved: made.packs_saved,
-  })
+fn write_swaps(supplies: Map<Int, Supply>) -> List<Swap> {
+  claim every supply_id, supply in supplies { shows_swaps(result, supply_id, supply.planned) }
+
+  var swaps = List<Swap>()
+  for supply_id, supply in supplies {
+    invariant every id, each in supplies { _rest.has(id) or shows_swaps(swaps, id, each.planned) }
+    invariant every shown in swaps { not _rest.has(shown.supply_id) }
+
+    spec before = swaps
+    more = supply.planned.swaps.map(made => Swap {
+      supply_id,
+      supply: supply.name,
+      aging: Leg.of(made.swap.aging),
+      replacement: made.swap.replacement.map(move => Leg.of(move)),
+      packs_saved: made.packs_saved,
+    })
+
+    spec added = more
+    swaps.append(more)
+    prove every id: Int {
+      swaps.filter(each => each.supply_id == id)
+        == if id == supply_id { added } else { before.filter(each => each.supply_id == id) }
+    }
+  }
+
+  swaps
+}
+
+fn purchases(found: Survey, stops: [Int], supplies: Map<Int, Supply>) -> List<Purchase> {
+  var bought = List<Purchase>()
+  for supply_id, supply in supplies {
+    var shortages = List<Shortage>()
+    for kit_id, kit in found.kit_names {
+      after = if stops.find(kit_id) is some(at) {
+        supply.planned.end[at + 1]
+      } else {
+        found.shelf(kit_id, supply_id)
+      }
+
+      packs = after.shortfall(found.outlook, :next_round)
+      missing = after.shortfall(found.outlook, :today)
+      if packs > 0 { shortages.push(Shortage { kit_id, kit, packs, missing }) }
+    }
+
+    if shortages.is_empty() { continue }
+    packs = shortages.sum(shortage => shortage.packs)
+    bought.push(Purchase { supply_id, supply: supply.name, packs, kits: shortages })
+  }
+
+  bought
 }

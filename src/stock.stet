@@ -25,7 +25,7 @@ pub type Stock { pub readonly lots: List<Lot> = [] }
 pub spec fn Stock.dated(self, day: Int) -> Int {
   claim result >= 0
 
-  @lots.sum(lot => if lot.last_day == day { lot.packs } else { 0 })
+  @lots.sum(lot => lot.dated(day))
 }
 
 // How many packs haven't expired.
@@ -74,7 +74,13 @@ pub fn Stock.usable(self, today: Day) -> Size {
   @lots.sum(lot => if lot.last_day >= today { lot.packs } else { 0 })
 }
 
-pub fn Stock.expired(self, today: Day) -> List<Lot> { @lots.filter(lot => lot.last_day < today) }
+pub fn Stock.expired(self, today: Day) -> List<Lot> {
+  claim every day: Int {
+    result.sum(lot => lot.dated(day)) == if day < today { @dated(day) } else { 0 }
+  }
+
+  @lots.filter(lot => lot.last_day < today)
+}
 
 // Replaces the count for the lot's date.
 pub fn Stock.recount(edit self, lot: Lot) {

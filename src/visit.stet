@@ -5,7 +5,7 @@ import ./calendar
 import ./errand { Errand, Holdings }
 import ./inventory
 import ./kits
-import ./plan { Line, Stop }
+import ./lists { Line, Stop }
 import ./stock { Day, Lot, Stock }
 
 fn lot_of(line: Line) -> Lot {

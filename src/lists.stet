@@ -1,0 +1,51 @@
+// A stop's lists as the inspector reads them, and how they're turned into packs and back.
+import json { Json }
+import time { Date }
+import ./calendar
+import ./stock { Lot, Stock }
+
+// Stops are numbered from 1. What's discarded has expired, and doesn't go in the bag.
+pub data Stop {
+  number: Int,
+  kit_id: Int,
+  kit: Text,
+  to_leave: List<Line> = [],
+  to_take: List<Line> = [],
+  to_discard: List<Line> = [],
+}
+
+pub Stop is Json {
+  to_leave as "leave"
+  to_take as "take"
+  to_discard as "discard"
+}
+
+pub data Line { supply_id: Int, supply: Text, expires: Date?, packs: Size }
+pub Line is Json { writes_null = true }
+
+// How many packs of a supply with this last day a list has.
+pub spec fn listed(lines: [Line], supply_id: Int, day: Int) -> Int {
+  claim result >= 0
+
+  lines.sum(line => if line.supply_id == supply_id and calendar.last_day(line.expires) == day {
+    line.packs
+  } else {
+    0
+  })
+}
+
+pub fn add_lines(edit lines: List<Line>, supply_id: Int, supply: Str, lots: [Lot]) {
+  claim every id: Int, day: Int {
+    added = if id == supply_id { lots.sum(lot => lot.dated(day)) } else { 0 }
+    listed(lines, id, day) == listed(old lines, id, day) + added
+  }
+
+  for at, lot in lots {
+    invariant every id: Int, day: Int {
+      added = if id == supply_id { lots[..at].sum(done => done.dated(day)) } else { 0 }
+      listed(lines, id, day) == listed(old lines, id, day) + added
+    }
+
+    lines.push(Line { supply_id, supply, expires: calendar.expiry(lot.last_day), packs: lot.packs })
+  }
+}
