@@ -49,3 +49,22 @@ pub fn add_lines(edit lines: List<Line>, supply_id: Int, supply: Str, lots: [Lot
     lines.push(Line { supply_id, supply, expires: calendar.expiry(lot.last_day), packs: lot.packs })
   }
 }
+
+// How many packs of a supply with this last day there are.
+pub spec fn packs_in(by_supply: Map<Int, Stock>, supply_id: Int, day: Int) -> Int {
+  if by_supply.get(supply_id) is some(held) { held.dated(day) } else { 0 }
+}
+
+pub fn by_supply(lines: [Line]) -> Map<Int, Stock> {
+  claim every id: Int, day: Int { packs_in(result, id, day) == listed(lines, id, day) }
+
+  var found = Map<Int, Stock>()
+  for at, line in lines {
+    invariant every id: Int, day: Int { packs_in(found, id, day) == listed(lines[..at], id, day) }
+
+    lot = Lot { last_day: calendar.last_day(line.expires), packs: line.packs }
+    found.get_or_insert(line.supply_id, Stock()).add(lot)
+  }
+
+  found
+}

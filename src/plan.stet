@@ -7,11 +7,13 @@ import ./errand
 import ./lists { Stop, listed }
 import ./planner
 import ./projection { Outlook, Shelf }
+import ./purchases { Purchase }
 import ./rotation { MadeSwap, Rotation, bag, dated_before, total_waste }
 import ./stock { Stock }
 import ./stock { Lot }
 import ./survey { Survey }
 import ./swap { Move }
+import ./walk
 
 pub data Plan {
   made_on: Date,
@@ -35,10 +37,6 @@ pub Leg is Json { writes_null = true }
 
 pub data Swap { supply_id: Int, supply: Text, aging: Leg, replacement: Leg?, packs_saved: Int }
 pub Swap is Json { writes_null = true }
-
-// `packs` keeps the kit full until the next round, and `missing` of those are needed already.
-pub data Shortage { kit_id: Int, kit: Text, packs: Int, missing: Int }
-pub data Purchase { supply_id: Int, supply: Text, packs: Int, kits: List<Shortage> }
 
 // Whether the rotation starts from what was found of a supply, in the bag and at these kits.
 pub spec fn starts_from(planned: Rotation, found: Survey, stops: [Int], supply_id: Int) -> Bool {
@@ -133,6 +131,13 @@ proof fn carries_the_rest(plan: Plan, supply_id: Int, planned: Rotation, done: I
   if done > 0 { carries_the_rest(plan, supply_id, planned, done - 1, day) }
 }
 
+// Whether the purchases are just what every kit would be short of after these stops.
+pub spec fn buys_the_rest(bought: [Purchase], found: Survey, stops: [Stop]) -> Bool {
+  any after: Survey {
+    walk.leads_to(found, stops, after) and purchases.covers(bought, after)
+  }
+}
+
 data Supply { name: Text, planned: Rotation }
 
 // `stops` has the ids of the kits to visit, each once. The waste and the purchases cover the other
@@ -147,6 +152,8 @@ pub fn make(found: Survey, stops: [Int]) -> Plan {
 
   claim result.stops.size == stops.size
     and every at in 0..stops.size { result.stops[at].kit_id == stops[at] }
+
+  claim buys_the_rest(result.purchases, found, result.stops)
 
   supplies = plan_supplies(found, stops)
   plan = write_up(found, stops, supplies)
@@ -181,6 +188,7 @@ fn write_up(found: Survey, kit_ids: [Int], supplies: Map<Int, Supply>) -> Plan {
   claim result.stops.size == kit_ids.size
     and every at in 0..kit_ids.size { result.stops[at].kit_id == kit_ids[at] }
 
+  claim buys_the_rest(result.purchases, found, result.stops)
   claim result.waste_before == found.shelves.values().sum(shelf => shelf.wastes(found.outlook))
   claim result.waste_before - result.waste_after == supplies.values().sum(supply => {
     planned = supply.planned
@@ -203,6 +211,7 @@ fn write_up(found: Survey, kit_ids: [Int], supplies: Map<Int, Supply>) -> Plan {
     stops.push(write_stop(at + 1, kit_id, kit, supplies))
   }
 
+  to_buy = purchases.list(walk.kits_after(found, stops))
   var waste_before = 0, saved = 0
   for _, shelf in found.shelves { waste_before += shelf.waste(outlook) }
   for _, supply in supplies {
@@ -217,7 +226,7 @@ fn write_up(found: Survey, kit_ids: [Int], supplies: Map<Int, Supply>) -> Plan {
     waste_after: waste_before - saved,
     stops,
     swaps: write_swaps(supplies),
-    purchases: purchases(found, kit_ids, supplies),
+    purchases: to_buy,
   }
 }
 
@@ -280,28 +289,4 @@ fn write_swaps(supplies: Map<Int, Supply>) -> List<Swap> {
   }
 
   swaps
-}
-
-fn purchases(found: Survey, stops: [Int], supplies: Map<Int, Supply>) -> List<Purchase> {
-  var bought = List<Purchase>()
-  for supply_id, supply in supplies {
-    var shortages = List<Shortage>()
-    for kit_id, kit in found.kit_names {
-      after = if stops.find(kit_id) is some(at) {
-        supply.planned.end[at + 1]
-      } else {
-        found.shelf(kit_id, supply_id)
-      }
-
-      packs = after.shortfall(found.outlook, :next_round)
-      missing = after.shortfall(found.outlook, :today)
-      if packs > 0 { shortages.push(Shortage { kit_id, kit, packs, missing }) }
-    }
-
-    if shortages.is_empty() { continue }
-    packs = shortages.sum(shortage => shortage.packs)
-    bought.push(Purchase { supply_id, supply: supply.name, packs, kits: shortages })
-  }
-
-  bought
 }
