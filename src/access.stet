@@ -109,11 +109,16 @@ pub fn custody_of_bag(_: Inspector) -> Custody { Custody { kit_id: none } }
 pub type Lots {}
 Lots is tables.Shared { name = "lot" }
 
-pub fn lots() -> sql.Rows<Lots> { Lots.rows().read_only() }
+fn lots() -> sql.Rows<Lots> { Lots.rows().read_only() }
 
 // The condition is spelled as the table's index is.
 pub fn lots_in(kit_id: Int?) -> sql.Rows<Lots> {
   lots().where("coalesce(kit_id, 0) = {kit_id else 0}")
+}
+
+pub fn lots_with_bag(kit_ids: [Int]) -> sql.Rows<Lots> {
+  places: List<Int> = [0] + kit_ids
+  lots().where("coalesce(kit_id, 0) = any({places})")
 }
 
 pub fn editable_lots(custody: Custody) -> sql.Writable<Lots, sql.Everyone> {

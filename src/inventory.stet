@@ -20,10 +20,10 @@ pub fn contents(edit tx: Tx, kit_id: Int?) -> Map<Int, Stock> {
   by_supply
 }
 
-// What every kit and the bag hold, by kit and supply.
-pub fn everything(edit tx: Tx) -> Map<(Int?, Int), Stock> {
+// What these kits and the bag hold, by kit and supply.
+pub fn with_bag(edit tx: Tx, kit_ids: [Int]) -> Map<(Int?, Int), Stock> {
   var found = Map<(Int?, Int), Stock>()
-  for row in tx.all<LotRow>("select * from {access.lots()}") {
+  for row in tx.all<LotRow>("select * from {access.lots_with_bag(kit_ids)}") {
     found.get_or_insert((row.kit_id, row.supply_id), Stock()).add(row.lot())
   }
 

@@ -34,6 +34,13 @@ pub spec fn listed(lines: [Line], supply_id: Int, day: Int) -> Int {
   })
 }
 
+// The packs that the inspector arrives with, if they've followed the lists of the earlier stops.
+pub spec fn carried(spares: Stock, earlier: [Stop], supply_id: Int, day: Int) -> Int {
+  spares.dated(day) + earlier.sum(
+    stop => listed(stop.to_take, supply_id, day) - listed(stop.to_leave, supply_id, day)
+  )
+}
+
 pub fn add_lines(edit lines: List<Line>, supply_id: Int, supply: Str, lots: [Lot]) {
   claim every id: Int, day: Int {
     added = if id == supply_id { lots.sum(lot => lot.dated(day)) } else { 0 }

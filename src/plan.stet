@@ -4,12 +4,11 @@ import json { Json }
 import time { Date }
 import ./calendar
 import ./errand
-import ./lists { Stop, listed }
+import ./lists { Stop, carried, listed }
 import ./planner
 import ./projection { Outlook, Shelf }
 import ./purchases { Purchase }
 import ./rotation { MadeSwap, Rotation, bag, dated_before, total_waste }
-import ./stock { Stock }
 import ./stock { Lot }
 import ./survey { Survey }
 import ./swap { Move }
@@ -87,13 +86,6 @@ pub spec fn Plan.shows(self, supply_id: Int, planned: Rotation) -> Bool {
     and every at in 0..@stops.size {
       @stops[at].number == at + 1 and shows_errand(@stops[at], supply_id, planned)
     }
-}
-
-// The packs that the inspector arrives with, if they've followed the lists of the earlier stops.
-pub spec fn carried(spares: Stock, earlier: [Stop], supply_id: Int, day: Int) -> Int {
-  spares.dated(day) + earlier.sum(
-    stop => listed(stop.to_take, supply_id, day) - listed(stop.to_leave, supply_id, day)
-  )
 }
 
 // The lists never have the inspector leave more than they're carrying.

@@ -82,7 +82,7 @@ fn show_current(by: Inspector, edit tx: Tx) -> Progress {
     :finished
   } else if current.made_on.day_number() != today {
     :lapsed
-  } else if visit.can_walk(edit tx, ahead, today) {
+  } else if visit.can_walk(edit tx, current, saved.stops_done, today) {
     :open
   } else {
     :stale
@@ -101,7 +101,7 @@ fn show_current(by: Inspector, edit tx: Tx) -> Progress {
 fn finish_stop(by: Inspector, edit tx: Tx, id: Int, number: Int) {
   saved = error.found(tx.find<Saved>(access.plans(by), id))
   (current, today) = (saved.content.value, calendar.today())
-  stop = error.found(current.stops.first_where(listed => listed.number == number))
+  if not (1 <= number <= current.stops.size) { fail error.not_found() }
   if number <= saved.stops_done { fail error.conflict("That stop is done.", code: "stop_done") }
   if number > saved.stops_done + 1 {
     fail error.conflict("An earlier stop isn't done.", code: "out_of_order")
@@ -111,7 +111,7 @@ fn finish_stop(by: Inspector, edit tx: Tx, id: Int, number: Int) {
     fail error.conflict("The plan is from another day. Make a new one.", code: "plan_lapsed")
   }
 
-  if not visit.record(by, edit tx, stop, today) {
+  if not visit.record(by, edit tx, current, saved.stops_done, today) {
     fail error.conflict("The stop no longer fits the stock. Make a new plan.", code: "plan_stale")
   }
 

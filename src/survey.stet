@@ -27,16 +27,32 @@ data RequiredRow is Row { kit_id: Int, supply_id: Int, packs: Size }
 data UsedRow is Row { kit_id: Int, supply_id: Int, packs: Size, added_at: Moment }
 
 pub fn load(edit tx: Tx, schedule: Round, today: Day) -> Survey {
+  names = kits.names(edit tx)
+  load_named(edit tx, schedule, today, names)
+}
+
+// A survey of the bag and just these kits, as far as they exist.
+pub fn load_kits(edit tx: Tx, schedule: Round, today: Day, wanted: Set<Int>) -> Survey {
+  var names = kits.names(edit tx)
+  names.retain((kit_id, _) => wanted.has(kit_id))
+  load_named(edit tx, schedule, today, names)
+}
+
+fn load_named(edit tx: Tx, schedule: Round, today: Day, take kit_names: Map<Int, Text>) -> Survey {
+  kit_ids = kit_names.keys()
   var shelves = Map<(Int?, Int), Shelf>()
-  for key, held in inventory.everything(edit tx) { shelves[key] = Shelf { stock: held } }
-  for row in tx.all<RequiredRow>("select * from {access.requirements()}") {
+  for key, held in inventory.with_bag(edit tx, kit_ids) { shelves[key] = Shelf { stock: held } }
+  for row in tx.all<RequiredRow>(
+    "select * from {access.requirements()} where kit_id = any({kit_ids})"
+  ) {
     shelves.get_or_insert((row.kit_id, row.supply_id), Shelf {}).required = row.packs
   }
 
   used = tx.all<UsedRow>("""
     select usage.kit_id, usage.supply_id, sum(usage.packs)::bigint as packs, kit.added_at
     from {access.usage()} join {access.kits()} on kit.id = usage.kit_id
-    where usage.used_on > {Date.from_day_number(today - projection.longest_history)}
+    where usage.kit_id = any({kit_ids})
+      and usage.used_on > {Date.from_day_number(today - projection.longest_history)}
     group by usage.kit_id, usage.supply_id, kit.added_at
     """)
   for row in used {
@@ -50,7 +66,7 @@ pub fn load(edit tx: Tx, schedule: Round, today: Day) -> Survey {
       next_round: today + schedule.every_days,
       horizon: today + schedule.horizon_days,
     },
-    kit_names: kits.names(edit tx),
+    kit_names,
     supply_names: supplies.names(edit tx),
     shelves,
   }

@@ -1,8 +1,184 @@
 // Works out what comes of following a plan's lists. Nothing here is saved.
-import ./lists { Stop, listed, packs_in }
+import ./errand { Errand, Holdings }
+import ./lists { Stop, listed }
 import ./projection { Shelf }
-import ./stock { Stock }
+import ./stock { Day, Lot, Stock }
 import ./survey { Survey }
+
+// ## One stop, held to the rules
+
+// Whether the stop's lists turn `kit` and `carried` into `after`, and keep the rules.
+pub spec fn keeps_rules(
+  stop: Stop,
+  supply_id: Int,
+  kit: Shelf,
+  carried: Stock,
+  today: Int,
+  after: Holdings,
+) -> Bool {
+  every day: Int {
+    (taken, left) = (listed(stop.to_take, supply_id, day), listed(stop.to_leave, supply_id, day))
+    is_discarded = listed(stop.to_discard, supply_id, day) > 0
+    kept = if is_discarded { 0 } else { kit.stock.dated(day) }
+    left <= carried.dated(day)
+      and after.kit.dated(day) == kept - taken + left
+      and after.carried.dated(day) == carried.dated(day) + taken - left
+      and (if day < today { left == 0 } else { not is_discarded })
+      and (taken == 0 or after.kit.in_date(today) >= kit.required)
+  }
+}
+
+pub spec fn is_listed(stop: Stop, supply_id: Int) -> Bool {
+  any day: Int {
+    listed(stop.to_take, supply_id, day)
+        + listed(stop.to_leave, supply_id, day)
+        + listed(stop.to_discard, supply_id, day)
+      > 0
+  }
+}
+
+// Returns the holdings after the stop, for each supply that it lists, or none if it can't be done.
+pub fn outcome(found: Survey, stop: Stop) -> Map<Int, Holdings>? {
+  claim if result is some(changed) {
+    every supply_id: Int {
+      if changed.get(supply_id) is some(after) {
+        keeps_rules(
+          stop,
+          supply_id,
+          found.shelf(stop.kit_id, supply_id),
+          found.shelf(none, supply_id).stock,
+          found.outlook.today,
+          after,
+        )
+      } else {
+        not is_listed(stop, supply_id)
+      }
+    }
+  }
+
+  if not found.kit_names.has(stop.kit_id) { return none }
+  (taken, left) = (lists.by_supply(stop.to_take), lists.by_supply(stop.to_leave))
+  discarded = lists.by_supply(stop.to_discard)
+  touched = Set.of(taken.keys() + left.keys() + discarded.keys())
+
+  var changed = Map<Int, Holdings>()
+  for supply_id in touched {
+    invariant every id: Int { changed.has(id) == (touched.has(id) and not _rest.has(id)) }
+    invariant every id, after in changed {
+      keeps_rules(
+        stop,
+        id,
+        found.shelf(stop.kit_id, id),
+        found.shelf(none, id).stock,
+        found.outlook.today,
+        after,
+      )
+    }
+
+    (shelf, today) = (found.shelf(stop.kit_id, supply_id), found.outlook.today)
+    before = Holdings {
+      kit: try discard(shelf.stock, discarded.get(supply_id) else Stock(), today),
+      carried: found.shelf(none, supply_id).stock,
+    }
+
+    task = Errand {
+      taken: taken.get(supply_id) else Stock(),
+      left: left.get(supply_id) else Stock(),
+    }
+
+    changed[supply_id] = try task.run(before, shelf.required, today)
+  }
+
+  changed
+}
+
+// Returns what's left without any packs of those dates, or none if one of them hasn't passed. It
+// doesn't matter if the keeper has already thrown some of them away.
+fn discard(held: Stock, expired: Stock, today: Day) -> Stock? {
+  claim if result is some(kept) {
+    every day: Int {
+      if expired.dated(day) > 0 {
+        day < today and kept.dated(day) == 0
+      } else {
+        kept.dated(day) == held.dated(day)
+      }
+    }
+  }
+
+  var kept = copy held
+  for at, lot in expired.lots {
+    invariant every day: Int {
+      if expired.lots[..at].sum(done => done.dated(day)) > 0 {
+        day < today and kept.dated(day) == 0
+      } else {
+        kept.dated(day) == held.dated(day)
+      }
+    }
+
+    if lot.last_day >= today { return none }
+    kept.recount(Lot { ..lot, packs: 0 })
+  }
+
+  kept
+}
+
+// Whether a stop keeps the rules for a supply, once the earlier ones have been done.
+pub spec fn keeps_rules_after(found: Survey, earlier: [Stop], stop: Stop, supply_id: Int) -> Bool {
+  (kit, spares) = (found.shelf(stop.kit_id, supply_id), found.shelf(none, supply_id).stock)
+  not is_listed(stop, supply_id) or any arriving: Stock, after: Holdings {
+    keeps_rules(stop, supply_id, kit, arriving, found.outlook.today, after) and every day: Int {
+      arriving.dated(day) == lists.carried(spares, earlier, supply_id, day)
+    }
+  }
+}
+
+// Whether all these stops can be done, in order. No kit is among them twice.
+pub fn can_do(found: Survey, stops: [Stop]) -> Bool {
+  claim if result {
+    every at in 0..stops.size {
+      every id: Int { keeps_rules_after(found, stops[..at], stops[at], id) }
+    }
+  }
+
+  var now = copy found
+  for at, stop in stops {
+    invariant now.outlook == found.outlook
+    invariant every kit_id: Int, id: Int { now.shelf(kit_id, id) == found.shelf(kit_id, id) }
+    invariant every id: Int, day: Int {
+      now.shelf(none, id).stock.dated(day)
+        == lists.carried(found.shelf(none, id).stock, stops[..at], id, day)
+    }
+
+    invariant every done in 0..at {
+      every id: Int { keeps_rules_after(found, stops[..done], stops[done], id) }
+    }
+
+    changed = outcome(now, stop) else return false
+    prove every id: Int { keeps_rules_after(found, stops[..at], stop, id) }
+    put_in_bag(edit now, changed)
+  }
+
+  true
+}
+
+fn put_in_bag(edit found: Survey, changed: Map<Int, Holdings>) {
+  claim found.outlook == old found.outlook
+  claim every kit_id: Int, id: Int { found.shelf(kit_id, id) == (old found).shelf(kit_id, id) }
+  claim every id: Int {
+    found.shelf(none, id).stock
+      == if changed.get(id) is some(after) {
+        after.carried
+      } else {
+        (old found).shelf(none, id).stock
+      }
+  }
+
+  for supply_id, after in changed {
+    found.shelves[(none, supply_id)] = Shelf { stock: after.carried }
+  }
+}
+
+// ## The end of the round
 
 // How many packs with this last day a kit holds after these stops, if it holds `held` before them.
 spec fn held_after(held: Int, stops: [Stop], kit_id: Int, supply_id: Int, day: Int) -> Int {
