@@ -8,7 +8,8 @@ import ./lists { Stop, carried, listed }
 import ./planner
 import ./projection { Outlook, Shelf }
 import ./purchases { Purchase }
-import ./rotation { MadeSwap, Rotation, bag, dated_before, total_waste }
+import ./rotation { Rotation, bag, dated_before, total_waste }
+import ./stock { Lot }
 import ./stock { Lot }
 import ./survey { Survey }
 import ./swap { Move }
@@ -36,6 +37,10 @@ pub Leg is Json { writes_null = true }
 
 pub data Swap { supply_id: Int, supply: Text, aging: Leg, replacement: Leg?, packs_saved: Int }
 pub Swap is Json { writes_null = true }
+
+pub fn Swap.is_at(self, stop: Int) -> Bool {
+  @aging.from_stop == stop or @aging.to_stop == stop or @replacement?.from_stop == stop
+}
 
 // Whether the rotation starts from what was found of a supply, in the bag and at these kits.
 pub spec fn starts_from(planned: Rotation, found: Survey, stops: [Int], supply_id: Int) -> Bool {
@@ -66,18 +71,20 @@ pub spec fn Leg.shows(self, move: Move) -> Bool {
     and calendar.last_day(@expires) == move.lot.last_day
 }
 
-pub spec fn Swap.shows(self, made: MadeSwap) -> Bool {
-  @packs_saved == made.packs_saved and @aging.shows(made.swap.aging) and match @replacement {
-    some(leg) => made.swap.replacement is some(move) and leg.shows(move)
-    none => made.swap.replacement is none
+pub spec fn Swap.shows(self, planned: swap.Swap) -> Bool {
+  @aging.shows(planned.aging) and match @replacement {
+    some(leg) => planned.replacement is some(move) and leg.shows(move)
+    none => planned.replacement is none
   }
 }
 
 // Whether the swaps of this supply are the rotation's, no more and no fewer.
 pub spec fn shows_swaps(swaps: [Swap], supply_id: Int, planned: Rotation) -> Bool {
   shown = swaps.filter(each => each.supply_id == supply_id)
-  shown.size == planned.swaps.size
-    and every at in 0..shown.size { shown[at].shows(planned.swaps[at]) }
+  shown.size == planned.swaps.size and every at in 0..shown.size {
+    shown[at].shows(planned.swaps[at].swap)
+      and shown[at].packs_saved == planned.swaps[at].packs_saved
+  }
 }
 
 pub spec fn Plan.shows(self, supply_id: Int, planned: Rotation) -> Bool {
@@ -253,6 +260,18 @@ fn write_stop(number: Size, kit_id: Int, kit: Str, supplies: Map<Int, Supply>) -
 fn Leg.of(move: Move) -> Leg {
   expires = calendar.expiry(move.lot.last_day)
   Leg { from_stop: move.from, to_stop: move.to, expires, packs: move.lot.packs }
+}
+
+fn Leg.move(self) -> Move {
+  lot = Lot { last_day: calendar.last_day(@expires), packs: @packs }
+  Move { from: @from_stop, to: @to_stop, lot }
+}
+
+// The swap that this shows.
+pub fn Swap.planned(self) -> swap.Swap {
+  claim @shows(result)
+
+  swap.Swap { aging: @aging.move(), replacement: @replacement.map(leg => leg.move()) }
 }
 
 fn write_swaps(supplies: Map<Int, Supply>) -> List<Swap> {

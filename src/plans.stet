@@ -67,25 +67,27 @@ type Status =
   | open
   | finished
   | lapsed  // It was made on another day, so its projection no longer holds.
-  | stale   // The kits or the bag have changed, and a stop that's left would break a rule.
+  | stale   // Something has changed, and a stop or a swap that's left would break a rule.
 
 // `kits_left` is what to send as a new plan's stops, to carry on from here.
 data Progress { id: Int, status: Status, stops_done: Int, kits_left: List<Int>, plan: Plan? }
 Progress is Json { writes_null = true }
 
-// The lists are held back unless every stop that's left can still be done.
 fn show_current(by: Inspector, edit tx: Tx) -> Progress {
+  // The lists of a plan that's under way are held back unless it has just passed its check.
+  claim if succeeds and result.status is not :finished and result.plan is some(shown) {
+    any visit.recheck(_, _, _, _) returned checked { checked == shown }
+  }
+
   saved = error.found(tx.one<Saved>("select * from {access.plans(by)}"))
   (current, today) = (saved.content.value, calendar.today())
   ahead = current.stops[saved.stops_done..]
-  status: Status = if ahead.is_empty() {
-    :finished
-  } else if current.made_on.day_number() != today {
-    :lapsed
-  } else if visit.can_walk(edit tx, current, saved.stops_done, today) {
-    :open
-  } else {
-    :stale
+  var status = Status.lapsed, shown: Plan? = none
+  if ahead.is_empty() {
+    (status, shown) = (Status.finished, some(current))
+  } else if current.made_on.day_number() == today {
+    shown = visit.recheck(edit tx, current, saved.stops_done, today)
+    status = if shown is none { :stale } else { :open }
   }
 
   existing = kits.names(edit tx)
@@ -94,7 +96,7 @@ fn show_current(by: Inspector, edit tx: Tx) -> Progress {
     status,
     stops_done: saved.stops_done,
     kits_left: ahead.map(stop => stop.kit_id).filter(kit_id => existing.has(kit_id)),
-    plan: if status is :open | :finished { current } else { none },
+    plan: shown,
   }
 }
 
@@ -112,7 +114,7 @@ fn finish_stop(by: Inspector, edit tx: Tx, id: Int, number: Int) {
   }
 
   if not visit.record(by, edit tx, current, saved.stops_done, today) {
-    fail error.conflict("The stop no longer fits the stock. Make a new plan.", code: "plan_stale")
+    fail error.conflict("The stop no longer fits the kits. Make a new plan.", code: "plan_stale")
   }
 
   tx.must_change("update {access.plans(by)} set stops_done = {number} where id = {id}")

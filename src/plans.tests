@@ -125,6 +125,90 @@ test "a plan that would now break a rule is held back, and its stop is refused" 
   })
 }
 
+type Letdown = use_struck | taker_filled | giver_got_busy | horizon_shortened
+
+test "a plan is held back once a swap would save nothing, and that swap's stops are refused" {
+  (letdown, stops_done) = (each(Letdown.all), each(0, 1))
+  with_server(() => {
+    start_rotation()
+    if stops_done == 1 { expect finish(1) == 204 }
+    match letdown {
+      :use_struck => expect admin().delete("/kits/2/uses/1").status() == 204
+      :taker_filled => scene.stock_kit(2, 1, "2027-04-30", 4)
+      :giver_got_busy => scene.set_pace(1, 1, 2)
+      :horizon_shortened => {
+        _ = admin().put("/round", `{"stops":[1,2],"every_days":30,"horizon_days":59}`)
+      }
+    }
+
+    spares = held("/bag")
+    expect status() == "stale" and admin().get("/plans/current").json_at("plan") == "null"
+    expect finish(stops_done + 1) == 409 and held("/bag") == spares
+
+    // A new plan carries on from there, and still fills the Workshop.
+    kits_left = admin().get("/plans/current").json_at("kits_left")
+    expect admin().post("/plans", "\{\"stops\":{kits_left}}").status() == 201
+    for number in 1..=2 - stops_done { expect finish(number, id: 2) == 204 }
+    expect admin().get("/kits/2/stock").int_at("supplies.0.missing") == 0
+  })
+}
+
+test "a swap that would save less, but still some, goes ahead" {
+  with_server(() => {
+    start_rotation()
+    scene.stock_kit(2, 1, "2027-04-29", 3)
+    expect status() == "open" and finish(1) == 204 and finish(2) == 204
+    expect admin().get("/forecast").int_at("waste") == 2
+  })
+}
+
+test "a stop is only refused for its own swaps, and those that are complete don't count" {
+  with_server(() => {
+    start_rotation()
+    scene.set_round([scene.add_kit("Hall"), 1, 2, scene.add_kit("Van")])
+    expect admin().post("/plans", "\{}").int_at("id") == 2
+    expect admin().delete("/kits/2/uses/1").status() == 204
+    expect status() == "stale" and finish(1, id: 2) == 204 and finish(2, id: 2) == 409
+
+    scene.set_pace(2, 1, 2)
+    expect finish(2, id: 2) == 204 and finish(3, id: 2) == 204
+    expect admin().delete("/kits/2/uses/2").status() == 204
+    expect status() == "open" and finish(4, id: 2) == 204
+  })
+}
+
+type Breakdown = aging_packs_gone | giver_retired | taker_retired | use_struck
+
+test "a kit doesn't give a replacement for a swap that has fallen through" {
+  breakdown = each(Breakdown.all)
+  with_server(() => {
+    scene.add_quiet_and_busy_kits()
+    scene.set_round([scene.add_kit("Store"), 1, 2])
+    scene.stock_kit(3, 1, "2030-01-31", 3)
+    _ = admin().post("/plans", "\{}")
+    expect admin().get("/plans/current").int_at("plan.swaps.0.replacement.from_stop") == 1
+    _ = match breakdown {
+      :aging_packs_gone => admin().put("/kits/1/stock", scene.lot_json(1, "2027-04-30", 0))
+      :giver_retired => admin().delete("/kits/1")
+      :taker_retired => admin().delete("/kits/2")
+      :use_struck => admin().delete("/kits/2/uses/1")
+    }
+
+    expect status() == "stale" and finish(1) == 409
+    expect held("/kits/3/stock") == "3 by 2030-01-31"
+  })
+}
+
+test "an open plan's purchases cover what the kits have come to need since it was made" {
+  with_server(() => {
+    start_rotation()
+    expect finish(1) == 204 and admin().get("/plans/current").json_at("plan.purchases") == "[]"
+    scene.set_required(2, 1, 7)
+    expect admin().get("/plans/current").json_at("plan.purchases.0.kits")
+      == `[{"kit_id":2,"kit":"Workshop","packs":4,"missing":2}]`
+  })
+}
+
 test "a plan is held back if only a later stop would run out" {
   with_server(() => {
     start_rotation()

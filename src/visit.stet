@@ -1,25 +1,163 @@
 // Holds a saved plan to the rules, by what the kits and the bag really hold, and records its stops.
 import server/db { Tx }
 import ./access { Inspector }
+import ./errand { Holdings }
 import ./inventory
+import ./lists { Stop }
 import ./plan { Plan }
+import ./projection { Shelf }
+import ./purchases
+import ./rotation { bag }
 import ./round
 import ./stock { Day }
-import ./survey
+import ./survey { Survey }
+import ./swap { Swap }
 import ./walk
 
-// Whether all the stops that are left can be done, in order. Nothing is saved.
-pub fn can_walk(edit tx: Tx, current: Plan, stops_done: Size, today: Day) -> Bool {
-  schedule = round.load(edit tx)
-  walk.can_do(survey.load(edit tx, schedule, today), current.stops[stops_done..])
+// The kit at a stop. There's none at stop 0, which is the bag.
+fn kit_at(stops: [Stop], number: Size) -> Int? {
+  if number == bag { none } else { stops[number - 1].kit_id }
 }
 
-// Saves what the next stop changes. Returns false, and saves nothing, if it can't be done.
-pub fn record(by: Inspector, edit tx: Tx, current: Plan, stops_done: Size, today: Day) -> Bool {
-  stop = current.stops[stops_done]
+// Whether these are a supply's shelves in the bag and then at each stop.
+spec fn lie_along(shelves: [Shelf], stops: [Stop], kits: Survey, supply_id: Int) -> Bool {
+  shelves.size == stops.size + 1
+    and shelves[bag] == kits.shelf(none, supply_id)
+    and every at in 0..stops.size { shelves[at + 1] == kits.shelf(stops[at].kit_id, supply_id) }
+}
+
+// Whether more packs would be wasted without this swap. `after` has the kits at the round's end.
+spec fn is_needed(shown: plan.Swap, stops: [Stop], after: Survey) -> Bool {
+  every planned: Swap, shelves: List<Shelf> {
+    if shown.shows(planned)
+        and planned.fits(shelves.size)
+        and lie_along(shelves, stops, after, shown.supply_id) {
+      planned.saves(shelves, after.outlook) > 0
+    }
+  }
+}
+
+fn still_saves(shown: plan.Swap, stops: [Stop], after: Survey) -> Bool {
+  claim if result { is_needed(shown, stops, after) }
+
+  planned = shown.planned()
+  prove every other: Swap {
+    if shown.shows(other) { other == planned }
+  }
+
+  var saving = saving_at(planned, planned.aging.from, shown.supply_id, stops, after)
+    + saving_at(planned, planned.aging.to, shown.supply_id, stops, after)
+  if planned.replacement is some(move) {
+    saving += saving_at(planned, move.from, shown.supply_id, stops, after)
+  }
+
+  saving > 0
+}
+
+fn saving_at(planned: Swap, number: Size, supply_id: Int, stops: [Stop], after: Survey) -> Int {
+  planned.saving_at(after.shelf(kit_at(stops, number), supply_id), number, after.outlook)
+}
+
+// Returns the plan to show, or none if a stop that's left would break a rule or a swap that isn't
+// complete would save nothing. The purchases are worked out again, as the kits may need more by
+// now.
+fn rechecked(take current: Plan, stops_done: Size, found: Survey) -> Plan? {
+  claim if result is some(shown) {
+    ahead = shown.stops[stops_done..]
+    shown.stops == (old current).stops
+      and shown.swaps == (old current).swaps
+      and (every at in 0..ahead.size {
+        every id: Int { walk.keeps_rules_after(found, ahead[..at], ahead[at], id) }
+      })
+      and any after: Survey {
+        walk.leads_to(found, ahead, after)
+          and purchases.covers(shown.purchases, after)
+          and every listed in shown.swaps {
+            listed.aging.to_stop <= stops_done or is_needed(listed, shown.stops, after)
+          }
+      }
+  }
+
+  ahead = current.stops[stops_done..]
+  if not walk.can_do(found, ahead) { return none }
+
+  after = walk.kits_after(found, ahead)
+  for listed in current.swaps {
+    if listed.aging.to_stop > stops_done and not still_saves(listed, current.stops, after) {
+      return none
+    }
+  }
+
+  current.purchases = purchases.list(after)
+  current
+}
+
+// Returns the plan to show, or none if it's stale. Nothing is saved.
+pub fn recheck(edit tx: Tx, take current: Plan, stops_done: Size, today: Day) -> Plan? {
   schedule = round.load(edit tx)
-  found = survey.load_kits(edit tx, schedule, today, Set.of([stop.kit_id]))
-  changed = walk.outcome(found, stop) else return false
+  rechecked(current, stops_done, survey.load(edit tx, schedule, today))
+}
+
+// The kit at this stop, and the others in its swaps.
+fn kits_involved(current: Plan, stop: Stop) -> Set<Int> {
+  var kit_ids = Set.of([stop.kit_id])
+  for listed in current.swaps {
+    if not listed.is_at(stop.number) { continue }
+    kit_ids.extend(listed.planned().stops().filter_map(number => kit_at(current.stops, number)))
+  }
+
+  kit_ids
+}
+
+// Returns the holdings after the next stop, or none if it can't be done or one of its swaps would
+// save nothing. Trouble in other swaps doesn't hold it up, so `found` only needs the kits involved.
+fn cleared(
+  current: Plan,
+  stops_done: Size,
+  found: Survey,
+  involved: Set<Int>,
+) -> Map<Int, Holdings>? {
+  claim result is none or result == walk.outcome(found, current.stops[stops_done])
+  claim result is none or any after: Survey {
+    walk.leads_to(
+      found,
+      current.stops[stops_done..].filter(later => involved.has(later.kit_id)),
+      after,
+    )
+      and every listed in current.swaps {
+        not listed.is_at(current.stops[stops_done].number)
+          or is_needed(listed, current.stops, after)
+      }
+  }
+
+  stop = current.stops[stops_done]
+  ahead = current.stops[stops_done..].filter(later => involved.has(later.kit_id))
+  if not ahead.all(later => found.kit_names.has(later.kit_id)) { return none }
+
+  after = walk.kits_after(found, ahead)
+  for listed in current.swaps {
+    if not listed.is_at(stop.number) { continue }
+    if not still_saves(listed, current.stops, after) { return none }
+
+    // A replacement isn't taken for aging packs that are no longer there.
+    aging = listed.planned().aging
+    giver = found.shelf(kit_at(current.stops, aging.from), listed.supply_id)
+    if aging.from > stop.number and giver.stock.count(aging.lot.last_day) < aging.lot.packs {
+      return none
+    }
+  }
+
+  walk.outcome(found, stop)
+}
+
+// Saves what the next stop changes. Returns false, and saves nothing, if it isn't cleared.
+pub fn record(by: Inspector, edit tx: Tx, current: Plan, stops_done: Size, today: Day) -> Bool {
+  claim before inventory.save(_, _, _, _) { cleared(current, stops_done) returned some(_) }
+
+  stop = current.stops[stops_done]
+  (schedule, involved) = (round.load(edit tx), kits_involved(current, stop))
+  found = survey.load_kits(edit tx, schedule, today, involved)
+  changed = cleared(current, stops_done, found, involved) else return false
 
   kit = access.custody_of_kit(by.caller, edit tx, stop.kit_id)
   for supply_id, after in changed {
