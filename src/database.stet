@@ -1,5 +1,6 @@
 // The tables. `stet test` checks every statement in the program against them.
 import server/db
+import server/db_rules
 import server/idempotency_sql
 
 pub type Migrations {}
@@ -91,5 +92,8 @@ pub Migrations is db.Schema {
           content jsonb not null)
         """,
     ),
+
+    // A stop that was recorded twice would move its packs twice.
+    db_rules.on_update("stops_are_done_one_by_one", "plan", "new.stops_done = old.stops_done + 1"),
   ]
 }

@@ -4,7 +4,7 @@ import time { Date }
 import server/db { Tx }
 import ./access { Custody }
 import ./calendar
-import ./stock { Lot, Stock }
+import ./stock { Day, Lot, Stock }
 
 data LotRow is Row { kit_id: Int?, supply_id: Int, expires: Date?, packs: Size }
 
@@ -33,6 +33,18 @@ pub fn with_bag(edit tx: Tx, kit_ids: [Int]) -> Map<(Int?, Int), Stock> {
 pub fn load(edit tx: Tx, kit_id: Int?, supply_id: Int) -> Stock {
   rows = tx.all<LotRow>("select * from {access.lots_in(kit_id)} where supply_id = {supply_id}")
   Stock.of(rows.map(row => row.lot()))
+}
+
+data Total is Row { supply_id: Int, expires: Date?, packs: Int }
+
+// The in-date packs of each supply and date that a kit and the bag have between them.
+pub fn tally(edit tx: Tx, kit_id: Int, today: Day) -> Map<(Int, Day), Int> {
+  totals = tx.all<Total>("""
+    select supply_id, expires, sum(packs)::bigint as packs from {access.lots_with_bag([kit_id])}
+    where expires is null or expires >= {Date.from_day_number(today)}
+    group by supply_id, expires
+    """)
+  Map.of(totals, total => ((total.supply_id, calendar.last_day(total.expires)), total.packs))
 }
 
 pub fn save(edit tx: Tx, custody: Custody, supply_id: Int, held: Stock) {

@@ -14,11 +14,17 @@ import ./accounts
 import ./counts
 import ./database
 import ./forecast
+import ./inventory
 import ./kits
 import ./plans
 import ./round
 import ./supplies
 import ./usage
+import ./visit
+
+// Packs only come, go or move when they're entered, used or carried at a stop, or a kit is retired.
+claim never uses access.editable_lots except [inventory.save]
+claim never uses inventory.save except [counts.enter, usage.log_use, visit.record]
 
 fn add_routes(edit router: http.Router<Text>) {
   accounts.add_routes(edit router)

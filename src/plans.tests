@@ -1,6 +1,9 @@
 import keys
+import sim
 import tasks
+import server/db
 import server/scenarios { day, kill, start, wait }
+import server/test_db
 import ./scene { admin, with_server }
 
 with scenarios
@@ -268,6 +271,35 @@ test "a stop is recorded once, even if a reply is lost" {
     _ = finish(1)
     expect held("/kits/1/stock") == "3 by 2030-01-31"
     expect held("/bag") == "3 by 2027-04-30, 2 by 2030-01-31" and status() == "open"
+  })
+}
+
+test "the database lets no stop be skipped or recorded again" {
+  with_server(() => {
+    start_rotation()
+    with db.Pool = db.new_pool(), db.Db = test_db.of_scene() {
+      _ = db.execute("update plan set stops_done = 1")
+      expect db.execute("update plan set stops_done = {each(0, 1, 3)}") fails _
+    }
+  })
+}
+
+test "a stop is rolled back if the rows that it saves don't add up" {
+  sim.allow_panics(1)
+  with_server(() => {
+    start_rotation()
+    with db.Pool = db.new_pool(), db.Db = test_db.of_scene() {
+      _ = db.execute("""
+        create function lose_one() returns trigger language plpgsql
+        as 'begin new.packs := new.packs - 1; return new; end'
+        """)
+      _ = db.execute(
+        "create trigger leak before insert on lot for each row execute function lose_one()"
+      )
+    }
+
+    expect finish(1) == 500
+    expect held("/kits/1/stock") == "3 by 2027-04-30" and held("/bag") == "5 by 2030-01-31"
   })
 }
 

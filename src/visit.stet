@@ -117,7 +117,7 @@ fn cleared(
   found: Survey,
   involved: Set<Int>,
 ) -> Map<Int, Holdings>? {
-  claim result is none or result == walk.outcome(found, current.stops[stops_done])
+  claim if result is some(changed) { walk.is_outcome(found, current.stops[stops_done], changed) }
   claim result is none or any after: Survey {
     walk.leads_to(
       found,
@@ -152,17 +152,31 @@ fn cleared(
 
 // Saves what the next stop changes. Returns false, and saves nothing, if it isn't cleared.
 pub fn record(by: Inspector, edit tx: Tx, current: Plan, stops_done: Size, today: Day) -> Bool {
-  claim before inventory.save(_, _, _, _) { cleared(current, stops_done) returned some(_) }
+  // Only the holdings that were cleared are saved, each in its own place.
+  claim before inventory.save(_, custody, supply_id, held) {
+    last cleared(current, stops_done) returned some(changed)
+      and changed.get(supply_id) is some(after)
+      and match custody.kit_id {
+        some(kit_id) => kit_id == current.stops[stops_done].kit_id and held == after.kit
+        none => held == after.carried
+      }
+  }
 
   stop = current.stops[stops_done]
   (schedule, involved) = (round.load(edit tx), kits_involved(current, stop))
   found = survey.load_kits(edit tx, schedule, today, involved)
   changed = cleared(current, stops_done, found, involved) else return false
 
+  packs_before = inventory.tally(edit tx, stop.kit_id, today)
   kit = access.custody_of_kit(by.caller, edit tx, stop.kit_id)
   for supply_id, after in changed {
     inventory.save(edit tx, kit, supply_id, after.kit)
     inventory.save(edit tx, access.custody_of_bag(by), supply_id, after.carried)
+  }
+
+  // No proof can see what a statement does, so count the rows again. A panic rolls them back.
+  if inventory.tally(edit tx, stop.kit_id, today) != packs_before {
+    panic("recording a stop lost or made up packs")
   }
 
   true

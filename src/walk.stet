@@ -37,21 +37,31 @@ pub spec fn is_listed(stop: Stop, supply_id: Int) -> Bool {
   }
 }
 
-// Returns the holdings after the stop, for each supply that it lists, or none if it can't be done.
+// Whether `changed` has the holdings after the stop of each supply that it lists, and they keep the
+// rules.
+pub spec fn is_outcome(found: Survey, stop: Stop, changed: Map<Int, Holdings>) -> Bool {
+  every id: Int {
+    after = changed.get(id)
+    (kit, spares) = (found.shelf(stop.kit_id, id), found.shelf(none, id).stock)
+    if after is some(holdings) {
+      keeps_rules(stop, id, kit, spares, found.outlook.today, holdings)
+    } else {
+      not is_listed(stop, id)
+    }
+  }
+}
+
+// Returns none if the stop can't be done.
 pub fn outcome(found: Survey, stop: Stop) -> Map<Int, Holdings>? {
+  claim if result is some(changed) { is_outcome(found, stop, changed) }
+
+  // No pack that's in date is lost or made up.
   claim if result is some(changed) {
-    every supply_id: Int {
-      if changed.get(supply_id) is some(after) {
-        keeps_rules(
-          stop,
-          supply_id,
-          found.shelf(stop.kit_id, supply_id),
-          found.shelf(none, supply_id).stock,
-          found.outlook.today,
-          after,
-        )
-      } else {
-        not is_listed(stop, supply_id)
+    every id, after in changed {
+      every day: Int {
+        before =
+          found.shelf(stop.kit_id, id).stock.dated(day) + found.shelf(none, id).stock.dated(day)
+        day < found.outlook.today or after.kit.dated(day) + after.carried.dated(day) == before
       }
     }
   }
@@ -65,14 +75,8 @@ pub fn outcome(found: Survey, stop: Stop) -> Map<Int, Holdings>? {
   for supply_id in touched {
     invariant every id: Int { changed.has(id) == (touched.has(id) and not _rest.has(id)) }
     invariant every id, after in changed {
-      keeps_rules(
-        stop,
-        id,
-        found.shelf(stop.kit_id, id),
-        found.shelf(none, id).stock,
-        found.outlook.today,
-        after,
-      )
+      (kit, spares) = (found.shelf(stop.kit_id, id), found.shelf(none, id).stock)
+      keeps_rules(stop, id, kit, spares, found.outlook.today, after)
     }
 
     (shelf, today) = (found.shelf(stop.kit_id, supply_id), found.outlook.today)
