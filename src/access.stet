@@ -97,9 +97,22 @@ pub check Custody { pub readonly kit_id: Int? }
 
 data Kept is Row { id: Int, keeper_id: Int? }
 
+// Fails with 404 if there's no such kit.
+fn keeper_of(edit tx: Tx, kit_id: Int) -> Int? {
+  error.found(tx.find<Kept>(kits(), kit_id)).keeper_id
+}
+
 pub fn custody_of_kit(caller: SignedIn<Text>, edit tx: Tx, kit_id: Int) -> Custody {
-  kit = error.found(tx.find<Kept>(kits(), kit_id))
-  is_keeper = kit.keeper_id == account_id(caller)
+  // A keeper gets custody of the kits that they keep and no others, and those above them of any.
+  claim succeeds == any keeper_of(_, asked) returned keeper_id {
+    asked == kit_id
+      and (caller.role > Int(Role.keeper)
+        or (keeper_id is not none and keeper_id == caller.id.to_int()))
+  }
+
+  claim if succeeds { result.kit_id == kit_id }
+
+  is_keeper = keeper_of(edit tx, kit_id) == account_id(caller)
   if not is_keeper and caller.role < Int(Role.inspector) { fail error.forbidden() }
   Custody { kit_id }
 }

@@ -12,6 +12,9 @@ import ./limits { Name, Packs }
 import ./supplies
 
 pub fn add_routes(edit router: http.Router<Text>) {
+  // Only a coordinator changes a kit, who keeps it or what it requires.
+  claim before http.Router.adds(_, route, _) { route.entry is :staff or not route.writes }
+
   router.query("GET /kits", list_kits)
   router.change("POST /kits", add_kit)
   router.change("PUT /kits/:id", replace_kit)

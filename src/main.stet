@@ -26,6 +26,19 @@ import ./visit
 claim never uses access.editable_lots except [inventory.save]
 claim never uses inventory.save except [counts.enter, usage.log_use, visit.record]
 
+// What a kit or the bag holds and uses is only changed by someone who was given custody of it in
+// the same transaction.
+claim before access.editable_lots(custody) inside db.change { was_given(custody) }
+claim before access.editable_usage(custody) inside db.change { was_given(custody) }
+
+spec fn was_given(custody: access.Custody) -> Bool {
+  (any access.custody_of_kit(_, _, _) returned given { given == custody })
+    or (any access.custody_of_bag(_) returned given { given == custody })
+}
+
+// A kit's required contents are set in one place, which takes a coordinator.
+claim never uses access.editable_requirements except [kits.set_required]
+
 fn add_routes(edit router: http.Router<Text>) {
   accounts.add_routes(edit router)
   supplies.add_routes(edit router)
