@@ -63,6 +63,29 @@ test "expired packs are discarded and bought again, and kits off the round are b
   })
 }
 
+test "the lists carry out each swap that's shown, even if the bag has packs of the same date" {
+  with_server(() => {
+    (kits, dressing) =
+      (["A", "B", "C"].map(name => scene.add_kit(name)), scene.add_supply("dressing"))
+    scene.set_round(kits)
+    scene.stock_bag(dressing, "2027-04-30", 1)
+    scene.stock_kit(1, dressing, "2029-08-17", 1)
+    for (kit, packs) in [(2, 3), (3, 1)] {
+      scene.set_required(kit, dressing, packs)
+      scene.stock_kit(kit, dressing, "2027-04-30", packs)
+      scene.set_pace(kit, dressing, 1)
+    }
+
+    planned = admin().get("/plans/preview")
+    expect planned.int_at("swaps.size") == 1 and planned.json_at("swaps.0.replacement") == "null"
+    expect planned.json_at("swaps.0.aging")
+      == `{"from_stop":0,"to_stop":3,"expires":"2027-04-30","packs":1}`
+    expect planned.json_at("stops.0.take") == "[]" and planned.json_at("stops.1.leave") == "[]"
+    expect planned.json_at("stops.2.leave") == "[{dressings("2027-04-30", 1)}]"
+    expect planned.int_at("waste_before") == 2 and planned.int_at("waste_after") == 1
+  })
+}
+
 // Plan 1 leaves 3 fresh packs in the Lobby, and takes its 3 aging ones to the Workshop with 2 more.
 fn start_rotation() {
   scene.add_quiet_and_busy_kits()

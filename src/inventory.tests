@@ -1,0 +1,147 @@
+// Runs the server beside a plain count of every pack, while a round is walked and the kits change.
+import json
+import keys
+import server/scenarios
+import server/test_db
+import ./lists { Line, Stop }
+import ./scene { admin, with_server }
+
+with scenarios
+with keys.Keys, keys.KeyChecks = scene.fake_keys()
+
+// Place 0 is the bag.
+type Place = Int where 0 <= it <= 3
+type KitId = Int where 1 <= it <= 3
+type SupplyId = Int where 1 <= it <= 2
+type Few = Int where 0 <= it <= 4
+
+// In order of expiry. The scene is on 2027-03-01.
+table Age | expires: Str? {
+  expired | "2027-02-28"
+  aging   | "2027-04-30"
+  fresh   | "2030-01-31"
+  undated | none
+}
+
+type Action =
+  | recount(Place, SupplyId, Age, Few)
+  | use_one(KitId, SupplyId)
+  | set_required(KitId, SupplyId, Few)
+  | start_plan
+
+// Each action is followed by a try at the plan's next stop.
+type Actions = List<Action> where it.size <= 6
+
+type Model {
+  packs: Map<(Int, Int, Age), Int> = Map(),
+  required: Map<Int, (Int, Int)> = Map(),  // Each kit requires packs of one supply.
+  plan_id: Int = 0,
+  stops_left: List<Stop> = [],
+}
+
+fn Model.count(self, place: Int, supply: Int, age: Age) -> Int {
+  @packs.get((place, supply, age)) else 0
+}
+
+fn Model.act(edit self, action: Action) {
+  match action {
+    :recount(place, supply, age, packs) => {
+      path = if place == 0 { "/bag" } else { "/kits/{place}/stock" }
+      expect admin().put(path, scene.lot_json(supply, age.expires, packs)).status() == 204
+      @packs[(place, supply, age)] = packs
+    }
+    :use_one(kit, supply) => {
+      earliest = Age.all.first_where(age => age != :expired and @count(kit, supply, age) > 0)
+      expect scene.use_packs(admin(), kit, supply, 1).status()
+        == if earliest is none { 409 } else { 201 }
+      if earliest is some(age) { @packs[(kit, supply, age)] -= 1 }
+    }
+    :set_required(kit, supply, packs) => {
+      scene.set_required(kit, supply, packs)
+      @required[kit] = (supply, packs)
+    }
+    :start_plan => {
+      @plan_id = admin().post("/plans", "\{}").int_at("id")
+      @stops_left = json.decode<List<Stop>>(admin().get("/plans/current").json_at("plan.stops"))
+    }
+  }
+}
+
+fn age_of(line: Line) -> Age {
+  expires = line.expires.map(date => "{date}")
+  Age.all.first_where(age => age.expires == expires) else panic("no pack has that date")
+}
+
+fn Model.carry(edit self, line: Line, from: Int, to: Int) {
+  age = age_of(line)
+  expect age != :expired and line.packs <= @count(from, line.supply_id, age)
+  @packs[(from, line.supply_id, age)] -= line.packs
+  @packs.get_or_insert((to, line.supply_id, age), 0) += line.packs
+}
+
+// A stop is recorded if its plan is open, and any stop that's recorded keeps the rules.
+fn Model.try_next_stop(edit self) {
+  stop = copy @stops_left.first() else return
+  is_open = admin().get("/plans/current").text_at("status") == "open"
+  status = admin().post("/plans/{@plan_id}/stops/{stop.number}/done", "").status()
+  if status == 409 and not is_open { return }
+
+  expect status == 204
+  _ = @stops_left.remove(0)
+  for line in stop.to_leave { @carry(line, 0, stop.kit_id) }
+  for line in stop.to_take { @carry(line, stop.kit_id, 0) }
+  for line in stop.to_discard {
+    expect age_of(line) == :expired
+    @packs[(stop.kit_id, line.supply_id, Age.expired)] = 0
+  }
+
+  (supply, required) = @required.get(stop.kit_id) else return
+  in_date = Age.all.sum(age => if age == :expired { 0 } else { @count(stop.kit_id, supply, age) })
+  expect in_date >= required or not stop.to_take.any(line => line.supply_id == supply)
+}
+
+fn Model.check_rows(self) {
+  saved = test_db.rows(
+    "select concat_ws(' ', coalesce(kit_id, 0), supply_id, coalesce(expires::text, '-'), packs) from lot"
+  )
+  var counted = List<Text>()
+  for (place, supply, age), packs in @packs {
+    if packs > 0 {
+      counted.push("{place} {supply} {age.expires else "-"} {packs}")
+    }
+  }
+
+  expect saved.filter_map(row => copy row[0]).sorted() == counted.sorted()
+}
+
+// Kit 2's aging dressings go to kit 3, and it gets undated ones from kit 1. Kit 1's tape goes too.
+const opening: List<Action> = [
+  :recount(0, 1, :fresh, 2),
+  :recount(1, 1, :undated, 2),
+  :recount(1, 2, :aging, 3),
+  :recount(2, 1, :aging, 3),
+  :recount(2, 2, :expired, 1),
+  :set_required(2, 1, 3),
+  :set_required(3, 1, 2),
+  :start_plan,
+]
+
+test "the saved rows match a plain count, whatever happens during a round" (actions: Actions) {
+  set_time_limit(2m)
+  with_server(() => {
+    scene.set_round(["Store", "Lobby", "Workshop"].map(name => scene.add_kit(name)))
+    for name in ["dressing", "tape"] { scene.set_pace(3, scene.add_supply(name), 2) }
+    var model = Model {}
+    for action in opening { model.act(action) }
+    for action in actions {
+      model.act(action)
+      model.try_next_stop()
+      model.check_rows()
+    }
+
+    model.act(:start_plan)
+    for _ in 0..3 { model.try_next_stop() }
+    expect model.stops_left.is_empty()
+    model.check_rows()
+  })
+}
