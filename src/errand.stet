@@ -50,9 +50,9 @@ pub fn at_stop(planned: Rotation, stop: Size) -> Errand {
     dated_before(planned.end, stop + 1, day) <= dated_before(planned.start, stop + 1, day)
   }
 
-  // Split this stop's shelf off each side of that.
+  // Split this stop's shelf off one side of that,
   proof one_more_stop(planned.start, stop)
-  proof one_more_stop(planned.end, stop)
+  proof one_more_stop(planned.end, stop)  // and off the other side
 
   (before, after) = (planned.start[stop].stock, planned.end[stop].stock)
   Errand { taken: before.without(after), left: after.without(before) }

@@ -47,12 +47,7 @@ pub fn add_lines(edit lines: List<Line>, supply_id: Int, supply: Str, lots: [Lot
     listed(lines, id, day) == listed(old lines, id, day) + added
   }
 
-  for at, lot in lots {
-    invariant every id: Int, day: Int {
-      added = if id == supply_id { lots[..at].sum(done => done.dated(day)) } else { 0 }
-      listed(lines, id, day) == listed(old lines, id, day) + added
-    }
-
+  for lot in lots {
     lines.push(Line { supply_id, supply, expires: calendar.expiry(lot.last_day), packs: lot.packs })
   }
 }

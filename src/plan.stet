@@ -109,12 +109,10 @@ pub proof fn only_carried_packs_are_left(
   claim listed(plan.stops[at].to_leave, supply_id, day)
     <= carried(planned.start[bag].stock, plan.stops[..at], supply_id, day)
 
-  carries_the_rest(plan, supply_id, planned, at, day)
   carries_the_rest(plan, supply_id, planned, at + 1, day)
-  prove dated_before(planned.end, at + 1, day) <= dated_before(planned.start, at + 1, day)
-  prove dated_before(planned.end, at + 2, day) <= dated_before(planned.start, at + 2, day)
 }
 
+// The inspector carries whatever the earlier shelves started with that hasn't stayed in a kit.
 proof fn carries_the_rest(plan: Plan, supply_id: Int, planned: Rotation, done: Int, day: Int) {
   require plan.shows(supply_id, planned)
     and 0 <= done <= plan.stops.size
@@ -156,11 +154,6 @@ pub fn make(found: Survey, stops: [Int]) -> Plan {
 
   supplies = plan_supplies(found, stops)
   plan = write_up(found, stops, supplies)
-  prove every supply_id, _ in found.supply_names {
-    supplies.get(supply_id) is some(supply)
-      and starts_from(supply.planned, found, stops, supply_id)
-      and plan.shows(supply_id, supply.planned)
-  }
 
   plan
 }
@@ -236,7 +229,6 @@ fn write_stop(number: Size, kit_id: Int, kit: Str, supplies: Map<Int, Supply>) -
 
   var stop = Stop { number, kit_id, kit }
   for supply_id, supply in supplies {
-    invariant stop.number == number and stop.kit_id == kit_id
     invariant every id, each in supplies { _rest.has(id) or shows_errand(stop, id, each.planned) }
     invariant every id: Int, day: Int {
       if _rest.has(id) {

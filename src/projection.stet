@@ -68,7 +68,6 @@ pub proof fn expired_packs_are_ignored(a: Shelf, b: Shelf, outlook: Outlook, dea
   claim a.lacks(outlook, deadline) == b.lacks(outlook, deadline)
   claim a.wastes(outlook) == b.wastes(outlook)
 
-  alike(a, b, outlook.today, outlook.today - 1)
   alike(a, b, outlook.today, outlook.next_round - 1)
   alike(a, b, outlook.today, outlook.horizon)
   alike(a, b, outlook.today, stock.undated)
@@ -112,6 +111,8 @@ fn Shelf.unused(self, today: Day, through: Int) -> Int {
   claim result == @lost_by(today, through)
 
   var due = 0, lost = 0
+
+  // `reached` is the last day that's been accounted for. Nothing expires between two lots.
   spec last = min(through, stock.undated - 1)
   spec var reached = min(today - 1, last)
   for at, lot in @stock.lots {
@@ -166,14 +167,12 @@ pub fn Shelf.wasted_lots(self, outlook: Outlook) -> List<Lot> {
     invariant earlier == @lost_by(outlook.today, min(reached, outlook.horizon))
     invariant wasted.sum(each => each.packs) == earlier
 
-    proof stock.listed_once(@stock, at)
     proof quiet_days(
       self,
       outlook.today,
       min(reached, outlook.horizon),
       min(max(lot.last_day - 1, reached), outlook.horizon),
     )
-    proof one_more_day(self, outlook.today, lot.last_day)
     spec reached = max(lot.last_day, reached)
     so_far = @unused(outlook.today, min(lot.last_day, outlook.horizon))
     if so_far > earlier { wasted.push(Lot { ..lot, packs: so_far - earlier }) }

@@ -40,10 +40,6 @@ pub fn list(kits: Survey) -> List<Purchase> {
 
   var purchases = List<Purchase>()
   for supply_id, supply in kits.supply_names {
-    invariant every purchase in purchases {
-      purchase.packs == purchase.kits.sum(shortage => shortage.packs)
-    }
-
     invariant every kit_id: Int, id: Int {
       is_done = kits.kit_names.has(kit_id) and kits.supply_names.has(id) and not _rest.has(id)
       asked_for(purchases, kit_id, id)

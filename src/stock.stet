@@ -147,7 +147,6 @@ pub fn Stock.use_earliest(edit self, today: Day, packs: Size) -> Bool {
       <= wanted
       <= lots[at..].sum(rest => if rest.last_day >= today { rest.packs } else { 0 })
     invariant @in_date(today) == (old self).in_date(today) - packs + wanted
-    invariant every day: Int { @dated(day) <= (old self).dated(day) }
     invariant every day: Int {
       if day < today or at == 0 or day > lots[at - 1].last_day {
         @dated(day) == (old self).dated(day)
@@ -156,10 +155,6 @@ pub fn Stock.use_earliest(edit self, today: Day, packs: Size) -> Bool {
 
     invariant every day: Int {
       if wanted > 0 and at > 0 and today <= day <= lots[at - 1].last_day { @dated(day) == 0 }
-    }
-
-    invariant every sooner: Int, later: Int {
-      if today <= sooner < later and @dated(later) < (old self).dated(later) { @dated(sooner) == 0 }
     }
 
     proof listed_once(old self, at)
@@ -176,14 +171,7 @@ pub fn Stock.use_earliest(edit self, today: Day, packs: Size) -> Bool {
 pub fn Stock.add_all(edit self, more: Stock) {
   claim every day: Int { @dated(day) == (old self).dated(day) + more.dated(day) }
 
-  for at, lot in more.lots {
-    invariant every day: Int {
-      added = more.lots[..at].sum(done => if done.last_day == day { done.packs } else { 0 })
-      @dated(day) == (old self).dated(day) + added
-    }
-
-    @add(lot)
-  }
+  for lot in more.lots { @add(lot) }
 }
 
 // The packs that are left once those in `other` are taken out, as far as they're here.

@@ -123,7 +123,7 @@ pub proof fn saves_alike_at_start(swap: Swap, a: Shelf, b: Shelf, outlook: Outlo
   claim swap.saves_at(a, 0, outlook) == swap.saves_at(b, 0, outlook)
 
   saves_what_it_takes(swap, a, outlook)
-  saves_what_it_takes(swap, b, outlook)
+  saves_what_it_takes(swap, b, outlook)  // The same goes for both.
 }
 
 proof fn saves_what_it_takes(swap: Swap, shelf: Shelf, outlook: Outlook) {

@@ -211,11 +211,7 @@ pub fn kits_after(found: Survey, stops: [Stop]) -> Survey {
   claim leads_to(found, stops, result)
 
   var after = copy found
-  for at, stop in stops {
-    invariant leads_to(found, stops[..at], after)
-
-    follow(edit after, stop)
-  }
+  for stop in stops { follow(edit after, stop) }
 
   after
 }

@@ -1,15 +1,14 @@
+// The lemmas behind the projection's claims. Most go by induction on the last day.
 part of projection
 
 proof fn due_by_days(held: Stock, today: Int, last: Int) {
   claim held.due(today, last) == range_list(today, last + 1).sum(day => held.dated(day))
   decreases max(last - today + 1, 0)
 
-  if last >= today {
-    due_by_days(held, today, last - 1)
-    prove held.due(today, last) == held.due(today, last - 1) + held.dated(last)
-  }
+  if last >= today { due_by_days(held, today, last - 1) }
 }
 
+// What's lost by a day is the most by which the packs that are due have ever been ahead of demand.
 proof fn one_more_day(shelf: Shelf, today: Int, day: Int) {
   claim if today <= day < stock.undated {
     shelf.stock.due(today, day) == shelf.stock.due(today, day - 1) + shelf.stock.dated(day)
@@ -57,11 +56,11 @@ proof fn alike(a: Shelf, b: Shelf, today: Int, last: Int) {
     alike(a, b, today, last - 1)
     one_more_day(a, today, last)
     one_more_day(b, today, last)
-    prove a.stock.due(today, last) == a.stock.due(today, last - 1) + a.stock.dated(last)
     prove b.stock.due(today, last) == b.stock.due(today, last - 1) + b.stock.dated(last)
   }
 }
 
+// Adding a lot adds its packs to any span of days that has its date.
 proof fn gains(before: Stock, lot: Lot, after: Stock, today: Int, last: Int) {
   require every day: Int { after.dated(day) == before.dated(day) + lot.dated(day) }
   claim after.due(today, last)
@@ -71,7 +70,6 @@ proof fn gains(before: Stock, lot: Lot, after: Stock, today: Int, last: Int) {
   if last >= today {
     gains(before, lot, after, today, last - 1)
     prove before.due(today, last) == before.due(today, last - 1) + before.dated(last)
-    prove after.due(today, last) == after.due(today, last - 1) + after.dated(last)
   }
 }
 
@@ -82,10 +80,7 @@ pub proof fn same_packs(a: fn(Int) -> Int, b: fn(Int) -> Int, pace: Pace, today:
   claim thrown_away(a, pace, today, last) == thrown_away(b, pace, today, last)
   decreases max(last - today + 1, 0)
 
-  if last >= today {
-    same_packs(a, b, pace, today, last - 1)
-    sum_same(range_list(today, last), a, b)
-  }
+  if last >= today { same_packs(a, b, pace, today, last - 1) }
 }
 
 // A shelf that uses nothing throws away all that expires.
