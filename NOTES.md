@@ -4,12 +4,13 @@
 - **How far ahead does waste count?** Every pack in a kit that nobody uses expires in the end, so with no limit no rotation would ever help. Waste is counted up to a horizon, which the coordinator sets with the round.
 - **May packs go to a kit that's earlier in the round?** Not in one plan, which visits each kit once and ends on the day it began. A plan can be made for the stops in any order, so walking the round backward now and then serves the quiet kits at its end.
 - **Is filling a short kit from the inspector's spares a swap?** No. It takes nothing from any kit, so it doesn't have to reduce waste. Moving packs between kits always does, so a short kit isn't filled from another kit's surplus unless that saves packs.
+- **Reduce waste compared with what?** Both with the plan as it stood before the swap, and with the finished plan less that one swap. So a swap is dropped if the spares that fill its taker would have been used in place of its packs, even though that kit is then shorter.
 
 ## Rules that must always hold
 1. A swap never leaves a kit below its required contents.
 2. Expired packs never count toward a kit's required contents, and are never left in a kit.
 3. The inspector is never told to leave more than they are carrying at that stop.
-4. Every swap reduces projected waste.
+4. Every swap reduces projected waste, as the lists carry it out, and still does when it's shown or recorded.
 5. No pack is lost or made up: what's taken from one kit is in the bag or in another kit, once.
 6. Whatever a kit would still be short of after the round is on the purchase list.
 7. A keeper changes only their own kits, and only a coordinator sets what a kit requires.
@@ -22,10 +23,13 @@
 - A kit is short by what it needs to still hold its required contents at the next round, after its projected use and expiries. `missing` is the part that it lacks today. It's never short of a supply that it doesn't require.
 - A swap never leaves a kit shorter by the next round, and only uses spares that short kits on the round need if it makes up as much of their shortfall.
 - A kit that's already below its required contents gives up packs only if the same stop fills it.
-- Spares go first to kits that are missing packs today, and then to those that will be, in the order of the round.
+- Spares go first to kits that are missing packs today, and then to those that will be, in the order of the round. They're the freshest, unless that would undermine a swap. Then kits that are in no swap get the oldest that last until the next round.
+- No stop both takes and leaves packs of one supply and date.
 - The purchase list covers kits that aren't among the plan's stops, even if the bag has spares. It assumes that what's bought lasts until the next round.
 - Buying the list for an empty bag clears it for the kits on the round. If the bag held spares, the next plan may choose other swaps and still ask for a few packs.
-- Waste is projected when a plan is made. A plan lapses when that day ends, and is stale while any stop that's left would break rule 1, 2 or 3, or is at a retired kit. Its lists aren't shown then.
+- A plan's `waste_before`, `waste_after` and `packs_saved` are as of when it was made. Its purchases are worked out again each time that it's shown as open.
+- A plan lapses when its day ends. It's stale while any stop that's left would break rule 1, 2 or 3 or is at a retired kit, or a swap that hasn't reached its taker would save nothing, by today's stock, paces and horizon. Its lists aren't shown then.
+- A stale plan's next stop can still be recorded, unless the trouble is at that stop or in one of its swaps.
 - To carry on from a stale or lapsed plan, or to skip a kit, start a plan for the kits that are left. What was taken stays in the bag.
 - A stop discards the kit's expired packs. Those in the bag stay listed until it's recounted.
 - A use of packs that the kit isn't known to hold is refused. Striking a use corrects the pace, and doesn't put the packs back.

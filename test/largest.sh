@@ -1,7 +1,7 @@
 #!/bin/sh
 # Plans a round of the most kits and supplies that are allowed, and times each large request.
 # DATES is how many expiry dates each kit has of each supply, and DAYS is how long they span.
-# The slowest case that's known takes too long for the gate, so run it after changing the search:
+# The densest case takes too long for the gate, so run it after changing the search:
 #   DATES=30 DAYS=365 stet test --scripts --only largest --script-env DATES,DAYS -v
 set -e
 export ADMIN_TOKEN=a-token-for-this-script-alone
