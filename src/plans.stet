@@ -101,6 +101,8 @@ fn show_current(by: Inspector, edit tx: Tx) -> Progress {
 }
 
 fn finish_stop(by: Inspector, edit tx: Tx, id: Int, number: Int) {
+  claim if succeeds { visit.record returned true }
+
   saved = error.found(tx.find<Saved>(access.plans(by), id))
   (current, today) = (saved.content.value, calendar.today())
   if not (1 <= number <= current.stops.size) { fail error.not_found() }

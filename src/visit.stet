@@ -94,6 +94,10 @@ fn rechecked(take current: Plan, stops_done: Size, found: Survey) -> Plan? {
 
 // Returns the plan to show, or none if it's stale. Nothing is saved.
 pub fn recheck(edit tx: Tx, take current: Plan, stops_done: Size, today: Day) -> Plan? {
+  claim if succeeds {
+    any rechecked(_, done, _) returned checked { done == stops_done and checked == result }
+  }
+
   schedule = round.load(edit tx)
   rechecked(current, stops_done, survey.load(edit tx, schedule, today))
 }
@@ -152,6 +156,8 @@ fn cleared(
 
 // Saves what the next stop changes. Returns false, and saves nothing, if it isn't cleared.
 pub fn record(by: Inspector, edit tx: Tx, current: Plan, stops_done: Size, today: Day) -> Bool {
+  claim if succeeds and result { cleared(current, stops_done) returned some(_) }
+
   // Only the holdings that were cleared are saved, each in its own place.
   claim before inventory.save(_, custody, supply_id, held) {
     last cleared(current, stops_done) returned some(changed)
