@@ -151,6 +151,36 @@ test "a plan that would now break a rule is held back, and its stop is refused" 
   })
 }
 
+// Plan 1 takes 4 of the Lobby's 9 aging packs to the Workshop.
+fn start_handover() {
+  scene.add_quiet_and_busy_kits()
+  scene.stock_kit(1, 1, "2027-04-30", 6)
+  expect admin().post("/plans", "\{}").body == `{"id":1}`
+  expect admin().get("/plans/current").json_at("plan.stops.0.take")
+    == "[{dressings("2027-04-30", 4)}]"
+}
+
+type Squeeze = got_busy | more_required | next_round_put_off
+
+test "a kit doesn't give up packs that it has come to need before the next round" {
+  squeeze = each(Squeeze.all)
+  with_server(() => {
+    start_handover()
+    scene.set_pace(1, 1, 2)
+    expect status() == "open"  // It would have just its 3 by then.
+    match squeeze {
+      :got_busy => scene.set_pace(1, 1, 1)
+      :more_required => scene.set_required(1, 1, 4)
+      :next_round_put_off => {
+        _ = admin().put("/round", `{"stops":[1,2],"every_days":45,"horizon_days":180}`)
+      }
+    }
+
+    expect status() == "stale" and finish(1) == 409
+    expect held("/kits/1/stock") == "9 by 2027-04-30"
+  })
+}
+
 type Letdown = use_struck | taker_filled | giver_got_busy | horizon_shortened
 
 test "a plan is held back once a swap would save nothing, and that swap's stops are refused" {
