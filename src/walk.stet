@@ -1,7 +1,7 @@
 // Works out what comes of following a plan's lists. Nothing here is saved.
 import ./errand { Errand, Holdings }
 import ./lists { Stop, listed }
-import ./projection { Shelf }
+import ./projection { Outlook, Shelf }
 import ./stock { Day, Lot, Stock }
 import ./survey { Survey }
 
@@ -13,9 +13,12 @@ pub spec fn keeps_rules(
   supply_id: Int,
   kit: Shelf,
   carried: Stock,
-  today: Int,
+  outlook: Outlook,
   after: Holdings,
 ) -> Bool {
+  today = outlook.today
+  is_shorter =
+    Shelf { ..kit, stock: after.kit }.lacks(outlook, :next_round) > kit.lacks(outlook, :next_round)
   every day: Int {
     (taken, left) = (listed(stop.to_take, supply_id, day), listed(stop.to_leave, supply_id, day))
     is_discarded = listed(stop.to_discard, supply_id, day) > 0
@@ -24,7 +27,7 @@ pub spec fn keeps_rules(
       and after.kit.dated(day) == kept - taken + left
       and after.carried.dated(day) == carried.dated(day) + taken - left
       and (if day < today { left == 0 } else { not is_discarded })
-      and (taken == 0 or after.kit.in_date(today) >= kit.required)
+      and (taken == 0 or (after.kit.in_date(today) >= kit.required and not is_shorter))
   }
 }
 
@@ -44,7 +47,7 @@ pub spec fn is_outcome(found: Survey, stop: Stop, changed: Map<Int, Holdings>) -
     after = changed.get(id)
     (kit, spares) = (found.shelf(stop.kit_id, id), found.shelf(none, id).stock)
     if after is some(holdings) {
-      keeps_rules(stop, id, kit, spares, found.outlook.today, holdings)
+      keeps_rules(stop, id, kit, spares, found.outlook, holdings)
     } else {
       not is_listed(stop, id)
     }
@@ -76,7 +79,7 @@ pub fn outcome(found: Survey, stop: Stop) -> Map<Int, Holdings>? {
     invariant every id: Int { changed.has(id) == (touched.has(id) and not _rest.has(id)) }
     invariant every id, after in changed {
       (kit, spares) = (found.shelf(stop.kit_id, id), found.shelf(none, id).stock)
-      keeps_rules(stop, id, kit, spares, found.outlook.today, after)
+      keeps_rules(stop, id, kit, spares, found.outlook, after)
     }
 
     (shelf, today) = (found.shelf(stop.kit_id, supply_id), found.outlook.today)
@@ -130,7 +133,7 @@ fn discard(held: Stock, expired: Stock, today: Day) -> Stock? {
 pub spec fn keeps_rules_after(found: Survey, earlier: [Stop], stop: Stop, supply_id: Int) -> Bool {
   (kit, spares) = (found.shelf(stop.kit_id, supply_id), found.shelf(none, supply_id).stock)
   not is_listed(stop, supply_id) or any arriving: Stock, after: Holdings {
-    keeps_rules(stop, supply_id, kit, arriving, found.outlook.today, after) and every day: Int {
+    keeps_rules(stop, supply_id, kit, arriving, found.outlook, after) and every day: Int {
       arriving.dated(day) == lists.carried(spares, earlier, supply_id, day)
     }
   }
