@@ -7,7 +7,7 @@
 - **Reduce waste compared with what?** Both with the plan as it stood before the swap, and with the finished plan less that one swap. So a swap is dropped if the spares that fill its taker would have been used in place of its packs, even though that kit is then shorter.
 
 ## Rules that must always hold
-1. A swap never leaves a kit below its required contents.
+1. A swap never leaves a kit below its required contents, or shorter by the next round.
 2. Expired packs never count toward a kit's required contents, and are never left in a kit.
 3. The inspector is never told to leave more than they are carrying at that stop.
 4. Every swap reduces projected waste, as the lists carry it out, and still does when it's shown or recorded.
@@ -21,7 +21,7 @@
 - The projection has a kit use whole packs at that pace from tomorrow on, earliest expiry first. The bag uses none. Packs that have already expired aren't projected waste.
 - Until it's set, the round has no stops, comes every 30 days and has a horizon of 180.
 - A kit is short by what it needs to still hold its required contents at the next round, after its projected use and expiries. `missing` is the part that it lacks today. It's never short of a supply that it doesn't require.
-- A swap never leaves a kit shorter by the next round, and only uses spares that short kits on the round need if it makes up as much of their shortfall.
+- A swap only uses spares that short kits on the round need if it makes up as much of their shortfall.
 - A kit that's already below its required contents gives up packs only if the same stop fills it.
 - Spares go first to kits that are missing packs today, and then to those that will be, in the order of the round. They're the freshest, unless that would undermine a swap. Then kits that are in no swap get the oldest that last until the next round.
 - No stop both takes and leaves packs of one supply and date.

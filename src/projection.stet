@@ -218,3 +218,9 @@ pub fn Shelf.shortfall(self, outlook: Outlook, deadline: Deadline) -> Size {
 
   if @required == 0 { 0 } else { max(@gap(outlook, deadline), 0) }
 }
+
+// Whether the shelf would be shorter by the next round once it's changed. A kit that's full today
+// could still be left to run short before the inspector is back.
+pub fn Shelf.falls_behind(self, changed: Shelf, outlook: Outlook) -> Bool {
+  changed.shortfall(outlook, :next_round) > @shortfall(outlook, :next_round)
+}

@@ -177,14 +177,14 @@ pub fn Rotation.try_out(self, swap: Swap) -> Trial? {
     if move.to != swap.aging.from or move.lot.last_day == swap.aging.lot.last_day { return none }
     if @cancels_out(move) { return none }
     (gave, got) = try hand_over(@end[move.from], replenished, move.lot, @outlook.today)
-    if @falls_behind(move.from, gave) { return none }
+    if @end[move.from].falls_behind(gave, @outlook) { return none }
     packs_saved += @saving(move.from, gave)
     donor = gave
     replenished = got
   }
 
   (giver, taker) = try hand_over(replenished, @end[swap.aging.to], swap.aging.lot, @outlook.today)
-  if @falls_behind(swap.aging.from, giver) { return none }
+  if @end[swap.aging.from].falls_behind(giver, @outlook) { return none }
   packs_saved += @saving(swap.aging.from, giver) + @saving(swap.aging.to, taker)
   if packs_saved <= 0 { return none }
   Trial { donor, giver, taker, packs_saved }
@@ -196,11 +196,6 @@ spec fn Rotation.saves(self, at: Int, changed: Shelf) -> Int {
 
 fn Rotation.saving(self, at: Size, changed: Shelf) -> Int {
   @end[at].waste(@outlook) - changed.waste(@outlook)
-}
-
-// A kit that's full today could still be left to run short before the inspector is back.
-fn Rotation.falls_behind(self, at: Size, changed: Shelf) -> Bool {
-  changed.shortfall(@outlook, :next_round) > @end[at].shortfall(@outlook, :next_round)
 }
 
 // Returns false, and changes nothing, if the swap would break a rule.

@@ -93,7 +93,10 @@ pub fn outcome(found: Survey, stop: Stop) -> Map<Int, Holdings>? {
       left: left.get(supply_id) else Stock(),
     }
 
-    changed[supply_id] = try task.run(before, shelf.required, today)
+    after = try task.run(before, shelf.required, today)
+    is_shorter = shelf.falls_behind(Shelf { ..shelf, stock: after.kit }, found.outlook)
+    if is_shorter and not task.taken.lots.is_empty() { return none }
+    changed[supply_id] = after
   }
 
   changed
