@@ -233,7 +233,7 @@ test "a stop is only refused for its own swaps, and those that are complete don'
   })
 }
 
-type Breakdown = aging_packs_gone | giver_retired | taker_retired | use_struck
+type Breakdown = aging_packs_gone | more_required | giver_retired | taker_retired | use_struck
 
 test "a kit doesn't give a replacement for a swap that has fallen through" {
   breakdown = each(Breakdown.all)
@@ -245,11 +245,28 @@ test "a kit doesn't give a replacement for a swap that has fallen through" {
     expect admin().get("/plans/current").int_at("plan.swaps.0.replacement.from_stop") == 1
     _ = match breakdown {
       :aging_packs_gone => admin().put("/kits/1/stock", scene.lot_json(1, "2027-04-30", 0))
+      :more_required => admin().put("/kits/1/required", `{"required":[{"supply_id":1,"packs":4}]}`)
       :giver_retired => admin().delete("/kits/1")
       :taker_retired => admin().delete("/kits/2")
       :use_struck => admin().delete("/kits/2/uses/1")
     }
 
+    expect status() == "stale" and finish(1) == 409
+    expect held("/kits/3/stock") == "3 by 2030-01-31"
+  })
+}
+
+test "a kit doesn't give a replacement if there are too few aging packs for all of their swaps" {
+  with_server(() => {
+    scene.add_quiet_and_busy_kits()
+    scene.set_round([scene.add_kit("Store"), 1, 2])
+    scene.stock_kit(3, 1, "2030-01-31", 3)
+    scene.stock_kit(1, 1, "2027-04-30", 2)
+    _ = admin().post("/plans", "\{}")
+    shown = admin().get("/plans/current")
+    expect [0, 1].map(at => shown.int_at("plan.swaps.{at}.aging.packs")) == [2, 2]
+
+    _ = admin().put("/kits/1/stock", scene.lot_json(1, "2027-04-30", 3))
     expect status() == "stale" and finish(1) == 409
     expect held("/kits/3/stock") == "3 by 2030-01-31"
   })
