@@ -134,6 +134,14 @@ fn cleared(
       }
   }
 
+  // No pack is taken for a swap whose aging packs a later kit can't give.
+  claim result is none or every listed in current.swaps {
+    (here, giver) = (current.stops[stops_done].number, listed.aging.from_stop)
+    if listed.is_at(here) and giver > here {
+      walk.is_possible(found, current.stops[giver - 1], listed.supply_id)
+    }
+  }
+
   stop = current.stops[stops_done]
   ahead = current.stops[stops_done..].filter(later => involved.has(later.kit_id))
   if not ahead.all(later => found.kit_names.has(later.kit_id)) { return none }

@@ -132,6 +132,20 @@ fn discard(held: Stock, expired: Stock, today: Day) -> Stock? {
   kept
 }
 
+// Whether a stop would keep the rules for a supply, provided that the inspector brought its packs.
+pub spec fn is_possible(found: Survey, stop: Stop, supply_id: Int) -> Bool {
+  any arriving: Stock, after: Holdings {
+    keeps_rules(
+      stop,
+      supply_id,
+      found.shelf(stop.kit_id, supply_id),
+      arriving,
+      found.outlook,
+      after,
+    )
+  }
+}
+
 // Whether a stop keeps the rules for a supply, once the earlier ones have been done.
 pub spec fn keeps_rules_after(found: Survey, earlier: [Stop], stop: Stop, supply_id: Int) -> Bool {
   (kit, spares) = (found.shelf(stop.kit_id, supply_id), found.shelf(none, supply_id).stock)
