@@ -52,20 +52,23 @@ pub fn add_lines(edit lines: List<Line>, supply_id: Int, supply: Str, lots: [Lot
   }
 }
 
-// How many packs of a supply with this last day there are.
-pub spec fn packs_in(by_supply: Map<Int, Stock>, supply_id: Int, day: Int) -> Int {
-  if by_supply.get(supply_id) is some(held) { held.dated(day) } else { 0 }
+// The supplies that a list has.
+pub fn supplies(lines: [Line]) -> Set<Int> {
+  claim every id: Int, day: Int { result.has(id) or listed(lines, id, day) == 0 }
+
+  Set.of(lines.map(line => line.supply_id))
 }
 
-pub fn by_supply(lines: [Line]) -> Map<Int, Stock> {
-  claim every id: Int, day: Int { packs_in(result, id, day) == listed(lines, id, day) }
+// The packs of one supply that a list has.
+pub fn of_supply(lines: [Line], supply_id: Int) -> Stock {
+  claim every day: Int { result.dated(day) == listed(lines, supply_id, day) }
 
-  var found = Map<Int, Stock>()
+  var found = Stock()
   for at, line in lines {
-    invariant every id: Int, day: Int { packs_in(found, id, day) == listed(lines[..at], id, day) }
+    invariant every day: Int { found.dated(day) == listed(lines[..at], supply_id, day) }
 
-    lot = Lot { last_day: calendar.last_day(line.expires), packs: line.packs }
-    found.get_or_insert(line.supply_id, Stock()).add(lot)
+    if line.supply_id != supply_id { continue }
+    found.add(Lot { last_day: calendar.last_day(line.expires), packs: line.packs })
   }
 
   found

@@ -113,8 +113,9 @@ fn kits_involved(current: Plan, stop: Stop) -> Set<Int> {
   kit_ids
 }
 
-// Returns the holdings after the next stop, or none if it can't be done or one of its swaps would
-// save nothing. Trouble in other swaps doesn't hold it up, so `found` only needs the kits involved.
+// Returns the holdings after the next stop, or none if it can't be done, or one of its swaps can't
+// be or would save nothing. Trouble in other swaps doesn't hold it up, so `found` only needs the
+// kits involved.
 fn cleared(
   current: Plan,
   stops_done: Size,
@@ -151,10 +152,9 @@ fn cleared(
     if not listed.is_at(stop.number) { continue }
     if not still_saves(listed, current.stops, after) { return none }
 
-    // A replacement isn't taken for aging packs that are no longer there.
-    aging = listed.planned().aging
-    giver = found.shelf(kit_at(current.stops, aging.from), listed.supply_id)
-    if aging.from > stop.number and giver.stock.count(aging.lot.last_day) < aging.lot.packs {
+    giver = listed.aging.from_stop
+    if giver > stop.number
+        and not walk.kit_can_do(found, current.stops[giver - 1], listed.supply_id) {
       return none
     }
   }

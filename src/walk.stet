@@ -70,9 +70,9 @@ pub fn outcome(found: Survey, stop: Stop) -> Map<Int, Holdings>? {
   }
 
   if not found.kit_names.has(stop.kit_id) { return none }
-  (taken, left) = (lists.by_supply(stop.to_take), lists.by_supply(stop.to_leave))
-  discarded = lists.by_supply(stop.to_discard)
-  touched = Set.of(taken.keys() + left.keys() + discarded.keys())
+  touched = lists.supplies(stop.to_take)
+    .union(lists.supplies(stop.to_leave))
+    .union(lists.supplies(stop.to_discard))
 
   var changed = Map<Int, Holdings>()
   for supply_id in touched {
@@ -82,24 +82,29 @@ pub fn outcome(found: Survey, stop: Stop) -> Map<Int, Holdings>? {
       keeps_rules(stop, id, kit, spares, found.outlook, after)
     }
 
-    (shelf, today) = (found.shelf(stop.kit_id, supply_id), found.outlook.today)
-    before = Holdings {
-      kit: try discard(shelf.stock, discarded.get(supply_id) else Stock(), today),
-      carried: found.shelf(none, supply_id).stock,
-    }
-
-    task = Errand {
-      taken: taken.get(supply_id) else Stock(),
-      left: left.get(supply_id) else Stock(),
-    }
-
-    after = try task.run(before, shelf.required, today)
-    is_shorter = shelf.falls_behind(Shelf { ..shelf, stock: after.kit }, found.outlook)
-    if is_shorter and not task.taken.lots.is_empty() { return none }
-    changed[supply_id] = after
+    carried = found.shelf(none, supply_id).stock
+    changed[supply_id] = try exchange(found, stop, supply_id, carried)
   }
 
   changed
+}
+
+// Returns the holdings of one supply after the stop, or none if that would break a rule.
+fn exchange(found: Survey, stop: Stop, supply_id: Int, carried: Stock) -> Holdings? {
+  claim if result is some(after) {
+    keeps_rules(stop, supply_id, found.shelf(stop.kit_id, supply_id), carried, found.outlook, after)
+  }
+
+  (shelf, today) = (found.shelf(stop.kit_id, supply_id), found.outlook.today)
+  kit = try discard(shelf.stock, lists.of_supply(stop.to_discard, supply_id), today)
+  task = Errand {
+    taken: lists.of_supply(stop.to_take, supply_id),
+    left: lists.of_supply(stop.to_leave, supply_id),
+  }
+
+  after = try task.run(Holdings { kit, carried }, shelf.required, today)
+  is_shorter = shelf.falls_behind(Shelf { ..shelf, stock: after.kit }, found.outlook)
+  if is_shorter and not task.taken.lots.is_empty() { none } else { after }
 }
 
 // Returns what's left without any packs of those dates, or none if one of them hasn't passed. It
@@ -144,6 +149,13 @@ pub spec fn is_possible(found: Survey, stop: Stop, supply_id: Int) -> Bool {
       after,
     )
   }
+}
+
+// Whether the kit at a later stop could do its part for one supply.
+pub fn kit_can_do(found: Survey, stop: Stop, supply_id: Int) -> Bool {
+  claim if result { is_possible(found, stop, supply_id) }
+
+  exchange(found, stop, supply_id, lists.of_supply(stop.to_leave, supply_id)) is not none
 }
 
 // Whether a stop keeps the rules for a supply, once the earlier ones have been done.
@@ -250,8 +262,7 @@ fn follow(edit kits: Survey, stop: Stop) {
     )
   }
 
-  (taken, left) = (lists.by_supply(stop.to_take), lists.by_supply(stop.to_leave))
-  touched = Set.of(taken.keys() + left.keys())
+  touched = lists.supplies(stop.to_take).union(lists.supplies(stop.to_leave))
   for supply_id in touched {
     invariant kits.outlook == old kits.outlook
       and identical(kits.kit_names, old kits.kit_names)
@@ -266,8 +277,8 @@ fn follow(edit kits: Survey, stop: Stop) {
     }
 
     shelf = kits.shelf(stop.kit_id, supply_id)
-    var held = shelf.stock.without(taken.get(supply_id) else Stock())
-    held.add_all(left.get(supply_id) else Stock())
+    var held = shelf.stock.without(lists.of_supply(stop.to_take, supply_id))
+    held.add_all(lists.of_supply(stop.to_leave, supply_id))
     kits.shelves[(stop.kit_id, supply_id)] = Shelf { ..shelf, stock: held }
   }
 }
