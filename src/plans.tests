@@ -282,6 +282,34 @@ test "an open plan's purchases cover what the kits have come to need since it wa
   })
 }
 
+test "a finished plan's purchases still cover what the kits need" {
+  with_server(() => {
+    start_rotation()
+    scene.set_required(2, 1, 7)
+    expect finish(1) == 204 and finish(2) == 204 and status() == "finished"
+    expect admin().get("/plans/current").json_at("plan.purchases")
+      == `[{"supply_id":1,"supply":"dressing","packs":4,"kits":[{"kit_id":2,"kit":"Workshop","packs":4,"missing":2}]}]`
+
+    // It doesn't lapse, and what has been bought and put in the kit comes off the list.
+    kill()
+    wait(day)
+    start([])
+    scene.stock_kit(2, 1, "2030-01-31", 4)
+    expect status() == "finished"
+      and admin().get("/plans/current").json_at("plan.purchases") == "[]"
+  })
+}
+
+test "a plan's next round is the day that its purchases last until" {
+  with_server(() => {
+    start_rotation()
+    _ = admin().put("/round", `{"stops":[1,2],"every_days":60,"horizon_days":180}`)
+    shown = admin().get("/plans/current")
+    expect shown.int_at("plan.purchases.0.packs") == 2
+    expect shown.text_at("plan.next_round") == "2027-04-30"
+  })
+}
+
 test "a plan is held back if only a later stop would run out" {
   with_server(() => {
     start_rotation()
