@@ -74,9 +74,11 @@ data Progress { id: Int, status: Status, stops_done: Int, kits_left: List<Int>, 
 Progress is Json { writes_null = true }
 
 fn show_current(by: Inspector, edit tx: Tx) -> Progress {
-  // The lists of a plan that's under way are held back unless it has just passed its check.
-  claim if succeeds and result.status is not :finished and result.plan is some(shown) {
-    any visit.recheck(_, _, _, _) returned checked { checked == shown }
+  // No plan is shown unless it has just been checked from the stop that it has reached.
+  claim if succeeds and result.plan is some(shown) {
+    any visit.recheck(_, _, done, _) returned checked {
+      done == result.stops_done and checked == shown
+    }
   }
 
   saved = error.found(tx.one<Saved>("select * from {access.plans(by)}"))

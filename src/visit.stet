@@ -66,6 +66,7 @@ fn rechecked(take current: Plan, stops_done: Size, found: Survey) -> Plan? {
     ahead = shown.stops[stops_done..]
     shown.stops == (old current).stops
       and shown.swaps == (old current).swaps
+      and shown.next_round.day_number() == found.outlook.next_round
       and (every at in 0..ahead.size {
         every id: Int { walk.keeps_rules_after(found, ahead[..at], ahead[at], id) }
       })
