@@ -85,11 +85,9 @@ fn show_current(by: Inspector, edit tx: Tx) -> Progress {
   (current, today) = (saved.content.value, calendar.today())
   ahead = current.stops[saved.stops_done..]
   var status = Status.lapsed, shown: Plan? = none
-  if ahead.is_empty() {
-    (status, shown) = (Status.finished, some(current))
-  } else if current.made_on.day_number() == today {
+  if ahead.is_empty() or current.made_on.day_number() == today {
     shown = visit.recheck(edit tx, current, saved.stops_done, today)
-    status = if shown is none { :stale } else { :open }
+    status = if ahead.is_empty() { :finished } else if shown is none { :stale } else { :open }
   }
 
   existing = kits.names(edit tx)

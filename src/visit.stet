@@ -1,4 +1,5 @@
 // Holds a saved plan to the rules, by what the kits and the bag really hold, and records its stops.
+import time { Date }
 import server/db { Tx }
 import ./access { Inspector }
 import ./errand { Holdings }
@@ -89,6 +90,7 @@ fn rechecked(take current: Plan, stops_done: Size, found: Survey) -> Plan? {
     }
   }
 
+  current.next_round = Date.from_day_number(found.outlook.next_round)
   current.purchases = purchases.list(after)
   current
 }
