@@ -22,3 +22,12 @@ test "only coordinators list the accounts" {
     expect admin().get("/accounts").json_at("items.1") == `{"id":2,"name":"ann","role":"inspector"}`
   })
 }
+
+// If it seemed to work, a coordinator would believe that a leaked ADMIN_TOKEN had been ended.
+test "the admin's token is a setting, so a request can't replace it" {
+  with_server(() => {
+    refusal = admin().post("/accounts/1/token", "")
+    expect refusal.status() == 409 and refusal.text_at("code") == "admin_token"
+    expect admin().get("/accounts").status() == 200
+  })
+}
