@@ -1,5 +1,9 @@
 import keys
+import server/db { Schema }
 import server/scenarios { anonymous }
+import server/test_db
+import ./database
+import ./main as server
 import ./scene { add_person, admin, with_server }
 
 with scenarios
@@ -30,4 +34,21 @@ test "the admin's token is a setting, so a request can't replace it" {
     expect refusal.status() == 409 and refusal.text_at("code") == "admin_token"
     expect admin().get("/accounts").status() == 200
   })
+}
+
+test "an upgrade ends a token that was stored for the admin, and no other" {
+  old_rows: List<Sql> = [
+    "update account set token_hash = 'a'",
+    "insert into account (name, role, token_hash) values ('ann', 'keeper', 'b')",
+  ]
+  test_db.run(
+    server.main,
+    database.Migrations.steps[..10],
+    settings: ["TZ=UTC0"],
+    inserts: old_rows,
+    () => {
+      expect admin().get("/accounts").status() == 200
+      expect test_db.rows("select name from account where token_hash is not null") == [["ann"]]
+    },
+  )
 }

@@ -95,5 +95,16 @@ pub Migrations is db.Schema {
 
     // A stop that was recorded twice would move its packs twice.
     db_rules.on_update("stops_are_done_one_by_one", "plan", "new.stops_done = old.stops_done + 1"),
+
+    // An account has one token, so that replacing it shuts out whoever had it. The admin's is a
+    // setting.
+    db.step(
+      "admin_has_no_stored_token",
+      """
+        update account set token_hash = null where id = 1;
+        alter table account add constraint admin_has_no_stored_token
+          check (id <> 1 or token_hash is null)
+        """,
+    ),
   ]
 }
