@@ -1,4 +1,5 @@
 // Coordinators add accounts, and hand out their tokens.
+import error
 import json { Json }
 import sql { Row }
 import server/auth
@@ -36,6 +37,13 @@ fn add_account(by: Coordinator, edit tx: Tx, new: NewAccount) -> Created<Added> 
 
 // The account's last token stops working. `must_change` fails with 404 if no row matches.
 fn replace_token(by: Coordinator, edit tx: Tx, id: Int) -> http.Response {
+  if id == access.admin_id {
+    fail error.conflict(
+      "To replace that token, restart with a new ADMIN_TOKEN.",
+      code: "admin_token",
+    )
+  }
+
   token = auth.new_token()
   tx.must_change(
     "update {access.editable_accounts(by)} set token_hash = {token.hash} where id = {id}"
