@@ -65,3 +65,49 @@ test "if nothing else changes, a plan stays open to its end, and ends as it says
     }
   }
 }
+
+type KitId = Int where 1 <= it <= 5
+type Change = used(Few) | added(Age, Few) | required(Few) | monthly(Few)
+
+fn Shelf.apply(edit self, change: Change) {
+  match change {
+    :used(packs) => if @stock.use_earliest(0, packs) { @pace.packs += packs }
+    :added(age, packs) => @stock.add(Lot { last_day: age.last_day, packs })
+    :required(packs) => @required = packs
+    :monthly(packs) => @pace = Pace.of(packs, 30)
+  }
+}
+
+// Showing a plan checks all of it at once, and recording a stop loads just the kits in its swaps.
+test "once the kits have changed, an open plan can be walked, and no stop leaves a kit shorter" (
+  drawn: [[Drawn; 2]; 6],
+  changes: [(KitId, Change); 2],
+) {
+  var found = survey_of(drawn)
+  current = plan.make(found, [4, 1, 5, 2])
+  for (kit_id, change) in changes { found.shelves[(kit_id, 0)].apply(change) }
+
+  is_open = rechecked(current, 0, found) is not none
+  for done, stop in current.stops {
+    involved = kits_involved(current, stop)
+    var loaded = copy found
+    loaded.kit_names.retain((kit_id, _) => involved.has(kit_id))
+    loaded.shelves.retain(((kit_id, _), _) => kit_id is not some(id) or involved.has(id))
+    changed = cleared(current, done, loaded, involved) else {
+      expect not is_open
+      return
+    }
+
+    for supply_id, after in changed {
+      before = copy found.shelf(stop.kit_id, supply_id)
+      found.shelves[(stop.kit_id, supply_id)].stock = after.kit
+      found.shelves[(none, supply_id)].stock = after.carried
+      for deadline in projection.Deadline.all {
+        expect found.shelf(stop.kit_id, supply_id).shortfall(found.outlook, deadline)
+          <= before.shortfall(found.outlook, deadline)
+      }
+    }
+  }
+
+  expect is_open
+}
