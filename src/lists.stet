@@ -64,9 +64,7 @@ pub fn of_supply(lines: [Line], supply_id: Int) -> Stock {
   claim every day: Int { result.dated(day) == listed(lines, supply_id, day) }
 
   var found = Stock()
-  for at, line in lines {
-    invariant every day: Int { found.dated(day) == listed(lines[..at], supply_id, day) }
-
+  for line in lines {
     if line.supply_id != supply_id { continue }
     found.add(Lot { last_day: calendar.last_day(line.expires), packs: line.packs })
   }
