@@ -233,6 +233,44 @@ test "a stop is only refused for its own swaps, and those that are complete don'
   })
 }
 
+// Plan 1 takes 5 aging packs from A to B, and B's own 5 to C. Then the kits change, so that A would
+// only waste one pack, and B has just as many as it can use. C still has room for 5.
+fn start_chain() {
+  _ = scene.add_supply("dressing")
+  scene.set_round(["A", "B", "C"].map(name => scene.add_kit(name)))
+  scene.stock_kit(1, 1, "2027-07-29", 6)
+  scene.stock_kit(2, 1, "2027-03-30", 5)
+  scene.stock_kit(3, 1, "2027-07-29", 25)
+  scene.set_pace(2, 1, 1)
+  scene.set_pace(3, 1, 6)
+  expect admin().post("/plans", "\{}").body == `{"id":1}`
+  shown = admin().get("/plans/current")
+  expect shown.json_at("plan.stops.1.leave") == "[{dressings("2027-07-29", 5)}]"
+  expect shown.json_at("plan.stops.1.take") == "[{dressings("2027-03-30", 5)}]"
+
+  scene.set_pace(1, 1, 1)
+  scene.set_pace(2, 1, 5)
+  scene.stock_kit(2, 1, "2027-07-29", 25)
+}
+
+// Either swap would waste more without the other, so each looks worth making.
+test "swaps that make room for each other only go ahead if they save packs together" {
+  room_lost = each(0, 1, 4)
+  with_server(() => {
+    start_chain()
+    scene.stock_kit(3, 1, "2027-03-30", room_lost)
+    expect admin().get("/forecast").int_at("waste") == 1
+
+    (shown, statuses) = (status(), [1, 2, 3].map(number => finish(number)))
+    waste = admin().get("/forecast").int_at("waste")
+    if room_lost == 0 {
+      expect waste == 0 and shown == "open" and statuses == [204, 204, 204]
+    } else {
+      expect waste == 1 and shown == "stale" and statuses == [409, 409, 409]
+    }
+  })
+}
+
 type Breakdown = aging_packs_gone | more_required | giver_retired | taker_retired | use_struck
 
 test "a kit doesn't give a replacement for a swap that has fallen through" {
