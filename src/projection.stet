@@ -47,6 +47,11 @@ pub spec fn Shelf.lost_by(self, today: Int, last: Int) -> Int {
 
 pub spec fn Shelf.wastes(self, outlook: Outlook) -> Int { @lost_by(outlook.today, outlook.horizon) }
 
+// The packs that come due by the horizon, and are used before they do.
+pub spec fn Shelf.uses_in_time(self, outlook: Outlook) -> Int {
+  @stock.due(outlook.today, min(outlook.horizon, stock.undated - 1)) - @wastes(outlook)
+}
+
 // The in-date packs that the shelf holds at the deadline. It's negative if it runs out before then.
 pub spec fn Shelf.holds_at(self, outlook: Outlook, deadline: Deadline) -> Int {
   (today, then) =

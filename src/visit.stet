@@ -59,6 +59,15 @@ fn saving_at(planned: Swap, number: Size, supply_id: Int, stops: [Stop], after: 
   planned.saving_at(after.shelf(kit_at(stops, number), supply_id), number, after.outlook)
 }
 
+// How far these stops lower a supply's projected waste. They only move packs, and the bag uses
+// none, so that's how many more their kits use in time.
+spec fn saved_by(stops: [Stop], supply_id: Int, found: Survey, after: Survey) -> Int {
+  stops.sum(stop => {
+    after.shelf(stop.kit_id, supply_id).uses_in_time(found.outlook)
+      - found.shelf(stop.kit_id, supply_id).uses_in_time(found.outlook)
+  })
+}
+
 // Returns the plan to show, or none if a stop that's left would break a rule or a swap that isn't
 // complete would save nothing. The purchases are worked out again, as the kits may need more by
 // now.
@@ -76,6 +85,10 @@ fn rechecked(take current: Plan, stops_done: Size, found: Survey) -> Plan? {
           and purchases.covers(shown.purchases, after)
           and every listed in shown.swaps {
             listed.aging.to_stop <= stops_done or is_needed(listed, shown.stops, after)
+          }
+          and every listed in shown.swaps {
+            listed.aging.from_stop <= stops_done
+              or saved_by(ahead, listed.supply_id, found, after) > 0
           }
       }
   }
@@ -136,6 +149,16 @@ fn cleared(
         not listed.is_at(current.stops[stops_done].number)
           or is_needed(listed, current.stops, after)
       }
+  }
+
+  // No pack is taken unless the rest of the round lowers its supply's waste.
+  claim result is none or any after: Survey {
+    ahead = current.stops[stops_done..]
+    walk.leads_to(found, ahead, after) and every listed in current.swaps {
+      if listed.is_at(current.stops[stops_done].number) and listed.aging.from_stop > stops_done {
+        saved_by(ahead, listed.supply_id, found, after) > 0
+      }
+    }
   }
 
   // No pack is taken for a swap whose aging packs a later kit can't give.
