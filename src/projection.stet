@@ -150,6 +150,13 @@ pub fn Shelf.waste(self, outlook: Outlook) -> Int {
   @unused(outlook.today, outlook.horizon)
 }
 
+pub fn Shelf.used_in_time(self, outlook: Outlook) -> Int {
+  claim result == @uses_in_time(outlook)
+
+  lasting = @stock.usable(min(outlook.horizon + 1, stock.undated))
+  @stock.usable(outlook.today) - lasting - @waste(outlook)
+}
+
 // The packs that make up `waste`.
 pub fn Shelf.wasted_lots(self, outlook: Outlook) -> List<Lot> {
   claim result.sum(lot => lot.packs) == @wastes(outlook)

@@ -27,18 +27,7 @@ data RequiredRow is Row { kit_id: Int, supply_id: Int, packs: Size }
 data UsedRow is Row { kit_id: Int, supply_id: Int, packs: Size, added_at: Moment }
 
 pub fn load(edit tx: Tx, schedule: Round, today: Day) -> Survey {
-  names = kits.names(edit tx)
-  load_named(edit tx, schedule, today, names)
-}
-
-// A survey of the bag and just these kits, as far as they exist.
-pub fn load_kits(edit tx: Tx, schedule: Round, today: Day, wanted: Set<Int>) -> Survey {
-  var names = kits.names(edit tx)
-  names.retain((kit_id, _) => wanted.has(kit_id))
-  load_named(edit tx, schedule, today, names)
-}
-
-fn load_named(edit tx: Tx, schedule: Round, today: Day, take kit_names: Map<Int, Text>) -> Survey {
+  kit_names = kits.names(edit tx)
   kit_ids = kit_names.keys()
   var shelves = Map<(Int?, Int), Shelf>()
   for key, held in inventory.with_bag(edit tx, kit_ids) { shelves[key] = Shelf { stock: held } }

@@ -68,9 +68,26 @@ spec fn saved_by(stops: [Stop], supply_id: Int, found: Survey, after: Survey) ->
   })
 }
 
-// Returns the plan to show, or none if a stop that's left would break a rule or a swap that isn't
-// complete would save nothing. The purchases are worked out again, as the kits may need more by
-// now.
+// Whether the stops lower the waste of these swaps' supplies. Swaps that make room for each other
+// can each be needed, and yet add waste between them.
+fn lower_waste(stops: [Stop], swaps: [plan.Swap], found: Survey, after: Survey) -> Bool {
+  claim if result {
+    every listed in swaps { saved_by(stops, listed.supply_id, found, after) > 0 }
+  }
+
+  Set.of(swaps.map(listed => listed.supply_id)).all(supply_id => {
+    saved = stops.sum(stop => {
+      after.shelf(stop.kit_id, supply_id).used_in_time(found.outlook)
+        - found.shelf(stop.kit_id, supply_id).used_in_time(found.outlook)
+    })
+
+    saved > 0
+  })
+}
+
+// Returns the plan to show, or none if a stop that's left would break a rule, or the swaps that are
+// left would save nothing, alone or together. The purchases are worked out again, as the kits may
+// need more by now.
 fn rechecked(take current: Plan, stops_done: Size, found: Survey) -> Plan? {
   claim if result is some(shown) {
     ahead = shown.stops[stops_done..]
@@ -103,6 +120,9 @@ fn rechecked(take current: Plan, stops_done: Size, found: Survey) -> Plan? {
     }
   }
 
+  to_take = current.swaps.filter(listed => listed.aging.from_stop > stops_done)
+  if not lower_waste(ahead, to_take, found, after) { return none }
+
   current.next_round = Date.from_day_number(found.outlook.next_round)
   current.purchases = purchases.list(after)
   current
@@ -129,26 +149,14 @@ fn kits_involved(current: Plan, stop: Stop) -> Set<Int> {
   kit_ids
 }
 
-// Returns the holdings after the next stop, or none if it can't be done, or one of its swaps can't
-// be or would save nothing. Trouble in other swaps doesn't hold it up, so `found` only needs the
-// kits involved.
-fn cleared(
-  current: Plan,
-  stops_done: Size,
-  found: Survey,
-  involved: Set<Int>,
-) -> Map<Int, Holdings>? {
+// Returns the holdings after the next stop, or none if it can't be done, or its swaps can't be or
+// would save nothing. Trouble with other supplies doesn't hold it up.
+fn cleared(current: Plan, stops_done: Size, found: Survey) -> Map<Int, Holdings>? {
   claim if result is some(changed) { walk.is_outcome(found, current.stops[stops_done], changed) }
   claim result is none or any after: Survey {
-    walk.leads_to(
-      found,
-      current.stops[stops_done..].filter(later => involved.has(later.kit_id)),
-      after,
-    )
-      and every listed in current.swaps {
-        not listed.is_at(current.stops[stops_done].number)
-          or is_needed(listed, current.stops, after)
-      }
+    walk.leads_to(found, current.stops[stops_done..], after) and every listed in current.swaps {
+      not listed.is_at(current.stops[stops_done].number) or is_needed(listed, current.stops, after)
+    }
   }
 
   // No pack is taken unless the rest of the round lowers its supply's waste.
@@ -170,8 +178,10 @@ fn cleared(
   }
 
   stop = current.stops[stops_done]
-  ahead = current.stops[stops_done..].filter(later => involved.has(later.kit_id))
-  if not ahead.all(later => found.kit_names.has(later.kit_id)) { return none }
+  (ahead, involved) = (current.stops[stops_done..], kits_involved(current, stop))
+  if ahead.any(later => involved.has(later.kit_id) and not found.kit_names.has(later.kit_id)) {
+    return none
+  }
 
   after = walk.kits_after(found, ahead)
   for listed in current.swaps {
@@ -184,6 +194,11 @@ fn cleared(
       return none
     }
   }
+
+  to_take = current.swaps.filter(
+    listed => listed.is_at(stop.number) and listed.aging.from_stop > stops_done
+  )
+  if not lower_waste(ahead, to_take, found, after) { return none }
 
   walk.outcome(found, stop)
 }
@@ -203,9 +218,8 @@ pub fn record(by: Inspector, edit tx: Tx, current: Plan, stops_done: Size, today
   }
 
   stop = current.stops[stops_done]
-  (schedule, involved) = (round.load(edit tx), kits_involved(current, stop))
-  found = survey.load_kits(edit tx, schedule, today, involved)
-  changed = cleared(current, stops_done, found, involved) else return false
+  schedule = round.load(edit tx)
+  changed = cleared(current, stops_done, survey.load(edit tx, schedule, today)) else return false
 
   packs_before = inventory.tally(edit tx, stop.kit_id, today)
   kit = access.custody_of_kit(by.caller, edit tx, stop.kit_id)

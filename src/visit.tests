@@ -42,6 +42,10 @@ fn survey_of(drawn: [[Drawn; 2]; 6]) -> Survey {
   }
 }
 
+fn total_waste(found: Survey) -> Int {
+  found.shelves.values().sum(shelf => shelf.waste(found.outlook))
+}
+
 // The checks are only proved to refuse what's wrong, which they could do by refusing everything.
 test "if nothing else changes, a plan stays open to its end, and ends as it says" (
   drawn: [[Drawn; 2]; 6],
@@ -50,14 +54,14 @@ test "if nothing else changes, a plan stays open to its end, and ends as it says
   current = plan.make(found, [4, 1, 5, 2])
   for done, stop in current.stops {
     expect rechecked(current, done, found) == current
-    changed = cleared(current, done, found, kits_involved(current, stop)) else panic("it's refused")
+    changed = cleared(current, done, found) else panic("it's refused")
     for supply_id, after in changed {
       found.shelves[(stop.kit_id, supply_id)].stock = after.kit
       found.shelves[(none, supply_id)].stock = after.carried
     }
   }
 
-  expect found.shelves.values().sum(shelf => shelf.waste(found.outlook)) == current.waste_after
+  expect total_waste(found) == current.waste_after
   expect purchases.list(found) == current.purchases
   for stop in current.stops {
     for supply_id in 0..2 {
@@ -78,7 +82,7 @@ fn Shelf.apply(edit self, change: Change) {
   }
 }
 
-// Showing a plan checks all of it at once, and recording a stop loads just the kits in its swaps.
+// Showing a plan checks all of it at once, and recording a stop just that stop and its swaps.
 test "once the kits have changed, an open plan can be walked, and no stop leaves a kit shorter" (
   drawn: [[Drawn; 2]; 6],
   changes: [(KitId, Change); 2],
@@ -87,13 +91,9 @@ test "once the kits have changed, an open plan can be walked, and no stop leaves
   current = plan.make(found, [4, 1, 5, 2])
   for (kit_id, change) in changes { found.shelves[(kit_id, 0)].apply(change) }
 
-  is_open = rechecked(current, 0, found) is not none
+  (is_open, waste_before) = (rechecked(current, 0, found) is not none, total_waste(found))
   for done, stop in current.stops {
-    involved = kits_involved(current, stop)
-    var loaded = copy found
-    loaded.kit_names.retain((kit_id, _) => involved.has(kit_id))
-    loaded.shelves.retain(((kit_id, _), _) => kit_id is not some(id) or involved.has(id))
-    changed = cleared(current, done, loaded, involved) else {
+    changed = cleared(current, done, found) else {
       expect not is_open
       return
     }
@@ -110,4 +110,6 @@ test "once the kits have changed, an open plan can be walked, and no stop leaves
   }
 
   expect is_open
+  expect total_waste(found)
+    <= waste_before - Set.of(current.swaps.map(listed => listed.supply_id)).size
 }
