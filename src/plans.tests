@@ -233,9 +233,8 @@ test "a stop is only refused for its own swaps, and those that are complete don'
   })
 }
 
-// Plan 1 takes 5 aging packs from A to B, and B's own 5 to C. Then the kits change, so that A would
-// only waste one pack, and B has just as many as it can use. C still has room for 5.
-fn start_chain() {
+// A plan would take 5 aging packs from A to B, and B's own 5 to C.
+fn add_chain() {
   _ = scene.add_supply("dressing")
   scene.set_round(["A", "B", "C"].map(name => scene.add_kit(name)))
   scene.stock_kit(1, 1, "2027-07-29", 6)
@@ -243,10 +242,15 @@ fn start_chain() {
   scene.stock_kit(3, 1, "2027-07-29", 25)
   scene.set_pace(2, 1, 1)
   scene.set_pace(3, 1, 6)
+}
+
+// Plan 1 does that. Then the kits change, so that A would only waste one pack, and B has just as
+// many as it can use. C still has room for 5.
+fn start_chain(stops_before: Int = 0) {
   expect admin().post("/plans", "\{}").body == `{"id":1}`
   shown = admin().get("/plans/current")
-  expect shown.json_at("plan.stops.1.leave") == "[{dressings("2027-07-29", 5)}]"
-  expect shown.json_at("plan.stops.1.take") == "[{dressings("2027-03-30", 5)}]"
+  expect shown.json_at("plan.stops.{stops_before + 1}.leave") == "[{dressings("2027-07-29", 5)}]"
+  expect shown.json_at("plan.stops.{stops_before + 1}.take") == "[{dressings("2027-03-30", 5)}]"
 
   scene.set_pace(1, 1, 1)
   scene.set_pace(2, 1, 5)
@@ -257,6 +261,7 @@ fn start_chain() {
 test "swaps that make room for each other only go ahead if they save packs together" {
   room_lost = each(0, 1, 4)
   with_server(() => {
+    add_chain()
     start_chain()
     scene.stock_kit(3, 1, "2027-03-30", room_lost)
     expect admin().get("/forecast").int_at("waste") == 1
@@ -268,6 +273,23 @@ test "swaps that make room for each other only go ahead if they save packs toget
     } else {
       expect waste == 1 and shown == "stale" and statuses == [409, 409, 409]
     }
+  })
+}
+
+test "a swap that saves packs doesn't hide later ones that add waste between them" {
+  room_lost = each(0, 4)
+  with_server(() => {
+    add_chain()
+    (van, yard) = (scene.add_kit("Van"), scene.add_kit("Yard"))
+    scene.set_round([van, yard, 1, 2, 3])
+    scene.stock_kit(van, 1, "2027-03-16", 5)
+    scene.set_pace(yard, 1, 10)
+    start_chain(stops_before: 2)
+    scene.stock_kit(3, 1, "2027-03-30", room_lost)
+
+    (shown, statuses) = (status(), [1, 2, 3, 4, 5].map(number => finish(number)))
+    expect statuses == if room_lost == 0 { [204; 5] } else { [204, 204, 409, 409, 409] }
+    expect shown == if room_lost == 0 { "open" } else { "stale" }
   })
 }
 
