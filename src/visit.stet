@@ -68,6 +68,20 @@ spec fn saved_by(stops: [Stop], supply_id: Int, found: Survey, after: Survey) ->
   })
 }
 
+// Whether the rest of the round lowers the waste of a swap's supply, from each stop on until its
+// aging packs have been taken. So what earlier stops save is never a reason to take them.
+spec fn is_worth_taking(
+  shown: plan.Swap,
+  stops: [Stop],
+  stops_done: Int,
+  found: Survey,
+  after: Survey,
+) -> Bool {
+  every done in stops_done..shown.aging.from_stop {
+    0 <= done < stops.size and saved_by(stops[done..], shown.supply_id, found, after) > 0
+  }
+}
+
 // Whether the stops lower the waste of these swaps' supplies. Swaps that make room for each other
 // can each be needed, and yet add waste between them.
 fn lower_waste(stops: [Stop], swaps: [plan.Swap], found: Survey, after: Survey) -> Bool {
@@ -104,8 +118,7 @@ fn rechecked(take current: Plan, stops_done: Size, found: Survey) -> Plan? {
             listed.aging.to_stop <= stops_done or is_needed(listed, shown.stops, after)
           }
           and every listed in shown.swaps {
-            listed.aging.from_stop <= stops_done
-              or saved_by(ahead, listed.supply_id, found, after) > 0
+            is_worth_taking(listed, shown.stops, stops_done, found, after)
           }
       }
   }
@@ -161,11 +174,9 @@ fn cleared(current: Plan, stops_done: Size, found: Survey) -> Map<Int, Holdings>
 
   // No pack is taken unless the rest of the round lowers its supply's waste.
   claim result is none or any after: Survey {
-    ahead = current.stops[stops_done..]
-    walk.leads_to(found, ahead, after) and every listed in current.swaps {
-      if listed.is_at(current.stops[stops_done].number) and listed.aging.from_stop > stops_done {
-        saved_by(ahead, listed.supply_id, found, after) > 0
-      }
+    walk.leads_to(found, current.stops[stops_done..], after) and every listed in current.swaps {
+      not listed.is_at(current.stops[stops_done].number)
+        or is_worth_taking(listed, current.stops, stops_done, found, after)
     }
   }
 
