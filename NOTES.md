@@ -30,7 +30,7 @@
 - The purchase list covers kits that aren't among the plan's stops, even if the bag has spares. It assumes that what's bought lasts until the next round.
 - Buying the list for an empty bag clears it for the kits on the round, if those packs outlast the horizon. Otherwise, or if the bag held spares, the next plan may choose other swaps and ask for more.
 - A plan's `waste_before`, `waste_after` and `packs_saved` are as of when it was made. Its purchases are worked out again each time that it's shown, even once it's finished. They last until its `next_round`, which is counted from the day that it's shown.
-- An unfinished plan lapses when its day ends. It's stale while any stop that's left would break rule 1, 2 or 3 or is at a retired kit, or a swap that hasn't reached its taker would save nothing, or a supply's swaps would save nothing together, by today's stock, paces and horizon. Its lists aren't shown then.
+- An unfinished plan lapses when its day ends. It's stale while any stop that's left would break rule 1, 2 or 3 or is at a retired kit, or a swap that hasn't reached its taker would save nothing, or the round wouldn't lower a supply's waste from some stop that takes it onward, by today's stock, paces and horizon. Its lists aren't shown then.
 - A stale plan's next stop can still be recorded, unless the trouble is at that stop or in one of its swaps, or it takes a supply whose waste the rest of the round wouldn't lower. Packs that are missing from the bag only hold up the stop that would leave them.
 - To carry on from a stale or lapsed plan, or to skip a kit, start a plan for the kits that are left. What was taken stays in the bag.
 - A stop discards the expired packs that the kit had when the plan was made. Those in the bag stay listed until it's recounted.

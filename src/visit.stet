@@ -82,21 +82,48 @@ spec fn is_worth_taking(
   }
 }
 
-// Whether the stops lower the waste of these swaps' supplies. Swaps that make room for each other
-// can each be needed, and yet add waste between them.
-fn lower_waste(stops: [Stop], swaps: [plan.Swap], found: Survey, after: Survey) -> Bool {
+// Swaps that make room for each other can each be needed, and yet add waste between them.
+fn are_worth_taking(
+  swaps: [plan.Swap],
+  stops: [Stop],
+  stops_done: Size,
+  found: Survey,
+  after: Survey,
+) -> Bool {
   claim if result {
-    every listed in swaps { saved_by(stops, listed.supply_id, found, after) > 0 }
+    every listed in swaps { is_worth_taking(listed, stops, stops_done, found, after) }
   }
 
   Set.of(swaps.map(listed => listed.supply_id)).all(supply_id => {
-    saved = stops.sum(stop => {
-      after.shelf(stop.kit_id, supply_id).used_in_time(found.outlook)
-        - found.shelf(stop.kit_id, supply_id).used_in_time(found.outlook)
-    })
-
-    saved > 0
+    last = last_stop_that_saves(stops, stops_done, supply_id, found, after)
+    swaps.all(listed => listed.supply_id != supply_id or listed.aging.from_stop <= last)
   })
+}
+
+// How far the round can go before the stops that are left no longer lower a supply's waste.
+fn last_stop_that_saves(
+  stops: [Stop],
+  stops_done: Size,
+  supply_id: Int,
+  found: Survey,
+  after: Survey,
+) -> Size {
+  claim result <= stops.size
+  claim every done in stops_done..result { saved_by(stops[done..], supply_id, found, after) > 0 }
+
+  var saved = 0, last = stops.size
+  for done in reverse stops_done..stops.size {
+    invariant last <= stops.size
+    invariant done > stops.size or saved == saved_by(stops[done..], supply_id, found, after)
+    invariant every later in done..last { saved_by(stops[later..], supply_id, found, after) > 0 }
+
+    kit_id = stops[done].kit_id
+    saved += after.shelf(kit_id, supply_id).used_in_time(found.outlook)
+      - found.shelf(kit_id, supply_id).used_in_time(found.outlook)
+    if saved <= 0 { last = done }
+  }
+
+  last
 }
 
 // Returns the plan to show, or none if a stop that's left would break a rule, or the swaps that are
@@ -133,8 +160,7 @@ fn rechecked(take current: Plan, stops_done: Size, found: Survey) -> Plan? {
     }
   }
 
-  to_take = current.swaps.filter(listed => listed.aging.from_stop > stops_done)
-  if not lower_waste(ahead, to_take, found, after) { return none }
+  if not are_worth_taking(current.swaps, current.stops, stops_done, found, after) { return none }
 
   current.next_round = Date.from_day_number(found.outlook.next_round)
   current.purchases = purchases.list(after)
@@ -206,10 +232,8 @@ fn cleared(current: Plan, stops_done: Size, found: Survey) -> Map<Int, Holdings>
     }
   }
 
-  to_take = current.swaps.filter(
-    listed => listed.is_at(stop.number) and listed.aging.from_stop > stops_done
-  )
-  if not lower_waste(ahead, to_take, found, after) { return none }
+  swaps_here = current.swaps.filter(listed => listed.is_at(stop.number))
+  if not are_worth_taking(swaps_here, current.stops, stops_done, found, after) { return none }
 
   walk.outcome(found, stop)
 }
