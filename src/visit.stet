@@ -113,7 +113,6 @@ fn last_stop_that_saves(
 
   var saved = 0, last = stops.size
   for done in reverse stops_done..stops.size {
-    invariant last <= stops.size
     invariant done > stops.size or saved == saved_by(stops[done..], supply_id, found, after)
     invariant every later in done..last { saved_by(stops[later..], supply_id, found, after) > 0 }
 
