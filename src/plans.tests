@@ -99,6 +99,8 @@ fn finish(number: Int, id: Int = 1) -> Int {
 
 fn status() -> Text { admin().get("/plans/current").text_at("status") }
 
+fn waste() -> Int { admin().get("/forecast").int_at("waste") }
+
 // Each lot of the only supply, as in "3 by 2027-04-30".
 fn held(path: Str) -> Text {
   reply = admin().get(path)
@@ -128,7 +130,7 @@ test "walking a plan moves its packs, a stop at a time and in order" {
     expect finish(2, 2) == 204 and status() == "finished"
     expect held("/kits/1/stock") == "3 by 2030-01-31" and held("/bag") == ""
     expect held("/kits/2/stock") == "3 by 2027-04-30, 2 by 2030-01-31"
-    expect admin().get("/forecast").int_at("waste") == 0
+    expect waste() == 0
   })
 }
 
@@ -214,7 +216,7 @@ test "a swap that would save less, but still some, goes ahead" {
     start_rotation()
     scene.stock_kit(2, 1, "2027-04-29", 3)
     expect status() == "open" and finish(1) == 204 and finish(2) == 204
-    expect admin().get("/forecast").int_at("waste") == 2
+    expect waste() == 2
   })
 }
 
@@ -244,17 +246,20 @@ fn add_chain() {
   scene.set_pace(3, 1, 6)
 }
 
-// Plan 1 does that. Then the kits change, so that A would only waste one pack, and B has just as
-// many as it can use. C still has room for 5.
+// Plan 1 does that.
 fn start_chain(stops_before: Int = 0) {
   expect admin().post("/plans", "\{}").body == `{"id":1}`
   shown = admin().get("/plans/current")
   expect shown.json_at("plan.stops.{stops_before + 1}.leave") == "[{dressings("2027-07-29", 5)}]"
   expect shown.json_at("plan.stops.{stops_before + 1}.take") == "[{dressings("2027-03-30", 5)}]"
+}
 
+// Now A would only waste one pack, and B has just as many as it can use. C had room for 5.
+fn change_chain(room_lost: Int) {
   scene.set_pace(1, 1, 1)
   scene.set_pace(2, 1, 5)
   scene.stock_kit(2, 1, "2027-07-29", 25)
+  scene.stock_kit(3, 1, "2027-03-30", room_lost)
 }
 
 // Either swap would waste more without the other, so each looks worth making.
@@ -263,33 +268,82 @@ test "swaps that make room for each other only go ahead if they save packs toget
   with_server(() => {
     add_chain()
     start_chain()
-    scene.stock_kit(3, 1, "2027-03-30", room_lost)
-    expect admin().get("/forecast").int_at("waste") == 1
+    change_chain(room_lost)
+    expect waste() == 1
 
     (shown, statuses) = (status(), [1, 2, 3].map(number => finish(number)))
-    waste = admin().get("/forecast").int_at("waste")
     if room_lost == 0 {
-      expect waste == 0 and shown == "open" and statuses == [204, 204, 204]
+      expect waste() == 0 and shown == "open" and statuses == [204, 204, 204]
     } else {
-      expect waste == 1 and shown == "stale" and statuses == [409, 409, 409]
+      expect waste() == 1 and shown == "stale" and statuses == [409, 409, 409]
     }
   })
+}
+
+// A plan would also take 5 from the Van (kit 4) to the Yard (kit 5), which saves them all.
+fn add_chain_and_van(stops: [Int]) {
+  add_chain()
+  (van, yard) = (scene.add_kit("Van"), scene.add_kit("Yard"))
+  scene.set_round(stops)
+  scene.stock_kit(van, 1, "2027-03-16", 5)
+  scene.stock_kit(yard, 1, "2027-07-29", 45)
+  scene.set_pace(yard, 1, 10)
 }
 
 test "a swap that saves packs doesn't hide later ones that add waste between them" {
   room_lost = each(0, 4)
   with_server(() => {
-    add_chain()
-    (van, yard) = (scene.add_kit("Van"), scene.add_kit("Yard"))
-    scene.set_round([van, yard, 1, 2, 3])
-    scene.stock_kit(van, 1, "2027-03-16", 5)
-    scene.set_pace(yard, 1, 10)
+    add_chain_and_van([4, 5, 1, 2, 3])
     start_chain(stops_before: 2)
-    scene.stock_kit(3, 1, "2027-03-30", room_lost)
+    change_chain(room_lost)
 
     (shown, statuses) = (status(), [1, 2, 3, 4, 5].map(number => finish(number)))
     expect statuses == if room_lost == 0 { [204; 5] } else { [204, 204, 409, 409, 409] }
     expect shown == if room_lost == 0 { "open" } else { "stale" }
+    expect waste() == if room_lost == 0 { 0 } else { 1 }
+  })
+}
+
+// With room for 4, C makes the pair save nothing. With room for 1, they add waste.
+test "what's saved in other kits is no reason to make swaps that save nothing together" {
+  room_lost = each(1, 4)
+  with_server(() => {
+    add_chain_and_van([1, 2, 3, 4, 5])
+    start_chain()
+    change_chain(room_lost)
+    expect waste() == 6
+    expect status() == "stale" and admin().get("/plans/current").json_at("plan") == "null"
+
+    refusal = admin().post("/plans/1/stops/1/done", "")
+    expect refusal.status() == 409 and refusal.text_at("code") == "plan_stale"
+    expect held("/kits/1/stock") == "6 by 2027-07-29" and held("/bag") == "" and waste() == 6
+
+    expect admin().post("/plans", "\{}").int_at("id") == 2 and status() == "open"
+    for number in 1..=5 { expect finish(number, id: 2) == 204 }
+    expect waste() == 0
+  })
+}
+
+test "swaps that save one pack together go ahead" {
+  with_server(() => {
+    add_chain_and_van([1, 2, 3, 4, 5])
+    start_chain()
+    change_chain(room_lost: 0)
+    expect waste() == 6
+    for number in 1..=5 { expect status() == "open" and finish(number) == 204 }
+    expect waste() == 0
+  })
+}
+
+test "swaps go ahead if they make use of packs that are already in the bag" {
+  with_server(() => {
+    add_chain_and_van([1, 2, 3, 4, 5])
+    start_chain()
+    expect finish(1) == 204
+    change_chain(room_lost: 4)
+    expect waste() == 10
+    for number in 2..=5 { expect status() == "open" and finish(number) == 204 }
+    expect waste() == 4
   })
 }
 
