@@ -3,6 +3,7 @@ import time { Date }
 import server/db { Tx }
 import ./access { Inspector }
 import ./errand { Holdings }
+import ./groups
 import ./inventory
 import ./lists { Stop }
 import ./plan { Plan }
@@ -69,33 +70,37 @@ spec fn saved_by(stops: [Stop], supply_id: Int, found: Survey, after: Survey) ->
 }
 
 // Whether the rest of the round lowers the waste of a swap's supply, from each stop on until its
-// aging packs have been taken. So what earlier stops save is never a reason to take them.
+// aging packs have been taken, both in all and in the kits of its group. So what's saved at earlier
+// stops, or in unrelated kits, is never a reason to take them.
 spec fn is_worth_taking(
   shown: plan.Swap,
-  stops: [Stop],
+  current: Plan,
   stops_done: Int,
   found: Survey,
   after: Survey,
 ) -> Bool {
-  every done in stops_done..shown.aging.from_stop {
-    0 <= done < stops.size and saved_by(stops[done..], shown.supply_id, found, after) > 0
+  (supply_id, giver) = (shown.supply_id, shown.aging.from_stop)
+  every done in stops_done..giver {
+    rest = current.stops[done.clamp(0, current.stops.size)..]
+    group = rest.filter(stop => groups.are_linked(stop.number, giver, current.swaps, supply_id))
+    saved_by(rest, supply_id, found, after) > 0 and saved_by(group, supply_id, found, after) > 0
   }
 }
 
 // Swaps that make room for each other can each be needed, and yet add waste between them.
 fn are_worth_taking(
   swaps: [plan.Swap],
-  stops: [Stop],
+  current: Plan,
   stops_done: Size,
   found: Survey,
   after: Survey,
 ) -> Bool {
   claim if result {
-    every listed in swaps { is_worth_taking(listed, stops, stops_done, found, after) }
+    every listed in swaps { is_worth_taking(listed, current, stops_done, found, after) }
   }
 
   Set.of(swaps.map(listed => listed.supply_id)).all(supply_id => {
-    last = last_stop_that_saves(stops, stops_done, supply_id, found, after)
+    last = last_stop_that_saves(current.stops, stops_done, supply_id, found, after)
     swaps.all(listed => listed.supply_id != supply_id or listed.aging.from_stop <= last)
   })
 }
@@ -144,7 +149,7 @@ fn rechecked(take current: Plan, stops_done: Size, found: Survey) -> Plan? {
             listed.aging.to_stop <= stops_done or is_needed(listed, shown.stops, after)
           }
           and every listed in shown.swaps {
-            is_worth_taking(listed, shown.stops, stops_done, found, after)
+            is_worth_taking(listed, shown, stops_done, found, after)
           }
       }
   }
@@ -159,7 +164,7 @@ fn rechecked(take current: Plan, stops_done: Size, found: Survey) -> Plan? {
     }
   }
 
-  if not are_worth_taking(current.swaps, current.stops, stops_done, found, after) { return none }
+  if not are_worth_taking(current.swaps, current, stops_done, found, after) { return none }
 
   current.next_round = Date.from_day_number(found.outlook.next_round)
   current.purchases = purchases.list(after)
@@ -197,11 +202,11 @@ fn cleared(current: Plan, stops_done: Size, found: Survey) -> Map<Int, Holdings>
     }
   }
 
-  // No pack is taken unless the rest of the round lowers its supply's waste.
+  // No pack is taken unless the rest of the round lowers its supply's waste, in its group too.
   claim result is none or any after: Survey {
     walk.leads_to(found, current.stops[stops_done..], after) and every listed in current.swaps {
       not listed.is_at(current.stops[stops_done].number)
-        or is_worth_taking(listed, current.stops, stops_done, found, after)
+        or is_worth_taking(listed, current, stops_done, found, after)
     }
   }
 
@@ -232,7 +237,7 @@ fn cleared(current: Plan, stops_done: Size, found: Survey) -> Map<Int, Holdings>
   }
 
   swaps_here = current.swaps.filter(listed => listed.is_at(stop.number))
-  if not are_worth_taking(swaps_here, current.stops, stops_done, found, after) { return none }
+  if not are_worth_taking(swaps_here, current, stops_done, found, after) { return none }
 
   walk.outcome(found, stop)
 }
