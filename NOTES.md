@@ -5,7 +5,7 @@
 - **May packs go to a kit that's earlier in the round?** Not in one plan, which visits each kit once and ends on the day it began. A plan can be made for the stops in any order, so walking the round backward now and then serves the quiet kits at its end.
 - **Is filling a short kit from the inspector's spares a swap?** No. It takes nothing from any kit, so it doesn't have to reduce waste. Moving packs between kits always does, so a short kit isn't filled from another kit's surplus unless that saves packs.
 - **Reduce waste compared with what?** Both with the plan as it stood before the swap, and with the finished plan less that one swap. So a swap is dropped if the spares that fill its taker would have been used in place of its packs, even though that kit is then shorter. So if what's bought expires within the horizon, it can displace a swap that the purchase list counted on, and a kit may stay short. The alternative is to let a swap that saves nothing fill a short kit, which the spec forbids.
-- **Should every group of a saved plan's swaps have to save packs?** Once the kits have changed, each swap is judged with the others done, and the rest of the round as a whole. So if one kit both gets and gives aging packs, those two swaps can add waste between them and still go ahead, provided that other moves of that supply, from their stops on, save more. A new plan wouldn't have them. The alternative is to make a plan stale at any change to a kit that both gets and gives.
+- **Should spares from the bag count toward what a group of swaps saves?** They do, since a group's total is all that the round saves in its kits. So once things have changed, two swaps can add 3 to the waste and still go ahead, if the spares that fill one of their kits now save 5. The alternative is to count only what the swaps move, which would make that plan stale.
 - **May a stale plan's stops be recorded?** Yes, if they pass their own checks, since the inspector may already have made them. But a later stop can then be refused for another swap's sake, which leaves packs in the bag that their kit might have used. The alternative is to refuse every stop that takes packs while the plan is stale.
 - **Should newly entered expired packs make a plan stale?** They don't, so that a round isn't held up for them. A stop removes all the packs of each date on its discard list, even if there are now more than it says. Those of another date stay until the next plan.
 - **Are "Dressing" and "dressing " one supply?** No. Names are compared exactly and may be blank, and a supply can't be renamed or removed. Packs that were entered under one are never swapped for the other.
@@ -14,10 +14,11 @@
 1. A swap never leaves a kit below its required contents, or shorter by the next round.
 2. Expired packs never count toward a kit's required contents, and are never left in a kit.
 3. The inspector is never told to leave more than they are carrying at that stop.
-4. Every swap reduces projected waste, as the lists carry it out. When it's shown or recorded, leaving it out would still waste more, and no pack is taken unless the rest of the round lowers that supply's waste.
+4. Every swap reduces projected waste, as the lists carry it out. When it's shown or recorded, leaving it out would still waste more, and no pack is taken unless the rest of the round lowers that supply's waste, both in all and in the kits of that swap's group.
 5. No pack is lost or made up: what's taken from one kit is in the bag or in another kit, once.
 6. Whatever a kit would still be short of after the round is on the purchase list.
 7. A keeper changes only their own kits, and only a coordinator sets what a kit requires.
+8. A new plan is open, and an open plan stays open to its end if nothing else changes that day.
 
 ## Other rules
 - A pack is in date through its expiry date. One dated 9999-12-31 is shown as undated.
@@ -32,8 +33,9 @@
 - The purchase list covers kits that aren't among the plan's stops, even if the bag has spares. It assumes that what's bought lasts until the next round.
 - Buying the list for an empty bag clears it for the kits on the round, if those packs outlast the horizon. Otherwise, or if the bag held spares, the next plan may choose other swaps and ask for more.
 - A plan's `waste_before`, `waste_after` and `packs_saved` are as of when it was made. Its purchases are worked out again each time that it's shown, even once it's finished. They last until its `next_round`, which is counted from the day that it's shown.
-- An unfinished plan lapses when its day ends. It's stale while any stop that's left would break rule 1, 2 or 3 or is at a retired kit, or a swap that hasn't reached its taker would save nothing, or the round wouldn't lower a supply's waste from some stop that takes it onward, by today's stock, paces and horizon. Its lists aren't shown then.
-- A stale plan's next stop can still be recorded, unless the trouble is at that stop or in one of its swaps, or one of those has packs to take and the rest of the round wouldn't lower that supply's waste. Packs that are missing from the bag only hold up the stop that would leave them.
+- A plan's swaps of one supply form a group if they share a kit, directly or through other swaps. A kit that gives a replacement counts, and the bag links nothing. Groups stay the same as stops are done.
+- An unfinished plan lapses when its day ends. It's stale while any stop that's left would break rule 1, 2 or 3 or is at a retired kit, or a swap that hasn't reached its taker would save nothing, or, from some stop up to the one that takes a swap's aging packs, the rest of the round wouldn't lower that supply's waste, in all or in that swap's group. That goes by today's stock, paces and horizon. Its lists aren't shown then.
+- A stale plan's next stop can still be recorded, unless the trouble is at that stop or in one of its swaps, or one of those has packs to take and the rest of the round wouldn't lower that supply's waste, in all or in its group. Packs that are missing from the bag only hold up the stop that would leave them.
 - To carry on from a stale or lapsed plan, or to skip a kit, start a plan for the kits that are left. What was taken stays in the bag.
 - A stop discards the expired packs that the kit had when the plan was made. Those in the bag stay listed until it's recounted.
 - A use of packs that the kit isn't known to hold is refused. Striking a use corrects the pace, and doesn't put the packs back.

@@ -347,6 +347,21 @@ test "swaps go ahead if they make use of packs that are already in the bag" {
   })
 }
 
+// The two swaps add 3 to the waste, and the spares save 5. NOTES.md asks the owner about this.
+test "spares that are left in a group's kit count toward what the group saves" {
+  with_server(() => {
+    add_chain()
+    scene.set_required(3, 1, 35)
+    scene.stock_bag(1, "2027-09-17", 5)
+    start_chain()
+    change_chain(room_lost: 4)
+    _ = admin().put("/round", `{"stops":[1,2,3],"every_days":30,"horizon_days":210}`)
+    expect admin().get("/plans/current").int_at("plan.swaps.size") == 2 and waste() == 6
+    for number in 1..=3 { expect status() == "open" and finish(number) == 204 }
+    expect waste() == 4
+  })
+}
+
 type Breakdown = aging_packs_gone | more_required | giver_retired | taker_retired | use_struck
 
 test "a kit doesn't give a replacement for a swap that has fallen through" {

@@ -60,34 +60,49 @@ fn saving_at(planned: Swap, number: Size, supply_id: Int, stops: [Stop], after: 
   planned.saving_at(after.shelf(kit_at(stops, number), supply_id), number, after.outlook)
 }
 
-// How far these stops lower a supply's projected waste. They only move packs, and the bag uses
-// none, so that's how many more their kits use in time.
-spec fn saved_by(stops: [Stop], supply_id: Int, found: Survey, after: Survey) -> Int {
-  stops.sum(stop => {
+// How far these stops lower a supply's projected waste, at the kits that are counted. They only
+// move packs, and the bag uses none, so that's how many more those kits use in time.
+spec fn saved_by(
+  stops: [Stop],
+  supply_id: Int,
+  found: Survey,
+  after: Survey,
+  is_counted: fn(Stop) -> Bool,
+) -> Int {
+  stops.sum(stop => if is_counted(stop) {
     after.shelf(stop.kit_id, supply_id).uses_in_time(found.outlook)
       - found.shelf(stop.kit_id, supply_id).uses_in_time(found.outlook)
+  } else {
+    0
   })
 }
 
-// Whether the rest of the round lowers the waste of a swap's supply, from each stop on until its
-// aging packs have been taken, both in all and in the kits of its group. So what's saved at earlier
+// Whether the rest of the round lowers a supply's waste, from each stop on until the giver's aging
+// packs have been taken, both in all and in the kits of its group. So what's saved at earlier
 // stops, or in unrelated kits, is never a reason to take them.
 spec fn is_worth_taking(
-  shown: plan.Swap,
+  giver: Int,
+  supply_id: Int,
   current: Plan,
   stops_done: Int,
   found: Survey,
   after: Survey,
 ) -> Bool {
-  (supply_id, giver) = (shown.supply_id, shown.aging.from_stop)
   every done in stops_done..giver {
-    rest = current.stops[done.clamp(0, current.stops.size)..]
-    group = rest.filter(stop => groups.are_linked(stop.number, giver, current.swaps, supply_id))
-    saved_by(rest, supply_id, found, after) > 0 and saved_by(group, supply_id, found, after) > 0
+    0 <= done < current.stops.size
+      and saved_by(current.stops[done..], supply_id, found, after, _ => true) > 0
+      and saved_by(
+        current.stops[done..],
+        supply_id,
+        found,
+        after,
+        stop => groups.are_linked(stop.number, giver, current.swaps, supply_id),
+      ) > 0
   }
 }
 
-// Swaps that make room for each other can each be needed, and yet add waste between them.
+// Swaps that make room for each other can each be needed, and yet add waste between them. `swaps`
+// are the ones to judge, but all of the plan's link their kits.
 fn are_worth_taking(
   swaps: [plan.Swap],
   current: Plan,
@@ -96,34 +111,106 @@ fn are_worth_taking(
   after: Survey,
 ) -> Bool {
   claim if result {
-    every listed in swaps { is_worth_taking(listed, current, stops_done, found, after) }
+    every listed in swaps {
+      is_worth_taking(listed.aging.from_stop, listed.supply_id, current, stops_done, found, after)
+    }
   }
 
   Set.of(swaps.map(listed => listed.supply_id)).all(supply_id => {
-    last = last_stop_that_saves(current.stops, stops_done, supply_id, found, after)
-    swaps.all(listed => listed.supply_id != supply_id or listed.aging.from_stop <= last)
+    givers =
+      swaps.filter(listed => listed.supply_id == supply_id).map(listed => listed.aging.from_stop)
+    are_worth_taking_from(givers, supply_id, current, stops_done, found, after)
   })
 }
 
-// How far the round can go before the stops that are left no longer lower a supply's waste.
+fn are_worth_taking_from(
+  givers: [Int],
+  supply_id: Int,
+  current: Plan,
+  stops_done: Size,
+  found: Survey,
+  after: Survey,
+) -> Bool {
+  claim if result {
+    every giver in givers {
+      is_worth_taking(giver, supply_id, current, stops_done, found, after)
+    }
+  }
+
+  last = last_stop_that_saves(current.stops, stops_done, supply_id, found, after, _ => true)
+  if givers.any(giver => giver > last) { return false }
+
+  group_of = groups.of_stops(current.stops.size, current.swaps, supply_id)
+  giving_groups = Set.of(givers.map(giver => group_of[giver]))
+  for group in giving_groups {
+    invariant every giver in givers {
+      _rest.has(group_of[giver])
+        or is_worth_taking(giver, supply_id, current, stops_done, found, after)
+    }
+
+    last_in_group = last_stop_that_saves(
+      current.stops,
+      stops_done,
+      supply_id,
+      found,
+      after,
+      stop => group_of.get(stop.number) == group,
+    )
+    if givers.any(giver => group_of[giver] == group and giver > last_in_group) { return false }
+    prove every giver in givers {
+      every done in stops_done..giver {
+        if group_of[giver] == group {
+          saved_by(
+            current.stops[done..],
+            supply_id,
+            found,
+            after,
+            stop => group_of.get(stop.number) == group,
+          )
+            == saved_by(
+              current.stops[done..],
+              supply_id,
+              found,
+              after,
+              stop => groups.are_linked(stop.number, giver, current.swaps, supply_id),
+            )
+        }
+      }
+    }
+  }
+
+  true
+}
+
+// How far the round can go before the stops that are left, of those that are counted, no longer
+// lower a supply's waste.
 fn last_stop_that_saves(
   stops: [Stop],
   stops_done: Size,
   supply_id: Int,
   found: Survey,
   after: Survey,
+  is_counted: fn(Stop) -> Bool,
 ) -> Size {
   claim result <= stops.size
-  claim every done in stops_done..result { saved_by(stops[done..], supply_id, found, after) > 0 }
+  claim every done in stops_done..result {
+    saved_by(stops[done..], supply_id, found, after, is_counted) > 0
+  }
 
   var saved = 0, last = stops.size
   for done in reverse stops_done..stops.size {
-    invariant done > stops.size or saved == saved_by(stops[done..], supply_id, found, after)
-    invariant every later in done..last { saved_by(stops[later..], supply_id, found, after) > 0 }
+    invariant done > stops.size
+      or saved == saved_by(stops[done..], supply_id, found, after, is_counted)
+    invariant every later in done..last {
+      saved_by(stops[later..], supply_id, found, after, is_counted) > 0
+    }
 
-    kit_id = stops[done].kit_id
-    saved += after.shelf(kit_id, supply_id).used_in_time(found.outlook)
-      - found.shelf(kit_id, supply_id).used_in_time(found.outlook)
+    stop = stops[done]
+    if is_counted(stop) {
+      saved += after.shelf(stop.kit_id, supply_id).used_in_time(found.outlook)
+        - found.shelf(stop.kit_id, supply_id).used_in_time(found.outlook)
+    }
+
     if saved <= 0 { last = done }
   }
 
@@ -149,7 +236,9 @@ fn rechecked(take current: Plan, stops_done: Size, found: Survey) -> Plan? {
             listed.aging.to_stop <= stops_done or is_needed(listed, shown.stops, after)
           }
           and every listed in shown.swaps {
-            is_worth_taking(listed, shown, stops_done, found, after)
+            is_worth_taking(
+              listed.aging.from_stop, listed.supply_id, shown, stops_done, found, after,
+            )
           }
       }
   }
@@ -206,7 +295,9 @@ fn cleared(current: Plan, stops_done: Size, found: Survey) -> Map<Int, Holdings>
   claim result is none or any after: Survey {
     walk.leads_to(found, current.stops[stops_done..], after) and every listed in current.swaps {
       not listed.is_at(current.stops[stops_done].number)
-        or is_worth_taking(listed, current, stops_done, found, after)
+        or is_worth_taking(
+          listed.aging.from_stop, listed.supply_id, current, stops_done, found, after,
+        )
     }
   }
 
