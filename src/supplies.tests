@@ -1,5 +1,7 @@
+import json
 import keys
-import server/scenarios
+import tasks
+import server/scenarios { Reply }
 import ./scene { add_person, admin, with_server }
 
 with scenarios
@@ -13,5 +15,34 @@ test "a coordinator adds a supply once, and everyone sees it" {
     expect admin().post("/supplies", `{"name":"dressing"}`).status() == 409
     expect admin().post("/supplies", `{"name":""}`).status() == 400
     expect ann.get("/supplies").body == `{"supplies":[{"id":1,"name":"dressing"}]}`
+  })
+}
+
+fn add(name: Str) -> Reply {
+  admin().post("/supplies", json.object().put("name", name).finish())
+}
+
+fn is_taken(name: Str) -> Bool {
+  reply = add(name)
+  reply.status() == 409 and reply.text_at("code") == "name_taken"
+}
+
+test "a supply can't be added again in other capitals, or with spaces around it" {
+  with_server(() => {
+    expect add("Dressing").status() == 201 and add("Écharpe").status() == 201
+    for name in ["dressing ", " DRESSING", "écharpe", "\tDressing\r\n"] { expect is_taken(name) }
+    expect admin().get("/supplies").int_at("supplies.size") == 2
+
+    for name in ["Dressing, large", "Dres sing", "Echarpe", " TAPE\n"] {
+      expect add(name).text_at("name") == name
+    }
+  })
+}
+
+test "of spellings of one supply that are sent at once, one is added" {
+  with_server(() => {
+    names = ["Écharpe", "Écharpe", "écharpe ", " ÉCHARPE"]
+    expect tasks.map_index(names.size, at => is_taken(names[at])).count(taken => taken) == 3
+    expect admin().get("/supplies").int_at("supplies.size") == 1
   })
 }
