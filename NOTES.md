@@ -8,7 +8,6 @@
 - **Should spares from the bag count toward what a group of swaps saves?** They do, since a group's total is all that the round saves in its kits. So once things have changed, two swaps can add 3 to the waste and still go ahead, if the spares that fill one of their kits now save 5. The alternative is to count only what the swaps move, which would make that plan stale.
 - **May a stale plan's stops be recorded?** Yes, if they pass their own checks, since the inspector may already have made them. But a later stop can then be refused for another swap's sake, which leaves packs in the bag that their kit might have used. The alternative is to refuse every stop that takes packs while the plan is stale.
 - **Should newly entered expired packs make a plan stale?** They don't, so that a round isn't held up for them. A stop removes all the packs of each date on its discard list, even if there are now more than it says. Those of another date stay until the next plan.
-- **Are "Dressing" and "dressing " one supply?** No. Names are compared exactly and may be blank, and a supply can't be renamed or removed. Packs that were entered under one are never swapped for the other.
 
 ## Rules that must always hold
 1. A swap never leaves a kit below its required contents, or shorter by the next round.
@@ -19,6 +18,7 @@
 6. Whatever a kit would still be short of after the round is on the purchase list.
 7. A keeper changes only their own kits, and only a coordinator sets what a kit requires.
 8. A new plan is open, and an open plan stays open to its end if nothing else changes that day.
+9. No supply is added whose name differs from another's only in capitals, or in the spaces around it.
 
 ## Other rules
 - A pack is in date through its expiry date. One dated 9999-12-31 is shown as undated.
@@ -39,5 +39,6 @@
 - To carry on from a stale or lapsed plan, or to skip a kit, start a plan for the kits that are left. What was taken stays in the bag.
 - A stop discards the expired packs that the kit had when the plan was made. Those in the bag stay listed until it's recounted.
 - A use of packs that the kit isn't known to hold is refused. Striking a use corrects the pace, and doesn't put the packs back.
+- A supply's name is kept as typed, and it can't be renamed or removed. Capitals go by Unicode's rules, so É is é and SS is ß, but Turkish İ and ı aren't i and I. Accents count, whether they're typed as one character or two.
 - Retiring a kit deletes its stock, its uses and its stop.
 - There may be 200 kits and 100 supplies. A request counts up to 100,000 packs, and can't give a supply a 31st expiry date in one kit or in the bag.

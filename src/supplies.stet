@@ -2,6 +2,7 @@
 import error
 import json { Json }
 import sql { Row }
+import unicode
 import server/db { Tx }
 import server/http { Created, SignedIn }
 import server/row
@@ -25,16 +26,24 @@ fn list_supplies(_: SignedIn<Text>, edit tx: Tx) -> Catalog {
 data NewSupply is Json { name: Name }
 
 fn add_supply(by: Coordinator, edit tx: Tx, new: NewSupply) -> Created<Supply> {
-  if row.required(tx.one<Int>("select count(*) from {access.supplies()}")) >= limits.max_supplies {
+  existing = names(edit tx)
+  if existing.size >= limits.max_supplies {
     fail error.conflict("The catalog is full.", code: "too_many_supplies")
   }
 
-  added = tx.execute_one<Supply>("""
-    insert into {access.editable_supplies(by)} (name) values ({new.name})
-    on conflict (name) do nothing returning *
-    """)
-    else fail error.conflict("Another supply has that name.", code: "name_taken")
-  Created(added)
+  // This can't be a unique index, since an older database may have names that clash.
+  key = unicode.name_key(new.name)
+  if existing.any((_, name) => unicode.name_key(name) == key) {
+    fail error.conflict("Another supply has that name.", code: "name_taken")
+  }
+
+  Created(
+    row.required(
+      tx.execute_one<Supply>(
+        "insert into {access.editable_supplies(by)} (name) values ({new.name}) returning *"
+      )
+    )
+  )
 }
 
 // For an id in a request's body.
