@@ -40,5 +40,6 @@
 - A stop discards the expired packs that the kit had when the plan was made. Those in the bag stay listed until it's recounted.
 - A use of packs that the kit isn't known to hold is refused. Striking a use corrects the pace, and doesn't put the packs back.
 - A supply's name is kept as typed, and it can't be renamed or removed. Capitals go by Unicode's rules, so É is é and SS is ß, but Turkish İ and ı aren't i and I. Accents count, whether they're typed as one character or two.
+- A supply, a kit or an account can't be given a blank name: one of only spaces (even zero-width ones), tabs or line breaks. Blank or clashing names that are already stored go on working.
 - Retiring a kit deletes its stock, its uses and its stop.
 - There may be 200 kits and 100 supplies. A request counts up to 100,000 packs, and can't give a supply a 31st expiry date in one kit or in the bag.

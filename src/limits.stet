@@ -1,7 +1,8 @@
 // The sizes and quotas of what callers may store. The spec speaks of dozens of kits.
 import server/http
 
-pub type Name = Text where 1 <= it.char_count() <= 100
+// For names in requests. Stored ones are read as Text, since an older database may have blank ones.
+pub type Name = Text where 1 <= it.char_count() <= 100 and not it.is_blank()
 
 pub const max_supplies = 100
 pub const max_kits = 200

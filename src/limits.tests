@@ -1,6 +1,11 @@
 import json
 import keys
+import sql
+import server/db { Schema }
 import server/scenarios
+import server/test_db
+import ./database
+import ./main as server
 import ./scene { admin, with_server }
 
 with scenarios
@@ -28,4 +33,41 @@ test "a blank name is refused for a supply, a kit or an account" {
 
     expect everything_named() == before
   })
+}
+
+test "blank and clashing names in an older database go on working" {
+  old_rows: List<Sql> = [
+    "insert into supply (name) values ('Dressing'), ('dressing '), (' ')",
+    "insert into kit (name) values (' ')",
+    "insert into account (name, role) values (' ', 'keeper')",
+    "insert into lot (kit_id, supply_id, expires, packs) select 1, id, '2027-04-30', 3 from supply",
+  ]
+  test_db.run(
+    server.main,
+    database.Migrations.steps[..11],
+    settings: ["TZ=UTC0"],
+    inserts: old_rows,
+    () => {
+      expect everything_named()[..2] == [
+        `{"supplies":[{"id":1,"name":"Dressing"},{"id":2,"name":"dressing "},{"id":3,"name":" "}]}`,
+        `{"kits":[{"id":1,"name":" ","keeper_id":null}]}`,
+      ]
+      expect admin().get("/accounts").text_at("items.1.name") == " "
+      expect admin().post("/supplies", `{"name":"DRESSING"}`).status() == 409
+
+      busy = scene.add_kit("Workshop")
+      for supply in 1..=3 { scene.set_pace(busy, supply, 2) }
+      scene.set_round([1, busy])
+      expect admin().post("/plans", "\{}").status() == 201
+      shown = admin().get("/plans/current")
+      expect shown.text_at("plan.stops.0.kit") == " "
+      expect [0, 1, 2].map(at => shown.text_at("plan.stops.0.take.{at}.supply"))
+        == ["Dressing", "dressing ", " "]
+      for number in 1..=2 {
+        expect admin().post("/plans/1/stops/{number}/done", "").status() == 204
+      }
+
+      expect admin().get("/forecast").int_at("waste") == 0
+    },
+  )
 }
