@@ -1,6 +1,7 @@
 # Notes
 
 ## Open questions about the spec
+- **Should kits be able to share a name?** They can, as the owner asked, but the request took it that they always could. In fact a kit with exactly another's name used to get 409 `name_taken`. Two such kits differ only by `kit_id` on the inspector's lists. The alternative is to refuse exact copies again, after renaming any that have been added.
 - **How far ahead does waste count?** Every pack in a kit that nobody uses expires in the end, so with no limit no rotation would ever help. Waste is counted up to a horizon, which the coordinator sets with the round.
 - **May packs go to a kit that's earlier in the round?** Not in one plan, which visits each kit once and ends on the day it began. A plan can be made for the stops in any order, so walking the round backward now and then serves the quiet kits at its end.
 - **Is filling a short kit from the inspector's spares a swap?** No. It takes nothing from any kit, so it doesn't have to reduce waste. Moving packs between kits always does, so a short kit isn't filled from another kit's surplus unless that saves packs.
@@ -41,5 +42,6 @@
 - A use of packs that the kit isn't known to hold is refused. Striking a use corrects the pace, and doesn't put the packs back.
 - A supply's name is kept as typed, and it can't be renamed or removed. Capitals go by Unicode's rules, so É is é and SS is ß, but Turkish İ and ı aren't i and I. Accents count, whether they're typed as one character or two.
 - A supply, a kit or an account can't be given a blank name: one of only spaces (even zero-width ones), tabs or line breaks. Blank or clashing names that are already stored go on working.
+- Kits may share a name.
 - Retiring a kit deletes its stock, its uses and its stop.
 - There may be 200 kits and 100 supplies. A request counts up to 100,000 packs, and can't give a supply a 31st expiry date in one kit or in the bag.

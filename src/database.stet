@@ -106,5 +106,6 @@ pub Migrations is db.Schema {
           check (id <> 1 or token_hash is null)
         """,
     ),
+    db.step("kits_may_share_a_name", "alter table kit drop constraint kit_name_key"),
   ]
 }

@@ -47,12 +47,7 @@ fn list_kits(_: SignedIn<Text>, edit tx: Tx) -> KitList {
 
 data KitDetails is Json { name: Name, keeper_id: Int? = none }
 
-fn check_details(by: Coordinator, edit tx: Tx, details: KitDetails, kit_id: Int?) {
-  namesake = tx.one<Int>("select id from {access.kits()} where name = {details.name}")
-  if namesake is not none and namesake != kit_id {
-    fail error.conflict("Another kit has that name.", code: "name_taken")
-  }
-
+fn check_keeper(by: Coordinator, edit tx: Tx, details: KitDetails) {
   keeper_id = details.keeper_id else return
   if tx.one<Int>("select id from {access.editable_accounts(by)} where id = {keeper_id}") is none {
     fail error.bad_request("No account has that id.", code: "unknown_keeper")
@@ -64,7 +59,7 @@ fn add_kit(by: Coordinator, edit tx: Tx, new: KitDetails) -> Created<Kit> {
     fail error.conflict("There's no room for another kit.", code: "too_many_kits")
   }
 
-  check_details(by, edit tx, new, none)
+  check_keeper(by, edit tx, new)
   Created(row.required(tx.execute_one<Kit>("""
     insert into {access.editable_kits(by)} (name, keeper_id) values ({new.name}, {new.keeper_id})
     returning *
@@ -72,7 +67,7 @@ fn add_kit(by: Coordinator, edit tx: Tx, new: KitDetails) -> Created<Kit> {
 }
 
 fn replace_kit(by: Coordinator, edit tx: Tx, id: Int, new: KitDetails) -> Kit {
-  check_details(by, edit tx, new, id)
+  check_keeper(by, edit tx, new)
   error.found(tx.execute_one<Kit>("""
     update {access.editable_kits(by)} set name = {new.name}, keeper_id = {new.keeper_id}
     where id = {id} returning *

@@ -9,14 +9,24 @@ test "a kit is added, renamed, handed over and retired" {
   with_server(() => {
     ann = add_person("ann", "keeper")
     _ = (scene.add_kit("Lobby"), scene.add_kit("Workshop"))
-    expect admin().post("/kits", `{"name":"Lobby"}`).status() == 409
     expect admin().post("/kits", `{"name":"Van","keeper_id":99}`).status() == 400
-    expect admin().put("/kits/1", `{"name":"Workshop"}`).status() == 409
     expect admin().put("/kits/9", `{"name":"Van"}`).status() == 404
     expect admin().put("/kits/1", `{"name":"Hall"}`).status() == 200
     expect admin().put("/kits/1", `{"name":"Hall","keeper_id":2}`).status() == 200
     expect admin().delete("/kits/2").status() == 204
     expect ann.client.get("/kits").body == `{"kits":[{"id":1,"name":"Hall","keeper_id":2}]}`
+  })
+}
+
+test "kits may share a name" {
+  with_server(() => {
+    for name in ["Van", "Van", "Lobby"] {
+      expect admin().post("/kits", "\{\"name\":\"{name}\"}").status() == 201
+    }
+
+    expect admin().put("/kits/3", `{"name":"Van"}`).status() == 200
+    listed = admin().get("/kits")
+    expect [0, 1, 2].all(at => listed.text_at("kits.{at}.name") == "Van")
   })
 }
 
