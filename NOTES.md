@@ -2,13 +2,8 @@
 
 ## Open questions about the spec
 - **Should kits be able to share a name?** They can, as the owner asked, but the request took it that they always could. In fact a kit with exactly another's name used to get 409 `name_taken`. Two such kits differ only by `kit_id` on the inspector's lists. The alternative is to refuse exact copies again, after renaming any that have been added.
-- **How far ahead does waste count?** Every pack in a kit that nobody uses expires in the end, so with no limit no rotation would ever help. Waste is counted up to a horizon, which the coordinator sets with the round.
 - **May packs go to a kit that's earlier in the round?** Not in one plan, which visits each kit once and ends on the day it began. A plan can be made for the stops in any order, so walking the round backward now and then serves the quiet kits at its end.
-- **Is filling a short kit from the inspector's spares a swap?** No. It takes nothing from any kit, so it doesn't have to reduce waste. Moving packs between kits always does, so a short kit isn't filled from another kit's surplus unless that saves packs.
-- **Reduce waste compared with what?** Both with the plan as it stood before the swap, and with the finished plan less that one swap. So a swap is dropped if the spares that fill its taker would have been used in place of its packs, even though that kit is then shorter. So if what's bought expires within the horizon, it can displace a swap that the purchase list counted on, and a kit may stay short. The alternative is to let a swap that saves nothing fill a short kit, which the spec forbids.
 - **Should spares from the bag count toward what a group of swaps saves?** They do, since a group's total is all that the round saves in its kits. So once things have changed, two swaps can add 3 to the waste and still go ahead, if the spares that fill one of their kits now save 5. The alternative is to count only what the swaps move, which would make that plan stale.
-- **May a stale plan's stops be recorded?** Yes, if they pass their own checks, since the inspector may already have made them. But a later stop can then be refused for another swap's sake, which leaves packs in the bag that their kit might have used. The alternative is to refuse every stop that takes packs while the plan is stale.
-- **Should newly entered expired packs make a plan stale?** They don't, so that a round isn't held up for them. A stop removes all the packs of each date on its discard list, even if there are now more than it says. Those of another date stay until the next plan.
 
 ## Rules that must always hold
 1. A swap never leaves a kit below its required contents, or shorter by the next round.
@@ -25,8 +20,11 @@
 - A pack is in date through its expiry date. One dated 9999-12-31 is shown as undated.
 - A kit's pace is what it used in the last 90 days. In a younger kit, that's spread over its age, or over 30 days at least. Nothing is inferred for days when it was empty.
 - The projection has a kit use whole packs at that pace from tomorrow on, earliest expiry first. The bag uses none. Packs that have already expired aren't projected waste.
+- Waste counts up to the horizon, which the coordinator sets with the round.
 - Until it's set, the round has no stops, comes every 30 days and has a horizon of 180.
 - A kit is short by what it needs to still hold its required contents at the next round, after its projected use and expiries. `missing` is the part that it lacks today. It's never short of a supply that it doesn't require.
+- Filling a short kit from the bag isn't a swap, so it needn't save packs.
+- A swap must save packs both as it's planned and against the finished plan without it, even if a kit then stays short and goes on the purchase list. One that stops saving makes the plan stale.
 - A swap only uses spares that short kits on the round need if it makes up as much of their shortfall.
 - A kit that's already below its required contents gives up packs only if the same stop fills it.
 - Spares go first to kits that are missing packs today, and then to those that will be, in the order of the round. They're the freshest, unless that would undermine a swap. Then kits that are in no swap get the oldest that last until the next round.
@@ -38,7 +36,7 @@
 - An unfinished plan lapses when its day ends. It's stale while any stop that's left would break rule 1, 2 or 3 or is at a retired kit, or a swap that hasn't reached its taker would save nothing, or, from some stop up to the one that takes a swap's aging packs, the rest of the round wouldn't lower that supply's waste, in all or in that swap's group. That goes by today's stock, paces and horizon. Its lists aren't shown then.
 - A stale plan's next stop can still be recorded, unless the trouble is at that stop or in one of its swaps, or one of those has packs to take and the rest of the round wouldn't lower that supply's waste, in all or in its group. Packs that are missing from the bag only hold up the stop that would leave them.
 - To carry on from a stale or lapsed plan, or to skip a kit, start a plan for the kits that are left. What was taken stays in the bag.
-- A stop discards the expired packs that the kit had when the plan was made. Those in the bag stay listed until it's recounted.
+- Newly entered expired packs don't make a plan stale. A stop discards all the packs of each date on its list, and those of other dates stay until the next plan. Those in the bag stay listed until it's recounted.
 - A use of packs that the kit isn't known to hold is refused. Striking a use corrects the pace, and doesn't put the packs back.
 - A supply's name is kept as typed, and it can't be renamed or removed. Capitals go by Unicode's rules, so É is é and SS is ß, but Turkish İ and ı aren't i and I. Accents count, whether they're typed as one character or two.
 - A supply, a kit or an account can't be given a blank name: one of only spaces (even zero-width ones), tabs or line breaks. Blank or clashing names that are already stored go on working.
