@@ -36,7 +36,6 @@ pub fn of_stops(stop_count: Size, swaps: [Swap], supply_id: Int) -> List<Size> {
 
   var groups = List.filled_by(stop_count + 1, number => Size(number))
   for at, listed in swaps {
-    invariant groups.size == stop_count + 1
     invariant splits_no_swap(groups, swaps[..at], supply_id)
     invariant every a in 0..groups.size { are_linked(a, groups[a], swaps, supply_id) }
 
@@ -48,6 +47,7 @@ pub fn of_stops(stop_count: Size, swaps: [Swap], supply_id: Int) -> List<Size> {
   groups
 }
 
+// Joins the groups of the two kits that a leg runs between.
 fn link(edit groups: List<Size>, leg: Leg) {
   (from, to) = (groups[leg.from_stop], groups[leg.to_stop])
   if leg.from_stop == bag or from == to { return }

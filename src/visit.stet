@@ -123,6 +123,7 @@ fn are_worth_taking(
   })
 }
 
+// `givers` has the stops where one supply's aging packs are taken.
 fn are_worth_taking_from(
   givers: [Int],
   supply_id: Int,
@@ -157,6 +158,8 @@ fn are_worth_taking_from(
       stop => group_of.get(stop.number) == group,
     )
     if givers.any(giver => group_of[giver] == group and giver > last_in_group) { return false }
+
+    // The stops with this group's number are just those that are linked to its givers.
     prove every giver in givers {
       every done in stops_done..giver {
         if group_of[giver] == group {
