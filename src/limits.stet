@@ -1,8 +1,10 @@
 // The sizes and quotas of what callers may store. The spec speaks of dozens of kits.
 import server/http
 
+type ShortText = Text where 1 <= it.char_count() <= 100
+
 // For names in requests. Stored ones are read as Text, since an older database may have blank ones.
-pub type Name = Text where 1 <= it.char_count() <= 100 and not it.is_blank()
+pub type Name = ShortText where not it.is_blank(), "can't be blank"
 
 pub const max_supplies = 100
 pub const max_kits = 200

@@ -35,6 +35,18 @@ test "a blank name is refused for a supply, a kit or an account" {
   })
 }
 
+test "a name's refusal says what's wrong with it" {
+  with_server(() => {
+    for (name, why) in [
+      (" ".repeat(3), "can't be blank"),
+      ("a".repeat(101), "must have 1 to 100 characters"),
+    ] {
+      refusal = admin().post("/supplies", json.object().put("name", name).finish())
+      expect refusal.text_at("error") == "name: {why}"
+    }
+  })
+}
+
 test "blank and clashing names in an older database go on working" {
   old_rows: List<Sql> = [
     "insert into supply (name) values ('Dressing'), ('dressing '), (' ')",
