@@ -1,9 +1,7 @@
 # Notes
 
 ## Open questions about the spec
-- **Should kits be able to share a name?** They can, as the owner asked, but the request took it that they always could. In fact a kit with exactly another's name used to get 409 `name_taken`. Two such kits differ only by `kit_id` on the inspector's lists. The alternative is to refuse exact copies again, after renaming any that have been added.
-- **May packs go to a kit that's earlier in the round?** Not in one plan, which visits each kit once and ends on the day it began. A plan can be made for the stops in any order, so walking the round backward now and then serves the quiet kits at its end.
-- **Should spares from the bag count toward what a group of swaps saves?** They do, since a group's total is all that the round saves in its kits. So once things have changed, two swaps can add 3 to the waste and still go ahead, if the spares that fill one of their kits now save 5. The alternative is to count only what the swaps move, which would make that plan stale.
+- **Should the taker's own stop be refused when a carry-over for it has fallen through?** It isn't, unless that kit also gives the replacement. Nothing of the carry-over is taken or left there, so the plan is stale, but only the stops that give its packs get 409. The alternative is to count it as one of that stop's swaps.
 
 ## Rules that must always hold
 1. A swap never leaves a kit below its required contents, or shorter by the next round.
@@ -15,13 +13,16 @@
 7. A keeper changes only their own kits, and only a coordinator sets what a kit requires.
 8. A new plan is open, and an open plan stays open to its end if nothing else changes that day.
 9. No supply is added whose name differs from another's only in capitals, or in the spaces around it.
+10. Held packs are really in the bag, each is held for one kit, and the inspector is never told to leave one elsewhere while it's held.
+11. Every carry-over saves packs, although they arrive a round late, and counting all that's already held for that kit.
+12. Turning `carry_over` on never raises a plan's `waste_after` or any of its purchases.
 
 ## Other rules
 - A pack is in date through its expiry date. One dated 9999-12-31 is shown as undated.
 - A kit's pace is what it used in the last 90 days. In a younger kit, that's spread over its age, or over 30 days at least. Nothing is inferred for days when it was empty.
 - The projection has a kit use whole packs at that pace from tomorrow on, earliest expiry first. The bag uses none. Packs that have already expired aren't projected waste.
 - Waste counts up to the horizon, which the coordinator sets with the round.
-- Until it's set, the round has no stops, comes every 30 days and has a horizon of 180.
+- Until it's set, the round has no stops, comes every 30 days, has a horizon of 180 and has `carry_over` off.
 - A kit is short by what it needs to still hold its required contents at the next round, after its projected use and expiries. `missing` is the part that it lacks today. It's never short of a supply that it doesn't require.
 - Filling a short kit from the bag isn't a swap, so it needn't save packs.
 - A swap must save packs both as it's planned and against the finished plan without it, even if a kit then stays short and goes on the purchase list. One that stops saving makes the plan stale.
@@ -32,7 +33,7 @@
 - The purchase list covers kits that aren't among the plan's stops, even if the bag has spares. It assumes that what's bought lasts until the next round.
 - Buying the list for an empty bag clears it for the kits on the round, if those packs outlast the horizon. Otherwise, or if the bag held spares, the next plan may choose other swaps and ask for more.
 - A plan's `waste_before`, `waste_after` and `packs_saved` are as of when it was made. Its purchases are worked out again each time that it's shown, even once it's finished. They last until its `next_round`, which is counted from the day that it's shown.
-- A plan's swaps of one supply form a group if they share a kit, directly or through other swaps. A kit that gives a replacement counts, and the bag links nothing. Groups stay the same as stops are done.
+- A plan's swaps of one supply form a group if they share a kit, directly or through other swaps. A kit that gives a replacement counts, and the bag links nothing. So does the kit that a carry-over is held for. Groups stay the same as stops are done. Spares that are left in a group's kits count toward what it saves.
 - An unfinished plan lapses when its day ends. It's stale while any stop that's left would break rule 1, 2 or 3 or is at a retired kit, or a swap that hasn't reached its taker would save nothing, or, from some stop up to the one that takes a swap's aging packs, the rest of the round wouldn't lower that supply's waste, in all or in that swap's group. That goes by today's stock, paces and horizon. Its lists aren't shown then.
 - A stale plan's next stop can still be recorded, unless the trouble is at that stop or in one of its swaps, or one of those has packs to take and the rest of the round wouldn't lower that supply's waste, in all or in its group. Packs that are missing from the bag only hold up the stop that would leave them.
 - To carry on from a stale or lapsed plan, or to skip a kit, start a plan for the kits that are left. What was taken stays in the bag.
@@ -40,6 +41,17 @@
 - A use of packs that the kit isn't known to hold is refused. Striking a use corrects the pace, and doesn't put the packs back.
 - A supply's name is kept as typed, and it can't be renamed or removed. Capitals go by Unicode's rules, so É is é and SS is ß, but Turkish İ and ı aren't i and I. Accents count, whether they're typed as one character or two.
 - A supply, a kit or an account can't be given a blank name: one of only spaces (even zero-width ones), tabs or line breaks. Blank or clashing names that are already stored go on working.
-- Kits may share a name.
+- A kit's new or changed name is refused if it's exactly another kit's. Names that are already shared may stay.
 - Retiring a kit deletes its stock, its uses and its stop.
 - There may be 200 kits and 100 supplies. A request counts up to 100,000 packs, and can't give a supply a 31st expiry date in one kit or in the bag.
+
+### Carry-overs and holds
+- `carry_over` only decides whether new plans and previews have carry-overs. They're planned last, for the waste that the other swaps and the restocking leave.
+- A carry-over is a swap that takes a kit's aging packs, and holds them for another kit on the regular round that the plan doesn't visit later. Of those, it's the one that could use the most. That kit may give the replacement itself. Spares in the bag are never carried over.
+- The packs are due on the plan's `next_round` as of when it was made, even if the round is changed afterward.
+- Every rule for swaps and groups applies to a carry-over until its packs are taken. Until then, the plan is also stale while its taker is retired or off the round.
+- A hold begins when the giver's stop is recorded. It ends when a plan that visits its kit is started, when its due day has passed, or when its kit is retired or taken off the round. Its packs are then spares, and putting the kit back doesn't hold them again.
+- To a plan or a preview that visits a kit, what's held for that kit is spares, in `waste_before` too. A preview ends no hold.
+- Held packs are projected to join their kit at the end of the due day, and any that go unused are that kit's waste. They aren't spares, and never count toward required contents or lower a purchase.
+- Recounting the bag lower removes that date's spares first, and then its held packs, from the end of `held`.
+- `spares_wanted` is how many more replacements, outlasting the horizon, further carry-overs would need if the purchases were already in their kits. It's fixed when the plan is made, and empty while `carry_over` is off.
