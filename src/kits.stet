@@ -54,12 +54,20 @@ fn check_keeper(by: Coordinator, edit tx: Tx, details: KitDetails) {
   }
 }
 
+// This can't be a unique index, since an older database may have kits that share a name.
+fn check_name_is_free(edit tx: Tx, name: Str) {
+  if names(edit tx).any((_, taken) => taken == name) {
+    fail error.conflict("Another kit has that name.", code: "name_taken")
+  }
+}
+
 fn add_kit(by: Coordinator, edit tx: Tx, new: KitDetails) -> Created<Kit> {
   if row.required(tx.one<Int>("select count(*) from {access.kits()}")) >= limits.max_kits {
     fail error.conflict("There's no room for another kit.", code: "too_many_kits")
   }
 
   check_keeper(by, edit tx, new)
+  check_name_is_free(edit tx, new.name)
   Created(row.required(tx.execute_one<Kit>("""
     insert into {access.editable_kits(by)} (name, keeper_id) values ({new.name}, {new.keeper_id})
     returning *
@@ -68,6 +76,8 @@ fn add_kit(by: Coordinator, edit tx: Tx, new: KitDetails) -> Created<Kit> {
 
 fn replace_kit(by: Coordinator, edit tx: Tx, id: Int, new: KitDetails) -> Kit {
   check_keeper(by, edit tx, new)
+  before = error.found(tx.find<Kit>(access.kits(), id))
+  if new.name != before.name { check_name_is_free(edit tx, new.name) }
   error.found(tx.execute_one<Kit>("""
     update {access.editable_kits(by)} set name = {new.name}, keeper_id = {new.keeper_id}
     where id = {id} returning *

@@ -1,5 +1,11 @@
 import keys
+import sql
+import tasks
+import server/db { Schema }
 import server/scenarios
+import server/test_db
+import ./database
+import ./main as server
 import ./scene { add_person, admin, with_server }
 
 with scenarios
@@ -18,15 +24,48 @@ test "a kit is added, renamed, handed over and retired" {
   })
 }
 
-test "kits may share a name" {
+test "a kit can't be given exactly another's name" {
   with_server(() => {
-    for name in ["Van", "Van", "Lobby"] {
-      expect admin().post("/kits", "\{\"name\":\"{name}\"}").status() == 201
+    _ = (scene.add_kit("Workshop"), scene.add_kit("Lobby"))
+    lobby = `{"name":"Lobby"}`
+    for refusal in [admin().post("/kits", lobby), admin().put("/kits/1", lobby)] {
+      expect refusal.status() == 409 and refusal.text_at("code") == "name_taken"
     }
 
-    expect admin().put("/kits/3", `{"name":"Van"}`).status() == 200
-    listed = admin().get("/kits")
-    expect [0, 1, 2].all(at => listed.text_at("kits.{at}.name") == "Van")
+    expect admin().get("/kits").int_at("kits.size") == 2
+    expect admin().get("/kits").text_at("kits.0.name") == "Workshop"
+    expect admin().put("/kits/9", lobby).status() == 404
+    expect admin().post("/kits", `{"name":"lobby"}`).status() == 201
+    expect admin().put("/kits/1", `{"name":"Lobby "}`).status() == 200
+  })
+}
+
+test "of kits that are given one name at once, one gets it" {
+  with_server(() => {
+    _ = (scene.add_kit("Workshop"), scene.add_kit("Lobby"))
+    van = `{"name":"Van"}`
+    statuses = tasks.map_index(4, at => {
+      reply = if at < 2 { admin().put("/kits/{at + 1}", van) } else { admin().post("/kits", van) }
+      reply.status()
+    })
+
+    expect statuses.count(status => status == 409) == 3
+    expect test_db.rows("select id from kit where name = 'Van'").size == 1
+  })
+}
+
+test "kits that share a name in an older database may keep it" {
+  old_rows: List<Sql> = ["insert into kit (name) values ('Van'), ('Van')"]
+  steps = database.Migrations.steps[..12]
+  test_db.run(server.main, steps, settings: ["TZ=UTC0"], inserts: old_rows, () => {
+    _ = add_person("ann", "keeper")
+    for kit in 1..=2 {
+      expect admin().put("/kits/{kit}", `{"name":"Van","keeper_id":2}`).int_at("keeper_id") == 2
+    }
+
+    expect admin().post("/kits", `{"name":"Van"}`).status() == 409
+    expect admin().put("/kits/1", `{"name":"Truck"}`).status() == 200
+    expect admin().put("/kits/1", `{"name":"Van"}`).status() == 409
   })
 }
 
