@@ -1,5 +1,6 @@
 // Projects which of a kit's packs will go unused, and how far it will be from its required
 // contents. A kit is taken to use a supply steadily from tomorrow on, earliest expiry first.
+import ./arrivals { Arrival, joining }
 import ./stock { Day, Lot, Stock }
 
 part proofs/projection
@@ -21,8 +22,17 @@ pub fn Pace.of(packs: Size, days_observed: Int) -> Pace {
   Pace { packs, days: days_observed.clamp(shortest_history, longest_history) }
 }
 
-// One supply in one kit. The inspector's bag is a shelf that requires and uses nothing.
-pub data Shelf { stock: Stock = Stock(), required: Size = 0, pace: Pace = Pace {} }
+// One supply in one kit. The spares in the inspector's bag are a shelf that requires and uses
+// nothing. What's `held` for a kit counts toward its waste, but never toward its required contents.
+pub data Shelf {
+  stock: Stock = Stock(),
+  required: Size = 0,
+  pace: Pace = Pace {},
+  held: List<Arrival> = [],
+}
+
+// Whether it uses nothing, and has nothing held for it.
+pub fn Shelf.is_idle(self) -> Bool { @pace.packs == 0 and @held.is_empty() }
 
 // ## What the projection means
 
@@ -40,16 +50,50 @@ pub spec fn thrown_away(dated: fn(Int) -> Int, pace: Pace, today: Int, last: Int
   earlier + max(dated(last) - demand_left, 0)
 }
 
-// An undated pack is never thrown away.
+// The same for a kit that also has packs held for it. Those that come in time compete with its own,
+// and the rest are thrown away.
+pub spec fn wasted(
+  dated: fn(Int) -> Int,
+  held: fn(Int, Int) -> Int,
+  pace: Pace,
+  today: Int,
+  last: Int,
+) -> Int {
+  thrown_away(
+    day => dated(day) + arrivals.in_time(held, pace, today, today, day),
+    pace,
+    today,
+    last,
+  )
+    + range_list(today, last + 1)
+      .sum(day => held(today, day) - arrivals.in_time(held, pace, today, today, day))
+}
+
+// What the kit would lose with just its own packs. An undated pack is never thrown away.
 pub spec fn Shelf.lost_by(self, today: Int, last: Int) -> Int {
   thrown_away(day => @stock.dated(day), @pace, today, min(last, stock.undated - 1))
 }
 
-pub spec fn Shelf.wastes(self, outlook: Outlook) -> Int { @lost_by(outlook.today, outlook.horizon) }
+pub spec fn Shelf.wastes_by(self, today: Int, last: Int) -> Int {
+  wasted(
+    day => @stock.dated(day),
+    (from, day) => joining(@held, from, day),
+    @pace,
+    today,
+    min(last, stock.undated - 1),
+  )
+}
+
+pub spec fn Shelf.wastes(self, outlook: Outlook) -> Int {
+  @wastes_by(outlook.today, outlook.horizon)
+}
 
 // The packs that come due by the horizon, and are used before they do.
 pub spec fn Shelf.uses_in_time(self, outlook: Outlook) -> Int {
-  @stock.due(outlook.today, min(outlook.horizon, stock.undated - 1)) - @wastes(outlook)
+  (today, last) = (outlook.today, min(outlook.horizon, stock.undated - 1))
+  @stock.due(today, last)
+    + range_list(today, last + 1).sum(day => joining(@held, today, day))
+    - @wastes(outlook)
 }
 
 // The in-date packs that the shelf holds at the deadline. It's negative if it runs out before then.
@@ -65,7 +109,7 @@ pub spec fn Shelf.lacks(self, outlook: Outlook, deadline: Deadline) -> Int {
 
 // Expired packs never count. Shelves that differ only in those are as short, and waste as much.
 pub proof fn expired_packs_are_ignored(a: Shelf, b: Shelf, outlook: Outlook, deadline: Deadline) {
-  require a.required == b.required and a.pace == b.pace
+  require a.required == b.required and a.pace == b.pace and a.held == b.held
   require every day: Int {
     day < outlook.today or a.stock.dated(day) == b.stock.dated(day)
   }
@@ -74,8 +118,16 @@ pub proof fn expired_packs_are_ignored(a: Shelf, b: Shelf, outlook: Outlook, dea
   claim a.wastes(outlook) == b.wastes(outlook)
 
   alike(a, b, outlook.today, outlook.next_round - 1)
-  alike(a, b, outlook.today, outlook.horizon)
   alike(a, b, outlook.today, stock.undated)
+  same_packs(
+    day => a.stock.dated(day),
+    (from, day) => joining(a.held, from, day),
+    day => b.stock.dated(day),
+    (from, day) => joining(b.held, from, day),
+    a.pace,
+    outlook.today,
+    min(outlook.horizon, stock.undated - 1),
+  )
 }
 
 // What's missing today is never left out of what's needed by the next round.
@@ -108,10 +160,10 @@ pub proof fn buying_the_shortfall_fills(
 // ## Working it out
 
 // The whole packs that will have been used by the end of `day`.
-fn Shelf.demand(self, today: Day, day: Day) -> Int { @pace.packs * (day - today) / @pace.days }
+pub fn Pace.demand(self, today: Day, day: Day) -> Int { @packs * (day - today) / @days }
 
-// The packs that are in date today, but will pass a last day up to `through` without being used.
-// By each expiry date, the packs that have come due beyond the demand are lost.
+// The kit's own packs that are in date today, but will pass a last day up to `through` without
+// being used. By each expiry date, the packs that have come due beyond the demand are lost.
 fn Shelf.unused(self, today: Day, through: Int) -> Int {
   claim result == @lost_by(today, through)
 
@@ -136,25 +188,55 @@ fn Shelf.unused(self, today: Day, through: Int) -> Int {
     proof one_more_day(self, today, lot.last_day)
     spec reached = lot.last_day
     due += lot.packs
-    lost = max(lost, due - @demand(today, lot.last_day))
+    lost = max(lost, due - @pace.demand(today, lot.last_day))
   }
 
   proof quiet_days(self, today, reached, last)
   lost
 }
 
+// A shelf that has the held packs that come in time as its own, and the ones that don't.
+data Pooled { shelf: Shelf, too_late: Stock }
+
+fn Shelf.pooled(self, today: Day) -> Pooled {
+  claim result.is_of(self, today)
+
+  arrivals.Split { in_time, too_late } = arrivals.split(@held, @pace, today)
+  var own = copy @stock
+  own.add_all(in_time)
+  Pooled { shelf: Shelf { stock: own, pace: @pace }, too_late }
+}
+
+fn Pooled.unused(self, today: Day, through: Int) -> Int {
+  @shelf.unused(today, through) + @too_late.expiring(today, through)
+}
+
 // Packs that have already expired are past saving, and aren't counted.
 pub fn Shelf.waste(self, outlook: Outlook) -> Int {
   claim result == @wastes(outlook)
 
-  @unused(outlook.today, outlook.horizon)
+  if @held.is_empty() {
+    proof nothing_held(self, outlook.today, outlook.horizon)
+    return @unused(outlook.today, outlook.horizon)
+  }
+
+  pooled = @pooled(outlook.today)
+  proof pooling(self, pooled, outlook.today, outlook.horizon)
+  pooled.unused(outlook.today, outlook.horizon)
 }
 
 pub fn Shelf.used_in_time(self, outlook: Outlook) -> Int {
   claim result == @uses_in_time(outlook)
 
-  lasting = @stock.usable(min(outlook.horizon + 1, stock.undated))
-  @stock.usable(outlook.today) - lasting - @waste(outlook)
+  (today, last) = (outlook.today, min(outlook.horizon, stock.undated - 1))
+  proof held_by_days(@held, today, last)
+  held = @held.sum(arrival => if arrival.due >= today and today <= arrival.lot.last_day <= last {
+    arrival.lot.packs
+  } else {
+    0
+  })
+
+  @stock.expiring(today, last) + held - @waste(outlook)
 }
 
 // The packs that make up `waste`.
@@ -163,50 +245,66 @@ pub fn Shelf.wasted_lots(self, outlook: Outlook) -> List<Lot> {
   claim every lot in result {
     outlook.today <= lot.last_day <= outlook.horizon
       and lot.packs
-        == @lost_by(outlook.today, lot.last_day) - @lost_by(outlook.today, lot.last_day - 1)
+        == @wastes_by(outlook.today, lot.last_day) - @wastes_by(outlook.today, lot.last_day - 1)
   }
 
-  var wasted = List<Lot>(), earlier = 0
+  pooled = @pooled(outlook.today)
+  var all = copy pooled.shelf.stock
+  all.add_all(pooled.too_late)
+
+  var unused = List<Lot>(), earlier = 0
   spec var reached = outlook.today - 1
-  for at, lot in @stock.lots {
+  for at, lot in all.lots {
     invariant reached
-      == if at == 0 {
-        outlook.today - 1
-      } else {
-        max(@stock.lots[at - 1].last_day, outlook.today - 1)
-      }
+      == if at == 0 { outlook.today - 1 } else { max(all.lots[at - 1].last_day, outlook.today - 1) }
 
-    invariant earlier == @lost_by(outlook.today, min(reached, outlook.horizon))
-    invariant wasted.sum(each => each.packs) == earlier
+    invariant earlier == @wastes_by(outlook.today, min(reached, outlook.horizon))
+    invariant unused.sum(each => each.packs) == earlier
 
-    proof quiet_days(
+    proof stock.listed_once(all, at)
+    proof nothing_expires(
       self,
+      pooled,
       outlook.today,
       min(reached, outlook.horizon),
       min(max(lot.last_day - 1, reached), outlook.horizon),
     )
     spec reached = max(lot.last_day, reached)
-    so_far = @unused(outlook.today, min(lot.last_day, outlook.horizon))
-    if so_far > earlier { wasted.push(Lot { ..lot, packs: so_far - earlier }) }
+    proof pooling(self, pooled, outlook.today, min(lot.last_day, outlook.horizon))
+    so_far = pooled.unused(outlook.today, min(lot.last_day, outlook.horizon))
+    if so_far > earlier { unused.push(Lot { ..lot, packs: so_far - earlier }) }
     earlier = so_far
   }
 
-  proof quiet_days(self, outlook.today, min(reached, outlook.horizon), outlook.horizon)
-  wasted
+  proof nothing_expires(self, pooled, outlook.today, min(reached, outlook.horizon), outlook.horizon)
+  unused
 }
 
-// How many more packs with this last day the shelf could take without wasting any more.
+// How many more packs with this last day the shelf could take without wasting any more, if
+// nothing is held for it.
 pub fn Shelf.room(self, outlook: Outlook, last_day: Day) -> Int {
   require outlook.today <= last_day <= outlook.horizon
 
-  var due = 0, slack = @demand(outlook.today, last_day)
+  var due = 0, slack = @pace.demand(outlook.today, last_day)
   for lot in @stock.lots {
     if lot.last_day < outlook.today or lot.last_day > outlook.horizon { continue }
     due += lot.packs
-    slack = min(slack, @demand(outlook.today, max(lot.last_day, last_day)) - due)
+    slack = min(slack, @pace.demand(outlook.today, max(lot.last_day, last_day)) - due)
   }
 
   slack + @waste(outlook)
+}
+
+// How many more packs with this last day could be held for the shelf until the next round, without
+// its wasting any more.
+pub fn Shelf.room_later(self, outlook: Outlook, last_day: Day) -> Int {
+  require outlook.today <= last_day <= outlook.horizon
+
+  most = @pace.demand(outlook.today, last_day) - @pace.demand(outlook.today, outlook.next_round)
+  if most <= 0 { return 0 }
+  var offered = copy self
+  offered.held.push(Arrival { due: outlook.next_round, lot: Lot { last_day, packs: most } })
+  most - (offered.waste(outlook) - @waste(outlook))
 }
 
 // When a shelf has to hold its required contents.
@@ -221,7 +319,7 @@ pub fn Shelf.gap(self, outlook: Outlook, deadline: Deadline) -> Int {
   if deadline is :today { return gap_today }
 
   expiring = @unused(outlook.today, outlook.next_round - 1)
-  gap_today + expiring + @demand(outlook.today, outlook.next_round)
+  gap_today + expiring + @pace.demand(outlook.today, outlook.next_round)
 }
 
 // A kit is never short of a supply that it doesn't require, even if it uses it.

@@ -31,6 +31,12 @@ fn live_through(shelf: Shelf, last: Int) -> (List<Int>, Int, Int) {
   packs.retain(day => day >= 0)
   var thrown_away = List<Int>(), owed = 0, missed = 0
   for day in 1..=last {
+    for arrival in shelf.held {
+      if arrival.due != day - 1 or arrival.lot.last_day < 0 { continue }
+      packs.grow_by(arrival.lot.packs, arrival.lot.last_day)
+      packs.sort()
+    }
+
     while packs.first() is some(first) and first < day { thrown_away.push(packs.remove(0)) }
     owed += shelf.pace.packs
     while owed >= shelf.pace.days {
@@ -80,5 +86,68 @@ test "a shelf's room is the most that it can take without more waste" (
   shelf.stock.add(Lot { last_day, packs: shelf.room(outlook, last_day) })
   expect shelf.waste(outlook) == waste
   shelf.stock.add(Lot { last_day, packs: 1 })
+  expect shelf.waste(outlook) == waste + 1
+}
+
+// ## Held packs
+
+fn arrival(due: Day, last_day: Day, packs: Size) -> Arrival {
+  Arrival { due, lot: Lot { last_day, packs } }
+}
+
+test "held packs miss what's used until the end of their due day" {
+  for (last_day, waste) in [(60, 0), (50, 1), (40, 2), (39, 3), (30, 3), (91, 0)] {
+    shelf = Shelf { ..shelf_of([(900, 6)], 3, 3), held: [arrival(30, last_day, 3)] }
+    expect shelf.waste(outlook) == waste
+  }
+}
+
+test "held packs can crowd out a kit's own, and never make up its shortfall" {
+  shelf = shelf_of([(60, 6)], 9, 3)
+  crowded = Shelf { ..shelf, held: [arrival(0, 50, 2)] }
+  expect crowded.wasted_lots(outlook) == [Lot { last_day: 60, packs: 2 }]
+  for deadline in Deadline.all {
+    expect crowded.shortfall(outlook, deadline) == shelf.shortfall(outlook, deadline)
+  }
+}
+
+// Coarse days make ties likely, between due days, last days and uses.
+type Step = Int where 0 <= it <= 20
+type Handful = Int where 0 <= it <= 5
+
+fn shelf_with_held(lots: [(Step, Handful)], held: [(Step, Step, Handful)], used: Few) -> Shelf {
+  Shelf {
+    ..shelf_of(lots.first_items(4).map(((day, packs)) => (Day(day * 5), Size(packs))), 0, used),
+    held: held.first_items(6).map(((due, day, packs)) => arrival(due * 5 / 2, day * 5, packs)),
+  }
+}
+
+test "waste with held packs matches living day by day" (
+  lots: List<(Step, Handful)>,
+  held: List<(Step, Step, Handful)>,
+  used: Few,
+) {
+  shelf = shelf_with_held(lots, held, used)
+  thrown_away = live_through(shelf, outlook.horizon + 1).0.sorted()
+  expect shelf.waste(outlook) == thrown_away.size
+  expect shelf.wasted_lots(outlook).flat_map(lot => List.filled(lot.packs, Int(lot.last_day)))
+    == thrown_away
+
+  all = shelf.stock.lots + shelf.held.map(each => each.lot)
+  expect shelf.used_in_time(outlook) + thrown_away.size
+    == all.sum(lot => if lot.last_day <= outlook.horizon { lot.packs } else { 0 })
+}
+
+test "a shelf's room later is the most that can be held for it without more waste" (
+  lots: List<(Step, Handful)>,
+  held: List<(Step, Step, Handful)>,
+  used: Few,
+  last_day: SoonDay,
+) {
+  var shelf = shelf_with_held(lots, held, used)
+  waste = shelf.waste(outlook)
+  shelf.held.push(arrival(outlook.next_round, last_day, shelf.room_later(outlook, last_day)))
+  expect shelf.waste(outlook) == waste
+  shelf.held.push(arrival(outlook.next_round, last_day, 1))
   expect shelf.waste(outlook) == waste + 1
 }

@@ -287,7 +287,7 @@ fn Rotation.undermines(self, at: Size, changed: Shelf) -> Bool {
   }
 
   // The bag can be in thousands of swaps, so it pays not to go through them.
-  if at == bag and changed.pace.packs == 0 and @end[at].pace.packs == 0 {
+  if at == bag and changed.is_idle() and @end[at].is_idle() {
     prove every made in @swaps {
       made.swap.saves_at(changed, at, @outlook) == made.swap.saves_at(@end[at], at, @outlook)
     } by {

@@ -74,6 +74,13 @@ pub fn Stock.usable(self, today: Day) -> Size {
   @lots.sum(lot => if lot.last_day >= today { lot.packs } else { 0 })
 }
 
+// The dated packs that have a last day from `first` to `last`.
+pub fn Stock.expiring(self, first: Day, last: Int) -> Size {
+  claim result == @due(first, min(last, undated - 1))
+
+  @lots.sum(lot => if first <= lot.last_day <= min(last, undated - 1) { lot.packs } else { 0 })
+}
+
 pub fn Stock.expired(self, today: Day) -> List<Lot> {
   claim every day: Int {
     result.sum(lot => lot.dated(day)) == if day < today { @dated(day) } else { 0 }

@@ -1,4 +1,5 @@
 // A swap of one supply: what it takes and leaves at each stop, and what it saves.
+import ./arrivals { joining }
 import ./projection { Outlook, Shelf }
 import ./stock { Lot }
 
@@ -38,8 +39,13 @@ pub spec fn Swap.undone(self, after: Shelf, stop: Int, day: Int) -> Int {
 // How many more packs the shelf would then waste. `after` is the shelf at the end of the round.
 pub spec fn Swap.saves_at(self, after: Shelf, stop: Int, outlook: Outlook) -> Int {
   last = min(outlook.horizon, stock.undated - 1)
-  projection.thrown_away(day => @undone(after, stop, day), after.pace, outlook.today, last)
-    - after.wastes(outlook)
+  projection.wasted(
+    day => @undone(after, stop, day),
+    (from, day) => joining(after.held, from, day),
+    after.pace,
+    outlook.today,
+    last,
+  ) - after.wastes(outlook)
 }
 
 // How many more packs would be wasted if this swap were left out, and all else were done as
@@ -71,7 +77,9 @@ pub fn Swap.saving_at(self, after: Shelf, stop: Size, outlook: Outlook) -> Int {
   if @aging.from == stop { without.stock.add(@aging.lot) }
   proof projection.same_packs(
     day => @undone(after, stop, day),
+    (from, day) => joining(after.held, from, day),
     day => without.stock.dated(day),
+    (from, day) => joining(without.held, from, day),
     after.pace,
     outlook.today,
     min(outlook.horizon, stock.undated - 1),
@@ -119,7 +127,7 @@ pub fn Swap.joined(self, other: Swap) -> Swap {
 
 // Stop 0 uses nothing and is left nothing, so what a swap saves there doesn't depend on its stock.
 pub proof fn saves_alike_at_start(swap: Swap, a: Shelf, b: Shelf, outlook: Outlook) {
-  require a.pace.packs == 0 and b.pace.packs == 0
+  require a.is_idle() and b.is_idle()
   claim swap.saves_at(a, 0, outlook) == swap.saves_at(b, 0, outlook)
 
   saves_what_it_takes(swap, a, outlook)
@@ -127,12 +135,24 @@ pub proof fn saves_alike_at_start(swap: Swap, a: Shelf, b: Shelf, outlook: Outlo
 }
 
 proof fn saves_what_it_takes(swap: Swap, shelf: Shelf, outlook: Outlook) {
-  require shelf.pace.packs == 0
+  require shelf.is_idle()
 
   spec last = min(outlook.horizon, stock.undated - 1)
   claim swap.saves_at(shelf, 0, outlook)
     == range_list(outlook.today, last + 1).sum(day => swap.takes(0, day))
 
-  projection.none_is_used(day => swap.undone(shelf, 0, day), shelf.pace, outlook.today, last)
-  projection.none_is_used(day => shelf.stock.dated(day), shelf.pace, outlook.today, last)
+  projection.none_is_used(
+    day => swap.undone(shelf, 0, day),
+    (from, day) => joining(shelf.held, from, day),
+    shelf.pace,
+    outlook.today,
+    last,
+  )
+  projection.none_is_used(
+    day => shelf.stock.dated(day),
+    (from, day) => joining(shelf.held, from, day),
+    shelf.pace,
+    outlook.today,
+    last,
+  )
 }

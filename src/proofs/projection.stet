@@ -73,22 +73,167 @@ proof fn gains(before: Stock, lot: Lot, after: Stock, today: Int, last: Int) {
   }
 }
 
-// The projection only depends on how many packs there are of each date.
-pub proof fn same_packs(a: fn(Int) -> Int, b: fn(Int) -> Int, pace: Pace, today: Day, last: Int) {
+// The projection only depends on how many packs there are of each date that it covers.
+pub proof fn same_packs(
+  a: fn(Int) -> Int,
+  held_a: fn(Int, Int) -> Int,
+  b: fn(Int) -> Int,
+  held_b: fn(Int, Int) -> Int,
+  pace: Pace,
+  today: Day,
+  last: Int,
+) {
   require last <= stock.undated
-  require every day: Int { a(day) == b(day) }
+  require every day: Int { day < today or day > last or a(day) == b(day) }
+  require every from: Int, day: Int { held_a(from, day) == held_b(from, day) }
+  claim wasted(a, held_a, pace, today, last) == wasted(b, held_b, pace, today, last)
+
+  prove every day: Int {
+    arrivals.reached(held_a, pace, today, today, day)
+      == arrivals.reached(held_b, pace, today, today, day)
+  } by {
+    arrivals.same_held(held_a, held_b, pace, today, today, day)
+  }
+
+  prove range_list(today, last + 1)
+      .sum(day => held_a(today, day) - arrivals.in_time(held_a, pace, today, today, day))
+    == range_list(today, last + 1)
+      .sum(day => held_b(today, day) - arrivals.in_time(held_b, pace, today, today, day))
+
+  same_own_packs(
+    day => a(day) + arrivals.in_time(held_a, pace, today, today, day),
+    day => b(day) + arrivals.in_time(held_b, pace, today, today, day),
+    pace,
+    today,
+    last,
+  )
+}
+
+proof fn same_own_packs(a: fn(Int) -> Int, b: fn(Int) -> Int, pace: Pace, today: Day, last: Int) {
+  require last <= stock.undated
+  require every day: Int { day < today or day > last or a(day) == b(day) }
   claim thrown_away(a, pace, today, last) == thrown_away(b, pace, today, last)
   decreases max(last - today + 1, 0)
 
-  if last >= today { same_packs(a, b, pace, today, last - 1) }
+  if last >= today { same_own_packs(a, b, pace, today, last - 1) }
 }
 
-// A shelf that uses nothing throws away all that expires.
-pub proof fn none_is_used(dated: fn(Int) -> Int, pace: Pace, today: Day, last: Int) {
+// With nothing held, a kit wastes just what it throws away of its own.
+proof fn only_own_packs(
+  dated: fn(Int) -> Int,
+  held: fn(Int, Int) -> Int,
+  pace: Pace,
+  today: Day,
+  last: Int,
+) {
+  require last <= stock.undated
+  require every from: Int, day: Int { held(from, day) == 0 }
+  claim wasted(dated, held, pace, today, last) == thrown_away(dated, pace, today, last)
+
+  arrivals.none_is_held(held, pace, today, today)
+  same_own_packs(
+    day => dated(day) + arrivals.in_time(held, pace, today, today, day),
+    dated,
+    pace,
+    today,
+    last,
+  )
+}
+
+proof fn nothing_held(shelf: Shelf, today: Day, last: Int) {
+  require shelf.held.is_empty()
+  claim shelf.wastes_by(today, last) == shelf.lost_by(today, last)
+
+  only_own_packs(
+    day => shelf.stock.dated(day),
+    (from, day) => joining(shelf.held, from, day),
+    shelf.pace,
+    today,
+    min(last, stock.undated - 1),
+  )
+}
+
+// A shelf that uses nothing, and has nothing held for it, throws away all that expires.
+pub proof fn none_is_used(
+  dated: fn(Int) -> Int,
+  held: fn(Int, Int) -> Int,
+  pace: Pace,
+  today: Day,
+  last: Int,
+) {
   require pace.packs == 0 and last <= stock.undated
   require every day: Int { dated(day) >= 0 }
-  claim thrown_away(dated, pace, today, last) == range_list(today, last + 1).sum(dated)
+  require every from: Int, day: Int { held(from, day) == 0 }
+  claim wasted(dated, held, pace, today, last) == range_list(today, last + 1).sum(dated)
   decreases max(last - today + 1, 0)
 
-  if last >= today { none_is_used(dated, pace, today, last - 1) }
+  only_own_packs(dated, held, pace, today, last)
+  only_own_packs(dated, held, pace, today, last - 1)
+  if last >= today { none_is_used(dated, held, pace, today, last - 1) }
+}
+
+proof fn held_by_days(held: [Arrival], today: Day, last: Int) {
+  claim range_list(today, last + 1).sum(day => joining(held, today, day))
+    == held.sum(arrival => if arrival.due >= today and today <= arrival.lot.last_day <= last {
+      arrival.lot.packs
+    } else {
+      0
+    })
+
+  decreases max(last - today + 1, 0)
+
+  if last >= today { held_by_days(held, today, last - 1) }
+}
+
+spec fn Pooled.is_of(self, shelf: Shelf, today: Int) -> Bool {
+  @shelf.pace == shelf.pace and every day: Int {
+    in_time = arrivals.in_time(
+      (from, last) => joining(shelf.held, from, last),
+      shelf.pace,
+      today,
+      today,
+      day,
+    )
+    @shelf.stock.dated(day) == shelf.stock.dated(day) + in_time
+      and @too_late.dated(day) == joining(shelf.held, today, day) - in_time
+  }
+}
+
+proof fn pooling(shelf: Shelf, pooled: Pooled, today: Day, last: Int) {
+  require pooled.is_of(shelf, today)
+  claim shelf.wastes_by(today, last)
+    == pooled.shelf.lost_by(today, last) + pooled.too_late.due(today, min(last, stock.undated - 1))
+
+  due_by_days(pooled.too_late, today, min(last, stock.undated - 1))
+  same_own_packs(
+    day => shelf.stock.dated(day) + arrivals.in_time(
+      (from, each) => joining(shelf.held, from, each),
+      shelf.pace,
+      today,
+      today,
+      day,
+    ),
+    day => pooled.shelf.stock.dated(day),
+    shelf.pace,
+    today,
+    min(last, stock.undated - 1),
+  )
+}
+
+// Nothing is wasted on days when neither the kit's own packs nor the held ones expire.
+proof fn nothing_expires(shelf: Shelf, pooled: Pooled, today: Day, after: Int, last: Int) {
+  require pooled.is_of(shelf, today) and after <= last
+  require every day: Int {
+    if max(after, today - 1) < day <= last {
+      pooled.shelf.stock.dated(day) + pooled.too_late.dated(day) == 0
+    }
+  }
+
+  claim shelf.wastes_by(today, last) == shelf.wastes_by(today, after)
+
+  pooling(shelf, pooled, today, after)
+  pooling(shelf, pooled, today, last)
+  quiet_days(pooled.shelf, today, after, last)
+  due_by_days(pooled.too_late, today, min(after, stock.undated - 1))
+  due_by_days(pooled.too_late, today, min(last, stock.undated - 1))
 }
