@@ -18,6 +18,25 @@ pub spec fn joining(held: [Arrival], from: Int, day: Int) -> Int {
   held.sum(arrival => arrival.joining(from, day))
 }
 
+// Removes these packs, as far as they're held until that day.
+pub fn remove_up_to(edit held: List<Arrival>, gone: Arrival) {
+  claim every from: Int, day: Int {
+    due_then = joining(old held, gone.due, day) - joining(old held, gone.due + 1, day)
+    joining(held, from, day)
+      == joining(old held, from, day) - min(gone.joining(from, day), due_then)
+  }
+
+  packs = held.sum(arrival => if arrival.is_like(gone) { arrival.lot.packs } else { 0 })
+  held.retain(arrival => not arrival.is_like(gone))
+  if packs > gone.lot.packs {
+    held.push(Arrival { ..gone, lot: Lot { ..gone.lot, packs: packs - gone.lot.packs } })
+  }
+}
+
+fn Arrival.is_like(self, other: Arrival) -> Bool {
+  @due == other.due and @lot.last_day == other.lot.last_day
+}
+
 // Of the packs that are due on `from` or later, and have a last day up to `last`, how many the kit
 // could use if it had no others. `held` counts them as `joining` does. Those of each date get
 // what's called for after `from`, less what earlier dates got, if they're due then or could be used

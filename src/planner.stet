@@ -261,9 +261,7 @@ fn Search.need(self, stop: Size, deadline: Deadline) -> Int {
 
 fn Search.added_need(self, swap: Swap, trial: Trial, deadline: Deadline) -> Int {
   var changed: List<(Size, Shelf)> = [(swap.aging.from, trial.giver), (swap.aging.to, trial.taker)]
-  if swap.replacement is some(move) and trial.donor is some(donor) {
-    changed.push((move.from, donor))
-  }
+  if swap.other_donor() is some(stop) and trial.donor is some(donor) { changed.push((stop, donor)) }
 
   outlook = @planned.outlook
   changed.sum(((stop, shelf)) => {

@@ -1,5 +1,6 @@
 // One supply's moves along a round. The planner proposes them, and this module only accepts those
 // that keep the rules.
+import ./arrivals { Arrival, joining }
 import ./projection { Outlook, Shelf }
 import ./stock { Day, Lot }
 import ./swap { Move, Swap, saves_alike_at_start }
@@ -14,19 +15,28 @@ pub spec fn dated_before(shelves: [Shelf], stop: Int, day: Int) -> Int {
   shelves[..stop.clamp(0, shelves.size)].sum(shelf => shelf.stock.dated(day))
 }
 
+// How many the carry-overs have taken before it.
+pub spec fn held_before(swaps: [MadeSwap], stop: Int, day: Int) -> Int {
+  claim result >= 0
+
+  swaps.sum(made => made.swap.held_before(stop, day))
+}
+
 pub spec fn total_waste(shelves: [Shelf], outlook: Outlook) -> Int {
   shelves.sum(shelf => shelf.wastes(outlook))
 }
 
-// `start` is what each shelf holds before the round, and `end` is what it will hold afterward.
+// `start` is what each shelf holds before the round, and `end` is what it will hold afterward. The
+// shelves after `last_stop` are those of kits that aren't visited.
 pub type Rotation {
   pub readonly outlook: Outlook,
+  pub readonly last_stop: Size,
   pub readonly start: List<Shelf>,
   pub readonly end: List<Shelf>,
   pub readonly swaps: List<MadeSwap>,
   pub readonly saved_by_restocking: Int,
 }
-  claim @end.size == @start.size
+  claim @end.size == @start.size and @last_stop < @end.size
   claim every at in 0..@end.size {
     @end[at].required == @start[at].required and @end[at].pace == @start[at].pace
   }
@@ -47,14 +57,36 @@ pub type Rotation {
     }
   }
 
-  // No stretch from the start of the round ends up with packs that it didn't have.
+  // No stretch from the start of the round ends up with packs that it didn't have, or that are
+  // held.
   claim every stop: Int, day: Int {
-    dated_before(@end, stop, day) <= dated_before(@start, stop, day)
+    dated_before(@end, stop, day) + held_before(@swaps, stop, day)
+      <= dated_before(@start, stop, day)
   }
 
   // No pack is lost or made up.
   claim every day: Int {
-    dated_before(@end, @end.size, day) == dated_before(@start, @end.size, day)
+    dated_before(@end, @end.size, day) + held_before(@swaps, @end.size, day)
+      == dated_before(@start, @end.size, day)
+  }
+
+  // A kit that isn't visited gives and gets nothing today, and carry-overs are due at the next
+  // round.
+  claim every at in @last_stop + 1..@end.size {
+    every day: Int { @end[at].stock.dated(day) == @start[at].stock.dated(day) }
+  }
+
+  claim every made in @swaps {
+    made.swap.follows_round(@last_stop)
+      and (made.swap.due is none or made.swap.due == @outlook.next_round)
+  }
+
+  // What's held for a kit is what already was, and what its carry-overs add.
+  claim every at in 0..@end.size {
+    every from: Int, day: Int {
+      joining(@end[at].held, from, day)
+        == joining(@start[at].held, from, day) + @swaps.sum(made => made.swap.holds(at, from, day))
+    }
   }
 
   // What a kit ends up without is just what its swaps take, and it ends up with all that they
@@ -75,8 +107,16 @@ pub type Rotation {
   claim total_waste(@start, @outlook) - total_waste(@end, @outlook)
     == @swaps.sum(made => made.packs_saved) + @saved_by_restocking
 
-pub fn Rotation.new(outlook: Outlook, shelves: [Shelf]) -> Rotation {
-  Rotation { outlook, start: copy shelves, end: copy shelves, swaps: [], saved_by_restocking: 0 }
+// The last of the shelves are those of the `unvisited` kits.
+pub fn Rotation.new(outlook: Outlook, shelves: [Shelf], unvisited: Size = 0) -> Rotation {
+  Rotation {
+    outlook,
+    last_stop: shelves.size - unvisited - 1,
+    start: copy shelves,
+    end: copy shelves,
+    swaps: [],
+    saved_by_restocking: 0,
+  }
 }
 
 // The projected waste if the round is walked as it now stands.
@@ -101,13 +141,18 @@ fn put(edit shelves: List<Shelf>, at: Size, take shelf: Shelf) {
   shelves[at] = shelf
 }
 
-// Returns the two shelves once the lot has gone from the first to the second, or none if it has
-// expired, or the first doesn't have it or can't spare it.
-fn hand_over(take giver: Shelf, take taker: Shelf, lot: Lot, today: Day) -> (Shelf, Shelf)? {
+// Returns the shelf without the lot, or none if that has expired, or the shelf doesn't have it or
+// can't spare it.
+fn give_up(take giver: Shelf, lot: Lot, today: Day) -> Shelf? {
   if lot.last_day < today or not giver.stock.remove(lot) { return none }
-  if giver.stock.usable(today) < giver.required { return none }
+  if giver.stock.usable(today) < giver.required { none } else { giver }
+}
+
+// Returns the two shelves once the first has given the lot to the second.
+fn hand_over(take giver: Shelf, take taker: Shelf, lot: Lot, today: Day) -> (Shelf, Shelf)? {
+  gave = try give_up(giver, lot, today)
   taker.stock.add(lot)
-  (giver, taker)
+  (gave, taker)
 }
 
 // A stop's lists can't both take and leave packs of one date, since the two would cancel out.
@@ -123,17 +168,24 @@ fn Rotation.cancels_out(self, move: Move) -> Bool {
   not @may_give(move.from, move.lot.last_day) or not @may_get(move.to, move.lot.last_day)
 }
 
-// The shelves that a swap would change, as they would then be. The donor gives the replacement.
+// The shelves that a swap would change, as they would then be. The donor gives the replacement,
+// unless the taker does.
 pub data Trial { donor: Shelf?, giver: Shelf, taker: Shelf, packs_saved: Int }
 
 // Whether `after` is what the swap makes of the shelf at a stop, and keeps the rules for one shelf.
 spec fn Rotation.may_become(self, swap: Swap, at: Int, after: Shelf) -> Bool {
   if not (0 <= at < @end.size and at < @start.size) { return false }
   (start, before, today) = (@start[at].stock, @end[at], @outlook.today)
+  gives = at == swap.aging.from or swap.replacement?.from == at
   after.required == before.required
     and after.pace == before.pace
-    and (at == swap.aging.to or after.stock.in_date(today) >= after.required)
-    and (at != swap.aging.to or after.stock.in_date(today) >= before.stock.in_date(today))
+    and after.stock.in_date(today)
+      >= (if gives { after.required } else { before.stock.in_date(today) })
+    and ((swap.due is none and not gives)
+      or after.lacks(@outlook, :next_round) <= before.lacks(@outlook, :next_round))
+    and (every from: Int, day: Int {
+      joining(after.held, from, day) == joining(before.held, from, day) + swap.holds(at, from, day)
+    })
     and every day: Int {
       (taken, left) = (swap.takes(at, day), swap.leaves(at, day))
       after.stock.dated(day) == before.stock.dated(day) - taken + left
@@ -150,17 +202,19 @@ pub fn Rotation.try_out(self, swap: Swap) -> Trial? {
     swap.fits(@end.size)
       and @may_become(swap, swap.aging.from, trial.giver)
       and @may_become(swap, swap.aging.to, trial.taker)
-      and (trial.donor is none) == (swap.replacement is none)
-      and if swap.replacement is some(move) and trial.donor is some(donor) {
-        @may_become(swap, move.from, donor)
+      and swap.follows_round(@last_stop)
+      and (swap.due is none or swap.due == @outlook.next_round)
+      and (trial.donor is none) == (swap.other_donor() is none)
+      and if swap.other_donor() is some(stop) and trial.donor is some(donor) {
+        @may_become(swap, stop, donor)
       } else {
         true
       }
   }
 
   claim if result is some(trial) {
-    at_donor = if swap.replacement is some(move) and trial.donor is some(donor) {
-      @saves(move.from, donor)
+    at_donor = if swap.other_donor() is some(stop) and trial.donor is some(donor) {
+      @saves(stop, donor)
     } else {
       0
     }
@@ -170,22 +224,39 @@ pub fn Rotation.try_out(self, swap: Swap) -> Trial? {
         == at_donor + @saves(swap.aging.from, trial.giver) + @saves(swap.aging.to, trial.taker)
   }
 
-  if @cancels_out(swap.aging) { return none }
+  aging = swap.aging
+  if not swap.follows_round(@last_stop) { return none }
+  match swap.due {
+    some(due) => if due != @outlook.next_round or not @may_give(aging.from, aging.lot.last_day) {
+      return none
+    }
+    none => if @cancels_out(aging) { return none }
+  }
 
-  var donor: Shelf? = none, replenished = copy @end[swap.aging.from], packs_saved = 0
+  var donor: Shelf? = none, packs_saved = 0
+  var replenished = copy @end[aging.from], taker = copy @end[aging.to]
   if swap.replacement is some(move) {
-    if move.to != swap.aging.from or move.lot.last_day == swap.aging.lot.last_day { return none }
+    if move.to != aging.from or move.lot.last_day == aging.lot.last_day { return none }
     if @cancels_out(move) { return none }
     (gave, got) = try hand_over(@end[move.from], replenished, move.lot, @outlook.today)
     if @end[move.from].falls_behind(gave, @outlook) { return none }
-    packs_saved += @saving(move.from, gave)
-    donor = gave
     replenished = got
+    if move.from == aging.to {
+      taker = gave
+    } else {
+      packs_saved += @saving(move.from, gave)
+      donor = gave
+    }
   }
 
-  (giver, taker) = try hand_over(replenished, @end[swap.aging.to], swap.aging.lot, @outlook.today)
-  if @end[swap.aging.from].falls_behind(giver, @outlook) { return none }
-  packs_saved += @saving(swap.aging.from, giver) + @saving(swap.aging.to, taker)
+  giver = try give_up(replenished, aging.lot, @outlook.today)
+  if @end[aging.from].falls_behind(giver, @outlook) { return none }
+  match swap.due {
+    some(due) => taker.held.push(Arrival { due, lot: aging.lot })
+    none => taker.stock.add(aging.lot)
+  }
+
+  packs_saved += @saving(aging.from, giver) + @saving(aging.to, taker)
   if packs_saved <= 0 { return none }
   Trial { donor, giver, taker, packs_saved }
 }
@@ -206,7 +277,7 @@ pub fn Rotation.make(edit self, swap: Swap) -> Bool {
     self == old self
   }
 
-  claim @start == old @start and @outlook == old @outlook
+  claim @start == old @start and @outlook == old @outlook and @last_stop == old @last_stop
 
   // So all of the fall in waste is put down to this swap.
   claim @saved_by_restocking == old @saved_by_restocking
@@ -215,6 +286,11 @@ pub fn Rotation.make(edit self, swap: Swap) -> Bool {
   claim if result {
     giver = swap.aging.from
     @end[giver].lacks(@outlook, :next_round) <= (old @end)[giver].lacks(@outlook, :next_round)
+  }
+
+  // And a carry-over leaves no kit at all shorter.
+  claim swap.due is none or every at in 0..@end.size {
+    @end[at].lacks(@outlook, :next_round) <= (old @end)[at].lacks(@outlook, :next_round)
   }
 
   trial = @try_out(swap) else return false
@@ -231,9 +307,9 @@ pub fn Rotation.make(edit self, swap: Swap) -> Bool {
 
   var saving = listed.swap.saving_at(trial.giver, swap.aging.from, @outlook)
     + listed.swap.saving_at(trial.taker, swap.aging.to, @outlook)
-  if swap.replacement is some(move) and trial.donor is some(donor) {
-    if @undermines(move.from, donor) { return false }
-    saving += listed.swap.saving_at(donor, move.from, @outlook)
+  if swap.other_donor() is some(stop) and trial.donor is some(donor) {
+    if @undermines(stop, donor) { return false }
+    saving += listed.swap.saving_at(donor, stop, @outlook)
   }
 
   if @undermines(swap.aging.from, trial.giver) or @undermines(swap.aging.to, trial.taker) {
@@ -244,9 +320,7 @@ pub fn Rotation.make(edit self, swap: Swap) -> Bool {
 
   spec before = @end
   spec saved = trial.packs_saved
-  if swap.replacement is some(move) and trial.donor is some(donor) {
-    put(edit @end, move.from, donor)
-  }
+  if swap.other_donor() is some(stop) and trial.donor is some(donor) { put(edit @end, stop, donor) }
 
   put(edit @end, swap.aging.from, trial.giver)
   put(edit @end, swap.aging.to, trial.taker)
@@ -273,6 +347,15 @@ pub fn Rotation.make(edit self, swap: Swap) -> Bool {
   prove every at: Int, day: Int {
     @swaps.sum(made => made.swap.leaves(at, day))
       == (old @swaps).sum(made => made.swap.leaves(at, day)) + swap.leaves(at, day)
+  }
+
+  prove every at: Int, from: Int, day: Int {
+    @swaps.sum(made => made.swap.holds(at, from, day))
+      == (old @swaps).sum(made => made.swap.holds(at, from, day)) + swap.holds(at, from, day)
+  }
+
+  prove every at: Int, day: Int {
+    held_before(@swaps, at, day) == held_before(old @swaps, at, day) + swap.held_before(at, day)
   }
 
   true
@@ -307,8 +390,11 @@ fn Rotation.undermines(self, at: Size, changed: Shelf) -> Bool {
 // Returns false, and changes nothing, if they've expired, the bag doesn't have them, or they'd
 // undo part of a swap or of what it saves.
 pub fn Rotation.restock(edit self, stop: Size, lot: Lot) -> Bool {
-  require stop != bag
-  claim @start == old @start and @outlook == old @outlook and @swaps == old @swaps
+  require bag < stop <= @last_stop
+  claim @start == old @start
+    and @outlook == old @outlook
+    and @swaps == old @swaps
+    and @last_stop == old @last_stop
   claim every at in bag + 1..@end.size {
     every day: Int { @end[at].stock.dated(day) >= (old @end)[at].stock.dated(day) }
   }

@@ -86,3 +86,55 @@ test "swaps of the same packs between the same kits are listed as one" {
     MadeSwap { swap: to_busy(aging(2), fresh(2)), packs_saved: 2 },
   ]
 }
+
+// ## Carry-overs
+
+// Stop 1 will use a pack every 10 days. Stop 2 uses nothing, and has just the 3 that it requires.
+fn busy_then_quiet(spares: [Lot], busy: [Lot], held: [Arrival] = []) -> Rotation {
+  Rotation(outlook, [
+    Shelf { stock: Stock.of(spares) },
+    Shelf { stock: Stock.of(busy), required: 3, pace: Pace.of(3, 30), held: copy held },
+    Shelf { stock: Stock.of([aging(3)]), required: 3 },
+  ])
+}
+
+fn carry_over(packs: Size, donor: Size = bag) -> Swap {
+  Swap {
+    aging: Move { from: 2, to: 1, lot: aging(packs) },
+    replacement: Move { from: donor, to: 2, lot: fresh(packs) },
+    due: outlook.next_round,
+  }
+}
+
+test "packs only go back along the round as a carry-over, which is due at the next round" {
+  var rotation = busy_then_quiet([fresh(3)], [fresh(6)])
+  expect not rotation.make(Swap { ..carry_over(3), due: none })
+  expect not rotation.make(Swap { ..carry_over(3), due: each(29, 31) })
+  expect not rotation.make(Swap { ..carry_over(3), replacement: none })
+  expect rotation.make(carry_over(3)) and rotation.swaps[0].packs_saved == 3
+  expect rotation.end.map(shelf => copy shelf.stock.lots) == [[], [fresh(6)], [fresh(3)]]
+  expect rotation.end[1].held == [Arrival { due: 30, lot: aging(3) }]
+}
+
+test "a carry-over takes a kit's packs, for a kit that isn't visited later" {
+  shelves = quiet_then_busy([aging(1)], [aging(4)]).start
+  held_for_busy = Swap { ..to_busy(aging(1)), due: outlook.next_round }
+  expect Rotation(outlook, shelves).try_out(held_for_busy) is none
+
+  unvisited = Rotation(outlook, shelves, unvisited: 1)
+  expect unvisited.try_out(held_for_busy) is not none
+  expect unvisited.try_out(to_busy(aging(1))) is none
+  from_bag = Move { from: bag, to: 2, lot: aging(1) }
+  expect unvisited.try_out(Swap { ..held_for_busy, aging: from_bag }) is none
+}
+
+test "a carry-over only saves what the packs that are already held leave room for" {
+  var rotation = busy_then_quiet([fresh(3)], [fresh(6)], [Arrival { due: 35, lot: aging(2) }])
+  expect rotation.make(carry_over(1)) and not rotation.make(carry_over(1))
+}
+
+test "a carry-over's taker may give the replacement, if it can spare that until the next round" {
+  var rotation = busy_then_quiet([], [fresh(8)])
+  expect not rotation.make(carry_over(3, donor: 1)) and rotation.make(carry_over(2, donor: 1))
+  expect rotation.end[1].stock.lots == [fresh(6)] and rotation.swaps[0].packs_saved == 2
+}

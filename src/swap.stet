@@ -1,14 +1,30 @@
 // A swap of one supply: what it takes and leaves at each stop, and what it saves.
-import ./arrivals { joining }
+import ./arrivals { Arrival, joining }
 import ./projection { Outlook, Shelf }
-import ./stock { Lot }
+import ./stock { Day, Lot }
 
-// Packs only travel forward along the round.
-pub data Move { from: Size, to: Size, lot: Lot } where from < to
+// Packs go to a kit, and never to stop 0, which is the bag.
+pub data Move { from: Size, to: Size, lot: Lot } where to > 0 and to != from
 
 // Aging packs go to a kit that will use them. If the kit that gives them can't spare them, it gets
-// a replacement from the bag or from an earlier kit.
-pub data Swap { aging: Move, replacement: Move? = none }
+// a replacement from the bag or from an earlier kit. A swap that has a `due` day is a carry-over:
+// its aging packs stay in the bag until then, held for their taker.
+pub data Swap { aging: Move, replacement: Move? = none, due: Day? = none }
+
+// Packs only travel forward along the round. A carry-over takes a kit's packs, for one that's
+// earlier or isn't visited. Those that aren't are numbered after the last stop.
+pub fn Swap.follows_round(self, last_stop: Size) -> Bool {
+  (giver, taker) = (@aging.from, @aging.to)
+  is_visited_later = giver < taker <= last_stop
+  (if @due is none { is_visited_later } else { 0 < giver <= last_stop and not is_visited_later })
+    and (@replacement is not some(move) or move.from < move.to)
+}
+
+// The stop that gives the replacement, unless that's a carry-over's own taker.
+pub fn Swap.other_donor(self) -> Size? {
+  move = try @replacement
+  if move.from == @aging.to { none } else { move.from }
+}
 
 // How many packs with this last day it takes from the shelf at a stop.
 pub spec fn Swap.takes(self, stop: Int, day: Int) -> Int {
@@ -22,13 +38,33 @@ pub spec fn Swap.takes(self, stop: Int, day: Int) -> Int {
 pub spec fn Swap.leaves(self, stop: Int, day: Int) -> Int {
   claim result >= 0
 
-  aging = if @aging.to == stop { @aging.lot.dated(day) } else { 0 }
+  aging = if @aging.to == stop and @due is none { @aging.lot.dated(day) } else { 0 }
   aging + if @replacement is some(move) and move.to == stop { move.lot.dated(day) } else { 0 }
 }
 
-// A replacement goes to the kit that gives the aging packs, and every stop is on the round.
+// How many it holds for that shelf, that are due on `from` or later.
+pub spec fn Swap.holds(self, stop: Int, from: Int, day: Int) -> Int {
+  claim result >= 0
+
+  if @aging.to == stop and @due is some(due) and due >= from { @aging.lot.dated(day) } else { 0 }
+}
+
+// How many it has taken to hold by the time that the inspector comes to a stop.
+pub spec fn Swap.held_before(self, stop: Int, day: Int) -> Int {
+  claim result >= 0
+
+  if @aging.from < stop and @due is not none { @aging.lot.dated(day) } else { 0 }
+}
+
+// A replacement goes to the kit that gives the aging packs, and every stop has a shelf.
 pub spec fn Swap.fits(self, shelf_count: Int) -> Bool {
-  @aging.to < shelf_count and if @replacement is some(move) { move.to == @aging.from } else { true }
+  @aging.from < shelf_count
+    and @aging.to < shelf_count
+    and if @replacement is some(move) {
+      move.to == @aging.from and move.from < shelf_count
+    } else {
+      true
+    }
 }
 
 // What a shelf would hold if the swap were left out. Packs that have been used since stay used.
@@ -36,12 +72,23 @@ pub spec fn Swap.undone(self, after: Shelf, stop: Int, day: Int) -> Int {
   max(after.stock.dated(day) - @leaves(stop, day), 0) + @takes(stop, day)
 }
 
+// And what would be held for it.
+pub spec fn Swap.unheld(self, after: Shelf, stop: Int, from: Int, day: Int) -> Int {
+  due_then = if @due is some(due) {
+    joining(after.held, due, day) - joining(after.held, due + 1, day)
+  } else {
+    0
+  }
+
+  joining(after.held, from, day) - min(@holds(stop, from, day), due_then)
+}
+
 // How many more packs the shelf would then waste. `after` is the shelf at the end of the round.
 pub spec fn Swap.saves_at(self, after: Shelf, stop: Int, outlook: Outlook) -> Int {
   last = min(outlook.horizon, stock.undated - 1)
   projection.wasted(
     day => @undone(after, stop, day),
-    (from, day) => joining(after.held, from, day),
+    (from, day) => @unheld(after, stop, from, day),
     after.pace,
     outlook.today,
     last,
@@ -52,11 +99,7 @@ pub spec fn Swap.saves_at(self, after: Shelf, stop: Int, outlook: Outlook) -> In
 // planned.
 pub spec fn Swap.saves(self, after: [Shelf], outlook: Outlook) -> Int {
   if not @fits(after.size) { return 0 }
-  donor = if @replacement is some(move) {
-    @saves_at(after[move.from], move.from, outlook)
-  } else {
-    0
-  }
+  donor = if @other_donor() is some(stop) { @saves_at(after[stop], stop, outlook) } else { 0 }
 
   donor
     + @saves_at(after[@aging.from], @aging.from, outlook)
@@ -68,7 +111,13 @@ pub fn Swap.saving_at(self, after: Shelf, stop: Size, outlook: Outlook) -> Int {
   claim result == @saves_at(after, stop, outlook)
 
   var without = copy after
-  if @aging.to == stop { without.stock.remove_up_to(@aging.lot) }
+  if @aging.to == stop {
+    match @due {
+      some(due) => arrivals.remove_up_to(edit without.held, Arrival { due, lot: @aging.lot })
+      none => without.stock.remove_up_to(@aging.lot)
+    }
+  }
+
   if @replacement is some(move) {
     if move.to == stop { without.stock.remove_up_to(move.lot) }
     if move.from == stop { without.stock.add(move.lot) }
@@ -77,7 +126,7 @@ pub fn Swap.saving_at(self, after: Shelf, stop: Size, outlook: Outlook) -> Int {
   if @aging.from == stop { without.stock.add(@aging.lot) }
   proof projection.same_packs(
     day => @undone(after, stop, day),
-    (from, day) => joining(after.held, from, day),
+    (from, day) => @unheld(after, stop, from, day),
     day => without.stock.dated(day),
     (from, day) => joining(without.held, from, day),
     after.pace,
@@ -104,7 +153,9 @@ fn Move.route(self) -> (Size, Size, Int) { (@from, @to, @lot.last_day) }
 
 // Whether they move packs of the same dates between the same stops.
 pub fn Swap.has_route_of(self, other: Swap) -> Bool {
-  @aging.route() == other.aging.route() and @replacement?.route() == other.replacement?.route()
+  @aging.route() == other.aging.route()
+    and @replacement?.route() == other.replacement?.route()
+    and @due == other.due
 }
 
 // The one swap that does both.
@@ -114,6 +165,11 @@ pub fn Swap.joined(self, other: Swap) -> Swap {
   claim every stop: Int, day: Int {
     result.takes(stop, day) == @takes(stop, day) + other.takes(stop, day)
       and result.leaves(stop, day) == @leaves(stop, day) + other.leaves(stop, day)
+  }
+
+  claim every stop: Int, from: Int, day: Int {
+    result.holds(stop, from, day) == @holds(stop, from, day) + other.holds(stop, from, day)
+      and result.held_before(stop, day) == @held_before(stop, day) + other.held_before(stop, day)
   }
 
   var both = copy self
@@ -143,7 +199,7 @@ proof fn saves_what_it_takes(swap: Swap, shelf: Shelf, outlook: Outlook) {
 
   projection.none_is_used(
     day => swap.undone(shelf, 0, day),
-    (from, day) => joining(shelf.held, from, day),
+    (from, day) => swap.unheld(shelf, 0, from, day),
     shelf.pace,
     outlook.today,
     last,
