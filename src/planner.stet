@@ -1,7 +1,8 @@
-// Searches for one supply's swaps, and then restocks the kits from the bag. The search is greedy.
-// It needn't be trusted, since a Rotation refuses any move that breaks a rule.
+// Searches for one supply's swaps, restocks the kits from the bag, and then searches for
+// carry-overs. The search is greedy. It needn't be trusted, since a Rotation refuses any move that
+// breaks a rule.
 import ./projection { Deadline, Outlook, Shelf }
-import ./rotation { Rotation, Trial, bag }
+import ./rotation { Rotation, Trial, bag, total_waste }
 import ./stock { Day, Lot }
 import ./swap { Move, Swap }
 
@@ -12,10 +13,10 @@ type Source =
   | replaced_from_kit  // a kit that gets an earlier kit's fresher packs
   | replaced_from_bag  // a kit that gets fresher spares
 
-data Stage { source: Source, only_to_short_kits: Bool = false }
+data Stage { source: Source, only_to_short_kits: Bool = false, carries_over: Bool = false }
 
 // Swaps that shorten the purchase list come first, and those that use up fresh spares come last.
-const stages: List<Stage> = [
+const swap_stages: List<Stage> = [
   Stage { source: :surplus, only_to_short_kits: true },
   Stage { source: :replaced_from_kit, only_to_short_kits: true },
   Stage { source: :spares },
@@ -24,18 +25,47 @@ const stages: List<Stage> = [
   Stage { source: :replaced_from_bag },
 ]
 
-// The first shelf is the bag's, and the rest are the kits' in the order of the round.
-pub fn plan(outlook: Outlook, shelves: [Shelf]) -> Rotation {
-  claim result.outlook == outlook and result.start == shelves
+const carry_over_stages: List<Stage> = [
+  Stage { source: :surplus, carries_over: true },
+  Stage { source: :replaced_from_kit, carries_over: true },
+  Stage { source: :replaced_from_bag, carries_over: true },
+]
 
-  var search = Search(Rotation(outlook, shelves))
-  search.make_swaps()
+// The first shelf is the bag's. Then come the kits' in the order of the round, and last those of
+// the `unvisited` kits. The plan has no carry-overs.
+pub fn plan(outlook: Outlook, shelves: [Shelf], unvisited: Size = 0) -> Rotation {
+  claim result.outlook == outlook and result.start == shelves
+  claim result.last_stop == shelves.size - unvisited - 1
+
+  var search = Search(Rotation(outlook, shelves, unvisited))
+  search.make_swaps(swap_stages)
   search = search.restocked()
 
   // A kit that has been restocked may be able to spare what it couldn't before. No swap leaves a
   // kit shorter, so there's no more to restock afterward.
-  search.make_swaps()
+  search.make_swaps(swap_stages)
   search.planned
+}
+
+// Adds carry-overs for the waste that's left. `takers` are the shelves that packs may be held for.
+pub fn carry_over(take planned: Rotation, takers: [Size]) -> Rotation {
+  claim is_no_worse(result, old planned)
+
+  var search = Search { ..Search(planned), takers: copy takers }
+  search.make_swaps(carry_over_stages)
+  search.planned
+}
+
+// Whether it's for the same round, wastes no more, and leaves no kit with more to buy.
+pub spec fn is_no_worse(after: Rotation, before: Rotation) -> Bool {
+  outlook = before.outlook
+  after.outlook == outlook
+    and after.start == before.start
+    and after.last_stop == before.last_stop
+    and total_waste(after.end, outlook) <= total_waste(before.end, outlook)
+    and every at in 0..after.end.size {
+      after.end[at].lacks(outlook, :next_round) <= before.end[at].lacks(outlook, :next_round)
+    }
 }
 
 // A shelf's `gap` at each deadline.
@@ -50,7 +80,7 @@ fn Gaps.at(self, deadline: Deadline) -> Int {
 }
 
 // Each shelf's gaps are kept, since the search looks at all of them for every swap that it weighs.
-type Search { planned: Rotation, gaps: List<Gaps> }
+type Search { planned: Rotation, gaps: List<Gaps>, takers: List<Size> = [] }
 
 fn Search.new(take planned: Rotation) -> Search {
   gaps = planned.end.map(shelf => Gaps.of(shelf, planned.outlook))
@@ -74,7 +104,8 @@ fn Search.make(edit self, swap: Swap) -> Bool {
 
 // Starts again with the swaps that don't involve these stops, as far as they can still be made.
 fn Search.without_swaps_at(self, stops: Set<Size>) -> Search {
-  var again = Search(Rotation(@planned.outlook, @planned.start))
+  unvisited = @planned.start.size - @planned.last_stop - 1
+  var again = Search(Rotation(@planned.outlook, @planned.start, unvisited))
   for made in @planned.swaps {
     if made.swap.stops().any(stop => stops.has(stop)) { continue }
     if again.worth(made.swap) is not none { _ = again.make(made.swap) }
@@ -83,12 +114,12 @@ fn Search.without_swaps_at(self, stops: Set<Size>) -> Search {
   again
 }
 
-fn Search.make_swaps(edit self) {
-  while @sweep_first_stage() {}  // This ends, since each swap lowers the waste.
+fn Search.make_swaps(edit self, stages: [Stage]) {
+  while @sweep_first_stage(stages) {}  // This ends, since each swap lowers the waste.
 }
 
 // Sweeps with the first stage that has a swap to make. Returns false if none has.
-fn Search.sweep_first_stage(edit self) -> Bool {
+fn Search.sweep_first_stage(edit self, stages: [Stage]) -> Bool {
   for stage in stages {
     if @sweep(stage) { return true }
   }
@@ -99,7 +130,7 @@ fn Search.sweep_first_stage(edit self) -> Bool {
 // Tries to rescue each lot, the most urgent first. Returns whether it made any swap.
 fn Search.sweep(edit self, stage: Stage) -> Bool {
   var at_risk = List<(Day, Size)>()
-  for giver, shelf in @planned.end {
+  for giver, shelf in @planned.end[..@planned.last_stop + 1] {
     if (giver == bag) != (stage.source is :spares) { continue }
 
     // Giving away an earlier lot saves a later one too, which may be all that another kit can use.
@@ -113,11 +144,11 @@ fn Search.sweep(edit self, stage: Stage) -> Bool {
 
   var made_any = false
   for same_day in at_risk.sorted().chunks_by(((last_day, _)) => last_day) {
-    var rooms = List.filled_by(@gaps.size, stop => @room(stop, same_day[0].0))
+    var rooms = List.filled_by(@gaps.size, stop => @room(stage, stop, same_day[0].0))
     for (last_day, giver) in same_day {
       while @best_swap(stage, giver, last_day, rooms) is some(swap) {
         if not @make(swap) { break }  // An earlier swap would have saved less.
-        for stop in swap.stops() { rooms[stop] = @room(stop, last_day) }
+        for stop in swap.stops() { rooms[stop] = @room(stage, stop, last_day) }
         made_any = true
       }
     }
@@ -126,20 +157,30 @@ fn Search.sweep(edit self, stage: Stage) -> Bool {
   made_any
 }
 
-fn Search.room(self, stop: Size, last_day: Day) -> Int {
+fn Search.room(self, stage: Stage, stop: Size, last_day: Day) -> Int {
   shelf = @planned.end[stop]
   if shelf.pace.packs == 0 { return 0 }  // This saves time, as most shelves are quiet.
+  if stage.carries_over {
+    return if @takers.has(stop) { shelf.room_later(@planned.outlook, last_day) } else { 0 }
+  }
+
+  if stop > @planned.last_stop { return 0 }
   room = shelf.room(@planned.outlook, last_day)
   if room > 0 and @planned.may_get(stop, last_day) { room } else { 0 }
 }
 
 // Who would take part in a swap, before its size is known.
-data Lead { giver: Size, last_day: Day, taker: Size, donor: Donor? }
+data Lead { giver: Size, last_day: Day, taker: Size, donor: Donor?, due: Day? }
 data Donor { stop: Size, last_day: Day }
 
 // `rooms` has each shelf's room for packs with this last day.
 fn Search.best_swap(self, stage: Stage, giver: Size, last_day: Day, rooms: [Int]) -> Swap? {
-  (taker, wanted) = try @neediest_taker(giver, rooms)
+  (taker, wanted) = try if stage.carries_over {
+    @roomiest_taker(giver, rooms)
+  } else {
+    @neediest_taker(giver, rooms)
+  }
+
   if stage.only_to_short_kits and @shortfall(taker, :next_round) == 0 { return none }
 
   needed = try @replacements_needed(giver, Lot { last_day, packs: 1 })
@@ -150,7 +191,8 @@ fn Search.best_swap(self, stage: Stage, giver: Size, last_day: Day, rooms: [Int]
   }
 
   if donor is some(found) and found.last_day <= last_day { return none }
-  lead = Lead { giver, last_day, taker, donor }
+  due: Day? = if stage.carries_over { @planned.outlook.next_round } else { none }
+  lead = Lead { giver, last_day, taker, donor, due }
 
   // Each pack saves no more than the one before it, so bisect for the last that saves any.
   var best: Swap? = none, low = 0, high = wanted
@@ -217,6 +259,18 @@ fn Search.neediest_taker(self, giver: Size, rooms: [Int]) -> (Size, Int)? {
   best
 }
 
+// Of the other kits that aren't visited later, the one that has the most room, and how much. It's
+// the likeliest to use the packs if it slows down.
+fn Search.roomiest_taker(self, giver: Size, rooms: [Int]) -> (Size, Int)? {
+  var best: (Size, Int)? = none
+  for stop, room in rooms {
+    if giver <= stop <= @planned.last_stop { continue }
+    if room > (best?.1 else 0) { best = (stop, room) }
+  }
+
+  best
+}
+
 // The lead's swap for this many packs, and what it's worth.
 fn Search.sized(self, lead: Lead, packs: Size) -> (Swap, Int)? {
   lot = Lot { last_day: lead.last_day, packs }
@@ -232,6 +286,7 @@ fn Search.sized(self, lead: Lead, packs: Size) -> (Swap, Int)? {
       to: lead.giver,
       lot: Lot { last_day: donor.last_day, packs: needed },
     }),
+    due: lead.due,
   }
 
   (swap, try @worth(swap))
@@ -248,10 +303,10 @@ fn Search.worth(self, swap: Swap) -> Int? {
   trial.packs_saved
 }
 
-// What the kits lack, less the spares in the bag that could make it up.
+// What the visited kits lack, less the spares in the bag that could make it up.
 fn Search.unmet_need(self, deadline: Deadline) -> Int {
   var total = 0
-  for stop in 0..@gaps.size { total += @need(stop, deadline) }
+  for stop in 0..=@planned.last_stop { total += @need(stop, deadline) }
   total
 }
 
@@ -307,7 +362,7 @@ fn Search.restock(edit self, handout: Handout) -> Set<Size> {
   swappers = Set.of(@planned.swaps.flat_map(made => made.swap.stops()))
   var blocked = Set<Size>()
   for deadline in Deadline.all {
-    for stop in bag + 1..@planned.end.size {
+    for stop in bag + 1..=@planned.last_stop {
       gets_freshest = handout is :freshest or swappers.has(stop)
       while @spares_for(stop, deadline, gets_freshest) is some(lot) {
         if not @planned.restock(stop, lot) {

@@ -1,3 +1,4 @@
+import ./arrivals { Arrival }
 import ./projection { Pace }
 import ./rotation { MadeSwap }
 import ./stock { Stock }
@@ -182,4 +183,95 @@ test "once the shortfall is bought for an empty bag, nothing more is needed" (ki
   var shelves = shelves_of([], kits)
   shelves[bag].stock.add(fresh(shortfall(plan(outlook, shelves).end, :next_round)))
   expect shortfall(plan(outlook, shelves).end, :next_round) == 0
+}
+
+// ## Carry-overs
+
+fn every_kit(shelves: [Shelf]) -> List<Size> {
+  List.filled_by(shelves.size - 1, at => Size(at + 1))
+}
+
+fn carried_over(shelves: [Shelf], unvisited: Size = 0) -> Rotation {
+  carry_over(plan(outlook, shelves, unvisited), every_kit(shelves))
+}
+
+fn packs_held(planned: Rotation) -> List<Int> {
+  planned.end.map(shelf => shelf.held.sum(arrival => Int(arrival.lot.packs)))
+}
+
+test "what can't go forward is held for the kit that could use the most, if it's a taker" {
+  shelves = [kit([]), kit([], 0, 2), kit([], 0, 3), kit([aging(7)], 3), kit([], 0, 1)]
+  expect packs_held(carried_over(shelves)) == [0, 0, 2, 0, 0]
+  expect carried_over(shelves).end[4].stock.lots == [aging(2)]
+  expect packs_held(carry_over(plan(outlook, shelves), [1, 3, 4])) == [0, 2, 0, 0, 0]
+  expect packs_held(carried_over(shelves, unvisited: 1)) == [0, 1, 3, 0, 0]
+}
+
+test "a kit's fresh surplus replaces what's held for it, before any spares do" {
+  planned = carried_over([kit([fresh(3)]), kit([fresh(8)], 3, 3), kit([aging(3)], 3)])
+  expect planned.end.map(shelf => copy shelf.stock.lots) == [[fresh(2)], [fresh(6)], [fresh(3)]]
+  expect packs_held(planned) == [0, 3, 0]
+}
+
+test "spares aren't carried over, and a short kit that isn't visited doesn't tie them up" {
+  expect carried_over([kit([aging(3)]), kit([]), kit([], 3, 9)], unvisited: 1).swaps == []
+  planned = carried_over([kit([fresh(3)]), kit([aging(3)], 3), kit([], 3, 9)], unvisited: 1)
+  expect packs_held(planned) == [0, 0, 3] and planned.end[2].stock.lots == []
+}
+
+type DueDay = Int where 0 <= it <= 45
+data Unvisited { kit: Drawn, held: [(DueDay, Age, Few); 2] }
+
+fn Unvisited.shelf(self) -> Shelf {
+  held =
+    @held.map(((due, age, packs)) => Arrival { due, lot: Lot { last_day: age.last_day, packs } })
+  Shelf { ..shelves_of([], [@kit])[1], held }
+}
+
+test "carry-overs only add to a plan, each is needed, and no kit has more to buy" (
+  spares: List<(Age, Few)>,
+  kits: List<Drawn>,
+  others: [Unvisited; 2],
+) {
+  visited = shelves_of(spares, kits)
+  shelves = visited + others.map(other => other.shelf())
+  (before, planned) = (plan(outlook, visited), carried_over(shelves, others.size))
+  expect planned.swaps[..before.swaps.size] == before.swaps
+  expect planned.swaps[before.swaps.size..].all(made => made.swap.due == outlook.next_round)
+  for deadline in Deadline.all {
+    for stop, shelf in before.end + shelves[visited.size..] {
+      expect planned.end[stop].shortfall(outlook, deadline) <= shelf.shortfall(outlook, deadline)
+    }
+  }
+
+  for made in planned.swaps {
+    var without = copy planned.end
+    aging_packs = made.swap.aging
+    if made.swap.due is some(due) {
+      arrivals.remove_up_to(edit without[aging_packs.to].held, Arrival {
+        due,
+        lot: aging_packs.lot,
+      })
+
+      without[aging_packs.from].stock.add(aging_packs.lot)
+    } else {
+      undo(edit without, aging_packs)
+    }
+
+    if made.swap.replacement is some(move) { undo(edit without, move) }
+    expect without.sum(shelf => shelf.waste(outlook)) >= planned.waste() + made.packs_saved
+  }
+}
+
+test "no plain carry-over is left to make" (spares: List<(Age, Few)>, kits: List<Drawn>) {
+  planned = carried_over(shelves_of(spares, kits))
+  for from in 1..planned.end.size {
+    for to in 1..from {
+      for age in Age.all {
+        aging_pack = Move { from, to, lot: Lot { last_day: age.last_day, packs: 1 } }
+        var again = copy planned
+        expect not again.make(Swap { aging: aging_pack, due: outlook.next_round })
+      }
+    }
+  }
 }
