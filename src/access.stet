@@ -138,6 +138,13 @@ pub fn editable_lots(custody: Custody) -> sql.Writable<Lots, sql.Everyone> {
   Lots.rows().restrict_to("coalesce(kit_id, 0) = {custody.kit_id else 0}")
 }
 
+pub type Holds {}
+Holds is tables.Shared { name = "hold" }
+
+pub fn holds() -> sql.Rows<Holds> { Holds.rows().read_only() }
+pub fn editable_holds(_: Inspector) -> sql.Writable<Holds, sql.Everyone> { Holds.rows() }
+pub fn holds_to_end(_: Coordinator) -> sql.Writable<Holds, sql.Everyone> { Holds.rows() }
+
 pub type Uses {}
 Uses is tables.Shared { name = "usage" }
 

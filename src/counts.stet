@@ -7,6 +7,7 @@ import server/http { SignedIn }
 import server/verbs { Verbs }
 import ./access { Custody, Inspector }
 import ./calendar
+import ./holds
 import ./inventory
 import ./kits
 import ./limits { Packs }
@@ -42,7 +43,31 @@ fn show_kit(_: SignedIn<Text>, edit tx: Tx, id: Int) -> Holdings {
   holdings(edit tx, id, required)
 }
 
-fn show_bag(_: SignedIn<Text>, edit tx: Tx) -> Holdings { holdings(edit tx, none, Map()) }
+data HoldView is Json {
+  kit_id: Int,
+  kit: Text,
+  supply_id: Int,
+  expires: Date,
+  due: Date,
+  packs: Int,
+}
+
+// The packs that are `held` are among its `supplies` too.
+data Bag is Json { supplies: List<Holding>, held: List<HoldView> }
+
+fn show_bag(_: SignedIn<Text>, edit tx: Tx) -> Bag {
+  kit_names = kits.names(edit tx)
+  held = holds.current(edit tx, calendar.today()).map(hold => HoldView {
+    kit_id: hold.kit_id,
+    kit: kit_names[hold.kit_id],
+    supply_id: hold.supply_id,
+    expires: hold.expires,
+    due: hold.due,
+    packs: hold.packs,
+  })
+
+  Bag { supplies: holdings(edit tx, none, Map()).supplies, held }
+}
 
 fn holdings(edit tx: Tx, kit_id: Int?, requirements: Map<Int, Packs>) -> Holdings {
   (today, contents) = (calendar.today(), inventory.contents(edit tx, kit_id))
@@ -84,6 +109,7 @@ fn add_to_bag(by: Inspector, edit tx: Tx, sent: SentLot) {
 
 fn recount_bag(by: Inspector, edit tx: Tx, sent: SentLot) {
   enter(edit tx, access.custody_of_bag(by), sent, Stock.recount)
+  holds.fit_to_bag(by, edit tx, sent.supply_id, calendar.today())
 }
 
 fn enter(edit tx: Tx, custody: Custody, sent: SentLot, change: fn(edit Stock, Lot)) {

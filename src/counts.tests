@@ -43,7 +43,7 @@ test "packs are added and recounted, and the bag is kept apart from the kits" {
     }
 
     expect admin().put("/bag", lot_json(dressing, "2028-01-31", 0)).status() == 204
-    expect admin().get("/bag").body == `{"supplies":[]}`
+    expect admin().get("/bag").body == `{"supplies":[],"held":[]}`
     expect admin().get("/kits/1/stock").int_at("supplies.0.in_date") == 2
   })
 }

@@ -107,5 +107,17 @@ pub Migrations is db.Schema {
         """,
     ),
     db.step("kits_may_share_a_name", "alter table kit drop constraint kit_name_key"),
+    db.step(
+      "create_hold",
+      """
+        create table hold (
+          kit_id bigint not null references kit on delete cascade,
+          supply_id bigint not null references supply,
+          expires date not null,
+          due date not null,
+          packs bigint not null check (packs > 0),
+          primary key (due, kit_id, supply_id, expires))
+        """,
+    ),
   ]
 }

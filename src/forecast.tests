@@ -1,6 +1,6 @@
 import keys
-import server/scenarios { day, kill, start, wait }
-import ./scene { admin, with_server }
+import server/scenarios
+import ./scene { admin, skip_days, with_server }
 
 with scenarios
 with keys.Keys, keys.KeyChecks = scene.fake_keys()
@@ -21,12 +21,6 @@ test "the forecast lists what each kit and the bag won't use in time" {
     expect forecast.text_at("at_risk.1.kit") == "Lobby"
     expect forecast.json_at("at_risk.1.unused") == `[{"expires":"2027-04-30","packs":3}]`
   })
-}
-
-fn skip_days(days: Int) {
-  kill()
-  wait(day * days)
-  start([])
 }
 
 test "a use is spread over the kit's age, and forgotten after 90 days" {

@@ -8,6 +8,7 @@ import server/row
 import server/verbs { Verbs }
 import ./access { Inspector }
 import ./calendar
+import ./holds
 import ./kits
 import ./limits
 import ./plan { Plan }
@@ -39,7 +40,7 @@ fn draw_up(request: http.Request, chosen_stops: List<Int>?) -> Plan {
     schedule = round.load(edit tx)
     route = copy chosen_stops else copy schedule.stops
     round.check_stops(edit tx, route)
-    (survey.load(edit tx, schedule, today), route)
+    (survey.load(edit tx, schedule, today, visiting: route), route)
   })
 
   request.compute(() => plan.make(found, stops))
@@ -56,6 +57,7 @@ data Started is Json, Row { id: Int }
 // What was done of the last plan stays done, and the new one starts from what's now in the bag.
 fn start_plan(by: Inspector, edit tx: Tx, drawn: Plan) -> Created<Started> {
   tx.execute("delete from {access.plans(by)}")
+  holds.end_for_visits(by, edit tx, drawn.stops.map(stop => stop.kit_id), calendar.today())
   Created(row.required(tx.execute_one<Started>("""
     insert into {access.plans(by)} (content) values ({json.AsText(drawn)}) returning id
     """)))

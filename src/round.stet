@@ -7,6 +7,7 @@ import server/http { SignedIn }
 import server/row
 import server/verbs { Verbs }
 import ./access { Coordinator }
+import ./holds
 import ./kits
 import ./limits { Days }
 
@@ -57,4 +58,5 @@ fn set_round(by: Coordinator, edit tx: Tx, new: Round) {
   rows =
     List.filled_by(new.stops.size, position => StopRow { position, kit_id: new.stops[position] })
   _ = tx.insert_all(stops, rows)
+  holds.end_for_other_kits(by, edit tx, new.stops)
 }

@@ -1,14 +1,17 @@
 // Helpers for the tests that run the real server beside an empty database. The simulated clock
 // starts on 2027-03-01, just after 09:00 UTC.
-import json
+import json { Json }
 import keys { FakeKeys }
+import time { Date }
 import server/db { Schema }
-import server/scenarios { Reply, TestClient, as_user }
+import server/scenarios { Reply, TestClient, as_user, kill, start, wait }
 import server/test_db
 import ./database
 import ./main as server
 
 const admin_token: Str = "the admin's token for tests"
+
+const first_day = 20_878
 
 // The test database accepts any client, so its password is empty.
 pub fn fake_keys() -> FakeKeys {
@@ -19,6 +22,15 @@ pub fn with_server(scene: fn()) { with_server_in("UTC0", scene) }
 
 pub fn with_server_in(time_zone: Str, scene: fn()) {
   test_db.run(server.main, database.Migrations.steps, settings: ["TZ={time_zone}"], scene)
+}
+
+// The date this many days after the scene's first.
+pub fn day(days: Int) -> Text { "{Date.from_day_number(first_day + days)}" }
+
+pub fn skip_days(days: Int) {
+  kill()
+  wait(scenarios.day * days)
+  start([])
 }
 
 fn with_token(name: Str, token: Str) -> TestClient {
@@ -76,6 +88,12 @@ pub fn set_pace(kit: Int, supply: Int, packs: Int) {
 
 pub fn stock_bag(supply: Int, expires: Str?, packs: Int) {
   expect admin().post("/bag", lot_json(supply, expires, packs)).status() == 204
+}
+
+pub data ListedHold is Json { kit_id: Int, supply_id: Int, expires: Text, due: Text, packs: Int }
+
+pub fn holds_listed() -> List<ListedHold> {
+  json.decode<List<ListedHold>>(admin().get("/bag").json_at("held"))
 }
 
 // The round visits the Lobby (kit 1) and then the Workshop (kit 2), and each requires 3 dressings

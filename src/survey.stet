@@ -4,6 +4,7 @@ import time { Date }
 import server/db { Tx }
 import ./access
 import ./calendar
+import ./holds
 import ./inventory
 import ./kits
 import ./projection { Outlook, Pace, Shelf }
@@ -18,7 +19,7 @@ pub data Survey {
   shelves: Map<(Int?, Int), Shelf>,
 }
 
-// The shelf is the bag's if there's no kit.
+// If there's no kit, it's the spares in the bag. Held packs are on their kit's shelf instead.
 pub fn Survey.shelf(self, kit_id: Int?, supply_id: Int) -> Shelf {
   @shelves.get((kit_id, supply_id)) else Shelf {}
 }
@@ -26,7 +27,8 @@ pub fn Survey.shelf(self, kit_id: Int?, supply_id: Int) -> Shelf {
 data RequiredRow is Row { kit_id: Int, supply_id: Int, packs: Size }
 data UsedRow is Row { kit_id: Int, supply_id: Int, packs: Size, added_at: Moment }
 
-pub fn load(edit tx: Tx, schedule: Round, today: Day) -> Survey {
+// To a new plan, what's held for the kits that it's `visiting` is spares.
+pub fn load(edit tx: Tx, schedule: Round, today: Day, visiting: [Int] = []) -> Survey {
   kit_names = kits.names(edit tx)
   kit_ids = kit_names.keys()
   var shelves = Map<(Int?, Int), Shelf>()
@@ -47,6 +49,15 @@ pub fn load(edit tx: Tx, schedule: Round, today: Day) -> Survey {
   for row in used {
     pace = Pace.of(row.packs, today - calendar.day_of(row.added_at) + 1)
     shelves.get_or_insert((row.kit_id, row.supply_id), Shelf {}).pace = pace
+  }
+
+  for hold in holds.current(edit tx, today) {
+    if visiting.has(hold.kit_id) { continue }
+    if not shelves[(none, hold.supply_id)].stock.remove(hold.lot()) {
+      panic("held packs are in the bag")
+    }
+
+    shelves.get_or_insert((hold.kit_id, hold.supply_id), Shelf {}).held.push(hold.arrival())
   }
 
   Survey {

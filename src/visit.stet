@@ -4,6 +4,7 @@ import server/db { Tx }
 import ./access { Inspector }
 import ./errand { Holdings }
 import ./groups
+import ./holds
 import ./inventory
 import ./lists { Stop }
 import ./plan { Plan }
@@ -340,13 +341,16 @@ fn cleared(current: Plan, stops_done: Size, found: Survey) -> Map<Int, Holdings>
 pub fn record(by: Inspector, edit tx: Tx, current: Plan, stops_done: Size, today: Day) -> Bool {
   claim if succeeds and result { cleared(current, stops_done) returned some(_) }
 
-  // Only the holdings that were cleared are saved, each in its own place.
+  // Only the holdings that were cleared are saved, each in its own place. The bag keeps its held
+  // packs.
   claim before inventory.save(_, custody, supply_id, held) {
     last cleared(current, stops_done) returned some(changed)
       and changed.get(supply_id) is some(after)
       and match custody.kit_id {
         some(kit_id) => kit_id == current.stops[stops_done].kit_id and held == after.kit
-        none => held == after.carried
+        none => last holds.packs_of(_, id) returned kept and id == supply_id and every day: Int {
+          held.dated(day) == after.carried.dated(day) + kept.dated(day)
+        }
       }
   }
 
@@ -356,9 +360,12 @@ pub fn record(by: Inspector, edit tx: Tx, current: Plan, stops_done: Size, today
 
   packs_before = inventory.tally(edit tx, stop.kit_id, today)
   kit = access.custody_of_kit(by.caller, edit tx, stop.kit_id)
+  already_held = holds.current(edit tx, today)
   for supply_id, after in changed {
     inventory.save(edit tx, kit, supply_id, after.kit)
-    inventory.save(edit tx, access.custody_of_bag(by), supply_id, after.carried)
+    var in_bag = holds.packs_of(already_held, supply_id)
+    in_bag.add_all(after.carried)
+    inventory.save(edit tx, access.custody_of_bag(by), supply_id, in_bag)
   }
 
   // No proof can see what a statement does, so count the rows again. A panic rolls them back.

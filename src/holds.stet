@@ -1,0 +1,72 @@
+// The packs in the inspector's bag that are held for a kit until the next round. They're counted
+// among the bag's lots, so ending a hold is all that it takes to make them spares.
+import sql { Row }
+import time { Date }
+import server/db { Tx }
+import ./access { Coordinator, Inspector }
+import ./arrivals { Arrival }
+import ./calendar
+import ./inventory
+import ./stock { Day, Lot, Stock }
+
+pub data Hold is Row { kit_id: Int, supply_id: Int, expires: Date, due: Date, packs: Size }
+
+pub fn Hold.lot(self) -> Lot { Lot { last_day: @expires.day_number(), packs: @packs } }
+pub fn Hold.arrival(self) -> Arrival { Arrival { due: @due.day_number(), lot: @lot() } }
+
+// How many packs with this last day they hold.
+spec fn dated(holds: [Hold], day: Int) -> Int { holds.sum(hold => hold.lot().dated(day)) }
+
+// The holds whose due day hasn't passed, in the order that they're listed.
+pub fn current(edit tx: Tx, today: Day) -> List<Hold> {
+  tx.all<Hold>("""
+    select * from {access.holds()} where due >= {Date.from_day_number(today)}
+    order by due, kit_id, supply_id, expires
+    """)
+}
+
+// The packs of one supply that they hold.
+pub fn packs_of(holds: [Hold], supply_id: Int) -> Stock {
+  var packs = Stock()
+  for hold in holds {
+    if hold.supply_id == supply_id { packs.add(hold.lot()) }
+  }
+
+  packs
+}
+
+// For a plan that's being started. The holds that are overdue have already ended, and their rows go
+// too, since the plan may hand out their packs.
+pub fn end_for_visits(by: Inspector, edit tx: Tx, kit_ids: [Int], today: Day) {
+  tx.execute("""
+    delete from {access.editable_holds(by)}
+    where kit_id = any({kit_ids}) or due < {Date.from_day_number(today)}
+    """)
+}
+
+pub fn end_for_other_kits(by: Coordinator, edit tx: Tx, kit_ids: [Int]) {
+  tx.execute("delete from {access.holds_to_end(by)} where kit_id <> all({kit_ids})")
+}
+
+// Cuts one supply's holds down to what the bag has.
+fn within(holds: [Hold], bag: Stock) -> List<Hold> {
+  // No more is held than is there, and no hold is cut while there are spares of its date.
+  claim every day: Int { dated(result, day) == min(dated(holds, day), bag.dated(day)) }
+
+  var kept = List<Hold>(), spares = copy bag
+  for hold in holds {
+    packs = min(hold.packs, spares.count(hold.lot().last_day))
+    spares.remove_up_to(hold.lot())
+    if packs > 0 { kept.push(Hold { ..hold, packs }) }
+  }
+
+  kept
+}
+
+// For after a supply has been recounted. The holds at the end of the list are cut first.
+pub fn fit_to_bag(by: Inspector, edit tx: Tx, supply_id: Int, today: Day) {
+  before = current(edit tx, today).filter(hold => hold.supply_id == supply_id)
+  after = within(before, inventory.load(edit tx, none, supply_id))
+  tx.execute("delete from {access.editable_holds(by)} where supply_id = {supply_id}")
+  _ = tx.insert_all(access.editable_holds(by), after)
+}
