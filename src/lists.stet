@@ -2,6 +2,8 @@
 import json { Json }
 import time { Date }
 import ./calendar
+import ./carry_overs
+import ./plan { Swap }
 import ./stock { Lot, Stock }
 
 // Stops are numbered from 1. What's discarded has expired, and doesn't go in the bag.
@@ -34,10 +36,19 @@ pub spec fn listed(lines: [Line], supply_id: Int, day: Int) -> Int {
   })
 }
 
-// The packs that the inspector arrives with, if they've followed the lists of the earlier stops.
-pub spec fn carried(spares: Stock, earlier: [Stop], supply_id: Int, day: Int) -> Int {
+// The packs that the inspector arrives with and may leave, if they've followed the lists of the
+// earlier stops. Those that are held aren't among them.
+pub spec fn carried(
+  spares: Stock,
+  earlier: [Stop],
+  swaps: [Swap],
+  supply_id: Int,
+  day: Int,
+) -> Int {
   spares.dated(day) + earlier.sum(
-    stop => listed(stop.to_take, supply_id, day) - listed(stop.to_leave, supply_id, day)
+    stop => listed(stop.to_take, supply_id, day)
+      - listed(stop.to_leave, supply_id, day)
+      - carry_overs.set_aside_at(swaps, stop.number, supply_id, day)
   )
 }
 

@@ -8,8 +8,7 @@ import ./lists { Stop, carried, listed }
 import ./planner
 import ./projection { Outlook, Shelf }
 import ./purchases { Purchase }
-import ./rotation { Rotation, bag, dated_before, total_waste }
-import ./stock { Lot }
+import ./rotation { MadeSwap, Rotation, bag, dated_before, total_waste }
 import ./stock { Lot }
 import ./survey { Survey }
 import ./swap { Move }
@@ -31,23 +30,44 @@ pub Plan is Json {
   writes_null = true
 }
 
-// Stop 0 is the bag, as it is when the inspector sets out.
-pub data Leg { from_stop: Int, to_stop: Int, expires: Date?, packs: Int }
+// Stop 0 is the bag, as it is when the inspector sets out. A carry-over's aging packs go to no
+// stop.
+pub data Leg { from_stop: Int, to_stop: Int?, expires: Date?, packs: Int }
 pub Leg is Json { writes_null = true }
 
-pub data Swap { supply_id: Int, supply: Text, aging: Leg, replacement: Leg?, packs_saved: Int }
+pub data HeldFor { kit_id: Int, kit: Text, due: Date }
+
+pub data Swap {
+  supply_id: Int,
+  supply: Text,
+  aging: Leg,
+  replacement: Leg?,
+  packs_saved: Int,
+  held_for: HeldFor? = none,
+}
+
 pub Swap is Json { writes_null = true }
 
+// Whether any of its packs are taken or left at that stop.
 pub fn Swap.is_at(self, stop: Int) -> Bool {
   @aging.from_stop == stop or @aging.to_stop == stop or @replacement?.from_stop == stop
 }
 
+// The stop that completes it. For a carry-over, that's the one where its packs are taken.
+pub fn Swap.last_stop(self) -> Int { @aging.to_stop else @aging.from_stop }
+
+// The stop of the kit that gets its aging packs, or the one after the last if that isn't visited.
+pub fn Swap.taker(self, stops: [Stop]) -> Int {
+  @aging.to_stop
+    else ((stops.find_where(stop => stop.kit_id == @held_for?.kit_id) else stops.size) + 1)
+}
+
 // Whether the rotation starts from what was found of a supply, in the bag and at these kits.
-pub spec fn starts_from(planned: Rotation, found: Survey, stops: [Int], supply_id: Int) -> Bool {
+pub spec fn starts_from(planned: Rotation, found: Survey, kit_ids: [Int], supply_id: Int) -> Bool {
   planned.outlook == found.outlook
-    and planned.start.size == stops.size + 1
+    and planned.start.size == kit_ids.size + 1
     and planned.start[bag] == found.shelf(none, supply_id)
-    and every at in 0..stops.size { planned.start[at + 1] == found.shelf(stops[at], supply_id) }
+    and every at in 0..kit_ids.size { planned.start[at + 1] == found.shelf(kit_ids[at], supply_id) }
 }
 
 // Whether the stop's lists turn what the kit holds of a supply into what the rotation has it end
@@ -66,66 +86,84 @@ pub spec fn shows_errand(stop: Stop, supply_id: Int, planned: Rotation) -> Bool 
 
 pub spec fn Leg.shows(self, move: Move) -> Bool {
   @from_stop == move.from
-    and @to_stop == move.to
+    and (@to_stop is none or @to_stop == move.to)
     and @packs == move.lot.packs
     and calendar.last_day(@expires) == move.lot.last_day
 }
 
 pub spec fn Swap.shows(self, planned: swap.Swap) -> Bool {
-  @aging.shows(planned.aging) and match @replacement {
-    some(leg) => planned.replacement is some(move) and leg.shows(move)
-    none => planned.replacement is none
-  }
+  @aging.shows(planned.aging)
+    and @held_for?.due.day_number() == planned.due
+    and match @replacement {
+      some(leg) => planned.replacement is some(move) and leg.shows(move) and leg.to_stop == move.to
+      none => planned.replacement is none
+    }
 }
 
-// Whether the swaps of this supply are the rotation's, no more and no fewer.
-pub spec fn shows_swaps(swaps: [Swap], supply_id: Int, planned: Rotation) -> Bool {
+// Whether the swaps of this supply are the rotation's, no more and no fewer. `kit_ids` has the kit
+// of each shelf after the bag's.
+pub spec fn shows_swaps(swaps: [Swap], supply_id: Int, planned: Rotation, kit_ids: [Int]) -> Bool {
   shown = swaps.filter(each => each.supply_id == supply_id)
   shown.size == planned.swaps.size and every at in 0..shown.size {
     shown[at].shows(planned.swaps[at].swap)
       and shown[at].packs_saved == planned.swaps[at].packs_saved
+      and (shown[at].aging.to_stop is none) == (shown[at].held_for is not none)
+      and (shown[at].held_for is not some(held)
+        or held.kit_id == kit_ids.get(planned.swaps[at].swap.aging.to - 1))
   }
 }
 
-pub spec fn Plan.shows(self, supply_id: Int, planned: Rotation) -> Bool {
-  @stops.size + 1 == planned.start.size
-    and shows_swaps(@swaps, supply_id, planned)
+pub spec fn Plan.shows(self, supply_id: Int, planned: Rotation, kit_ids: [Int]) -> Bool {
+  @stops.size == planned.last_stop
+    and shows_swaps(@swaps, supply_id, planned, kit_ids)
     and every at in 0..@stops.size {
       @stops[at].number == at + 1 and shows_errand(@stops[at], supply_id, planned)
     }
 }
 
-// The lists never have the inspector leave more than they're carrying.
+// The lists never have the inspector leave more than they're carrying, or packs that are held.
 pub proof fn only_carried_packs_are_left(
   plan: Plan,
   supply_id: Int,
   planned: Rotation,
+  kit_ids: [Int],
   at: Int,
   day: Int,
 ) {
-  require plan.shows(supply_id, planned)
+  require plan.shows(supply_id, planned, kit_ids)
     and 0 <= at < plan.stops.size
     and Int.min_value() <= day <= Int.max_value()
   claim listed(plan.stops[at].to_leave, supply_id, day)
-    <= carried(planned.start[bag].stock, plan.stops[..at], supply_id, day)
+    <= carried(planned.start[bag].stock, plan.stops[..at], plan.swaps, supply_id, day)
 
-  carries_the_rest(plan, supply_id, planned, at + 1, day)
+  carries_the_rest(plan, supply_id, planned, kit_ids, at + 1, day)
 }
 
-// The inspector carries whatever the earlier shelves started with that hasn't stayed in a kit.
-proof fn carries_the_rest(plan: Plan, supply_id: Int, planned: Rotation, done: Int, day: Int) {
-  require plan.shows(supply_id, planned)
+// The inspector carries whatever the earlier shelves started with that hasn't stayed in a kit, and
+// isn't held.
+proof fn carries_the_rest(
+  plan: Plan,
+  supply_id: Int,
+  planned: Rotation,
+  kit_ids: [Int],
+  done: Int,
+  day: Int,
+) {
+  require plan.shows(supply_id, planned, kit_ids)
     and 0 <= done <= plan.stops.size
     and Int.min_value() <= day <= Int.max_value()
-  claim carried(planned.start[bag].stock, plan.stops[..done], supply_id, day)
+  claim carried(planned.start[bag].stock, plan.stops[..done], plan.swaps, supply_id, day)
     == dated_before(planned.start, done + 1, day)
       - dated_before(planned.end, done + 1, day)
       + planned.end[bag].stock.dated(day)
+      - rotation.held_before(planned.swaps, done + 1, day)
   decreases done
 
   errand.one_more_stop(planned.start, done)
   errand.one_more_stop(planned.end, done)
-  if done > 0 { carries_the_rest(plan, supply_id, planned, done - 1, day) }
+  if done > 0 {
+    carries_the_rest(plan, supply_id, planned, kit_ids, done - 1, day)
+  }
 }
 
 // Whether the purchases are just what every kit would be short of after these stops.
@@ -137,13 +175,20 @@ pub spec fn buys_the_rest(bought: [Purchase], found: Survey, stops: [Stop]) -> B
 
 data Supply { name: Text, planned: Rotation }
 
+// The kits that a plan's rotations have shelves for: its stops, and then the rest of the regular
+// round.
+fn with_unvisited(found: Survey, stops: [Int]) -> List<Int> {
+  stops + found.regular_stops.filter(kit_id => not stops.has(kit_id))
+}
+
 // `stops` has the ids of the kits to visit, each once. The waste and the purchases cover the other
 // kits too.
-pub fn make(found: Survey, stops: [Int]) -> Plan {
+pub fn make(found: Survey, stops: [Int], carries_over: Bool = false) -> Plan {
   // For each supply, the plan shows a rotation of what was found, so it keeps a rotation's rules.
   claim every supply_id, _ in found.supply_names {
     any planned: Rotation {
-      starts_from(planned, found, stops, supply_id) and result.shows(supply_id, planned)
+      kit_ids = with_unvisited(found, stops)
+      starts_from(planned, found, kit_ids, supply_id) and result.shows(supply_id, planned, kit_ids)
     }
   }
 
@@ -152,33 +197,47 @@ pub fn make(found: Survey, stops: [Int]) -> Plan {
 
   claim buys_the_rest(result.purchases, found, result.stops)
 
-  supplies = plan_supplies(found, stops)
-  plan = write_up(found, stops, supplies)
-
-  plan
+  kit_ids = with_unvisited(found, stops)
+  write_up(found, stops, kit_ids, plan_supplies(found, kit_ids, stops.size, carries_over))
 }
 
-fn plan_supplies(found: Survey, stops: [Int]) -> Map<Int, Supply> {
+// The first `stop_count` of the kits are visited.
+fn plan_supplies(
+  found: Survey,
+  kit_ids: [Int],
+  stop_count: Size,
+  carries_over: Bool,
+) -> Map<Int, Supply> {
   claim every supply_id, _ in found.supply_names { result.has(supply_id) }
-  claim every supply_id, supply in result { starts_from(supply.planned, found, stops, supply_id) }
+  claim every supply_id, supply in result {
+    starts_from(supply.planned, found, kit_ids, supply_id)
+      and supply.planned.last_stop == stop_count
+  }
+
+  var takers = List<Size>()
+  for at, kit_id in kit_ids {
+    if found.regular_stops.has(kit_id) { takers.push(at + 1) }
+  }
 
   var supplies = Map<Int, Supply>()
   for supply_id, name in found.supply_names {
-    shelves = List.filled_by(stops.size + 1, number => {
-      found.shelf(if number == bag { none } else { stops[number - 1] }, supply_id)
+    shelves = List.filled_by(kit_ids.size + 1, number => {
+      found.shelf(if number == bag { none } else { kit_ids[number - 1] }, supply_id)
     })
 
-    supplies[supply_id] = Supply { name, planned: planner.plan(found.outlook, shelves) }
+    var planned = planner.plan(found.outlook, shelves, unvisited: kit_ids.size - stop_count)
+    if carries_over { planned = planner.carry_over(planned, takers) }
+    supplies[supply_id] = Supply { name, planned }
   }
 
   supplies
 }
 
-fn write_up(found: Survey, kit_ids: [Int], supplies: Map<Int, Supply>) -> Plan {
-  proved require every _, supply in supplies { supply.planned.start.size == kit_ids.size + 1 }
-  claim every supply_id, supply in supplies { result.shows(supply_id, supply.planned) }
-  claim result.stops.size == kit_ids.size
-    and every at in 0..kit_ids.size { result.stops[at].kit_id == kit_ids[at] }
+fn write_up(found: Survey, visited: [Int], kit_ids: [Int], supplies: Map<Int, Supply>) -> Plan {
+  proved require every _, supply in supplies { supply.planned.last_stop == visited.size }
+  claim every supply_id, supply in supplies { result.shows(supply_id, supply.planned, kit_ids) }
+  claim result.stops.size == visited.size
+    and every at in 0..visited.size { result.stops[at].kit_id == visited[at] }
 
   claim buys_the_rest(result.purchases, found, result.stops)
   claim result.waste_before == found.shelves.values().sum(shelf => shelf.wastes(found.outlook))
@@ -189,11 +248,11 @@ fn write_up(found: Survey, kit_ids: [Int], supplies: Map<Int, Supply>) -> Plan {
 
   outlook = found.outlook
   var stops = List<Stop>()
-  for at, kit_id in kit_ids {
+  for at, kit_id in visited {
     invariant stops.size == at
     invariant every done in 0..at {
       stops[done].number == done + 1
-        and stops[done].kit_id == kit_ids[done]
+        and stops[done].kit_id == visited[done]
         and every supply_id, supply in supplies {
           shows_errand(stops[done], supply_id, supply.planned)
         }
@@ -217,7 +276,7 @@ fn write_up(found: Survey, kit_ids: [Int], supplies: Map<Int, Supply>) -> Plan {
     waste_before,
     waste_after: waste_before - saved,
     stops,
-    swaps: write_swaps(supplies),
+    swaps: write_swaps(found, kit_ids, supplies),
     purchases: to_buy,
   }
 }
@@ -254,35 +313,51 @@ fn Leg.of(move: Move) -> Leg {
   Leg { from_stop: move.from, to_stop: move.to, expires, packs: move.lot.packs }
 }
 
-fn Leg.move(self) -> Move {
-  lot = Lot { last_day: calendar.last_day(@expires), packs: @packs }
-  Move { from: @from_stop, to: @to_stop, lot }
-}
+pub fn Leg.lot(self) -> Lot { Lot { last_day: calendar.last_day(@expires), packs: @packs } }
+
+fn Leg.move(self, to: Int) -> Move { Move { from: @from_stop, to, lot: @lot() } }
 
 // The swap that this shows.
-pub fn Swap.planned(self) -> swap.Swap {
-  claim @shows(result)
+pub fn Swap.planned(self, stops: [Stop]) -> swap.Swap {
+  claim @shows(result) and result.aging.to == @taker(stops)
 
-  swap.Swap { aging: @aging.move(), replacement: @replacement.map(leg => leg.move()) }
+  swap.Swap {
+    aging: @aging.move(@taker(stops)),
+    replacement: @replacement.map(
+      leg => leg.move(leg.to_stop else panic("a replacement is left at a stop"))
+    ),
+    due: @held_for?.due.day_number(),
+  }
 }
 
-fn write_swaps(supplies: Map<Int, Supply>) -> List<Swap> {
-  claim every supply_id, supply in supplies { shows_swaps(result, supply_id, supply.planned) }
+fn write_swap(found: Survey, kit_ids: [Int], supply_id: Int, supply: Str, made: MadeSwap) -> Swap {
+  var aging = Leg.of(made.swap.aging), held_for: HeldFor? = none
+  if made.swap.due is some(due) {
+    kit_id = kit_ids[made.swap.aging.to - 1]
+    aging.to_stop = none
+    held_for = HeldFor { kit_id, kit: found.kit_names[kit_id], due: Date.from_day_number(due) }
+  }
+
+  replacement = made.swap.replacement.map(move => Leg.of(move))
+  Swap { supply_id, supply, aging, replacement, packs_saved: made.packs_saved, held_for }
+}
+
+fn write_swaps(found: Survey, kit_ids: [Int], supplies: Map<Int, Supply>) -> List<Swap> {
+  claim every supply_id, supply in supplies {
+    shows_swaps(result, supply_id, supply.planned, kit_ids)
+  }
 
   var swaps = List<Swap>()
   for supply_id, supply in supplies {
-    invariant every id, each in supplies { _rest.has(id) or shows_swaps(swaps, id, each.planned) }
+    invariant every id, each in supplies {
+      _rest.has(id) or shows_swaps(swaps, id, each.planned, kit_ids)
+    }
+
     invariant every shown in swaps { not _rest.has(shown.supply_id) }
 
     spec before = swaps
-    more = supply.planned.swaps.map(made => Swap {
-      supply_id,
-      supply: supply.name,
-      aging: Leg.of(made.swap.aging),
-      replacement: made.swap.replacement.map(move => Leg.of(move)),
-      packs_saved: made.packs_saved,
-    })
-
+    more =
+      supply.planned.swaps.map(made => write_swap(found, kit_ids, supply_id, supply.name, made))
     spec added = more
     swaps.append(more)
     prove every id: Int {

@@ -88,12 +88,16 @@ pub spec fn Shelf.wastes(self, outlook: Outlook) -> Int {
   @wastes_by(outlook.today, outlook.horizon)
 }
 
-// The packs that come due by the horizon, and are used before they do.
-pub spec fn Shelf.uses_in_time(self, outlook: Outlook) -> Int {
+// The packs that come due by the horizon, and are used before they do, if these are held for it.
+pub spec fn Shelf.uses_holding(self, held: fn(Int, Int) -> Int, outlook: Outlook) -> Int {
   (today, last) = (outlook.today, min(outlook.horizon, stock.undated - 1))
   @stock.due(today, last)
-    + range_list(today, last + 1).sum(day => joining(@held, today, day))
-    - @wastes(outlook)
+    + range_list(today, last + 1).sum(day => held(today, day))
+    - wasted(day => @stock.dated(day), held, @pace, today, last)
+}
+
+pub spec fn Shelf.uses_in_time(self, outlook: Outlook) -> Int {
+  @uses_holding((from, day) => joining(@held, from, day), outlook)
 }
 
 // The in-date packs that the shelf holds at the deadline. It's negative if it runs out before then.

@@ -17,6 +17,7 @@ pub data Survey {
   kit_names: Map<Int, Text>,
   supply_names: Map<Int, Text>,
   shelves: Map<(Int?, Int), Shelf>,
+  regular_stops: List<Int> = [],  // the ids of the kits on the regular round
 }
 
 // If there's no kit, it's the spares in the bag. Held packs are on their kit's shelf instead.
@@ -69,5 +70,6 @@ pub fn load(edit tx: Tx, schedule: Round, today: Day, visiting: [Int] = []) -> S
     kit_names,
     supply_names: supplies.names(edit tx),
     shelves,
+    regular_stops: copy schedule.stops,
   }
 }

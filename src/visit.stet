@@ -2,6 +2,7 @@
 import time { Date }
 import server/db { Tx }
 import ./access { Inspector }
+import ./carry_overs { Stretch }
 import ./errand { Holdings }
 import ./groups
 import ./holds
@@ -17,24 +18,31 @@ import ./survey { Survey }
 import ./swap { Swap }
 import ./walk
 
-// The kit at a stop. There's none at stop 0, which is the bag.
-fn kit_at(stops: [Stop], number: Size) -> Int? {
-  if number == bag { none } else { stops[number - 1].kit_id }
+// The kit at one of a swap's stops. There's none at stop 0, which is the bag. A taker that isn't
+// visited comes after the last.
+fn kit_at(shown: plan.Swap, stops: [Stop], number: Size) -> Int? {
+  if number == bag { return none }
+  if number > stops.size { shown.held_for?.kit_id } else { stops[number - 1].kit_id }
 }
 
-// Whether these are a supply's shelves in the bag and then at each stop.
-spec fn lie_along(shelves: [Shelf], stops: [Stop], kits: Survey, supply_id: Int) -> Bool {
-  shelves.size == stops.size + 1
-    and shelves[bag] == kits.shelf(none, supply_id)
-    and every at in 0..stops.size { shelves[at + 1] == kits.shelf(stops[at].kit_id, supply_id) }
+// Whether these are the shelves of a swap's supply: in the bag, at each stop, and then in the kit
+// that it's held for.
+spec fn lie_along(shelves: [Shelf], shown: plan.Swap, stops: [Stop], kits: Survey) -> Bool {
+  shelves.size == stops.size + 2
+    and shelves[bag] == kits.shelf(none, shown.supply_id)
+    and (every at in 0..stops.size {
+      shelves[at + 1] == kits.shelf(stops[at].kit_id, shown.supply_id)
+    })
+    and shelves[stops.size + 1] == kits.shelf(shown.held_for?.kit_id, shown.supply_id)
 }
 
 // Whether more packs would be wasted without this swap. `after` has the kits at the round's end.
 spec fn is_needed(shown: plan.Swap, stops: [Stop], after: Survey) -> Bool {
   every planned: Swap, shelves: List<Shelf> {
     if shown.shows(planned)
+        and planned.aging.to == shown.taker(stops)
         and planned.fits(shelves.size)
-        and lie_along(shelves, stops, after, shown.supply_id) {
+        and lie_along(shelves, shown, stops, after) {
       planned.saves(shelves, after.outlook) > 0
     }
   }
@@ -43,36 +51,65 @@ spec fn is_needed(shown: plan.Swap, stops: [Stop], after: Survey) -> Bool {
 fn still_saves(shown: plan.Swap, stops: [Stop], after: Survey) -> Bool {
   claim if result { is_needed(shown, stops, after) }
 
-  planned = shown.planned()
+  planned = shown.planned(stops)
   prove every other: Swap {
-    if shown.shows(other) { other == planned }
+    if shown.shows(other) and other.aging.to == shown.taker(stops) { other == planned }
   }
 
-  var saving = saving_at(planned, planned.aging.from, shown.supply_id, stops, after)
-    + saving_at(planned, planned.aging.to, shown.supply_id, stops, after)
-  if planned.replacement is some(move) {
-    saving += saving_at(planned, move.from, shown.supply_id, stops, after)
+  var saving = saving_at(shown, planned, planned.aging.from, stops, after)
+    + saving_at(shown, planned, planned.aging.to, stops, after)
+  if planned.other_donor() is some(number) {
+    saving += saving_at(shown, planned, number, stops, after)
   }
 
   saving > 0
 }
 
-fn saving_at(planned: Swap, number: Size, supply_id: Int, stops: [Stop], after: Survey) -> Int {
-  planned.saving_at(after.shelf(kit_at(stops, number), supply_id), number, after.outlook)
+fn saving_at(shown: plan.Swap, planned: Swap, number: Size, stops: [Stop], after: Survey) -> Int {
+  planned.saving_at(
+    after.shelf(kit_at(shown, stops, number), shown.supply_id),
+    number,
+    after.outlook,
+  )
 }
 
-// How far these stops lower a supply's projected waste, at the kits that are counted. They only
-// move packs, and the bag uses none, so that's how many more those kits use in time.
+// Whether `after` has the kits, and what's held for them, once the rest of the round is done.
+spec fn ends_as(current: Plan, stops_done: Int, found: Survey, after: Survey) -> Bool {
+  0 <= stops_done <= current.stops.size
+    and walk.leads_to(found, current.stops[stops_done..], after)
+    and carry_overs.are_begun(
+      current.swaps,
+      Stretch { done: stops_done, last: current.stops.size },
+      found,
+      after,
+    )
+}
+
+fn end_of_round(current: Plan, stops_done: Size, found: Survey) -> Survey {
+  claim ends_as(current, stops_done, found, result)
+
+  var after = walk.kits_after(found, current.stops[stops_done..])
+  carry_overs.begin(edit after, current.swaps, Stretch {
+    done: stops_done,
+    last: current.stops.size,
+  })
+
+  after
+}
+
+// How far those of the stops that are counted lower a supply's projected waste. `held` has its
+// carry-overs. What one of those saves is put down to its giver, which is in its taker's group.
 spec fn saved_by(
   stops: [Stop],
+  held: [plan.Swap],
+  stops_done: Int,
   supply_id: Int,
   found: Survey,
   after: Survey,
   is_counted: fn(Stop) -> Bool,
 ) -> Int {
   stops.sum(stop => if is_counted(stop) {
-    after.shelf(stop.kit_id, supply_id).uses_in_time(found.outlook)
-      - found.shelf(stop.kit_id, supply_id).uses_in_time(found.outlook)
+    carry_overs.saved_at(stop, held, stops_done, supply_id, found, after)
   } else {
     0
   })
@@ -89,15 +126,19 @@ spec fn is_worth_taking(
   found: Survey,
   after: Survey,
 ) -> Bool {
+  held =
+    current.swaps.filter(listed => listed.supply_id == supply_id and listed.held_for is not none)
   every done in stops_done..giver {
     0 <= done < current.stops.size
-      and saved_by(current.stops[done..], supply_id, found, after, _ => true) > 0
+      and saved_by(current.stops[done..], held, stops_done, supply_id, found, after, _ => true) > 0
       and saved_by(
         current.stops[done..],
+        held,
+        stops_done,
         supply_id,
         found,
         after,
-        stop => groups.are_linked(stop.number, giver, current.swaps, supply_id),
+        stop => groups.are_linked(stop.number, giver, current.stops, current.swaps, supply_id),
       ) > 0
   }
 }
@@ -139,10 +180,12 @@ fn are_worth_taking_from(
     }
   }
 
-  last = last_stop_that_saves(current.stops, stops_done, supply_id, found, after, _ => true)
+  held =
+    current.swaps.filter(listed => listed.supply_id == supply_id and listed.held_for is not none)
+  last = last_stop_that_saves(current.stops, held, stops_done, supply_id, found, after, _ => true)
   if givers.any(giver => giver > last) { return false }
 
-  group_of = groups.of_stops(current.stops.size, current.swaps, supply_id)
+  group_of = groups.of_stops(current.stops, current.swaps, supply_id)
   giving_groups = Set.of(givers.map(giver => group_of[giver]))
   for group in giving_groups {
     invariant every giver in givers {
@@ -152,6 +195,7 @@ fn are_worth_taking_from(
 
     last_in_group = last_stop_that_saves(
       current.stops,
+      held,
       stops_done,
       supply_id,
       found,
@@ -166,6 +210,8 @@ fn are_worth_taking_from(
         if group_of[giver] == group {
           saved_by(
             current.stops[done..],
+            held,
+            stops_done,
             supply_id,
             found,
             after,
@@ -173,10 +219,14 @@ fn are_worth_taking_from(
           )
             == saved_by(
               current.stops[done..],
+              held,
+              stops_done,
               supply_id,
               found,
               after,
-              stop => groups.are_linked(stop.number, giver, current.swaps, supply_id),
+              stop => groups.are_linked(
+                stop.number, giver, current.stops, current.swaps, supply_id,
+              ),
             )
         }
       }
@@ -190,6 +240,7 @@ fn are_worth_taking_from(
 // lower a supply's waste.
 fn last_stop_that_saves(
   stops: [Stop],
+  held: [plan.Swap],
   stops_done: Size,
   supply_id: Int,
   found: Survey,
@@ -198,21 +249,20 @@ fn last_stop_that_saves(
 ) -> Size {
   claim result <= stops.size
   claim every done in stops_done..result {
-    saved_by(stops[done..], supply_id, found, after, is_counted) > 0
+    saved_by(stops[done..], held, stops_done, supply_id, found, after, is_counted) > 0
   }
 
   var saved = 0, last = stops.size
   for done in reverse stops_done..stops.size {
     invariant done > stops.size
-      or saved == saved_by(stops[done..], supply_id, found, after, is_counted)
+      or saved == saved_by(stops[done..], held, stops_done, supply_id, found, after, is_counted)
     invariant every later in done..last {
-      saved_by(stops[later..], supply_id, found, after, is_counted) > 0
+      saved_by(stops[later..], held, stops_done, supply_id, found, after, is_counted) > 0
     }
 
     stop = stops[done]
     if is_counted(stop) {
-      saved += after.shelf(stop.kit_id, supply_id).used_in_time(found.outlook)
-        - found.shelf(stop.kit_id, supply_id).used_in_time(found.outlook)
+      saved += carry_overs.saving_at(stop, held, stops_done, supply_id, found, after)
     }
 
     if saved <= 0 { last = done }
@@ -231,13 +281,16 @@ fn rechecked(take current: Plan, stops_done: Size, found: Survey) -> Plan? {
       and shown.swaps == (old current).swaps
       and shown.next_round.day_number() == found.outlook.next_round
       and (every at in 0..ahead.size {
-        every id: Int { walk.keeps_rules_after(found, ahead[..at], ahead[at], id) }
+        every id: Int {
+          walk.keeps_rules_after(found, ahead[..at], shown.swaps, ahead[at], id)
+        }
       })
       and any after: Survey {
-        walk.leads_to(found, ahead, after)
+        ends_as(shown, stops_done, found, after)
           and purchases.covers(shown.purchases, after)
           and every listed in shown.swaps {
-            listed.aging.to_stop <= stops_done or is_needed(listed, shown.stops, after)
+            listed.last_stop() <= stops_done
+              or (is_needed(listed, shown.stops, after) and carry_overs.has_taker(listed, found))
           }
           and every listed in shown.swaps {
             is_worth_taking(
@@ -248,11 +301,12 @@ fn rechecked(take current: Plan, stops_done: Size, found: Survey) -> Plan? {
   }
 
   ahead = current.stops[stops_done..]
-  if not walk.can_do(found, ahead) { return none }
+  if not walk.can_do(found, ahead, current.swaps) { return none }
 
-  after = walk.kits_after(found, ahead)
+  after = end_of_round(current, stops_done, found)
   for listed in current.swaps {
-    if listed.aging.to_stop > stops_done and not still_saves(listed, current.stops, after) {
+    if listed.last_stop() <= stops_done { continue }
+    if not carry_overs.has_taker(listed, found) or not still_saves(listed, current.stops, after) {
       return none
     }
   }
@@ -279,7 +333,8 @@ fn kits_involved(current: Plan, stop: Stop) -> Set<Int> {
   var kit_ids = Set.of([stop.kit_id])
   for listed in current.swaps {
     if not listed.is_at(stop.number) { continue }
-    kit_ids.extend(listed.planned().stops().filter_map(number => kit_at(current.stops, number)))
+    numbers = listed.planned(current.stops).stops()
+    kit_ids.extend(numbers.filter_map(number => kit_at(listed, current.stops, number)))
   }
 
   kit_ids
@@ -290,14 +345,14 @@ fn kits_involved(current: Plan, stop: Stop) -> Set<Int> {
 fn cleared(current: Plan, stops_done: Size, found: Survey) -> Map<Int, Holdings>? {
   claim if result is some(changed) { walk.is_outcome(found, current.stops[stops_done], changed) }
   claim result is none or any after: Survey {
-    walk.leads_to(found, current.stops[stops_done..], after) and every listed in current.swaps {
+    ends_as(current, stops_done, found, after) and every listed in current.swaps {
       not listed.is_at(current.stops[stops_done].number) or is_needed(listed, current.stops, after)
     }
   }
 
   // No pack is taken unless the rest of the round lowers its supply's waste, in its group too.
   claim result is none or any after: Survey {
-    walk.leads_to(found, current.stops[stops_done..], after) and every listed in current.swaps {
+    ends_as(current, stops_done, found, after) and every listed in current.swaps {
       not listed.is_at(current.stops[stops_done].number)
         or is_worth_taking(
           listed.aging.from_stop, listed.supply_id, current, stops_done, found, after,
@@ -313,16 +368,23 @@ fn cleared(current: Plan, stops_done: Size, found: Survey) -> Map<Int, Holdings>
     }
   }
 
+  // Nor for a kit that has left the round.
+  claim result is none or every listed in current.swaps {
+    not listed.is_at(current.stops[stops_done].number) or carry_overs.has_taker(listed, found)
+  }
+
   stop = current.stops[stops_done]
   (ahead, involved) = (current.stops[stops_done..], kits_involved(current, stop))
   if ahead.any(later => involved.has(later.kit_id) and not found.kit_names.has(later.kit_id)) {
     return none
   }
 
-  after = walk.kits_after(found, ahead)
+  after = end_of_round(current, stops_done, found)
   for listed in current.swaps {
     if not listed.is_at(stop.number) { continue }
-    if not still_saves(listed, current.stops, after) { return none }
+    if not carry_overs.has_taker(listed, found) or not still_saves(listed, current.stops, after) {
+      return none
+    }
 
     giver = listed.aging.from_stop
     if giver > stop.number

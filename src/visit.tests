@@ -1,3 +1,4 @@
+import ./arrivals { Arrival }
 import ./projection { Outlook, Pace }
 import ./stock { Lot, Stock }
 
@@ -39,6 +40,22 @@ fn survey_of(drawn: [[Drawn; 2]; 6]) -> Survey {
     kit_names: Map.of([1, 2, 3, 4, 5], kit_id => (kit_id, "kit {kit_id}")),
     supply_names: Map.of_pairs([(0, "dressing"), (1, "tape")]),
     shelves,
+    regular_stops: [4, 1, 3, 2],
+  }
+}
+
+// Kit 3 is on the regular round but isn't visited, and kit 5 is the other way around.
+const visited: List<Int> = [4, 1, 5, 2]
+
+// Moves the packs that a stop sets aside from the bag's spares to their kits' shelves.
+fn begin_holds(edit found: Survey, current: Plan, stop: Stop) {
+  for listed in current.swaps {
+    held = listed.held_for else continue
+    if listed.aging.from_stop != stop.number { continue }
+    expect found.regular_stops.has(held.kit_id)
+    expect found.shelves[(none, listed.supply_id)].stock.remove(listed.aging.lot())
+    arrival = Arrival { due: held.due.day_number(), lot: listed.aging.lot() }
+    found.shelves[(held.kit_id, listed.supply_id)].held.push(arrival)
   }
 }
 
@@ -49,9 +66,12 @@ fn total_waste(found: Survey) -> Int {
 // The checks are only proved to refuse what's wrong, which they could do by refusing everything.
 test "if nothing else changes, a plan stays open to its end, and ends as it says" (
   drawn: [[Drawn; 2]; 6],
+  already_held: (Age, Few),
 ) {
   var found = survey_of(drawn)
-  current = plan.make(found, [4, 1, 5, 2])
+  lot = Lot { last_day: already_held.0.last_day, packs: already_held.1 }
+  found.shelves[(3, 1)].held.push(Arrival { due: 10, lot })
+  current = plan.make(found, visited, carries_over: each(false, true))
   for done, stop in current.stops {
     expect rechecked(current, done, found) == current
     changed = cleared(current, done, found) else panic("it's refused")
@@ -59,6 +79,8 @@ test "if nothing else changes, a plan stays open to its end, and ends as it says
       found.shelves[(stop.kit_id, supply_id)].stock = after.kit
       found.shelves[(none, supply_id)].stock = after.carried
     }
+
+    begin_holds(edit found, current, stop)
   }
 
   expect total_waste(found) == current.waste_after
@@ -66,6 +88,26 @@ test "if nothing else changes, a plan stays open to its end, and ends as it says
   for stop in current.stops {
     for supply_id in 0..2 {
       expect found.shelf(stop.kit_id, supply_id).stock.expired(0).is_empty()
+    }
+  }
+}
+
+test "carry-overs leave a plan's other swaps alone, and raise neither its waste nor a purchase" (
+  drawn: [[Drawn; 2]; 6],
+) {
+  found = survey_of(drawn)
+  (off, on) = (plan.make(found, visited), plan.make(found, visited, carries_over: true))
+  expect on.swaps.filter(listed => listed.held_for is none) == off.swaps
+  expect on.waste_before == off.waste_before and on.waste_after <= off.waste_after
+  for purchase in on.purchases {
+    before = off.purchases.first_where(other => other.supply_id == purchase.supply_id)
+      else panic("it's new")
+    for short in purchase.kits {
+      expect before.kits.any(
+        other => other.kit_id == short.kit_id
+          and other.packs >= short.packs
+          and other.missing >= short.missing
+      )
     }
   }
 }
@@ -88,7 +130,7 @@ test "once the kits have changed, an open plan can be walked, and no stop leaves
   changes: [(KitId, Change); 2],
 ) {
   var found = survey_of(drawn)
-  current = plan.make(found, [4, 1, 5, 2])
+  current = plan.make(found, visited, carries_over: each(false, true))
   for (kit_id, change) in changes { found.shelves[(kit_id, 0)].apply(change) }
 
   (is_open, waste_before) = (rechecked(current, 0, found) is not none, total_waste(found))
@@ -107,6 +149,8 @@ test "once the kits have changed, an open plan can be walked, and no stop leaves
           <= before.shortfall(found.outlook, deadline)
       }
     }
+
+    begin_holds(edit found, current, stop)
   }
 
   expect is_open
@@ -152,7 +196,7 @@ fn kits_using(packs: [Few; 6]) -> Survey {
 }
 
 fn plain_group(listed: plan.Swap, swaps: [plan.Swap]) -> Set<Int> {
-  var group = Set.of([listed.aging.to_stop])
+  var group = Set.of([listed.last_stop()])
   for _ in swaps {
     for other in swaps {
       kits = [1, 2, 3, 4, 5, 6].filter(number => other.is_at(number))
@@ -197,6 +241,66 @@ test "a swap is worth taking just if the round and its group both save from each
       }
 
       expect are_worth_taking([listed], current, done, kits_using(before), kits_using(after))
+        == is_worth
+    }
+  }
+}
+
+// ## Carry-overs in groups, against following the lists a stop at a time
+
+// The ids of the kits in a swap.
+fn kits_in(listed: plan.Swap) -> List<Int> {
+  var kit_ids = visited.filter(kit_id => listed.is_at((visited.find(kit_id) else -1) + 1))
+  if listed.held_for is some(held) { kit_ids.push(held.kit_id) }
+  kit_ids
+}
+
+// The kits before each stop, and at the end.
+fn each_state(current: Plan, found: Survey) -> List<Survey> {
+  var states: List<Survey> = [found]
+  for at, stop in current.stops {
+    var next = walk.kits_after(states[at], [stop])
+    for listed in current.swaps {
+      if listed.aging.from_stop == stop.number and listed.held_for is not none {
+        next.shelves[(none, listed.supply_id)].stock.add(listed.aging.lot())
+      }
+    }
+
+    begin_holds(edit next, current, stop)
+    states.push(next)
+  }
+
+  states
+}
+
+test "with carry-overs, a swap is worth taking just if the kits would then use more" (
+  drawn: [[Drawn; 2]; 6],
+  changes: [(KitId, Change); 4],
+) {
+  var found = survey_of(drawn)
+  current = plan.make(found, visited, carries_over: true)
+  for (kit_id, change) in changes { found.shelves[(kit_id, 0)].apply(change) }
+
+  states = each_state(current, found)
+  swaps = current.swaps.filter(listed => listed.supply_id == 0)
+  gains = states.map(state => List.filled_by(6, kit_id => {
+    states[visited.size].shelf(kit_id, 0).used_in_time(found.outlook)
+      - state.shelf(kit_id, 0).used_in_time(found.outlook)
+  }))
+
+  for listed in swaps {
+    var group = Set.of(kits_in(listed))
+    for _ in swaps {
+      for other in swaps {
+        if kits_in(other).any(kit_id => group.has(kit_id)) { group.extend(kits_in(other)) }
+      }
+    }
+
+    for done, state in states {
+      is_worth = gains[done..max(listed.aging.from_stop, done)].all(
+        gain => gain.sum() > 0 and group.keys().sum(kit_id => gain[kit_id]) > 0
+      )
+      expect are_worth_taking([listed], current, done, state, end_of_round(current, done, state))
         == is_worth
     }
   }

@@ -1,6 +1,8 @@
 // Works out what comes of following a plan's lists. Nothing here is saved.
+import ./carry_overs
 import ./errand { Errand, Holdings }
 import ./lists { Stop, listed }
+import ./plan { Swap }
 import ./projection { Outlook, Shelf }
 import ./stock { Day, Lot, Stock }
 import ./survey { Survey }
@@ -159,20 +161,27 @@ pub fn kit_can_do(found: Survey, stop: Stop, supply_id: Int) -> Bool {
 }
 
 // Whether a stop keeps the rules for a supply, once the earlier ones have been done.
-pub spec fn keeps_rules_after(found: Survey, earlier: [Stop], stop: Stop, supply_id: Int) -> Bool {
+pub spec fn keeps_rules_after(
+  found: Survey,
+  earlier: [Stop],
+  swaps: [Swap],
+  stop: Stop,
+  supply_id: Int,
+) -> Bool {
   (kit, spares) = (found.shelf(stop.kit_id, supply_id), found.shelf(none, supply_id).stock)
   not is_listed(stop, supply_id) or any arriving: Stock, after: Holdings {
     keeps_rules(stop, supply_id, kit, arriving, found.outlook, after) and every day: Int {
-      arriving.dated(day) == lists.carried(spares, earlier, supply_id, day)
+      arriving.dated(day) == lists.carried(spares, earlier, swaps, supply_id, day)
     }
   }
 }
 
-// Whether all these stops can be done, in order. No kit is among them twice.
-pub fn can_do(found: Survey, stops: [Stop]) -> Bool {
+// Whether all these stops can be done, in order, without leaving packs that are held. No kit is
+// among them twice.
+pub fn can_do(found: Survey, stops: [Stop], swaps: [Swap]) -> Bool {
   claim if result {
     every at in 0..stops.size {
-      every id: Int { keeps_rules_after(found, stops[..at], stops[at], id) }
+      every id: Int { keeps_rules_after(found, stops[..at], swaps, stops[at], id) }
     }
   }
 
@@ -182,16 +191,19 @@ pub fn can_do(found: Survey, stops: [Stop]) -> Bool {
     invariant every kit_id: Int, id: Int { now.shelf(kit_id, id) == found.shelf(kit_id, id) }
     invariant every id: Int, day: Int {
       now.shelf(none, id).stock.dated(day)
-        == lists.carried(found.shelf(none, id).stock, stops[..at], id, day)
+        == lists.carried(found.shelf(none, id).stock, stops[..at], swaps, id, day)
     }
 
     invariant every done in 0..at {
-      every id: Int { keeps_rules_after(found, stops[..done], stops[done], id) }
+      every id: Int {
+        keeps_rules_after(found, stops[..done], swaps, stops[done], id)
+      }
     }
 
     changed = outcome(now, stop) else return false
-    prove every id: Int { keeps_rules_after(found, stops[..at], stop, id) }
+    prove every id: Int { keeps_rules_after(found, stops[..at], swaps, stop, id) }
     put_in_bag(edit now, changed)
+    if not carry_overs.set_aside(edit now, swaps, stop.number) { return false }
   }
 
   true
@@ -238,9 +250,12 @@ pub spec fn leads_to(found: Survey, stops: [Stop], after: Survey) -> Bool {
 }
 
 // The kits as they'd be after these stops. It takes packs as far as they're there, checks no rule,
-// and leaves the bag and the expired packs as they are.
+// and leaves the bag, the holds and the expired packs as they are.
 pub fn kits_after(found: Survey, stops: [Stop]) -> Survey {
   claim leads_to(found, stops, result)
+  claim every kit_id: Int, id: Int {
+    result.shelf(kit_id, id).held == found.shelf(kit_id, id).held
+  }
 
   var after = copy found
   for stop in stops { follow(edit after, stop) }
@@ -284,13 +299,16 @@ fn follow(edit kits: Survey, stop: Stop) {
 }
 
 spec fn follows(stop: Stop, kit_id: Int, supply_id: Int, start: Shelf, end: Shelf) -> Bool {
-  end.required == start.required and end.pace == start.pace and every day: Int {
-    end.stock.dated(day)
-      == if stop.kit_id != kit_id {
-        start.stock.dated(day)
-      } else {
-        max(start.stock.dated(day) - listed(stop.to_take, supply_id, day), 0)
-          + listed(stop.to_leave, supply_id, day)
-      }
-  }
+  end.held == start.held
+    and end.required == start.required
+    and end.pace == start.pace
+    and every day: Int {
+      end.stock.dated(day)
+        == if stop.kit_id != kit_id {
+          start.stock.dated(day)
+        } else {
+          max(start.stock.dated(day) - listed(stop.to_take, supply_id, day), 0)
+            + listed(stop.to_leave, supply_id, day)
+        }
+    }
 }
