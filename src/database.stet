@@ -119,5 +119,6 @@ pub Migrations is db.Schema {
           primary key (due, kit_id, supply_id, expires))
         """,
     ),
+    db.step("add_carry_over", "alter table round add carry_over boolean not null default false"),
   ]
 }

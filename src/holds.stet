@@ -5,8 +5,8 @@ import time { Date }
 import server/db { Tx }
 import ./access { Coordinator, Inspector }
 import ./arrivals { Arrival }
-import ./calendar
 import ./inventory
+import ./plan { Swap }
 import ./stock { Day, Lot, Stock }
 
 pub data Hold is Row { kit_id: Int, supply_id: Int, expires: Date, due: Date, packs: Size }
@@ -33,6 +33,30 @@ pub fn packs_of(holds: [Hold], supply_id: Int) -> Stock {
   }
 
   packs
+}
+
+// Begins the holds of the carry-overs that a stop gives, once their packs are in the bag. One
+// that's like an earlier hold adds to that.
+pub fn begin(by: Inspector, edit tx: Tx, swaps: [Swap], number: Int) {
+  for listed in swaps {
+    held = listed.held_for else continue
+    if listed.aging.from_stop != number { continue }
+    tx.execute("""
+      insert into {access.editable_holds(by)} (kit_id, supply_id, expires, due, packs)
+      values ({held.kit_id}, {listed.supply_id}, {listed.aging.expires}, {held.due}, {listed.aging.packs})
+      on conflict (due, kit_id, supply_id, expires) do update set packs = hold.packs + excluded.packs
+      """)
+  }
+}
+
+// Whether the bag has all the packs that are held.
+pub fn are_in_bag(edit tx: Tx, today: Day) -> Bool {
+  var spares = inventory.contents(edit tx, none)
+  for hold in current(edit tx, today) {
+    if not spares.get_or_insert(hold.supply_id, Stock()).remove(hold.lot()) { return false }
+  }
+
+  true
 }
 
 // For a plan that's being started. The holds that are overdue have already ended, and their rows go

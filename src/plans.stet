@@ -36,14 +36,14 @@ fn preview(_: Inspector, request: http.Request, wanted: Wanted) -> Plan {
 // any later change is, when the plan is shown or walked.
 fn draw_up(request: http.Request, chosen_stops: List<Int>?) -> Plan {
   today = calendar.today()
-  (found, stops) = db.snapshot(tx => {
+  (found, stops, carries_over) = db.snapshot(tx => {
     schedule = round.load(edit tx)
     route = copy chosen_stops else copy schedule.stops
     round.check_stops(edit tx, route)
-    (survey.load(edit tx, schedule, today, visiting: route), route)
+    (survey.load(edit tx, schedule, today, visiting: route), route, schedule.carry_over)
   })
 
-  request.compute(() => plan.make(found, stops))
+  request.compute(() => plan.make(found, stops, carries_over))
 }
 
 data NewPlan is Json { stops: List<Int>? = none }

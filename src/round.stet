@@ -16,12 +16,17 @@ pub fn add_routes(edit router: http.Router<Text>) {
   router.change("PUT /round", set_round)
 }
 
-// Each stop is a kit's id.
-pub data Round is Json, Row { stops: List<Int>, every_days: Days, horizon_days: Days }
+// Each stop is a kit's id. `carry_over` says whether new plans have carry-overs.
+pub data Round is Json, Row {
+  stops: List<Int>,
+  every_days: Days,
+  horizon_days: Days,
+  carry_over: Bool = false,
+}
 
 pub fn load(edit tx: Tx) -> Round {
   row.required(tx.one<Round>("""
-    select every_days, horizon_days,
+    select every_days, horizon_days, carry_over,
       array(select kit_id from {access.stops()} order by position) as stops
     from {access.round()}
     """))
@@ -50,7 +55,8 @@ fn set_round(by: Coordinator, edit tx: Tx, new: Round) {
 
   tx.must_change("""
     update {access.editable_round(by)}
-    set every_days = {new.every_days}, horizon_days = {new.horizon_days}
+    set every_days = {new.every_days}, horizon_days = {new.horizon_days},
+      carry_over = {new.carry_over}
     """)
 
   stops = access.editable_stops(by)

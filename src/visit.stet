@@ -430,9 +430,15 @@ pub fn record(by: Inspector, edit tx: Tx, current: Plan, stops_done: Size, today
     inventory.save(edit tx, access.custody_of_bag(by), supply_id, in_bag)
   }
 
+  holds.begin(by, edit tx, current.swaps, stop.number)
+
   // No proof can see what a statement does, so count the rows again. A panic rolls them back.
   if inventory.tally(edit tx, stop.kit_id, today) != packs_before {
     panic("recording a stop lost or made up packs")
+  }
+
+  if not holds.are_in_bag(edit tx, today) {
+    panic("recording a stop held packs that aren't in the bag")
   }
 
   true
