@@ -102,6 +102,7 @@ test "nothing is carried over with the setting left out, or if the packs can go 
     add_kits()
     scene.set_round([workshop, lobby])
     expect preview().json_at("swaps") == "[]" and preview().int_at("waste_after") == 3
+    expect preview().json_at("spares_wanted") == "[]"
 
     set_round([lobby, workshop])
     shown = preview()
@@ -118,6 +119,44 @@ test "packs are only held for a kit that's on the regular round" {
     expect preview("?stop=1&stop=2").json_at("swaps") == "[]"
     set_round([workshop])
     expect preview("?stop=2").int_at("swaps.0.held_for.kit_id") == workshop
+  })
+}
+
+const three_wanted: Str = `[{"supply_id":1,"supply":"dressing","packs":3}]`
+
+test "spares fill the short kit first, and the replacements that are then lacking are wanted" {
+  with_server(() => {
+    add_kits(in_workshop: 3, spares: 0)
+    _ = scene.add_supply("tape")
+    first = preview()
+    expect first.json_at("swaps") == "[]" and first.json_at("spares_wanted") == three_wanted
+    expect first.json_at("purchases.0.kits")
+      == `[{"kit_id":1,"kit":"Workshop","packs":3,"missing":0}]`
+
+    scene.stock_bag(1, day(900), 3)
+    second = preview()
+    expect second.json_at("stops.0.leave") == dressings(900, 3) and second.json_at("swaps") == "[]"
+    expect second.json_at("purchases") == "[]" and second.json_at("spares_wanted") == three_wanted
+
+    scene.stock_bag(1, day(900), 1)
+    expect preview().int_at("swaps.0.aging.packs") == 1
+      and preview().int_at("spares_wanted.0.packs") == 2
+
+    scene.stock_bag(1, day(900), 2)
+    last = preview()
+    expect last.int_at("swaps.0.aging.packs") == 3 and last.int_at("waste_after") == 0
+    expect last.json_at("purchases") == "[]" and last.json_at("spares_wanted") == "[]"
+  })
+}
+
+test "the spares that are wanted are fixed when a plan is made, and none are with the setting off" {
+  with_server(() => {
+    add_kits(spares: 0)
+    expect start() == 1
+    scene.stock_bag(1, day(900), 1)
+    set_round([workshop, lobby], carry_over: false)
+    expect admin().get("/plans/current").json_at("plan.spares_wanted") == three_wanted
+    expect preview().json_at("spares_wanted") == "[]"
   })
 }
 
@@ -332,6 +371,7 @@ test "an older database has nothing held, and its open plan can be walked" {
     expect admin().get("/round").json_at("carry_over") == "false" and holds_listed() == []
     expect status() == "open"
       and admin().get("/plans/current").json_at("plan.swaps.0.held_for") == "null"
+    expect admin().get("/plans/current").json_at("plan.spares_wanted") == "[]"
     expect waste() == 3 and finish(1).status() == 204 and finish(2).status() == 204
     expect status() == "finished" and waste() == 0 and holds_listed() == []
   })

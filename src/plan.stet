@@ -23,7 +23,11 @@ pub data Plan {
   stops: List<Stop>,
   swaps: List<Swap> = [],
   purchases: List<Purchase> = [],
+  spares_wanted: List<Wanted> = [],
 }
+
+// Spares that would let more packs be carried over.
+pub data Wanted { supply_id: Int, supply: Text, packs: Int }
 
 pub Plan is Json {
   is_saved = true
@@ -173,7 +177,7 @@ pub spec fn buys_the_rest(bought: [Purchase], found: Survey, stops: [Stop]) -> B
   }
 }
 
-data Supply { name: Text, planned: Rotation }
+data Supply { name: Text, planned: Rotation, spares_wanted: Int }
 
 // The kits that a plan's rotations have shelves for: its stops, and then the rest of the regular
 // round.
@@ -226,8 +230,13 @@ fn plan_supplies(
     })
 
     var planned = planner.plan(found.outlook, shelves, unvisited: kit_ids.size - stop_count)
-    if carries_over { planned = planner.carry_over(planned, takers) }
-    supplies[supply_id] = Supply { name, planned }
+    var spares_wanted = 0
+    if carries_over {
+      planned = planner.carry_over(planned, takers)
+      spares_wanted = planner.spares_wanted(planned, takers)
+    }
+
+    supplies[supply_id] = Supply { name, planned, spares_wanted }
   }
 
   supplies
@@ -278,6 +287,13 @@ fn write_up(found: Survey, visited: [Int], kit_ids: [Int], supplies: Map<Int, Su
     stops,
     swaps: write_swaps(found, kit_ids, supplies),
     purchases: to_buy,
+    spares_wanted: supplies
+      .map((supply_id, supply) => Wanted {
+        supply_id,
+        supply: supply.name,
+        packs: supply.spares_wanted,
+      })
+      .filter(wanted => wanted.packs > 0),
   }
 }
 

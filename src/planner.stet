@@ -56,6 +56,28 @@ pub fn carry_over(take planned: Rotation, takers: [Size]) -> Rotation {
   search.planned
 }
 
+// How many more replacements, outlasting the horizon, further carry-overs would need if the kits
+// had what they're short of. It searches on with as many of those as there could be a use for.
+pub fn spares_wanted(take planned: Rotation, takers: [Size]) -> Int {
+  // Their date is one that no shelf has, so they can be told apart and any kit may get them.
+  var last_day = stock.undated
+  while planned.start.any(shelf => shelf.stock.count(last_day) > 0) { last_day -= 1 }
+
+  outlook = planned.outlook
+  for stop in bag + 1..=planned.last_stop {
+    bought = Lot { last_day, packs: planned.end[stop].shortfall(outlook, :next_round) }
+    if bought.packs == 0 { continue }
+    planned.suppose_spares(bought)
+    if not planned.restock(stop, bought) {
+      panic("packs that outlast the horizon undermine no swap")
+    }
+  }
+
+  plenty = planned.end.sum(shelf => shelf.stock.expiring(outlook.today, outlook.horizon))
+  planned.suppose_spares(Lot { last_day, packs: plenty })
+  plenty - carry_over(planned, takers).end[bag].stock.count(last_day)
+}
+
 // Whether it's for the same round, wastes no more, and leaves no kit with more to buy.
 pub spec fn is_no_worse(after: Rotation, before: Rotation) -> Bool {
   outlook = before.outlook

@@ -275,3 +275,37 @@ test "no plain carry-over is left to make" (spares: List<(Age, Few)>, kits: List
     }
   }
 }
+
+fn wanted(shelves: [Shelf]) -> Int { spares_wanted(carried_over(shelves), every_kit(shelves)) }
+
+test "the spares that are wanted don't include what fills a short giver, or what it can spare" {
+  expect wanted([kit([]), kit([], 0, 9), kit([aging(2)], 5)]) == 2
+  expect wanted([kit([]), kit([], 0, 9), kit([aging(5)], 3)]) == 3
+  expect wanted([kit([]), kit([], 0, 2), kit([aging(5)], 5), kit([aging(5)], 5)]) == 2
+}
+
+test "no spares are wanted to replace packs that the same stop leaves" {
+  shelves = [kit([aging(2)]), kit([], 2), kit([], 0, 9)]
+  expect spares_wanted(carried_over(shelves, unvisited: 1), [2]) == 0
+}
+
+test "a giver that has given away undated packs can still want spares" {
+  (sooner, undated) = (Lot { last_day: 45, packs: 1 }, Lot { last_day: stock.undated, packs: 1 })
+  slow = Shelf { pace: Pace.of(1, 60) }
+  shelves = [kit([]), kit([], 0, 9), kit([sooner, undated], 1), kit([aging(1)], 1), slow]
+  expect carried_over(shelves).end[2].stock.lots == [sooner] and wanted(shelves) == 1
+}
+
+// Here the busy kits are first and no kit has a surplus, so all replacements are spares. Otherwise
+// more spares can lead the greedy search to other swaps.
+test "once the purchases and the spares that are wanted are bought, neither is asked for" (
+  monthly: [Few; 2],
+  quiet: List<Drawn>,
+) {
+  var shelves = shelves_of([], quiet.map(drawn => Drawn { ..drawn, is_quiet: true }))
+  for edit shelf in shelves { shelf.required = max(shelf.required, shelf.stock.usable(0)) }
+  for packs in monthly { shelves.insert(1, kit([], 3, packs)) }
+  bought = shortfall(carried_over(shelves).end, :next_round) + wanted(shelves)
+  shelves[bag].stock.add(fresh(bought))
+  expect shortfall(carried_over(shelves).end, :next_round) == 0 and wanted(shelves) == 0
+}

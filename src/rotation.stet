@@ -409,3 +409,15 @@ pub fn Rotation.restock(edit self, stop: Size, lot: Lot) -> Bool {
   put(edit @end, stop, filled)
   true
 }
+
+// Supposes that the inspector set out with these spares too. They outlast the horizon, so they
+// change no waste.
+pub fn Rotation.suppose_spares(edit self, lot: Lot) {
+  require lot.last_day > @outlook.horizon
+
+  var start = copy @start[bag], end = copy @end[bag]
+  start.stock.add(lot)
+  end.stock.add(lot)
+  put(edit @start, bag, start)
+  put(edit @end, bag, end)
+}
