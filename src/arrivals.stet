@@ -27,6 +27,14 @@ pub fn remove_up_to(edit held: List<Arrival>, gone: Arrival) {
   }
 
   packs = held.sum(arrival => if arrival.is_like(gone) { arrival.lot.packs } else { 0 })
+  prove every from: Int, day: Int {
+    joining(held, from, day)
+      == held.sum(arrival => if arrival.is_like(gone) { 0 } else { arrival.joining(from, day) })
+        + if gone.due >= from and day == gone.lot.last_day { packs } else { 0 }
+  }
+
+  prove packs
+    == joining(held, gone.due, gone.lot.last_day) - joining(held, gone.due + 1, gone.lot.last_day)
   held.retain(arrival => not arrival.is_like(gone))
   if packs > gone.lot.packs {
     held.push(Arrival { ..gone, lot: Lot { ..gone.lot, packs: packs - gone.lot.packs } })

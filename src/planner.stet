@@ -166,6 +166,12 @@ fn Search.sweep(edit self, stage: Stage) -> Bool {
 
   var made_any = false
   for same_day in at_risk.sorted().chunks_by(((last_day, _)) => last_day) {
+    // Room for held packs is slow to work out, so it pays to see first if there are any to give.
+    if stage.carries_over
+        and same_day.all(((last_day, giver)) => @lead(stage, giver, last_day) is none) {
+      continue
+    }
+
     var rooms = List.filled_by(@gaps.size, stop => @room(stage, stop, same_day[0].0))
     for (last_day, giver) in same_day {
       while @best_swap(stage, giver, last_day, rooms) is some(swap) {
@@ -191,9 +197,23 @@ fn Search.room(self, stage: Stage, stop: Size, last_day: Day) -> Int {
   if room > 0 and @planned.may_get(stop, last_day) { room } else { 0 }
 }
 
-// Who would take part in a swap, before its size is known.
-data Lead { giver: Size, last_day: Day, taker: Size, donor: Donor?, due: Day? }
+// Who would give what in a swap, before its taker and its size are known.
+data Lead { giver: Size, last_day: Day, donor: Donor?, due: Day? }
 data Donor { stop: Size, last_day: Day }
+
+// It's none if the stage's source can't let the giver spare a pack with this last day.
+fn Search.lead(self, stage: Stage, giver: Size, last_day: Day) -> Lead? {
+  needed = try @replacements_needed(giver, Lot { last_day, packs: 1 })
+  donor: Donor? = match stage.source {
+    :spares | :surplus => if needed == 0 { none } else { return none }
+    :replaced_from_kit => try @freshest_donor(bag + 1, giver, needed)
+    :replaced_from_bag => try @freshest_donor(bag, bag + 1, needed)
+  }
+
+  if donor is some(found) and found.last_day <= last_day { return none }
+  due: Day? = if stage.carries_over { @planned.outlook.next_round } else { none }
+  Lead { giver, last_day, donor, due }
+}
 
 // `rooms` has each shelf's room for packs with this last day.
 fn Search.best_swap(self, stage: Stage, giver: Size, last_day: Day, rooms: [Int]) -> Swap? {
@@ -205,23 +225,14 @@ fn Search.best_swap(self, stage: Stage, giver: Size, last_day: Day, rooms: [Int]
 
   if stage.only_to_short_kits and @shortfall(taker, :next_round) == 0 { return none }
 
-  needed = try @replacements_needed(giver, Lot { last_day, packs: 1 })
-  donor: Donor? = match stage.source {
-    :spares | :surplus => if needed == 0 { none } else { return none }
-    :replaced_from_kit => try @freshest_donor(bag + 1, giver, needed)
-    :replaced_from_bag => try @freshest_donor(bag, bag + 1, needed)
-  }
-
-  if donor is some(found) and found.last_day <= last_day { return none }
-  due: Day? = if stage.carries_over { @planned.outlook.next_round } else { none }
-  lead = Lead { giver, last_day, taker, donor, due }
+  lead = try @lead(stage, giver, last_day)
 
   // Each pack saves no more than the one before it, so bisect for the last that saves any.
   var best: Swap? = none, low = 0, high = wanted
   while low < high {
     packs = if low == 0 { 1 } else { (low + high + 1) / 2 }
-    saved_by_fewer = if packs == 1 { 0 } else { @sized(lead, packs - 1)?.1 else 0 }
-    if @sized(lead, packs) is some((swap, saved)) and saved > saved_by_fewer {
+    saved_by_fewer = if packs == 1 { 0 } else { @sized(lead, taker, packs - 1)?.1 else 0 }
+    if @sized(lead, taker, packs) is some((swap, saved)) and saved > saved_by_fewer {
       best = swap
       low = packs
     } else {
@@ -294,7 +305,7 @@ fn Search.roomiest_taker(self, giver: Size, rooms: [Int]) -> (Size, Int)? {
 }
 
 // The lead's swap for this many packs, and what it's worth.
-fn Search.sized(self, lead: Lead, packs: Size) -> (Swap, Int)? {
+fn Search.sized(self, lead: Lead, taker: Size, packs: Size) -> (Swap, Int)? {
   lot = Lot { last_day: lead.last_day, packs }
   needed = try @replacements_needed(lead.giver, lot)
 
@@ -302,7 +313,7 @@ fn Search.sized(self, lead: Lead, packs: Size) -> (Swap, Int)? {
   if lead.donor is some(donor) and donor.stop != bag and needed > packs { return none }
 
   swap = Swap {
-    aging: Move { from: lead.giver, to: lead.taker, lot },
+    aging: Move { from: lead.giver, to: taker, lot },
     replacement: lead.donor.map(donor => Move {
       from: donor.stop,
       to: lead.giver,

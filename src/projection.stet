@@ -206,9 +206,7 @@ fn Shelf.pooled(self, today: Day) -> Pooled {
   claim result.is_of(self, today)
 
   arrivals.Split { in_time, too_late } = arrivals.split(@held, @pace, today)
-  var own = copy @stock
-  own.add_all(in_time)
-  Pooled { shelf: Shelf { stock: own, pace: @pace }, too_late }
+  Pooled { shelf: Shelf { stock: @stock.merged(in_time), pace: @pace }, too_late }
 }
 
 fn Pooled.unused(self, today: Day, through: Int) -> Int {
@@ -253,9 +251,7 @@ pub fn Shelf.wasted_lots(self, outlook: Outlook) -> List<Lot> {
   }
 
   pooled = @pooled(outlook.today)
-  var all = copy pooled.shelf.stock
-  all.add_all(pooled.too_late)
-
+  all = pooled.shelf.stock.merged(pooled.too_late)
   var unused = List<Lot>(), earlier = 0
   spec var reached = outlook.today - 1
   for at, lot in all.lots {
@@ -337,4 +333,26 @@ pub fn Shelf.shortfall(self, outlook: Outlook, deadline: Deadline) -> Size {
 // could still be left to run short before the inspector is back.
 pub fn Shelf.falls_behind(self, changed: Shelf, outlook: Outlook) -> Bool {
   changed.shortfall(outlook, :next_round) > @shortfall(outlook, :next_round)
+}
+
+// Whether the shelf has all that it had before, up to the horizon, and all that's held for it is
+// due at the next round.
+pub spec fn Shelf.has_gained_on(self, before: Shelf, outlook: Outlook) -> Bool {
+  due = outlook.next_round
+  @pace == before.pace
+    and arrivals.are_due_on((from, day) => joining(before.held, from, day), due)
+    and arrivals.are_due_on((from, day) => joining(@held, from, day), due)
+    and every day: Int {
+      (day > outlook.horizon or before.stock.dated(day) <= @stock.dated(day))
+        and joining(before.held, due, day) <= joining(@held, due, day)
+    }
+}
+
+pub fn Shelf.only_gains_on(self, before: Shelf, outlook: Outlook) -> Bool {
+  claim if result { @has_gained_on(before, outlook) }
+
+  @pace == before.pace
+    and @held.first_items(before.held.size) == before.held
+    and @held.all(arrival => arrival.due == outlook.next_round)
+    and before.stock.without(@stock).lots.all(lot => lot.last_day > outlook.horizon)
 }

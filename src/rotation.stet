@@ -3,7 +3,7 @@
 import ./arrivals { Arrival, joining }
 import ./projection { Outlook, Shelf }
 import ./stock { Day, Lot }
-import ./swap { Move, Swap, saves_alike_at_start }
+import ./swap { Move, Swap, gains_undermine_nothing, saves_alike_at_start }
 
 // Shelves are numbered by their stop. The inspector sets out with the bag, so that comes first.
 pub const bag = 0
@@ -380,9 +380,22 @@ fn Rotation.undermines(self, at: Size, changed: Shelf) -> Bool {
     return false
   }
 
+  // So can a busy kit. If it only gains packs, and wastes no more for that, they all save as much.
+  saved = @saving(at, changed)
+  if saved == 0 and changed.only_gains_on(@end[at], @outlook) {
+    prove every made in @swaps {
+      made.swap.saves_at(changed, at, @outlook) >= made.swap.saves_at(@end[at], at, @outlook)
+    } by {
+      gains_undermine_nothing(made.swap, @end[at], changed, at, @outlook)
+    }
+
+    return false
+  }
+
   @swaps.any(made => {
     made.swap.changes(at)
-      and made.swap.saving_at(changed, at, @outlook) < made.swap.saving_at(@end[at], at, @outlook)
+      and made.swap.waste_without(changed, at, @outlook) + saved
+        < made.swap.waste_without(@end[at], at, @outlook)
   })
 }
 

@@ -106,7 +106,21 @@ pub fn Stock.recount(edit self, lot: Lot) {
 }
 
 pub fn Stock.add(edit self, lot: Lot) {
-  @recount(Lot { ..lot, packs: @count(lot.last_day) + lot.packs })
+  claim every day: Int { @dated(day) == (old self).dated(day) + lot.dated(day) }
+  claim every today: Int {
+    @in_date(today) == (old self).in_date(today) + if lot.last_day >= today { lot.packs } else { 0 }
+  }
+
+  if lot.packs == 0 { return }
+
+  // Lots mostly come in order, so the search starts from the end.
+  var at = @lots.size
+  while at > 0 and @lots[at - 1].last_day > lot.last_day { at -= 1 }
+  if at > 0 and @lots[at - 1].last_day == lot.last_day {
+    @lots[at - 1].packs += lot.packs
+  } else {
+    @lots.insert(at, lot)
+  }
 }
 
 // Returns false, and changes nothing, if those packs aren't all here.
@@ -179,6 +193,25 @@ pub fn Stock.add_all(edit self, more: Stock) {
   claim every day: Int { @dated(day) == (old self).dated(day) + more.dated(day) }
 
   for lot in more.lots { @add(lot) }
+}
+
+// These packs and those in `more`. It adds them in order, which is quicker if both have many dates.
+pub fn Stock.merged(self, more: Stock) -> Stock {
+  claim every day: Int { result.dated(day) == @dated(day) + more.dated(day) }
+
+  var all = Stock(), at = 0
+  all.lots.reserve(@lots.size + more.lots.size)
+  for lot in more.lots {
+    while at < @lots.size and @lots[at].last_day < lot.last_day {
+      all.add(@lots[at])
+      at += 1
+    }
+
+    all.add(lot)
+  }
+
+  for lot in @lots[at..] { all.add(lot) }
+  all
 }
 
 // The packs that are left once those in `other` are taken out, as far as they're here.

@@ -110,6 +110,14 @@ pub fn Swap.saving_at(self, after: Shelf, stop: Size, outlook: Outlook) -> Int {
   require @replacement is not some(move) or move.to == @aging.from
   claim result == @saves_at(after, stop, outlook)
 
+  @waste_without(after, stop, outlook) - after.waste(outlook)
+}
+
+// What the shelf would waste if the swap were left out.
+pub fn Swap.waste_without(self, after: Shelf, stop: Size, outlook: Outlook) -> Int {
+  require @replacement is not some(move) or move.to == @aging.from
+  claim result == @saves_at(after, stop, outlook) + after.wastes(outlook)
+
   var without = copy after
   if @aging.to == stop {
     match @due {
@@ -133,7 +141,7 @@ pub fn Swap.saving_at(self, after: Shelf, stop: Size, outlook: Outlook) -> Int {
     outlook.today,
     min(outlook.horizon, stock.undated - 1),
   )
-  without.waste(outlook) - after.waste(outlook)
+  without.waste(outlook)
 }
 
 pub fn Swap.changes(self, stop: Size) -> Bool {
@@ -197,6 +205,14 @@ proof fn saves_what_it_takes(swap: Swap, shelf: Shelf, outlook: Outlook) {
   claim swap.saves_at(shelf, 0, outlook)
     == range_list(outlook.today, last + 1).sum(day => swap.takes(0, day))
 
+  prove every from: Int, day: Int {
+    joining(shelf.held, from, day) == 0 and swap.unheld(shelf, 0, from, day) == 0
+  }
+
+  prove every day: Int {
+    swap.undone(shelf, 0, day) == shelf.stock.dated(day) + swap.takes(0, day)
+  }
+
   projection.none_is_used(
     day => swap.undone(shelf, 0, day),
     (from, day) => swap.unheld(shelf, 0, from, day),
@@ -210,5 +226,28 @@ proof fn saves_what_it_takes(swap: Swap, shelf: Shelf, outlook: Outlook) {
     shelf.pace,
     outlook.today,
     last,
+  )
+}
+
+// Without the swap, a shelf that has gained packs would waste no less.
+pub proof fn gains_undermine_nothing(
+  swap: Swap,
+  before: Shelf,
+  after: Shelf,
+  stop: Int,
+  outlook: Outlook,
+) {
+  require after.has_gained_on(before, outlook) and after.wastes(outlook) == before.wastes(outlook)
+  require swap.due is none or swap.due == outlook.next_round
+  claim swap.saves_at(after, stop, outlook) >= swap.saves_at(before, stop, outlook)
+
+  projection.more_packs(
+    day => swap.undone(before, stop, day),
+    (from, day) => swap.unheld(before, stop, from, day),
+    day => swap.undone(after, stop, day),
+    (from, day) => swap.unheld(after, stop, from, day),
+    after.pace,
+    outlook,
+    min(outlook.horizon, stock.undated - 1),
   )
 }

@@ -41,4 +41,22 @@ call /plans --json '{}'
 call /plans/current
 grep -q '"status":"open"' reply.json
 call /plans/1/stops/1/done -X POST
+
+echo "With carry-overs, and the busy kits first:"
+quiet=$(seq 200 | awk '$1 % 4' | paste -sd,)
+round='"stops": ['$(seq -s, 4 4 200),$quiet'], "every_days": 30, "horizon_days": 180'
+call /round -X PUT --json "{$round, \"carry_over\": true}"
+call /plans/preview
+grep -q '"spares_wanted":\[{' reply.json
+
+echo "With plenty of spares, for just the quiet kits:"
+psql -q -v ON_ERROR_STOP=1 "$DATABASE_URL" -c 'insert into lot select null, id, null, 100000 from supply'
+call /plans --json "{\"stops\": [$quiet]}"
+call /plans/current
+grep -q '"status":"open"' reply.json
+call /plans/2/stops/1/done -X POST
+call /bag
+grep -q '"held":\[{' reply.json
+call /bag -X PUT --json '{"supply_id": 1, "expires": null, "packs": 0}'
+call /forecast
 grep VmHWM "/proc/$server/status" || true

@@ -174,3 +174,40 @@ pub proof fn same_held(
     same_held(a, b, pace, today, from + 1, last - 1)
   }
 }
+
+pub spec fn are_due_on(held: fn(Int, Int) -> Int, due: Int) -> Bool {
+  every from: Int, day: Int {
+    held(from, day) == if from <= due { held(due, day) } else { 0 }
+  }
+}
+
+// If they're all due on one day, they're used one date after another from then on.
+pub proof fn one_due_day(
+  held: fn(Int, Int) -> Int,
+  pace: Pace,
+  today: Int,
+  from: Int,
+  due: Int,
+  last: Int,
+) {
+  require are_due_on(held, due) and from <= due
+  claim reached(held, pace, today, from, last)
+    == if last <= due {
+      0
+    } else {
+      min(
+        reached(held, pace, today, from, last - 1) + held(due, last),
+        pace.calls_for(today, last) - pace.calls_for(today, due),
+      )
+    }
+
+  decreases due - from
+
+  if from == due {
+    none_is_held(held, pace, today, due + 1)
+  } else {
+    one_due_day(held, pace, today, from + 1, due, last)
+    none_is_due_on(held, pace, today, from, last)
+    none_is_due_on(held, pace, today, from, last - 1)
+  }
+}

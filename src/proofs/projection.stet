@@ -237,3 +237,57 @@ proof fn nothing_expires(shelf: Shelf, pooled: Pooled, today: Day, after: Int, l
   due_by_days(pooled.too_late, today, min(after, stock.undated - 1))
   due_by_days(pooled.too_late, today, min(last, stock.undated - 1))
 }
+
+// More packs never waste fewer. This is only shown for held packs that are due at the next round.
+pub proof fn more_packs(
+  a: fn(Int) -> Int,
+  held_a: fn(Int, Int) -> Int,
+  b: fn(Int) -> Int,
+  held_b: fn(Int, Int) -> Int,
+  pace: Pace,
+  outlook: Outlook,
+  last: Int,
+) {
+  require last <= stock.undated
+  require arrivals.are_due_on(held_a, outlook.next_round)
+    and arrivals.are_due_on(held_b, outlook.next_round)
+  require every day: Int { day > last or a(day) <= b(day) }
+  require every day: Int {
+    held_a(outlook.next_round, day) <= held_b(outlook.next_round, day)
+  }
+
+  spec today = outlook.today
+  claim wasted(a, held_a, pace, today, last) <= wasted(b, held_b, pace, today, last)
+  claim arrivals.reached(held_a, pace, today, today, last)
+    <= arrivals.reached(held_b, pace, today, today, last)
+  claim range_list(today, last + 1).sum(day => a(day) + held_a(today, day))
+    <= range_list(today, last + 1).sum(day => b(day) + held_b(today, day))
+
+  decreases max(last - today + 1, 0)
+
+  if last >= today {
+    more_packs(a, held_a, b, held_b, pace, outlook, last - 1)
+    arrivals.one_due_day(held_a, pace, today, today, outlook.next_round, last)
+    arrivals.one_due_day(held_b, pace, today, today, outlook.next_round, last)
+    one_more_date(a, held_a, pace, today, last)
+    one_more_date(b, held_b, pace, today, last)
+  }
+}
+
+// Waste grows by the held packs that come too late, or to what's come due beyond the demand.
+proof fn one_more_date(
+  dated: fn(Int) -> Int,
+  held: fn(Int, Int) -> Int,
+  pace: Pace,
+  today: Day,
+  last: Int,
+) {
+  require today <= last <= stock.undated
+  claim wasted(dated, held, pace, today, last) == max(
+    wasted(dated, held, pace, today, last - 1)
+      + held(today, last)
+      - arrivals.in_time(held, pace, today, today, last),
+    range_list(today, last + 1).sum(day => dated(day) + held(today, day))
+      - pace.calls_for(today, last),
+  )
+}
