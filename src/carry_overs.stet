@@ -10,13 +10,11 @@ import ./survey { Survey }
 
 // How many packs with this last day are set aside at a stop.
 pub spec fn set_aside_at(swaps: [Swap], number: Int, supply_id: Int, day: Int) -> Int {
-  claim result >= 0
-
   swaps.sum(
     listed => if listed.held_for is not none
         and listed.aging.from_stop == number
         and listed.supply_id == supply_id {
-      listed.aging.lot().dated(day)
+      listed.aging.dated(day)
     } else {
       0
     }
@@ -51,15 +49,12 @@ pub fn has_taker(listed: Swap, found: Survey) -> Bool {
   listed.held_for is not some(held) or found.regular_stops.has(held.kit_id)
 }
 
-// The stops after `done`, up to and including `last`.
-pub data Stretch { done: Int, last: Int }
-
-fn Stretch.has(self, number: Int) -> Bool { @done < number <= @last }
-
-// How many packs with this last day those stops hold for a kit, that are due on `from` or later.
+// How many packs with this last day the stops after `done`, up to and including `last`, hold for a
+// kit until `from` or later.
 spec fn begun(
   swaps: [Swap],
-  stretch: Stretch,
+  done: Int,
+  last: Int,
   kit_id: Int,
   supply_id: Int,
   from: Int,
@@ -69,9 +64,9 @@ spec fn begun(
     listed => if listed.held_for is some(held)
         and held.kit_id == kit_id
         and listed.supply_id == supply_id
-        and stretch.has(listed.aging.from_stop)
+        and done < listed.aging.from_stop <= last
         and held.due.day_number() >= from {
-      listed.aging.lot().dated(day)
+      listed.aging.dated(day)
     } else {
       0
     }
@@ -79,24 +74,24 @@ spec fn begun(
 }
 
 // Whether each kit in `after` has what was held for it in `found`, and what those stops add.
-pub spec fn are_begun(swaps: [Swap], stretch: Stretch, found: Survey, after: Survey) -> Bool {
+pub spec fn are_begun(swaps: [Swap], done: Int, last: Int, found: Survey, after: Survey) -> Bool {
   every kit_id: Int, id: Int, from: Int, day: Int {
     joining(after.shelf(kit_id, id).held, from, day)
       == joining(found.shelf(kit_id, id).held, from, day)
-        + begun(swaps, stretch, kit_id, id, from, day)
+        + begun(swaps, done, last, kit_id, id, from, day)
   }
 }
 
-pub fn begin(edit kits: Survey, swaps: [Swap], stretch: Stretch) {
-  claim are_begun(swaps, stretch, old kits, kits)
+pub fn begin(edit kits: Survey, swaps: [Swap], done: Int, last: Int) {
+  claim are_begun(swaps, done, last, old kits, kits)
   claim only_holds_differ(old kits, kits)
 
   for at, listed in swaps {
-    invariant are_begun(swaps[..at], stretch, old kits, kits)
+    invariant are_begun(swaps[..at], done, last, old kits, kits)
     invariant only_holds_differ(old kits, kits)
 
     held = listed.held_for else continue
-    if not stretch.has(listed.aging.from_stop) { continue }
+    if not (done < listed.aging.from_stop <= last) { continue }
     edit shelf = kits.shelves.get_or_insert((held.kit_id, listed.supply_id), Shelf {})
     shelf.held.push(Arrival { due: held.due.day_number(), lot: listed.aging.lot() })
   }
@@ -115,10 +110,11 @@ pub spec fn only_holds_differ(a: Survey, b: Survey) -> Bool {
 // ## What a stop saves
 
 // The packs that a kit would use in time, with its stock as it is `after` the round and the holds
-// that have begun by the end of the stretch.
+// that have begun once stop `last` is recorded.
 spec fn uses_with(
   swaps: [Swap],
-  stretch: Stretch,
+  done: Int,
+  last: Int,
   kit_id: Int,
   supply_id: Int,
   found: Survey,
@@ -126,93 +122,117 @@ spec fn uses_with(
 ) -> Int {
   held = found.shelf(kit_id, supply_id).held
   after.shelf(kit_id, supply_id).uses_holding(
-    (from, day) => joining(held, from, day) + begun(swaps, stretch, kit_id, supply_id, from, day),
+    (from, day) => joining(held, from, day)
+      + begun(swaps, done, last, kit_id, supply_id, from, day),
     found.outlook,
   )
 }
 
 fn used_with(
   swaps: [Swap],
-  stretch: Stretch,
+  done: Int,
+  last: Int,
   kit_id: Int,
   supply_id: Int,
   found: Survey,
   after: Survey,
 ) -> Int {
-  claim result == uses_with(swaps, stretch, kit_id, supply_id, found, after)
+  claim result == uses_with(swaps, done, last, kit_id, supply_id, found, after)
 
+  spec held_before = found.shelf(kit_id, supply_id).held
   var shelf = after.shelf(kit_id, supply_id)
   shelf.held = found.shelf(kit_id, supply_id).held
-  for listed in swaps {
+  for at, listed in swaps {
+    invariant every from: Int, day: Int {
+      joining(shelf.held, from, day)
+        == joining(held_before, from, day)
+          + begun(swaps[..at], done, last, kit_id, supply_id, from, day)
+    }
+
     held = listed.held_for else continue
     if held.kit_id == kit_id
         and listed.supply_id == supply_id
-        and stretch.has(listed.aging.from_stop) {
+        and done < listed.aging.from_stop <= last {
       shelf.held.push(Arrival { due: held.due.day_number(), lot: listed.aging.lot() })
     }
   }
 
+  proof projection.uses_the_same(
+    shelf,
+    after.shelf(kit_id, supply_id),
+    (from, day) => joining(held_before, from, day)
+      + begun(swaps, done, last, kit_id, supply_id, from, day),
+    found.outlook,
+  )
   shelf.used_in_time(found.outlook)
 }
 
-// How far one of the stops that are left lowers a supply's projected waste. It only moves packs,
-// and the bag uses none, so that's how many more are used in time: by its own kit, and by those on
-// the round that it holds packs for.
-pub spec fn saved_at(
-  stop: Stop,
+// How many more that is for what's held at one stop.
+spec fn gains_at(
+  number: Int,
   swaps: [Swap],
-  stops_done: Int,
+  done: Int,
+  kit_id: Int,
   supply_id: Int,
   found: Survey,
   after: Survey,
 ) -> Int {
-  (before, with_it) = (
-    Stretch { done: stops_done, last: stop.number - 1 },
-    Stretch { done: stops_done, last: stop.number },
-  )
-  uses_with(swaps, with_it, stop.kit_id, supply_id, found, after)
+  if not swaps.any(
+    listed => listed.aging.from_stop == number and listed.held_for?.kit_id == kit_id
+  ) {
+    return 0
+  }
+
+  uses_with(swaps, done, number, kit_id, supply_id, found, after)
+    - uses_with(swaps, done, number - 1, kit_id, supply_id, found, after)
+}
+
+// How far a stop that's after `done` lowers a supply's projected waste. It only moves packs, and
+// the bag uses none, so that's how many more are used in time: by its own kit, and by those on the
+// round that it holds packs for.
+pub spec fn saved_at(
+  stop: Stop,
+  swaps: [Swap],
+  done: Int,
+  supply_id: Int,
+  found: Survey,
+  after: Survey,
+) -> Int {
+  uses_with(swaps, done, stop.number, stop.kit_id, supply_id, found, after)
     - found.shelf(stop.kit_id, supply_id).uses_in_time(found.outlook)
     + found.regular_stops.sum(
-      kit_id => if swaps.any(
-        listed => listed.aging.from_stop == stop.number and listed.held_for?.kit_id == kit_id
-      ) {
-        uses_with(swaps, with_it, kit_id, supply_id, found, after)
-          - uses_with(swaps, before, kit_id, supply_id, found, after)
-      } else {
-        0
-      }
+      kit_id => gains_at(stop.number, swaps, done, kit_id, supply_id, found, after)
     )
 }
 
 pub fn saving_at(
   stop: Stop,
   swaps: [Swap],
-  stops_done: Int,
+  done: Int,
   supply_id: Int,
   found: Survey,
   after: Survey,
 ) -> Int {
-  claim result == saved_at(stop, swaps, stops_done, supply_id, found, after)
+  claim result == saved_at(stop, swaps, done, supply_id, found, after)
 
-  (before, with_it) = (
-    Stretch { done: stops_done, last: stop.number - 1 },
-    Stretch { done: stops_done, last: stop.number },
-  )
-  var saving = used_with(swaps, with_it, stop.kit_id, supply_id, found, after)
-    - found.shelf(stop.kit_id, supply_id).used_in_time(found.outlook)
+  takers = Set.of(swaps.filter_map(listed => if listed.aging.from_stop == stop.number {
+    listed.held_for?.kit_id
+  } else {
+    none
+  }))
 
-  var takers = Set<Int>()
-  for listed in swaps {
-    if listed.aging.from_stop == stop.number and listed.held_for is some(held) {
-      takers.add(held.kit_id)
-    }
-  }
+  var gained = 0
+  for at, kit_id in found.regular_stops {
+    invariant gained == found.regular_stops[..at].sum(
+      id => gains_at(stop.number, swaps, done, id, supply_id, found, after)
+    )
 
-  for kit_id in found.regular_stops {
     if not takers.has(kit_id) { continue }
-    saving += used_with(swaps, with_it, kit_id, supply_id, found, after)
-      - used_with(swaps, before, kit_id, supply_id, found, after)
+    gained += used_with(swaps, done, stop.number, kit_id, supply_id, found, after)
+      - used_with(swaps, done, stop.number - 1, kit_id, supply_id, found, after)
   }
 
-  saving
+  used_with(swaps, done, stop.number, stop.kit_id, supply_id, found, after)
+    - found.shelf(stop.kit_id, supply_id).used_in_time(found.outlook)
+    + gained
 }

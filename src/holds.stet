@@ -78,7 +78,12 @@ fn within(holds: [Hold], bag: Stock) -> List<Hold> {
   claim every day: Int { dated(result, day) == min(dated(holds, day), bag.dated(day)) }
 
   var kept = List<Hold>(), spares = copy bag
-  for hold in holds {
+  for at, hold in holds {
+    invariant every day: Int {
+      dated(kept, day) == min(dated(holds[..at], day), bag.dated(day))
+        and spares.dated(day) == bag.dated(day) - dated(kept, day)
+    }
+
     packs = min(hold.packs, spares.count(hold.lot().last_day))
     spares.remove_up_to(hold.lot())
     if packs > 0 { kept.push(Hold { ..hold, packs }) }

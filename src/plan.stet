@@ -3,12 +3,13 @@
 import json { Json }
 import time { Date }
 import ./calendar
+import ./carry_overs
 import ./errand
 import ./lists { Stop, carried, listed }
 import ./planner
 import ./projection { Outlook, Shelf }
 import ./purchases { Purchase }
-import ./rotation { MadeSwap, Rotation, bag, dated_before, total_waste }
+import ./rotation { MadeSwap, Rotation, bag, dated_before, held_before, total_waste }
 import ./stock { Lot }
 import ./survey { Survey }
 import ./swap { Move }
@@ -88,6 +89,10 @@ pub spec fn shows_errand(stop: Stop, supply_id: Int, planned: Rotation) -> Bool 
   }
 }
 
+pub spec fn Leg.dated(self, day: Int) -> Int {
+  if calendar.last_day(@expires) == day { @packs } else { 0 }
+}
+
 pub spec fn Leg.shows(self, move: Move) -> Bool {
   @from_stop == move.from
     and (@to_stop is none or @to_stop == move.to)
@@ -141,6 +146,7 @@ pub proof fn only_carried_packs_are_left(
     <= carried(planned.start[bag].stock, plan.stops[..at], plan.swaps, supply_id, day)
 
   carries_the_rest(plan, supply_id, planned, kit_ids, at + 1, day)
+  sets_aside_the_same(plan.swaps, supply_id, planned, kit_ids, at + 1, day)
 }
 
 // The inspector carries whatever the earlier shelves started with that hasn't stayed in a kit, and
@@ -160,13 +166,45 @@ proof fn carries_the_rest(
     == dated_before(planned.start, done + 1, day)
       - dated_before(planned.end, done + 1, day)
       + planned.end[bag].stock.dated(day)
-      - rotation.held_before(planned.swaps, done + 1, day)
+      - held_before(planned.swaps, done + 1, day)
   decreases done
 
   errand.one_more_stop(planned.start, done)
   errand.one_more_stop(planned.end, done)
   if done > 0 {
     carries_the_rest(plan, supply_id, planned, kit_ids, done - 1, day)
+    sets_aside_the_same(plan.swaps, supply_id, planned, kit_ids, done, day)
+  }
+}
+
+// The listed swaps set aside at a stop just what the rotation's do, which is among what it takes.
+proof fn sets_aside_the_same(
+  swaps: [Swap],
+  supply_id: Int,
+  planned: Rotation,
+  kit_ids: [Int],
+  number: Int,
+  day: Int,
+) {
+  require shows_swaps(swaps, supply_id, planned, kit_ids)
+
+  spec set_aside = carry_overs.set_aside_at(swaps, number, supply_id, day)
+  claim set_aside
+    == held_before(planned.swaps, number + 1, day) - held_before(planned.swaps, number, day)
+  claim 0 <= set_aside <= planned.swaps.sum(made => made.swap.takes(number, day))
+
+  spec shown = swaps.filter(each => each.supply_id == supply_id)
+  prove set_aside == carry_overs.set_aside_at(shown, number, supply_id, day)
+  prove every at in 0..shown.size {
+    (if shown[at].held_for is not none
+        and shown[at].aging.from_stop == number
+        and shown[at].supply_id == supply_id {
+      shown[at].aging.dated(day)
+    } else {
+      0
+    })
+      == planned.swaps[at].swap.held_before(number + 1, day)
+        - planned.swaps[at].swap.held_before(number, day)
   }
 }
 

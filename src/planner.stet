@@ -137,11 +137,15 @@ fn Search.without_swaps_at(self, stops: Set<Size>) -> Search {
 }
 
 fn Search.make_swaps(edit self, stages: [Stage]) {
+  claim if stages.all(stage => stage.carries_over) { is_no_worse(@planned, old @planned) }
+
   while @sweep_first_stage(stages) {}  // This ends, since each swap lowers the waste.
 }
 
 // Sweeps with the first stage that has a swap to make. Returns false if none has.
 fn Search.sweep_first_stage(edit self, stages: [Stage]) -> Bool {
+  claim if stages.all(stage => stage.carries_over) { is_no_worse(@planned, old @planned) }
+
   for stage in stages {
     if @sweep(stage) { return true }
   }
@@ -151,6 +155,8 @@ fn Search.sweep_first_stage(edit self, stages: [Stage]) -> Bool {
 
 // Tries to rescue each lot, the most urgent first. Returns whether it made any swap.
 fn Search.sweep(edit self, stage: Stage) -> Bool {
+  claim if stage.carries_over { is_no_worse(@planned, old @planned) }
+
   var at_risk = List<(Day, Size)>()
   for giver, shelf in @planned.end[..@planned.last_stop + 1] {
     if (giver == bag) != (stage.source is :spares) { continue }
@@ -217,6 +223,8 @@ fn Search.lead(self, stage: Stage, giver: Size, last_day: Day) -> Lead? {
 
 // `rooms` has each shelf's room for packs with this last day.
 fn Search.best_swap(self, stage: Stage, giver: Size, last_day: Day, rooms: [Int]) -> Swap? {
+  claim if stage.carries_over and result is some(swap) { swap.due is not none }
+
   (taker, wanted) = try if stage.carries_over {
     @roomiest_taker(giver, rooms)
   } else {

@@ -59,14 +59,14 @@ pub spec fn wasted(
   today: Int,
   last: Int,
 ) -> Int {
-  thrown_away(
-    day => dated(day) + arrivals.in_time(held, pace, today, today, day),
-    pace,
-    today,
-    last,
-  )
-    + range_list(today, last + 1)
-      .sum(day => held(today, day) - arrivals.in_time(held, pace, today, today, day))
+  decreases max(last - today + 1, 0)
+
+  if last < today { return 0 }
+  earlier = wasted(dated, held, pace, today, last - 1)
+  used = range_list(today, last).sum(day => dated(day) + held(today, day)) - earlier
+  in_time = arrivals.in_time(held, pace, today, today, last)
+  demand_left = pace.calls_for(today, last) - used
+  earlier + max(dated(last) + in_time - demand_left, 0) + (held(today, last) - in_time)
 }
 
 // What the kit would lose with just its own packs. An undated pack is never thrown away.
@@ -123,14 +123,12 @@ pub proof fn expired_packs_are_ignored(a: Shelf, b: Shelf, outlook: Outlook, dea
 
   alike(a, b, outlook.today, outlook.next_round - 1)
   alike(a, b, outlook.today, stock.undated)
-  same_packs(
+  counts_as(
+    b,
     day => a.stock.dated(day),
     (from, day) => joining(a.held, from, day),
-    day => b.stock.dated(day),
-    (from, day) => joining(b.held, from, day),
     a.pace,
-    outlook.today,
-    min(outlook.horizon, stock.undated - 1),
+    outlook,
   )
 }
 

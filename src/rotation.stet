@@ -426,11 +426,19 @@ pub fn Rotation.restock(edit self, stop: Size, lot: Lot) -> Bool {
 // Supposes that the inspector set out with these spares too. They outlast the horizon, so they
 // change no waste.
 pub fn Rotation.suppose_spares(edit self, lot: Lot) {
-  require lot.last_day > @outlook.horizon
+  require lot.last_day > @outlook.horizon and @end[bag].is_idle()
 
   var start = copy @start[bag], end = copy @end[bag]
   start.stock.add(lot)
   end.stock.add(lot)
+  proof projection.lasting_packs_are_ignored(@start[bag], start, @outlook)
+  proof projection.lasting_packs_are_ignored(@end[bag], end, @outlook)
+  prove every made in @swaps {
+    made.swap.saves_at(end, bag, @outlook) == made.swap.saves_at(@end[bag], bag, @outlook)
+  } by {
+    saves_alike_at_start(made.swap, end, @end[bag], @outlook)
+  }
+
   put(edit @start, bag, start)
   put(edit @end, bag, end)
 }

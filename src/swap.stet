@@ -74,12 +74,8 @@ pub spec fn Swap.undone(self, after: Shelf, stop: Int, day: Int) -> Int {
 
 // And what would be held for it.
 pub spec fn Swap.unheld(self, after: Shelf, stop: Int, from: Int, day: Int) -> Int {
-  due_then = if @due is some(due) {
-    joining(after.held, due, day) - joining(after.held, due + 1, day)
-  } else {
-    0
-  }
-
+  due = @due else return joining(after.held, from, day)
+  due_then = joining(after.held, due, day) - joining(after.held, due + 1, day)
   joining(after.held, from, day) - min(@holds(stop, from, day), due_then)
 }
 
@@ -132,16 +128,26 @@ pub fn Swap.waste_without(self, after: Shelf, stop: Size, outlook: Outlook) -> I
   }
 
   if @aging.from == stop { without.stock.add(@aging.lot) }
-  proof projection.same_packs(
-    day => @undone(after, stop, day),
-    (from, day) => @unheld(after, stop, from, day),
-    day => without.stock.dated(day),
-    (from, day) => joining(without.held, from, day),
-    after.pace,
-    outlook.today,
-    min(outlook.horizon, stock.undated - 1),
-  )
+  proof leaving_out(self, after, stop, without, outlook)
   without.waste(outlook)
+}
+
+proof fn leaving_out(swap: Swap, after: Shelf, stop: Int, without: Shelf, outlook: Outlook) {
+  require without.pace == after.pace
+  require every day: Int { without.stock.dated(day) == swap.undone(after, stop, day) }
+  require every from: Int, day: Int {
+    joining(without.held, from, day) == swap.unheld(after, stop, from, day)
+  }
+
+  claim swap.saves_at(after, stop, outlook) == without.wastes(outlook) - after.wastes(outlook)
+
+  projection.counts_as(
+    without,
+    day => swap.undone(after, stop, day),
+    (from, day) => swap.unheld(after, stop, from, day),
+    after.pace,
+    outlook,
+  )
 }
 
 pub fn Swap.changes(self, stop: Size) -> Bool {
@@ -194,28 +200,20 @@ pub proof fn saves_alike_at_start(swap: Swap, a: Shelf, b: Shelf, outlook: Outlo
   require a.is_idle() and b.is_idle()
   claim swap.saves_at(a, 0, outlook) == swap.saves_at(b, 0, outlook)
 
-  saves_what_it_takes(swap, a, outlook)
-  saves_what_it_takes(swap, b, outlook)  // The same goes for both.
+  saves_what_it_takes(swap, a, 0, outlook)
+  saves_what_it_takes(swap, b, 0, outlook)  // The same goes for both.
 }
 
-proof fn saves_what_it_takes(swap: Swap, shelf: Shelf, outlook: Outlook) {
-  require shelf.is_idle()
+proof fn saves_what_it_takes(swap: Swap, shelf: Shelf, stop: Int, outlook: Outlook) {
+  require shelf.is_idle() and stop == 0
 
   spec last = min(outlook.horizon, stock.undated - 1)
-  claim swap.saves_at(shelf, 0, outlook)
+  claim swap.saves_at(shelf, stop, outlook)
     == range_list(outlook.today, last + 1).sum(day => swap.takes(0, day))
 
-  prove every from: Int, day: Int {
-    joining(shelf.held, from, day) == 0 and swap.unheld(shelf, 0, from, day) == 0
-  }
-
-  prove every day: Int {
-    swap.undone(shelf, 0, day) == shelf.stock.dated(day) + swap.takes(0, day)
-  }
-
   projection.none_is_used(
-    day => swap.undone(shelf, 0, day),
-    (from, day) => swap.unheld(shelf, 0, from, day),
+    day => swap.undone(shelf, stop, day),
+    (from, day) => swap.unheld(shelf, stop, from, day),
     shelf.pace,
     outlook.today,
     last,

@@ -2,7 +2,7 @@
 import time { Date }
 import server/db { Tx }
 import ./access { Inspector }
-import ./carry_overs { Stretch }
+import ./carry_overs
 import ./errand { Holdings }
 import ./groups
 import ./holds
@@ -77,23 +77,14 @@ fn saving_at(shown: plan.Swap, planned: Swap, number: Size, stops: [Stop], after
 spec fn ends_as(current: Plan, stops_done: Int, found: Survey, after: Survey) -> Bool {
   0 <= stops_done <= current.stops.size
     and walk.leads_to(found, current.stops[stops_done..], after)
-    and carry_overs.are_begun(
-      current.swaps,
-      Stretch { done: stops_done, last: current.stops.size },
-      found,
-      after,
-    )
+    and carry_overs.are_begun(current.swaps, stops_done, current.stops.size, found, after)
 }
 
 fn end_of_round(current: Plan, stops_done: Size, found: Survey) -> Survey {
   claim ends_as(current, stops_done, found, result)
 
   var after = walk.kits_after(found, current.stops[stops_done..])
-  carry_overs.begin(edit after, current.swaps, Stretch {
-    done: stops_done,
-    last: current.stops.size,
-  })
-
+  carry_overs.begin(edit after, current.swaps, stops_done, current.stops.size)
   after
 }
 

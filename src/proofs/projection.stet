@@ -74,7 +74,7 @@ proof fn gains(before: Stock, lot: Lot, after: Stock, today: Int, last: Int) {
 }
 
 // The projection only depends on how many packs there are of each date that it covers.
-pub proof fn same_packs(
+proof fn same_packs(
   a: fn(Int) -> Int,
   held_a: fn(Int, Int) -> Int,
   b: fn(Int) -> Int,
@@ -88,34 +88,74 @@ pub proof fn same_packs(
   require every from: Int, day: Int { held_a(from, day) == held_b(from, day) }
   claim wasted(a, held_a, pace, today, last) == wasted(b, held_b, pace, today, last)
 
-  prove every day: Int {
-    arrivals.reached(held_a, pace, today, today, day)
-      == arrivals.reached(held_b, pace, today, today, day)
-  } by {
-    arrivals.same_held(held_a, held_b, pace, today, today, day)
+  decreases max(last - today + 1, 0)
+
+  if last >= today {
+    same_packs(a, held_a, b, held_b, pace, today, last - 1)
+    arrivals.same_held(held_a, held_b, pace, today, today, last)
+    arrivals.same_held(held_a, held_b, pace, today, today, last - 1)
+  }
+}
+
+// So a shelf wastes what any count of its packs says.
+pub proof fn counts_as(
+  shelf: Shelf,
+  dated: fn(Int) -> Int,
+  held: fn(Int, Int) -> Int,
+  pace: Pace,
+  outlook: Outlook,
+) {
+  require pace == shelf.pace
+  require every day: Int {
+    day < outlook.today or day > outlook.horizon or dated(day) == shelf.stock.dated(day)
   }
 
-  prove range_list(today, last + 1)
-      .sum(day => held_a(today, day) - arrivals.in_time(held_a, pace, today, today, day))
-    == range_list(today, last + 1)
-      .sum(day => held_b(today, day) - arrivals.in_time(held_b, pace, today, today, day))
+  require every from: Int, day: Int { held(from, day) == joining(shelf.held, from, day) }
 
-  same_own_packs(
-    day => a(day) + arrivals.in_time(held_a, pace, today, today, day),
-    day => b(day) + arrivals.in_time(held_b, pace, today, today, day),
+  spec last = min(outlook.horizon, stock.undated - 1)
+  claim shelf.wastes(outlook) == wasted(dated, held, pace, outlook.today, last)
+
+  same_packs(
+    dated,
+    held,
+    day => shelf.stock.dated(day),
+    (from, day) => joining(shelf.held, from, day),
     pace,
-    today,
+    outlook.today,
     last,
   )
 }
 
-proof fn same_own_packs(a: fn(Int) -> Int, b: fn(Int) -> Int, pace: Pace, today: Day, last: Int) {
-  require last <= stock.undated
-  require every day: Int { day < today or day > last or a(day) == b(day) }
-  claim thrown_away(a, pace, today, last) == thrown_away(b, pace, today, last)
-  decreases max(last - today + 1, 0)
+// And it uses as many as one with the same stock would, given that count of what's held.
+pub proof fn uses_the_same(
+  shelf: Shelf,
+  other: Shelf,
+  held: fn(Int, Int) -> Int,
+  outlook: Outlook,
+) {
+  require other.stock == shelf.stock and other.pace == shelf.pace
+  require every from: Int, day: Int { held(from, day) == joining(shelf.held, from, day) }
+  claim shelf.uses_in_time(outlook) == other.uses_holding(held, outlook)
 
-  if last >= today { same_own_packs(a, b, pace, today, last - 1) }
+  counts_as(shelf, day => other.stock.dated(day), held, other.pace, outlook)
+}
+
+// Packs that outlast the horizon make no difference to the waste.
+pub proof fn lasting_packs_are_ignored(a: Shelf, b: Shelf, outlook: Outlook) {
+  require a.pace == b.pace and a.held == b.held
+  require every day: Int {
+    day > outlook.horizon or a.stock.dated(day) == b.stock.dated(day)
+  }
+
+  claim a.wastes(outlook) == b.wastes(outlook)
+
+  counts_as(
+    b,
+    day => a.stock.dated(day),
+    (from, day) => joining(a.held, from, day),
+    a.pace,
+    outlook,
+  )
 }
 
 // With nothing held, a kit wastes just what it throws away of its own.
@@ -130,14 +170,10 @@ proof fn only_own_packs(
   require every from: Int, day: Int { held(from, day) == 0 }
   claim wasted(dated, held, pace, today, last) == thrown_away(dated, pace, today, last)
 
+  decreases max(last - today + 1, 0)
+
   arrivals.none_is_held(held, pace, today, today)
-  same_own_packs(
-    day => dated(day) + arrivals.in_time(held, pace, today, today, day),
-    dated,
-    pace,
-    today,
-    last,
-  )
+  if last >= today { only_own_packs(dated, held, pace, today, last - 1) }
 }
 
 proof fn nothing_held(shelf: Shelf, today: Day, last: Int) {
@@ -201,23 +237,47 @@ spec fn Pooled.is_of(self, shelf: Shelf, today: Int) -> Bool {
 
 proof fn pooling(shelf: Shelf, pooled: Pooled, today: Day, last: Int) {
   require pooled.is_of(shelf, today)
-  claim shelf.wastes_by(today, last)
-    == pooled.shelf.lost_by(today, last) + pooled.too_late.due(today, min(last, stock.undated - 1))
 
-  due_by_days(pooled.too_late, today, min(last, stock.undated - 1))
-  same_own_packs(
-    day => shelf.stock.dated(day) + arrivals.in_time(
-      (from, each) => joining(shelf.held, from, each),
-      shelf.pace,
-      today,
-      today,
-      day,
-    ),
+  spec end = min(last, stock.undated - 1)
+  claim shelf.wastes_by(today, last)
+    == pooled.shelf.lost_by(today, last) + pooled.too_late.due(today, end)
+
+  due_by_days(pooled.too_late, today, end)
+  in_two_parts(
+    day => shelf.stock.dated(day),
+    (from, day) => joining(shelf.held, from, day),
     day => pooled.shelf.stock.dated(day),
+    day => pooled.too_late.dated(day),
     shelf.pace,
     today,
-    min(last, stock.undated - 1),
+    end,
   )
+}
+
+// What's wasted is the held packs that come too late, and what's thrown away of all the others.
+proof fn in_two_parts(
+  dated: fn(Int) -> Int,
+  held: fn(Int, Int) -> Int,
+  others: fn(Int) -> Int,
+  too_late: fn(Int) -> Int,
+  pace: Pace,
+  today: Day,
+  last: Int,
+) {
+  require last <= stock.undated and every day: Int {
+    in_time = arrivals.in_time(held, pace, today, today, day)
+    others(day) == dated(day) + in_time and too_late(day) == held(today, day) - in_time
+  }
+
+  claim wasted(dated, held, pace, today, last)
+    == thrown_away(others, pace, today, last) + range_list(today, last + 1).sum(too_late)
+  claim range_list(today, last + 1).sum(day => dated(day) + held(today, day))
+    == range_list(today, last + 1).sum(others) + range_list(today, last + 1).sum(too_late)
+  decreases max(last - today + 1, 0)
+
+  if last >= today {
+    in_two_parts(dated, held, others, too_late, pace, today, last - 1)
+  }
 }
 
 // Nothing is wasted on days when neither the kit's own packs nor the held ones expire.
@@ -269,25 +329,5 @@ pub proof fn more_packs(
     more_packs(a, held_a, b, held_b, pace, outlook, last - 1)
     arrivals.one_due_day(held_a, pace, today, today, outlook.next_round, last)
     arrivals.one_due_day(held_b, pace, today, today, outlook.next_round, last)
-    one_more_date(a, held_a, pace, today, last)
-    one_more_date(b, held_b, pace, today, last)
   }
-}
-
-// Waste grows by the held packs that come too late, or to what's come due beyond the demand.
-proof fn one_more_date(
-  dated: fn(Int) -> Int,
-  held: fn(Int, Int) -> Int,
-  pace: Pace,
-  today: Day,
-  last: Int,
-) {
-  require today <= last <= stock.undated
-  claim wasted(dated, held, pace, today, last) == max(
-    wasted(dated, held, pace, today, last - 1)
-      + held(today, last)
-      - arrivals.in_time(held, pace, today, today, last),
-    range_list(today, last + 1).sum(day => dated(day) + held(today, day))
-      - pace.calls_for(today, last),
-  )
 }
