@@ -14,6 +14,7 @@ import ./accounts
 import ./counts
 import ./database
 import ./forecast
+import ./holds
 import ./inventory
 import ./kits
 import ./plans
@@ -25,6 +26,9 @@ import ./visit
 // Packs only come, go or move when they're entered, used or carried at a stop, or a kit is retired.
 claim never uses access.editable_lots except [inventory.save]
 claim never uses inventory.save except [counts.enter, usage.log_use, visit.record]
+
+// A hold only begins when a stop is recorded.
+claim never uses holds.begin except [visit.record]
 
 // What a kit or the bag holds and uses is only changed by someone who was given custody of it in
 // the same transaction.

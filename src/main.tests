@@ -32,8 +32,11 @@ fn set_up_team(name: Str) -> Customer {
   _ = coordinator.put("/kits/{busy}/required", required)
   _ = coordinator.post("/supplies", json.object().put("name", "{name} tape").finish())
   _ = coordinator.post("/kits", json.object().put("name", "{name} van").finish())
-  schedule =
-    json.object().put("stops", [quiet, busy]).put("every_days", 30).put("horizon_days", 180)
+  schedule = json.object()
+    .put("stops", [quiet, busy])
+    .put("every_days", 30)
+    .put("horizon_days", 180)
+    .put("carry_over", true)
   _ = coordinator.put("/round", schedule.finish())
   lot = scene.lot_json(dressing, "2029-04-30", 1)
   for path in ["/kits/{busy}/stock", "/bag"] {
@@ -50,6 +53,7 @@ fn set_up_team(name: Str) -> Customer {
       ([keeper.client], "select * from lot where kit_id is distinct from {busy}"),
       ([keeper.client], "select * from usage where kit_id is distinct from {busy}"),
       ([keeper.client], "select * from plan"),
+      ([keeper.client], "select * from hold"),
       ([keeper.client, inspector], "select * from requirement"),
       ([keeper.client, inspector], "select * from kit"),
       ([keeper.client, inspector], "select * from supply"),

@@ -1,6 +1,7 @@
 #!/usr/bin/env python3
 # Runs the built server for an organization of 60 kits. It plans a round, buys what's asked for and
-# walks the round, while keeping its own count of every pack to hold each list to the rules.
+# walks the round, while keeping its own count of every pack to hold each list to the rules. Then
+# it does the same with the busy kits first and carry-overs on, and goes on to deliver those.
 import collections, datetime, http.client, json, os, random, subprocess, time
 
 TOKEN = "a-token-for-this-script-alone"
@@ -45,11 +46,15 @@ def stored(path):
     return {(s["supply_id"], lot["expires"]): lot["packs"] for s in supplies for lot in s["lots"]}
 
 
-def set_up():
+def is_busy(n):
+    return n % 4 == 3
+
+
+def set_up(kit_numbers, carry_over=False):
     rng = random.Random(1)
-    supplies = [call("POST", "/supplies", {"name": f"supply {n}"})["id"] for n in range(SUPPLIES)]
+    supplies = [supply["id"] for supply in call("GET", "/supplies")["supplies"]]
     held, required = {}, {}
-    for n in range(KITS):
+    for n in kit_numbers:
         kit = call("POST", "/kits", {"name": f"kit {n}"})["id"]
         held[kit] = collections.Counter()
         required[kit] = {supply: rng.randint(2, 6) for supply in supplies}
@@ -60,17 +65,22 @@ def set_up():
                 lot = {"supply_id": supply, "expires": in_days(days), "packs": rng.randint(1, 4)}
                 call("POST", f"/kits/{kit}/stock", lot)
                 held[kit][supply, lot["expires"]] += lot["packs"]
-            if n % 4 == 3:
+            if is_busy(n):
                 used = {"supply_id": supply, "expires": in_days(1000), "packs": rng.randint(2, 8)}
                 call("POST", f"/kits/{kit}/stock", used)
                 call("POST", f"/kits/{kit}/uses", used)
-    call("PUT", "/round", {"stops": list(held), "every_days": 30, "horizon_days": 180})
+    call("PUT", "/round", {"stops": list(held), "every_days": 30, "horizon_days": 180, "carry_over": carry_over})
     return held, required
+
+
+def holds():
+    return {(h["kit_id"], h["supply_id"], h["expires"]): h["packs"] for h in call("GET", "/bag")["held"]}
 
 
 def walk(held, required, bag):
     plan_id = call("POST", "/plans", {})["id"]
     plan = call("GET", "/plans/current")["plan"]
+    set_aside = collections.Counter()
     for stop in plan["stops"]:
         kit = held[stop["kit_id"]]
         for name, source, target in [("leave", bag, kit), ("take", kit, bag), ("discard", kit, None)]:
@@ -83,21 +93,28 @@ def walk(held, required, bag):
                     target[lot] += line["packs"]
         for line in stop["take"]:
             assert in_date(kit, line["supply_id"]) >= required[stop["kit_id"]][line["supply_id"]], stop
+        for swap in plan["swaps"]:
+            if swap["held_for"] and swap["aging"]["from_stop"] == stop["number"]:
+                taker, lot = swap["held_for"]["kit_id"], (swap["supply_id"], swap["aging"]["expires"])
+                assert taker not in [later["kit_id"] for later in plan["stops"][stop["number"] - 1 :]], swap
+                set_aside[(taker, *lot)] += swap["aging"]["packs"]
+        for lot, packs in bag.items():
+            assert sum(n for hold, n in set_aside.items() if hold[1:] == lot) <= packs, stop
         call("POST", f"/plans/{plan_id}/stops/{stop['number']}/done")
         assert stored(f"/kits/{stop['kit_id']}/stock") == +kit, stop
+        assert holds() == set_aside, stop
     assert stored("/bag") == +bag
     return plan
 
 
-def main():
-    wait_until_up()
-    held, required = set_up()
-    bag = collections.Counter()
-    for purchase in call("GET", "/plans/preview")["purchases"]:
-        lot = {"supply_id": purchase["supply_id"], "expires": in_days(1100), "packs": purchase["packs"]}
+def buy(lines, bag):
+    for line in lines:
+        lot = {"supply_id": line["supply_id"], "expires": in_days(1100), "packs": line["packs"]}
         call("POST", "/bag", lot)
         bag[lot["supply_id"], lot["expires"]] += lot["packs"]
 
+
+def check_round(held, required, bag):
     waste_before = call("GET", "/forecast")["waste"]
     plan = walk(held, required, bag)
     waste_after = call("GET", "/forecast")["waste"]
@@ -108,6 +125,31 @@ def main():
     assert waste_after < waste_before / 2 and plan["purchases"] == []
     for kit, contents in required.items():
         assert all(in_date(held[kit], supply) >= packs for supply, packs in contents.items())
+
+
+def main():
+    wait_until_up()
+    for n in range(SUPPLIES):
+        call("POST", "/supplies", {"name": f"supply {n}"})
+    held, required = set_up(range(KITS))
+    bag = collections.Counter()
+    buy(call("GET", "/plans/preview")["purchases"], bag)
+    check_round(held, required, bag)
+
+    for kit in held:
+        call("DELETE", f"/kits/{kit}")
+    for supply, expires in list(bag):
+        call("PUT", "/bag", {"supply_id": supply, "expires": expires, "packs": 0})
+    bag.clear()
+
+    held, required = set_up(sorted(range(KITS), key=lambda n: not is_busy(n)), carry_over=True)
+    preview = call("GET", "/plans/preview")
+    buy(preview["purchases"] + preview["spares_wanted"], bag)
+    check_round(held, required, bag)
+    assert holds()
+
+    waste = call("GET", "/forecast")["waste"]
+    assert walk(held, required, bag)["waste_after"] == call("GET", "/forecast")["waste"] <= waste
 
 
 server = subprocess.Popen([os.environ["PROGRAM"]], env=settings, stderr=open("server.log", "w"))
