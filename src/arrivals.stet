@@ -18,6 +18,21 @@ pub spec fn joining(held: [Arrival], from: Int, day: Int) -> Int {
   held.sum(arrival => arrival.joining(from, day))
 }
 
+// Keeps them in order of expiry and lists like ones once, which makes projecting them quicker.
+pub fn add(edit held: List<Arrival>, more: Arrival) {
+  claim every from: Int, day: Int {
+    joining(held, from, day) == joining(old held, from, day) + more.joining(from, day)
+  }
+
+  at = held.find_where(arrival => arrival.is_like(more) or arrival.lot.last_day > more.lot.last_day)
+    else held.size
+  if at < held.size and held[at].is_like(more) {
+    held[at].lot.packs += more.lot.packs
+  } else {
+    held.insert(at, more)
+  }
+}
+
 // Removes these packs, as far as they're held until that day.
 pub fn remove_up_to(edit held: List<Arrival>, gone: Arrival) {
   claim every from: Int, day: Int {
@@ -39,6 +54,21 @@ pub fn remove_up_to(edit held: List<Arrival>, gone: Arrival) {
   if packs > gone.lot.packs {
     held.push(Arrival { ..gone, lot: Lot { ..gone.lot, packs: packs - gone.lot.packs } })
   }
+}
+
+// Whether `held` has all that `other` has, of the packs that are due on this day.
+pub fn has_all(held: [Arrival], other: [Arrival], due: Day) -> Bool {
+  claim if result {
+    every day: Int {
+      joining(other, due, day) - joining(other, due + 1, day)
+        <= joining(held, due, day) - joining(held, due + 1, day)
+    }
+  }
+
+  var packs = Stock(), other_packs = Stock()
+  add_due(edit packs, held, due)
+  add_due(edit other_packs, other, due)
+  packs.has_all(other_packs)
 }
 
 fn Arrival.is_like(self, other: Arrival) -> Bool {

@@ -2,7 +2,7 @@
 // hold at the stop that gives its aging packs. Nothing here is saved.
 import ./arrivals { Arrival, joining }
 import ./lists { Stop }
-import ./plan { Swap }
+import ./plan { Plan, Swap }
 import ./projection { Shelf }
 import ./survey { Survey }
 
@@ -93,7 +93,7 @@ pub fn begin(edit kits: Survey, swaps: [Swap], done: Int, last: Int) {
     held = listed.held_for else continue
     if not (done < listed.aging.from_stop <= last) { continue }
     edit shelf = kits.shelves.get_or_insert((held.kit_id, listed.supply_id), Shelf {})
-    shelf.held.push(Arrival { due: held.due.day_number(), lot: listed.aging.lot() })
+    arrivals.add(edit shelf.held, Arrival { due: held.due.day_number(), lot: listed.aging.lot() })
   }
 }
 
@@ -153,7 +153,7 @@ fn used_with(
     if held.kit_id == kit_id
         and listed.supply_id == supply_id
         and done < listed.aging.from_stop <= last {
-      shelf.held.push(Arrival { due: held.due.day_number(), lot: listed.aging.lot() })
+      arrivals.add(edit shelf.held, Arrival { due: held.due.day_number(), lot: listed.aging.lot() })
     }
   }
 
@@ -167,7 +167,31 @@ fn used_with(
   shelf.used_in_time(found.outlook)
 }
 
-// How many more that is for what's held at one stop.
+// One supply's carry-overs for one kit.
+spec fn held_for(swaps: [Swap], kit_id: Int, supply_id: Int) -> [Swap] {
+  swaps.filter(listed => listed.supply_id == supply_id and listed.held_for?.kit_id == kit_id)
+}
+
+fn by_taker(swaps: [Swap], supply_id: Int) -> Map<Int, List<Swap>> {
+  claim every kit_id: Int {
+    (result.get(kit_id) else []) == held_for(swaps, kit_id, supply_id)
+  }
+
+  var found = Map<Int, List<Swap>>()
+  for at, listed in swaps {
+    invariant every kit_id: Int {
+      (found.get(kit_id) else []) == held_for(swaps[..at], kit_id, supply_id)
+    }
+
+    if listed.supply_id == supply_id and listed.held_for is some(held) {
+      found.get_or_insert(held.kit_id, []).push(listed)
+    }
+  }
+
+  found
+}
+
+// How many more a kit would use for what one stop holds for it. `swaps` are its own carry-overs.
 spec fn gains_at(
   number: Int,
   swaps: [Swap],
@@ -177,20 +201,15 @@ spec fn gains_at(
   found: Survey,
   after: Survey,
 ) -> Int {
-  if not swaps.any(
-    listed => listed.aging.from_stop == number and listed.held_for?.kit_id == kit_id
-  ) {
-    return 0
-  }
-
+  if not swaps.any(listed => listed.aging.from_stop == number) { return 0 }
   uses_with(swaps, done, number, kit_id, supply_id, found, after)
     - uses_with(swaps, done, number - 1, kit_id, supply_id, found, after)
 }
 
 // How far a stop that's after `done` lowers a supply's projected waste. It only moves packs, and
-// the bag uses none, so that's how many more are used in time: by its own kit, and by those on the
-// round that it holds packs for.
-pub spec fn saved_at(
+// the bag uses none, so that's how many more are used in time: by its own kit, which no earlier
+// stop holds packs for, and by the kits on the round that it holds packs for.
+spec fn saved_at(
   stop: Stop,
   swaps: [Swap],
   done: Int,
@@ -198,41 +217,73 @@ pub spec fn saved_at(
   found: Survey,
   after: Survey,
 ) -> Int {
-  uses_with(swaps, done, stop.number, stop.kit_id, supply_id, found, after)
+  uses_with([], done, stop.number, stop.kit_id, supply_id, found, after)
     - found.shelf(stop.kit_id, supply_id).uses_in_time(found.outlook)
     + found.regular_stops.sum(
-      kit_id => gains_at(stop.number, swaps, done, kit_id, supply_id, found, after)
+      kit_id => gains_at(
+        stop.number,
+        held_for(swaps, kit_id, supply_id),
+        done,
+        kit_id,
+        supply_id,
+        found,
+        after,
+      )
     )
 }
 
-pub fn saving_at(
-  stop: Stop,
-  swaps: [Swap],
+// Each stop's number, and what it saves.
+pub spec fn saved_at_each(
+  current: Plan,
   done: Int,
   supply_id: Int,
   found: Survey,
   after: Survey,
-) -> Int {
-  claim result == saved_at(stop, swaps, done, supply_id, found, after)
+) -> [(Int, Int)] {
+  current.stops.map(
+    stop => (stop.number, saved_at(stop, current.swaps, done, supply_id, found, after))
+  )
+}
 
-  takers = Set.of(swaps.filter_map(listed => if listed.aging.from_stop == stop.number {
-    listed.held_for?.kit_id
-  } else {
-    none
-  }))
+pub fn savings(
+  current: Plan,
+  done: Int,
+  supply_id: Int,
+  found: Survey,
+  after: Survey,
+) -> List<(Int, Int)> {
+  claim result == saved_at_each(current, done, supply_id, found, after)
 
-  var gained = 0
-  for at, kit_id in found.regular_stops {
-    invariant gained == found.regular_stops[..at].sum(
-      id => gains_at(stop.number, swaps, done, id, supply_id, found, after)
-    )
+  swaps = current.swaps
+  takers = by_taker(swaps, supply_id)
+  var saved = List<(Int, Int)>()
+  for place, stop in current.stops {
+    invariant saved == saved_at_each(current, done, supply_id, found, after)[..place]
 
-    if not takers.has(kit_id) { continue }
-    gained += used_with(swaps, done, stop.number, kit_id, supply_id, found, after)
-      - used_with(swaps, done, stop.number - 1, kit_id, supply_id, found, after)
+    var gained = 0
+    for at, kit_id in found.regular_stops {
+      invariant gained == found.regular_stops[..at].sum(
+        id => gains_at(
+          stop.number,
+          held_for(swaps, id, supply_id),
+          done,
+          id,
+          supply_id,
+          found,
+          after,
+        )
+      )
+
+      own = takers.get(kit_id) else continue
+      if not own.any(listed => listed.aging.from_stop == stop.number) { continue }
+      gained += used_with(own, done, stop.number, kit_id, supply_id, found, after)
+        - used_with(own, done, stop.number - 1, kit_id, supply_id, found, after)
+    }
+
+    used_here = used_with([], done, stop.number, stop.kit_id, supply_id, found, after)
+    used_before = found.shelf(stop.kit_id, supply_id).used_in_time(found.outlook)
+    saved.push((stop.number, used_here - used_before + gained))
   }
 
-  used_with(swaps, done, stop.number, stop.kit_id, supply_id, found, after)
-    - found.shelf(stop.kit_id, supply_id).used_in_time(found.outlook)
-    + gained
+  saved
 }

@@ -18,5 +18,9 @@ pub type Packs = Int where 0 <= it <= 100_000
 // The time between rounds, or how far ahead waste is projected.
 pub type Days = Int where 1 <= it <= 3650
 
+// A plan is checked inside a transaction, which is idle meanwhile. That took 4 s for one that had
+// 190,000 carry-overs.
+pub const longest_check = 30s
+
 // For the routes that read every kit, or a whole plan.
-pub const survey_limits = http.Options { cpu: 10s, time_limit: 5m, memory: 1 << 30 }
+pub const survey_limits = http.Options { cpu: longest_check, time_limit: 5m, memory: 1 << 30 }

@@ -17,6 +17,7 @@ import ./forecast
 import ./holds
 import ./inventory
 import ./kits
+import ./limits
 import ./plans
 import ./round
 import ./supplies
@@ -75,6 +76,7 @@ fn main() {
   // Transactions behave as if they ran one at a time, across all copies of the server. So what a
   // handler has checked is still true when it commits.
   var opened = db.open_from_settings(db.all_serializable())
+  opened.idle_transaction_timeout = limits.longest_check
   opened.migrate<database.Migrations>()
 
   // Up to four cores serve requests. They share what's created above, and the database's

@@ -301,7 +301,11 @@ pub fn Shelf.room_later(self, outlook: Outlook, last_day: Day) -> Int {
   most = @pace.demand(outlook.today, last_day) - @pace.demand(outlook.today, outlook.next_round)
   if most <= 0 { return 0 }
   var offered = copy self
-  offered.held.push(Arrival { due: outlook.next_round, lot: Lot { last_day, packs: most } })
+  arrivals.add(edit offered.held, Arrival {
+    due: outlook.next_round,
+    lot: Lot { last_day, packs: most },
+  })
+
   most - (offered.waste(outlook) - @waste(outlook))
 }
 
@@ -350,7 +354,8 @@ pub fn Shelf.only_gains_on(self, before: Shelf, outlook: Outlook) -> Bool {
   claim if result { @has_gained_on(before, outlook) }
 
   @pace == before.pace
-    and @held.first_items(before.held.size) == before.held
+    and before.held.all(arrival => arrival.due == outlook.next_round)
     and @held.all(arrival => arrival.due == outlook.next_round)
+    and arrivals.has_all(@held, before.held, outlook.next_round)
     and before.stock.without(@stock).lots.all(lot => lot.last_day > outlook.horizon)
 }

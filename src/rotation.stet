@@ -252,7 +252,7 @@ pub fn Rotation.try_out(self, swap: Swap) -> Trial? {
   giver = try give_up(replenished, aging.lot, @outlook.today)
   if @end[aging.from].falls_behind(giver, @outlook) { return none }
   match swap.due {
-    some(due) => taker.held.push(Arrival { due, lot: aging.lot })
+    some(due) => arrivals.add(edit taker.held, Arrival { due, lot: aging.lot })
     none => taker.stock.add(aging.lot)
   }
 

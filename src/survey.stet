@@ -3,6 +3,7 @@ import sql { Row }
 import time { Date }
 import server/db { Tx }
 import ./access
+import ./arrivals
 import ./calendar
 import ./holds
 import ./inventory
@@ -58,7 +59,8 @@ pub fn load(edit tx: Tx, schedule: Round, today: Day, visiting: [Int] = []) -> S
       panic("held packs are in the bag")
     }
 
-    shelves.get_or_insert((hold.kit_id, hold.supply_id), Shelf {}).held.push(hold.arrival())
+    edit shelf = shelves.get_or_insert((hold.kit_id, hold.supply_id), Shelf {})
+    arrivals.add(edit shelf.held, hold.arrival())
   }
 
   Survey {

@@ -88,22 +88,10 @@ fn end_of_round(current: Plan, stops_done: Size, found: Survey) -> Survey {
   after
 }
 
-// How far those of the stops that are counted lower a supply's projected waste. `held` has its
-// carry-overs. What one of those saves is put down to its giver, which is in its taker's group.
-spec fn saved_by(
-  stops: [Stop],
-  held: [plan.Swap],
-  stops_done: Int,
-  supply_id: Int,
-  found: Survey,
-  after: Survey,
-  is_counted: fn(Stop) -> Bool,
-) -> Int {
-  stops.sum(stop => if is_counted(stop) {
-    carry_overs.saved_at(stop, held, stops_done, supply_id, found, after)
-  } else {
-    0
-  })
+// `savings` has each stop's number, and how far it lowers a supply's projected waste. What a
+// carry-over saves is put down to its giver, which is in its taker's group.
+spec fn saved_by(savings: [(Int, Int)], is_counted: fn(Int) -> Bool) -> Int {
+  savings.sum(((number, saving)) => if is_counted(number) { saving } else { 0 })
 }
 
 // Whether the rest of the round lowers a supply's waste, from each stop on until the giver's aging
@@ -117,19 +105,13 @@ spec fn is_worth_taking(
   found: Survey,
   after: Survey,
 ) -> Bool {
-  held =
-    current.swaps.filter(listed => listed.supply_id == supply_id and listed.held_for is not none)
+  savings = carry_overs.saved_at_each(current, stops_done, supply_id, found, after)
   every done in stops_done..giver {
-    0 <= done < current.stops.size
-      and saved_by(current.stops[done..], held, stops_done, supply_id, found, after, _ => true) > 0
+    0 <= done < savings.size
+      and saved_by(savings[done..], _ => true) > 0
       and saved_by(
-        current.stops[done..],
-        held,
-        stops_done,
-        supply_id,
-        found,
-        after,
-        stop => groups.are_linked(stop.number, giver, current.stops, current.swaps, supply_id),
+        savings[done..],
+        number => groups.are_linked(number, giver, current.stops, current.swaps, supply_id),
       ) > 0
   }
 }
@@ -171,9 +153,8 @@ fn are_worth_taking_from(
     }
   }
 
-  held =
-    current.swaps.filter(listed => listed.supply_id == supply_id and listed.held_for is not none)
-  last = last_stop_that_saves(current.stops, held, stops_done, supply_id, found, after, _ => true)
+  savings = carry_overs.savings(current, stops_done, supply_id, found, after)
+  last = last_stop_that_saves(savings, stops_done, _ => true)
   if givers.any(giver => giver > last) { return false }
 
   group_of = groups.of_stops(current.stops, current.swaps, supply_id)
@@ -184,41 +165,18 @@ fn are_worth_taking_from(
         or is_worth_taking(giver, supply_id, current, stops_done, found, after)
     }
 
-    last_in_group = last_stop_that_saves(
-      current.stops,
-      held,
-      stops_done,
-      supply_id,
-      found,
-      after,
-      stop => group_of.get(stop.number) == group,
-    )
+    last_in_group =
+      last_stop_that_saves(savings, stops_done, number => group_of.get(number) == group)
     if givers.any(giver => group_of[giver] == group and giver > last_in_group) { return false }
 
     // The stops with this group's number are just those that are linked to its givers.
     prove every giver in givers {
       every done in stops_done..giver {
         if group_of[giver] == group {
-          saved_by(
-            current.stops[done..],
-            held,
-            stops_done,
-            supply_id,
-            found,
-            after,
-            stop => group_of.get(stop.number) == group,
+          saved_by(savings[done..], number => group_of.get(number) == group) == saved_by(
+            savings[done..],
+            number => groups.are_linked(number, giver, current.stops, current.swaps, supply_id),
           )
-            == saved_by(
-              current.stops[done..],
-              held,
-              stops_done,
-              supply_id,
-              found,
-              after,
-              stop => groups.are_linked(
-                stop.number, giver, current.stops, current.swaps, supply_id,
-              ),
-            )
         }
       }
     }
@@ -230,32 +188,20 @@ fn are_worth_taking_from(
 // How far the round can go before the stops that are left, of those that are counted, no longer
 // lower a supply's waste.
 fn last_stop_that_saves(
-  stops: [Stop],
-  held: [plan.Swap],
+  savings: [(Int, Int)],
   stops_done: Size,
-  supply_id: Int,
-  found: Survey,
-  after: Survey,
-  is_counted: fn(Stop) -> Bool,
+  is_counted: fn(Int) -> Bool,
 ) -> Size {
-  claim result <= stops.size
-  claim every done in stops_done..result {
-    saved_by(stops[done..], held, stops_done, supply_id, found, after, is_counted) > 0
-  }
+  claim result <= savings.size
+  claim every done in stops_done..result { saved_by(savings[done..], is_counted) > 0 }
 
-  var saved = 0, last = stops.size
-  for done in reverse stops_done..stops.size {
-    invariant done > stops.size
-      or saved == saved_by(stops[done..], held, stops_done, supply_id, found, after, is_counted)
-    invariant every later in done..last {
-      saved_by(stops[later..], held, stops_done, supply_id, found, after, is_counted) > 0
-    }
+  var saved = 0, last = savings.size
+  for done in reverse stops_done..savings.size {
+    invariant done > savings.size or saved == saved_by(savings[done..], is_counted)
+    invariant every later in done..last { saved_by(savings[later..], is_counted) > 0 }
 
-    stop = stops[done]
-    if is_counted(stop) {
-      saved += carry_overs.saving_at(stop, held, stops_done, supply_id, found, after)
-    }
-
+    (number, saving) = savings[done]
+    if is_counted(number) { saved += saving }
     if saved <= 0 { last = done }
   }
 

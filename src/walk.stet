@@ -185,6 +185,7 @@ pub fn can_do(found: Survey, stops: [Stop], swaps: [Swap]) -> Bool {
     }
   }
 
+  held = swaps.filter(each => each.held_for is not none)
   var now = copy found
   for at, stop in stops {
     invariant now.outlook == found.outlook
@@ -203,7 +204,11 @@ pub fn can_do(found: Survey, stops: [Stop], swaps: [Swap]) -> Bool {
     changed = outcome(now, stop) else return false
     prove every id: Int { keeps_rules_after(found, stops[..at], swaps, stop, id) }
     put_in_bag(edit now, changed)
-    if not carry_overs.set_aside(edit now, swaps, stop.number) { return false }
+    if not carry_overs.set_aside(edit now, held, stop.number) { return false }
+    prove every id: Int, day: Int {
+      carry_overs.set_aside_at(held, stop.number, id, day)
+        == carry_overs.set_aside_at(swaps, stop.number, id, day)
+    }
   }
 
   true
