@@ -10,7 +10,7 @@ import ./scene { add_person, with_server }
 with scenarios
 with keys.Keys, keys.KeyChecks = scene.fake_keys()
 
-// A team with a quiet kit and a busy one, partway through a round.
+// A team with a quiet kit and a busy one, partway through a round that holds tape for its van.
 fn set_up_team(name: Str) -> Customer {
   coordinator = add_person("{name} coordinator", "coordinator").client
   inspector = add_person("{name} inspector", "inspector").client
@@ -30,10 +30,13 @@ fn set_up_team(name: Str) -> Customer {
   // The searches only copy requests that the team's own people have sent.
   required = `{"required":[{"packs":2,"supply_id":` + "{dressing}}]}"
   _ = coordinator.put("/kits/{busy}/required", required)
-  _ = coordinator.post("/supplies", json.object().put("name", "{name} tape").finish())
-  _ = coordinator.post("/kits", json.object().put("name", "{name} van").finish())
+  tape =
+    coordinator.post("/supplies", json.object().put("name", "{name} tape").finish()).int_at("id")
+  van = coordinator.post("/kits", json.object().put("name", "{name} van").finish()).int_at("id")
+  scene.stock_kit(quiet, tape, "2027-06-30", 1)
+  scene.set_pace(van, tape, 1)
   schedule = json.object()
-    .put("stops", [quiet, busy])
+    .put("stops", [quiet, busy, van])
     .put("every_days", 30)
     .put("horizon_days", 180)
     .put("carry_over", true)
@@ -44,7 +47,8 @@ fn set_up_team(name: Str) -> Customer {
   }
 
   _ = keeper.client.post("/kits/{busy}/stock", lot)
-  plan_id = inspector.post("/plans", "\{}").int_at("id")
+  plan_id =
+    inspector.post("/plans", json.object().put("stops", [quiet, busy]).finish()).int_at("id")
   _ = inspector.post("/plans/{plan_id}/stops/1/done", "")
 
   Customer {
