@@ -26,7 +26,7 @@
 - A kit is short by what it needs to still hold its required contents at the next round, after its projected use and expiries. `missing` is the part that it lacks today. It's never short of a supply that it doesn't require.
 - Filling a short kit from the bag isn't a swap, so it needn't save packs.
 - A swap must save packs both as it's planned and against the finished plan without it, even if a kit then stays short and goes on the purchase list. One that stops saving makes the plan stale.
-- A swap only uses spares that short kits on the round need if it makes up as much of their shortfall.
+- A swap only uses spares that short kits among the plan's stops need if it makes up as much of their shortfall.
 - A kit that's already below its required contents gives up packs only if the same stop fills it.
 - Spares go first to kits that are missing packs today, and then to those that will be, in the order of the round. They're the freshest, unless that would undermine a swap. Then kits that are in no swap get the oldest that last until the next round.
 - No stop both takes and leaves packs of one supply and date.
@@ -34,7 +34,7 @@
 - Buying the list for an empty bag clears it for the kits on the round, if those packs outlast the horizon. Otherwise, or if the bag held spares, the next plan may choose other swaps and ask for more.
 - A plan's `waste_before`, `waste_after` and `packs_saved` are as of when it was made. Its purchases are worked out again each time that it's shown, even once it's finished. They last until its `next_round`, which is counted from the day that it's shown.
 - A plan's swaps of one supply form a group if they share a kit, directly or through other swaps. A kit that gives a replacement counts, and the bag links nothing. So does the kit that a carry-over is held for. Groups stay the same as stops are done. Spares that are left in a group's kits count toward what it saves.
-- An unfinished plan lapses when its day ends. It's stale while any stop that's left would break rule 1, 2 or 3 or is at a retired kit, or a swap that hasn't reached its taker would save nothing, or, from some stop up to the one that takes a swap's aging packs, the rest of the round wouldn't lower that supply's waste, in all or in that swap's group. That goes by today's stock, paces and horizon. Its lists aren't shown then.
+- An unfinished plan lapses when its day ends. It's stale while any stop that's left would break rule 1, 2, 3 or 10 or is at a retired kit, or a swap that hasn't reached its taker would save nothing, or, from some stop up to the one that takes a swap's aging packs, the rest of the round wouldn't lower that supply's waste, in all or in that swap's group. That goes by today's stock, paces and horizon. Its lists aren't shown then.
 - A stale plan's next stop can still be recorded, unless the trouble is at that stop or in one of its swaps, or one of those has packs to take and the rest of the round wouldn't lower that supply's waste, in all or in its group. Packs that are missing from the bag only hold up the stop that would leave them.
 - To carry on from a stale or lapsed plan, or to skip a kit, start a plan for the kits that are left. What was taken stays in the bag.
 - Newly entered expired packs don't make a plan stale. A stop discards all the packs of each date on its list, and those of other dates stay until the next plan. Those in the bag stay listed until it's recounted.
@@ -54,4 +54,4 @@
 - To a plan or a preview that visits a kit, what's held for that kit is spares, in `waste_before` too. A preview ends no hold.
 - Held packs are projected to join their kit at the end of the due day, and any that go unused are that kit's waste. They aren't spares, and never count toward required contents or lower a purchase.
 - Recounting the bag lower removes that date's spares first, and then its held packs, from the end of `held`.
-- `spares_wanted` is how many more replacements, outlasting the horizon, further carry-overs would need if the purchases were already in their kits. It's fixed when the plan is made, and empty while `carry_over` is off.
+- `spares_wanted` is how many more replacements, outlasting the horizon, further carry-overs would need if the purchases were already in their kits. It's fixed when the plan is made, and empty while `carry_over` is off. It's only advice: once they're bought, the next plan may use them for other swaps, and ask for more.
