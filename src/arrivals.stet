@@ -18,16 +18,17 @@ pub spec fn joining(held: [Arrival], from: Int, day: Int) -> Int {
   held.sum(arrival => arrival.joining(from, day))
 }
 
-// Keeps them in order of expiry and lists like ones once, which makes projecting them quicker.
+// Keeps them in order of expiry and joins like ones that are side by side, which makes projecting
+// them quicker.
 pub fn add(edit held: List<Arrival>, more: Arrival) {
   claim every from: Int, day: Int {
     joining(held, from, day) == joining(old held, from, day) + more.joining(from, day)
   }
 
-  at = held.find_where(arrival => arrival.is_like(more) or arrival.lot.last_day > more.lot.last_day)
-    else held.size
-  if at < held.size and held[at].is_like(more) {
-    held[at].lot.packs += more.lot.packs
+  // They mostly come in order, so the search starts from the end.
+  at = (held.find_last_where(arrival => arrival.lot.last_day <= more.lot.last_day) else -1) + 1
+  if at > 0 and held[at - 1].is_like(more) {
+    held[at - 1].lot.packs += more.lot.packs
   } else {
     held.insert(at, more)
   }
