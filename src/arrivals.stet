@@ -118,7 +118,6 @@ pub fn split(held: [Arrival], pace: Pace, today: Day) -> Split {
   var sorted = Split {}, from = stock.undated + 1
   proof none_is_held((due, last) => joining(held, due, last), pace, today, from)
   while latest_due(held, today, from) is some(next) {
-    invariant from >= today
     invariant every day: Int {
       sorted.in_time.dated(day)
           == in_time((due, last) => joining(held, due, last), pace, today, from, day)
@@ -203,6 +202,5 @@ fn unused_after(packs: Stock, pace: Pace, today: Day, due: Day) -> Stock {
     used += taken
   }
 
-  proof none_of_other_dates(packs, pace, today, due)
   unused
 }

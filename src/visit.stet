@@ -198,7 +198,6 @@ fn last_stop_that_saves(
   var saved = 0, last = savings.size
   for done in reverse stops_done..savings.size {
     invariant done > savings.size or saved == saved_by(savings[done..], is_counted)
-    invariant every later in done..last { saved_by(savings[later..], is_counted) > 0 }
 
     (number, saving) = savings[done]
     if is_counted(number) { saved += saving }

@@ -22,18 +22,7 @@ proof fn quiet_days(packs: Stock, pace: Pace, today: Int, due: Int, after: Int, 
   claim used_after(packs, pace, today, due, last) == used_after(packs, pace, today, due, after)
   decreases last - after
 
-  if after < last {
-    quiet_days(packs, pace, today, due, after, last - 1)
-    demand_grows(pace, today, last - 1, last)
-  }
-}
-
-proof fn none_of_other_dates(packs: Stock, pace: Pace, today: Int, due: Int) {
-  claim every day: Int {
-    if packs.dated(day) == 0 { used_on(packs, pace, today, due, day) == 0 }
-  } by {
-    quiet_days(packs, pace, today, due, day - 1, day)
-  }
+  if after < last { quiet_days(packs, pace, today, due, after, last - 1) }
 }
 
 // A lot gets what the one before it has left.
@@ -52,10 +41,7 @@ proof fn used_of_lot(packs: Stock, pace: Pace, today: Int, due: Int, at: Int) {
     }
   }
 
-  stock.listed_once(packs, at)
   quiet_days(packs, pace, today, due, earlier, last - 1)
-  none_of_other_dates(packs, pace, today, due)
-  demand_grows(pace, today, last - 1, last)
 }
 
 pub proof fn none_is_held(held: fn(Int, Int) -> Int, pace: Pace, today: Int, from: Int) {
@@ -208,6 +194,5 @@ pub proof fn one_due_day(
   } else {
     one_due_day(held, pace, today, from + 1, due, last)
     none_is_due_on(held, pace, today, from, last)
-    none_is_due_on(held, pace, today, from, last - 1)
   }
 }

@@ -204,7 +204,6 @@ pub proof fn none_is_used(
   decreases max(last - today + 1, 0)
 
   only_own_packs(dated, held, pace, today, last)
-  only_own_packs(dated, held, pace, today, last - 1)
   if last >= today { none_is_used(dated, held, pace, today, last - 1) }
 }
 
