@@ -1,7 +1,7 @@
 # Notes
 
 ## Open questions about the spec
-- **Should the taker's own stop be refused when a carry-over for it has fallen through?** It isn't, unless that kit also gives the replacement. Nothing of the carry-over is taken or left there, so the plan is stale, but only the stops that give its packs get 409. The alternative is to count it as one of that stop's swaps.
+- **Should a recount that has already put a stop's packs back keep it from being undone?** It doesn't. An undo adds to the counts as they now are, since it can't tell whether a recount found the stop's packs or others. So if a keeper recounts the 3 that a mistaken stop took, and the books still have them in the bag, undoing it gives the kit 6 until it's recounted. The alternative is `cannot_undo` once any date on the stop's lists has been recounted.
 
 ## Rules that must always hold
 1. A swap never leaves a kit below its required contents, or shorter by the next round.
@@ -16,6 +16,8 @@
 10. Held packs are really in the bag, each is held for one kit, and the inspector is never told to leave one elsewhere while it's held.
 11. Every carry-over saves packs, although they arrive a round late, and counting all that's already held for that kit.
 12. Turning `carry_over` on never raises a plan's `waste_after` or any of its purchases.
+13. If a stop is recorded and undone straight away, all is as it was before.
+14. If it's then recorded again, all is as if it had been recorded once.
 
 ## Other rules
 - A pack is in date through its expiry date. One dated 9999-12-31 is shown as undated.
@@ -43,15 +45,24 @@
 - A supply, a kit or an account can't be given a blank name: one of only spaces (even zero-width ones), tabs or line breaks. Blank or clashing names that are already stored go on working.
 - A kit's new or changed name is refused if it's exactly another kit's. Names that are already shared may stay.
 - Retiring a kit deletes its stock, its uses and its stop.
-- There may be 200 kits and 100 supplies. A request counts up to 100,000 packs, and can't give a supply a 31st expiry date in one kit or in the bag.
+- There may be 200 kits and 100 supplies. A request counts up to 100,000 packs, and can't enter a supply's 31st expiry date in one kit or in the bag. Recording or undoing a stop may bring more together.
 
 ### Carry-overs and holds
 - `carry_over` only decides whether new plans and previews have carry-overs. They're planned last, for the waste that the other swaps and the restocking leave.
 - A carry-over is a swap that takes a kit's aging packs, and holds them for another kit on the regular round that the plan doesn't visit later. Of those, it's the one that could use the most. That kit may give the replacement itself. Spares in the bag are never carried over.
 - The packs are due on the plan's `next_round` as of when it was made, even if the round is changed afterward.
 - Every rule for swaps and groups applies to a carry-over until its packs are taken. Until then, the plan is also stale while its taker is retired or off the round.
-- A hold begins when the giver's stop is recorded. It ends when a plan that visits its kit is started, when its due day has passed, or when its kit is retired or taken off the round. Its packs are then spares, and putting the kit back doesn't hold them again.
+- The taker's own stop can be recorded when a carry-over for it has fallen through, unless it gives the replacement.
+- A hold begins when the giver's stop is recorded. Unless that's undone, it ends when a plan that visits its kit is started, when its due day has passed, or when its kit is retired or taken off the round. Its packs are then spares, and putting the kit back doesn't hold them again.
 - To a plan or a preview that visits a kit, what's held for that kit is spares, in `waste_before` too. A preview ends no hold.
 - Held packs are projected to join their kit at the end of the due day, and any that go unused are that kit's waste. They aren't spares, and never count toward required contents or lower a purchase.
 - Recounting the bag lower removes that date's spares first, and then its held packs, from the end of `held`.
 - `spares_wanted` is how many more replacements, outlasting the horizon, further carry-overs would need if the purchases were already in their kits. It's fixed when the plan is made, and empty while `carry_over` is off. It's only advice: once they're bought, the next plan may use them for other swaps, and ask for more.
+
+### Undoing a stop
+- Only the current plan's last recorded stop can be undone, and only on the day that the plan was made. The plan may be open, finished or stale.
+- An undo says that the stop wasn't made, so it's no swap and leaves nothing: the kit may be short again, and has its expired packs back. That's as many as were really discarded, even if the list had another number.
+- Uses and counts that were entered since stay. A stop is undone whole or not at all, so it gets `cannot_undo` while the kit lacks any pack that it left, or the bag any that it took. So does a stop whose kit is retired.
+- An undo takes what the stop added off each hold, as far as that's still held. If a recount has cut a hold that the stop added to, the cut comes out of the older part. Packs that are in any other hold stay in the bag, and the undo is refused if it needs them.
+- The holds that ended when the plan was started stay ended, even once its first stop is undone.
+- A stop that an older release recorded can be undone unless it had packs to discard, since those weren't counted.
