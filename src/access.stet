@@ -170,3 +170,8 @@ pub type Plans {}
 Plans is tables.Shared { name = "plan" }
 
 pub fn plans(_: Inspector) -> sql.Writable<Plans, sql.Everyone> { Plans.rows() }
+
+pub type Discards {}
+Discards is tables.Shared { name = "discard" }
+
+pub fn discards(_: Inspector) -> sql.Writable<Discards, sql.Everyone> { Discards.rows() }

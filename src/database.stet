@@ -120,5 +120,17 @@ pub Migrations is db.Schema {
         """,
     ),
     db.step("add_carry_over", "alter table round add carry_over boolean not null default false"),
+    db.step(
+      "create_discard",
+      """
+        create table discard (
+          plan_id bigint not null references plan on delete cascade,
+          stop_number integer not null,
+          supply_id bigint not null references supply,
+          expires date not null,
+          packs bigint not null check (packs >= 0), -- 0 if the keeper had already thrown them away.
+          primary key (plan_id, stop_number, supply_id, expires))
+        """,
+    ),
   ]
 }

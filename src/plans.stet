@@ -117,7 +117,7 @@ fn finish_stop(by: Inspector, edit tx: Tx, id: Int, number: Int) {
     fail error.conflict("The plan is from another day. Make a new one.", code: "plan_lapsed")
   }
 
-  if not visit.record(by, edit tx, current, saved.stops_done, today) {
+  if not visit.record(by, edit tx, id, current, saved.stops_done, today) {
     fail error.conflict("The stop no longer fits the kits. Make a new plan.", code: "plan_stale")
   }
 

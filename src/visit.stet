@@ -3,6 +3,7 @@ import time { Date }
 import server/db { Tx }
 import ./access { Inspector }
 import ./carry_overs
+import ./discards
 import ./errand { Holdings }
 import ./groups
 import ./holds
@@ -336,7 +337,14 @@ fn cleared(current: Plan, stops_done: Size, found: Survey) -> Map<Int, Holdings>
 }
 
 // Saves what the next stop changes. Returns false, and saves nothing, if it isn't cleared.
-pub fn record(by: Inspector, edit tx: Tx, current: Plan, stops_done: Size, today: Day) -> Bool {
+pub fn record(
+  by: Inspector,
+  edit tx: Tx,
+  plan_id: Int,
+  current: Plan,
+  stops_done: Size,
+  today: Day,
+) -> Bool {
   claim if succeeds and result { cleared(current, stops_done) returned some(_) }
 
   // Only the holdings that were cleared are saved, each in its own place. The bag keeps its held
@@ -354,7 +362,8 @@ pub fn record(by: Inspector, edit tx: Tx, current: Plan, stops_done: Size, today
 
   stop = current.stops[stops_done]
   schedule = round.load(edit tx)
-  changed = cleared(current, stops_done, survey.load(edit tx, schedule, today)) else return false
+  found = survey.load(edit tx, schedule, today)
+  changed = cleared(current, stops_done, found) else return false
 
   packs_before = inventory.tally(edit tx, stop.kit_id, today)
   kit = access.custody_of_kit(by.caller, edit tx, stop.kit_id)
@@ -367,6 +376,7 @@ pub fn record(by: Inspector, edit tx: Tx, current: Plan, stops_done: Size, today
   }
 
   holds.begin(by, edit tx, current.swaps, stop.number)
+  discards.save(by, edit tx, plan_id, stop, found)
 
   // No proof can see what a statement does, so count the rows again. A panic rolls them back.
   if inventory.tally(edit tx, stop.kit_id, today) != packs_before {
