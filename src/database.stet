@@ -132,5 +132,13 @@ pub Migrations is db.Schema {
           primary key (plan_id, stop_number, supply_id, expires))
         """,
     ),
+
+    // A stop can now be undone, but one that was undone twice would also move its packs twice.
+    db_rules.on_update(
+      "stops_are_done_or_undone_one_by_one",
+      "plan",
+      "abs(new.stops_done - old.stops_done) = 1 and new.stops_done >= 0",
+    ),
+    db_rules.drop("stops_are_done_one_by_one"),
   ]
 }

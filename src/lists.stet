@@ -70,6 +70,11 @@ pub fn supplies(lines: [Line]) -> Set<Int> {
   Set.of(lines.map(line => line.supply_id))
 }
 
+// The supplies that are on any of its lists.
+pub fn Stop.supplies(self) -> Set<Int> {
+  supplies(@to_take).union(supplies(@to_leave)).union(supplies(@to_discard))
+}
+
 // The packs of one supply that a list has.
 pub fn of_supply(lines: [Line], supply_id: Int) -> Stock {
   claim every day: Int { result.dated(day) == listed(lines, supply_id, day) }

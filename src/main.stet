@@ -21,12 +21,14 @@ import ./limits
 import ./plans
 import ./round
 import ./supplies
+import ./undo
 import ./usage
 import ./visit
 
-// Packs only come, go or move when they're entered, used or carried at a stop, or a kit is retired.
+// Packs only come, go or move when they're entered or used, a stop is recorded or undone, or a kit
+// is retired.
 claim never uses access.editable_lots except [inventory.save]
-claim never uses inventory.save except [counts.enter, usage.log_use, visit.record]
+claim never uses inventory.save except [counts.enter, usage.log_use, visit.record, undo.put_back]
 
 // A hold only begins when a stop is recorded.
 claim never uses holds.begin except [visit.record]

@@ -1,4 +1,5 @@
-// The routes that plan a round and record its stops. There's one bag, so there's one current plan.
+// The routes that plan a round, and record or undo its stops. There's one bag, so there's one
+// current plan.
 import error
 import json { Json }
 import sql { Row }
@@ -13,7 +14,9 @@ import ./kits
 import ./limits
 import ./plan { Plan }
 import ./round
+import ./stock { Day }
 import ./survey
+import ./undo
 import ./visit
 
 pub fn add_routes(edit router: http.Router<Text>) {
@@ -22,6 +25,7 @@ pub fn add_routes(edit router: http.Router<Text>) {
     group.change_after("POST /plans", draw_up_new, start_plan)
     group.query("GET /plans/current", show_current)
     group.change("POST /plans/:id/stops/:number/done", finish_stop)
+    group.change("DELETE /plans/:id/stops/:number/done", undo_stop)
   })
 }
 
@@ -113,13 +117,33 @@ fn finish_stop(by: Inspector, edit tx: Tx, id: Int, number: Int) {
     fail error.conflict("An earlier stop isn't done.", code: "out_of_order")
   }
 
-  if current.made_on.day_number() != today {
-    fail error.conflict("The plan is from another day. Make a new one.", code: "plan_lapsed")
-  }
-
+  check_not_lapsed(current, today)
   if not visit.record(by, edit tx, id, current, saved.stops_done, today) {
     fail error.conflict("The stop no longer fits the kits. Make a new plan.", code: "plan_stale")
   }
 
   tx.must_change("update {access.plans(by)} set stops_done = {number} where id = {id}")
+}
+
+fn undo_stop(by: Inspector, edit tx: Tx, id: Int, number: Int) {
+  saved = error.found(tx.find<Saved>(access.plans(by), id))
+  (current, today) = (saved.content.value, calendar.today())
+  if not (1 <= number <= current.stops.size) { fail error.not_found() }
+  if number > saved.stops_done {
+    fail error.conflict("That stop isn't done.", code: "stop_not_done")
+  }
+
+  if number < saved.stops_done {
+    fail error.conflict("A later stop is done. Undo that first.", code: "out_of_order")
+  }
+
+  check_not_lapsed(current, today)
+  undo.put_back(by, edit tx, id, current.stops[number - 1], today)
+  tx.must_change("update {access.plans(by)} set stops_done = {number - 1} where id = {id}")
+}
+
+fn check_not_lapsed(current: Plan, today: Day) {
+  if current.made_on.day_number() != today {
+    fail error.conflict("The plan is from another day. Make a new one.", code: "plan_lapsed")
+  }
 }

@@ -501,12 +501,13 @@ test "a stop is recorded once, even if a reply is lost" {
   })
 }
 
-test "the database lets no stop be skipped or recorded again" {
+test "the database lets no stop be skipped, recorded again or undone again" {
   with_server(() => {
     start_rotation()
     with db.Pool = db.new_pool(), db.Db = test_db.of_scene() {
-      _ = db.execute("update plan set stops_done = 1")
-      expect db.execute("update plan set stops_done = {each(0, 1, 3)}") fails _
+      (done, next) = each((0, -1), (0, 0), (1, 1), (1, 3), (2, 0))
+      for number in 1..=done { _ = db.execute("update plan set stops_done = {number}") }
+      expect db.execute("update plan set stops_done = {next}") fails _
     }
   })
 }

@@ -72,9 +72,7 @@ pub fn outcome(found: Survey, stop: Stop) -> Map<Int, Holdings>? {
   }
 
   if not found.kit_names.has(stop.kit_id) { return none }
-  touched = lists.supplies(stop.to_take)
-    .union(lists.supplies(stop.to_leave))
-    .union(lists.supplies(stop.to_discard))
+  touched = stop.supplies()
 
   var changed = Map<Int, Holdings>()
   for supply_id in touched {

@@ -1,0 +1,263 @@
+import keys
+import sql
+import server/db { Schema }
+import server/scenarios { Reply, TestClient }
+import server/test_db
+import ./database
+import ./main as server
+import ./scene { admin, day, with_server }
+
+with scenarios
+with keys.Keys, keys.KeyChecks = scene.fake_keys()
+
+const lobby = 1
+const workshop = 2
+const van = 3
+
+// Plan 1 swaps the Lobby's 3 of day 100 for fresh ones and discards its expired pack, leaves those
+// 3 in the Workshop, and fills the Van.
+fn start_round(workshop_keeper: scene.Person? = none) {
+  _ = scene.add_supply("dressing")
+  _ = (scene.add_kit("Lobby"), scene.add_kit("Workshop", workshop_keeper), scene.add_kit("Van"))
+  for (kit, packs) in [(lobby, 3), (workshop, 3), (van, 2)] { scene.set_required(kit, 1, packs) }
+  scene.set_round([lobby, workshop, van])
+  scene.set_pace(workshop, 1, 3)
+  for (kit, expires, packs) in [(lobby, 100, 3), (lobby, -5, 1), (workshop, 900, 6)] {
+    scene.stock_kit(kit, 1, day(expires), packs)
+  }
+
+  scene.stock_bag(1, day(900), 5)
+  expect admin().post("/plans", "\{}").int_at("id") == 1
+}
+
+fn finish(number: Int) -> Int { admin().post("/plans/1/stops/{number}/done", "").status() }
+
+fn finish_up_to(last: Int) {
+  for number in 1..=last { expect finish(number) == 204 }
+}
+
+// The status, and the code of a 409.
+fn undo(number: Int, by: TestClient = admin()) -> Text {
+  reply = by.delete("/plans/1/stops/{number}/done")
+  if reply.status() == 409 { "409 {reply.text_at("code")}" } else { "{reply.status()}" }
+}
+
+fn current() -> Reply { admin().get("/plans/current") }
+
+// As in "open 1 [2,3]", with the stops that are done and the kits that are left.
+fn progress() -> Text {
+  shown = current()
+  "{shown.text_at("status")} {shown.int_at("stops_done")} {shown.json_at("kits_left")}"
+}
+
+// Each lot of the only supply, as its expiry day and its packs.
+fn lots(path: Str) -> List<(Int, Int)> {
+  reply = admin().get(path)
+  if reply.int_at("supplies.size") == 0 { return [] }
+  List.filled_by(reply.int_at("supplies.0.lots.size"), at => {
+    expires = reply.text_at("supplies.0.lots.{at}.expires")
+    days = [-6, -5, 100, 500, 900].first_where(days => day(days) == expires) else panic("it's odd")
+    (days, reply.int_at("supplies.0.lots.{at}.packs"))
+  })
+}
+
+fn in_kit(kit: Int) -> List<(Int, Int)> { lots("/kits/{kit}/stock") }
+fn in_bag() -> List<(Int, Int)> { lots("/bag") }
+
+fn recount(path: Str, expires: Int, packs: Int) {
+  expect admin().put(path, scene.lot_json(1, day(expires), packs)).status() == 204
+}
+
+// All that a caller can see of the stock and the plan, and the discards that are kept.
+fn everything() -> List<Text> {
+  var seen = ["/bag", "/forecast", "/plans/current"].map(path => admin().get(path).body)
+  for kit in 1..=3 {
+    for part in ["stock", "uses"] {
+      reply = admin().get("/kits/{kit}/{part}")
+      if reply.status() == 200 { seen.push(reply.body) }
+    }
+  }
+
+  seen + test_db.rows("select discard::text from discard order by 1").filter_map(row => copy row[0])
+}
+
+// ## The ticket's cases
+
+test "a stop that's undone is as if it hadn't been recorded, and can be recorded again" {
+  with_server(() => {
+    start_round()
+    before = everything()
+    expect finish(1) == 204
+    recorded_once = everything()
+
+    expect undo(1) == "204" and progress() == "open 0 [1,2,3]"
+    expect in_kit(lobby) == [(-5, 1), (100, 3)] and in_bag() == [(900, 5)]
+    expect everything() == before
+
+    expect finish(1) == 204 and in_kit(lobby) == [(900, 3)] and in_bag() == [(100, 3), (900, 2)]
+    expect everything() == recorded_once
+  })
+}
+
+test "a finished plan can be undone a stop at a time, back to the first" {
+  with_server(() => {
+    start_round()
+    before = everything()
+    finish_up_to(3)
+    expect progress() == "finished 3 []" and admin().get("/forecast").int_at("waste") == 0
+
+    expect undo(3) == "204" and progress() == "open 2 [3]"
+    expect in_kit(van) == []
+      and in_bag() == [(900, 2)]
+      and current().json_at("plan.purchases") == "[]"
+
+    expect undo(2) == "204" and in_kit(workshop) == [(900, 6)]
+    forecast = admin().get("/forecast")
+    expect forecast.int_at("at_risk.size") == 1 and forecast.json_at("at_risk.0.kit_id") == "null"
+    expect forecast.json_at("at_risk.0.unused") == `[{"expires":"2027-06-09","packs":3}]`
+
+    expect undo(1) == "204" and everything() == before
+  })
+}
+
+test "only the last recorded stop can be undone, and not by a keeper" {
+  with_server(() => {
+    (keeper, inspector) = (scene.add_person("ann", "keeper"), scene.add_person("ivy", "inspector"))
+    expect undo(1) == "404"
+    start_round(keeper)
+    finish_up_to(2)
+    before = everything()
+    expect undo(1) == "409 out_of_order" and undo(3) == "409 stop_not_done"
+    expect undo(4) == "404" and undo(0) == "404" and undo(2, keeper.client) == "403"
+    expect everything() == before
+    expect undo(2, inspector.client) == "204" and undo(2, inspector.client) == "409 stop_not_done"
+  })
+}
+
+test "a stale plan's stop can be undone, and a use that was struck stays struck" {
+  with_server(() => {
+    start_round()
+    expect finish(1) == 204 and admin().delete("/kits/2/uses/1").status() == 204
+    expect progress() == "stale 1 [2,3]" and undo(1) == "204" and progress() == "stale 0 [1,2,3]"
+    expect in_kit(lobby) == [(-5, 1), (100, 3)] and in_bag() == [(900, 5)]
+    expect admin().get("/kits/2/uses").json_at("items") == "[]"
+  })
+}
+
+test "a stop at a retired kit can't be undone" {
+  with_server(() => {
+    start_round()
+    finish_up_to(3)
+    expect admin().delete("/kits/3").status() == 204
+    expect undo(3) == "409 cannot_undo" and in_bag() == [] and progress() == "finished 3 []"
+  })
+}
+
+test "a finished plan can't be undone on another day, or once it's been replaced" {
+  with_server(() => {
+    start_round()
+    finish_up_to(3)
+    scene.skip_days(1)
+    expect undo(3) == "409 plan_lapsed" and in_kit(van) == [(900, 2)]
+    expect admin().post("/plans", "\{}").status() == 201 and undo(3) == "404"
+  })
+}
+
+// ## What has changed since the stop
+
+test "the first refusal that applies is the answer" {
+  with_server(() => {
+    start_round()
+    finish_up_to(2)
+    for kit in 1..=3 { expect admin().delete("/kits/{kit}").status() == 204 }
+    scene.skip_days(1)
+    expect [4, 3, 1, 2].map(number => undo(number))
+      == ["404", "409 stop_not_done", "409 out_of_order", "409 plan_lapsed"]
+  })
+}
+
+test "the kit gets back as many expired packs as were discarded, whatever the list said" {
+  packs = each(0, 4)
+  with_server(() => {
+    start_round()
+    recount("/kits/1/stock", -5, packs)
+    recount("/kits/1/stock", -6, 2)
+    before = everything()
+    expect finish(1) == 204 and in_kit(lobby) == [(-6, 2), (900, 3)]
+    expect undo(1) == "204" and everything() == before
+
+    recount("/kits/1/stock", -5, 2)
+    expect finish(1) == 204 and undo(1) == "204" and in_kit(lobby) == [(-6, 2), (-5, 2), (100, 3)]
+  })
+}
+
+test "uses and counts that were entered since the stop stay" {
+  with_server(() => {
+    start_round()
+    finish_up_to(2)
+    expect admin().post("/kits/2/uses", scene.lot_json(1, day(900), 2)).status() == 201
+    recount("/kits/2/stock", 100, 4)
+    recount("/kits/1/stock", 500, 1)
+    recount("/kits/1/stock", 100, 1)
+    recount("/bag", 900, 1)
+    uses = admin().get("/kits/2/uses").body
+
+    expect undo(2) == "204" and in_kit(workshop) == [(100, 1), (900, 4)]
+    expect undo(1) == "204" and in_kit(lobby) == [(-5, 1), (100, 4), (500, 1)]
+    expect in_bag() == [(900, 4)] and admin().get("/kits/2/uses").body == uses
+  })
+}
+
+type Loss = used | kit_recounted | bag_recounted
+
+test "a stop isn't undone while any of its packs are gone" {
+  loss = each(Loss.all)
+  with_server(() => {
+    start_round()
+    expect finish(1) == 204
+    match loss {
+      :used => expect scene.use_packs(admin(), lobby, 1, 1).status() == 201
+      :kit_recounted => recount("/kits/1/stock", 900, 2)
+      :bag_recounted => recount("/bag", 100, 2)
+    }
+
+    before = everything()
+    refused = admin().delete("/plans/1/stops/1/done")
+    expect refused.status() == 409 and refused.text_at("code") == "cannot_undo"
+    expect everything() == before
+    expect refused.body.contains(
+      if loss == :bag_recounted {
+        "The bag can no longer spare all the packs of supply 1 that the stop took."
+      } else {
+        "The kit no longer has all the packs of supply 1 that the stop left."
+      }
+    )
+
+    recount("/kits/1/stock", 900, 3)
+    recount("/bag", 100, 3)
+    expect undo(1) == "204" and in_kit(lobby) == [(-5, 1), (100, 3)] and in_bag() == [(900, 5)]
+  })
+}
+
+test "a stop that an older release recorded can be undone, unless it had packs to discard" {
+  old_rows: List<Sql> = [
+    "insert into supply (name) values ('dressing')",
+    "insert into kit (name) values ('Lobby'), ('Workshop')",
+    "insert into lot values (2, 1, '2027-06-09', 3)",
+    """
+      insert into plan (stops_done, content) values (2, '\{
+        "made_on": "2027-03-01", "next_round": "2027-03-31", "horizon": "2027-08-28",
+        "waste_before": 0, "waste_after": 0, "purchases": [], "swaps": [],
+        "stops": [
+          \{"number": 1, "kit_id": 1, "kit": "Lobby", "leave": [], "take": [],
+            "discard": [\{"supply_id": 1, "supply": "dressing", "expires": "2027-02-24", "packs": 1}]},
+          \{"number": 2, "kit_id": 2, "kit": "Workshop", "take": [], "discard": [],
+            "leave": [\{"supply_id": 1, "supply": "dressing", "expires": "2027-06-09", "packs": 3}]}]}')
+      """,
+  ]
+  steps = database.Migrations.steps[..14]
+  test_db.run(server.main, steps, settings: ["TZ=UTC0"], inserts: old_rows, () => {
+    expect undo(2) == "204" and in_kit(workshop) == [] and in_bag() == [(100, 3)]
+    expect undo(1) == "409 cannot_undo" and in_kit(lobby) == [] and progress() == "open 1 [2]"
+  })
+}
