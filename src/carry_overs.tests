@@ -35,6 +35,7 @@ fn add_kits(aging: Int = 100, in_workshop: Int = 6, spares: Int = 3) {
 
 fn start(stops: Str = "null") -> Int { admin().post("/plans", "\{\"stops\":{stops}}").int_at("id") }
 fn finish(number: Int, id: Int = 1) -> Reply { admin().post("/plans/{id}/stops/{number}/done", "") }
+fn undo(number: Int, id: Int = 1) -> Reply { admin().delete("/plans/{id}/stops/{number}/done") }
 fn status() -> Text { admin().get("/plans/current").text_at("status") }
 fn waste() -> Int { admin().get("/forecast").int_at("waste") }
 fn preview(query: Str = "") -> Reply { admin().get("/plans/preview{query}") }
@@ -374,5 +375,116 @@ test "an older database has nothing held, and its open plan can be walked" {
     expect admin().get("/plans/current").json_at("plan.spares_wanted") == "[]"
     expect waste() == 3 and finish(1).status() == 204 and finish(2).status() == 204
     expect status() == "finished" and waste() == 0 and holds_listed() == []
+  })
+}
+
+// ## Undoing a stop that began a hold
+
+fn everything() -> List<Text> {
+  ["/bag", "/kits/1/stock", "/kits/2/stock", "/kits/3/stock", "/forecast", "/plans/current"]
+    .map(path => admin().get(path))
+    .filter_map(reply => if reply.status() == 200 { copy reply.body } else { none })
+}
+
+fn recount_bag(packs: Int) {
+  expect admin().put("/bag", scene.lot_json(1, day(100), packs)).status() == 204
+}
+
+// The Workshop has 3 held for it, and plan 2's only stop is to carry more over from the Store (kit
+// 3). That's 4 for the Workshop, or else 6 for a busier Garage (kit 4).
+fn start_second_carry_over(has_garage: Bool = false) {
+  carry_the_lobbys_over()
+  store = scene.add_kit("Store")
+  scene.set_required(store, 1, 6)
+  scene.stock_kit(store, 1, day(100), 6)
+  scene.stock_bag(1, day(900), 6)
+  var stops: List<Int> = [workshop, lobby, store]
+  if has_garage {
+    stops.push(scene.add_kit("Garage"))
+    scene.set_pace(4, 1, 9)
+  }
+
+  set_round(stops)
+  expect start("[3]") == 2
+}
+
+fn packs_held() -> List<(Int, Int)> { holds_listed().map(hold => (hold.kit_id, hold.packs)) }
+
+test "undoing a stop ends the hold that it began, and recording it again holds the packs once" {
+  with_server(() => {
+    add_kits()
+    expect start() == 1 and finish(1).status() == 204
+    before = everything()
+    expect finish(2).status() == 204
+    recorded_once = everything()
+    expect undo(2).status() == 204 and holds_listed() == [] and everything() == before
+    expect finish(2).status() == 204 and everything() == recorded_once
+  })
+}
+
+test "undoing a stop keeps what earlier ones held, even in a hold that it added to" {
+  has_garage = each(false, true)
+  with_server(() => {
+    start_second_carry_over(has_garage)
+    before = everything()
+    expect finish(1, id: 2).status() == 204
+    expect packs_held() == if has_garage { [(1, 3), (4, 6)] } else { [(1, 7)] }
+    expect undo(1, id: 2).status() == 204 and packs_held() == [(1, 3)] and everything() == before
+  })
+}
+
+test "undoing a stop that holds nothing leaves an earlier stop's hold alone" {
+  with_server(() => {
+    add_kits()
+    set_round([workshop, lobby, scene.add_kit("Hall")])
+    expect start() == 1
+    for number in 1..=3 { expect finish(number).status() == 204 }
+    expect undo(3).status() == 204 and holds_listed() == [for_workshop(3)]
+  })
+}
+
+test "a stop can be undone once its carry-over has fallen through, and the plan is then stale" {
+  letdown = each(Letdown.all)
+  with_server(() => {
+    carry_the_lobbys_over()
+    let_down(letdown)
+    expect undo(2).status() == 204 and holds_listed() == [] and status() == "stale"
+    expect admin().get("/kits/2/stock").json_at("supplies.0.lots")
+      == `[{"expires":"2027-06-09","packs":3,"is_expired":false}]`
+  })
+}
+
+test "an undo takes its packs off a hold that a recount has cut, if the bag still has them" {
+  (counted, left) = each((5, 1), (4, 0), (3, 3))
+  with_server(() => {
+    start_second_carry_over()
+    expect finish(1, id: 2).status() == 204
+    recount_bag(counted)
+    expect undo(1, id: 2).status() == if counted < 4 { 409 } else { 204 }
+    expect holds_listed() == if left == 0 { [] } else { [for_workshop(left)] }
+  })
+}
+
+test "an undo doesn't take packs that another stop held" {
+  with_server(() => {
+    start_second_carry_over(has_garage: true)
+    expect finish(1, id: 2).status() == 204
+    recount_bag(8)
+    before = everything()
+    expect undo(1, id: 2).text_at("code") == "cannot_undo" and everything() == before
+    expect packs_held() == [(1, 3), (4, 5)]
+
+    recount_bag(9)
+    expect undo(1, id: 2).status() == 204 and packs_held() == [(1, 3)]
+  })
+}
+
+test "undoing a plan's first stop doesn't bring back the holds that starting the plan ended" {
+  with_server(() => {
+    carry_the_lobbys_over()
+    expect start() == 2
+    before = everything()
+    expect finish(1, id: 2).status() == 204 and undo(1, id: 2).status() == 204
+    expect holds_listed() == [] and everything() == before
   })
 }

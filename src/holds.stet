@@ -49,6 +49,21 @@ pub fn begin(by: Inspector, edit tx: Tx, swaps: [Swap], number: Int) {
   }
 }
 
+// For a stop that's being undone. It takes off each hold what `begin` added, as far as that's still
+// held, and so makes those packs spares.
+pub fn take_back(by: Inspector, edit tx: Tx, swaps: [Swap], number: Int) {
+  for listed in swaps {
+    held = listed.held_for else continue
+    if listed.aging.from_stop != number { continue }
+    hold = access.editable_holds(by).where("""
+      due = {held.due} and kit_id = {held.kit_id} and supply_id = {listed.supply_id}
+        and expires = {listed.aging.expires}
+      """)
+    tx.execute("delete from {hold} where packs <= {listed.aging.packs}")
+    tx.execute("update {hold} set packs = packs - {listed.aging.packs}")
+  }
+}
+
 // Whether the bag has all the packs that are held.
 pub fn are_in_bag(edit tx: Tx, today: Day) -> Bool {
   var spares = inventory.contents(edit tx, none)

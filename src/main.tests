@@ -19,6 +19,7 @@ fn set_up_team(name: Str) -> Customer {
   dressing = scene.add_supply("{name} dressing")
   for kit in [quiet, busy] { scene.set_required(kit, dressing, 2) }
   scene.stock_kit(quiet, dressing, "2027-04-30", 3)
+  scene.stock_kit(quiet, dressing, "2027-02-28", 1)
   scene.stock_kit(busy, dressing, "2028-04-30", 4)
   scene.stock_bag(dressing, "2030-01-31", 2)
   uses = List.filled_by(3, _ => scene.use_packs(keeper.client, busy, dressing, 1).int_at("id"))
@@ -49,7 +50,8 @@ fn set_up_team(name: Str) -> Customer {
   _ = keeper.client.post("/kits/{busy}/stock", lot)
   plan_id =
     inspector.post("/plans", json.object().put("stops", [quiet, busy]).finish()).int_at("id")
-  _ = inspector.post("/plans/{plan_id}/stops/1/done", "")
+  first_stop = "/plans/{plan_id}/stops/1/done"
+  _ = (inspector.post(first_stop, ""), inspector.delete(first_stop), inspector.post(first_stop, ""))
 
   Customer {
     people: [coordinator, inspector, keeper.client],
@@ -58,6 +60,7 @@ fn set_up_team(name: Str) -> Customer {
       ([keeper.client], "select * from usage where kit_id is distinct from {busy}"),
       ([keeper.client], "select * from plan"),
       ([keeper.client], "select * from hold"),
+      ([keeper.client], "select * from discard"),
       ([keeper.client, inspector], "select * from requirement"),
       ([keeper.client, inspector], "select * from kit"),
       ([keeper.client, inspector], "select * from supply"),

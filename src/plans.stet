@@ -138,7 +138,7 @@ fn undo_stop(by: Inspector, edit tx: Tx, id: Int, number: Int) {
   }
 
   check_not_lapsed(current, today)
-  undo.put_back(by, edit tx, id, current.stops[number - 1], today)
+  undo.put_back(by, edit tx, id, current.stops[number - 1], current.swaps, today)
   tx.must_change("update {access.plans(by)} set stops_done = {number - 1} where id = {id}")
 }
 

@@ -9,6 +9,7 @@ import ./holds
 import ./inventory
 import ./kits
 import ./lists { Stop }
+import ./plan { Swap }
 import ./stock { Day, Stock }
 
 // The place that no longer has all the packs that a stop put there.
@@ -29,13 +30,14 @@ fn refusal(take reason: error.Sentence) -> error.Error {
 }
 
 // `stop` is the plan's last recorded one. If this fails, the transaction is rolled back.
-pub fn put_back(by: Inspector, edit tx: Tx, plan_id: Int, stop: Stop, today: Day) {
+pub fn put_back(by: Inspector, edit tx: Tx, plan_id: Int, stop: Stop, swaps: [Swap], today: Day) {
   if not kits.exists(edit tx, stop.kit_id) { fail refusal("That stop's kit has been retired.") }
   discarded = discards.take_back(by, edit tx, plan_id, stop)
     else fail refusal("An older release recorded that stop, and didn't count what it discarded.")
 
   packs_before = inventory.tally(edit tx, stop.kit_id, today)
   kit = access.custody_of_kit(by.caller, edit tx, stop.kit_id)
+  holds.take_back(by, edit tx, swaps, stop.number)
   still_held = holds.current(edit tx, today)
   for supply_id in stop.supplies() {
     held = holds.packs_of(still_held, supply_id)
