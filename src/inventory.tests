@@ -37,7 +37,11 @@ type Model {
   required: Map<Int, (Int, Int)> = Map(),  // Each kit requires packs of one supply.
   plan_id: Int = 0,
   stops_left: List<Stop> = [],
+  recorded: List<Recorded> = [],
 }
+
+// `gains` has how far the stop changed each count.
+data Recorded { stop: Stop, gains: Map<(Int, Int, Age), Int> }
 
 fn Model.count(self, place: Int, supply: Int, age: Age) -> Int {
   @packs.get((place, supply, age)) else 0
@@ -63,6 +67,7 @@ fn Model.act(edit self, action: Action) {
     :start_plan => {
       @plan_id = admin().post("/plans", "\{}").int_at("id")
       @stops_left = json.decode<List<Stop>>(admin().get("/plans/current").json_at("plan.stops"))
+      @recorded = []
     }
   }
 }
@@ -88,6 +93,7 @@ fn Model.try_next_stop(edit self) {
 
   expect status == 204
   _ = @stops_left.remove(0)
+  before = copy @packs
   for line in stop.to_leave { @carry(line, 0, stop.kit_id) }
   for line in stop.to_take { @carry(line, stop.kit_id, 0) }
   for line in stop.to_discard {
@@ -95,9 +101,25 @@ fn Model.try_next_stop(edit self) {
     @packs[(stop.kit_id, line.supply_id, Age.expired)] = 0
   }
 
+  gains = Map.of_pairs(@packs.map((key, packs) => (key, packs - (before.get(key) else 0))))
+  @recorded.push(Recorded { stop: copy stop, gains })
+
   (supply, required) = @required.get(stop.kit_id) else return
   in_date = Age.all.sum(age => if age == :expired { 0 } else { @count(stop.kit_id, supply, age) })
   expect in_date >= required or not stop.to_take.any(line => line.supply_id == supply)
+}
+
+// The last stop is undone just if that takes no count below zero.
+fn Model.try_undo(edit self) {
+  last = copy @recorded.last() else return
+  status = admin().delete("/plans/{@plan_id}/stops/{last.stop.number}/done").status()
+  is_possible = last.gains.all((key, gain) => @packs[key] >= gain)
+  expect status == if is_possible { 204 } else { 409 }
+  if not is_possible { return }
+
+  for key, gain in last.gains { @packs[key] -= gain }
+  _ = @recorded.pop()
+  @stops_left.insert(0, last.stop)
 }
 
 fn Model.check_rows(self) {
@@ -126,13 +148,18 @@ const opening: List<Action> = [
   :start_plan,
 ]
 
+fn open_round() -> Model {
+  scene.set_round(["Store", "Lobby", "Workshop"].map(name => scene.add_kit(name)))
+  for name in ["dressing", "tape"] { scene.set_pace(3, scene.add_supply(name), 2) }
+  var model = Model {}
+  for action in opening { model.act(action) }
+  model
+}
+
 test "the saved rows match a plain count, whatever happens during a round" (actions: Actions) {
   set_time_limit(2m)
   with_server(() => {
-    scene.set_round(["Store", "Lobby", "Workshop"].map(name => scene.add_kit(name)))
-    for name in ["dressing", "tape"] { scene.set_pace(3, scene.add_supply(name), 2) }
-    var model = Model {}
-    for action in opening { model.act(action) }
+    var model = open_round()
     for action in actions {
       model.act(action)
       model.try_next_stop()
@@ -142,6 +169,26 @@ test "the saved rows match a plain count, whatever happens during a round" (acti
     model.act(:start_plan)
     for _ in 0..3 { model.try_next_stop() }
     expect model.stops_left.is_empty()
+    model.check_rows()
+  })
+}
+
+// Each action is followed by a try at undoing the last stop, or else at recording the next.
+type Turns = List<(Action, Bool)> where it.size <= 6
+
+test "the saved rows match a plain count as stops are undone and recorded again" (turns: Turns) {
+  set_time_limit(2m)
+  with_server(() => {
+    var model = open_round()
+    for _ in 0..2 { model.try_next_stop() }
+    for (action, goes_back) in turns {
+      model.act(action)
+      if goes_back { model.try_undo() } else { model.try_next_stop() }
+      model.check_rows()
+    }
+
+    for _ in 0..3 { model.try_undo() }
+    expect admin().get("/plans/current").int_at("stops_done") == model.recorded.size
     model.check_rows()
   })
 }

@@ -1,5 +1,7 @@
 import keys
+import sim
 import sql
+import tasks
 import server/db { Schema }
 import server/scenarios { Reply, TestClient }
 import server/test_db
@@ -259,5 +261,90 @@ test "a stop that an older release recorded can be undone, unless it had packs t
   test_db.run(server.main, steps, settings: ["TZ=UTC0"], inserts: old_rows, () => {
     expect undo(2) == "204" and in_kit(workshop) == [] and in_bag() == [(100, 3)]
     expect undo(1) == "409 cannot_undo" and in_kit(lobby) == [] and progress() == "open 1 [2]"
+  })
+}
+
+test "a kit gets all its dates back, even if it then has more than can be entered" {
+  with_server(() => {
+    start_round()
+    expect finish(1) == 204
+    for days in 201..230 { scene.stock_kit(lobby, 1, day(days), 1) }
+    expect undo(1) == "204" and admin().get("/kits/1/stock").int_at("supplies.0.lots.size") == 31
+  })
+}
+
+// ## Races and faults
+
+type Rival = same_undo | next_stop | use | kit_retired | new_plan
+
+test "an undo happens whole and once, or not at all, whatever is sent along with it" {
+  (rival, delays) = (each(Rival.all), each([0s, 0s], [0s, 1s], [1s, 0s]))
+  with_server(() => {
+    start_round()
+    expect finish(1) == 204
+    answers = tasks.map_index(2, at => {
+      scenarios.wait(delays[at])
+      if at == 0 { return undo(1) }
+      match rival {
+        :same_undo => undo(1)
+        :next_stop => "{finish(2)}"
+        :use => "{scene.use_packs(admin(), lobby, 1, 1).status()}"
+        :kit_retired => "{admin().delete("/kits/1").status()}"
+        :new_plan => "{admin().post("/plans", "\{}").status()}"
+      }
+    })
+
+    is_undone = answers[0] == "204"
+    (outcome, in_lobby, spares): (Str, List<(Int, Int)>, List<(Int, Int)>) = match (
+      rival,
+      is_undone,
+    ) {
+      (:same_undo, true) => ("204, 409 stop_not_done", [(-5, 1), (100, 3)], [(900, 5)])
+      (:same_undo, false) => ("409 stop_not_done, 204", [(-5, 1), (100, 3)], [(900, 5)])
+      (:next_stop, true) => ("204, 409", [(-5, 1), (100, 3)], [(900, 5)])
+      (:next_stop, false) => ("409 out_of_order, 204", [(900, 3)], [(900, 2)])
+      (:use, true) => ("204, 201", [(-5, 1), (100, 2)], [(900, 5)])
+      (:use, false) => ("409 cannot_undo, 201", [(900, 2)], [(100, 3), (900, 2)])
+      (:kit_retired, true) => ("204, 204", [], [(900, 5)])
+      (:kit_retired, false) => ("409 cannot_undo, 204", [], [(100, 3), (900, 2)])
+      (:new_plan, true) => ("204, 201", [(-5, 1), (100, 3)], [(900, 5)])
+      (:new_plan, false) => ("404, 201", [(900, 3)], [(100, 3), (900, 2)])
+    }
+
+    expect answers.join(", ") == outcome and in_bag() == spares
+    if rival != :kit_retired { expect in_kit(lobby) == in_lobby }
+  })
+}
+
+test "a stop is undone once, even if a reply is lost" {
+  set_time_limit(5m)
+  with_server(() => {
+    start_round()
+    expect finish(1) == 204
+    before = everything()
+    expect finish(2) == 204
+    _ = simulate(only: [:lost_reply], () => admin().delete("/plans/1/stops/2/done"))
+    _ = undo(2)
+    expect everything() == before
+  })
+}
+
+test "an undo is rolled back if the rows that it saves don't add up" {
+  sim.allow_panics(1)
+  with_server(() => {
+    start_round()
+    expect finish(1) == 204
+    before = everything()
+    with db.Pool = db.new_pool(), db.Db = test_db.of_scene() {
+      _ = db.execute("""
+        create function add_one() returns trigger language plpgsql
+        as 'begin new.packs := new.packs + 1; return new; end'
+        """)
+      _ = db.execute(
+        "create trigger pad before insert on lot for each row execute function add_one()"
+      )
+    }
+
+    expect undo(1) == "500" and everything() == before
   })
 }

@@ -40,7 +40,7 @@ call /plans/preview
 call /plans --json '{}'
 call /plans/current
 grep -q '"status":"open"' reply.json
-call /plans/1/stops/1/done -X POST
+for method in POST DELETE POST; do call /plans/1/stops/1/done -X $method; done
 
 echo "With carry-overs, and the busy kits first:"
 quiet=$(seq 200 | awk '$1 % 4' | paste -sd,)
@@ -54,6 +54,11 @@ psql -q -v ON_ERROR_STOP=1 "$DATABASE_URL" -c 'insert into lot select null, id, 
 call /plans --json "{\"stops\": [$quiet]}"
 call /plans/current
 grep -q '"status":"open"' reply.json
+call /bag
+mv reply.json bag.json
+for method in POST DELETE; do call /plans/2/stops/1/done -X $method; done
+call /bag
+cmp reply.json bag.json
 call /plans/2/stops/1/done -X POST
 call /bag
 grep -q '"held":\[{' reply.json

@@ -2,6 +2,7 @@
 # Runs the built server for an organization of 60 kits. It plans a round, buys what's asked for and
 # walks the round, while keeping its own count of every pack to hold each list to the rules. Then
 # it does the same with the busy kits first and carry-overs on, and goes on to deliver those.
+# Every stop is undone once, and recorded again.
 import collections, datetime, http.client, json, os, random, subprocess, time
 
 TOKEN = "a-token-for-this-script-alone"
@@ -77,6 +78,20 @@ def holds():
     return {(h["kit_id"], h["supply_id"], h["expires"]): h["packs"] for h in call("GET", "/bag")["held"]}
 
 
+def record_undo_and_record(plan_id, stop):
+    def everything():
+        return [call("GET", path) for path in [f"/kits/{stop['kit_id']}/stock", "/bag"]]
+
+    path = f"/plans/{plan_id}/stops/{stop['number']}/done"
+    before = everything()
+    call("POST", path)
+    recorded_once = everything()
+    call("DELETE", path)
+    assert everything() == before, stop
+    call("POST", path)
+    assert everything() == recorded_once, stop
+
+
 def walk(held, required, bag):
     plan_id = call("POST", "/plans", {})["id"]
     plan = call("GET", "/plans/current")["plan"]
@@ -100,7 +115,7 @@ def walk(held, required, bag):
                 set_aside[(taker, *lot)] += swap["aging"]["packs"]
         for lot, packs in bag.items():
             assert sum(n for hold, n in set_aside.items() if hold[1:] == lot) <= packs, stop
-        call("POST", f"/plans/{plan_id}/stops/{stop['number']}/done")
+        record_undo_and_record(plan_id, stop)
         assert stored(f"/kits/{stop['kit_id']}/stock") == +kit, stop
         assert holds() == set_aside, stop
     assert stored("/bag") == +bag
