@@ -11,7 +11,11 @@ import ./survey { Survey }
 data Discard is Row { plan_id: Int, stop_number: Int, supply_id: Int, expires: Date, packs: Size }
 
 // What the kit holds of each date that's listed, even if that's no packs.
-pub fn counted(kit: Stock, listed: Stock) -> List<Lot> {
+fn counted(kit: Stock, listed: Stock) -> List<Lot> {
+  claim every day: Int {
+    result.sum(lot => lot.dated(day)) == if listed.dated(day) > 0 { kit.dated(day) } else { 0 }
+  }
+
   listed.lots.map(lot => Lot { ..lot, packs: kit.count(lot.last_day) })
 }
 

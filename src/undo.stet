@@ -8,15 +8,64 @@ import ./errand { Holdings }
 import ./holds
 import ./inventory
 import ./kits
-import ./lists { Stop }
+import ./lists { Stop, listed }
 import ./plan { Swap }
+import ./projection { Outlook, Shelf }
 import ./stock { Day, Stock }
+import ./walk
 
 // The place that no longer has all the packs that a stop put there.
 type Lacking = kit | bag
 
+// How many more packs with this last day the stop left than it took.
+spec fn net_left(stop: Stop, supply_id: Int, day: Int) -> Int {
+  listed(stop.to_leave, supply_id, day) - listed(stop.to_take, supply_id, day)
+}
+
+// Whether these are all the packs that the kit had of the dates on the stop's discard list.
+spec fn was_discarded(packs: Stock, stop: Stop, supply_id: Int, kit: Stock) -> Bool {
+  every day: Int {
+    packs.dated(day) == if listed(stop.to_discard, supply_id, day) > 0 { kit.dated(day) } else { 0 }
+  }
+}
+
 // Returns one supply's holdings without the stop. Only the spares in the bag are `carried`.
 fn reversed(stop: Stop, supply_id: Int, discarded: Stock, now: Holdings) -> Holdings {
+  // It's only refused if a count would go below zero.
+  claim succeeds == every day: Int {
+    -now.carried.dated(day)
+      <= net_left(stop, supply_id, day)
+      <= now.kit.dated(day) + discarded.dated(day)
+  }
+
+  // Just the stop's packs move, whatever else is there by now.
+  claim if succeeds {
+    every day: Int {
+      moved = net_left(stop, supply_id, day)
+      result.kit.dated(day) == now.kit.dated(day) + discarded.dated(day) - moved
+        and result.carried.dated(day) == now.carried.dated(day) + moved
+    }
+  }
+
+  // No pack is lost or made up.
+  claim if succeeds {
+    every day: Int {
+      result.kit.dated(day) + result.carried.dated(day)
+        == now.kit.dated(day) + now.carried.dated(day) + discarded.dated(day)
+    }
+  }
+
+  // If these are the holdings that recording the stop led to, it returns those that it began with.
+  claim every shelf: Shelf, spares: Stock, outlook: Outlook {
+    if walk.keeps_rules(stop, supply_id, shelf, spares, outlook, now)
+        and was_discarded(discarded, stop, supply_id, shelf.stock) {
+      succeeds and every day: Int {
+        result.kit.dated(day) == shelf.stock.dated(day)
+          and result.carried.dated(day) == spares.dated(day)
+      }
+    }
+  }
+
   taken = lists.of_supply(stop.to_take, supply_id)
   left = lists.of_supply(stop.to_leave, supply_id)
   (kit, carried) = (now.kit.merged(taken).merged(discarded), now.carried.merged(left))
@@ -31,6 +80,17 @@ fn refusal(take reason: error.Sentence) -> error.Error {
 
 // `stop` is the plan's last recorded one. If this fails, the transaction is rolled back.
 pub fn put_back(by: Inspector, edit tx: Tx, plan_id: Int, stop: Stop, swaps: [Swap], today: Day) {
+  // Only the holdings that were worked out for this stop are saved, each in its own place. The bag
+  // keeps its held packs.
+  claim before inventory.save(_, custody, supply_id, saved) {
+    last reversed(stop, supply_id) returned before and match custody.kit_id {
+      some(kit_id) => kit_id == stop.kit_id and saved == before.kit
+      none => last holds.packs_of(_, id) returned kept and id == supply_id and every day: Int {
+        saved.dated(day) == before.carried.dated(day) + kept.dated(day)
+      }
+    }
+  }
+
   if not kits.exists(edit tx, stop.kit_id) { fail refusal("That stop's kit has been retired.") }
   discarded = discards.take_back(by, edit tx, plan_id, stop)
     else fail refusal("An older release recorded that stop, and didn't count what it discarded.")
