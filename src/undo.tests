@@ -273,6 +273,46 @@ test "a kit gets all its dates back, even if it then has more than can be entere
   })
 }
 
+// ## Recounts
+
+test "a stop isn't undone once a date on its lists has been recounted, even to the same number" {
+  (path, expires, packs) =
+    each(("/kits/1/stock", 100, 3), ("/kits/1/stock", -5, 1), ("/bag", 900, 5), ("/bag", 900, 2))
+  with_server(() => {
+    start_round()
+    expect finish(1) == 204
+    recount(path, expires, packs)
+    before = everything()
+    expect undo(1) == "409 cannot_undo" and everything() == before
+    expect current().int_at("stops_done") == 1
+    if expires == 100 {
+      expect in_kit(lobby) == [(100, 3), (900, 3)] and in_bag() == [(100, 3), (900, 2)]
+    }
+  })
+}
+
+test "an undo isn't held up by earlier recounts, those of other kits or dates, or added packs" {
+  with_server(() => {
+    start_round()
+    recount("/kits/1/stock", 100, 3)
+    expect finish(1) == 204
+    recount("/kits/2/stock", 900, 5)
+    recount("/kits/1/stock", 500, 2)
+    scene.stock_bag(1, day(900), 1)
+    expect undo(1) == "204"
+    expect in_kit(lobby) == [(-5, 1), (100, 3), (500, 2)] and in_bag() == [(900, 6)]
+  })
+}
+
+test "a recount between two stops only keeps the first from being undone" {
+  with_server(() => {
+    start_round()
+    expect finish(1) == 204
+    recount("/bag", 100, 3)
+    expect finish(2) == 204 and undo(2) == "204" and undo(1) == "409 cannot_undo"
+  })
+}
+
 // ## Races and faults
 
 type Rival = same_undo | next_stop | use | kit_retired | new_plan
