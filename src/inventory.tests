@@ -25,6 +25,7 @@ table Age | expires: Str? {
 
 type Action =
   | recount(Place, SupplyId, Age, Few)
+  | add(Place, SupplyId, Age, Few)
   | use_one(KitId, SupplyId)
   | set_required(KitId, SupplyId, Few)
   | start_plan
@@ -40,19 +41,32 @@ type Model {
   recorded: List<Recorded> = [],
 }
 
-// `gains` has how far the stop changed each count.
-data Recorded { stop: Stop, gains: Map<(Int, Int, Age), Int> }
+// `gains` has how far the stop changed each count, and `recounted` the counts that were set since.
+data Recorded {
+  stop: Stop,
+  gains: Map<(Int, Int, Age), Int>,
+  recounted: Set<(Int, Int, Age)> = Set(),
+}
 
 fn Model.count(self, place: Int, supply: Int, age: Age) -> Int {
   @packs.get((place, supply, age)) else 0
 }
 
+fn path_of(place: Int) -> Text {
+  if place == 0 { "/bag" } else { "/kits/{place}/stock" }
+}
+
 fn Model.act(edit self, action: Action) {
   match action {
     :recount(place, supply, age, packs) => {
-      path = if place == 0 { "/bag" } else { "/kits/{place}/stock" }
-      expect admin().put(path, scene.lot_json(supply, age.expires, packs)).status() == 204
+      expect admin().put(path_of(place), scene.lot_json(supply, age.expires, packs)).status() == 204
       @packs[(place, supply, age)] = packs
+      for edit done in @recorded { _ = done.recounted.add((place, supply, age)) }
+    }
+    :add(place, supply, age, packs) => {
+      expect admin().post(path_of(place), scene.lot_json(supply, age.expires, packs)).status()
+        == 204
+      @packs.get_or_insert((place, supply, age), 0) += packs
     }
     :use_one(kit, supply) => {
       earliest = Age.all.first_where(age => age != :expired and @count(kit, supply, age) > 0)
@@ -109,11 +123,20 @@ fn Model.try_next_stop(edit self) {
   expect in_date >= required or not stop.to_take.any(line => line.supply_id == supply)
 }
 
-// The last stop is undone just if that takes no count below zero.
+// The last stop is undone just if that takes no count below zero, and nothing on its lists has been
+// recounted since, in its kit or in the bag.
 fn Model.try_undo(edit self) {
   last = copy @recorded.last() else return
   status = admin().delete("/plans/{@plan_id}/stops/{last.stop.number}/done").status()
-  is_possible = last.gains.all((key, gain) => @packs[key] >= gain)
+
+  // Whatever the rule is, a count that someone has set since stays as it is.
+  for key in last.recounted { expect saved_count(key) == @packs[key] }
+
+  is_recounted = (last.stop.to_leave + last.stop.to_take + last.stop.to_discard).any(line => {
+    [0, last.stop.kit_id].any(place => last.recounted.has((place, line.supply_id, age_of(line))))
+  })
+
+  is_possible = not is_recounted and last.gains.all((key, gain) => @packs[key] >= gain)
   expect status == if is_possible { 204 } else { 409 }
   if not is_possible { return }
 
@@ -122,10 +145,19 @@ fn Model.try_undo(edit self) {
   @stops_left.insert(0, last.stop)
 }
 
-fn Model.check_rows(self) {
-  saved = test_db.rows(
+fn saved_rows() -> List<Text> {
+  test_db.rows(
     "select concat_ws(' ', coalesce(kit_id, 0), supply_id, coalesce(expires::text, '-'), packs) from lot"
-  )
+  ).filter_map(row => copy row[0])
+}
+
+fn saved_count(key: (Int, Int, Age)) -> Int {
+  (place, supply, age) = key
+  saved_rows()
+    .sum(row => row.strip_prefix("{place} {supply} {age.expires else "-"} ")?.to_int() else 0)
+}
+
+fn Model.check_rows(self) {
   var counted = List<Text>()
   for (place, supply, age), packs in @packs {
     if packs > 0 {
@@ -133,7 +165,7 @@ fn Model.check_rows(self) {
     }
   }
 
-  expect saved.filter_map(row => copy row[0]).sorted() == counted.sorted()
+  expect saved_rows().sorted() == counted.sorted()
 }
 
 // Kit 2's aging dressings go to kit 3, and it gets undated ones from kit 1. Kit 1's tape goes too.
@@ -189,6 +221,22 @@ test "the saved rows match a plain count as stops are undone and recorded again"
 
     for _ in 0..3 { model.try_undo() }
     expect admin().get("/plans/current").int_at("stops_done") == model.recorded.size
+    model.check_rows()
+  })
+}
+
+test "an undo changes no count that has been recounted, whichever it is and whenever that was" {
+  set_time_limit(2m)
+  (place, supply, age, stops_before) = (each(0..=3), each(1..=2), each(Age.all), each(1..=3))
+  with_server(() => {
+    var model = open_round()
+    for done in 1..=3 {
+      model.try_next_stop()
+      if done != stops_before { continue }
+      model.act(:recount(place, supply, age, model.count(place, supply, age)))
+    }
+
+    for _ in 0..3 { model.try_undo() }
     model.check_rows()
   })
 }
