@@ -1,7 +1,7 @@
 # Notes
 
 ## Open questions about the spec
-- **Should a recount that has already put a stop's packs back keep it from being undone?** It doesn't. An undo adds to the counts as they now are, since it can't tell whether a recount found the stop's packs or others. So if a keeper recounts the 3 that a mistaken stop took, and the books still have them in the bag, undoing it gives the kit 6 until it's recounted. The alternative is `cannot_undo` once any date on the stop's lists has been recounted.
+None.
 
 ## Rules that must always hold
 1. A swap never leaves a kit below its required contents, or shorter by the next round.
@@ -18,6 +18,7 @@
 12. Turning `carry_over` on never raises a plan's `waste_after` or any of its purchases.
 13. If a stop is recorded and undone straight away, all is as it was before.
 14. If it's then recorded again, all is as if it had been recorded once.
+15. An undo never changes a count that someone has recounted since the stop.
 
 ## Other rules
 - A pack is in date through its expiry date. One dated 9999-12-31 is shown as undated.
@@ -62,7 +63,8 @@
 ### Undoing a stop
 - Only the current plan's last recorded stop can be undone, and only on the day that the plan was made. The plan may be open, finished or stale.
 - An undo says that the stop wasn't made, so it's no swap and leaves nothing: the kit may be short again, and has its expired packs back. That's as many as were really discarded, even if the list had another number.
-- Uses and counts that were entered since stay. A stop is undone whole or not at all, so it gets `cannot_undo` while the kit lacks any pack that it left, or the bag any that it took. So does a stop whose kit is retired.
-- An undo takes what the stop added off each hold, as far as that's still held. If a recount has cut a hold that the stop added to, the cut comes out of the older part. Packs that are in any other hold stay in the bag, and the undo is refused if it needs them.
+- An undo gets `cannot_undo` if, since the stop was last recorded, a supply and date on its `leave`, `take` or `discard` has been recounted in its kit or in the bag, even to the same number. A recount is a `PUT` that was accepted.
+- Other recounts stay, and so do uses and packs that were added by `POST`. A stop is undone whole or not at all, so it gets `cannot_undo` while the kit lacks any pack that it left, or the bag any that it took. So does a stop whose kit is retired.
+- An undo takes what the stop added off each hold, as far as that's still held. Packs that are in any other hold stay in the bag, and the undo is refused if it needs them.
 - The holds that ended when the plan was started stay ended, even once its first stop is undone.
-- A stop that an older release recorded can be undone unless it had packs to discard, since those weren't counted.
+- A stop that an older release recorded can only be undone if its lists are empty. Those releases didn't note recounts, so undoing it could break rule 15.

@@ -175,3 +175,17 @@ pub type Discards {}
 Discards is tables.Shared { name = "discard" }
 
 pub fn discards(_: Inspector) -> sql.Writable<Discards, sql.Everyone> { Discards.rows() }
+
+pub type Recordings {}
+Recordings is tables.Shared { name = "recording" }
+
+pub fn recordings(_: Inspector) -> sql.Writable<Recordings, sql.Everyone> { Recordings.rows() }
+
+pub type Recounts {}
+Recounts is tables.Shared { name = "recount" }
+
+pub fn all_recounts(_: Inspector) -> sql.Writable<Recounts, sql.Everyone> { Recounts.rows() }
+
+pub fn editable_recounts(custody: Custody) -> sql.Writable<Recounts, sql.Everyone> {
+  Recounts.rows().restrict_to("coalesce(kit_id, 0) = {custody.kit_id else 0}")
+}

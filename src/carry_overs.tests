@@ -375,6 +375,7 @@ test "an older database has nothing held, and its open plan can be walked" {
     expect admin().get("/plans/current").json_at("plan.spares_wanted") == "[]"
     expect waste() == 3 and finish(1).status() == 204 and finish(2).status() == 204
     expect status() == "finished" and waste() == 0 and holds_listed() == []
+    expect undo(2).status() == 204 and undo(1).status() == 204 and waste() == 3
   })
 }
 
@@ -454,14 +455,14 @@ test "a stop can be undone once its carry-over has fallen through, and the plan 
   })
 }
 
-test "an undo takes its packs off a hold that a recount has cut, if the bag still has them" {
-  (counted, left) = each((5, 1), (4, 0), (3, 3))
+test "an undo leaves a hold as a recount has left it" {
+  counted = each(7, 5, 4, 3)
   with_server(() => {
     start_second_carry_over()
     expect finish(1, id: 2).status() == 204
     recount_bag(counted)
-    expect undo(1, id: 2).status() == if counted < 4 { 409 } else { 204 }
-    expect holds_listed() == if left == 0 { [] } else { [for_workshop(left)] }
+    expect undo(1, id: 2).text_at("code") == "cannot_undo"
+    expect holds_listed() == [for_workshop(counted)]
   })
 }
 
@@ -470,11 +471,17 @@ test "an undo doesn't take packs that another stop held" {
     start_second_carry_over(has_garage: true)
     expect finish(1, id: 2).status() == 204
     recount_bag(8)
+
+    // An older release that's still running doesn't note its recounts.
+    with db.Pool = db.new_pool(), db.Db = test_db.of_scene() {
+      _ = db.execute("delete from recount")
+    }
+
     before = everything()
     expect undo(1, id: 2).text_at("code") == "cannot_undo" and everything() == before
     expect packs_held() == [(1, 3), (4, 5)]
 
-    recount_bag(9)
+    scene.stock_bag(1, day(100), 1)
     expect undo(1, id: 2).status() == 204 and packs_held() == [(1, 3)]
   })
 }

@@ -11,6 +11,7 @@ import ./holds
 import ./inventory
 import ./kits
 import ./limits { Packs }
+import ./recounts
 import ./stock { Lot, Stock }
 import ./supplies
 
@@ -95,12 +96,17 @@ fn holdings(edit tx: Tx, kit_id: Int?, requirements: Map<Int, Packs>) -> Holding
 // was entered carelessly would count forever.
 data SentLot is Json { supply_id: Int, expires: Date??, packs: Packs }
 
+fn SentLot.lot(self) -> Lot {
+  expires = error.check_field("expires", @expires, "is needed, as null for undated packs")
+  Lot { last_day: calendar.last_day(expires), packs: @packs }
+}
+
 fn add_to_kit(caller: SignedIn<Text>, edit tx: Tx, id: Int, sent: SentLot) {
   enter(edit tx, access.custody_of_kit(caller, edit tx, id), sent, Stock.add)
 }
 
 fn recount_kit(caller: SignedIn<Text>, edit tx: Tx, id: Int, sent: SentLot) {
-  enter(edit tx, access.custody_of_kit(caller, edit tx, id), sent, Stock.recount)
+  recount(edit tx, access.custody_of_kit(caller, edit tx, id), sent)
 }
 
 fn add_to_bag(by: Inspector, edit tx: Tx, sent: SentLot) {
@@ -108,17 +114,22 @@ fn add_to_bag(by: Inspector, edit tx: Tx, sent: SentLot) {
 }
 
 fn recount_bag(by: Inspector, edit tx: Tx, sent: SentLot) {
-  enter(edit tx, access.custody_of_bag(by), sent, Stock.recount)
+  recount(edit tx, access.custody_of_bag(by), sent)
   holds.fit_to_bag(by, edit tx, sent.supply_id, calendar.today())
 }
 
+fn recount(edit tx: Tx, custody: Custody, sent: SentLot) {
+  enter(edit tx, custody, sent, Stock.recount)
+  recounts.note(edit tx, custody, sent.supply_id, sent.lot().last_day)
+}
+
 fn enter(edit tx: Tx, custody: Custody, sent: SentLot, change: fn(edit Stock, Lot)) {
-  expires = error.check_field("expires", sent.expires, "is needed, as null for undated packs")
+  lot = sent.lot()
   supplies.check_known(edit tx, sent.supply_id)
 
   var held = inventory.load(edit tx, custody.kit_id, sent.supply_id)
   dates_before = held.lots.size
-  change(edit held, Lot { last_day: calendar.last_day(expires), packs: sent.packs })
+  change(edit held, lot)
   if held.lots.size > max(dates_before, limits.max_dates) {
     fail error.conflict("That supply has too many expiry dates here.", code: "too_many_dates")
   }

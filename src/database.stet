@@ -140,5 +140,21 @@ pub Migrations is db.Schema {
       "abs(new.stops_done - old.stops_done) = 1 and new.stops_done >= 0",
     ),
     db_rules.drop("stops_are_done_one_by_one"),
+    db.step(
+      "create_recount",
+      """
+        create sequence recount_order;
+        create table recount (
+          position bigint primary key default nextval('recount_order'),
+          kit_id bigint references kit on delete cascade, -- Null for the inspector's bag.
+          supply_id bigint not null references supply,
+          expires date); -- Null for undated packs.
+        create table recording (
+          plan_id bigint not null references plan on delete cascade,
+          stop_number integer not null,
+          position bigint not null default nextval('recount_order'),
+          primary key (plan_id, stop_number))
+        """,
+    ),
   ]
 }

@@ -33,12 +33,10 @@ pub fn save(by: Inspector, edit tx: Tx, plan_id: Int, stop: Stop, found: Survey)
   _ = tx.insert_all(access.discards(by), rows)
 }
 
-// Returns what the stop discarded, by supply, and forgets it. That's none if an older release
-// recorded the stop, and it had something to discard.
-pub fn take_back(by: Inspector, edit tx: Tx, plan_id: Int, stop: Stop) -> Map<Int, Stock>? {
+// Returns what the stop discarded, by supply, and forgets it.
+pub fn take_back(by: Inspector, edit tx: Tx, plan_id: Int, stop: Stop) -> Map<Int, Stock> {
   saved = access.discards(by).where("plan_id = {plan_id} and stop_number = {stop.number}")
   rows = tx.all<Discard>("select * from {saved}")
-  if rows.is_empty() and not stop.to_discard.is_empty() { return none }
   tx.execute("delete from {saved}")
 
   var by_supply = Map<Int, Stock>()

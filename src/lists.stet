@@ -70,6 +70,8 @@ pub fn supplies(lines: [Line]) -> Set<Int> {
   Set.of(lines.map(line => line.supply_id))
 }
 
+pub fn Stop.lines(self) -> List<Line> { @to_leave + @to_take + @to_discard }
+
 // The supplies that are on any of its lists.
 pub fn Stop.supplies(self) -> Set<Int> {
   supplies(@to_take).union(supplies(@to_leave)).union(supplies(@to_discard))

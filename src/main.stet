@@ -37,6 +37,7 @@ claim never uses holds.begin except [visit.record]
 // the same transaction.
 claim before access.editable_lots(custody) inside db.change { was_given(custody) }
 claim before access.editable_usage(custody) inside db.change { was_given(custody) }
+claim before access.editable_recounts(custody) inside db.change { was_given(custody) }
 
 spec fn was_given(custody: access.Custody) -> Bool {
   (any access.custody_of_kit(_, _, _) returned given { given == custody })

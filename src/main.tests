@@ -61,6 +61,8 @@ fn set_up_team(name: Str) -> Customer {
       ([keeper.client], "select * from plan"),
       ([keeper.client], "select * from hold"),
       ([keeper.client], "select * from discard"),
+      ([keeper.client], "select * from recording"),
+      ([keeper.client], "select * from recount where kit_id is distinct from {busy}"),
       ([keeper.client, inspector], "select * from requirement"),
       ([keeper.client, inspector], "select * from kit"),
       ([keeper.client, inspector], "select * from supply"),

@@ -13,6 +13,7 @@ import ./holds
 import ./kits
 import ./limits
 import ./plan { Plan }
+import ./recounts
 import ./round
 import ./stock { Day }
 import ./survey
@@ -61,6 +62,7 @@ data Started is Json, Row { id: Int }
 // What was done of the last plan stays done, and the new one starts from what's now in the bag.
 fn start_plan(by: Inspector, edit tx: Tx, drawn: Plan) -> Created<Started> {
   tx.execute("delete from {access.plans(by)}")
+  recounts.forget(by, edit tx)
   holds.end_for_visits(by, edit tx, drawn.stops.map(stop => stop.kit_id), calendar.today())
   Created(row.required(tx.execute_one<Started>("""
     insert into {access.plans(by)} (content) values ({json.AsText(drawn)}) returning id

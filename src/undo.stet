@@ -1,5 +1,5 @@
 // Undoes a recorded stop. It moves the stop's packs back between the kit and the bag as they now
-// are, so the uses and counts that were entered since then stay.
+// are, so the packs that were used or added since then stay that way.
 import error
 import server/db { Tx }
 import ./access { Inspector }
@@ -11,15 +11,22 @@ import ./kits
 import ./lists { Stop, listed }
 import ./plan { Swap }
 import ./projection { Outlook, Shelf }
+import ./recounts
 import ./stock { Day, Stock }
 import ./walk
 
-// The place that no longer has all the packs that a stop put there.
-type Lacking = kit | bag
+// What keeps a stop's packs from being moved back.
+type Obstacle = recounted | gone_from_kit | gone_from_bag
 
 // How many more packs with this last day the stop left than it took.
 spec fn net_left(stop: Stop, supply_id: Int, day: Int) -> Int {
   listed(stop.to_leave, supply_id, day) - listed(stop.to_take, supply_id, day)
+}
+
+spec fn is_on_lists(stop: Stop, supply_id: Int, day: Int) -> Bool {
+  listed(stop.to_leave, supply_id, day) > 0
+    or listed(stop.to_take, supply_id, day) > 0
+    or listed(stop.to_discard, supply_id, day) > 0
 }
 
 // Whether these are all the packs that the kit had of the dates on the stop's discard list.
@@ -30,12 +37,29 @@ spec fn was_discarded(packs: Stock, stop: Stop, supply_id: Int, kit: Stock) -> B
 }
 
 // Returns one supply's holdings without the stop. Only the spares in the bag are `carried`.
-fn reversed(stop: Stop, supply_id: Int, discarded: Stock, now: Holdings) -> Holdings {
-  // It's only refused if a count would go below zero.
-  claim succeeds == every day: Int {
-    -now.carried.dated(day)
-      <= net_left(stop, supply_id, day)
-      <= now.kit.dated(day) + discarded.dated(day)
+fn reversed(
+  stop: Stop,
+  supply_id: Int,
+  discarded: Stock,
+  recounted: Set<Day>,
+  now: Holdings,
+) -> Holdings {
+  // It's only refused if a date on the lists has been recounted, or a count would go below zero.
+  claim succeeds
+    == ((every day in recounted { not is_on_lists(stop, supply_id, day) }) and every day: Int {
+      -now.carried.dated(day)
+        <= net_left(stop, supply_id, day)
+        <= now.kit.dated(day) + discarded.dated(day)
+    })
+
+  // No count that someone has recounted changes.
+  claim every kit: Stock {
+    if succeeds and was_discarded(discarded, stop, supply_id, kit) {
+      every day in recounted {
+        result.kit.dated(day) == now.kit.dated(day)
+          and result.carried.dated(day) == now.carried.dated(day)
+      }
+    }
   }
 
   // Just the stop's packs move, whatever else is there by now.
@@ -58,7 +82,8 @@ fn reversed(stop: Stop, supply_id: Int, discarded: Stock, now: Holdings) -> Hold
   // If these are the holdings that recording the stop led to, it returns those that it began with.
   claim every shelf: Shelf, spares: Stock, outlook: Outlook {
     if walk.keeps_rules(stop, supply_id, shelf, spares, outlook, now)
-        and was_discarded(discarded, stop, supply_id, shelf.stock) {
+        and was_discarded(discarded, stop, supply_id, shelf.stock)
+        and (every day in recounted { not is_on_lists(stop, supply_id, day) }) {
       succeeds and every day: Int {
         result.kit.dated(day) == shelf.stock.dated(day)
           and result.carried.dated(day) == spares.dated(day)
@@ -68,9 +93,14 @@ fn reversed(stop: Stop, supply_id: Int, discarded: Stock, now: Holdings) -> Hold
 
   taken = lists.of_supply(stop.to_take, supply_id)
   left = lists.of_supply(stop.to_leave, supply_id)
+  on_lists = taken.merged(left).merged(lists.of_supply(stop.to_discard, supply_id))
+  for day in recounted {
+    if on_lists.count(day) > 0 { fail Obstacle.recounted }
+  }
+
   (kit, carried) = (now.kit.merged(taken).merged(discarded), now.carried.merged(left))
-  if not kit.has_all(left) { fail Lacking.kit }
-  if not carried.has_all(taken) { fail Lacking.bag }
+  if not kit.has_all(left) { fail Obstacle.gone_from_kit }
+  if not carried.has_all(taken) { fail Obstacle.gone_from_bag }
   Holdings { kit: kit.without(left), carried: carried.without(taken) }
 }
 
@@ -92,9 +122,12 @@ pub fn put_back(by: Inspector, edit tx: Tx, plan_id: Int, stop: Stop, swaps: [Sw
   }
 
   if not kits.exists(edit tx, stop.kit_id) { fail refusal("That stop's kit has been retired.") }
-  discarded = discards.take_back(by, edit tx, plan_id, stop)
-    else fail refusal("An older release recorded that stop, and didn't count what it discarded.")
+  recounted = recounts.since(by, edit tx, plan_id, stop) else {
+    if stop.lines().is_empty() { return }
+    fail refusal("An older release recorded that stop, and didn't note what was recounted since.")
+  }
 
+  discarded = discards.take_back(by, edit tx, plan_id, stop)
   packs_before = inventory.tally(edit tx, stop.kit_id, today)
   kit = access.custody_of_kit(by.caller, edit tx, stop.kit_id)
   holds.take_back(by, edit tx, swaps, stop.number)
@@ -106,10 +139,14 @@ pub fn put_back(by: Inspector, edit tx: Tx, plan_id: Int, stop: Stop, swaps: [Sw
       carried: inventory.load(edit tx, none, supply_id).without(held),
     }
 
-    before = reversed(stop, supply_id, discarded.get(supply_id) else Stock(), now) catch e {
+    (thrown_away, dates) =
+      (discarded.get(supply_id) else Stock(), recounted.get(supply_id) else Set())
+    before = reversed(stop, supply_id, thrown_away, dates, now) catch e {
       fail refusal(match e {
-        :kit => "The kit no longer has all the packs of supply {supply_id} that the stop left."
-        :bag =>
+        :recounted => "The stop's packs of supply {supply_id} have been recounted since."
+        :gone_from_kit =>
+          "The kit no longer has all the packs of supply {supply_id} that the stop left."
+        :gone_from_bag =>
           "The bag can no longer spare all the packs of supply {supply_id} that the stop took."
       })
     }

@@ -193,21 +193,27 @@ test "the kit gets back as many expired packs as were discarded, whatever the li
   })
 }
 
-test "uses and counts that were entered since the stop stay" {
+test "packs that were used or added since the stop stay so, as do other dates' recounts" {
   with_server(() => {
     start_round()
     finish_up_to(2)
     expect admin().post("/kits/2/uses", scene.lot_json(1, day(900), 2)).status() == 201
-    recount("/kits/2/stock", 100, 4)
+    scene.stock_kit(workshop, 1, day(100), 1)
     recount("/kits/1/stock", 500, 1)
-    recount("/kits/1/stock", 100, 1)
-    recount("/bag", 900, 1)
+    scene.stock_kit(lobby, 1, day(100), 1)
+    scene.stock_bag(1, day(900), 1)
     uses = admin().get("/kits/2/uses").body
 
     expect undo(2) == "204" and in_kit(workshop) == [(100, 1), (900, 4)]
     expect undo(1) == "204" and in_kit(lobby) == [(-5, 1), (100, 4), (500, 1)]
-    expect in_bag() == [(900, 4)] and admin().get("/kits/2/uses").body == uses
+    expect in_bag() == [(900, 6)] and admin().get("/kits/2/uses").body == uses
   })
+}
+
+// An older release that's still running doesn't note its recounts.
+fn recount_unnoted(path: Str, expires: Int, packs: Int) {
+  recount(path, expires, packs)
+  with db.Pool = db.new_pool(), db.Db = test_db.of_scene() { _ = db.execute("delete from recount") }
 }
 
 type Loss = used | kit_recounted | bag_recounted
@@ -219,8 +225,8 @@ test "a stop isn't undone while any of its packs are gone" {
     expect finish(1) == 204
     match loss {
       :used => expect scene.use_packs(admin(), lobby, 1, 1).status() == 201
-      :kit_recounted => recount("/kits/1/stock", 900, 2)
-      :bag_recounted => recount("/bag", 100, 2)
+      :kit_recounted => recount_unnoted("/kits/1/stock", 900, 2)
+      :bag_recounted => recount_unnoted("/bag", 100, 2)
     }
 
     before = everything()
@@ -235,32 +241,44 @@ test "a stop isn't undone while any of its packs are gone" {
       }
     )
 
-    recount("/kits/1/stock", 900, 3)
-    recount("/bag", 100, 3)
+    if loss == :bag_recounted {
+      scene.stock_bag(1, day(100), 1)
+    } else {
+      scene.stock_kit(lobby, 1, day(900), 1)
+    }
+
     expect undo(1) == "204" and in_kit(lobby) == [(-5, 1), (100, 3)] and in_bag() == [(900, 5)]
   })
 }
 
-test "a stop that an older release recorded can be undone, unless it had packs to discard" {
+// Its packs may have been recounted since, and nothing would show that.
+test "a stop that an older release recorded can only be undone if its lists are empty" {
+  stops_done = each(1, 2, 3)
   old_rows: List<Sql> = [
     "insert into supply (name) values ('dressing')",
-    "insert into kit (name) values ('Lobby'), ('Workshop')",
+    "insert into kit (name) values ('Lobby'), ('Workshop'), ('Van')",
     "insert into lot values (2, 1, '2027-06-09', 3)",
     """
-      insert into plan (stops_done, content) values (2, '\{
+      insert into plan (stops_done, content) values (0, '\{
         "made_on": "2027-03-01", "next_round": "2027-03-31", "horizon": "2027-08-28",
         "waste_before": 0, "waste_after": 0, "purchases": [], "swaps": [],
         "stops": [
           \{"number": 1, "kit_id": 1, "kit": "Lobby", "leave": [], "take": [],
             "discard": [\{"supply_id": 1, "supply": "dressing", "expires": "2027-02-24", "packs": 1}]},
           \{"number": 2, "kit_id": 2, "kit": "Workshop", "take": [], "discard": [],
-            "leave": [\{"supply_id": 1, "supply": "dressing", "expires": "2027-06-09", "packs": 3}]}]}')
+            "leave": [\{"supply_id": 1, "supply": "dressing", "expires": "2027-06-09", "packs": 3}]},
+          \{"number": 3, "kit_id": 3, "kit": "Van", "leave": [], "take": [], "discard": []}]}')
       """,
   ]
   steps = database.Migrations.steps[..14]
   test_db.run(server.main, steps, settings: ["TZ=UTC0"], inserts: old_rows, () => {
-    expect undo(2) == "204" and in_kit(workshop) == [] and in_bag() == [(100, 3)]
-    expect undo(1) == "409 cannot_undo" and in_kit(lobby) == [] and progress() == "open 1 [2]"
+    with db.Pool = db.new_pool(), db.Db = test_db.of_scene() {
+      for number in 1..=stops_done { _ = db.execute("update plan set stops_done = {number}") }
+    }
+
+    expect undo(stops_done) == if stops_done == 3 { "204" } else { "409 cannot_undo" }
+    expect current().int_at("stops_done") == min(stops_done, 2)
+    expect in_kit(lobby) == [] and in_kit(workshop) == [(100, 3)] and in_bag() == []
   })
 }
 
@@ -313,9 +331,31 @@ test "a recount between two stops only keeps the first from being undone" {
   })
 }
 
+test "a recount only holds up a stop if it came after that was last recorded" {
+  with_server(() => {
+    start_round()
+    expect finish(1) == 204 and undo(1) == "204"
+    recount("/kits/1/stock", 100, 3)
+    expect finish(1) == 204 and undo(1) == "204"
+
+    expect admin().post("/plans", "\{}").status() == 201
+    expect test_db.rows("select from recount union all select from recording").is_empty()
+  })
+}
+
+test "a recount that's refused doesn't hold up an undo" {
+  with_server(() => {
+    start_round()
+    expect finish(1) == 204
+    for days in 201..230 { scene.stock_kit(lobby, 1, day(days), 1) }
+    expect admin().put("/kits/1/stock", scene.lot_json(1, day(100), 3)).status() == 409
+    expect undo(1) == "204"
+  })
+}
+
 // ## Races and faults
 
-type Rival = same_undo | next_stop | use | kit_retired | new_plan
+type Rival = same_undo | next_stop | use | recount | kit_retired | new_plan
 
 test "an undo happens whole and once, or not at all, whatever is sent along with it" {
   (rival, delays) = (each(Rival.all), each([0s, 0s], [0s, 1s], [1s, 0s]))
@@ -329,6 +369,7 @@ test "an undo happens whole and once, or not at all, whatever is sent along with
         :same_undo => undo(1)
         :next_stop => "{finish(2)}"
         :use => "{scene.use_packs(admin(), lobby, 1, 1).status()}"
+        :recount => "{admin().put("/kits/1/stock", scene.lot_json(1, day(100), 3)).status()}"
         :kit_retired => "{admin().delete("/kits/1").status()}"
         :new_plan => "{admin().post("/plans", "\{}").status()}"
       }
@@ -345,6 +386,8 @@ test "an undo happens whole and once, or not at all, whatever is sent along with
       (:next_stop, false) => ("409 out_of_order, 204", [(900, 3)], [(900, 2)])
       (:use, true) => ("204, 201", [(-5, 1), (100, 2)], [(900, 5)])
       (:use, false) => ("409 cannot_undo, 201", [(900, 2)], [(100, 3), (900, 2)])
+      (:recount, true) => ("204, 204", [(-5, 1), (100, 3)], [(900, 5)])
+      (:recount, false) => ("409 cannot_undo, 204", [(100, 3), (900, 3)], [(100, 3), (900, 2)])
       (:kit_retired, true) => ("204, 204", [], [(900, 5)])
       (:kit_retired, false) => ("409 cannot_undo, 204", [], [(100, 3), (900, 2)])
       (:new_plan, true) => ("204, 201", [(-5, 1), (100, 3)], [(900, 5)])
@@ -353,6 +396,21 @@ test "an undo happens whole and once, or not at all, whatever is sent along with
 
     expect answers.join(", ") == outcome and in_bag() == spares
     if rival != :kit_retired { expect in_kit(lobby) == in_lobby }
+  })
+}
+
+test "a recount that's sent along with a stop only holds up its undo if it came second" {
+  delays = each([0s, 0s], [0s, 1s], [1s, 0s])
+  with_server(() => {
+    start_round()
+    _ = tasks.map_index(2, at => {
+      scenarios.wait(delays[at])
+      if at == 0 { expect finish(1) == 204 } else { recount("/kits/1/stock", 100, 3) }
+    })
+
+    came_second = in_kit(lobby).has((100, 3))
+    expect undo(1) == if came_second { "409 cannot_undo" } else { "204" }
+    expect in_kit(lobby).has((100, 3))
   })
 }
 

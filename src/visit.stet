@@ -12,6 +12,7 @@ import ./lists { Stop }
 import ./plan { Plan }
 import ./projection { Shelf }
 import ./purchases
+import ./recounts
 import ./rotation { bag }
 import ./round
 import ./stock { Day }
@@ -377,6 +378,7 @@ pub fn record(
 
   holds.begin(by, edit tx, current.swaps, stop.number)
   discards.save(by, edit tx, plan_id, stop, found)
+  recounts.note_stop(by, edit tx, plan_id, stop.number)
 
   // No proof can see what a statement does, so count the rows again. A panic rolls them back.
   if inventory.tally(edit tx, stop.kit_id, today) != packs_before {
