@@ -52,6 +52,17 @@ fn progress() -> Text {
   "{shown.text_at("status")} {shown.int_at("stops_done")} {shown.json_at("kits_left")}"
 }
 
+const advice: Str = "Recount the kit and the bag, and start a new plan."
+
+// Whether undoing the stop is refused in words that name the dressings of that day.
+fn is_refused_for(number: Int, expires: Int) -> Bool {
+  reply = admin().delete("/plans/1/stops/{number}/done")
+  reply.status() == 409
+    and reply.text_at("code") == "cannot_undo"
+    and reply.text_at("error").contains("dressing (expiry {day(expires)})")
+    and reply.text_at("error").ends_with(advice)
+}
+
 // Each lot of the only supply, as its expiry day and its packs.
 fn lots(path: Str) -> List<(Int, Int)> {
   reply = admin().get(path)
@@ -210,6 +221,31 @@ test "packs that were used or added since the stop stay so, as do other dates' r
   })
 }
 
+test "an undo that a use held up goes through once the pack has been added again" {
+  with_server(() => {
+    start_round()
+    expect finish(1) == 204
+    use_id = scene.use_packs(admin(), lobby, 1, 1).int_at("id")
+    expect is_refused_for(1, 900) and admin().delete("/kits/1/uses/{use_id}").status() == 204
+    scene.stock_kit(lobby, 1, day(900), 1)
+    expect undo(1) == "204" and in_kit(lobby) == [(-5, 1), (100, 3)] and in_bag() == [(900, 5)]
+  })
+}
+
+test "a refusal gives a supply's name as it was typed, and says if the packs are undated" {
+  (name, expires) = (each("dressing", `5" {packs} é\`), each<Str?>(none, "9999-12-31"))
+  with_server(() => {
+    _ = (scene.add_supply(name), scene.add_kit("Van"))
+    scene.set_required(1, 1, 2)
+    scene.set_round([1])
+    scene.stock_bag(1, none, 2)
+    expect admin().post("/plans", "\{}").status() == 201 and finish(1) == 204
+    expect admin().put("/bag", scene.lot_json(1, expires, 0)).status() == 204
+    expect admin().delete("/plans/1/stops/1/done").text_at("error")
+      == "The packs of {name} (undated) have been recounted since the stop. {advice}"
+  })
+}
+
 // An older release that's still running doesn't note its recounts.
 fn recount_unnoted(path: Str, expires: Int, packs: Int) {
   recount(path, expires, packs)
@@ -235,9 +271,9 @@ test "a stop isn't undone while any of its packs are gone" {
     expect everything() == before
     expect refused.body.contains(
       if loss == :bag_recounted {
-        "The bag can no longer spare all the packs of supply 1 that the stop took."
+        "The bag can no longer spare all the packs of dressing (expiry {day(100)}) that the stop took. {advice}"
       } else {
-        "The kit no longer has all the packs of supply 1 that the stop left."
+        "The kit no longer has all the packs of dressing (expiry {day(900)}) that the stop left. {advice}"
       }
     )
 
@@ -276,7 +312,12 @@ test "a stop that an older release recorded can only be undone if its lists are 
       for number in 1..=stops_done { _ = db.execute("update plan set stops_done = {number}") }
     }
 
-    expect undo(stops_done) == if stops_done == 3 { "204" } else { "409 cannot_undo" }
+    match stops_done {
+      1 => expect is_refused_for(1, -5)
+      2 => expect is_refused_for(2, 100)
+      else => expect undo(3) == "204"
+    }
+
     expect current().int_at("stops_done") == min(stops_done, 2)
     expect in_kit(lobby) == [] and in_kit(workshop) == [(100, 3)] and in_bag() == []
   })
@@ -301,7 +342,7 @@ test "a stop isn't undone once a date on its lists has been recounted, even to t
     expect finish(1) == 204
     recount(path, expires, packs)
     before = everything()
-    expect undo(1) == "409 cannot_undo" and everything() == before
+    expect is_refused_for(1, expires) and everything() == before
     expect current().int_at("stops_done") == 1
     if expires == 100 {
       expect in_kit(lobby) == [(100, 3), (900, 3)] and in_bag() == [(100, 3), (900, 2)]
