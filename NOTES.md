@@ -65,6 +65,7 @@ None.
 - An undo says that the stop wasn't made, so it's no swap and leaves nothing: the kit may be short again, and has its expired packs back. That's as many as were really discarded, even if the list had another number.
 - An undo gets `cannot_undo` if, since the stop was last recorded, a supply and date on its `leave`, `take` or `discard` has been recounted in its kit or in the bag, even to the same number. A recount is a `PUT` that was accepted.
 - Other recounts stay, and so do uses and packs that were added by `POST`. A stop is undone whole or not at all, so it gets `cannot_undo` while the kit lacks any pack that it left, or the bag any that it took. So does a stop whose kit is retired.
+- A `cannot_undo` that's about packs gives one supply's name and expiry date, or says that they're undated, and says to recount the kit and the bag and start a new plan.
 - An undo takes what the stop added off each hold, as far as that's still held. Packs that are in any other hold stay in the bag, and the undo is refused if it needs them.
 - The holds that ended when the plan was started stay ended, even once its first stop is undone.
 - A stop that an older release recorded can only be undone if its lists are empty. Those releases didn't note recounts, so undoing it could break rule 15.

@@ -4,7 +4,7 @@ import time { Date }
 import ./calendar
 import ./carry_overs
 import ./plan { Swap }
-import ./stock { Lot, Stock }
+import ./stock { Day, Lot, Stock }
 
 // Stops are numbered from 1. What's discarded has expired, and doesn't go in the bag.
 pub data Stop {
@@ -71,6 +71,12 @@ pub fn supplies(lines: [Line]) -> Set<Int> {
 }
 
 pub fn Stop.lines(self) -> List<Line> { @to_leave + @to_take + @to_discard }
+
+pub fn Stop.line_of(self, supply_id: Int, last_day: Day) -> Line? {
+  copy @lines().first_where(
+    line => line.supply_id == supply_id and calendar.last_day(line.expires) == last_day
+  )
+}
 
 // The supplies that are on any of its lists.
 pub fn Stop.supplies(self) -> Set<Int> {

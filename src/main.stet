@@ -19,6 +19,7 @@ import ./inventory
 import ./kits
 import ./limits
 import ./plans
+import ./refusals
 import ./round
 import ./supplies
 import ./undo
@@ -92,7 +93,7 @@ fn main() {
         port,
         http_config,
         request => access.sign_in(request, admin_token),
-        http.json_errors,
+        refusals.reply,
         add_routes,
       )
     }

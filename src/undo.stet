@@ -8,15 +8,18 @@ import ./errand { Holdings }
 import ./holds
 import ./inventory
 import ./kits
-import ./lists { Stop, listed }
+import ./lists { Line, Stop, listed }
 import ./plan { Swap }
 import ./projection { Outlook, Shelf }
 import ./recounts
+import ./refusals
 import ./stock { Day, Stock }
 import ./walk
 
-// What keeps a stop's packs from being moved back.
-type Obstacle = recounted | gone_from_kit | gone_from_bag
+// Why the packs on one line of a stop's lists can't be moved back.
+type Cause = recounted | gone_from_kit | gone_from_bag | older_release
+
+data Obstacle { cause: Cause, last_day: Day }
 
 // How many more packs with this last day the stop left than it took.
 spec fn net_left(stop: Stop, supply_id: Int, day: Int) -> Int {
@@ -95,17 +98,33 @@ fn reversed(
   left = lists.of_supply(stop.to_leave, supply_id)
   on_lists = taken.merged(left).merged(lists.of_supply(stop.to_discard, supply_id))
   for day in recounted {
-    if on_lists.count(day) > 0 { fail Obstacle.recounted }
+    if on_lists.count(day) > 0 { fail Obstacle { cause: :recounted, last_day: day } }
   }
 
   (kit, carried) = (now.kit.merged(taken).merged(discarded), now.carried.merged(left))
-  if not kit.has_all(left) { fail Obstacle.gone_from_kit }
-  if not carried.has_all(taken) { fail Obstacle.gone_from_bag }
+  if not kit.has_all(left) {
+    fail Obstacle { cause: :gone_from_kit, last_day: first_lacking(kit, left) }
+  }
+
+  if not carried.has_all(taken) {
+    fail Obstacle { cause: :gone_from_bag, last_day: first_lacking(carried, taken) }
+  }
+
   Holdings { kit: kit.without(left), carried: carried.without(taken) }
 }
 
-fn refusal(take reason: error.Sentence) -> error.Error {
-  error.conflict(reason, code: "cannot_undo")
+fn first_lacking(there: Stock, wanted: Stock) -> Day { wanted.without(there).lots[0].last_day }
+
+fn refusal(cause: Cause, line: Line) -> error.Error {
+  reason: Literal = match cause {
+    :recounted => `The packs of {packs} have been recounted since the stop.`
+    :gone_from_kit => `The kit no longer has all the packs of {packs} that the stop left.`
+    :gone_from_bag => `The bag can no longer spare all the packs of {packs} that the stop took.`
+    :older_release =>
+      `An older release recorded that stop, so the packs of {packs} may have been recounted since.`
+  }
+
+  refusals.recount_needed(error.conflict(code: "cannot_undo"), reason, line)
 }
 
 // `stop` is the plan's last recorded one. If this fails, the transaction is rolled back.
@@ -121,10 +140,13 @@ pub fn put_back(by: Inspector, edit tx: Tx, plan_id: Int, stop: Stop, swaps: [Sw
     }
   }
 
-  if not kits.exists(edit tx, stop.kit_id) { fail refusal("That stop's kit has been retired.") }
+  if not kits.exists(edit tx, stop.kit_id) {
+    fail error.conflict("That stop's kit has been retired.", code: "cannot_undo")
+  }
+
   recounted = recounts.since(by, edit tx, plan_id, stop) else {
-    if stop.lines().is_empty() { return }
-    fail refusal("An older release recorded that stop, and didn't note what was recounted since.")
+    line = stop.lines().first() else return
+    fail refusal(:older_release, line)
   }
 
   discarded = discards.take_back(by, edit tx, plan_id, stop)
@@ -142,13 +164,7 @@ pub fn put_back(by: Inspector, edit tx: Tx, plan_id: Int, stop: Stop, swaps: [Sw
     (thrown_away, dates) =
       (discarded.get(supply_id) else Stock(), recounted.get(supply_id) else Set())
     before = reversed(stop, supply_id, thrown_away, dates, now) catch e {
-      fail refusal(match e {
-        :recounted => "The stop's packs of supply {supply_id} have been recounted since."
-        :gone_from_kit =>
-          "The kit no longer has all the packs of supply {supply_id} that the stop left."
-        :gone_from_bag =>
-          "The bag can no longer spare all the packs of supply {supply_id} that the stop took."
-      })
+      fail refusal(e.cause, stop.line_of(supply_id, e.last_day) else panic("it's on a list"))
     }
 
     inventory.save(edit tx, kit, supply_id, before.kit)
