@@ -394,6 +394,22 @@ test "a recount that's refused doesn't hold up an undo" {
   })
 }
 
+// ## A stop that can't be recorded
+
+test "a stale or lapsed plan's stop is refused with the advice to recount if it was made" {
+  (days, code) = each((0, "plan_stale"), (1, "plan_lapsed"))
+  with_server(() => {
+    start_round()
+    expect admin().delete("/kits/2/uses/1").status() == 204
+    scene.skip_days(days)
+    refused = admin().post("/plans/1/stops/1/done", "")
+    expect refused.status() == 409 and refused.text_at("code") == code
+    expect refused.text_at("error").ends_with(
+      "If the stop was already made, recount the kit and the bag before you start a new plan."
+    )
+  })
+}
+
 // ## Races and faults
 
 type Rival = same_undo | next_stop | use | recount | kit_retired | new_plan
