@@ -1,7 +1,7 @@
 // Runs the server beside a plain count of every pack, while a round is walked and the kits change.
 import json
 import keys
-import server/scenarios
+import server/scenarios { Reply }
 import server/test_db
 import ./lists { Line, Stop }
 import ./scene { admin, with_server }
@@ -98,14 +98,24 @@ fn Model.carry(edit self, line: Line, from: Int, to: Int) {
   @packs.get_or_insert((to, line.supply_id, age), 0) += line.packs
 }
 
+// A refused stop may have been made, and one whose undo is refused wasn't. Either way, the saved
+// counts may be wrong, and a new plan would go by them.
+fn says_to_recount(refusal: Reply) -> Bool {
+  advice = refusal.text_at("error").lower_ascii().cut_text("recount the ").1 else return false
+  advice.contains("bag") and advice.contains("new plan")
+}
+
 // A stop is recorded if its plan is open, and any stop that's recorded keeps the rules.
 fn Model.try_next_stop(edit self) {
   stop = copy @stops_left.first() else return
   is_open = admin().get("/plans/current").text_at("status") == "open"
-  status = admin().post("/plans/{@plan_id}/stops/{stop.number}/done", "").status()
-  if status == 409 and not is_open { return }
+  reply = admin().post("/plans/{@plan_id}/stops/{stop.number}/done", "")
+  if reply.status() == 409 and not is_open {
+    expect says_to_recount(reply)
+    return
+  }
 
-  expect status == 204
+  expect reply.status() == 204
   _ = @stops_left.remove(0)
   before = copy @packs
   for line in stop.to_leave { @carry(line, 0, stop.kit_id) }
@@ -127,7 +137,7 @@ fn Model.try_next_stop(edit self) {
 // recounted since, in its kit or in the bag.
 fn Model.try_undo(edit self) {
   last = copy @recorded.last() else return
-  status = admin().delete("/plans/{@plan_id}/stops/{last.stop.number}/done").status()
+  reply = admin().delete("/plans/{@plan_id}/stops/{last.stop.number}/done")
 
   // Whatever the rule is, a count that someone has set since stays as it is.
   for key in last.recounted { expect saved_count(key) == @packs[key] }
@@ -137,8 +147,11 @@ fn Model.try_undo(edit self) {
   })
 
   is_possible = not is_recounted and last.gains.all((key, gain) => @packs[key] >= gain)
-  expect status == if is_possible { 204 } else { 409 }
-  if not is_possible { return }
+  expect reply.status() == if is_possible { 204 } else { 409 }
+  if not is_possible {
+    expect says_to_recount(reply)
+    return
+  }
 
   for key, gain in last.gains { @packs[key] -= gain }
   _ = @recorded.pop()
@@ -238,5 +251,28 @@ test "an undo changes no count that has been recounted, whichever it is and when
 
     for _ in 0..3 { model.try_undo() }
     model.check_rows()
+  })
+}
+
+type Setback = kit_changed | bag_emptied | retired | day_passed
+
+test "whatever keeps a stop from being recorded or undone, the refusal says to recount" {
+  (setback, number, is_undo) = (each(Setback.all), each(2, 3), each(false, true))
+  with_server(() => {
+    var model = open_round()
+    for _ in 0..if is_undo { number } else { number - 1 } { model.try_next_stop() }
+    match setback {
+      :kit_changed => {
+        model.act(:recount(number, 1, :aging, 0))
+        expect admin().delete("/kits/3/uses/1").status() == 204
+      }
+      :bag_emptied => for age in Age.all { model.act(:recount(0, 1, age, 0)) }
+      :retired => expect admin().delete("/kits/{number}").status() == 204
+      :day_passed => scene.skip_days(1)
+    }
+
+    path = "/plans/1/stops/{number}/done"
+    refusal = if is_undo { admin().delete(path) } else { admin().post(path, "") }
+    expect refusal.status() == 409 and says_to_recount(refusal)
   })
 }
