@@ -39,6 +39,7 @@ None.
 - A plan's swaps of one supply form a group if they share a kit, directly or through other swaps. A kit that gives a replacement counts, and the bag links nothing. So does the kit that a carry-over is held for. Groups stay the same as stops are done. Spares that are left in a group's kits count toward what it saves.
 - An unfinished plan lapses when its day ends. It's stale while any stop that's left would break rule 1, 2, 3 or 10 or is at a retired kit, or a swap that hasn't reached its taker would save nothing, or, from some stop up to the one that takes a swap's aging packs, the rest of the round wouldn't lower that supply's waste, in all or in that swap's group. That goes by today's stock, paces and horizon. Its lists aren't shown then.
 - A stale plan's next stop can still be recorded, unless the trouble is at that stop or in one of its swaps, or one of those has packs to take and the rest of the round wouldn't lower that supply's waste, in all or in its group. Packs that are missing from the bag only hold up the stop that would leave them.
+- A stop's `plan_stale` or `plan_lapsed` says to recount the kit and the bag before a new plan, if the stop was already made. An undo's `plan_lapsed` says so if it wasn't, and an undo at a retired kit says to recount the bag.
 - To carry on from a stale or lapsed plan, or to skip a kit, start a plan for the kits that are left. What was taken stays in the bag.
 - Newly entered expired packs don't make a plan stale. A stop discards all the packs of each date on its list, and those of other dates stay until the next plan. Those in the bag stay listed until it's recounted.
 - A use of packs that the kit isn't known to hold is refused. Striking a use corrects the pace, and doesn't put the packs back.

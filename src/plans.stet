@@ -119,9 +119,12 @@ fn finish_stop(by: Inspector, edit tx: Tx, id: Int, number: Int) {
     fail error.conflict("An earlier stop isn't done.", code: "out_of_order")
   }
 
-  check_not_lapsed(current, today)
+  // The inspector may have swapped the packs before sending it.
+  advice: error.Sentence =
+    "If the stop was already made, recount the kit and the bag before you start a new plan."
+  check_not_lapsed(current, today, advice)
   if not visit.record(by, edit tx, id, current, saved.stops_done, today) {
-    fail error.conflict("The stop no longer fits the kits. Make a new plan.", code: "plan_stale")
+    fail error.conflict("The stop no longer fits the kits. {advice}", code: "plan_stale")
   }
 
   tx.must_change("update {access.plans(by)} set stops_done = {number} where id = {id}")
@@ -139,13 +142,17 @@ fn undo_stop(by: Inspector, edit tx: Tx, id: Int, number: Int) {
     fail error.conflict("A later stop is done. Undo that first.", code: "out_of_order")
   }
 
-  check_not_lapsed(current, today)
+  check_not_lapsed(
+    current,
+    today,
+    "If the stop wasn't made, recount the kit and the bag before you start a new plan.",
+  )
   undo.put_back(by, edit tx, id, current.stops[number - 1], current.swaps, today)
   tx.must_change("update {access.plans(by)} set stops_done = {number - 1} where id = {id}")
 }
 
-fn check_not_lapsed(current: Plan, today: Day) {
+fn check_not_lapsed(current: Plan, today: Day, advice: error.Sentence) {
   if current.made_on.day_number() != today {
-    fail error.conflict("The plan is from another day. Make a new one.", code: "plan_lapsed")
+    fail error.conflict("The plan is from another day. {advice}", code: "plan_lapsed")
   }
 }

@@ -141,7 +141,10 @@ pub fn put_back(by: Inspector, edit tx: Tx, plan_id: Int, stop: Stop, swaps: [Sw
   }
 
   if not kits.exists(edit tx, stop.kit_id) {
-    fail error.conflict("That stop's kit has been retired.", code: "cannot_undo")
+    fail error.conflict(
+      "That stop's kit has been retired. Recount the bag, and start a new plan.",
+      code: "cannot_undo",
+    )
   }
 
   recounted = recounts.since(by, edit tx, plan_id, stop) else {
