@@ -280,6 +280,24 @@ test "swaps that make room for each other only go ahead if they save packs toget
   })
 }
 
+test "a stop only adds waste on the way to saving more if its plan is open" {
+  is_stale = each(true, false)
+  with_server(() => {
+    add_chain()
+    start_chain()
+    change_chain(room_lost: 0)
+    if is_stale {
+      scene.set_required(2, 1, 31)
+      refusal = admin().post("/plans/1/stops/1/done", "")
+      expect refusal.status() == 409 and refusal.text_at("code") == "plan_stale"
+      expect status() == "stale" and held("/kits/1/stock") == "6 by 2027-07-29" and waste() == 1
+    } else {
+      expect status() == "open"
+      expect [1, 2, 3].map(number => (finish(number), waste())) == [(204, 5), (204, 5), (204, 0)]
+    }
+  })
+}
+
 // A plan would also take 5 from the Van (kit 4) to the Yard (kit 5), which saves them all.
 fn add_chain_and_van(stops: [Int]) {
   add_chain()

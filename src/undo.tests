@@ -394,7 +394,7 @@ test "a recount that's refused doesn't hold up an undo" {
   })
 }
 
-// ## A stop that can't be recorded
+// ## Recording a stop once the plan is stale
 
 test "a stale or lapsed plan's stop is refused with the advice to recount if it was made" {
   (days, code) = each((0, "plan_stale"), (1, "plan_lapsed"))
@@ -407,6 +407,17 @@ test "a stale or lapsed plan's stop is refused with the advice to recount if it 
     expect refused.text_at("error").ends_with(
       "If the stop was already made, recount the kit and the bag before you start a new plan."
     )
+  })
+}
+
+test "a stale plan's stops are recorded if they add no waste" {
+  with_server(() => {
+    start_round()
+    expect admin().delete("/kits/3").status() == 204
+    expect progress() == "stale 0 [1,2]" and admin().get("/forecast").int_at("waste") == 3
+    for (number, waste) in [(1, 3), (2, 0)] {
+      expect finish(number) == 204 and admin().get("/forecast").int_at("waste") == waste
+    }
   })
 }
 
