@@ -26,6 +26,12 @@ pub fn Survey.shelf(self, kit_id: Int?, supply_id: Int) -> Shelf {
   @shelves.get((kit_id, supply_id)) else Shelf {}
 }
 
+// A supply's projected waste, in the bag and in all the kits.
+pub spec fn Survey.wastes(self, supply_id: Int) -> Int {
+  @shelf(none, supply_id).wastes(@outlook)
+    + @kit_names.keys().sum(kit_id => @shelf(kit_id, supply_id).wastes(@outlook))
+}
+
 data RequiredRow is Row { kit_id: Int, supply_id: Int, packs: Size }
 data UsedRow is Row { kit_id: Int, supply_id: Int, packs: Size, added_at: Moment }
 

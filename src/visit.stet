@@ -278,6 +278,26 @@ fn kits_involved(current: Plan, stop: Stop) -> Set<Int> {
   kit_ids
 }
 
+// Whether `next` has the kits, what's held for them and the bag's spares once a stop is recorded.
+spec fn is_recorded(stop: Stop, swaps: [plan.Swap], found: Survey, next: Survey) -> Bool {
+  walk.leads_to(found, [stop], next)
+    and carry_overs.are_begun(swaps, stop.number - 1, stop.number, found, next)
+    and every id: Int {
+      spares = next.shelf(none, id)
+      spares.is_idle() and every day: Int {
+        spares.stock.dated(day)
+          == lists.carried(found.shelf(none, id).stock, [stop], swaps, id, day)
+      }
+    }
+}
+
+spec fn adds_no_waste(stop: Stop, swaps: [plan.Swap], found: Survey) -> Bool {
+  any next: Survey {
+    is_recorded(stop, swaps, found, next)
+      and every id, _ in found.supply_names { next.wastes(id) <= found.wastes(id) }
+  }
+}
+
 // Returns the holdings after the next stop, or none if it can't be done, or its swaps can't be or
 // would save nothing. Trouble with other supplies doesn't hold it up.
 fn cleared(current: Plan, stops_done: Size, found: Survey) -> Map<Int, Holdings>? {
@@ -310,6 +330,11 @@ fn cleared(current: Plan, stops_done: Size, found: Survey) -> Map<Int, Holdings>
   claim result is none or every listed in current.swaps {
     not listed.is_at(current.stops[stops_done].number) or carry_overs.has_taker(listed, found)
   }
+
+  // A stale plan's stop never raises the waste, as the later stops may not win it back.
+  claim result is none
+    or rechecked(current, stops_done, found) is not none
+    or adds_no_waste(current.stops[stops_done], current.swaps, found)
 
   stop = current.stops[stops_done]
   (ahead, involved) = (current.stops[stops_done..], kits_involved(current, stop))

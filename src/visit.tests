@@ -158,6 +158,39 @@ test "once the kits have changed, an open plan can be walked, and no stop leaves
     <= waste_before - Set.of(current.swaps.map(listed => listed.supply_id)).size
 }
 
+fn waste_of(found: Survey, supply_id: Int) -> Int {
+  found.shelves
+    .map((key, shelf) => if key.1 == supply_id { shelf.waste(found.outlook) } else { 0 })
+    .sum()
+}
+
+// A last stop at a retired kit makes a plan stale, and gives no other reason to refuse a stop.
+test "a stop that an open plan would take is refused in a stale one just if it adds waste" (
+  drawn: [[Drawn; 2]; 6],
+  changes: [(KitId, Change); 2],
+) {
+  var found = survey_of(drawn)
+  current = plan.make(found, visited, carries_over: each(false, true))
+  var stale = copy current
+  stale.stops.push(Stop { number: visited.size + 1, kit_id: 6, kit: "retired" })
+
+  // A stop adds waste if it takes packs that their kit has come to need.
+  for (kit_id, change) in changes { found.shelves[(kit_id, 0)].apply(change) }
+  found.shelves[(each(visited), each(0, 1))].pace.packs += 1
+  for done, stop in current.stops {
+    changed = cleared(current, done, found) else return
+    before = copy found
+    for supply_id, after in changed {
+      found.shelves[(stop.kit_id, supply_id)].stock = after.kit
+      found.shelves[(none, supply_id)].stock = after.carried
+    }
+
+    begin_holds(edit found, current, stop)
+    adds_waste = [0, 1].any(id => waste_of(found, id) > waste_of(before, id))
+    expect (cleared(stale, done, before) is none) == adds_waste
+  }
+}
+
 // ## Groups of swaps, against a plain model
 
 // The stops that give a replacement, give aging packs and take them. If the first two are the same,
