@@ -19,6 +19,7 @@ None.
 13. If a stop is recorded and undone straight away, all is as it was before.
 14. If it's then recorded again, all is as if it had been recorded once.
 15. An undo never changes a count that someone has recounted since the stop.
+16. Recording a stale plan's stop never raises projected waste.
 
 ## Other rules
 - A pack is in date through its expiry date. One dated 9999-12-31 is shown as undated.
@@ -38,7 +39,8 @@ None.
 - A plan's `waste_before`, `waste_after` and `packs_saved` are as of when it was made. Its purchases are worked out again each time that it's shown, even once it's finished. They last until its `next_round`, which is counted from the day that it's shown.
 - A plan's swaps of one supply form a group if they share a kit, directly or through other swaps. A kit that gives a replacement counts, and the bag links nothing. So does the kit that a carry-over is held for. Groups stay the same as stops are done. Spares that are left in a group's kits count toward what it saves.
 - An unfinished plan lapses when its day ends. It's stale while any stop that's left would break rule 1, 2, 3 or 10 or is at a retired kit, or a swap that hasn't reached its taker would save nothing, or, from some stop up to the one that takes a swap's aging packs, the rest of the round wouldn't lower that supply's waste, in all or in that swap's group. That goes by today's stock, paces and horizon. Its lists aren't shown then.
-- A stale plan's next stop can still be recorded, unless the trouble is at that stop or in one of its swaps, or one of those has packs to take and the rest of the round wouldn't lower that supply's waste, in all or in its group. Packs that are missing from the bag only hold up the stop that would leave them.
+- A stale plan's next stop can still be recorded, unless that would raise the forecast's waste of any supply, or the trouble is at that stop or in one of its swaps, or one of those has packs to take and the rest of the round wouldn't lower that supply's waste, in all or in its group. Packs that are missing from the bag only hold up the stop that would leave them.
+- An open plan's stop may raise the waste on the way to lowering it.
 - A stop's `plan_stale` or `plan_lapsed` says to recount the kit and the bag before a new plan, if the stop was already made. An undo's `plan_lapsed` says so if it wasn't, and an undo at a retired kit says to recount the bag.
 - To carry on from a stale or lapsed plan, or to skip a kit, start a plan for the kits that are left. What was taken stays in the bag.
 - Newly entered expired packs don't make a plan stale. A stop discards all the packs of each date on its list, and those of other dates stay until the next plan. Those in the bag stay listed until it's recounted.

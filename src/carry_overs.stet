@@ -85,6 +85,7 @@ pub spec fn are_begun(swaps: [Swap], done: Int, last: Int, found: Survey, after:
 pub fn begin(edit kits: Survey, swaps: [Swap], done: Int, last: Int) {
   claim are_begun(swaps, done, last, old kits, kits)
   claim only_holds_differ(old kits, kits)
+  claim every id: Int { kits.shelf(none, id) == (old kits).shelf(none, id) }
 
   for at, listed in swaps {
     invariant are_begun(swaps[..at], done, last, old kits, kits)

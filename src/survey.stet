@@ -26,10 +26,17 @@ pub fn Survey.shelf(self, kit_id: Int?, supply_id: Int) -> Shelf {
   @shelves.get((kit_id, supply_id)) else Shelf {}
 }
 
-// A supply's projected waste, in the bag and in all the kits.
+// A supply's projected waste, in all the kits and in the bag, which uses none.
 pub spec fn Survey.wastes(self, supply_id: Int) -> Int {
-  @shelf(none, supply_id).wastes(@outlook)
+  Shelf { stock: @shelf(none, supply_id).stock }.wastes(@outlook)
     + @kit_names.keys().sum(kit_id => @shelf(kit_id, supply_id).wastes(@outlook))
+}
+
+pub fn Survey.waste(self, supply_id: Int) -> Int {
+  claim result == @wastes(supply_id)
+
+  Shelf { stock: @shelf(none, supply_id).stock }.waste(@outlook)
+    + @kit_names.keys().sum(kit_id => @shelf(kit_id, supply_id).waste(@outlook))
 }
 
 data RequiredRow is Row { kit_id: Int, supply_id: Int, packs: Size }

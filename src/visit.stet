@@ -282,13 +282,29 @@ fn kits_involved(current: Plan, stop: Stop) -> Set<Int> {
 spec fn is_recorded(stop: Stop, swaps: [plan.Swap], found: Survey, next: Survey) -> Bool {
   walk.leads_to(found, [stop], next)
     and carry_overs.are_begun(swaps, stop.number - 1, stop.number, found, next)
-    and every id: Int {
-      spares = next.shelf(none, id)
-      spares.is_idle() and every day: Int {
-        spares.stock.dated(day)
-          == lists.carried(found.shelf(none, id).stock, [stop], swaps, id, day)
-      }
+    and every id: Int, day: Int {
+      next.shelf(none, id).stock.dated(day)
+        == lists.carried(found.shelf(none, id).stock, [stop], swaps, id, day)
     }
+}
+
+fn once_recorded(
+  stop: Stop,
+  swaps: [plan.Swap],
+  found: Survey,
+  changed: Map<Int, Holdings>,
+) -> Survey {
+  proved require walk.is_outcome(found, stop, changed)
+  claim is_recorded(stop, swaps, found, result)
+
+  var next = walk.kits_after(found, [stop])
+  walk.put_in_bag(edit next, changed)
+  if not carry_overs.set_aside(edit next, swaps, stop.number) {
+    panic("a stop takes the packs that it holds")
+  }
+
+  carry_overs.begin(edit next, swaps, stop.number - 1, stop.number)
+  next
 }
 
 spec fn adds_no_waste(stop: Stop, swaps: [plan.Swap], found: Survey) -> Bool {
@@ -298,8 +314,17 @@ spec fn adds_no_waste(stop: Stop, swaps: [plan.Swap], found: Survey) -> Bool {
   }
 }
 
+// Whether recording a stop, with this outcome, would raise the projected waste of any supply.
+fn adds_waste(stop: Stop, swaps: [plan.Swap], found: Survey, changed: Map<Int, Holdings>) -> Bool {
+  proved require walk.is_outcome(found, stop, changed)
+  claim result or adds_no_waste(stop, swaps, found)
+
+  next = once_recorded(stop, swaps, found, changed)
+  found.supply_names.any((id, _) => next.waste(id) > found.waste(id))
+}
+
 // Returns the holdings after the next stop, or none if it can't be done, or its swaps can't be or
-// would save nothing. Trouble with other supplies doesn't hold it up.
+// would save nothing. Trouble with other supplies only holds it up if it adds waste.
 fn cleared(current: Plan, stops_done: Size, found: Survey) -> Map<Int, Holdings>? {
   claim if result is some(changed) { walk.is_outcome(found, current.stops[stops_done], changed) }
   claim result is none or any after: Survey {
@@ -356,10 +381,16 @@ fn cleared(current: Plan, stops_done: Size, found: Survey) -> Map<Int, Holdings>
     }
   }
 
-  swaps_here = current.swaps.filter(listed => listed.is_at(stop.number))
-  if not are_worth_taking(swaps_here, current, stops_done, found, after) { return none }
+  changed = try walk.outcome(found, stop)
+  if adds_waste(stop, current.swaps, found, changed) {
+    // The plan has to be open, and then all of its swaps are worth taking.
+    if rechecked(current, stops_done, found) is none { return none }
+  } else {
+    swaps_here = current.swaps.filter(listed => listed.is_at(stop.number))
+    if not are_worth_taking(swaps_here, current, stops_done, found, after) { return none }
+  }
 
-  walk.outcome(found, stop)
+  changed
 }
 
 // Saves what the next stop changes. Returns false, and saves nothing, if it isn't cleared.

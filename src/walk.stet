@@ -212,7 +212,7 @@ pub fn can_do(found: Survey, stops: [Stop], swaps: [Swap]) -> Bool {
   true
 }
 
-fn put_in_bag(edit found: Survey, changed: Map<Int, Holdings>) {
+pub fn put_in_bag(edit found: Survey, changed: Map<Int, Holdings>) {
   claim found.outlook == old found.outlook
   claim every kit_id: Int, id: Int { found.shelf(kit_id, id) == (old found).shelf(kit_id, id) }
   claim every id: Int {
@@ -256,6 +256,7 @@ pub spec fn leads_to(found: Survey, stops: [Stop], after: Survey) -> Bool {
 // and leaves the bag, the holds and the expired packs as they are.
 pub fn kits_after(found: Survey, stops: [Stop]) -> Survey {
   claim leads_to(found, stops, result)
+  claim every id: Int { result.shelf(none, id) == found.shelf(none, id) }
   claim every kit_id: Int, id: Int {
     result.shelf(kit_id, id).held == found.shelf(kit_id, id).held
   }
@@ -267,6 +268,7 @@ pub fn kits_after(found: Survey, stops: [Stop]) -> Survey {
 }
 
 fn follow(edit kits: Survey, stop: Stop) {
+  claim every id: Int { kits.shelf(none, id) == (old kits).shelf(none, id) }
   claim kits.outlook == old kits.outlook
     and identical(kits.kit_names, old kits.kit_names)
     and identical(kits.supply_names, old kits.supply_names)
