@@ -1,6 +1,7 @@
+import json
 import keys
 import server/scenarios { kill, start, wait }
-import ./scene { add_person, admin, lot_json, with_server }
+import ./scene { add_person, admin, day, lot_json, with_server }
 
 with scenarios
 with keys.Keys, keys.KeyChecks = scene.fake_keys()
@@ -74,5 +75,53 @@ test "a supply has a quota of dates, and the calendar's ends are no trouble" {
     expect admin().post("/bag", lot_json(dressing, "2030-06-01", 1)).status() == 409
     expect admin().put("/bag", lot_json(dressing, "0001-01-01", 5)).status() == 204
     expect admin().get("/plans/preview").status() == 200
+  })
+}
+
+// ## The bag's dates
+
+// The status, or the code of a 409.
+fn enter_one(path: Str, expires: Str?, is_recount: Bool = false) -> Text {
+  lot = lot_json(1, expires, 1)
+  reply = if is_recount { admin().put(path, lot) } else { admin().post(path, lot) }
+  if reply.status() == 409 { reply.text_at("code") } else { "{reply.status()}" }
+}
+
+test "purchases can be entered after a round that holds packs of 30 dates" {
+  with_server(() => {
+    (dressing, workshop) = (scene.add_supply("dressing"), scene.add_kit("Workshop"))
+    scene.set_required(workshop, dressing, 3)
+    scene.set_pace(workshop, dressing, 15)
+    scene.stock_kit(workshop, dressing, day(900), 18)
+    var stops: List<Int> = [workshop]
+    for days in 100..130 {
+      quiet = scene.add_kit("Room {days}")
+      scene.set_required(quiet, dressing, 1)
+      scene.stock_kit(quiet, dressing, day(days), 1)
+      stops.push(quiet)
+    }
+
+    schedule = json.object().put("stops", stops).put("every_days", 30).put("horizon_days", 180)
+    expect admin().put("/round", schedule.put("carry_over", true).finish()).status() == 204
+    scene.stock_bag(dressing, day(900), 30)
+    expect admin().post("/plans", "\{}").status() == 201
+    for number in 1..=stops.size {
+      expect admin().post("/plans/1/stops/{number}/done", "").status() == 204
+    }
+
+    held = scene.holds_listed()
+    expect held.size == 30
+    expect admin().post("/bag", lot_json(dressing, day(950), 5)).status() == 204
+    expect scene.holds_listed() == held
+  })
+}
+
+test "expired dates in the bag only keep out another expired one" {
+  with_server(() => {
+    dressing = scene.add_supply("dressing")
+    for days in 1..=30 { scene.stock_bag(dressing, day(-days), 1) }
+    expect enter_one("/bag", day(-31)) == "too_many_dates"
+    for days in 901..=930 { expect enter_one("/bag", day(days)) == "204" }
+    expect enter_one("/bag", day(931)) == "too_many_dates" and enter_one("/bag", day(930)) == "204"
   })
 }
