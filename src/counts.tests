@@ -1,6 +1,8 @@
 import json
 import keys
+import server/db
 import server/scenarios { kill, start, wait }
+import server/test_db
 import ./scene { add_person, admin, day, lot_json, with_server }
 
 with scenarios
@@ -123,5 +125,67 @@ test "expired dates in the bag only keep out another expired one" {
     expect enter_one("/bag", day(-31)) == "too_many_dates"
     for days in 901..=930 { expect enter_one("/bag", day(days)) == "204" }
     expect enter_one("/bag", day(931)) == "too_many_dates" and enter_one("/bag", day(930)) == "204"
+  })
+}
+
+// A date of each kind has 2 packs, of which `held` are due on the day `due`.
+table Kind    | first_day: Int | held: Int | due: Int | has_spares: Bool {
+  expired     | -100           | 0         | 0        | false
+  wholly_held | 100            | 2         | 0        | false
+  partly_held | 200            | 1         | 0        | true
+  once_held   | 300            | 2         | -1       | true
+}
+
+// Puts these dates in the bag and in kit 1. What's held is for kit 2.
+fn add_dates(kind: Kind, count: Int) {
+  with db.Pool = db.new_pool(), db.Db = test_db.of_scene() {
+    _ = db.execute("""
+      with dates as (
+        select date '2027-03-01' + {kind.first_day}::int + n as expires
+        from generate_series(0, {count}::int - 1) n),
+      lots as (
+        insert into lot select kit, 1, expires, 2 from dates, (values (null), (1)) kits (kit))
+      insert into hold (kit_id, supply_id, expires, due, packs)
+      select 2, 1, expires, date '2027-03-01' + {kind.due}::int, {kind.held}::int from dates
+      where {kind.held}::int > 0
+      """)
+  }
+}
+
+fn answer_with(dates: Int) -> Str {
+  if dates < 30 { "204" } else { "too_many_dates" }
+}
+
+type DateCount = Int where 0 <= it <= 16
+
+test "a date is only refused if it's new, and 30 others count against it" (
+  counts: [DateCount; 4],
+  is_recount: Bool,
+) {
+  set_time_limit(2m)
+  with_server(() => {
+    _ = (scene.add_supply("dressing"), scene.add_kit("Lobby"), scene.add_kit("Workshop"))
+    scene.stock_bag(scene.add_supply("tape"), day(900), 1)
+    for at, kind in Kind.all { add_dates(kind, counts[at]) }
+    at_first = Kind.all.sum(kind => Int(counts[Int(kind)]))
+    with_spares = Kind.all.sum(kind => if kind.has_spares { Int(counts[Int(kind)]) } else { 0 })
+
+    // Packs that expire today are in date, and so are undated ones.
+    var new_dates: List<Text?> = [day(0), none]
+    for days in 900..929 { new_dates.push(day(days)) }
+    for added, expires in new_dates {
+      expect enter_one("/bag", expires, is_recount) == answer_with(with_spares + added)
+      expect enter_one("/kits/1/stock", expires, is_recount) == answer_with(at_first + added)
+    }
+
+    for path in ["/bag", "/kits/1/stock"] {
+      expect enter_one(path, day(-1), is_recount) == "too_many_dates"
+      expect admin().put(path, lot_json(1, day(999), 0)).status() == 204
+      for at, kind in Kind.all {
+        if counts[at] > 0 {
+          expect enter_one(path, day(kind.first_day), is_recount) == "204"
+        }
+      }
+    }
   })
 }
