@@ -49,7 +49,8 @@ None.
 - A supply, a kit or an account can't be given a blank name: one of only spaces (even zero-width ones), tabs or line breaks. Blank or clashing names that are already stored go on working.
 - A kit's new or changed name is refused if it's exactly another kit's. Names that are already shared may stay.
 - Retiring a kit deletes its stock, its uses and its stop.
-- There may be 200 kits and 100 supplies. A request counts up to 100,000 packs, and can't enter a supply's 31st expiry date in one kit or in the bag. Recording or undoing a stop may bring more together.
+- There may be 200 kits and 100 supplies. A request counts up to 100,000 packs, and can't enter a supply's 31st expiry date in one kit, or in the bag if that date has passed. Recording or undoing a stop may bring more together.
+- A new date that's undated or in date is only refused in the bag if that has in-date spares of 30 dates of the supply. Dates that are expired or wholly held don't count toward that. A date that's already in a kit or the bag is never refused there.
 
 ### Carry-overs and holds
 - `carry_over` only decides whether new plans and previews have carry-overs. They're planned last, for the waste that the other swaps and the restocking leave.

@@ -12,7 +12,7 @@ import ./inventory
 import ./kits
 import ./limits { Packs }
 import ./recounts
-import ./stock { Lot, Stock }
+import ./stock { Day, Lot, Stock }
 import ./supplies
 
 pub fn add_routes(edit router: http.Router<Text>) {
@@ -128,11 +128,22 @@ fn enter(edit tx: Tx, custody: Custody, sent: SentLot, change: fn(edit Stock, Lo
   supplies.check_known(edit tx, sent.supply_id)
 
   var held = inventory.load(edit tx, custody.kit_id, sent.supply_id)
-  dates_before = held.lots.size
-  change(edit held, lot)
-  if held.lots.size > max(dates_before, limits.max_dates) {
+  is_new_date = lot.packs > 0 and held.count(lot.last_day) == 0
+  if is_new_date and not has_room(edit tx, custody.kit_id, sent.supply_id, held, lot.last_day) {
     fail error.conflict("That supply has too many expiry dates here.", code: "too_many_dates")
   }
 
+  change(edit held, lot)
   inventory.save(edit tx, custody, sent.supply_id, held)
+}
+
+// Whether a kit or the bag, which has `there` of a supply, may take packs of one more date. A round
+// can fill the bag with held packs, so those and expired ones don't keep out any that are in date.
+fn has_room(edit tx: Tx, kit_id: Int?, supply_id: Int, there: Stock, last_day: Day) -> Bool {
+  if there.lots.size < limits.max_dates { return true }
+
+  today = calendar.today()
+  if kit_id is not none or last_day < today { return false }
+  spares = there.without(holds.packs_of(holds.current(edit tx, today), supply_id))
+  spares.lots.count(lot => lot.last_day >= today) < limits.max_dates
 }

@@ -73,7 +73,7 @@ test "a supply has a quota of dates, and the calendar's ends are no trouble" {
     dressing = scene.add_supply("dressing")
     expect admin().post("/bag", lot_json(dressing, "0000-01-01", 1)).status() == 400
     for date in ["0001-01-01", "9999-12-30"] { scene.stock_bag(dressing, date, 100_000) }
-    for year in 2..limits.max_dates { scene.stock_bag(dressing, "{2030 + year}-01-01", 1) }
+    for year in 1..limits.max_dates { scene.stock_bag(dressing, "{2030 + year}-01-01", 1) }
     expect admin().post("/bag", lot_json(dressing, "2030-06-01", 1)).status() == 409
     expect admin().put("/bag", lot_json(dressing, "0001-01-01", 5)).status() == 204
     expect admin().get("/plans/preview").status() == 200

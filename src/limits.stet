@@ -9,7 +9,8 @@ pub type Name = ShortText where not it.is_blank(), "can't be blank"
 pub const max_supplies = 100
 pub const max_kits = 200
 
-// How many expiry dates may be entered for one supply in one kit, or in the bag.
+// How many expiry dates may be entered for one supply in one kit, or in the bag. There, a date
+// that hasn't passed is only counted against those of in-date spares.
 pub const max_dates = 30
 
 // A number of packs in one request.
