@@ -46,3 +46,21 @@ test "of spellings of one supply that are sent at once, one is added" {
     expect admin().get("/supplies").int_at("supplies.size") == 1
   })
 }
+
+test "a supply can't be added again with zero-width spaces around it" {
+  with_server(() => {
+    expect add("dressing").status() == 201
+    for name in [
+      "dressing\u{200b}",
+      "\u{200b}Dressing",
+      "dressing \u{200b}",
+      "dressing\u{2060}",
+      "\u{feff}dressing",
+    ] {
+      expect is_taken(name)
+    }
+
+    expect add("gauze\u{200b}").status() == 201 and is_taken("gauze")
+    expect admin().get("/supplies").text_at("supplies.1.name") == "gauze\u{200b}"
+  })
+}
