@@ -1,3 +1,4 @@
+import arrays
 import json
 import keys
 import tasks
@@ -62,5 +63,54 @@ test "a supply can't be added again with zero-width spaces around it" {
 
     expect add("gauze\u{200b}").status() == 201 and is_taken("gauze")
     expect admin().get("/supplies").text_at("supplies.1.name") == "gauze\u{200b}"
+  })
+}
+
+// Each character that a blank name can be made of. None is above U+FFFF.
+fn spaces() -> List<Text> {
+  var found = List<Text>()
+  for code in 0..=0xffff {
+    text = "{Char.of(u32(code)) else continue}"
+    if text.is_blank() { found.push(text) }
+  }
+
+  found
+}
+
+const all_spaces = spaces()
+
+test "each kind of space is ignored at a name's ends, and counts inside it" {
+  with_server(() => {
+    for at, space in all_spaces {
+      expect add("{space}pad {at}{space}").status() == 201 and is_taken("pad {at}")
+      expect is_taken("{space}pad 0") and is_taken("pad 0{space}")
+      expect add("p{space}ad {at}").status() == 201
+    }
+  })
+}
+
+type Padding = List<u8> where it.size <= 4
+
+fn padded(name: Str, ends: [Padding; 2]) -> Text {
+  [start, end] =
+    arrays.map(ends, picks => picks.map(pick => all_spaces[pick % all_spaces.size]).join(""))
+  "{start}{name}{end}"
+}
+
+test "a name is taken whatever spaces are around it, or around the stored one" (
+  stored: [Padding; 2],
+  sent: [Padding; 2],
+) {
+  with_server(() => {
+    name = padded("Écharpe", stored)
+    expect add(name).text_at("name") == name and is_taken(padded("éCHARPE", sent))
+  })
+}
+
+test "other invisible characters make a different name" {
+  with_server(() => {
+    for name in ["tape", "tape\u{200e}", "\u{ad}tape", "tape\u{200b}\u{2061}", "tape\u{2061}"] {
+      expect add(name).text_at("name") == name
+    }
   })
 }
