@@ -12,7 +12,7 @@ None.
 6. Whatever a kit would still be short of after the round is on the purchase list.
 7. A keeper changes only their own kits, and only a coordinator sets what a kit requires.
 8. A new plan is open, and an open plan stays open to its end if nothing else changes that day.
-9. No supply is added whose name differs from another's only in capitals, or in the spaces around it.
+9. No supply is added whose name differs from another's only in capitals, or in the spaces around it, even zero-width ones.
 10. Held packs are really in the bag, each is held for one kit, and the inspector is never told to leave one elsewhere while it's held.
 11. Every carry-over saves packs, although they arrive a round late, and counting all that's already held for that kit.
 12. Turning `carry_over` on never raises a plan's `waste_after` or any of its purchases.
@@ -46,7 +46,7 @@ None.
 - Newly entered expired packs don't make a plan stale. A stop discards all the packs of each date on its list, and those of other dates stay until the next plan. Those in the bag stay listed until it's recounted.
 - A use of packs that the kit isn't known to hold is refused. Striking a use corrects the pace, and doesn't put the packs back.
 - A supply's name is kept as typed, and it can't be renamed or removed. Capitals go by Unicode's rules, so É is é and SS is ß, but Turkish İ and ı aren't i and I. Accents count, whether they're typed as one character or two.
-- A supply, a kit or an account can't be given a blank name: one of only spaces (even zero-width ones), tabs or line breaks. Blank or clashing names that are already stored go on working.
+- A supply, a kit or an account can't be given a blank name: one of only spaces (even zero-width ones), tabs or line breaks. Any mix of those is ignored at either end of a supply's name, whether it's new or stored. Blank or clashing names that are already stored go on working.
 - A kit's new or changed name is refused if it's exactly another kit's. Names that are already shared may stay.
 - Retiring a kit deletes its stock, its uses and its stop.
 - There may be 200 kits and 100 supplies. A request counts up to 100,000 packs, and can't enter a supply's 31st expiry date in one kit, or in the bag if that date has passed. Recording or undoing a stop may bring more together.

@@ -47,6 +47,18 @@ test "a name's refusal says what's wrong with it" {
   })
 }
 
+test "supplies whose names already differ only in a zero-width space go on working" {
+  old_rows: List<Sql> = ["insert into supply (name) values ('gauze'), ('gauze' || chr(8203))"]
+  steps = database.Migrations.steps
+  test_db.run(server.main, steps, settings: ["TZ=UTC0"], inserts: old_rows, () => {
+    for supply in 1..=2 { scene.stock_bag(supply, none, 1) }
+    expect [0, 1].map(at => admin().get("/bag").text_at("supplies.{at}.supply"))
+      == ["gauze", "gauze\u{200b}"]
+    expect admin().post("/supplies", `{"name":"Gauze"}`).status() == 409
+    expect scene.add_supply("tape") == 3
+  })
+}
+
 test "blank and clashing names in an older database go on working" {
   old_rows: List<Sql> = [
     "insert into supply (name) values ('Dressing'), ('dressing '), (' ')",

@@ -25,6 +25,11 @@ fn list_supplies(_: SignedIn<Text>, edit tx: Tx) -> Catalog {
 
 data NewSupply is Json { name: Name }
 
+// A blank name's spaces include the zero-width ones, which `unicode.name_key` doesn't trim.
+fn name_key(name: Str) -> Text {
+  unicode.name_key(unicode.trim_where(name, c => "{c}".is_blank()))
+}
+
 fn add_supply(by: Coordinator, edit tx: Tx, new: NewSupply) -> Created<Supply> {
   existing = names(edit tx)
   if existing.size >= limits.max_supplies {
@@ -32,8 +37,8 @@ fn add_supply(by: Coordinator, edit tx: Tx, new: NewSupply) -> Created<Supply> {
   }
 
   // This can't be a unique index, since an older database may have names that clash.
-  key = unicode.name_key(new.name)
-  if existing.any((_, name) => unicode.name_key(name) == key) {
+  key = name_key(new.name)
+  if existing.any((_, name) => name_key(name) == key) {
     fail error.conflict("Another supply has that name.", code: "name_taken")
   }
 
