@@ -1,7 +1,7 @@
 # Notes
 
 ## Open questions about the spec
-None.
+- **Should a stop that an older release recorded still be undone?** It isn't, unless its lists are empty. Those releases didn't note recounts, so undoing it could break rule 15. That only matters on the day of an upgrade, when the inspector has to recount instead. The alternative is to allow it, and risk counting packs twice on that day.
 
 ## Rules that must always hold
 1. A swap never leaves a kit below its required contents, or shorter by the next round.
@@ -39,7 +39,7 @@ None.
 - A plan's `waste_before`, `waste_after` and `packs_saved` are as of when it was made. Its purchases are worked out again each time that it's shown, even once it's finished. They last until its `next_round`, which is counted from the day that it's shown.
 - A plan's swaps of one supply form a group if they share a kit, directly or through other swaps. A kit that gives a replacement counts, and the bag links nothing. So does the kit that a carry-over is held for. Groups stay the same as stops are done. Spares that are left in a group's kits count toward what it saves.
 - An unfinished plan lapses when its day ends. It's stale while any stop that's left would break rule 1, 2, 3 or 10 or is at a retired kit, or a swap that hasn't reached its taker would save nothing, or, from some stop up to the one that takes a swap's aging packs, the rest of the round wouldn't lower that supply's waste, in all or in that swap's group. That goes by today's stock, paces and horizon. Its lists aren't shown then.
-- A stale plan's next stop can still be recorded, unless that would raise the forecast's waste of any supply, or the trouble is at that stop or in one of its swaps, or one of those has packs to take and the rest of the round wouldn't lower that supply's waste, in all or in its group. Packs that are missing from the bag only hold up the stop that would leave them.
+- A stale plan's next stop can still be recorded, unless that would raise the forecast's waste of any supply, or the trouble is at that stop or in one of its swaps, or one of those has packs to take and the rest of the round wouldn't lower that supply's waste, in all or in its group. Beyond that, packs that are missing from the bag only hold up the stop that would leave them.
 - An open plan's stop may raise the waste on the way to lowering it.
 - A stop's `plan_stale` or `plan_lapsed` says to recount the kit and the bag before a new plan, if the stop was already made. An undo's `plan_lapsed` says so if it wasn't, and an undo at a retired kit says to recount the bag.
 - To carry on from a stale or lapsed plan, or to skip a kit, start a plan for the kits that are left. What was taken stays in the bag.
@@ -57,7 +57,7 @@ None.
 - A carry-over is a swap that takes a kit's aging packs, and holds them for another kit on the regular round that the plan doesn't visit later. Of those, it's the one that could use the most. That kit may give the replacement itself. Spares in the bag are never carried over.
 - The packs are due on the plan's `next_round` as of when it was made, even if the round is changed afterward.
 - Every rule for swaps and groups applies to a carry-over until its packs are taken. Until then, the plan is also stale while its taker is retired or off the round.
-- The taker's own stop can be recorded when a carry-over for it has fallen through, unless it gives the replacement.
+- The taker's own stop can be recorded when a carry-over for it has fallen through, unless it gives the replacement or would raise the waste.
 - A hold begins when the giver's stop is recorded. Unless that's undone, it ends when a plan that visits its kit is started, when its due day has passed, or when its kit is retired or taken off the round. Its packs are then spares, and putting the kit back doesn't hold them again.
 - To a plan or a preview that visits a kit, what's held for that kit is spares, in `waste_before` too. A preview ends no hold.
 - Held packs are projected to join their kit at the end of the due day, and any that go unused are that kit's waste. They aren't spares, and never count toward required contents or lower a purchase.
@@ -72,4 +72,4 @@ None.
 - A `cannot_undo` that's about packs gives one supply's name and expiry date, or says that they're undated, and says to recount the kit and the bag and start a new plan.
 - An undo takes what the stop added off each hold, as far as that's still held. Packs that are in any other hold stay in the bag, and the undo is refused if it needs them.
 - The holds that ended when the plan was started stay ended, even once its first stop is undone.
-- A stop that an older release recorded can only be undone if its lists are empty. Those releases didn't note recounts, so undoing it could break rule 15.
+- A stop that an older release recorded can only be undone if its lists are empty. An older server that's left running beside this one doesn't note its recounts or check for them.

@@ -2,7 +2,7 @@
 // since its stop. Both take their position from one sequence. If two are sent at once and change
 // the same packs, they conflict, and the one that's run again takes a later position.
 //
-// A recount reads nothing here or in the plan, so one in another kit doesn't restart a slow stop.
+// A recount reads nothing here or in the plan, since that would conflict with any slow stop.
 import sql { Row }
 import time { Date }
 import server/db { Tx }
