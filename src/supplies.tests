@@ -1,4 +1,3 @@
-import arrays
 import json
 import keys
 import tasks
@@ -92,9 +91,7 @@ test "each kind of space is ignored at a name's ends, and counts inside it" {
 type Padding = List<u8> where it.size <= 4
 
 fn padded(name: Str, ends: [Padding; 2]) -> Text {
-  [start, end] =
-    arrays.map(ends, picks => picks.map(pick => all_spaces[pick % all_spaces.size]).join(""))
-  "{start}{name}{end}"
+  ends.map(picks => picks.map(pick => all_spaces[pick % all_spaces.size]).join("")).join(name)
 }
 
 test "a name is taken whatever spaces are around it, or around the stored one" (
