@@ -1,4 +1,3 @@
-import json
 import keys
 import sim
 import sql
@@ -8,18 +7,16 @@ import server/scenarios { Reply }
 import server/test_db
 import ./database
 import ./main as server
-import ./scene { ListedHold, admin, day, holds_listed, with_server }
+import ./scene {
+  ListedHold, admin, answer, current, day, dressings, everything, finish, holds_listed, preview,
+  start_plan, status, undo, waste, with_server,
+}
 
 with scenarios
 with keys.Keys, keys.KeyChecks = scene.fake_keys()
 
 const workshop = 1
 const lobby = 2
-
-fn set_round(stops: [Int], carry_over: Bool = true, every_days: Int = 30) {
-  body = json.object().put("stops", stops).put("every_days", every_days).put("horizon_days", 180)
-  expect admin().put("/round", body.put("carry_over", carry_over).finish()).status() == 204
-}
 
 // The round is Workshop, Lobby, and each requires 3 dressings. The Workshop uses one every 10 days,
 // and has fresh ones. The Lobby uses none, and has 3 aging ones. The spares are fresh.
@@ -30,38 +27,23 @@ fn add_kits(aging: Int = 100, in_workshop: Int = 6, spares: Int = 3) {
   scene.stock_kit(workshop, 1, day(900), in_workshop)
   scene.stock_kit(lobby, 1, day(aging), 3)
   scene.stock_bag(1, day(900), spares)
-  set_round([workshop, lobby])
+  scene.set_round([workshop, lobby], carry_over: true)
 }
-
-fn start(stops: Str = "null") -> Int { admin().post("/plans", "\{\"stops\":{stops}}").int_at("id") }
-fn finish(number: Int, id: Int = 1) -> Reply { admin().post("/plans/{id}/stops/{number}/done", "") }
-fn undo(number: Int, id: Int = 1) -> Reply { admin().delete("/plans/{id}/stops/{number}/done") }
-fn status() -> Text { admin().get("/plans/current").text_at("status") }
-fn waste() -> Int { admin().get("/forecast").int_at("waste") }
-fn preview(query: Str = "") -> Reply { admin().get("/plans/preview{query}") }
 
 fn carry_the_lobbys_over() {
   add_kits()
-  expect start() == 1 and finish(1).status() == 204 and finish(2).status() == 204
+  expect start_plan() == 1 and finish(1).status() == 204 and finish(2).status() == 204
 }
 
 fn for_workshop(packs: Int, due: Int = 30) -> ListedHold {
   ListedHold { kit_id: workshop, supply_id: 1, expires: day(100), due: day(due), packs }
 }
 
-fn dressings(expires: Int, packs: Int) -> Text {
-  `[{"supply_id":1,"supply":"dressing","expires":"` + day(expires) + `","packs":` + "{packs}}]"
-}
-
-fn is_refused(reply: Reply) -> Bool {
-  reply.status() == 409 and reply.text_at("code") == "plan_stale"
-}
-
 test "a quiet kit's aging packs are held for an earlier kit, from when its stop is recorded" {
   with_server(() => {
     add_kits()
-    expect start() == 1
-    shown = admin().get("/plans/current")
+    expect start_plan() == 1
+    shown = current()
     expect shown.int_at("plan.swaps.size") == 1 and shown.int_at("plan.swaps.0.packs_saved") == 3
     expect shown.json_at("plan.swaps.0.aging")
       == `{"from_stop":2,"to_stop":null,"expires":"2027-06-09","packs":3}`
@@ -72,8 +54,8 @@ test "a quiet kit's aging packs are held for an earlier kit, from when its stop 
     expect shown.int_at("plan.waste_before") == 3 and shown.int_at("plan.waste_after") == 0
     expect shown.json_at("plan.stops.0")
       == `{"number":1,"kit_id":1,"kit":"Workshop","leave":[],"take":[],"discard":[]}`
-    expect shown.json_at("plan.stops.1.leave") == dressings(900, 3)
-    expect shown.json_at("plan.stops.1.take") == dressings(100, 3)
+    expect shown.json_at("plan.stops.1.leave") == dressings([(900, 3)])
+    expect shown.json_at("plan.stops.1.take") == dressings([(100, 3)])
 
     expect holds_listed() == [] and finish(1).status() == 204 and holds_listed() == []
     expect finish(2).status() == 204 and holds_listed() == [for_workshop(3)]
@@ -105,7 +87,7 @@ test "nothing is carried over with the setting left out, or if the packs can go 
     expect preview().json_at("swaps") == "[]" and preview().int_at("waste_after") == 3
     expect preview().json_at("spares_wanted") == "[]"
 
-    set_round([lobby, workshop])
+    scene.set_round([lobby, workshop], carry_over: true)
     shown = preview()
     expect shown.int_at("swaps.size") == 1 and shown.json_at("swaps.0.held_for") == "null"
     expect shown.json_at("swaps.0.aging")
@@ -116,9 +98,9 @@ test "nothing is carried over with the setting left out, or if the packs can go 
 test "packs are only held for a kit that's on the regular round" {
   with_server(() => {
     add_kits()
-    set_round([lobby])
+    scene.set_round([lobby], carry_over: true)
     expect preview("?stop=1&stop=2").json_at("swaps") == "[]"
-    set_round([workshop])
+    scene.set_round([workshop], carry_over: true)
     expect preview("?stop=2").int_at("swaps.0.held_for.kit_id") == workshop
   })
 }
@@ -136,7 +118,8 @@ test "spares fill the short kit first, and the replacements that are then lackin
 
     scene.stock_bag(1, day(900), 3)
     second = preview()
-    expect second.json_at("stops.0.leave") == dressings(900, 3) and second.json_at("swaps") == "[]"
+    expect second.json_at("stops.0.leave") == dressings([(900, 3)])
+      and second.json_at("swaps") == "[]"
     expect second.json_at("purchases") == "[]" and second.json_at("spares_wanted") == three_wanted
 
     scene.stock_bag(1, day(900), 1)
@@ -153,10 +136,10 @@ test "spares fill the short kit first, and the replacements that are then lackin
 test "the spares that are wanted are fixed when a plan is made, and none are with the setting off" {
   with_server(() => {
     add_kits(spares: 0)
-    expect start() == 1
+    expect start_plan() == 1
     scene.stock_bag(1, day(900), 1)
-    set_round([workshop, lobby], carry_over: false)
-    expect admin().get("/plans/current").json_at("plan.spares_wanted") == three_wanted
+    scene.set_round([workshop, lobby], carry_over: false)
+    expect current().json_at("plan.spares_wanted") == three_wanted
     expect preview().json_at("spares_wanted") == "[]"
   })
 }
@@ -168,10 +151,10 @@ test "a carry-over counts what's already held, and joins it in the list" {
     scene.set_required(store, 1, 6)
     scene.stock_kit(store, 1, day(100), 6)
     scene.stock_bag(1, day(900), 6)
-    set_round([workshop, lobby, store])
+    scene.set_round([workshop, lobby, store], carry_over: true)
 
-    expect start("[3]") == 2
-    shown = admin().get("/plans/current")
+    expect start_plan("[3]") == 2
+    shown = current()
     expect shown.int_at("plan.swaps.size") == 1 and shown.int_at("plan.swaps.0.aging.packs") == 4
     expect shown.int_at("plan.waste_before") == 6 and shown.int_at("plan.waste_after") == 2
     expect finish(1, id: 2).status() == 204 and holds_listed() == [for_workshop(7)] and waste() == 2
@@ -203,7 +186,7 @@ test "the next round's plan delivers the held packs, and without one they're spa
     expect holds_listed() == [for_workshop(3)]
 
     if is_started {
-      expect start() == 2 and holds_listed() == [] and status() == "open"
+      expect start_plan() == 2 and holds_listed() == [] and status() == "open"
       expect finish(1, id: 2).status() == 204 and waste() == 0
     } else {
       scene.skip_days(1)
@@ -217,15 +200,15 @@ test "held packs don't fill another kit, until their own is retired" {
   with_server(() => {
     carry_the_lobbys_over()
     scene.set_required(scene.add_kit("Van"), 1, 2)
-    expect start("[3]") == 2
-    shown = admin().get("/plans/current")
+    expect start_plan("[3]") == 2
+    shown = current()
     expect shown.json_at("plan.stops.0.leave") == "[]" and holds_listed() == [for_workshop(3)]
     expect shown.json_at("plan.purchases.0.kits")
       == `[{"kit_id":3,"kit":"Van","packs":2,"missing":2}]`
 
     expect admin().delete("/kits/1").status() == 204 and holds_listed() == [] and waste() == 3
-    expect start("[3]") == 3
-    expect admin().get("/plans/current").json_at("plan.stops.0.leave") == dressings(100, 2)
+    expect start_plan("[3]") == 3
+    expect current().json_at("plan.stops.0.leave") == dressings([(100, 2)])
   })
 }
 
@@ -234,7 +217,7 @@ type Letdown = use_struck | taken_off_round | retired | taker_filled
 fn let_down(letdown: Letdown) {
   match letdown {
     :use_struck => expect admin().delete("/kits/1/uses/1").status() == 204
-    :taken_off_round => set_round([lobby])
+    :taken_off_round => scene.set_round([lobby], carry_over: true)
     :retired => expect admin().delete("/kits/1").status() == 204
     :taker_filled => scene.stock_kit(workshop, 1, day(100), 10)
   }
@@ -244,14 +227,14 @@ test "a carry-over that has fallen through makes the plan stale, until its packs
   (letdown, is_taken) = (each(Letdown.all), each(false, true))
   with_server(() => {
     add_kits()
-    set_round([workshop, lobby, scene.add_kit("Hall")])
-    expect start() == 1 and finish(1).status() == 204
+    scene.set_round([workshop, lobby, scene.add_kit("Hall")], carry_over: true)
+    expect start_plan() == 1 and finish(1).status() == 204
     if is_taken { expect finish(2).status() == 204 }
     let_down(letdown)
     if is_taken {
       expect status() == "open" and finish(3).status() == 204 and status() == "finished"
     } else {
-      expect status() == "stale" and is_refused(finish(2)) and holds_listed() == []
+      expect status() == "stale" and answer(finish(2)) == "409 plan_stale" and holds_listed() == []
     }
   })
 }
@@ -261,7 +244,7 @@ test "the taker's stop is only refused for a carry-over if it gives the replacem
   with_server(() => {
     add_kits(in_workshop: if is_donor { 9 } else { 6 })
     expect preview().int_at("swaps.0.replacement.from_stop") == if is_donor { 1 } else { 0 }
-    expect start() == 1
+    expect start_plan() == 1
     let_down(letdown)
     expect status() == "stale" and finish(1).status() == if is_donor { 409 } else { 204 }
   })
@@ -271,8 +254,8 @@ test "a plan keeps its carry-overs and their due day if the round's settings cha
   every_days = each(30, 20)
   with_server(() => {
     add_kits()
-    expect start() == 1 and finish(1).status() == 204
-    set_round([workshop, lobby], carry_over: false, every_days)
+    expect start_plan() == 1 and finish(1).status() == 204
+    scene.set_round([workshop, lobby], carry_over: false, every_days)
     expect status() == "open" and finish(2).status() == 204
     expect holds_listed() == [for_workshop(3, due: 30)] and waste() == 0
   })
@@ -284,16 +267,18 @@ test "packs that a plan has held aren't left at a later stop in place of spares 
     (store, van) = (scene.add_kit("Store"), scene.add_kit("Van"))
     scene.set_required(van, 1, 2)
     scene.stock_kit(store, 1, day(900), 3)
-    set_round([workshop, store, lobby])
+    scene.set_round([workshop, store, lobby], carry_over: true)
     scene.stock_bag(1, day(100), 2)
-    expect start("[3,2,4]") == 1
-    shown = admin().get("/plans/current")
-    expect shown.json_at("plan.stops.1.take") == dressings(100, 3)
-    expect shown.json_at("plan.stops.2.leave") == dressings(100, 2)
+    expect start_plan("[3,2,4]") == 1
+    shown = current()
+    expect shown.json_at("plan.stops.1.take") == dressings([(100, 3)])
+    expect shown.json_at("plan.stops.2.leave") == dressings([(100, 2)])
 
     expect admin().put("/bag", scene.lot_json(1, day(100), 0)).status() == 204
     expect status() == "stale" and finish(1).status() == 204 and finish(2).status() == 204
-    expect status() == "stale" and is_refused(finish(3)) and holds_listed() == [for_workshop(3)]
+    expect status() == "stale"
+      and answer(finish(3)) == "409 plan_stale"
+      and holds_listed() == [for_workshop(3)]
   })
 }
 
@@ -303,15 +288,15 @@ test "what's held is in the bag and for a kit on the round, whatever is sent alo
   (rival, delay) = (each(Rival.all), each(0s, 1s))
   with_server(() => {
     add_kits()
-    expect start() == 1 and finish(1).status() == 204
+    expect start_plan() == 1 and finish(1).status() == 204
     statuses = tasks.map_index(2, at => {
       if at == 0 { return finish(2).status() }
       scenarios.wait(delay)
       match rival {
         :same_stop => return finish(2).status()
         :recount => expect admin().put("/bag", scene.lot_json(1, day(100), 1)).status() == 204
-        :taken_off_round => set_round([lobby])
-        :new_plan => expect start() == 2
+        :taken_off_round => scene.set_round([lobby], carry_over: true)
+        :new_plan => expect start_plan() == 2
       }
 
       0
@@ -332,16 +317,8 @@ test "a stop is rolled back if it would hold packs that aren't in the bag" {
   sim.allow_panics(1)
   with_server(() => {
     add_kits()
-    expect start() == 1 and finish(1).status() == 204
-    with db.Pool = db.new_pool(), db.Db = test_db.of_scene() {
-      _ = db.execute("""
-        create function add_one() returns trigger language plpgsql
-        as 'begin new.packs := new.packs + 1; return new; end'
-        """)
-      _ = db.execute(
-        "create trigger pad before insert on hold for each row execute function add_one()"
-      )
-    }
+    expect start_plan() == 1 and finish(1).status() == 204
+    scene.miscount("hold", off_by: "'1'")
 
     expect finish(2).status() == 500 and holds_listed() == [] and status() == "open"
   })
@@ -370,9 +347,8 @@ test "an older database has nothing held, and its open plan can be walked" {
   steps = database.Migrations.steps[..12]
   test_db.run(server.main, steps, settings: ["TZ=UTC0"], inserts: old_rows, () => {
     expect admin().get("/round").json_at("carry_over") == "false" and holds_listed() == []
-    expect status() == "open"
-      and admin().get("/plans/current").json_at("plan.swaps.0.held_for") == "null"
-    expect admin().get("/plans/current").json_at("plan.spares_wanted") == "[]"
+    expect status() == "open" and current().json_at("plan.swaps.0.held_for") == "null"
+    expect current().json_at("plan.spares_wanted") == "[]"
     expect waste() == 3 and finish(1).status() == 204 and finish(2).status() == 204
     expect status() == "finished" and waste() == 0 and holds_listed() == []
     expect undo(2).status() == 204 and undo(1).status() == 204 and waste() == 3
@@ -380,16 +356,6 @@ test "an older database has nothing held, and its open plan can be walked" {
 }
 
 // ## Undoing a stop that began a hold
-
-fn everything() -> List<Text> {
-  ["/bag", "/kits/1/stock", "/kits/2/stock", "/kits/3/stock", "/forecast", "/plans/current"]
-    .map(path => admin().get(path))
-    .filter_map(reply => if reply.status() == 200 { copy reply.body } else { none })
-}
-
-fn recount_bag(packs: Int) {
-  expect admin().put("/bag", scene.lot_json(1, day(100), packs)).status() == 204
-}
 
 // The Workshop has 3 held for it, and plan 2's only stop is to carry more over from the Store (kit
 // 3). That's 4 for the Workshop, or else 6 for a busier Garage (kit 4).
@@ -405,16 +371,16 @@ fn start_second_carry_over(has_garage: Bool = false) {
     scene.set_pace(4, 1, 9)
   }
 
-  set_round(stops)
-  expect start("[3]") == 2
+  scene.set_round(stops, carry_over: true)
+  expect start_plan("[3]") == 2
 }
 
-fn packs_held() -> List<(Int, Int)> { holds_listed().map(hold => (hold.kit_id, hold.packs)) }
+fn for_garage(packs: Int) -> ListedHold { ListedHold { ..for_workshop(packs), kit_id: 4 } }
 
 test "undoing a stop ends the hold that it began, and recording it again holds the packs once" {
   with_server(() => {
     add_kits()
-    expect start() == 1 and finish(1).status() == 204
+    expect start_plan() == 1 and finish(1).status() == 204
     before = everything()
     expect finish(2).status() == 204
     recorded_once = everything()
@@ -429,16 +395,19 @@ test "undoing a stop keeps what earlier ones held, even in a hold that it added 
     start_second_carry_over(has_garage)
     before = everything()
     expect finish(1, id: 2).status() == 204
-    expect packs_held() == if has_garage { [(1, 3), (4, 6)] } else { [(1, 7)] }
-    expect undo(1, id: 2).status() == 204 and packs_held() == [(1, 3)] and everything() == before
+    expect holds_listed()
+      == if has_garage { [for_workshop(3), for_garage(6)] } else { [for_workshop(7)] }
+    expect undo(1, id: 2).status() == 204
+      and holds_listed() == [for_workshop(3)]
+      and everything() == before
   })
 }
 
 test "undoing a stop that holds nothing leaves an earlier stop's hold alone" {
   with_server(() => {
     add_kits()
-    set_round([workshop, lobby, scene.add_kit("Hall")])
-    expect start() == 1
+    scene.set_round([workshop, lobby, scene.add_kit("Hall")], carry_over: true)
+    expect start_plan() == 1
     for number in 1..=3 { expect finish(number).status() == 204 }
     expect undo(3).status() == 204 and holds_listed() == [for_workshop(3)]
   })
@@ -460,7 +429,7 @@ test "an undo leaves a hold as a recount has left it" {
   with_server(() => {
     start_second_carry_over()
     expect finish(1, id: 2).status() == 204
-    recount_bag(counted)
+    scene.recount("/bag", 100, counted)
     expect undo(1, id: 2).text_at("code") == "cannot_undo"
     expect holds_listed() == [for_workshop(counted)]
   })
@@ -470,26 +439,23 @@ test "an undo doesn't take packs that another stop held" {
   with_server(() => {
     start_second_carry_over(has_garage: true)
     expect finish(1, id: 2).status() == 204
-    recount_bag(8)
+    scene.recount("/bag", 100, 8)
 
     // An older release that's still running doesn't note its recounts.
-    with db.Pool = db.new_pool(), db.Db = test_db.of_scene() {
-      _ = db.execute("delete from recount")
-    }
-
+    scene.run_sql("delete from recount")
     before = everything()
     expect undo(1, id: 2).text_at("code") == "cannot_undo" and everything() == before
-    expect packs_held() == [(1, 3), (4, 5)]
+    expect holds_listed() == [for_workshop(3), for_garage(5)]
 
     scene.stock_bag(1, day(100), 1)
-    expect undo(1, id: 2).status() == 204 and packs_held() == [(1, 3)]
+    expect undo(1, id: 2).status() == 204 and holds_listed() == [for_workshop(3)]
   })
 }
 
 test "undoing a plan's first stop doesn't bring back the holds that starting the plan ended" {
   with_server(() => {
     carry_the_lobbys_over()
-    expect start() == 2
+    expect start_plan() == 2
     before = everything()
     expect finish(1, id: 2).status() == 204 and undo(1, id: 2).status() == 204
     expect holds_listed() == [] and everything() == before

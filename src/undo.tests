@@ -7,7 +7,10 @@ import server/scenarios { Reply, TestClient }
 import server/test_db
 import ./database
 import ./main as server
-import ./scene { admin, day, with_server }
+import ./scene {
+  admin, answer, current, day, everything, finish, finish_up_to, in_bag, in_kit, progress, recount,
+  undo, waste, with_server,
+}
 
 with scenarios
 with keys.Keys, keys.KeyChecks = scene.fake_keys()
@@ -29,69 +32,18 @@ fn start_round(workshop_keeper: scene.Person? = none) {
   }
 
   scene.stock_bag(1, day(900), 5)
-  expect admin().post("/plans", "\{}").int_at("id") == 1
-}
-
-fn finish(number: Int) -> Int { admin().post("/plans/1/stops/{number}/done", "").status() }
-
-fn finish_up_to(last: Int) {
-  for number in 1..=last { expect finish(number) == 204 }
-}
-
-// The status, and the code of a 409.
-fn undo(number: Int, by: TestClient = admin()) -> Text {
-  reply = by.delete("/plans/1/stops/{number}/done")
-  if reply.status() == 409 { "409 {reply.text_at("code")}" } else { "{reply.status()}" }
-}
-
-fn current() -> Reply { admin().get("/plans/current") }
-
-// As in "open 1 [2,3]", with the stops that are done and the kits that are left.
-fn progress() -> Text {
-  shown = current()
-  "{shown.text_at("status")} {shown.int_at("stops_done")} {shown.json_at("kits_left")}"
+  expect scene.start_plan() == 1
 }
 
 const advice: Str = "Recount the kit and the bag, and start a new plan."
 
 // Whether undoing the stop is refused in words that name the dressings of that day.
 fn is_refused_for(number: Int, expires: Int) -> Bool {
-  reply = admin().delete("/plans/1/stops/{number}/done")
+  reply = undo(number)
   reply.status() == 409
     and reply.text_at("code") == "cannot_undo"
     and reply.text_at("error").contains("dressing (expiry {day(expires)})")
     and reply.text_at("error").ends_with(advice)
-}
-
-// Each lot of the only supply, as its expiry day and its packs.
-fn lots(path: Str) -> List<(Int, Int)> {
-  reply = admin().get(path)
-  if reply.int_at("supplies.size") == 0 { return [] }
-  List.filled_by(reply.int_at("supplies.0.lots.size"), at => {
-    expires = reply.text_at("supplies.0.lots.{at}.expires")
-    days = [-6, -5, 100, 500, 900].first_where(days => day(days) == expires) else panic("it's odd")
-    (days, reply.int_at("supplies.0.lots.{at}.packs"))
-  })
-}
-
-fn in_kit(kit: Int) -> List<(Int, Int)> { lots("/kits/{kit}/stock") }
-fn in_bag() -> List<(Int, Int)> { lots("/bag") }
-
-fn recount(path: Str, expires: Int, packs: Int) {
-  expect admin().put(path, scene.lot_json(1, day(expires), packs)).status() == 204
-}
-
-// All that a caller can see of the stock and the plan, and the discards that are kept.
-fn everything() -> List<Text> {
-  var seen = ["/bag", "/forecast", "/plans/current"].map(path => admin().get(path).body)
-  for kit in 1..=3 {
-    for part in ["stock", "uses"] {
-      reply = admin().get("/kits/{kit}/{part}")
-      if reply.status() == 200 { seen.push(reply.body) }
-    }
-  }
-
-  seen + test_db.rows("select discard::text from discard order by 1").filter_map(row => copy row[0])
 }
 
 // ## The ticket's cases
@@ -100,14 +52,16 @@ test "a stop that's undone is as if it hadn't been recorded, and can be recorded
   with_server(() => {
     start_round()
     before = everything()
-    expect finish(1) == 204
+    expect finish(1).status() == 204
     recorded_once = everything()
 
-    expect undo(1) == "204" and progress() == "open 0 [1,2,3]"
+    expect undo(1).status() == 204 and progress() == "open 0 [1,2,3]"
     expect in_kit(lobby) == [(-5, 1), (100, 3)] and in_bag() == [(900, 5)]
     expect everything() == before
 
-    expect finish(1) == 204 and in_kit(lobby) == [(900, 3)] and in_bag() == [(100, 3), (900, 2)]
+    expect finish(1).status() == 204
+      and in_kit(lobby) == [(900, 3)]
+      and in_bag() == [(100, 3), (900, 2)]
     expect everything() == recorded_once
   })
 }
@@ -117,41 +71,46 @@ test "a finished plan can be undone a stop at a time, back to the first" {
     start_round()
     before = everything()
     finish_up_to(3)
-    expect progress() == "finished 3 []" and admin().get("/forecast").int_at("waste") == 0
+    expect progress() == "finished 3 []" and waste() == 0
 
-    expect undo(3) == "204" and progress() == "open 2 [3]"
+    expect undo(3).status() == 204 and progress() == "open 2 [3]"
     expect in_kit(van) == []
       and in_bag() == [(900, 2)]
       and current().json_at("plan.purchases") == "[]"
 
-    expect undo(2) == "204" and in_kit(workshop) == [(900, 6)]
+    expect undo(2).status() == 204 and in_kit(workshop) == [(900, 6)]
     forecast = admin().get("/forecast")
     expect forecast.int_at("at_risk.size") == 1 and forecast.json_at("at_risk.0.kit_id") == "null"
     expect forecast.json_at("at_risk.0.unused") == `[{"expires":"2027-06-09","packs":3}]`
 
-    expect undo(1) == "204" and everything() == before
+    expect undo(1).status() == 204 and everything() == before
   })
 }
 
 test "only the last recorded stop can be undone, and not by a keeper" {
   with_server(() => {
     (keeper, inspector) = (scene.add_person("ann", "keeper"), scene.add_person("ivy", "inspector"))
-    expect undo(1) == "404"
+    expect undo(1).status() == 404
     start_round(keeper)
     finish_up_to(2)
     before = everything()
-    expect undo(1) == "409 out_of_order" and undo(3) == "409 stop_not_done"
-    expect undo(4) == "404" and undo(0) == "404" and undo(2, keeper.client) == "403"
+    expect answer(undo(1)) == "409 out_of_order" and answer(undo(3)) == "409 stop_not_done"
+    expect undo(4).status() == 404
+      and undo(0).status() == 404
+      and undo(2, by: keeper.client).status() == 403
     expect everything() == before
-    expect undo(2, inspector.client) == "204" and undo(2, inspector.client) == "409 stop_not_done"
+    expect undo(2, by: inspector.client).status() == 204
+      and answer(undo(2, by: inspector.client)) == "409 stop_not_done"
   })
 }
 
 test "a stale plan's stop can be undone, and a use that was struck stays struck" {
   with_server(() => {
     start_round()
-    expect finish(1) == 204 and admin().delete("/kits/2/uses/1").status() == 204
-    expect progress() == "stale 1 [2,3]" and undo(1) == "204" and progress() == "stale 0 [1,2,3]"
+    expect finish(1).status() == 204 and admin().delete("/kits/2/uses/1").status() == 204
+    expect progress() == "stale 1 [2,3]"
+      and undo(1).status() == 204
+      and progress() == "stale 0 [1,2,3]"
     expect in_kit(lobby) == [(-5, 1), (100, 3)] and in_bag() == [(900, 5)]
     expect admin().get("/kits/2/uses").json_at("items") == "[]"
   })
@@ -162,7 +121,7 @@ test "a stop at a retired kit can't be undone" {
     start_round()
     finish_up_to(3)
     expect admin().delete("/kits/3").status() == 204
-    expect undo(3) == "409 cannot_undo" and in_bag() == [] and progress() == "finished 3 []"
+    expect answer(undo(3)) == "409 cannot_undo" and in_bag() == [] and progress() == "finished 3 []"
   })
 }
 
@@ -171,8 +130,8 @@ test "a finished plan can't be undone on another day, or once it's been replaced
     start_round()
     finish_up_to(3)
     scene.skip_days(1)
-    expect undo(3) == "409 plan_lapsed" and in_kit(van) == [(900, 2)]
-    expect admin().post("/plans", "\{}").status() == 201 and undo(3) == "404"
+    expect answer(undo(3)) == "409 plan_lapsed" and in_kit(van) == [(900, 2)]
+    expect admin().post("/plans", "\{}").status() == 201 and undo(3).status() == 404
   })
 }
 
@@ -184,7 +143,7 @@ test "the first refusal that applies is the answer" {
     finish_up_to(2)
     for kit in 1..=3 { expect admin().delete("/kits/{kit}").status() == 204 }
     scene.skip_days(1)
-    expect [4, 3, 1, 2].map(number => undo(number))
+    expect [4, 3, 1, 2].map(number => answer(undo(number)))
       == ["404", "409 stop_not_done", "409 out_of_order", "409 plan_lapsed"]
   })
 }
@@ -196,11 +155,13 @@ test "the kit gets back as many expired packs as were discarded, whatever the li
     recount("/kits/1/stock", -5, packs)
     recount("/kits/1/stock", -6, 2)
     before = everything()
-    expect finish(1) == 204 and in_kit(lobby) == [(-6, 2), (900, 3)]
-    expect undo(1) == "204" and everything() == before
+    expect finish(1).status() == 204 and in_kit(lobby) == [(-6, 2), (900, 3)]
+    expect undo(1).status() == 204 and everything() == before
 
     recount("/kits/1/stock", -5, 2)
-    expect finish(1) == 204 and undo(1) == "204" and in_kit(lobby) == [(-6, 2), (-5, 2), (100, 3)]
+    expect finish(1).status() == 204
+      and undo(1).status() == 204
+      and in_kit(lobby) == [(-6, 2), (-5, 2), (100, 3)]
   })
 }
 
@@ -215,8 +176,8 @@ test "packs that were used or added since the stop stay so, as do other dates' r
     scene.stock_bag(1, day(900), 1)
     uses = admin().get("/kits/2/uses").body
 
-    expect undo(2) == "204" and in_kit(workshop) == [(100, 1), (900, 4)]
-    expect undo(1) == "204" and in_kit(lobby) == [(-5, 1), (100, 4), (500, 1)]
+    expect undo(2).status() == 204 and in_kit(workshop) == [(100, 1), (900, 4)]
+    expect undo(1).status() == 204 and in_kit(lobby) == [(-5, 1), (100, 4), (500, 1)]
     expect in_bag() == [(900, 6)] and admin().get("/kits/2/uses").body == uses
   })
 }
@@ -224,11 +185,13 @@ test "packs that were used or added since the stop stay so, as do other dates' r
 test "an undo that a use held up goes through once the pack has been added again" {
   with_server(() => {
     start_round()
-    expect finish(1) == 204
+    expect finish(1).status() == 204
     use_id = scene.use_packs(admin(), lobby, 1, 1).int_at("id")
     expect is_refused_for(1, 900) and admin().delete("/kits/1/uses/{use_id}").status() == 204
     scene.stock_kit(lobby, 1, day(900), 1)
-    expect undo(1) == "204" and in_kit(lobby) == [(-5, 1), (100, 3)] and in_bag() == [(900, 5)]
+    expect undo(1).status() == 204
+      and in_kit(lobby) == [(-5, 1), (100, 3)]
+      and in_bag() == [(900, 5)]
   })
 }
 
@@ -239,9 +202,9 @@ test "a refusal gives a supply's name as it was typed, and says if the packs are
     scene.set_required(1, 1, 2)
     scene.set_round([1])
     scene.stock_bag(1, none, 2)
-    expect admin().post("/plans", "\{}").status() == 201 and finish(1) == 204
+    expect admin().post("/plans", "\{}").status() == 201 and finish(1).status() == 204
     expect admin().put("/bag", scene.lot_json(1, expires, 0)).status() == 204
-    expect admin().delete("/plans/1/stops/1/done").text_at("error")
+    expect undo(1).text_at("error")
       == "The packs of {name} (undated) have been recounted since the stop. {advice}"
   })
 }
@@ -249,7 +212,7 @@ test "a refusal gives a supply's name as it was typed, and says if the packs are
 // An older release that's still running doesn't note its recounts.
 fn recount_unnoted(path: Str, expires: Int, packs: Int) {
   recount(path, expires, packs)
-  with db.Pool = db.new_pool(), db.Db = test_db.of_scene() { _ = db.execute("delete from recount") }
+  scene.run_sql("delete from recount")
 }
 
 type Loss = used | kit_recounted | bag_recounted
@@ -258,7 +221,7 @@ test "a stop isn't undone while any of its packs are gone" {
   loss = each(Loss.all)
   with_server(() => {
     start_round()
-    expect finish(1) == 204
+    expect finish(1).status() == 204
     match loss {
       :used => expect scene.use_packs(admin(), lobby, 1, 1).status() == 201
       :kit_recounted => recount_unnoted("/kits/1/stock", 900, 2)
@@ -266,7 +229,7 @@ test "a stop isn't undone while any of its packs are gone" {
     }
 
     before = everything()
-    refused = admin().delete("/plans/1/stops/1/done")
+    refused = undo(1)
     expect refused.status() == 409 and refused.text_at("code") == "cannot_undo"
     expect everything() == before
     expect refused.body.contains(
@@ -283,7 +246,9 @@ test "a stop isn't undone while any of its packs are gone" {
       scene.stock_kit(lobby, 1, day(900), 1)
     }
 
-    expect undo(1) == "204" and in_kit(lobby) == [(-5, 1), (100, 3)] and in_bag() == [(900, 5)]
+    expect undo(1).status() == 204
+      and in_kit(lobby) == [(-5, 1), (100, 3)]
+      and in_bag() == [(900, 5)]
   })
 }
 
@@ -308,14 +273,12 @@ test "a stop that an older release recorded can only be undone if its lists are 
   ]
   steps = database.Migrations.steps[..14]
   test_db.run(server.main, steps, settings: ["TZ=UTC0"], inserts: old_rows, () => {
-    with db.Pool = db.new_pool(), db.Db = test_db.of_scene() {
-      for number in 1..=stops_done { _ = db.execute("update plan set stops_done = {number}") }
-    }
+    for number in 1..=stops_done { scene.run_sql("update plan set stops_done = {number}") }
 
     match stops_done {
       1 => expect is_refused_for(1, -5)
       2 => expect is_refused_for(2, 100)
-      else => expect undo(3) == "204"
+      else => expect undo(3).status() == 204
     }
 
     expect current().int_at("stops_done") == min(stops_done, 2)
@@ -326,9 +289,10 @@ test "a stop that an older release recorded can only be undone if its lists are 
 test "a kit gets all its dates back, even if it then has more than can be entered" {
   with_server(() => {
     start_round()
-    expect finish(1) == 204
+    expect finish(1).status() == 204
     for days in 201..230 { scene.stock_kit(lobby, 1, day(days), 1) }
-    expect undo(1) == "204" and admin().get("/kits/1/stock").int_at("supplies.0.lots.size") == 31
+    expect undo(1).status() == 204
+      and admin().get("/kits/1/stock").int_at("supplies.0.lots.size") == 31
   })
 }
 
@@ -339,7 +303,7 @@ test "a stop isn't undone once a date on its lists has been recounted, even to t
     each(("/kits/1/stock", 100, 3), ("/kits/1/stock", -5, 1), ("/bag", 900, 5), ("/bag", 900, 2))
   with_server(() => {
     start_round()
-    expect finish(1) == 204
+    expect finish(1).status() == 204
     recount(path, expires, packs)
     before = everything()
     expect is_refused_for(1, expires) and everything() == before
@@ -354,11 +318,11 @@ test "an undo isn't held up by earlier recounts, those of other kits or dates, o
   with_server(() => {
     start_round()
     recount("/kits/1/stock", 100, 3)
-    expect finish(1) == 204
+    expect finish(1).status() == 204
     recount("/kits/2/stock", 900, 5)
     recount("/kits/1/stock", 500, 2)
     scene.stock_bag(1, day(900), 1)
-    expect undo(1) == "204"
+    expect undo(1).status() == 204
     expect in_kit(lobby) == [(-5, 1), (100, 3), (500, 2)] and in_bag() == [(900, 6)]
   })
 }
@@ -366,18 +330,20 @@ test "an undo isn't held up by earlier recounts, those of other kits or dates, o
 test "a recount between two stops only keeps the first from being undone" {
   with_server(() => {
     start_round()
-    expect finish(1) == 204
+    expect finish(1).status() == 204
     recount("/bag", 100, 3)
-    expect finish(2) == 204 and undo(2) == "204" and undo(1) == "409 cannot_undo"
+    expect finish(2).status() == 204
+      and undo(2).status() == 204
+      and answer(undo(1)) == "409 cannot_undo"
   })
 }
 
 test "a recount only holds up a stop if it came after that was last recorded" {
   with_server(() => {
     start_round()
-    expect finish(1) == 204 and undo(1) == "204"
+    expect finish(1).status() == 204 and undo(1).status() == 204
     recount("/kits/1/stock", 100, 3)
-    expect finish(1) == 204 and undo(1) == "204"
+    expect finish(1).status() == 204 and undo(1).status() == 204
 
     expect admin().post("/plans", "\{}").status() == 201
     expect test_db.rows("select from recount union all select from recording").is_empty()
@@ -387,10 +353,10 @@ test "a recount only holds up a stop if it came after that was last recorded" {
 test "a recount that's refused doesn't hold up an undo" {
   with_server(() => {
     start_round()
-    expect finish(1) == 204
+    expect finish(1).status() == 204
     for days in 201..230 { scene.stock_kit(lobby, 1, day(days), 1) }
     expect admin().put("/kits/1/stock", scene.lot_json(1, day(100), 3)).status() == 409
-    expect undo(1) == "204"
+    expect undo(1).status() == 204
   })
 }
 
@@ -402,7 +368,7 @@ test "a stale or lapsed plan's stop is refused with the advice to recount if it 
     start_round()
     expect admin().delete("/kits/2/uses/1").status() == 204
     scene.skip_days(days)
-    refused = admin().post("/plans/1/stops/1/done", "")
+    refused = finish(1)
     expect refused.status() == 409 and refused.text_at("code") == code
     expect refused.text_at("error").ends_with(
       "If the stop was already made, recount the kit and the bag before you start a new plan."
@@ -414,9 +380,9 @@ test "a stale plan's stops are recorded if they add no waste" {
   with_server(() => {
     start_round()
     expect admin().delete("/kits/3").status() == 204
-    expect progress() == "stale 0 [1,2]" and admin().get("/forecast").int_at("waste") == 3
-    for (number, waste) in [(1, 3), (2, 0)] {
-      expect finish(number) == 204 and admin().get("/forecast").int_at("waste") == waste
+    expect progress() == "stale 0 [1,2]" and waste() == 3
+    for (number, wasted) in [(1, 3), (2, 0)] {
+      expect finish(number).status() == 204 and waste() == wasted
     }
   })
 }
@@ -429,13 +395,13 @@ test "an undo happens whole and once, or not at all, whatever is sent along with
   (rival, delays) = (each(Rival.all), each([0s, 0s], [0s, 1s], [1s, 0s]))
   with_server(() => {
     start_round()
-    expect finish(1) == 204
+    expect finish(1).status() == 204
     answers = tasks.map_index(2, at => {
       scenarios.wait(delays[at])
-      if at == 0 { return undo(1) }
+      if at == 0 { return answer(undo(1)) }
       match rival {
-        :same_undo => undo(1)
-        :next_stop => "{finish(2)}"
+        :same_undo => answer(undo(1))
+        :next_stop => "{finish(2).status()}"
         :use => "{scene.use_packs(admin(), lobby, 1, 1).status()}"
         :recount => "{admin().put("/kits/1/stock", scene.lot_json(1, day(100), 3)).status()}"
         :kit_retired => "{admin().delete("/kits/1").status()}"
@@ -473,11 +439,11 @@ test "a recount that's sent along with a stop only holds up its undo if it came 
     start_round()
     _ = tasks.map_index(2, at => {
       scenarios.wait(delays[at])
-      if at == 0 { expect finish(1) == 204 } else { recount("/kits/1/stock", 100, 3) }
+      if at == 0 { expect finish(1).status() == 204 } else { recount("/kits/1/stock", 100, 3) }
     })
 
     came_second = in_kit(lobby).has((100, 3))
-    expect undo(1) == if came_second { "409 cannot_undo" } else { "204" }
+    expect answer(undo(1)) == if came_second { "409 cannot_undo" } else { "204" }
     expect in_kit(lobby).has((100, 3))
   })
 }
@@ -486,10 +452,10 @@ test "a stop is undone once, even if a reply is lost" {
   set_time_limit(5m)
   with_server(() => {
     start_round()
-    expect finish(1) == 204
+    expect finish(1).status() == 204
     before = everything()
-    expect finish(2) == 204
-    _ = simulate(only: [:lost_reply], () => admin().delete("/plans/1/stops/2/done"))
+    expect finish(2).status() == 204
+    _ = simulate(only: [:lost_reply], () => undo(2))
     _ = undo(2)
     expect everything() == before
   })
@@ -499,18 +465,10 @@ test "an undo is rolled back if the rows that it saves don't add up" {
   sim.allow_panics(1)
   with_server(() => {
     start_round()
-    expect finish(1) == 204
+    expect finish(1).status() == 204
     before = everything()
-    with db.Pool = db.new_pool(), db.Db = test_db.of_scene() {
-      _ = db.execute("""
-        create function add_one() returns trigger language plpgsql
-        as 'begin new.packs := new.packs + 1; return new; end'
-        """)
-      _ = db.execute(
-        "create trigger pad before insert on lot for each row execute function add_one()"
-      )
-    }
+    scene.miscount("lot", off_by: "'1'")
 
-    expect undo(1) == "500" and everything() == before
+    expect undo(1).status() == 500 and everything() == before
   })
 }
