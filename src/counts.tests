@@ -1,4 +1,3 @@
-import json
 import keys
 import server/db
 import server/scenarios { kill, start, wait }
@@ -103,14 +102,10 @@ test "purchases can be entered after a round that holds packs of 30 dates" {
       stops.push(quiet)
     }
 
-    schedule = json.object().put("stops", stops).put("every_days", 30).put("horizon_days", 180)
-    expect admin().put("/round", schedule.put("carry_over", true).finish()).status() == 204
+    scene.set_round(stops, carry_over: true)
     scene.stock_bag(dressing, day(900), 30)
     expect admin().post("/plans", "\{}").status() == 201
-    for number in 1..=stops.size {
-      expect admin().post("/plans/1/stops/{number}/done", "").status() == 204
-    }
-
+    scene.finish_up_to(stops.size)
     held = scene.holds_listed()
     expect held.size == 30
     expect admin().post("/bag", lot_json(dressing, day(950), 5)).status() == 204

@@ -21,10 +21,7 @@ test "a stop saves how many packs it really discarded, for as long as its plan i
     expect admin().put("/kits/1/stock", scene.lot_json(1, day(-5), packs)).status() == 204
     scene.stock_kit(1, 1, day(-6), 1)
 
-    for number in 1..=2 {
-      expect admin().post("/plans/1/stops/{number}/done", "").status() == 204
-    }
-
+    scene.finish_up_to(2)
     expect saved() == ["1 1 1 {day(-5)} {packs}"]
     expect admin().post("/plans", "\{}").status() == 201 and saved() == []
   })

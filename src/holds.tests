@@ -126,7 +126,7 @@ test "a plan hands out what's held for the kits that it visits, and only startin
     expect packs_held() == [1, 3, 1, 2, 2]
 
     expect admin().post("/plans", `{"stops":[2]}`).status() == 201 and packs_held() == [1, 3, 1, 2]
-    expect admin().post("/plans/1/stops/1/done", "").status() == 204
+    expect scene.finish(1).status() == 204
     expect admin().get("/bag").int_at("supplies.0.in_date") == 6 and packs_held() == [1, 3, 1, 2]
   })
 }
@@ -138,7 +138,7 @@ test "held packs aren't left in place of spares that have gone" {
     expect admin().post("/plans", `{"stops":[2]}`).status() == 201
     expect admin().put("/bag", scene.lot_json(1, day(100), 8)).status() == 204
     expect admin().get("/plans/current").text_at("status") == "stale"
-    expect admin().post("/plans/1/stops/1/done", "").status() == 409
+    expect scene.finish(1).status() == 409
   })
 }
 

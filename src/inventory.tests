@@ -79,8 +79,8 @@ fn Model.act(edit self, action: Action) {
       @required[kit] = (supply, packs)
     }
     :start_plan => {
-      @plan_id = admin().post("/plans", "\{}").int_at("id")
-      @stops_left = json.decode<List<Stop>>(admin().get("/plans/current").json_at("plan.stops"))
+      @plan_id = scene.start_plan()
+      @stops_left = json.decode<List<Stop>>(scene.current().json_at("plan.stops"))
       @recorded = []
     }
   }
@@ -108,8 +108,8 @@ fn says_to_recount(refusal: Reply) -> Bool {
 // A stop is recorded if its plan is open, and any stop that's recorded keeps the rules.
 fn Model.try_next_stop(edit self) {
   stop = copy @stops_left.first() else return
-  is_open = admin().get("/plans/current").text_at("status") == "open"
-  reply = admin().post("/plans/{@plan_id}/stops/{stop.number}/done", "")
+  is_open = scene.status() == "open"
+  reply = scene.finish(stop.number, @plan_id)
   if reply.status() == 409 and not is_open {
     expect says_to_recount(reply)
     return
@@ -137,7 +137,7 @@ fn Model.try_next_stop(edit self) {
 // recounted since, in its kit or in the bag.
 fn Model.try_undo(edit self) {
   last = copy @recorded.last() else return
-  reply = admin().delete("/plans/{@plan_id}/stops/{last.stop.number}/done")
+  reply = scene.undo(last.stop.number, @plan_id)
 
   // Whatever the rule is, a count that someone has set since stays as it is.
   for key in last.recounted { expect saved_count(key) == @packs[key] }
@@ -233,7 +233,7 @@ test "the saved rows match a plain count as stops are undone and recorded again"
     }
 
     for _ in 0..3 { model.try_undo() }
-    expect admin().get("/plans/current").int_at("stops_done") == model.recorded.size
+    expect scene.current().int_at("stops_done") == model.recorded.size
     model.check_rows()
   })
 }
@@ -271,8 +271,7 @@ test "whatever keeps a stop from being recorded or undone, the refusal says to r
       :day_passed => scene.skip_days(1)
     }
 
-    path = "/plans/1/stops/{number}/done"
-    refusal = if is_undo { admin().delete(path) } else { admin().post(path, "") }
+    refusal = if is_undo { scene.undo(number) } else { scene.finish(number) }
     expect refusal.status() == 409 and says_to_recount(refusal)
   })
 }

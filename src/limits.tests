@@ -87,10 +87,7 @@ test "blank and clashing names in an older database go on working" {
       expect shown.text_at("plan.stops.0.kit") == " "
       expect [0, 1, 2].map(at => shown.text_at("plan.stops.0.take.{at}.supply"))
         == ["Dressing", "dressing ", " "]
-      for number in 1..=2 {
-        expect admin().post("/plans/1/stops/{number}/done", "").status() == 204
-      }
-
+      scene.finish_up_to(2)
       expect admin().get("/forecast").int_at("waste") == 0
     },
   )

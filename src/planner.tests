@@ -125,7 +125,7 @@ test "a plan saves what its swaps say, and leaves no kit worse off" (
 }
 
 // Puts back the packs of a move, which have to be where it left them.
-fn undo(edit shelves: List<Shelf>, move: Move) {
+fn put_back(edit shelves: List<Shelf>, move: Move) {
   expect shelves[move.to].stock.remove(move.lot)
   shelves[move.from].stock.add(move.lot)
 }
@@ -134,8 +134,8 @@ fn check_swaps(shelves: [Shelf]) {
   planned = plan(outlook, shelves)
   for made in planned.swaps {
     var without = copy planned.end
-    undo(edit without, made.swap.aging)
-    if made.swap.replacement is some(move) { undo(edit without, move) }
+    put_back(edit without, made.swap.aging)
+    if made.swap.replacement is some(move) { put_back(edit without, move) }
     expect without.sum(shelf => shelf.waste(outlook)) >= planned.waste() + made.packs_saved
   }
 
@@ -255,10 +255,10 @@ test "carry-overs only add to a plan, each is needed, and no kit has more to buy
 
       without[aging_packs.from].stock.add(aging_packs.lot)
     } else {
-      undo(edit without, aging_packs)
+      put_back(edit without, aging_packs)
     }
 
-    if made.swap.replacement is some(move) { undo(edit without, move) }
+    if made.swap.replacement is some(move) { put_back(edit without, move) }
     expect without.sum(shelf => shelf.waste(outlook)) >= planned.waste() + made.packs_saved
   }
 }

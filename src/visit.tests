@@ -59,6 +59,16 @@ fn begin_holds(edit found: Survey, current: Plan, stop: Stop) {
   }
 }
 
+// Does to the kits and the bag what recording a stop with this outcome would.
+fn make_stop(edit found: Survey, current: Plan, stop: Stop, changed: Map<Int, Holdings>) {
+  for supply_id, after in changed {
+    found.shelves[(stop.kit_id, supply_id)].stock = after.kit
+    found.shelves[(none, supply_id)].stock = after.carried
+  }
+
+  begin_holds(edit found, current, stop)
+}
+
 fn total_waste(found: Survey) -> Int {
   found.shelves.values().sum(shelf => shelf.waste(found.outlook))
 }
@@ -75,12 +85,7 @@ test "if nothing else changes, a plan stays open to its end, and ends as it says
   for done, stop in current.stops {
     expect rechecked(current, done, found) == current
     changed = cleared(current, done, found) else panic("it's refused")
-    for supply_id, after in changed {
-      found.shelves[(stop.kit_id, supply_id)].stock = after.kit
-      found.shelves[(none, supply_id)].stock = after.carried
-    }
-
-    begin_holds(edit found, current, stop)
+    make_stop(edit found, current, stop, changed)
   }
 
   expect total_waste(found) == current.waste_after
@@ -140,17 +145,14 @@ test "once the kits have changed, an open plan can be walked, and no stop leaves
       return
     }
 
-    for supply_id, after in changed {
-      before = copy found.shelf(stop.kit_id, supply_id)
-      found.shelves[(stop.kit_id, supply_id)].stock = after.kit
-      found.shelves[(none, supply_id)].stock = after.carried
+    before = copy found
+    make_stop(edit found, current, stop, changed)
+    for supply_id, _ in changed {
       for deadline in projection.Deadline.all {
         expect found.shelf(stop.kit_id, supply_id).shortfall(found.outlook, deadline)
-          <= before.shortfall(found.outlook, deadline)
+          <= before.shelf(stop.kit_id, supply_id).shortfall(found.outlook, deadline)
       }
     }
-
-    begin_holds(edit found, current, stop)
   }
 
   expect is_open
@@ -180,12 +182,7 @@ test "a stop that an open plan would take is refused in a stale one just if it a
   for done, stop in current.stops {
     changed = cleared(current, done, found) else return
     before = copy found
-    for supply_id, after in changed {
-      found.shelves[(stop.kit_id, supply_id)].stock = after.kit
-      found.shelves[(none, supply_id)].stock = after.carried
-    }
-
-    begin_holds(edit found, current, stop)
+    make_stop(edit found, current, stop, changed)
     adds_waste = [0, 1].any(id => waste_of(found, id) > waste_of(before, id))
     expect (cleared(stale, done, before) is none) == adds_waste
   }
