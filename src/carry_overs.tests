@@ -5,6 +5,9 @@ import tasks
 import server/db { Schema }
 import server/scenarios { Reply }
 import server/test_db
+import ./carrying_round {
+  Letdown, add_kits, carry_the_lobbys_over, for_workshop, let_down, lobby, workshop,
+}
 import ./database
 import ./main as server
 import ./scene {
@@ -14,30 +17,6 @@ import ./scene {
 
 with scenarios
 with keys.Keys, keys.KeyChecks = scene.fake_keys()
-
-const workshop = 1
-const lobby = 2
-
-// The round is Workshop, Lobby, and each requires 3 dressings. The Workshop uses one every 10 days,
-// and has fresh ones. The Lobby uses none, and has 3 aging ones. The spares are fresh.
-fn add_kits(aging: Int = 100, in_workshop: Int = 6, spares: Int = 3) {
-  _ = scene.add_supply("dressing")
-  for name in ["Workshop", "Lobby"] { scene.set_required(scene.add_kit(name), 1, 3) }
-  scene.set_pace(workshop, 1, 3)
-  scene.stock_kit(workshop, 1, day(900), in_workshop)
-  scene.stock_kit(lobby, 1, day(aging), 3)
-  scene.stock_bag(1, day(900), spares)
-  scene.set_round([workshop, lobby], carry_over: true)
-}
-
-fn carry_the_lobbys_over() {
-  add_kits()
-  expect start_plan() == 1 and finish(1).status() == 204 and finish(2).status() == 204
-}
-
-fn for_workshop(packs: Int, due: Int = 30) -> ListedHold {
-  ListedHold { kit_id: workshop, supply_id: 1, expires: day(100), due: day(due), packs }
-}
 
 test "a quiet kit's aging packs are held for an earlier kit, from when its stop is recorded" {
   with_server(() => {
@@ -212,17 +191,6 @@ test "held packs don't fill another kit, until their own is retired" {
   })
 }
 
-type Letdown = use_struck | taken_off_round | retired | taker_filled
-
-fn let_down(letdown: Letdown) {
-  match letdown {
-    :use_struck => expect admin().delete("/kits/1/uses/1").status() == 204
-    :taken_off_round => scene.set_round([lobby], carry_over: true)
-    :retired => expect admin().delete("/kits/1").status() == 204
-    :taker_filled => scene.stock_kit(workshop, 1, day(100), 10)
-  }
-}
-
 test "a carry-over that has fallen through makes the plan stale, until its packs are taken" {
   (letdown, is_taken) = (each(Letdown.all), each(false, true))
   with_server(() => {
@@ -352,112 +320,5 @@ test "an older database has nothing held, and its open plan can be walked" {
     expect waste() == 3 and finish(1).status() == 204 and finish(2).status() == 204
     expect status() == "finished" and waste() == 0 and holds_listed() == []
     expect undo(2).status() == 204 and undo(1).status() == 204 and waste() == 3
-  })
-}
-
-// ## Undoing a stop that began a hold
-
-// The Workshop has 3 held for it, and plan 2's only stop is to carry more over from the Store (kit
-// 3). That's 4 for the Workshop, or else 6 for a busier Garage (kit 4).
-fn start_second_carry_over(has_garage: Bool = false) {
-  carry_the_lobbys_over()
-  store = scene.add_kit("Store")
-  scene.set_required(store, 1, 6)
-  scene.stock_kit(store, 1, day(100), 6)
-  scene.stock_bag(1, day(900), 6)
-  var stops: List<Int> = [workshop, lobby, store]
-  if has_garage {
-    stops.push(scene.add_kit("Garage"))
-    scene.set_pace(4, 1, 9)
-  }
-
-  scene.set_round(stops, carry_over: true)
-  expect start_plan("[3]") == 2
-}
-
-fn for_garage(packs: Int) -> ListedHold { ListedHold { ..for_workshop(packs), kit_id: 4 } }
-
-test "undoing a stop ends the hold that it began, and recording it again holds the packs once" {
-  with_server(() => {
-    add_kits()
-    expect start_plan() == 1 and finish(1).status() == 204
-    before = everything()
-    expect finish(2).status() == 204
-    recorded_once = everything()
-    expect undo(2).status() == 204 and holds_listed() == [] and everything() == before
-    expect finish(2).status() == 204 and everything() == recorded_once
-  })
-}
-
-test "undoing a stop keeps what earlier ones held, even in a hold that it added to" {
-  has_garage = each(false, true)
-  with_server(() => {
-    start_second_carry_over(has_garage)
-    before = everything()
-    expect finish(1, id: 2).status() == 204
-    expect holds_listed()
-      == if has_garage { [for_workshop(3), for_garage(6)] } else { [for_workshop(7)] }
-    expect undo(1, id: 2).status() == 204
-      and holds_listed() == [for_workshop(3)]
-      and everything() == before
-  })
-}
-
-test "undoing a stop that holds nothing leaves an earlier stop's hold alone" {
-  with_server(() => {
-    add_kits()
-    scene.set_round([workshop, lobby, scene.add_kit("Hall")], carry_over: true)
-    expect start_plan() == 1
-    for number in 1..=3 { expect finish(number).status() == 204 }
-    expect undo(3).status() == 204 and holds_listed() == [for_workshop(3)]
-  })
-}
-
-test "a stop can be undone once its carry-over has fallen through, and the plan is then stale" {
-  letdown = each(Letdown.all)
-  with_server(() => {
-    carry_the_lobbys_over()
-    let_down(letdown)
-    expect undo(2).status() == 204 and holds_listed() == [] and status() == "stale"
-    expect admin().get("/kits/2/stock").json_at("supplies.0.lots")
-      == `[{"expires":"2027-06-09","packs":3,"is_expired":false}]`
-  })
-}
-
-test "an undo leaves a hold as a recount has left it" {
-  counted = each(7, 5, 4, 3)
-  with_server(() => {
-    start_second_carry_over()
-    expect finish(1, id: 2).status() == 204
-    scene.recount("/bag", 100, counted)
-    expect undo(1, id: 2).text_at("code") == "cannot_undo"
-    expect holds_listed() == [for_workshop(counted)]
-  })
-}
-
-test "an undo doesn't take packs that another stop held" {
-  with_server(() => {
-    start_second_carry_over(has_garage: true)
-    expect finish(1, id: 2).status() == 204
-    scene.recount("/bag", 100, 8)
-
-    // An older release that's still running doesn't note its recounts.
-    scene.run_sql("delete from recount")
-    before = everything()
-    expect undo(1, id: 2).text_at("code") == "cannot_undo" and everything() == before
-    expect holds_listed() == [for_workshop(3), for_garage(5)]
-
-    scene.stock_bag(1, day(100), 1)
-    expect undo(1, id: 2).status() == 204 and holds_listed() == [for_workshop(3)]
-  })
-}
-
-test "undoing a plan's first stop doesn't bring back the holds that starting the plan ended" {
-  with_server(() => {
-    carry_the_lobbys_over()
-    expect start_plan() == 2
-    before = everything()
-    expect finish(1, id: 2).status() == 204 and undo(1, id: 2).status() == 204
-    expect holds_listed() == [] and everything() == before
   })
 }

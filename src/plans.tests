@@ -4,6 +4,7 @@ import tasks
 import server/db
 import server/scenarios { kill, start, wait }
 import server/test_db
+import ./forward_round
 import ./scene {
   admin, current, day, dressings, finish, in_bag, in_kit, status, waste, with_server,
 }
@@ -269,6 +270,17 @@ test "a stop only adds waste on the way to saving more if its plan is open" {
       expect status() == "open"
       expect [1, 2, 3].map(number => (finish(number).status(), waste()))
         == [(204, 5), (204, 5), (204, 0)]
+    }
+  })
+}
+
+test "a stale plan's stops are recorded if they add no waste" {
+  with_server(() => {
+    forward_round.start_round()
+    expect admin().delete("/kits/3").status() == 204
+    expect scene.progress() == "stale 0 [1,2]" and waste() == 3
+    for (number, wasted) in [(1, 3), (2, 0)] {
+      expect finish(number).status() == 204 and waste() == wasted
     }
   })
 }

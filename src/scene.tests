@@ -144,6 +144,17 @@ pub fn answer(reply: Reply) -> Text {
   if reply.status() == 409 { "409 {reply.text_at("code")}" } else { "{reply.status()}" }
 }
 
+pub const recount_advice: Str = "Recount the kit and the bag, and start a new plan."
+
+// Whether undoing the stop is refused in words that name the dressings of that day.
+pub fn undo_is_refused_for(number: Int, expires: Int) -> Bool {
+  reply = undo(number)
+  reply.status() == 409
+    and reply.text_at("code") == "cannot_undo"
+    and reply.text_at("error").contains("dressing (expiry {day(expires)})")
+    and reply.text_at("error").ends_with(recount_advice)
+}
+
 // ## Reading back
 
 pub fn preview(query: Str = "") -> Reply { admin().get("/plans/preview{query}") }

@@ -5,48 +5,20 @@ import tasks
 import server/db { Schema }
 import server/scenarios { Reply, TestClient }
 import server/test_db
+import ./carrying_round { for_workshop }
 import ./database
+import ./forward_round { lobby, start_round, van, workshop }
 import ./main as server
 import ./scene {
-  admin, answer, current, day, everything, finish, finish_up_to, in_bag, in_kit, progress, recount,
-  undo, waste, with_server,
+  ListedHold, holds_listed, start_plan, status, recount_advice, undo_is_refused_for, admin, answer,
+  current, day, everything, finish, finish_up_to, in_bag, in_kit, progress, recount, undo, waste,
+  with_server,
 }
 
 with scenarios
 with keys.Keys, keys.KeyChecks = scene.fake_keys()
 
-const lobby = 1
-const workshop = 2
-const van = 3
-
-// Plan 1 swaps the Lobby's 3 of day 100 for fresh ones and discards its expired pack, leaves those
-// 3 in the Workshop, and fills the Van.
-fn start_round(workshop_keeper: scene.Person? = none) {
-  _ = scene.add_supply("dressing")
-  _ = (scene.add_kit("Lobby"), scene.add_kit("Workshop", workshop_keeper), scene.add_kit("Van"))
-  for (kit, packs) in [(lobby, 3), (workshop, 3), (van, 2)] { scene.set_required(kit, 1, packs) }
-  scene.set_round([lobby, workshop, van])
-  scene.set_pace(workshop, 1, 3)
-  for (kit, expires, packs) in [(lobby, 100, 3), (lobby, -5, 1), (workshop, 900, 6)] {
-    scene.stock_kit(kit, 1, day(expires), packs)
-  }
-
-  scene.stock_bag(1, day(900), 5)
-  expect scene.start_plan() == 1
-}
-
-const advice: Str = "Recount the kit and the bag, and start a new plan."
-
-// Whether undoing the stop is refused in words that name the dressings of that day.
-fn is_refused_for(number: Int, expires: Int) -> Bool {
-  reply = undo(number)
-  reply.status() == 409
-    and reply.text_at("code") == "cannot_undo"
-    and reply.text_at("error").contains("dressing (expiry {day(expires)})")
-    and reply.text_at("error").ends_with(advice)
-}
-
-// ## The ticket's cases
+// ## Which stops can be undone
 
 test "a stop that's undone is as if it hadn't been recorded, and can be recorded again" {
   with_server(() => {
@@ -187,25 +159,11 @@ test "an undo that a use held up goes through once the pack has been added again
     start_round()
     expect finish(1).status() == 204
     use_id = scene.use_packs(admin(), lobby, 1, 1).int_at("id")
-    expect is_refused_for(1, 900) and admin().delete("/kits/1/uses/{use_id}").status() == 204
+    expect undo_is_refused_for(1, 900) and admin().delete("/kits/1/uses/{use_id}").status() == 204
     scene.stock_kit(lobby, 1, day(900), 1)
     expect undo(1).status() == 204
       and in_kit(lobby) == [(-5, 1), (100, 3)]
       and in_bag() == [(900, 5)]
-  })
-}
-
-test "a refusal gives a supply's name as it was typed, and says if the packs are undated" {
-  (name, expires) = (each("dressing", `5" {packs} é\`), each<Str?>(none, "9999-12-31"))
-  with_server(() => {
-    _ = (scene.add_supply(name), scene.add_kit("Van"))
-    scene.set_required(1, 1, 2)
-    scene.set_round([1])
-    scene.stock_bag(1, none, 2)
-    expect admin().post("/plans", "\{}").status() == 201 and finish(1).status() == 204
-    expect admin().put("/bag", scene.lot_json(1, expires, 0)).status() == 204
-    expect undo(1).text_at("error")
-      == "The packs of {name} (undated) have been recounted since the stop. {advice}"
   })
 }
 
@@ -234,9 +192,9 @@ test "a stop isn't undone while any of its packs are gone" {
     expect everything() == before
     expect refused.body.contains(
       if loss == :bag_recounted {
-        "The bag can no longer spare all the packs of dressing (expiry {day(100)}) that the stop took. {advice}"
+        "The bag can no longer spare all the packs of dressing (expiry {day(100)}) that the stop took. {recount_advice}"
       } else {
-        "The kit no longer has all the packs of dressing (expiry {day(900)}) that the stop left. {advice}"
+        "The kit no longer has all the packs of dressing (expiry {day(900)}) that the stop left. {recount_advice}"
       }
     )
 
@@ -276,8 +234,8 @@ test "a stop that an older release recorded can only be undone if its lists are 
     for number in 1..=stops_done { scene.run_sql("update plan set stops_done = {number}") }
 
     match stops_done {
-      1 => expect is_refused_for(1, -5)
-      2 => expect is_refused_for(2, 100)
+      1 => expect undo_is_refused_for(1, -5)
+      2 => expect undo_is_refused_for(2, 100)
       else => expect undo(3).status() == 204
     }
 
@@ -296,94 +254,110 @@ test "a kit gets all its dates back, even if it then has more than can be entere
   })
 }
 
-// ## Recounts
+// ## Stops that began a hold
 
-test "a stop isn't undone once a date on its lists has been recounted, even to the same number" {
-  (path, expires, packs) =
-    each(("/kits/1/stock", 100, 3), ("/kits/1/stock", -5, 1), ("/bag", 900, 5), ("/bag", 900, 2))
+// The Workshop has 3 held for it, and plan 2's only stop is to carry more over from the Store (kit
+// 3). That's 4 for the Workshop, or else 6 for a busier Garage (kit 4).
+fn start_second_carry_over(has_garage: Bool = false) {
+  carrying_round.carry_the_lobbys_over()
+  store = scene.add_kit("Store")
+  scene.set_required(store, 1, 6)
+  scene.stock_kit(store, 1, day(100), 6)
+  scene.stock_bag(1, day(900), 6)
+  var stops: List<Int> = [carrying_round.workshop, carrying_round.lobby, store]
+  if has_garage {
+    stops.push(scene.add_kit("Garage"))
+    scene.set_pace(4, 1, 9)
+  }
+
+  scene.set_round(stops, carry_over: true)
+  expect start_plan("[3]") == 2
+}
+
+fn for_garage(packs: Int) -> ListedHold { ListedHold { ..for_workshop(packs), kit_id: 4 } }
+
+test "undoing a stop ends the hold that it began, and recording it again holds the packs once" {
   with_server(() => {
-    start_round()
-    expect finish(1).status() == 204
-    recount(path, expires, packs)
+    carrying_round.add_kits()
+    expect start_plan() == 1 and finish(1).status() == 204
     before = everything()
-    expect is_refused_for(1, expires) and everything() == before
-    expect current().int_at("stops_done") == 1
-    if expires == 100 {
-      expect in_kit(lobby) == [(100, 3), (900, 3)] and in_bag() == [(100, 3), (900, 2)]
-    }
-  })
-}
-
-test "an undo isn't held up by earlier recounts, those of other kits or dates, or added packs" {
-  with_server(() => {
-    start_round()
-    recount("/kits/1/stock", 100, 3)
-    expect finish(1).status() == 204
-    recount("/kits/2/stock", 900, 5)
-    recount("/kits/1/stock", 500, 2)
-    scene.stock_bag(1, day(900), 1)
-    expect undo(1).status() == 204
-    expect in_kit(lobby) == [(-5, 1), (100, 3), (500, 2)] and in_bag() == [(900, 6)]
-  })
-}
-
-test "a recount between two stops only keeps the first from being undone" {
-  with_server(() => {
-    start_round()
-    expect finish(1).status() == 204
-    recount("/bag", 100, 3)
     expect finish(2).status() == 204
-      and undo(2).status() == 204
-      and answer(undo(1)) == "409 cannot_undo"
+    recorded_once = everything()
+    expect undo(2).status() == 204 and holds_listed() == [] and everything() == before
+    expect finish(2).status() == 204 and everything() == recorded_once
   })
 }
 
-test "a recount only holds up a stop if it came after that was last recorded" {
+test "undoing a stop keeps what earlier ones held, even in a hold that it added to" {
+  has_garage = each(false, true)
   with_server(() => {
-    start_round()
-    expect finish(1).status() == 204 and undo(1).status() == 204
-    recount("/kits/1/stock", 100, 3)
-    expect finish(1).status() == 204 and undo(1).status() == 204
-
-    expect admin().post("/plans", "\{}").status() == 201
-    expect test_db.rows("select from recount union all select from recording").is_empty()
+    start_second_carry_over(has_garage)
+    before = everything()
+    expect finish(1, id: 2).status() == 204
+    expect holds_listed()
+      == if has_garage { [for_workshop(3), for_garage(6)] } else { [for_workshop(7)] }
+    expect undo(1, id: 2).status() == 204
+      and holds_listed() == [for_workshop(3)]
+      and everything() == before
   })
 }
 
-test "a recount that's refused doesn't hold up an undo" {
+test "undoing a stop that holds nothing leaves an earlier stop's hold alone" {
   with_server(() => {
-    start_round()
-    expect finish(1).status() == 204
-    for days in 201..230 { scene.stock_kit(lobby, 1, day(days), 1) }
-    expect admin().put("/kits/1/stock", scene.lot_json(1, day(100), 3)).status() == 409
-    expect undo(1).status() == 204
-  })
-}
-
-// ## Recording a stop once the plan is stale
-
-test "a stale or lapsed plan's stop is refused with the advice to recount if it was made" {
-  (days, code) = each((0, "plan_stale"), (1, "plan_lapsed"))
-  with_server(() => {
-    start_round()
-    expect admin().delete("/kits/2/uses/1").status() == 204
-    scene.skip_days(days)
-    refused = finish(1)
-    expect refused.status() == 409 and refused.text_at("code") == code
-    expect refused.text_at("error").ends_with(
-      "If the stop was already made, recount the kit and the bag before you start a new plan."
+    carrying_round.add_kits()
+    scene.set_round(
+      [carrying_round.workshop, carrying_round.lobby, scene.add_kit("Hall")],
+      carry_over: true,
     )
+    expect start_plan() == 1
+    for number in 1..=3 { expect finish(number).status() == 204 }
+    expect undo(3).status() == 204 and holds_listed() == [for_workshop(3)]
   })
 }
 
-test "a stale plan's stops are recorded if they add no waste" {
+test "a stop can be undone once its carry-over has fallen through, and the plan is then stale" {
+  letdown = each(carrying_round.Letdown.all)
   with_server(() => {
-    start_round()
-    expect admin().delete("/kits/3").status() == 204
-    expect progress() == "stale 0 [1,2]" and waste() == 3
-    for (number, wasted) in [(1, 3), (2, 0)] {
-      expect finish(number).status() == 204 and waste() == wasted
-    }
+    carrying_round.carry_the_lobbys_over()
+    carrying_round.let_down(letdown)
+    expect undo(2).status() == 204 and holds_listed() == [] and status() == "stale"
+    expect admin().get("/kits/2/stock").json_at("supplies.0.lots")
+      == `[{"expires":"2027-06-09","packs":3,"is_expired":false}]`
+  })
+}
+
+test "an undo leaves a hold as a recount has left it" {
+  counted = each(7, 5, 4, 3)
+  with_server(() => {
+    start_second_carry_over()
+    expect finish(1, id: 2).status() == 204
+    recount("/bag", 100, counted)
+    expect undo(1, id: 2).text_at("code") == "cannot_undo"
+    expect holds_listed() == [for_workshop(counted)]
+  })
+}
+
+test "an undo doesn't take packs that another stop held" {
+  with_server(() => {
+    start_second_carry_over(has_garage: true)
+    expect finish(1, id: 2).status() == 204
+    recount_unnoted("/bag", 100, 8)
+    before = everything()
+    expect undo(1, id: 2).text_at("code") == "cannot_undo" and everything() == before
+    expect holds_listed() == [for_workshop(3), for_garage(5)]
+
+    scene.stock_bag(1, day(100), 1)
+    expect undo(1, id: 2).status() == 204 and holds_listed() == [for_workshop(3)]
+  })
+}
+
+test "undoing a plan's first stop doesn't bring back the holds that starting the plan ended" {
+  with_server(() => {
+    carrying_round.carry_the_lobbys_over()
+    expect start_plan() == 2
+    before = everything()
+    expect finish(1, id: 2).status() == 204 and undo(1, id: 2).status() == 204
+    expect holds_listed() == [] and everything() == before
   })
 }
 
@@ -430,21 +404,6 @@ test "an undo happens whole and once, or not at all, whatever is sent along with
 
     expect answers.join(", ") == outcome and in_bag() == spares
     if rival != :kit_retired { expect in_kit(lobby) == in_lobby }
-  })
-}
-
-test "a recount that's sent along with a stop only holds up its undo if it came second" {
-  delays = each([0s, 0s], [0s, 1s], [1s, 0s])
-  with_server(() => {
-    start_round()
-    _ = tasks.map_index(2, at => {
-      scenarios.wait(delays[at])
-      if at == 0 { expect finish(1).status() == 204 } else { recount("/kits/1/stock", 100, 3) }
-    })
-
-    came_second = in_kit(lobby).has((100, 3))
-    expect answer(undo(1)) == if came_second { "409 cannot_undo" } else { "204" }
-    expect in_kit(lobby).has((100, 3))
   })
 }
 

@@ -1,3 +1,4 @@
+// The rules that the names of supplies, kits and accounts share, new or already stored.
 import json
 import keys
 import sql
