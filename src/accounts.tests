@@ -20,6 +20,17 @@ test "only coordinators hand out tokens, and a new token ends the last one" {
   })
 }
 
+test "a token that's asked for again under one idempotency key is still replaced" {
+  with_server(() => {
+    (ann, keyed) = (add_person("ann", "keeper"), admin().with_header("idempotency-key", "a"))
+    replies = [1, 2].map(_ => keyed.post("/accounts/{ann.id}/token", ""))
+    expect replies.map(reply => reply.status()) == [201, 201]
+    expect replies.map(
+      reply => scene.with_token("ann", reply.text_at("token")).get("/kits").status()
+    ) == [401, 200]
+  })
+}
+
 test "only coordinators list the accounts" {
   with_server(() => {
     expect add_person("ann", "inspector").client.get("/accounts").status() == 403

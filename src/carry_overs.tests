@@ -191,6 +191,21 @@ test "held packs don't fill another kit, until their own is retired" {
   })
 }
 
+test "once their hold has ended, packs fill a short kit before they go where they'd be used" {
+  with_server(() => {
+    carry_the_lobbys_over()
+    expect waste() == 0
+    scene.set_required(scene.add_kit("Van"), 1, 3)
+    expect start_plan("[1,3]") == 2 and holds_listed() == []
+    shown = current()
+    expect shown.json_at("plan.stops.0")
+      == `{"number":1,"kit_id":1,"kit":"Workshop","leave":[],"take":[],"discard":[]}`
+    expect shown.json_at("plan.stops.1.leave") == dressings([(100, 3)])
+    expect shown.json_at("plan.swaps") == "[]" and shown.json_at("plan.purchases") == "[]"
+    expect shown.int_at("plan.waste_after") == 3
+  })
+}
+
 test "a carry-over that has fallen through makes the plan stale, until its packs are taken" {
   (letdown, is_taken) = (each(Letdown.all), each(false, true))
   with_server(() => {

@@ -4,6 +4,7 @@ import tasks
 import server/db
 import server/scenarios { kill, start, wait }
 import server/test_db
+import ./carrying_round
 import ./forward_round
 import ./scene {
   admin, current, day, dressings, finish, in_bag, in_kit, status, waste, with_server,
@@ -81,6 +82,41 @@ test "the lists carry out each swap that's shown, even if the bag has packs of t
     expect planned.json_at("stops.0.take") == "[]" and planned.json_at("stops.1.leave") == "[]"
     expect planned.json_at("stops.2.leave") == dressings([(60, 1)])
     expect planned.int_at("waste_before") == 2 and planned.int_at("waste_after") == 1
+  })
+}
+
+test "a swap goes ahead although it only moves the waste past the horizon" {
+  with_server(() => {
+    carrying_round.add_kits(in_workshop: 0)
+    stops = [carrying_round.lobby, carrying_round.workshop]
+    scene.stock_kit(carrying_round.workshop, 1, day(181), 18)
+    scene.set_round(stops)
+    near = scene.preview()
+    expect near.json_at("stops.0.leave") == dressings([(900, 3)])
+    expect near.json_at("stops.0.take") == dressings([(100, 3)])
+    expect near.json_at("stops.1.leave") == dressings([(100, 3)])
+    expect near.int_at("waste_before") == 3 and near.int_at("waste_after") == 0
+
+    scene.set_round(stops, horizon_days: 365)
+    far = scene.preview()
+    for at in 0..2 {
+      for list in ["leave", "take", "discard"] { expect far.json_at("stops.{at}.{list}") == "[]" }
+    }
+
+    expect far.int_at("waste_before") == 3 and far.int_at("waste_after") == 3
+  })
+}
+
+test "a plan with no stops is finished at once, lists the purchases and ends no hold" {
+  with_server(() => {
+    carrying_round.carry_the_lobbys_over()
+    scene.set_required(carrying_round.lobby, 1, 5)
+    expect scene.start_plan("[]") == 2 and scene.progress() == "finished 0 []"
+    shown = current()
+    expect shown.json_at("plan.stops") == "[]" and shown.json_at("plan.swaps") == "[]"
+    expect shown.json_at("plan.purchases")
+      == `[{"supply_id":1,"supply":"dressing","packs":2,"kits":[{"kit_id":2,"kit":"Lobby","packs":2,"missing":2}]}]`
+    expect scene.holds_listed() == [carrying_round.for_workshop(3)]
   })
 }
 

@@ -36,7 +36,7 @@ pub fn skip_days(days: Int) {
 
 // ## People, kits and stock
 
-fn with_token(name: Str, token: Str) -> TestClient {
+pub fn with_token(name: Str, token: Str) -> TestClient {
   as_user(name).with_header("authorization", "Bearer {token}")
 }
 

@@ -361,7 +361,66 @@ test "undoing a plan's first stop doesn't bring back the holds that starting the
   })
 }
 
-// ## Races and faults
+test "an undo that's refused for its second supply changes nothing of the first, or of the holds" {
+  with_server(() => {
+    carrying_round.add_kits()
+    (busy, quiet, tape) = (carrying_round.workshop, carrying_round.lobby, scene.add_supply("tape"))
+    required = `{"required":[{"supply_id":1,"packs":3},{"supply_id":2,"packs":3}]}`
+    for kit in [busy, quiet] {
+      expect admin().put("/kits/{kit}/required", required).status() == 204
+    }
+
+    scene.set_pace(busy, tape, 3)
+    scene.stock_kit(busy, tape, day(900), 6)
+    scene.stock_kit(quiet, tape, day(100), 3)
+    scene.stock_bag(tape, day(900), 3)
+    finish_up_to(2, start_plan())
+    both = [for_workshop(3), ListedHold { ..for_workshop(3), supply_id: tape }]
+    expect holds_listed() == both and scene.use_packs(admin(), quiet, tape, 1).status() == 201
+
+    refused = undo(2)
+    expect answer(refused) == "409 cannot_undo"
+    expect refused.text_at("error")
+      == "The kit no longer has all the packs of tape (expiry {day(900)}) that the stop left. {recount_advice}"
+    expect holds_listed() == both and in_kit(quiet) == [(900, 3)] and progress() == "finished 2 []"
+
+    scene.stock_kit(quiet, tape, day(900), 1)
+    expect undo(2).status() == 204 and holds_listed() == []
+    for place in 0..2 {
+      expect in_kit(quiet, place) == [(100, 3)] and in_bag(place) == [(900, 3)]
+    }
+  })
+}
+
+// ## Retries, races and faults
+
+fn with_key(key: Str) -> TestClient { admin().with_header("idempotency-key", key) }
+
+test "a stop that was undone is only recorded again under a new idempotency key" {
+  with_server(() => {
+    carrying_round.add_kits()
+    scene.set_round([carrying_round.lobby, carrying_round.workshop])
+    expect start_plan() == 1 and finish(1, by: with_key("a")).status() == 204
+    expect undo(1).status() == 204
+    for (key, stops_done) in [("a", 0), ("b", 1)] {
+      expect finish(1, by: with_key(key)).status() == 204
+      expect current().int_at("stops_done") == stops_done
+    }
+  })
+}
+
+test "an undo's idempotency key is only used up once the undo goes through" {
+  with_server(() => {
+    start_round()
+    expect finish(1).status() == 204
+    use_id = scene.use_packs(admin(), lobby, 1, 1).int_at("id")
+    expect answer(undo(1, by: with_key("a"))) == "409 cannot_undo"
+    expect admin().delete("/kits/1/uses/{use_id}").status() == 204
+    scene.stock_kit(lobby, 1, day(900), 1)
+    expect undo(1, by: with_key("a")).status() == 204 and finish(1).status() == 204
+    expect undo(1, by: with_key("a")).status() == 204 and current().int_at("stops_done") == 1
+  })
+}
 
 type Rival = same_undo | next_stop | use | recount | kit_retired | new_plan
 

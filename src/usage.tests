@@ -1,6 +1,7 @@
 import keys
 import tasks
 import server/scenarios
+import ./carrying_round { lobby }
 import ./scene { Person, add_person, admin, use_packs, lot_json, with_server }
 
 with scenarios
@@ -34,6 +35,20 @@ test "a use takes the packs that it names, or else the earliest that are in date
   })
 }
 
+test "a use may name expired or undated packs, and those count toward the pace too" {
+  with_server(() => {
+    carrying_round.add_kits()
+    dates: List<Text?> = [scene.day(-5), none]
+    for expires in dates { scene.stock_kit(lobby, 1, expires, 1) }
+    for expires in dates {
+      expect admin().post("/kits/{lobby}/uses", lot_json(1, expires, 1)).status() == 201
+    }
+
+    expect scene.in_kit(lobby) == [(100, 3)]
+    expect scene.waste() == 0
+  })
+}
+
 test "a keeper logs and strikes only their own kit's uses" {
   with_server(() => {
     (ann, bo) = (add_ann_and_her_kit(), add_person("bo", "keeper"))
@@ -52,6 +67,19 @@ test "uses that are logged at once never take the same pack" {
     ann = add_ann_and_her_kit().client
     statuses = tasks.map_index(3, _ => use_packs(ann, 1, 1, 2).status())
     expect statuses.sorted() == [201, 201, 409] and in_date() == 1
+  })
+}
+
+test "an idempotency key is forgotten after 24 hours" {
+  (delay, uses) = each((23h, 1), (25h, 2))
+  with_server(() => {
+    ann = add_ann_and_her_kit().client.with_header("idempotency-key", "k")
+    expect use_packs(ann, 1, 1, 1).status() == 201
+    scenarios.kill()
+    scenarios.wait(delay)
+    scenarios.start([])
+    expect use_packs(ann, 1, 1, 1).status() == 201
+    expect ann.get("/kits/1/uses").int_at("items.size") == uses
   })
 }
 
