@@ -2,14 +2,14 @@
 // hold at the stop that gives its aging packs. Nothing here is saved.
 import ./arrivals { Arrival, joining }
 import ./lists { Stop }
-import ./plan { Plan, Swap }
+import ./plan { Plan, ListedSwap }
 import ./projection { Shelf }
 import ./survey { Survey }
 
 // ## In the bag
 
 // How many packs with this last day are set aside at a stop.
-pub spec fn set_aside_at(swaps: [Swap], number: Int, supply_id: Int, day: Int) -> Int {
+pub spec fn set_aside_at(swaps: [ListedSwap], number: Int, supply_id: Int, day: Int) -> Int {
   swaps.sum(
     listed => if listed.held_for is not none
         and listed.aging.from_stop == number
@@ -22,7 +22,7 @@ pub spec fn set_aside_at(swaps: [Swap], number: Int, supply_id: Int, day: Int) -
 }
 
 // Takes those packs out of the bag's spares. Returns false if they aren't all there.
-pub fn set_aside(edit found: Survey, swaps: [Swap], number: Int) -> Bool {
+pub fn set_aside(edit found: Survey, swaps: [ListedSwap], number: Int) -> Bool {
   claim found.outlook == old found.outlook
   claim every kit_id: Int, id: Int { found.shelf(kit_id, id) == (old found).shelf(kit_id, id) }
   claim if result {
@@ -45,14 +45,14 @@ pub fn set_aside(edit found: Survey, swaps: [Swap], number: Int) -> Bool {
 // ## For each kit
 
 // A carry-over's taker has to be on the regular round until the packs are taken.
-pub fn has_taker(listed: Swap, found: Survey) -> Bool {
+pub fn has_taker(listed: ListedSwap, found: Survey) -> Bool {
   listed.held_for is not some(held) or found.regular_stops.has(held.kit_id)
 }
 
 // How many packs with this last day the stops after `done`, up to and including `last`, hold for a
 // kit until `from` or later.
 spec fn begun(
-  swaps: [Swap],
+  swaps: [ListedSwap],
   done: Int,
   last: Int,
   kit_id: Int,
@@ -74,7 +74,13 @@ spec fn begun(
 }
 
 // Whether each kit in `after` has what was held for it in `found`, and what those stops add.
-pub spec fn are_begun(swaps: [Swap], done: Int, last: Int, found: Survey, after: Survey) -> Bool {
+pub spec fn are_begun(
+  swaps: [ListedSwap],
+  done: Int,
+  last: Int,
+  found: Survey,
+  after: Survey,
+) -> Bool {
   every kit_id: Int, id: Int, from: Int, day: Int {
     joining(after.shelf(kit_id, id).held, from, day)
       == joining(found.shelf(kit_id, id).held, from, day)
@@ -82,7 +88,7 @@ pub spec fn are_begun(swaps: [Swap], done: Int, last: Int, found: Survey, after:
   }
 }
 
-pub fn begin(edit kits: Survey, swaps: [Swap], done: Int, last: Int) {
+pub fn begin(edit kits: Survey, swaps: [ListedSwap], done: Int, last: Int) {
   claim are_begun(swaps, done, last, old kits, kits)
   claim only_holds_differ(old kits, kits)
   claim every id: Int { kits.shelf(none, id) == (old kits).shelf(none, id) }
@@ -113,7 +119,7 @@ pub spec fn only_holds_differ(a: Survey, b: Survey) -> Bool {
 // The packs that a kit would use in time, with its stock as it is `after` the round and the holds
 // that have begun once stop `last` is recorded.
 spec fn uses_with(
-  swaps: [Swap],
+  swaps: [ListedSwap],
   done: Int,
   last: Int,
   kit_id: Int,
@@ -130,7 +136,7 @@ spec fn uses_with(
 }
 
 fn used_with(
-  swaps: [Swap],
+  swaps: [ListedSwap],
   done: Int,
   last: Int,
   kit_id: Int,
@@ -169,16 +175,16 @@ fn used_with(
 }
 
 // One supply's carry-overs for one kit.
-spec fn held_for(swaps: [Swap], kit_id: Int, supply_id: Int) -> [Swap] {
+spec fn held_for(swaps: [ListedSwap], kit_id: Int, supply_id: Int) -> [ListedSwap] {
   swaps.filter(listed => listed.supply_id == supply_id and listed.held_for?.kit_id == kit_id)
 }
 
-fn by_taker(swaps: [Swap], supply_id: Int) -> Map<Int, List<Swap>> {
+fn by_taker(swaps: [ListedSwap], supply_id: Int) -> Map<Int, List<ListedSwap>> {
   claim every kit_id: Int {
     (result.get(kit_id) else []) == held_for(swaps, kit_id, supply_id)
   }
 
-  var found = Map<Int, List<Swap>>()
+  var found = Map<Int, List<ListedSwap>>()
   for at, listed in swaps {
     invariant every kit_id: Int {
       (found.get(kit_id) else []) == held_for(swaps[..at], kit_id, supply_id)
@@ -195,7 +201,7 @@ fn by_taker(swaps: [Swap], supply_id: Int) -> Map<Int, List<Swap>> {
 // How many more a kit would use for what one stop holds for it. `swaps` are its own carry-overs.
 spec fn gains_at(
   number: Int,
-  swaps: [Swap],
+  swaps: [ListedSwap],
   done: Int,
   kit_id: Int,
   supply_id: Int,
@@ -212,7 +218,7 @@ spec fn gains_at(
 // stop holds packs for, and by the kits on the round that it holds packs for.
 spec fn saved_at(
   stop: Stop,
-  swaps: [Swap],
+  swaps: [ListedSwap],
   done: Int,
   supply_id: Int,
   found: Survey,

@@ -27,7 +27,7 @@ pub fn add_routes(edit router: http.Router<Text>) {
 data LotView { expires: Date?, packs: Int, is_expired: Bool }
 LotView is Json { writes_null = true }
 
-data Holding is Json {
+data SupplyView is Json {
   supply_id: Int,
   supply: Text,
   required: Int,
@@ -36,12 +36,12 @@ data Holding is Json {
   lots: List<LotView>,
 }
 
-data Holdings is Json { supplies: List<Holding> }
+data Contents is Json { supplies: List<SupplyView> }
 
-fn show_kit(_: SignedIn<Text>, edit tx: Tx, id: Int) -> Holdings {
+fn show_kit(_: SignedIn<Text>, edit tx: Tx, id: Int) -> Contents {
   kits.check_found(edit tx, id)
   required = kits.required(edit tx, id)
-  holdings(edit tx, id, required)
+  contents_of(edit tx, id, required)
 }
 
 data HoldView is Json {
@@ -54,7 +54,7 @@ data HoldView is Json {
 }
 
 // The packs that are `held` are among its `supplies` too.
-data Bag is Json { supplies: List<Holding>, held: List<HoldView> }
+data Bag is Json { supplies: List<SupplyView>, held: List<HoldView> }
 
 fn show_bag(_: SignedIn<Text>, edit tx: Tx) -> Bag {
   kit_names = kits.names(edit tx)
@@ -67,29 +67,29 @@ fn show_bag(_: SignedIn<Text>, edit tx: Tx) -> Bag {
     packs: hold.packs,
   })
 
-  Bag { supplies: holdings(edit tx, none, Map()).supplies, held }
+  Bag { supplies: contents_of(edit tx, none, Map()).supplies, held }
 }
 
-fn holdings(edit tx: Tx, kit_id: Int?, requirements: Map<Int, Packs>) -> Holdings {
+fn contents_of(edit tx: Tx, kit_id: Int?, requirements: Map<Int, Packs>) -> Contents {
   (today, contents) = (calendar.today(), inventory.contents(edit tx, kit_id))
-  var listed = List<Holding>()
+  var listed = List<SupplyView>()
   for supply_id, supply in supplies.names(edit tx) {
-    held = contents.get(supply_id) else Stock()
+    there = contents.get(supply_id) else Stock()
     required = requirements.get(supply_id) else 0
-    if required == 0 and held.lots.is_empty() { continue }
+    if required == 0 and there.lots.is_empty() { continue }
 
-    in_date = held.usable(today)
-    lots = held.lots.map(lot => LotView {
+    in_date = there.usable(today)
+    lots = there.lots.map(lot => LotView {
       expires: calendar.expiry(lot.last_day),
       packs: lot.packs,
       is_expired: lot.last_day < today,
     })
 
     missing = max(required - in_date, 0)
-    listed.push(Holding { supply_id, supply, required, in_date, missing, lots })
+    listed.push(SupplyView { supply_id, supply, required, in_date, missing, lots })
   }
 
-  Holdings { supplies: listed }
+  Contents { supplies: listed }
 }
 
 // `expires` has to be sent, as null for undated packs. If it could be left out, a dated pack that
@@ -127,14 +127,14 @@ fn enter(edit tx: Tx, custody: Custody, sent: SentLot, change: fn(edit Stock, Lo
   lot = sent.lot()
   supplies.check_known(edit tx, sent.supply_id)
 
-  var held = inventory.load(edit tx, custody.kit_id, sent.supply_id)
-  is_new_date = lot.packs > 0 and held.count(lot.last_day) == 0
-  if is_new_date and not has_room(edit tx, custody.kit_id, sent.supply_id, held, lot.last_day) {
+  var there = inventory.load(edit tx, custody.kit_id, sent.supply_id)
+  is_new_date = lot.packs > 0 and there.count(lot.last_day) == 0
+  if is_new_date and not has_room(edit tx, custody.kit_id, sent.supply_id, there, lot.last_day) {
     fail error.conflict("That supply has too many expiry dates here.", code: "too_many_dates")
   }
 
-  change(edit held, lot)
-  inventory.save(edit tx, custody, sent.supply_id, held)
+  change(edit there, lot)
+  inventory.save(edit tx, custody, sent.supply_id, there)
 }
 
 // Whether a kit or the bag, which has `there` of a supply, may take packs of one more date. A round

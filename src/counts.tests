@@ -21,9 +21,9 @@ test "packs stop counting when their expiry date ends in the local time zone" {
     expect admin().get("/kits/1/stock").int_at("supplies.0.missing") == 0
 
     wait(1h)
-    held = admin().get("/kits/1/stock")
-    expect held.int_at("supplies.0.in_date") == 1 and held.int_at("supplies.0.missing") == 3
-    expect held.json_at("supplies.0.lots")
+    shown = admin().get("/kits/1/stock")
+    expect shown.int_at("supplies.0.in_date") == 1 and shown.int_at("supplies.0.missing") == 3
+    expect shown.json_at("supplies.0.lots")
       == `[{"expires":"2027-03-01","packs":3,"is_expired":true},`
         + `{"expires":null,"packs":1,"is_expired":false}]`
   })

@@ -1,11 +1,11 @@
 // Finds which kits a plan's swaps of one supply link, directly or through other swaps.
 import ./lists { Stop }
-import ./plan { Swap }
+import ./plan { ListedSwap }
 import ./rotation { bag }
 
 // The stop that stands for a swap's taker. If the plan doesn't visit that kit, it's the first that
 // holds packs for it, which links all those that do. `swaps` are all of that supply's.
-fn taker_stop(listed: Swap, stops: [Stop], swaps: [Swap]) -> Int {
+fn taker_stop(listed: ListedSwap, stops: [Stop], swaps: [ListedSwap]) -> Int {
   number = listed.taker(stops)
   if number <= stops.size { return number }
   first = swaps.first_where(other => other.held_for?.kit_id == listed.held_for?.kit_id)
@@ -19,14 +19,14 @@ spec fn stays_within(from: Int, to: Int, marks: [Size]) -> Bool {
 
 // `marks` has a number for each stop. This is whether the swap only moves packs between kits with
 // the same one.
-spec fn is_whole(listed: Swap, marks: [Size], stops: [Stop], swaps: [Swap]) -> Bool {
+spec fn is_whole(listed: ListedSwap, marks: [Size], stops: [Stop], swaps: [ListedSwap]) -> Bool {
   giver = listed.aging.from_stop
   stays_within(giver, taker_stop(listed, stops, swaps), marks)
     and (listed.replacement is not some(leg) or stays_within(leg.from_stop, giver, marks))
 }
 
 // Two stops are in one group if there's no way to part them without splitting a swap.
-pub spec fn are_linked(a: Int, b: Int, stops: [Stop], swaps: [Swap], supply_id: Int) -> Bool {
+pub spec fn are_linked(a: Int, b: Int, stops: [Stop], swaps: [ListedSwap], supply_id: Int) -> Bool {
   own = swaps.filter(listed => listed.supply_id == supply_id)
   every marks: List<Size> {
     if (every listed in own { is_whole(listed, marks, stops, own) }) {
@@ -36,7 +36,7 @@ pub spec fn are_linked(a: Int, b: Int, stops: [Stop], swaps: [Swap], supply_id: 
 }
 
 // Returns a number for the bag and for each stop. Those in one group have the same number.
-pub fn of_stops(stops: [Stop], swaps: [Swap], supply_id: Int) -> List<Size> {
+pub fn of_stops(stops: [Stop], swaps: [ListedSwap], supply_id: Int) -> List<Size> {
   claim result.size == stops.size + 1
   claim every a: Int {
     every b in 0..result.size {

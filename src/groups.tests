@@ -3,19 +3,19 @@ import ./plan { HeldFor, Leg }
 
 fn leg(from_stop: Int, to_stop: Int) -> Leg { Leg { from_stop, to_stop, expires: none, packs: 1 } }
 
-fn swap_of(supply_id: Int, giver: Int, taker: Int, donor: Int? = none) -> Swap {
+fn swap_of(supply_id: Int, giver: Int, taker: Int, donor: Int? = none) -> ListedSwap {
   replacement = donor.map(stop => leg(stop, giver))
-  Swap { supply_id, supply: "", aging: leg(giver, taker), replacement, packs_saved: 1 }
+  ListedSwap { supply_id, supply: "", aging: leg(giver, taker), replacement, packs_saved: 1 }
 }
 
-fn held_for(supply_id: Int, giver: Int, kit_id: Int) -> Swap {
+fn held_for(supply_id: Int, giver: Int, kit_id: Int) -> ListedSwap {
   var listed = swap_of(supply_id, giver, 0)
   listed.aging.to_stop = none
-  Swap { ..listed, held_for: HeldFor { kit_id, kit: "", due: Date.from_day_number(30) } }
+  ListedSwap { ..listed, held_for: HeldFor { kit_id, kit: "", due: Date.from_day_number(30) } }
 }
 
 // The stops, of 5 at kits 11 to 15, that are in a group with the last one for supply 1.
-fn with_last(swaps: [Swap]) -> List<Int> {
+fn with_last(swaps: [ListedSwap]) -> List<Int> {
   stops = List.filled_by(5, at => Stop { number: at + 1, kit_id: at + 11, kit: "" })
   group_of = of_stops(stops, swaps, 1)
   [1, 2, 3, 4, 5].filter(number => group_of[number] == group_of[5])

@@ -6,7 +6,7 @@ import server/db { Tx }
 import ./access { Coordinator, Inspector }
 import ./arrivals { Arrival }
 import ./inventory
-import ./plan { Swap }
+import ./plan { ListedSwap }
 import ./stock { Day, Lot, Stock }
 
 pub data Hold is Row { kit_id: Int, supply_id: Int, expires: Date, due: Date, packs: Size }
@@ -37,7 +37,7 @@ pub fn packs_of(holds: [Hold], supply_id: Int) -> Stock {
 
 // Begins the holds of the carry-overs that a stop gives, once their packs are in the bag. One
 // that's like an earlier hold adds to that.
-pub fn begin(by: Inspector, edit tx: Tx, swaps: [Swap], number: Int) {
+pub fn begin(by: Inspector, edit tx: Tx, swaps: [ListedSwap], number: Int) {
   for listed in swaps {
     held = listed.held_for else continue
     if listed.aging.from_stop != number { continue }
@@ -51,7 +51,7 @@ pub fn begin(by: Inspector, edit tx: Tx, swaps: [Swap], number: Int) {
 
 // For a stop that's being undone. It takes off each hold what `begin` added, as far as that's still
 // held, and so makes those packs spares.
-pub fn take_back(by: Inspector, edit tx: Tx, swaps: [Swap], number: Int) {
+pub fn take_back(by: Inspector, edit tx: Tx, swaps: [ListedSwap], number: Int) {
   for listed in swaps {
     held = listed.held_for else continue
     if listed.aging.from_stop != number { continue }

@@ -47,10 +47,10 @@ pub fn tally(edit tx: Tx, kit_id: Int, today: Day) -> Map<(Int, Day), Int> {
   Map.of(totals, total => ((total.supply_id, calendar.last_day(total.expires)), total.packs))
 }
 
-pub fn save(edit tx: Tx, custody: Custody, supply_id: Int, held: Stock) {
+pub fn save(edit tx: Tx, custody: Custody, supply_id: Int, packs: Stock) {
   lots = access.editable_lots(custody)
   tx.execute("delete from {lots} where supply_id = {supply_id}")
-  _ = tx.insert_all(lots, held.lots.map(lot => LotRow {
+  _ = tx.insert_all(lots, packs.lots.map(lot => LotRow {
     kit_id: custody.kit_id,
     supply_id,
     expires: calendar.expiry(lot.last_day),

@@ -3,7 +3,7 @@ import json { Json }
 import time { Date }
 import ./calendar
 import ./carry_overs
-import ./plan { Swap }
+import ./plan { ListedSwap }
 import ./stock { Day, Lot, Stock }
 
 // Stops are numbered from 1. What's discarded has expired, and doesn't go in the bag.
@@ -41,7 +41,7 @@ pub spec fn listed(lines: [Line], supply_id: Int, day: Int) -> Int {
 pub spec fn carried(
   spares: Stock,
   earlier: [Stop],
-  swaps: [Swap],
+  swaps: [ListedSwap],
   supply_id: Int,
   day: Int,
 ) -> Int {

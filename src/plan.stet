@@ -12,7 +12,7 @@ import ./purchases { Purchase }
 import ./rotation { MadeSwap, Rotation, bag, dated_before, held_before, total_waste }
 import ./stock { Lot }
 import ./survey { Survey }
-import ./swap { Move }
+import ./swap { Move, Swap }
 import ./walk
 
 pub data Plan {
@@ -22,7 +22,7 @@ pub data Plan {
   waste_before: Int = 0,
   waste_after: Int = 0,
   stops: List<Stop>,
-  swaps: List<Swap> = [],
+  swaps: List<ListedSwap> = [],
   purchases: List<Purchase> = [],
   spares_wanted: List<Wanted> = [],
 }
@@ -42,7 +42,8 @@ pub Leg is Json { writes_null = true }
 
 pub data HeldFor { kit_id: Int, kit: Text, due: Date }
 
-pub data Swap {
+// A swap as a plan shows and saves it. `planned` gives the one that the planner works with.
+pub data ListedSwap {
   supply_id: Int,
   supply: Text,
   aging: Leg,
@@ -51,18 +52,18 @@ pub data Swap {
   held_for: HeldFor? = none,
 }
 
-pub Swap is Json { writes_null = true }
+pub ListedSwap is Json { writes_null = true }
 
 // Whether any of its packs are taken or left at that stop.
-pub fn Swap.is_at(self, stop: Int) -> Bool {
+pub fn ListedSwap.is_at(self, stop: Int) -> Bool {
   @aging.from_stop == stop or @aging.to_stop == stop or @replacement?.from_stop == stop
 }
 
 // The stop that completes it. For a carry-over, that's the one where its packs are taken.
-pub fn Swap.last_stop(self) -> Int { @aging.to_stop else @aging.from_stop }
+pub fn ListedSwap.last_stop(self) -> Int { @aging.to_stop else @aging.from_stop }
 
 // The stop of the kit that gets its aging packs, or the one after the last if that isn't visited.
-pub fn Swap.taker(self, stops: [Stop]) -> Int {
+pub fn ListedSwap.taker(self, stops: [Stop]) -> Int {
   @aging.to_stop
     else ((stops.find_where(stop => stop.kit_id == @held_for?.kit_id) else stops.size) + 1)
 }
@@ -100,7 +101,7 @@ pub spec fn Leg.shows(self, move: Move) -> Bool {
     and calendar.last_day(@expires) == move.lot.last_day
 }
 
-pub spec fn Swap.shows(self, planned: swap.Swap) -> Bool {
+pub spec fn ListedSwap.shows(self, planned: Swap) -> Bool {
   @aging.shows(planned.aging)
     and @held_for?.due.day_number() == planned.due
     and match @replacement {
@@ -111,7 +112,12 @@ pub spec fn Swap.shows(self, planned: swap.Swap) -> Bool {
 
 // Whether the swaps of this supply are the rotation's, no more and no fewer. `kit_ids` has the kit
 // of each shelf after the bag's.
-pub spec fn shows_swaps(swaps: [Swap], supply_id: Int, planned: Rotation, kit_ids: [Int]) -> Bool {
+pub spec fn shows_swaps(
+  swaps: [ListedSwap],
+  supply_id: Int,
+  planned: Rotation,
+  kit_ids: [Int],
+) -> Bool {
   shown = swaps.filter(each => each.supply_id == supply_id)
   shown.size == planned.swaps.size and every at in 0..shown.size {
     shown[at].shows(planned.swaps[at].swap)
@@ -179,7 +185,7 @@ proof fn carries_the_rest(
 
 // The listed swaps set aside at a stop just what the rotation's do, which is among what it takes.
 proof fn sets_aside_the_same(
-  swaps: [Swap],
+  swaps: [ListedSwap],
   supply_id: Int,
   planned: Rotation,
   kit_ids: [Int],
@@ -372,10 +378,10 @@ pub fn Leg.lot(self) -> Lot { Lot { last_day: calendar.last_day(@expires), packs
 fn Leg.move(self, to: Int) -> Move { Move { from: @from_stop, to, lot: @lot() } }
 
 // The swap that this shows.
-pub fn Swap.planned(self, stops: [Stop]) -> swap.Swap {
+pub fn ListedSwap.planned(self, stops: [Stop]) -> Swap {
   claim @shows(result) and result.aging.to == @taker(stops)
 
-  swap.Swap {
+  Swap {
     aging: @aging.move(@taker(stops)),
     replacement: @replacement.map(
       leg => leg.move(leg.to_stop else panic("a replacement is left at a stop"))
@@ -384,7 +390,13 @@ pub fn Swap.planned(self, stops: [Stop]) -> swap.Swap {
   }
 }
 
-fn write_swap(found: Survey, kit_ids: [Int], supply_id: Int, supply: Str, made: MadeSwap) -> Swap {
+fn write_swap(
+  found: Survey,
+  kit_ids: [Int],
+  supply_id: Int,
+  supply: Str,
+  made: MadeSwap,
+) -> ListedSwap {
   var aging = Leg.of(made.swap.aging), held_for: HeldFor? = none
   if made.swap.due is some(due) {
     kit_id = kit_ids[made.swap.aging.to - 1]
@@ -393,15 +405,15 @@ fn write_swap(found: Survey, kit_ids: [Int], supply_id: Int, supply: Str, made: 
   }
 
   replacement = made.swap.replacement.map(move => Leg.of(move))
-  Swap { supply_id, supply, aging, replacement, packs_saved: made.packs_saved, held_for }
+  ListedSwap { supply_id, supply, aging, replacement, packs_saved: made.packs_saved, held_for }
 }
 
-fn write_swaps(found: Survey, kit_ids: [Int], supplies: Map<Int, Supply>) -> List<Swap> {
+fn write_swaps(found: Survey, kit_ids: [Int], supplies: Map<Int, Supply>) -> List<ListedSwap> {
   claim every supply_id, supply in supplies {
     shows_swaps(result, supply_id, supply.planned, kit_ids)
   }
 
-  var swaps = List<Swap>()
+  var swaps = List<ListedSwap>()
   for supply_id, supply in supplies {
     invariant every id, each in supplies {
       _rest.has(id) or shows_swaps(swaps, id, each.planned, kit_ids)

@@ -267,7 +267,7 @@ fn Search.freshest_donor(self, first: Size, end: Size, packs: Size) -> Donor? {
   for stop in first..end {
     if @gaps[stop].today + packs > 0 { continue }
     shelf = @planned.end[stop]
-    lot = shelf.stock.lots.last_where(held => held.packs >= packs) else continue
+    lot = shelf.stock.lots.last_where(there => there.packs >= packs) else continue
     if best is some(found) and found.last_day >= lot.last_day { continue }
 
     // A kit that needs all that will last until the next round has none of those to spare.

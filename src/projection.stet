@@ -88,10 +88,10 @@ pub spec fn Shelf.wastes(self, outlook: Outlook) -> Int {
   @wastes_by(outlook.today, outlook.horizon)
 }
 
-// The packs that come due by the horizon, and are used before they do, if these are held for it.
+// The packs that expire by the horizon, and are used before they do, if these are held for it.
 pub spec fn Shelf.uses_holding(self, held: fn(Int, Int) -> Int, outlook: Outlook) -> Int {
   (today, last) = (outlook.today, min(outlook.horizon, stock.undated - 1))
-  @stock.due(today, last)
+  @stock.dated_between(today, last)
     + range_list(today, last + 1).sum(day => held(today, day))
     - wasted(day => @stock.dated(day), held, @pace, today, last)
 }
@@ -165,11 +165,11 @@ pub proof fn buying_the_shortfall_fills(
 pub fn Pace.demand(self, today: Day, day: Day) -> Int { @packs * (day - today) / @days }
 
 // The kit's own packs that are in date today, but will pass a last day up to `through` without
-// being used. By each expiry date, the packs that have come due beyond the demand are lost.
+// being used. By each expiry date, the packs that have expired beyond the demand are lost.
 fn Shelf.unused(self, today: Day, through: Int) -> Int {
   claim result == @lost_by(today, through)
 
-  var due = 0, lost = 0
+  var expired = 0, lost = 0
 
   // `reached` is the last day that's been accounted for. Nothing expires between two lots.
   spec last = min(through, stock.undated - 1)
@@ -182,15 +182,15 @@ fn Shelf.unused(self, today: Day, through: Int) -> Int {
       if reached < day <= last { @stock.dated(day) == 0 }
     }
 
-    invariant due == @stock.due(today, reached) and lost == @lost_by(today, reached)
+    invariant expired == @stock.dated_between(today, reached) and lost == @lost_by(today, reached)
 
     proof stock.listed_once(@stock, at)
     if lot.last_day < today or lot.last_day > through or lot.last_day == stock.undated { continue }
     proof quiet_days(self, today, reached, lot.last_day - 1)
     proof one_more_day(self, today, lot.last_day)
     spec reached = lot.last_day
-    due += lot.packs
-    lost = max(lost, due - @pace.demand(today, lot.last_day))
+    expired += lot.packs
+    lost = max(lost, expired - @pace.demand(today, lot.last_day))
   }
 
   proof quiet_days(self, today, reached, last)
@@ -283,11 +283,11 @@ pub fn Shelf.wasted_lots(self, outlook: Outlook) -> List<Lot> {
 pub fn Shelf.room(self, outlook: Outlook, last_day: Day) -> Int {
   require outlook.today <= last_day <= outlook.horizon
 
-  var due = 0, slack = @pace.demand(outlook.today, last_day)
+  var expired = 0, slack = @pace.demand(outlook.today, last_day)
   for lot in @stock.lots {
     if lot.last_day < outlook.today or lot.last_day > outlook.horizon { continue }
-    due += lot.packs
-    slack = min(slack, @pace.demand(outlook.today, max(lot.last_day, last_day)) - due)
+    expired += lot.packs
+    slack = min(slack, @pace.demand(outlook.today, max(lot.last_day, last_day)) - expired)
   }
 
   slack + @waste(outlook)

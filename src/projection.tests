@@ -1,8 +1,8 @@
 const outlook = Outlook { today: 0, next_round: 30, horizon: 90 }
 
 fn shelf_of(lots: [(Day, Size)], required: Size, used_in_30_days: Size) -> Shelf {
-  held = Stock.of(lots.map(((last_day, packs)) => Lot { last_day, packs }))
-  Shelf { stock: held, required, pace: Pace.of(used_in_30_days, 30) }
+  in_kit = Stock.of(lots.map(((last_day, packs)) => Lot { last_day, packs }))
+  Shelf { stock: in_kit, required, pace: Pace.of(used_in_30_days, 30) }
 }
 
 test "a kit that nobody uses wastes what expires from today to the horizon" {

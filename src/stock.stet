@@ -36,7 +36,7 @@ pub spec fn Stock.in_date(self, today: Int) -> Int {
 }
 
 // How many packs have a last day from `first` to `last`.
-pub spec fn Stock.due(self, first: Int, last: Int) -> Int {
+pub spec fn Stock.dated_between(self, first: Int, last: Int) -> Int {
   claim result >= 0
 
   @lots.sum(lot => if first <= lot.last_day <= last { lot.packs } else { 0 })
@@ -76,7 +76,7 @@ pub fn Stock.usable(self, today: Day) -> Size {
 
 // The dated packs that have a last day from `first` to `last`.
 pub fn Stock.expiring(self, first: Day, last: Int) -> Size {
-  claim result == @due(first, min(last, undated - 1))
+  claim result == @dated_between(first, min(last, undated - 1))
 
   @lots.sum(lot => if first <= lot.last_day <= min(last, undated - 1) { lot.packs } else { 0 })
 }
@@ -100,7 +100,7 @@ pub fn Stock.recount(edit self, lot: Lot) {
     @in_date(today) == (old self).in_date(today) + gained
   }
 
-  at = @lots.find_where(held => held.last_day >= lot.last_day) else @lots.size
+  at = @lots.find_where(other => other.last_day >= lot.last_day) else @lots.size
   if at < @lots.size and @lots[at].last_day == lot.last_day { _ = @lots.remove(at) }
   if lot.packs > 0 { @lots.insert(at, lot) }
 }

@@ -47,7 +47,7 @@ pub fn load(edit tx: Tx, schedule: Round, today: Day, visiting: [Int] = []) -> S
   kit_names = kits.names(edit tx)
   kit_ids = kit_names.keys()
   var shelves = Map<(Int?, Int), Shelf>()
-  for key, held in inventory.with_bag(edit tx, kit_ids) { shelves[key] = Shelf { stock: held } }
+  for key, packs in inventory.with_bag(edit tx, kit_ids) { shelves[key] = Shelf { stock: packs } }
   for row in tx.all<RequiredRow>(
     "select * from {access.requirements()} where kit_id = any({kit_ids})"
   ) {

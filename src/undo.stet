@@ -9,7 +9,7 @@ import ./holds
 import ./inventory
 import ./kits
 import ./lists { Line, Stop, listed }
-import ./plan { Swap }
+import ./plan { ListedSwap }
 import ./projection { Outlook, Shelf }
 import ./recounts
 import ./refusals
@@ -128,7 +128,14 @@ fn refusal(cause: Cause, line: Line) -> error.Error {
 }
 
 // `stop` is the plan's last recorded one. If this fails, the transaction is rolled back.
-pub fn put_back(by: Inspector, edit tx: Tx, plan_id: Int, stop: Stop, swaps: [Swap], today: Day) {
+pub fn put_back(
+  by: Inspector,
+  edit tx: Tx,
+  plan_id: Int,
+  stop: Stop,
+  swaps: [ListedSwap],
+  today: Day,
+) {
   // Only the holdings that were worked out for this stop are saved, each in its own place. The bag
   // keeps its held packs.
   claim before inventory.save(_, custody, supply_id, saved) {

@@ -40,17 +40,17 @@ fn log_use(caller: SignedIn<Text>, edit tx: Tx, id: Int, new: NewUse) -> Created
   supplies.check_known(edit tx, new.supply_id)
 
   today = calendar.today()
-  var held = inventory.load(edit tx, id, new.supply_id)
-  was_held = match new.expires {
-    some(expires) => held.remove(Lot { last_day: calendar.last_day(expires), packs: new.packs })
-    none => held.use_earliest(today, new.packs)
+  var in_kit = inventory.load(edit tx, id, new.supply_id)
+  was_there = match new.expires {
+    some(expires) => in_kit.remove(Lot { last_day: calendar.last_day(expires), packs: new.packs })
+    none => in_kit.use_earliest(today, new.packs)
   }
 
-  if not was_held {
+  if not was_there {
     fail error.conflict("The kit doesn't hold those packs. Recount it first.", code: "not_in_stock")
   }
 
-  inventory.save(edit tx, custody, new.supply_id, held)
+  inventory.save(edit tx, custody, new.supply_id, in_kit)
   Created(row.required(tx.execute_one<Use>("""
     insert into {access.editable_usage(custody)} (kit_id, supply_id, packs, used_on, logged_by)
     values ({id}, {new.supply_id}, {new.packs}, {Date.from_day_number(today)},

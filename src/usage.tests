@@ -28,9 +28,9 @@ test "a use takes the packs that it names, or else the earliest that are in date
     expect use_packs(ann, 1, 1, 3).body
       == `{"id":2,"supply_id":1,"packs":3,"used_on":"2027-03-01","logged_by":2}`
 
-    held = ann.get("/kits/1/stock")
-    expect held.int_at("supplies.0.lots.0.packs") == 2 and in_date() == 1
-    expect held.text_at("supplies.0.lots.1.expires") == "2029-06-30"
+    shown = ann.get("/kits/1/stock")
+    expect shown.int_at("supplies.0.lots.0.packs") == 2 and in_date() == 1
+    expect shown.text_at("supplies.0.lots.1.expires") == "2029-06-30"
     expect ann.get("/kits/1/uses").int_at("items.size") == 2
   })
 }

@@ -9,7 +9,7 @@ import ./groups
 import ./holds
 import ./inventory
 import ./lists { Stop }
-import ./plan { Plan }
+import ./plan { ListedSwap, Plan }
 import ./projection { Shelf }
 import ./purchases
 import ./recounts
@@ -22,14 +22,14 @@ import ./walk
 
 // The kit at one of a swap's stops. There's none at stop 0, which is the bag. A taker that isn't
 // visited comes after the last.
-fn kit_at(shown: plan.Swap, stops: [Stop], number: Size) -> Int? {
+fn kit_at(shown: ListedSwap, stops: [Stop], number: Size) -> Int? {
   if number == bag { return none }
   if number > stops.size { shown.held_for?.kit_id } else { stops[number - 1].kit_id }
 }
 
 // Whether these are the shelves of a swap's supply: in the bag, at each stop, and then in the kit
 // that it's held for.
-spec fn lie_along(shelves: [Shelf], shown: plan.Swap, stops: [Stop], kits: Survey) -> Bool {
+spec fn lie_along(shelves: [Shelf], shown: ListedSwap, stops: [Stop], kits: Survey) -> Bool {
   shelves.size == stops.size + 2
     and shelves[bag] == kits.shelf(none, shown.supply_id)
     and (every at in 0..stops.size {
@@ -39,7 +39,7 @@ spec fn lie_along(shelves: [Shelf], shown: plan.Swap, stops: [Stop], kits: Surve
 }
 
 // Whether more packs would be wasted without this swap. `after` has the kits at the round's end.
-spec fn is_needed(shown: plan.Swap, stops: [Stop], after: Survey) -> Bool {
+spec fn is_needed(shown: ListedSwap, stops: [Stop], after: Survey) -> Bool {
   every planned: Swap, shelves: List<Shelf> {
     if shown.shows(planned)
         and planned.aging.to == shown.taker(stops)
@@ -50,7 +50,7 @@ spec fn is_needed(shown: plan.Swap, stops: [Stop], after: Survey) -> Bool {
   }
 }
 
-fn still_saves(shown: plan.Swap, stops: [Stop], after: Survey) -> Bool {
+fn still_saves(shown: ListedSwap, stops: [Stop], after: Survey) -> Bool {
   claim if result { is_needed(shown, stops, after) }
 
   planned = shown.planned(stops)
@@ -67,7 +67,7 @@ fn still_saves(shown: plan.Swap, stops: [Stop], after: Survey) -> Bool {
   saving > 0
 }
 
-fn saving_at(shown: plan.Swap, planned: Swap, number: Size, stops: [Stop], after: Survey) -> Int {
+fn saving_at(shown: ListedSwap, planned: Swap, number: Size, stops: [Stop], after: Survey) -> Int {
   planned.saving_at(
     after.shelf(kit_at(shown, stops, number), shown.supply_id),
     number,
@@ -121,7 +121,7 @@ spec fn is_worth_taking(
 // Swaps that make room for each other can each be needed, and yet add waste between them. `swaps`
 // are the ones to judge, but all of the plan's link their kits.
 fn are_worth_taking(
-  swaps: [plan.Swap],
+  swaps: [ListedSwap],
   current: Plan,
   stops_done: Size,
   found: Survey,
@@ -279,7 +279,7 @@ fn kits_involved(current: Plan, stop: Stop) -> Set<Int> {
 }
 
 // Whether `next` has the kits, what's held for them and the bag's spares once a stop is recorded.
-spec fn is_recorded(stop: Stop, swaps: [plan.Swap], found: Survey, next: Survey) -> Bool {
+spec fn is_recorded(stop: Stop, swaps: [ListedSwap], found: Survey, next: Survey) -> Bool {
   walk.leads_to(found, [stop], next)
     and carry_overs.are_begun(swaps, stop.number - 1, stop.number, found, next)
     and every id: Int, day: Int {
@@ -290,7 +290,7 @@ spec fn is_recorded(stop: Stop, swaps: [plan.Swap], found: Survey, next: Survey)
 
 fn once_recorded(
   stop: Stop,
-  swaps: [plan.Swap],
+  swaps: [ListedSwap],
   found: Survey,
   changed: Map<Int, Holdings>,
 ) -> Survey {
@@ -307,7 +307,7 @@ fn once_recorded(
   next
 }
 
-spec fn adds_no_waste(stop: Stop, swaps: [plan.Swap], found: Survey) -> Bool {
+spec fn adds_no_waste(stop: Stop, swaps: [ListedSwap], found: Survey) -> Bool {
   any next: Survey {
     is_recorded(stop, swaps, found, next)
       and every id, _ in found.supply_names { next.wastes(id) <= found.wastes(id) }
@@ -315,7 +315,7 @@ spec fn adds_no_waste(stop: Stop, swaps: [plan.Swap], found: Survey) -> Bool {
 }
 
 // Whether recording a stop, with this outcome, would raise the projected waste of any supply.
-fn adds_waste(stop: Stop, swaps: [plan.Swap], found: Survey, changed: Map<Int, Holdings>) -> Bool {
+fn adds_waste(stop: Stop, swaps: [ListedSwap], found: Survey, changed: Map<Int, Holdings>) -> Bool {
   proved require walk.is_outcome(found, stop, changed)
   claim result or adds_no_waste(stop, swaps, found)
 
@@ -406,13 +406,13 @@ pub fn record(
 
   // Only the holdings that were cleared are saved, each in its own place. The bag keeps its held
   // packs.
-  claim before inventory.save(_, custody, supply_id, held) {
+  claim before inventory.save(_, custody, supply_id, saved) {
     last cleared(current, stops_done) returned some(changed)
       and changed.get(supply_id) is some(after)
       and match custody.kit_id {
-        some(kit_id) => kit_id == current.stops[stops_done].kit_id and held == after.kit
+        some(kit_id) => kit_id == current.stops[stops_done].kit_id and saved == after.kit
         none => last holds.packs_of(_, id) returned kept and id == supply_id and every day: Int {
-          held.dated(day) == after.carried.dated(day) + kept.dated(day)
+          saved.dated(day) == after.carried.dated(day) + kept.dated(day)
         }
       }
   }

@@ -17,9 +17,9 @@ table Age | last_day: Day {
 data Drawn { lots: [(Age, Few); 3], required: Few, monthly: Few, is_quiet: Bool }
 
 fn Drawn.shelf(self) -> Shelf {
-  held = Stock.of(@lots.map(((age, packs)) => Lot { last_day: age.last_day, packs }))
+  in_kit = Stock.of(@lots.map(((age, packs)) => Lot { last_day: age.last_day, packs }))
   Shelf {
-    stock: held,
+    stock: in_kit,
     required: @required,
     pace: Pace.of(if @is_quiet { 0 } else { @monthly }, 30),
   }
@@ -194,11 +194,11 @@ test "a stop that an open plan would take is refused in a stale one just if it a
 // there's no replacement.
 data Route { donor: Few, giver: Few, taker: Few, is_tape: Bool }
 
-fn Route.swap(self) -> plan.Swap? {
+fn Route.swap(self) -> ListedSwap? {
   [donor, giver, taker] = [@donor, @giver, @taker].sorted() else panic("there are three")
   if giver == taker { return none }
   aging = plan.Leg { from_stop: giver, to_stop: taker, expires: none, packs: 1 }
-  plan.Swap {
+  ListedSwap {
     supply_id: if @is_tape { 1 } else { 0 },
     supply: "",
     aging,
@@ -215,9 +215,9 @@ fn Route.swap(self) -> plan.Swap? {
 fn kits_using(packs: [Few; 6]) -> Survey {
   var shelves = Map<(Int?, Int), Shelf>()
   for at, count in packs {
-    held = Stock.of([Lot { last_day: 60, packs: count }])
+    in_kit = Stock.of([Lot { last_day: 60, packs: count }])
     for supply_id in 0..2 {
-      shelves[(at + 1, supply_id)] = Shelf { stock: held, pace: Pace.of(9, 30) }
+      shelves[(at + 1, supply_id)] = Shelf { stock: in_kit, pace: Pace.of(9, 30) }
     }
   }
 
@@ -225,7 +225,7 @@ fn kits_using(packs: [Few; 6]) -> Survey {
   Survey { outlook, kit_names: Map(), supply_names: Map(), shelves }
 }
 
-fn plain_group(listed: plan.Swap, swaps: [plan.Swap]) -> Set<Int> {
+fn plain_group(listed: ListedSwap, swaps: [ListedSwap]) -> Set<Int> {
   var group = Set.of([listed.last_stop()])
   for _ in swaps {
     for other in swaps {
@@ -279,7 +279,7 @@ test "a swap is worth taking just if the round and its group both save from each
 // ## Carry-overs in groups, against following the lists a stop at a time
 
 // The ids of the kits in a swap.
-fn kits_in(listed: plan.Swap) -> List<Int> {
+fn kits_in(listed: ListedSwap) -> List<Int> {
   var kit_ids = visited.filter(kit_id => listed.is_at((visited.find(kit_id) else -1) + 1))
   if listed.held_for is some(held) { kit_ids.push(held.kit_id) }
   kit_ids

@@ -2,7 +2,7 @@
 import ./carry_overs
 import ./errand { Errand, Holdings }
 import ./lists { Stop, listed }
-import ./plan { Swap }
+import ./plan { ListedSwap }
 import ./projection { Outlook, Shelf }
 import ./stock { Day, Lot, Stock }
 import ./survey { Survey }
@@ -109,24 +109,24 @@ fn exchange(found: Survey, stop: Stop, supply_id: Int, carried: Stock) -> Holdin
 
 // Returns what's left without any packs of those dates, or none if one of them hasn't passed. It
 // doesn't matter if the keeper has already thrown some of them away.
-fn discard(held: Stock, expired: Stock, today: Day) -> Stock? {
+fn discard(kit: Stock, expired: Stock, today: Day) -> Stock? {
   claim if result is some(kept) {
     every day: Int {
       if expired.dated(day) > 0 {
         day < today and kept.dated(day) == 0
       } else {
-        kept.dated(day) == held.dated(day)
+        kept.dated(day) == kit.dated(day)
       }
     }
   }
 
-  var kept = copy held
+  var kept = copy kit
   for at, lot in expired.lots {
     invariant every day: Int {
       if expired.lots[..at].sum(done => done.dated(day)) > 0 {
         day < today and kept.dated(day) == 0
       } else {
-        kept.dated(day) == held.dated(day)
+        kept.dated(day) == kit.dated(day)
       }
     }
 
@@ -162,7 +162,7 @@ pub fn kit_can_do(found: Survey, stop: Stop, supply_id: Int) -> Bool {
 pub spec fn keeps_rules_after(
   found: Survey,
   earlier: [Stop],
-  swaps: [Swap],
+  swaps: [ListedSwap],
   stop: Stop,
   supply_id: Int,
 ) -> Bool {
@@ -176,14 +176,14 @@ pub spec fn keeps_rules_after(
 
 // Whether all these stops can be done, in order, without leaving packs that are held. No kit is
 // among them twice.
-pub fn can_do(found: Survey, stops: [Stop], swaps: [Swap]) -> Bool {
+pub fn can_do(found: Survey, stops: [Stop], swaps: [ListedSwap]) -> Bool {
   claim if result {
     every at in 0..stops.size {
       every id: Int { keeps_rules_after(found, stops[..at], swaps, stops[at], id) }
     }
   }
 
-  held = swaps.filter(each => each.held_for is not none)
+  carried_over = swaps.filter(each => each.held_for is not none)
   var now = copy found
   for at, stop in stops {
     invariant now.outlook == found.outlook
@@ -202,9 +202,9 @@ pub fn can_do(found: Survey, stops: [Stop], swaps: [Swap]) -> Bool {
     changed = outcome(now, stop) else return false
     prove every id: Int { keeps_rules_after(found, stops[..at], swaps, stop, id) }
     put_in_bag(edit now, changed)
-    if not carry_overs.set_aside(edit now, held, stop.number) { return false }
+    if not carry_overs.set_aside(edit now, carried_over, stop.number) { return false }
     prove every id: Int, day: Int {
-      carry_overs.set_aside_at(held, stop.number, id, day)
+      carry_overs.set_aside_at(carried_over, stop.number, id, day)
         == carry_overs.set_aside_at(swaps, stop.number, id, day)
     }
   }
@@ -231,10 +231,10 @@ pub fn put_in_bag(edit found: Survey, changed: Map<Int, Holdings>) {
 
 // ## The end of the round
 
-// How many packs with this last day a kit holds after these stops, if it holds `held` before them.
-spec fn held_after(held: Int, stops: [Stop], kit_id: Int, supply_id: Int, day: Int) -> Int {
-  stop = stops.last() else return held
-  before = held_after(held, stops[..stops.size - 1], kit_id, supply_id, day)
+// How many packs with this last day a kit has after these stops, if it has `at_first` before them.
+spec fn dated_after(at_first: Int, stops: [Stop], kit_id: Int, supply_id: Int, day: Int) -> Int {
+  stop = stops.last() else return at_first
+  before = dated_after(at_first, stops[..stops.size - 1], kit_id, supply_id, day)
   if stop.kit_id != kit_id { return before }
   max(before - listed(stop.to_take, supply_id, day), 0) + listed(stop.to_leave, supply_id, day)
 }
@@ -247,7 +247,7 @@ pub spec fn leads_to(found: Survey, stops: [Stop], after: Survey) -> Bool {
     and every kit_id: Int, supply_id: Int {
       (start, end) = (found.shelf(kit_id, supply_id), after.shelf(kit_id, supply_id))
       end.required == start.required and end.pace == start.pace and every day: Int {
-        end.stock.dated(day) == held_after(start.stock.dated(day), stops, kit_id, supply_id, day)
+        end.stock.dated(day) == dated_after(start.stock.dated(day), stops, kit_id, supply_id, day)
       }
     }
 }
@@ -297,9 +297,9 @@ fn follow(edit kits: Survey, stop: Stop) {
     }
 
     shelf = kits.shelf(stop.kit_id, supply_id)
-    var held = shelf.stock.without(lists.of_supply(stop.to_take, supply_id))
-    held.add_all(lists.of_supply(stop.to_leave, supply_id))
-    kits.shelves[(stop.kit_id, supply_id)] = Shelf { ..shelf, stock: held }
+    var packs = shelf.stock.without(lists.of_supply(stop.to_take, supply_id))
+    packs.add_all(lists.of_supply(stop.to_leave, supply_id))
+    kits.shelves[(stop.kit_id, supply_id)] = Shelf { ..shelf, stock: packs }
   }
 }
 

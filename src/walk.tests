@@ -8,9 +8,9 @@ fn line(last_day: Day, packs: Size) -> Line {
 
 // Kit 7 holds 2 expired dressings and 3 that expire today.
 fn one_kit() -> Survey {
-  held = Stock.of([Lot { last_day: -1, packs: 2 }, Lot { last_day: 0, packs: 3 }])
+  in_kit = Stock.of([Lot { last_day: -1, packs: 2 }, Lot { last_day: 0, packs: 3 }])
   var shelves = Map<(Int?, Int), Shelf>()
-  shelves[(7, 1)] = Shelf { stock: held }
+  shelves[(7, 1)] = Shelf { stock: in_kit }
   Survey {
     outlook: Outlook { today: 0, next_round: 30, horizon: 180 },
     kit_names: Map.of_pairs([(7, "Lobby")]),

@@ -38,8 +38,8 @@ def in_days(days):
     return str(today + datetime.timedelta(days))
 
 
-def in_date(held, supply):
-    return sum(n for (s, expires), n in held.items() if s == supply and expires >= str(today))
+def in_date(stock, supply):
+    return sum(n for (s, expires), n in stock.items() if s == supply and expires >= str(today))
 
 
 def stored(path):
@@ -54,10 +54,10 @@ def is_busy(n):
 def set_up(kit_numbers, carry_over=False):
     rng = random.Random(1)
     supplies = [supply["id"] for supply in call("GET", "/supplies")["supplies"]]
-    held, required = {}, {}
+    stock, required = {}, {}
     for n in kit_numbers:
         kit = call("POST", "/kits", {"name": f"kit {n}"})["id"]
-        held[kit] = collections.Counter()
+        stock[kit] = collections.Counter()
         required[kit] = {supply: rng.randint(2, 6) for supply in supplies}
         lines = [{"supply_id": supply, "packs": packs} for supply, packs in required[kit].items()]
         call("PUT", f"/kits/{kit}/required", {"required": lines})
@@ -65,13 +65,13 @@ def set_up(kit_numbers, carry_over=False):
             for days in [rng.randint(-20, 200), rng.randint(60, 900)]:
                 lot = {"supply_id": supply, "expires": in_days(days), "packs": rng.randint(1, 4)}
                 call("POST", f"/kits/{kit}/stock", lot)
-                held[kit][supply, lot["expires"]] += lot["packs"]
+                stock[kit][supply, lot["expires"]] += lot["packs"]
             if is_busy(n):
                 used = {"supply_id": supply, "expires": in_days(1000), "packs": rng.randint(2, 8)}
                 call("POST", f"/kits/{kit}/stock", used)
                 call("POST", f"/kits/{kit}/uses", used)
-    call("PUT", "/round", {"stops": list(held), "every_days": 30, "horizon_days": 180, "carry_over": carry_over})
-    return held, required
+    call("PUT", "/round", {"stops": list(stock), "every_days": 30, "horizon_days": 180, "carry_over": carry_over})
+    return stock, required
 
 
 def holds():
@@ -92,12 +92,12 @@ def record_undo_and_record(plan_id, stop):
     assert everything() == recorded_once, stop
 
 
-def walk(held, required, bag):
+def walk(stock, required, bag):
     plan_id = call("POST", "/plans", {})["id"]
     plan = call("GET", "/plans/current")["plan"]
     set_aside = collections.Counter()
     for stop in plan["stops"]:
-        kit = held[stop["kit_id"]]
+        kit = stock[stop["kit_id"]]
         for name, source, target in [("leave", bag, kit), ("take", kit, bag), ("discard", kit, None)]:
             for line in stop[name]:
                 lot = (line["supply_id"], line["expires"])
@@ -129,9 +129,9 @@ def buy(lines, bag):
         bag[lot["supply_id"], lot["expires"]] += lot["packs"]
 
 
-def check_round(held, required, bag):
+def check_round(stock, required, bag):
     waste_before = call("GET", "/forecast")["waste"]
-    plan = walk(held, required, bag)
+    plan = walk(stock, required, bag)
     waste_after = call("GET", "/forecast")["waste"]
     print(f"{len(plan['swaps'])} swaps took the projected waste from {waste_before} to {waste_after}")
 
@@ -139,32 +139,32 @@ def check_round(held, required, bag):
     assert all(swap["packs_saved"] > 0 for swap in plan["swaps"])
     assert waste_after < waste_before / 2 and plan["purchases"] == []
     for kit, contents in required.items():
-        assert all(in_date(held[kit], supply) >= packs for supply, packs in contents.items())
+        assert all(in_date(stock[kit], supply) >= packs for supply, packs in contents.items())
 
 
 def main():
     wait_until_up()
     for n in range(SUPPLIES):
         call("POST", "/supplies", {"name": f"supply {n}"})
-    held, required = set_up(range(KITS))
+    stock, required = set_up(range(KITS))
     bag = collections.Counter()
     buy(call("GET", "/plans/preview")["purchases"], bag)
-    check_round(held, required, bag)
+    check_round(stock, required, bag)
 
-    for kit in held:
+    for kit in stock:
         call("DELETE", f"/kits/{kit}")
     for supply, expires in list(bag):
         call("PUT", "/bag", {"supply_id": supply, "expires": expires, "packs": 0})
     bag.clear()
 
-    held, required = set_up(sorted(range(KITS), key=lambda n: not is_busy(n)), carry_over=True)
+    stock, required = set_up(sorted(range(KITS), key=lambda n: not is_busy(n)), carry_over=True)
     preview = call("GET", "/plans/preview")
     buy(preview["purchases"] + preview["spares_wanted"], bag)
-    check_round(held, required, bag)
+    check_round(stock, required, bag)
     assert holds()
 
     waste = call("GET", "/forecast")["waste"]
-    assert walk(held, required, bag)["waste_after"] == call("GET", "/forecast")["waste"] <= waste
+    assert walk(stock, required, bag)["waste_after"] == call("GET", "/forecast")["waste"] <= waste
 
 
 server = subprocess.Popen([os.environ["PROGRAM"]], env=settings, stderr=open("server.log", "w"))

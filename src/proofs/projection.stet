@@ -1,24 +1,25 @@
 // The lemmas behind the projection's claims. Most go by induction on the last day.
 part of projection
 
-proof fn due_by_days(held: Stock, today: Int, last: Int) {
-  claim held.due(today, last) == range_list(today, last + 1).sum(day => held.dated(day))
+proof fn dated_by_days(packs: Stock, today: Int, last: Int) {
+  claim packs.dated_between(today, last) == range_list(today, last + 1).sum(day => packs.dated(day))
   decreases max(last - today + 1, 0)
 
-  if last >= today { due_by_days(held, today, last - 1) }
+  if last >= today { dated_by_days(packs, today, last - 1) }
 }
 
-// What's lost by a day is the most by which the packs that are due have ever been ahead of demand.
+// What's lost by a day is the most by which the packs that expire have ever been ahead of demand.
 proof fn one_more_day(shelf: Shelf, today: Int, day: Int) {
   claim if today <= day < stock.undated {
-    shelf.stock.due(today, day) == shelf.stock.due(today, day - 1) + shelf.stock.dated(day)
+    shelf.stock.dated_between(today, day)
+        == shelf.stock.dated_between(today, day - 1) + shelf.stock.dated(day)
       and shelf.lost_by(today, day) == max(
         shelf.lost_by(today, day - 1),
-        shelf.stock.due(today, day) - shelf.pace.calls_for(today, day),
+        shelf.stock.dated_between(today, day) - shelf.pace.calls_for(today, day),
       )
   }
 
-  due_by_days(shelf.stock, today, day - 1)
+  dated_by_days(shelf.stock, today, day - 1)
 }
 
 // Nothing is lost on days when nothing expires.
@@ -29,7 +30,7 @@ proof fn quiet_days(shelf: Shelf, today: Int, after: Int, last: Int) {
   }
 
   claim shelf.lost_by(today, last) == shelf.lost_by(today, after)
-  claim shelf.stock.due(today, last) == shelf.stock.due(today, after)
+  claim shelf.stock.dated_between(today, last) == shelf.stock.dated_between(today, after)
   decreases last - after
 
   if after < last {
@@ -41,7 +42,7 @@ proof fn quiet_days(shelf: Shelf, today: Int, after: Int, last: Int) {
   }
 }
 
-// Up to a day, the projection only depends on the packs that are due by then.
+// Up to a day, the projection only depends on the packs that expire by then.
 proof fn alike(a: Shelf, b: Shelf, today: Int, last: Int) {
   require a.pace == b.pace
   require every day: Int {
@@ -49,27 +50,29 @@ proof fn alike(a: Shelf, b: Shelf, today: Int, last: Int) {
   }
 
   claim a.lost_by(today, last) == b.lost_by(today, last)
-  claim a.stock.due(today, last) == b.stock.due(today, last)
+  claim a.stock.dated_between(today, last) == b.stock.dated_between(today, last)
   decreases max(last - today + 1, 0)
 
   if last >= today {
     alike(a, b, today, last - 1)
     one_more_day(a, today, last)
     one_more_day(b, today, last)
-    prove b.stock.due(today, last) == b.stock.due(today, last - 1) + b.stock.dated(last)
+    prove b.stock.dated_between(today, last)
+      == b.stock.dated_between(today, last - 1) + b.stock.dated(last)
   }
 }
 
 // Adding a lot adds its packs to any span of days that has its date.
 proof fn gains(before: Stock, lot: Lot, after: Stock, today: Int, last: Int) {
   require every day: Int { after.dated(day) == before.dated(day) + lot.dated(day) }
-  claim after.due(today, last)
-    == before.due(today, last) + if today <= lot.last_day <= last { lot.packs } else { 0 }
+  claim after.dated_between(today, last)
+    == before.dated_between(today, last) + if today <= lot.last_day <= last { lot.packs } else { 0 }
   decreases max(last - today + 1, 0)
 
   if last >= today {
     gains(before, lot, after, today, last - 1)
-    prove before.due(today, last) == before.due(today, last - 1) + before.dated(last)
+    prove before.dated_between(today, last)
+      == before.dated_between(today, last - 1) + before.dated(last)
   }
 }
 
@@ -239,9 +242,9 @@ proof fn pooling(shelf: Shelf, pooled: Pooled, today: Day, last: Int) {
 
   spec end = min(last, stock.undated - 1)
   claim shelf.wastes_by(today, last)
-    == pooled.shelf.lost_by(today, last) + pooled.too_late.due(today, end)
+    == pooled.shelf.lost_by(today, last) + pooled.too_late.dated_between(today, end)
 
-  due_by_days(pooled.too_late, today, end)
+  dated_by_days(pooled.too_late, today, end)
   in_two_parts(
     day => shelf.stock.dated(day),
     (from, day) => joining(shelf.held, from, day),
@@ -293,8 +296,8 @@ proof fn nothing_expires(shelf: Shelf, pooled: Pooled, today: Day, after: Int, l
   pooling(shelf, pooled, today, after)
   pooling(shelf, pooled, today, last)
   quiet_days(pooled.shelf, today, after, last)
-  due_by_days(pooled.too_late, today, min(after, stock.undated - 1))
-  due_by_days(pooled.too_late, today, min(last, stock.undated - 1))
+  dated_by_days(pooled.too_late, today, min(after, stock.undated - 1))
+  dated_by_days(pooled.too_late, today, min(last, stock.undated - 1))
 }
 
 // More packs never waste fewer. This is only shown for held packs that are due at the next round.
