@@ -1,5 +1,6 @@
 // Who is calling, and which rows they may change. There's one organization, and everyone in it may
-// read about its kits. A statement takes each table from a function here.
+// read about its kits. A statement takes each table from a function here, whose name begins with
+// `editable_` if the table can be written through it.
 
 import error
 import json { Json }
@@ -143,7 +144,10 @@ Holds is tables.Shared { name = "hold" }
 
 pub fn holds() -> sql.Rows<Holds> { Holds.rows().read_only() }
 pub fn editable_holds(_: Inspector) -> sql.Writable<Holds, sql.Everyone> { Holds.rows() }
-pub fn holds_to_end(_: Coordinator) -> sql.Writable<Holds, sql.Everyone> { Holds.rows() }
+
+pub fn editable_holds_as_coordinator(_: Coordinator) -> sql.Writable<Holds, sql.Everyone> {
+  Holds.rows()
+}
 
 pub type Uses {}
 Uses is tables.Shared { name = "usage" }
@@ -169,22 +173,28 @@ pub fn editable_stops(_: Coordinator) -> sql.Writable<Stops, sql.Everyone> { Sto
 pub type Plans {}
 Plans is tables.Shared { name = "plan" }
 
-pub fn plans(_: Inspector) -> sql.Writable<Plans, sql.Everyone> { Plans.rows() }
+pub fn editable_plans(_: Inspector) -> sql.Writable<Plans, sql.Everyone> { Plans.rows() }
 
 pub type Discards {}
 Discards is tables.Shared { name = "discard" }
 
-pub fn discards(_: Inspector) -> sql.Writable<Discards, sql.Everyone> { Discards.rows() }
+pub fn editable_discards(_: Inspector) -> sql.Writable<Discards, sql.Everyone> { Discards.rows() }
 
-pub type Recordings {}
-Recordings is tables.Shared { name = "recording" }
+// Where each recorded stop comes in the order of the recounts. The table keeps the name that its
+// migration gave it.
+pub type StopPositions {}
+StopPositions is tables.Shared { name = "recording" }
 
-pub fn recordings(_: Inspector) -> sql.Writable<Recordings, sql.Everyone> { Recordings.rows() }
+pub fn editable_stop_positions(_: Inspector) -> sql.Writable<StopPositions, sql.Everyone> {
+  StopPositions.rows()
+}
 
 pub type Recounts {}
 Recounts is tables.Shared { name = "recount" }
 
-pub fn all_recounts(_: Inspector) -> sql.Writable<Recounts, sql.Everyone> { Recounts.rows() }
+pub fn editable_recounts_anywhere(_: Inspector) -> sql.Writable<Recounts, sql.Everyone> {
+  Recounts.rows()
+}
 
 pub fn editable_recounts(custody: Custody) -> sql.Writable<Recounts, sql.Everyone> {
   Recounts.rows().restrict_to("coalesce(kit_id, 0) = {custody.kit_id else 0}")

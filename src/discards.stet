@@ -30,12 +30,12 @@ pub fn save(by: Inspector, edit tx: Tx, plan_id: Int, stop: Stop, found: Survey)
     }
   }
 
-  _ = tx.insert_all(access.discards(by), rows)
+  _ = tx.insert_all(access.editable_discards(by), rows)
 }
 
 // Returns what the stop discarded, by supply, and forgets it.
 pub fn take_back(by: Inspector, edit tx: Tx, plan_id: Int, stop: Stop) -> Map<Int, Stock> {
-  saved = access.discards(by).where("plan_id = {plan_id} and stop_number = {stop.number}")
+  saved = access.editable_discards(by).where("plan_id = {plan_id} and stop_number = {stop.number}")
   rows = tx.all<Discard>("select * from {saved}")
   tx.execute("delete from {saved}")
 

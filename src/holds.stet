@@ -84,7 +84,9 @@ pub fn end_for_visits(by: Inspector, edit tx: Tx, kit_ids: [Int], today: Day) {
 }
 
 pub fn end_for_other_kits(by: Coordinator, edit tx: Tx, kit_ids: [Int]) {
-  tx.execute("delete from {access.holds_to_end(by)} where kit_id <> all({kit_ids})")
+  tx.execute(
+    "delete from {access.editable_holds_as_coordinator(by)} where kit_id <> all({kit_ids})"
+  )
 }
 
 // Cuts one supply's holds down to what the bag has.

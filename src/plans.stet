@@ -61,11 +61,11 @@ data Started is Json, Row { id: Int }
 
 // What was done of the last plan stays done, and the new one starts from what's now in the bag.
 fn start_plan(by: Inspector, edit tx: Tx, drawn: Plan) -> Created<Started> {
-  tx.execute("delete from {access.plans(by)}")
+  tx.execute("delete from {access.editable_plans(by)}")
   recounts.forget(by, edit tx)
   holds.end_for_visits(by, edit tx, drawn.stops.map(stop => stop.kit_id), calendar.today())
   Created(row.required(tx.execute_one<Started>("""
-    insert into {access.plans(by)} (content) values ({json.AsText(drawn)}) returning id
+    insert into {access.editable_plans(by)} (content) values ({json.AsText(drawn)}) returning id
     """)))
 }
 
@@ -89,7 +89,7 @@ fn show_current(by: Inspector, edit tx: Tx) -> Progress {
     }
   }
 
-  saved = error.found(tx.one<Saved>("select * from {access.plans(by)}"))
+  saved = error.found(tx.one<Saved>("select * from {access.editable_plans(by)}"))
   (current, today) = (saved.content.value, calendar.today())
   ahead = current.stops[saved.stops_done..]
   var status = Status.lapsed, shown: Plan? = none
@@ -111,7 +111,7 @@ fn show_current(by: Inspector, edit tx: Tx) -> Progress {
 fn finish_stop(by: Inspector, edit tx: Tx, id: Int, number: Int) {
   claim if succeeds { visit.record returned true }
 
-  saved = error.found(tx.find<Saved>(access.plans(by), id))
+  saved = error.found(tx.find<Saved>(access.editable_plans(by), id))
   (current, today) = (saved.content.value, calendar.today())
   if not (1 <= number <= current.stops.size) { fail error.not_found() }
   if number <= saved.stops_done { fail error.conflict("That stop is done.", code: "stop_done") }
@@ -127,11 +127,11 @@ fn finish_stop(by: Inspector, edit tx: Tx, id: Int, number: Int) {
     fail error.conflict("The stop no longer fits the kits. {advice}", code: "plan_stale")
   }
 
-  tx.must_change("update {access.plans(by)} set stops_done = {number} where id = {id}")
+  tx.must_change("update {access.editable_plans(by)} set stops_done = {number} where id = {id}")
 }
 
 fn undo_stop(by: Inspector, edit tx: Tx, id: Int, number: Int) {
-  saved = error.found(tx.find<Saved>(access.plans(by), id))
+  saved = error.found(tx.find<Saved>(access.editable_plans(by), id))
   (current, today) = (saved.content.value, calendar.today())
   if not (1 <= number <= current.stops.size) { fail error.not_found() }
   if number > saved.stops_done {
@@ -148,7 +148,7 @@ fn undo_stop(by: Inspector, edit tx: Tx, id: Int, number: Int) {
     "If the stop wasn't made, recount the kit and the bag before you start a new plan.",
   )
   undo.put_back(by, edit tx, id, current.stops[number - 1], current.swaps, today)
-  tx.must_change("update {access.plans(by)} set stops_done = {number - 1} where id = {id}")
+  tx.must_change("update {access.editable_plans(by)} set stops_done = {number - 1} where id = {id}")
 }
 
 fn check_not_lapsed(current: Plan, today: Day, advice: error.Sentence) {

@@ -21,9 +21,10 @@ pub fn note(edit tx: Tx, custody: Custody, supply_id: Int, last_day: Day) {
   })
 }
 
-pub fn note_stop(by: Inspector, edit tx: Tx, plan_id: Int, number: Int) {
+// Gives a stop that's being recorded its place after all the recounts so far.
+pub fn note_stop_position(by: Inspector, edit tx: Tx, plan_id: Int, number: Int) {
   tx.execute("""
-    insert into {access.recordings(by)} (plan_id, stop_number) values ({plan_id}, {number})
+    insert into {access.editable_stop_positions(by)} (plan_id, stop_number) values ({plan_id}, {number})
     on conflict (plan_id, stop_number) do update set position = excluded.position
     """)
 }
@@ -32,11 +33,11 @@ pub fn note_stop(by: Inspector, edit tx: Tx, plan_id: Int, number: Int) {
 // last recorded. That's none if an older release recorded it, since those noted no recounts.
 pub fn since(by: Inspector, edit tx: Tx, plan_id: Int, stop: Stop) -> Map<Int, Set<Day>>? {
   position = try tx.one<Int>("""
-    select position from {access.recordings(by)}
+    select position from {access.editable_stop_positions(by)}
     where plan_id = {plan_id} and stop_number = {stop.number}
     """)
   rows = tx.all<Recount>("""
-    select distinct kit_id, supply_id, expires from {access.all_recounts(by)}
+    select distinct kit_id, supply_id, expires from {access.editable_recounts_anywhere(by)}
     where position > {position} and (kit_id is null or kit_id = {stop.kit_id})
     """)
 
@@ -49,4 +50,6 @@ pub fn since(by: Inspector, edit tx: Tx, plan_id: Int, stop: Stop) -> Map<Int, S
 }
 
 // For a plan that's being started, since all of its stops come after them.
-pub fn forget(by: Inspector, edit tx: Tx) { tx.execute("delete from {access.all_recounts(by)}") }
+pub fn forget(by: Inspector, edit tx: Tx) {
+  tx.execute("delete from {access.editable_recounts_anywhere(by)}")
+}

@@ -434,7 +434,7 @@ pub fn record(
 
   holds.begin(by, edit tx, current.swaps, stop.number)
   discards.save(by, edit tx, plan_id, stop, found)
-  recounts.note_stop(by, edit tx, plan_id, stop.number)
+  recounts.note_stop_position(by, edit tx, plan_id, stop.number)
 
   // No proof can see what a statement does, so count the rows again. A panic rolls them back.
   if inventory.tally(edit tx, stop.kit_id, today) != packs_before {
