@@ -94,6 +94,8 @@ fn shelves_of(spares: [(Age, Few)], kits: [Drawn]) -> List<Shelf> {
   shelves
 }
 
+fn waste(shelves: [Shelf]) -> Int { shelves.sum(shelf => shelf.waste(outlook)) }
+
 fn shortfall(shelves: [Shelf], deadline: Deadline) -> Int {
   shelves.sum(shelf => shelf.shortfall(outlook, deadline))
 }
@@ -105,7 +107,7 @@ test "a plan saves what its swaps say, and leaves no kit worse off" (
   shelves = shelves_of(spares, kits)
   planned = plan(outlook, shelves)
   saved = planned.swaps.sum(made => made.packs_saved)
-  expect planned.waste() == Rotation(outlook, shelves).waste() - saved - planned.saved_by_restocking
+  expect waste(planned.end) == waste(shelves) - saved - planned.saved_by_restocking
   expect planned.saved_by_restocking >= 0
   for deadline in Deadline.all {
     for stop, shelf in planned.end {
@@ -136,7 +138,7 @@ fn check_swaps(shelves: [Shelf]) {
     var without = copy planned.end
     put_back(edit without, made.swap.aging)
     if made.swap.replacement is some(move) { put_back(edit without, move) }
-    expect without.sum(shelf => shelf.waste(outlook)) >= planned.waste() + made.packs_saved
+    expect waste(without) >= waste(planned.end) + made.packs_saved
   }
 
   for deadline in Deadline.all {
@@ -259,7 +261,7 @@ test "carry-overs only add to a plan, each is needed, and no kit has more to buy
     }
 
     if made.swap.replacement is some(move) { put_back(edit without, move) }
-    expect without.sum(shelf => shelf.waste(outlook)) >= planned.waste() + made.packs_saved
+    expect waste(without) >= waste(planned.end) + made.packs_saved
   }
 }
 

@@ -119,13 +119,6 @@ pub fn Rotation.new(outlook: Outlook, shelves: [Shelf], unvisited: Size = 0) -> 
   }
 }
 
-// The projected waste if the round is walked as it now stands.
-pub fn Rotation.waste(self) -> Int {
-  claim result == total_waste(@end, @outlook)
-
-  @end.sum(shelf => shelf.waste(@outlook))
-}
-
 fn put(edit shelves: List<Shelf>, at: Size, take shelf: Shelf) {
   claim shelves == (old shelves).with_item_at(at, shelf)
   claim every stop: Int, day: Int {
