@@ -15,6 +15,7 @@ import ./limits
 import ./plan { Plan }
 import ./recounts
 import ./round
+import ./staleness
 import ./stock { Day }
 import ./survey
 import ./undo
@@ -84,7 +85,7 @@ Progress is Json { writes_null = true }
 fn show_current(by: Inspector, edit tx: Tx) -> Progress {
   // No plan is shown unless it has just been checked from the stop that it has reached.
   claim if succeeds and result.plan is some(shown) {
-    any visit.recheck(_, _, done, _) returned checked {
+    any staleness.recheck(_, _, done, _) returned checked {
       done == result.stops_done and checked == shown
     }
   }
@@ -94,7 +95,7 @@ fn show_current(by: Inspector, edit tx: Tx) -> Progress {
   ahead = current.stops[saved.stops_done..]
   var status = Status.lapsed, shown: Plan? = none
   if ahead.is_empty() or current.made_on.day_number() == today {
-    shown = visit.recheck(edit tx, current, saved.stops_done, today)
+    shown = staleness.recheck(edit tx, current, saved.stops_done, today)
     status = if ahead.is_empty() { :finished } else if shown is none { :stale } else { :open }
   }
 

@@ -2,7 +2,7 @@
 import ./carry_overs
 import ./errand { Errand, Holdings }
 import ./lists { Stop, listed }
-import ./plan { ListedSwap }
+import ./plan { ListedSwap, Plan }
 import ./projection { Outlook, Shelf }
 import ./stock { Day, Lot, Stock }
 import ./survey { Survey }
@@ -316,4 +316,19 @@ spec fn follows(stop: Stop, kit_id: Int, supply_id: Int, start: Shelf, end: Shel
             + listed(stop.to_leave, supply_id, day)
         }
     }
+}
+
+// Whether `after` has the kits, and what's held for them, once the rest of the round is done.
+pub spec fn ends_as(current: Plan, stops_done: Int, found: Survey, after: Survey) -> Bool {
+  0 <= stops_done <= current.stops.size
+    and leads_to(found, current.stops[stops_done..], after)
+    and carry_overs.are_begun(current.swaps, stops_done, current.stops.size, found, after)
+}
+
+pub fn end_of_round(current: Plan, stops_done: Size, found: Survey) -> Survey {
+  claim ends_as(current, stops_done, found, result)
+
+  var after = kits_after(found, current.stops[stops_done..])
+  carry_overs.begin(edit after, current.swaps, stops_done, current.stops.size)
+  after
 }
