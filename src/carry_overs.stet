@@ -1,7 +1,7 @@
 // What a plan's carry-overs hold as its stops are recorded, and for which kits. Each begins its
 // hold at the stop that gives its aging packs. Nothing here is saved.
 import ./arrivals { Arrival, joining }
-import ./lists { Stop }
+import ./lists
 import ./plan { ListedSwap }
 import ./projection { Shelf }
 import ./survey { Survey }

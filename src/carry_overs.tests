@@ -3,7 +3,7 @@ import sim
 import sql
 import tasks
 import server/db { Schema }
-import server/scenarios { Reply }
+import server/scenarios
 import server/test_db
 import ./carrying_round {
   Letdown, add_kits, carry_the_lobbys_over, for_workshop, let_down, lobby, workshop,
@@ -11,8 +11,8 @@ import ./carrying_round {
 import ./database
 import ./main as server
 import ./scene {
-  ListedHold, admin, answer, current, day, dressings, everything, finish, holds_listed, preview,
-  start_plan, status, undo, waste, with_server,
+  admin, answer, current, day, dressings, finish, holds_listed, preview, start_plan, status, undo,
+  waste, with_server,
 }
 
 with scenarios

@@ -7,7 +7,6 @@ import ./carry_overs
 import ./errand
 import ./lists { Stop, carried, listed }
 import ./planner
-import ./projection { Outlook, Shelf }
 import ./purchases { Purchase }
 import ./rotation { MadeSwap, Rotation, bag, dated_before, held_before, total_waste }
 import ./stock { Lot }

@@ -127,6 +127,14 @@ pub fn start_plan(stops: Str? = none) -> Int {
   reply.int_at("id")
 }
 
+// In those kits, plan 1 leaves 3 fresh packs in the Lobby, and takes its 3 aging ones to the
+// Workshop with 2 more.
+pub fn start_rotation() {
+  add_quiet_and_busy_kits()
+  stock_bag(1, day(1067), 5)
+  expect admin().post("/plans", "\{}").body == `{"id":1}`
+}
+
 pub fn finish(number: Int, id: Int = 1, by: TestClient = admin()) -> Reply {
   by.post("/plans/{id}/stops/{number}/done", "")
 }

@@ -3,15 +3,15 @@ import sim
 import sql
 import tasks
 import server/db { Schema }
-import server/scenarios { Reply, TestClient }
+import server/scenarios { TestClient }
 import server/test_db
 import ./carrying_round { for_workshop }
 import ./database
 import ./forward_round { lobby, start_round, van, workshop }
 import ./main as server
 import ./scene {
-  ListedHold, holds_listed, start_plan, status, recount_advice, undo_is_refused_for, admin, answer,
-  current, day, everything, finish, finish_up_to, in_bag, in_kit, progress, recount, undo, waste,
+  ListedHold, admin, answer, current, day, everything, finish, finish_up_to, holds_listed, in_bag,
+  in_kit, progress, recount, recount_advice, start_plan, status, undo, undo_is_refused_for, waste,
   with_server,
 }
 

@@ -2,7 +2,7 @@ import keys
 import tasks
 import server/scenarios
 import ./carrying_round { lobby }
-import ./scene { Person, add_person, admin, use_packs, lot_json, with_server }
+import ./scene { Person, add_person, admin, lot_json, use_packs, with_server }
 
 with scenarios
 with keys.Keys, keys.KeyChecks = scene.fake_keys()
