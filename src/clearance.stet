@@ -8,17 +8,29 @@ import ./survey { Survey }
 import ./walk
 import ./worth
 
-// The kit at this stop, and the others in its swaps.
-fn kits_involved(current: Plan, stop: Stop) -> Set<Int> {
-  var kit_ids = Set.of([stop.kit_id])
+// ## The other kits in its swaps
+
+// Whether the next stop's kit has been retired, or a later one that's in a swap with it.
+fn involves_retired_kit(current: Plan, stops_done: Size, found: Survey) -> Bool {
+  stop = current.stops[stops_done]
+  var involved = Set.of([stop.kit_id])
   for listed in current.swaps {
     if not listed.is_at(stop.number) { continue }
     numbers = listed.planned(current.stops).stops()
-    kit_ids.extend(numbers.filter_map(number => worth.kit_at(listed, current.stops, number)))
+    involved.extend(numbers.filter_map(number => worth.kit_at(listed, current.stops, number)))
   }
 
-  kit_ids
+  ahead = current.stops[stops_done..]
+  ahead.any(later => involved.has(later.kit_id) and not found.kit_names.has(later.kit_id))
 }
+
+// If a later stop is to give a swap's aging packs, this is whether it still can.
+fn giver_can_follow(listed: ListedSwap, here: Stop, stops: [Stop], found: Survey) -> Bool {
+  giver = listed.aging.from_stop
+  giver <= here.number or walk.kit_can_do(found, stops[giver - 1], listed.supply_id)
+}
+
+// ## What it does to the waste
 
 // Whether `next` has the kits, what's held for them and the bag's spares once a stop is recorded.
 spec fn is_recorded(stop: Stop, swaps: [ListedSwap], found: Survey, next: Survey) -> Bool {
@@ -65,6 +77,28 @@ fn adds_waste(stop: Stop, swaps: [ListedSwap], found: Survey, changed: Map<Int, 
   found.supply_names.any((id, _) => next.waste(id) > found.waste(id))
 }
 
+// A stop that adds waste counts on the later ones to win that back, so the whole plan has to be
+// open. Any other only answers for its own swaps.
+fn pays_off(
+  current: Plan,
+  stops_done: Size,
+  found: Survey,
+  after: Survey,
+  changed: Map<Int, Holdings>,
+) -> Bool {
+  proved require walk.is_outcome(found, current.stops[stops_done], changed)
+
+  stop = current.stops[stops_done]
+  if adds_waste(stop, current.swaps, found, changed) {
+    staleness.is_open(current, stops_done, found)
+  } else {
+    own_swaps = current.swaps.filter(listed => listed.is_at(stop.number))
+    worth.are_worth_taking(own_swaps, current, stops_done, found, after)
+  }
+}
+
+// ## The decision
+
 // Returns the holdings after the next stop, or none if it can't be done, or its swaps can't be or
 // would save nothing. Trouble with other supplies only holds it up if it adds waste.
 pub fn cleared(current: Plan, stops_done: Size, found: Survey) -> Map<Int, Holdings>? {
@@ -101,38 +135,19 @@ pub fn cleared(current: Plan, stops_done: Size, found: Survey) -> Map<Int, Holdi
 
   // A stale plan's stop never raises the waste, as the later stops may not win it back.
   claim result is none
-    or staleness.rechecked(current, stops_done, found) is not none
+    or staleness.is_open(current, stops_done, found)
     or adds_no_waste(current.stops[stops_done], current.swaps, found)
 
   stop = current.stops[stops_done]
-  (ahead, involved) = (current.stops[stops_done..], kits_involved(current, stop))
-  if ahead.any(later => involved.has(later.kit_id) and not found.kit_names.has(later.kit_id)) {
-    return none
-  }
+  if involves_retired_kit(current, stops_done, found) { return none }
 
   after = walk.end_of_round(current, stops_done, found)
   for listed in current.swaps {
     if not listed.is_at(stop.number) { continue }
-    if not carry_overs.has_taker(listed, found)
-        or not worth.still_saves(listed, current.stops, after) {
-      return none
-    }
-
-    giver = listed.aging.from_stop
-    if giver > stop.number
-        and not walk.kit_can_do(found, current.stops[giver - 1], listed.supply_id) {
-      return none
-    }
+    if not worth.still_stands(listed, current.stops, found, after) { return none }
+    if not giver_can_follow(listed, stop, current.stops, found) { return none }
   }
 
   changed = try walk.outcome(found, stop)
-  if adds_waste(stop, current.swaps, found, changed) {
-    // The plan has to be open, and then all of its swaps are worth taking.
-    if staleness.rechecked(current, stops_done, found) is none { return none }
-  } else {
-    swaps_here = current.swaps.filter(listed => listed.is_at(stop.number))
-    if not worth.are_worth_taking(swaps_here, current, stops_done, found, after) { return none }
-  }
-
-  changed
+  if pays_off(current, stops_done, found, after, changed) { changed } else { none }
 }

@@ -10,10 +10,29 @@ import ./survey { Survey }
 import ./walk
 import ./worth
 
-// Returns the plan to show, or none if a stop that's left would break a rule, or the swaps that are
-// left would save nothing, alone or together. The purchases are worked out again, as the kits may
-// need more by now.
+// Returns the kits at the round's end, or none if a stop that's left would break a rule, or the
+// swaps that are left would save nothing, alone or together.
+fn end_if_open(current: Plan, stops_done: Size, found: Survey) -> Survey? {
+  if not walk.can_do(found, current.stops[stops_done..], current.swaps) { return none }
+
+  after = walk.end_of_round(current, stops_done, found)
+  for listed in current.swaps {
+    if listed.last_stop() <= stops_done { continue }
+    if not worth.still_stands(listed, current.stops, found, after) { return none }
+  }
+
+  if not worth.are_worth_taking(current.swaps, current, stops_done, found, after) { return none }
+  after
+}
+
+pub fn is_open(current: Plan, stops_done: Size, found: Survey) -> Bool {
+  end_if_open(current, stops_done, found) is not none
+}
+
+// Returns the plan to show, or none if it's stale. The purchases are worked out again, as the kits
+// may need more by now.
 pub fn rechecked(take current: Plan, stops_done: Size, found: Survey) -> Plan? {
+  claim (result is not none) == is_open(old current, stops_done, found)
   claim if result is some(shown) {
     ahead = shown.stops[stops_done..]
     shown.stops == (old current).stops
@@ -40,20 +59,7 @@ pub fn rechecked(take current: Plan, stops_done: Size, found: Survey) -> Plan? {
       }
   }
 
-  ahead = current.stops[stops_done..]
-  if not walk.can_do(found, ahead, current.swaps) { return none }
-
-  after = walk.end_of_round(current, stops_done, found)
-  for listed in current.swaps {
-    if listed.last_stop() <= stops_done { continue }
-    if not carry_overs.has_taker(listed, found)
-        or not worth.still_saves(listed, current.stops, after) {
-      return none
-    }
-  }
-
-  if not worth.are_worth_taking(current.swaps, current, stops_done, found, after) { return none }
-
+  after = try end_if_open(current, stops_done, found)
   current.next_round = Date.from_day_number(found.outlook.next_round)
   current.purchases = purchases.list(after)
   current

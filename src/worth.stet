@@ -1,5 +1,6 @@
 // Judges whether a saved plan's swaps are still worth making, each alone and in their groups.
 // `found` has the kits as they now are, and `after` has them at the round's end.
+import ./carry_overs
 import ./groups
 import ./lists { Stop }
 import ./plan { ListedSwap, Plan }
@@ -41,7 +42,16 @@ pub spec fn is_needed(shown: ListedSwap, stops: [Stop], after: Survey) -> Bool {
   }
 }
 
-pub fn still_saves(shown: ListedSwap, stops: [Stop], after: Survey) -> Bool {
+// Whether an unfinished swap still has a kit to go to, and would save packs.
+pub fn still_stands(shown: ListedSwap, stops: [Stop], found: Survey, after: Survey) -> Bool {
+  claim if result {
+    carry_overs.has_taker(shown, found) and is_needed(shown, stops, after)
+  }
+
+  carry_overs.has_taker(shown, found) and still_saves(shown, stops, after)
+}
+
+fn still_saves(shown: ListedSwap, stops: [Stop], after: Survey) -> Bool {
   claim if result { is_needed(shown, stops, after) }
 
   planned = shown.planned(stops)
