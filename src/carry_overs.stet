@@ -1,9 +1,10 @@
 // What a plan's carry-overs hold as its stops are recorded, and for which kits. Each begins its
 // hold at the stop that gives its aging packs. Nothing here is saved.
+import time { Date }
 import ./arrivals { Arrival, joining }
-import ./lists
 import ./plan { ListedSwap }
 import ./projection { Shelf }
+import ./stock { Lot }
 import ./survey { Survey }
 
 // ## In the bag
@@ -21,7 +22,36 @@ pub spec fn set_aside_at(swaps: [ListedSwap], number: Int, supply_id: Int, day: 
   )
 }
 
-// Takes those packs out of the bag's spares. Returns false if they aren't all there.
+// Packs that are to be held for a kit.
+pub data CarryOver { kit_id: Int, supply_id: Int, due: Date, lot: Lot }
+
+// How many packs of a supply with this last day they have.
+spec fn dated(carried_over: [CarryOver], supply_id: Int, day: Int) -> Int {
+  carried_over.sum(given => if given.supply_id == supply_id { given.lot.dated(day) } else { 0 })
+}
+
+// The carry-overs whose packs are taken at a stop.
+pub fn given_at(swaps: [ListedSwap], number: Int) -> List<CarryOver> {
+  claim every id: Int, day: Int {
+    dated(result, id, day) == set_aside_at(swaps, number, id, day)
+  }
+
+  var all = List<CarryOver>()
+  for listed in swaps {
+    held = listed.held_for else continue
+    if listed.aging.from_stop != number { continue }
+    all.push(CarryOver {
+      kit_id: held.kit_id,
+      supply_id: listed.supply_id,
+      due: held.due,
+      lot: listed.aging.lot(),
+    })
+  }
+
+  all
+}
+
+// Takes their packs out of the bag's spares. Returns false if they aren't all there.
 pub fn set_aside(edit found: Survey, swaps: [ListedSwap], number: Int) -> Bool {
   claim found.outlook == old found.outlook
   claim every kit_id: Int, id: Int { found.shelf(kit_id, id) == (old found).shelf(kit_id, id) }
@@ -32,11 +62,16 @@ pub fn set_aside(edit found: Survey, swaps: [ListedSwap], number: Int) -> Bool {
     }
   }
 
-  for listed in swaps {
-    if listed.held_for is none or listed.aging.from_stop != number { continue }
-    var spares = found.shelf(none, listed.supply_id)
-    if not spares.stock.remove(listed.aging.lot()) { return false }
-    found.shelves[(none, listed.supply_id)] = spares
+  carried_over = given_at(swaps, number)
+  for at, given in carried_over {
+    invariant every id: Int, day: Int {
+      found.shelf(none, id).stock.dated(day)
+        == (old found).shelf(none, id).stock.dated(day) - dated(carried_over[..at], id, day)
+    }
+
+    var spares = found.shelf(none, given.supply_id)
+    if not spares.stock.remove(given.lot) { return false }
+    found.shelves[(none, given.supply_id)] = spares
   }
 
   true

@@ -5,8 +5,9 @@ import time { Date }
 import server/db { Tx }
 import ./access { Coordinator, Inspector }
 import ./arrivals { Arrival }
+import ./calendar
+import ./carry_overs { CarryOver }
 import ./inventory
-import ./plan { ListedSwap }
 import ./stock { Day, Lot, Stock }
 
 pub data Hold is Row { kit_id: Int, supply_id: Int, expires: Date, due: Date, packs: Size }
@@ -35,15 +36,14 @@ pub fn packs_of(holds: [Hold], supply_id: Int) -> Stock {
   packs
 }
 
-// Begins the holds of the carry-overs that a stop gives, once their packs are in the bag. One
-// that's like an earlier hold adds to that.
-pub fn begin(by: Inspector, edit tx: Tx, swaps: [ListedSwap], number: Int) {
-  for listed in swaps {
-    held = listed.held_for else continue
-    if listed.aging.from_stop != number { continue }
+// Begins the holds of a stop's carry-overs, once their packs are in the bag. One that's like an
+// earlier hold adds to that.
+pub fn begin(by: Inspector, edit tx: Tx, carried_over: [CarryOver]) {
+  for given in carried_over {
     tx.execute("""
       insert into {access.editable_holds(by)} (kit_id, supply_id, expires, due, packs)
-      values ({held.kit_id}, {listed.supply_id}, {listed.aging.expires}, {held.due}, {listed.aging.packs})
+      values ({given.kit_id}, {given.supply_id}, {calendar.expiry(given.lot.last_day)}, {given.due},
+        {given.lot.packs})
       on conflict (due, kit_id, supply_id, expires) do update set packs = hold.packs + excluded.packs
       """)
   }
@@ -51,16 +51,14 @@ pub fn begin(by: Inspector, edit tx: Tx, swaps: [ListedSwap], number: Int) {
 
 // For a stop that's being undone. It takes off each hold what `begin` added, as far as that's still
 // held, and so makes those packs spares.
-pub fn take_back(by: Inspector, edit tx: Tx, swaps: [ListedSwap], number: Int) {
-  for listed in swaps {
-    held = listed.held_for else continue
-    if listed.aging.from_stop != number { continue }
+pub fn take_back(by: Inspector, edit tx: Tx, carried_over: [CarryOver]) {
+  for given in carried_over {
     hold = access.editable_holds(by).where("""
-      due = {held.due} and kit_id = {held.kit_id} and supply_id = {listed.supply_id}
-        and expires = {listed.aging.expires}
+      due = {given.due} and kit_id = {given.kit_id} and supply_id = {given.supply_id}
+        and expires = {calendar.expiry(given.lot.last_day)}
       """)
-    tx.execute("delete from {hold} where packs <= {listed.aging.packs}")
-    tx.execute("update {hold} set packs = packs - {listed.aging.packs}")
+    tx.execute("delete from {hold} where packs <= {given.lot.packs}")
+    tx.execute("update {hold} set packs = packs - {given.lot.packs}")
   }
 }
 

@@ -3,6 +3,7 @@
 import error
 import server/db { Tx }
 import ./access { Inspector }
+import ./carry_overs
 import ./discards
 import ./errand { Holdings }
 import ./holds
@@ -162,7 +163,7 @@ pub fn put_back(
   discarded = discards.take_back(by, edit tx, plan_id, stop)
   packs_before = inventory.tally(edit tx, stop.kit_id, today)
   kit = access.custody_of_kit(by.caller, edit tx, stop.kit_id)
-  holds.take_back(by, edit tx, swaps, stop.number)
+  holds.take_back(by, edit tx, carry_overs.given_at(swaps, stop.number))
   still_held = holds.current(edit tx, today)
   for supply_id in stop.supplies() {
     held = holds.packs_of(still_held, supply_id)

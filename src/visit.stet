@@ -1,6 +1,7 @@
 // Records a plan's next stop.
 import server/db { Tx }
 import ./access { Inspector }
+import ./carry_overs
 import ./clearance { cleared }
 import ./discards
 import ./holds
@@ -50,7 +51,7 @@ pub fn record(
     inventory.save(edit tx, access.custody_of_bag(by), supply_id, in_bag)
   }
 
-  holds.begin(by, edit tx, current.swaps, stop.number)
+  holds.begin(by, edit tx, carry_overs.given_at(current.swaps, stop.number))
   discards.save(by, edit tx, plan_id, stop, found)
   recounts.note_stop_position(by, edit tx, plan_id, stop.number)
 
