@@ -62,14 +62,14 @@ pub fn take_back(by: Inspector, edit tx: Tx, carried_over: [CarryOver]) {
   }
 }
 
-// Whether the bag has all the packs that are held.
-pub fn are_in_bag(edit tx: Tx, today: Day) -> Bool {
+// Panics unless the bag has all the packs that are held, which rolls the transaction back.
+pub fn check_in_bag(edit tx: Tx, today: Day) {
   var spares = inventory.contents(edit tx, none)
   for hold in current(edit tx, today) {
-    if not spares.get_or_insert(hold.supply_id, Stock()).remove(hold.lot()) { return false }
+    if not spares.get_or_insert(hold.supply_id, Stock()).remove(hold.lot()) {
+      panic("more packs would be held than are in the bag")
+    }
   }
-
-  true
 }
 
 // For a plan that's being started. The holds that are overdue have already ended, and their rows go

@@ -15,6 +15,7 @@ import ./projection { Outlook, Shelf }
 import ./recounts
 import ./refusals
 import ./stock { Day, Stock }
+import ./transfer
 import ./walk
 
 // Why the packs on one line of a stop's lists can't be moved back.
@@ -155,37 +156,39 @@ pub fn put_back(
     )
   }
 
-  recounted = recounts.since(by, edit tx, plan_id, stop) else {
-    line = stop.lines().first() else return
-    fail refusal(:older_release, line)
-  }
+  match recounts.since(by, edit tx, plan_id, stop) {
+    some(recounted) => move_back(by, edit tx, plan_id, stop, swaps, recounted, today)
 
+    // An older release recorded the stop, and noted no recounts. So it's only undone if its lists
+    // are empty, and then there's nothing to move back.
+    none => if stop.lines().first() is some(line) { fail refusal(:older_release, line) }
+  }
+}
+
+// `recounted` has the dates of each supply that have been recounted since the stop.
+fn move_back(
+  by: Inspector,
+  edit tx: Tx,
+  plan_id: Int,
+  stop: Stop,
+  swaps: [ListedSwap],
+  recounted: Map<Int, Set<Day>>,
+  today: Day,
+) {
   discarded = discards.take_back(by, edit tx, plan_id, stop)
-  packs_before = inventory.tally(edit tx, stop.kit_id, today)
-  kit = access.custody_of_kit(by.caller, edit tx, stop.kit_id)
   holds.take_back(by, edit tx, carry_overs.given_at(swaps, stop.number))
-  still_held = holds.current(edit tx, today)
-  for supply_id in stop.supplies() {
-    held = holds.packs_of(still_held, supply_id)
+  transfer.save(by, edit tx, stop, today, (same_tx, supply_id, held) => {
     now = Holdings {
-      kit: inventory.load(edit tx, stop.kit_id, supply_id),
-      carried: inventory.load(edit tx, none, supply_id).without(held),
+      kit: inventory.load(edit same_tx, stop.kit_id, supply_id),
+      carried: inventory.load(edit same_tx, none, supply_id).without(held),
     }
 
     (thrown_away, dates) =
       (discarded.get(supply_id) else Stock(), recounted.get(supply_id) else Set())
-    before = reversed(stop, supply_id, thrown_away, dates, now) catch e {
+    reversed(stop, supply_id, thrown_away, dates, now) catch e {
       fail refusal(e.cause, stop.line_of(supply_id, e.last_day) else panic("it's on a list"))
     }
+  })
 
-    inventory.save(edit tx, kit, supply_id, before.kit)
-    inventory.save(edit tx, access.custody_of_bag(by), supply_id, before.carried.merged(held))
-  }
-
-  // No proof can see what a statement does, so count the rows again. A panic rolls them back.
-  if inventory.tally(edit tx, stop.kit_id, today) != packs_before {
-    panic("undoing a stop lost or made up packs")
-  }
-
-  if not holds.are_in_bag(edit tx, today) { panic("undoing a stop took held packs out of the bag") }
+  holds.check_in_bag(edit tx, today)
 }

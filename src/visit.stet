@@ -11,6 +11,7 @@ import ./recounts
 import ./round
 import ./stock { Day }
 import ./survey
+import ./transfer
 
 // Saves what the next stop changes. Returns false, and saves nothing, if it isn't cleared.
 pub fn record(
@@ -41,28 +42,10 @@ pub fn record(
   found = survey.load(edit tx, schedule, today)
   changed = cleared(current, stops_done, found) else return false
 
-  packs_before = inventory.tally(edit tx, stop.kit_id, today)
-  kit = access.custody_of_kit(by.caller, edit tx, stop.kit_id)
-  already_held = holds.current(edit tx, today)
-  for supply_id, after in changed {
-    inventory.save(edit tx, kit, supply_id, after.kit)
-    var in_bag = holds.packs_of(already_held, supply_id)
-    in_bag.add_all(after.carried)
-    inventory.save(edit tx, access.custody_of_bag(by), supply_id, in_bag)
-  }
-
+  transfer.save(by, edit tx, stop, today, (_, supply_id, _) => changed[supply_id])
   holds.begin(by, edit tx, carry_overs.given_at(current.swaps, stop.number))
   discards.save(by, edit tx, plan_id, stop, found)
   recounts.note_stop_position(by, edit tx, plan_id, stop.number)
-
-  // No proof can see what a statement does, so count the rows again. A panic rolls them back.
-  if inventory.tally(edit tx, stop.kit_id, today) != packs_before {
-    panic("recording a stop lost or made up packs")
-  }
-
-  if not holds.are_in_bag(edit tx, today) {
-    panic("recording a stop held packs that aren't in the bag")
-  }
-
+  holds.check_in_bag(edit tx, today)
   true
 }
