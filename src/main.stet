@@ -19,7 +19,6 @@ import ./inventory
 import ./kits
 import ./limits
 import ./plans
-import ./refusals
 import ./round
 import ./supplies
 import ./undo
@@ -93,7 +92,7 @@ fn main() {
         port,
         http_config,
         request => access.sign_in(request, admin_token),
-        refusals.reply,
+        http.json_errors,
         add_routes,
       )
     }

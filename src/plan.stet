@@ -9,7 +9,7 @@ import ./lists { Stop, carried, listed }
 import ./planner
 import ./purchases { Purchase }
 import ./rotation { MadeSwap, Rotation, bag, dated_before, held_before, total_waste }
-import ./stock { Lot }
+import ./stock { Day, Lot }
 import ./survey { Survey }
 import ./swap { Move, Swap }
 import ./walk
@@ -25,6 +25,9 @@ pub data Plan {
   purchases: List<Purchase> = [],
   spares_wanted: List<Wanted> = [],
 }
+
+// A plan is only walked on the day that it was made.
+pub fn Plan.is_for(self, today: Day) -> Bool { @made_on.day_number() == today }
 
 // Spares that would let more packs be carried over.
 pub data Wanted { supply_id: Int, supply: Text, packs: Int }

@@ -14,9 +14,9 @@ import ./kits
 import ./limits
 import ./plan { Plan }
 import ./recounts
+import ./refusals
 import ./round
 import ./staleness
-import ./stock { Day }
 import ./survey
 import ./undo
 import ./visit
@@ -94,7 +94,7 @@ fn show_current(by: Inspector, edit tx: Tx) -> Progress {
   (current, today) = (saved.content.value, calendar.today())
   ahead = current.stops[saved.stops_done..]
   var status = Status.lapsed, shown: Plan? = none
-  if ahead.is_empty() or current.made_on.day_number() == today {
+  if ahead.is_empty() or current.is_for(today) {
     shown = staleness.recheck(edit tx, current, saved.stops_done, today)
     status = if ahead.is_empty() { :finished } else if shown is none { :stale } else { :open }
   }
@@ -109,51 +109,42 @@ fn show_current(by: Inspector, edit tx: Tx) -> Progress {
   }
 }
 
+// Fails with 404 unless that's the current plan, and it has such a stop.
+fn plan_with_stop(by: Inspector, edit tx: Tx, id: Int, number: Int) -> Saved {
+  saved = error.found(tx.find<Saved>(access.editable_plans(by), id))
+  if not (1 <= number <= saved.content.value.stops.size) { fail error.not_found() }
+  saved
+}
+
 fn finish_stop(by: Inspector, edit tx: Tx, id: Int, number: Int) {
   claim if succeeds { visit.record returned true }
 
-  saved = error.found(tx.find<Saved>(access.editable_plans(by), id))
+  saved = plan_with_stop(by, edit tx, id, number)
+  if number <= saved.stops_done { fail refusals.stop_done() }
+  if number > saved.stops_done + 1 { fail refusals.earlier_stop_not_done() }
+
   (current, today) = (saved.content.value, calendar.today())
-  if not (1 <= number <= current.stops.size) { fail error.not_found() }
-  if number <= saved.stops_done { fail error.conflict("That stop is done.", code: "stop_done") }
-  if number > saved.stops_done + 1 {
-    fail error.conflict("An earlier stop isn't done.", code: "out_of_order")
-  }
-
-  // The inspector may have swapped the packs before sending it.
-  advice: error.Sentence =
-    "If the stop was already made, recount the kit and the bag before you start a new plan."
-  check_not_lapsed(current, today, advice)
-  if not visit.record(by, edit tx, id, current, saved.stops_done, today) {
-    fail error.conflict("The stop no longer fits the kits. {advice}", code: "plan_stale")
-  }
-
-  tx.must_change("update {access.editable_plans(by)} set stops_done = {number} where id = {id}")
+  if not current.is_for(today) { fail refusals.too_late_to_record() }
+  if not visit.record(by, edit tx, id, current, saved.stops_done, today) { fail refusals.stale() }
+  set_stops_done(by, edit tx, id, number)
 }
 
-fn undo_stop(by: Inspector, edit tx: Tx, id: Int, number: Int) {
-  saved = error.found(tx.find<Saved>(access.editable_plans(by), id))
+fn undo_stop(by: Inspector, edit tx: Tx, id: Int, number: Int) -> http.Response {
+  saved = plan_with_stop(by, edit tx, id, number)
+  if number > saved.stops_done { fail refusals.stop_not_done() }
+  if number < saved.stops_done { fail refusals.later_stop_done() }
+
   (current, today) = (saved.content.value, calendar.today())
-  if not (1 <= number <= current.stops.size) { fail error.not_found() }
-  if number > saved.stops_done {
-    fail error.conflict("That stop isn't done.", code: "stop_not_done")
+  if not current.is_for(today) { fail refusals.too_late_to_undo() }
+  stop = current.stops[number - 1]
+  undo.put_back(by, edit tx, id, stop, current.swaps, today) catch undo.Blocked(blocked) {
+    return refusals.cannot_undo(blocked)
   }
 
-  if number < saved.stops_done {
-    fail error.conflict("A later stop is done. Undo that first.", code: "out_of_order")
-  }
-
-  check_not_lapsed(
-    current,
-    today,
-    "If the stop wasn't made, recount the kit and the bag before you start a new plan.",
-  )
-  undo.put_back(by, edit tx, id, current.stops[number - 1], current.swaps, today)
-  tx.must_change("update {access.editable_plans(by)} set stops_done = {number - 1} where id = {id}")
+  set_stops_done(by, edit tx, id, number - 1)
+  http.empty(204)
 }
 
-fn check_not_lapsed(current: Plan, today: Day, advice: error.Sentence) {
-  if current.made_on.day_number() != today {
-    fail error.conflict("The plan is from another day. {advice}", code: "plan_lapsed")
-  }
+fn set_stops_done(by: Inspector, edit tx: Tx, id: Int, stops_done: Int) {
+  tx.must_change("update {access.editable_plans(by)} set stops_done = {stops_done} where id = {id}")
 }

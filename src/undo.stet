@@ -1,6 +1,5 @@
 // Undoes a recorded stop. It moves the stop's packs back between the kit and the bag as they now
 // are, so the packs that were used or added since then stay that way.
-import error
 import server/db { Tx }
 import ./access { Inspector }
 import ./carry_overs
@@ -13,13 +12,15 @@ import ./lists { Line, Stop, listed }
 import ./plan { ListedSwap }
 import ./projection { Outlook, Shelf }
 import ./recounts
-import ./refusals
 import ./stock { Day, Stock }
 import ./transfer
 import ./walk
 
 // Why the packs on one line of a stop's lists can't be moved back.
-type Cause = recounted | gone_from_kit | gone_from_bag | older_release
+pub type Cause = recounted | gone_from_kit | gone_from_bag | older_release
+
+// Why a stop can't be undone.
+pub type Blocked = kit_retired | packs(Cause, Line)
 
 data Obstacle { cause: Cause, last_day: Day }
 
@@ -117,19 +118,7 @@ fn reversed(
 
 fn first_lacking(there: Stock, wanted: Stock) -> Day { wanted.without(there).lots[0].last_day }
 
-fn refusal(cause: Cause, line: Line) -> error.Error {
-  reason: Literal = match cause {
-    :recounted => `The packs of {packs} have been recounted since the stop.`
-    :gone_from_kit => `The kit no longer has all the packs of {packs} that the stop left.`
-    :gone_from_bag => `The bag can no longer spare all the packs of {packs} that the stop took.`
-    :older_release =>
-      `An older release recorded that stop, so the packs of {packs} may have been recounted since.`
-  }
-
-  refusals.recount_needed(error.conflict(code: "cannot_undo"), reason, line)
-}
-
-// `stop` is the plan's last recorded one. If this fails, the transaction is rolled back.
+// `stop` is the plan's last recorded one. If this fails, the transaction has to be rolled back.
 pub fn put_back(
   by: Inspector,
   edit tx: Tx,
@@ -149,19 +138,14 @@ pub fn put_back(
     }
   }
 
-  if not kits.exists(edit tx, stop.kit_id) {
-    fail error.conflict(
-      "That stop's kit has been retired. Recount the bag, and start a new plan.",
-      code: "cannot_undo",
-    )
-  }
+  if not kits.exists(edit tx, stop.kit_id) { fail Blocked.kit_retired }
 
   match recounts.since(by, edit tx, plan_id, stop) {
     some(recounted) => move_back(by, edit tx, plan_id, stop, swaps, recounted, today)
 
     // An older release recorded the stop, and noted no recounts. So it's only undone if its lists
     // are empty, and then there's nothing to move back.
-    none => if stop.lines().first() is some(line) { fail refusal(:older_release, line) }
+    none => if stop.lines().first() is some(line) { fail Blocked.packs(:older_release, line) }
   }
 }
 
@@ -186,7 +170,7 @@ fn move_back(
     (thrown_away, dates) =
       (discarded.get(supply_id) else Stock(), recounted.get(supply_id) else Set())
     reversed(stop, supply_id, thrown_away, dates, now) catch e {
-      fail refusal(e.cause, stop.line_of(supply_id, e.last_day) else panic("it's on a list"))
+      fail Blocked.packs(e.cause, stop.line_of(supply_id, e.last_day) else panic("it's on a list"))
     }
   })
 
