@@ -22,11 +22,9 @@
 ### Stock and the projection
 - A pack is in date through its expiry date. One dated 9999-12-31 is shown as undated.
 - A use of packs that the kit isn't known to have is refused. A use that names expired or undated packs counts toward the pace like any other. Striking a use corrects the pace, and doesn't put the packs back.
-- A kit's pace is what it used in the last 90 days. In a younger kit, that's spread over its age, or over 30 days at least. Nothing is inferred for days when it was empty.
+- A kit's pace is what it used in the last 90 days. In a younger kit, that's spread over its age, or over 30 days at least.
 - The projection has a kit use whole packs at that pace from tomorrow on, earliest expiry first. The bag uses none. Packs that have already expired aren't projected waste.
-- Until it's set, the round has no stops, comes every 30 days, has a horizon of 180 and has `carry_over` off.
-- There may be 200 kits and 100 supplies, and a request counts up to 100,000 packs.
-- A new expiry date is refused where a supply already has 30. In the bag, only the dates of in-date spares count against one that's undated or in date. Recording or undoing a stop may bring more together.
+- Until it's set, the round has no stops, comes every 30 days and has `carry_over` off.
 - Retiring a kit deletes its stock, its uses and its stop.
 
 ### Names
@@ -39,17 +37,17 @@
 - Spares go first to kits that are missing packs today, and then to those that will be, in the order of the round. They're the freshest, unless that would undermine a swap. Then kits that are in no swap get the oldest that last until the next round. A swap only uses spares that short kits among the plan's stops need if it makes up as much of their shortfall.
 - A kit that's already below its required contents gives up packs only if the same stop fills it.
 - No stop both takes and leaves packs of one supply and date.
-- A stop discards all the packs of each date on its list. Expired packs of other dates stay until the next plan, and entering them doesn't make a plan stale. Those in the bag stay listed until it's recounted.
+- A stop discards all the packs of each date on its list. Expired packs of other dates stay until the next plan, and entering them doesn't make a plan stale.
 - The purchase list covers kits that aren't among the plan's stops, even if the bag has spares. It assumes that what's bought lasts until the next round. Buying it for an empty bag clears it for the kits on the round, if those packs outlast the horizon. Otherwise, or if the bag had spares, the next plan may choose other swaps and ask for more.
 - A plan's `waste_before`, `waste_after`, `packs_saved` and `spares_wanted` are as of when it was made. Its purchases are worked out again each time that it's shown, even once it's finished. They last until its `next_round`, which is counted from the day that it's shown.
 
 ### Stale plans
 - A plan's swaps of one supply form a group if they share a kit, directly or through other swaps. A kit that gives a replacement counts, and so does one that packs are to be held for, but the bag links nothing. Groups stay the same as stops are done. Spares that are left in a group's kits count toward what it saves.
-- An unfinished plan lapses when its day ends. Until then it's stale, going by today's stock, paces and horizon, while any of these is so:
+- An unfinished plan that hasn't lapsed is stale, going by today's stock, paces and horizon, while any of these is so:
   - A stop that's left is at a retired kit, or would break rule 1, 2, 3 or 10.
   - An unfinished swap would save nothing, or is a carry-over for a kit that's retired or off the round. A swap is finished once it reaches its taker, and a carry-over once its packs are taken.
   - From some stop up to the one that takes a swap's aging packs, the rest of the round wouldn't lower that supply's waste, in all or in that swap's group.
-- A stale plan's next stop can still be recorded, unless it would break rule 15, or the trouble is at that stop or in one of its swaps. So packs that are missing from the bag only hold up the stop that would leave them, and a carry-over only holds up its taker's stop if that gives the replacement.
+- A stale plan's next stop can still be recorded, unless the trouble is at that stop or in one of its swaps, or it would raise the forecast's waste of any supply, which only an open plan's stop may do. Packs that are missing from the bag only hold up the stop that would leave them, and a carry-over only holds up its taker's stop if that gives the replacement.
 
 ### Carry-overs and holds
 - `carry_over` only decides whether new plans and previews have carry-overs. They're planned last, for the waste that the other swaps and the restocking leave.
